@@ -1,0 +1,16 @@
+# Notes
+
+## Open questions about the spec
+- **How are formulas written?** The spec only says "bytecode". A program can be given as bytecode, or as text in a small formula language that compiles to it.
+- **What if a formula has no answer?** An overflow, a division by zero or an index outside its table makes that call's outcome a fault, and its callers stop there with the same fault. The amendment is accepted, since figures arrive one at a time and the next may put it right.
+- **What if a calculation never ends?** An amendment that would make a call depend on itself, or start calls without end, is refused.
+- **What is "the part affected"?** It's taken to be, at most, the calls that depend on the figure, directly or through other calls, and the calls that a branch adds or drops. README.md says when less than that is visited.
+
+## Rules that must always hold
+1. Every amended total equals a fresh calculation, to the smallest unit of money.
+2. An amendment reports exactly the totals that changed.
+3. A call is rerun only if something that it read has changed, and then only once. So when a rerun call gives the same result, its callers aren't rerun on its account.
+4. A branch that's no longer taken is never evaluated, and its inputs stop triggering work.
+5. An amendment's time depends on the part affected, and not on the size of the calculation.
+6. An amount is never silently wrapped or cut off. It's exact, rounded as the formula says, or a fault.
+7. An amendment that's refused leaves every figure and total as it was.

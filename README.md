@@ -1,0 +1,3 @@
+# recalc
+
+A bytecode machine that records what each call read, and reruns only the affected calls when a figure is amended. SPEC.md describes it, and NOTES.md lists its rules.
