@@ -1,0 +1,82 @@
+// The machine's arithmetic. Every value is a whole number, such as an amount in pence.
+
+must not panic
+
+// Why a call has no value.
+pub type Fault = overflow | division_by_zero | no_such_figure
+
+pub type Outcome = value(Int) | fault(Fault)
+
+// `divide` rounds toward negative infinity, and `remainder` is what that leaves. A comparison gives
+// 1 if it's true and 0 if it isn't.
+pub type Operator =
+  | add
+  | subtract
+  | multiply
+  | divide
+  | remainder
+  | min
+  | max
+  | equal
+  | not_equal
+  | less
+  | less_or_equal
+  | greater
+  | greater_or_equal
+
+pub inline fn apply(operator: Operator, a: Int, b: Int) -> Outcome {
+  claim if operator is :add { is_exactly(result, a + b) }
+  claim if operator is :subtract { is_exactly(result, a - b) }
+  claim if operator is :multiply { is_exactly(result, a * b) }
+  claim (result == :fault(:division_by_zero)) == (b == 0 and operator is :divide | :remainder)
+
+  // Sharing an amount out never hands out more than there is, or leaves a whole share behind.
+  claim if operator is :divide and b > 0 { result is :value(each) and 0 <= a - each * b < b }
+
+  match operator {
+    :add => or_overflow(a.checked_add(b))
+    :subtract => or_overflow(a.checked_sub(b))
+    :multiply => or_overflow(a.checked_mul(b))
+    :divide | :remainder if b == 0 => :fault(:division_by_zero)
+    :divide if b == -1 => or_overflow(a.checked_mul(-1))
+    :divide => :value(a.floor_div(b))
+    :remainder => :value(a.floor_mod(b))
+    :min => :value(min(a, b))
+    :max => :value(max(a, b))
+    :equal => :value(Int(a == b))
+    :not_equal => :value(Int(a != b))
+    :less => :value(Int(a < b))
+    :less_or_equal => :value(Int(a <= b))
+    :greater => :value(Int(a > b))
+    :greater_or_equal => :value(Int(a >= b))
+  }
+}
+
+// Returns amount * numerator / denominator. The product is exact however large it is, and is
+// rounded once.
+pub fn scale(amount: Int, numerator: Int, denominator: Int, rounding: Round) -> Outcome {
+  // Taking a percentage always works, and never gives more than the whole.
+  claim if amount >= 0 and 0 <= numerator <= denominator and denominator > 0 {
+    result is :value(share) and 0 <= share <= amount
+  }
+
+  // No rounding is out by a whole unit.
+  claim if denominator > 0 and result is :value(share) {
+    (share - 1) * denominator < amount * numerator < (share + 1) * denominator
+  }
+
+  if denominator == 0 { return :fault(:division_by_zero) }
+  or_overflow(amount.mul_div(numerator, denominator, rounding))
+}
+
+inline fn or_overflow(value: Int?) -> Outcome {
+  if value is some(fitting) { :value(fitting) } else { :fault(:overflow) }
+}
+
+spec fn is_exactly(outcome: Outcome, exact: Int) -> Bool {
+  if Int.min_value() <= exact <= Int.max_value() {
+    outcome is :value(value) and value == exact
+  } else {
+    outcome is :fault(:overflow)
+  }
+}
