@@ -1,0 +1,95 @@
+// Runs one call's bytecode. It stops at each call that the code makes, and leaves the machine to
+// decide whether that one has to run. So deep calculations never use the native stack.
+
+import ./arithmetic { Outcome }
+import ./program { Program }
+
+// A call that has started. Its values are stack[base..top], and the first of those are its
+// arguments.
+pub type Activation { formula: u32, next_op: Size, base: Size, pub readonly top: Size }
+
+// When it stops for a call, that call's arguments are the values just below `top`.
+pub type Stop = finished(Outcome) | calls(u32)
+
+// Starts a call, using the part of the stack from `base` on.
+pub inline fn start(
+  program: Program,
+  formula: u32,
+  arguments: [Int],
+  edit stack: List<Int>,
+  base: Size,
+) -> Activation {
+  room = base + program.stack_size(formula)
+  if stack.size < room { stack.grow_to(room, 0) }
+  for at, argument in arguments { stack[base + at] = argument }
+  Activation { formula, next_op: 0, base, top: base + arguments.size }
+}
+
+// Runs until the call finishes or makes another. on_read gets the position of each figure read.
+pub inline fn Activation.run(
+  edit self,
+  program: Program,
+  figures: [Int],
+  edit stack: [Int],
+  on_read: fn(Size),
+) -> Stop {
+  code = program.formulas[@formula].code[..]
+  var at = @next_op, top = @top
+  while at < code.size {
+    decreases code.size - at
+
+    op = code[at]
+    at += 1
+    match op {
+      :constant(value) => {
+        stack[top] = value
+        top += 1
+      }
+      :local(slot) => {
+        stack[top] = stack[@base + slot]
+        top += 1
+      }
+      :figure(number) => {
+        first = top - program.tables[number].shape.size
+        figure =
+          program.locate(number, stack[first..top]) else return :finished(:fault(:no_such_figure))
+        on_read(figure)
+        stack[first] = figures[figure]
+        top = first + 1
+      }
+      :call(formula) => {
+        (@next_op, @top) = (at, top)
+        return :calls(formula)
+      }
+      :apply(operator) => {
+        outcome = arithmetic.apply(operator, stack[top - 2], stack[top - 1])
+        :value(value) = outcome else return :finished(outcome)
+        top -= 1
+        stack[top - 1] = value
+      }
+      :scale(rounding) => {
+        outcome = arithmetic.scale(stack[top - 3], stack[top - 2], stack[top - 1], rounding)
+        :value(value) = outcome else return :finished(outcome)
+        top -= 2
+        stack[top - 1] = value
+      }
+      :skip(count) => at += count
+      :skip_if_zero(count) => {
+        top -= 1
+        if stack[top] == 0 { at += count }
+      }
+      :drop_under(count) => {
+        stack[top - 1 - count] = stack[top - 1]
+        top -= count
+      }
+    }
+  }
+
+  :finished(:value(stack[top - 1]))
+}
+
+// Replaces the arguments of the call that this one stopped for with that call's result.
+pub inline fn Activation.receive(edit self, edit stack: [Int], arity: Size, value: Int) {
+  stack[@top - arity] = value
+  @top = @top - arity + 1
+}
