@@ -1,0 +1,58 @@
+import ../bytecode/arithmetic { Outcome }
+import ../tests/plain { Calculation }
+
+const declarations = """
+  figure rate
+  figure sales[2, 3]
+  formula difference(a, b) = a - b
+  """
+
+// Compiles an expression, and runs it with x as 10.
+fn value_of(expression: Str) -> Outcome {
+  checked = compile("formula f(x) = {expression}\n{declarations}") catch error { panic("{error}") }
+  var fresh = Calculation { figures: Map.of_pairs([(("rate", []), 19), (("sales", [1, 2]), 500)]) }
+  fresh.call(checked, ("f", [10])) catch _ { panic("endless") }
+}
+
+test value_of {
+  "x - 3 - 2"                                    => :value(5)
+  "2 + x * 3 % 7"                                => :value(4)
+  "(2 + x) * -3"                                 => :value(-36)
+  "-x / 4"                                       => :value(-3)
+  "min(x, 3) + max(x, 30)"                       => :value(33)
+  "scale(sales[1, 2], rate, 1000, half_even)"    => :value(10)
+  "difference(x, difference(5, 1))"              => :value(6)
+  "sales[2, 0]"                                  => :fault(:no_such_figure)
+  "(x < 10) + (x <= 10) * 2 + (x > 10) * 4 + (x >= 10) * 8" => :value(10)
+  "(x == 10) + (x != 10) * 2"                    => :value(1)
+  "if x < 5 then 1 else if x < 50 then 2 else 3" => :value(2)
+  "1 + (if x then let y = x + 1 in y * y else 0) + (let y = 3 in y)" => :value(125)
+  "if 0 then 1 else let a = x in let b = a * 2 in 1 + (let c = b in a + c)" => :value(31)
+  "x and 7"                                      => :value(1)
+  "1 or 0 and 0"                                 => :value(1)
+  "not x == 3 and 0"                             => :value(0)
+  "x or 1 / 0"                                   => :value(1)
+  "not x and 1 / 0"                              => :value(0)
+  "x and 1 / 0"                                  => :fault(:division_by_zero)
+}
+
+fn problem(source: Str) -> Text {
+  _ = compile("{declarations}\n{source}") catch error {
+    return "{error.line}:{error.column}: {error.message}"
+  }
+
+  "none"
+}
+
+test problem {
+  "formula f() = y"                                   => "4:15: there's no figure named y"
+  "formula f() = (let y = 1 in y) + y"                => "4:34: there's no figure named y"
+  "formula f() = rate()"                              => "4:15: there's no formula named rate"
+  "formula f() = sales[1]"                            => "4:15: sales takes 2 indexes"
+  "formula f() = difference(1)"                       => "4:15: difference takes 2 arguments"
+  "formula rate() = 1"                                => "4:9: rate is defined twice"
+  "formula f(rate) = 1"                               => "4:11: rate is defined twice"
+  "formula f(x) = let x = 1 in x"                     => "4:20: x is defined twice"
+  "formula f(difference) = difference(difference, 1)" => "none"
+  "figure big[3_000_000_000]"                         => "4:8: the tables hold more than 2,147,483,648 figures"
+}
