@@ -2,3 +2,77 @@
 // figure is amended.
 
 pub module
+
+import scan
+import ./bytecode/arithmetic
+import ./bytecode/program as bytecode
+import ./engine/engine { Engine }
+import ./language/compiler
+
+pub type Program = bytecode.Program
+pub type Table = bytecode.Table
+pub type Formula = bytecode.Formula
+pub type Op = bytecode.Op
+pub type Operator = arithmetic.Operator
+pub type InvalidProgram = bytecode.InvalidProgram
+pub type Flaw = bytecode.Flaw
+pub type Outcome = arithmetic.Outcome
+pub type Fault = arithmetic.Fault
+pub type Runaway = engine.Runaway
+pub type Work = engine.Work
+
+// The program has no figure or formula with this name that takes these indexes or arguments.
+pub type Unknown = figure(Text, List<Int>) | formula(Text, List<Int>)
+
+Unknown is Shown {
+  fn text(self) -> Text {
+    match self {
+      :figure(name, indexes) => "there's no figure {name} at {indexes}"
+      :formula(name, arguments) => "there's no formula {name} that takes {arguments}"
+    }
+  }
+}
+
+// Compiles the formula language. To supply bytecode instead, use Program.new.
+pub fn compile(source: Str) -> Program fails scan.ParseError { compiler.compile(source) }
+
+// A program, its figures and the totals that are kept up to date.
+pub type Machine { engine: Engine }
+
+// Every figure starts at 0. max_new_calls is how many calls one watch or amendment may add, and is
+// there to stop a recursion that never ends before it fills the memory.
+pub fn Machine.new(take program: Program, max_new_calls: Size = 20_000_000) -> Machine {
+  Machine { engine: Engine(program, max_new_calls) }
+}
+
+// Calculates a call, and keeps it up to date from now on as a total. Totals are numbered from 0,
+// and watching one again returns the number that it already has. A failure changes nothing.
+pub fn Machine.watch(edit self, formula: Str, arguments: [Int]) -> Size fails Unknown | Runaway {
+  if @engine.program.formula_number(formula) is some(number)
+      and @engine.program.formulas[number].arity == arguments.size {
+    return @engine.watch(u32(number), arguments)
+  }
+
+  fail Unknown.formula(formula, arguments)
+}
+
+pub fn Machine.total_count(self) -> Size { @engine.totals.size }
+
+pub fn Machine.outcome(self, total: Size) -> Outcome {
+  require total < @total_count()
+
+  @engine.outcome(@engine.totals[total])
+}
+
+// Returns a total's call as it would be written, such as "tax(3)".
+pub fn Machine.name(self, total: Size) -> Text {
+  require total < @total_count()
+
+  @engine.describe(@engine.totals[total])
+}
+
+// Returns how many calls the totals need, which is how many records are held.
+pub fn Machine.call_count(self) -> Size { @engine.call_count() }
+
+// Returns what the latest watch or amendment did.
+pub fn Machine.work(self) -> Work { @engine.work }

@@ -64,7 +64,8 @@ pub type Program {
 }
 
 // Checks bytecode. An instruction refers to a table or a formula by its position in these lists.
-pub fn Program.new(take tables: List<Table>, take formulas: List<Formula>) -> Program {
+pub fn Program.new(take tables: List<Table>, take formulas: List<Formula>) -> Program
+    fails InvalidProgram {
   var names = Map<Text, Meaning>(), table_starts = List<Size>(), figure_count = 0
   for position, declared in tables {
     define(edit names, declared.name, :table(position))
@@ -82,7 +83,13 @@ pub fn Program.new(take tables: List<Table>, take formulas: List<Formula>) -> Pr
   Program { tables, formulas, figure_count, table_starts, stack_sizes, names }
 }
 
-pub fn Program.meaning(self, name: Str) -> Meaning? { @names.get(name) }
+pub fn Program.table_number(self, name: Str) -> Size? {
+  if @names.get(name) is some(:table(number)) { number } else { none }
+}
+
+pub fn Program.formula_number(self, name: Str) -> Size? {
+  if @names.get(name) is some(:formula(number)) { number } else { none }
+}
 
 // Returns the most values that one call of a formula can have on its stack.
 pub fn Program.stack_size(self, formula: Size) -> Size { @stack_sizes[formula] }

@@ -32,7 +32,7 @@ test "a formula's stack has room for its arguments and its deepest point" {
 
 test "each figure has a position of its own" {
   program = Program([Table { name: "rate" }, Table { name: "sales", shape: [2, 3] }], [])
-  expect program.figure_count == 7 and program.meaning("sales") == :table(1)
+  expect program.figure_count == 7 and program.table_number("sales") == 1
   expect program.locate(0, []) == 0
   expect program.locate(1, [0, 0]) == 1 and program.locate(1, [1, 2]) == 6
 

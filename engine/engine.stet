@@ -1,0 +1,118 @@
+// Holds a calculation: its figures, every call that its totals need, and what each of those read.
+
+part evaluation
+
+import ../bytecode/arithmetic { Fault, Outcome }
+import ../bytecode/interpreter { Activation }
+import ../bytecode/program { Program }
+import ./calls { CallId, CallTable }
+import ./reads { Reads, Source }
+
+// A calculation that can't be finished.
+pub type Runaway =
+  | circular(Text)        // This call, such as "owner(3)", needs its own result.
+  | too_many_calls(Size)  // It would add more calls than this, the machine's max_new_calls.
+
+Runaway is Shown {
+  fn text(self) -> Text {
+    match self {
+      :circular(call) => "{call} depends on itself"
+      :too_many_calls(limit) => "it needs more than max_new_calls, which is {limit.with_commas()}"
+    }
+  }
+}
+
+// What one operation did, as counts of calls.
+pub data Work {
+  added: Int = 0,    // These were run for the first time.
+  dropped: Int = 0,  // These are no longer needed, and were forgotten.
+}
+
+type Status =
+  | clean    // Its outcome is right.
+  | stale    // It has to run before its outcome is used.
+  | dropped  // Its id is vacant.
+
+// The outcome is kept as two fields, which take less room than an Outcome does.
+type CallState {
+  amount: Int = 0,
+  fault: Fault? = none,
+  status: Status = :stale,
+  is_active: Bool = false,
+  is_total: Bool = false,
+}
+
+pub type Engine {
+  pub readonly program: Program,
+  pub readonly figures: List<Int>,
+  pub readonly totals: List<CallId>,
+  pub readonly work: Work = Work {},
+  max_new_calls: Size,
+  total_numbers: Map<CallId, Size> = Map(),
+  calls: CallTable,
+  states: List<CallState> = [],
+  reads: Reads,
+
+  // The rest only means something during an operation.
+  frames: List<Frame> = [],
+  stack: List<Int> = [],
+  // What the running calls have read so far. A call's record is only replaced when it finishes.
+  new_reads: List<Source> = [],
+  // Calls that may have no readers left.
+  unread: List<CallId> = [],
+}
+
+pub fn Engine.new(take program: Program, max_new_calls: Size) -> Engine {
+  figures = List.filled(program.figure_count, 0)
+  reads = Reads(program.figure_count)
+  Engine { program, figures, totals: [], max_new_calls, calls: CallTable(), reads }
+}
+
+// Makes a call a total, if it isn't one already, and returns that total's number.
+pub fn Engine.watch(edit self, formula: u32, arguments: [Int]) -> Size fails Runaway {
+  @work = Work {}
+  (call, is_new) = @calls.find_or_add(formula, arguments)
+  if is_new {
+    _ = {
+      @admit(call)
+      @settle(call)
+    } catch runaway {
+      @unwind()
+      @drop_unread()
+      fail runaway
+    }
+  }
+
+  if @total_numbers.get(call) is some(number) { return number }
+  @states[Int(call)].is_total = true
+  @total_numbers[call] = @totals.size
+  @totals.push(call)
+  @totals.size - 1
+}
+
+pub inline fn Engine.outcome(self, call: CallId) -> Outcome {
+  state = @states[Int(call)]
+  if state.fault is some(fault) { :fault(fault) } else { :value(state.amount) }
+}
+
+pub fn Engine.call_count(self) -> Size { @calls.size }
+
+// Returns a call as it would be written, such as "tax(3)".
+pub fn Engine.describe(self, call: CallId) -> Text {
+  arguments = @calls.arguments(call).map(argument => "{argument}")
+  "{@program.formulas[@calls.formula(call)].name}({arguments.join(", ")})"
+}
+
+// Forgets each call that nothing reads any more, and then those that only they read.
+fn Engine.drop_unread(edit self) {
+  while @unread.pop() is some(call) {
+    edit state = @states[Int(call)]
+    if state.status is :dropped or state.is_total { continue }
+    if @reads.reader_count(Source.of_call(call)) > 0 { continue }
+
+    state.status = :dropped
+    @reads.record(call, [], edit @unread)
+    @calls.remove(call)
+    @work.dropped += 1
+  }
+}

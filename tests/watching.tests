@@ -1,0 +1,60 @@
+import recalc { Formula, Machine, Program, compile }
+
+const fibonacci = "formula fib(n) = if n < 2 then n else fib(n - 1) + fib(n - 2)"
+
+test "a call that's made many times is run once" {
+  var machine = Machine(compile(fibonacci))
+  total = machine.watch("fib", [90])
+  expect machine.outcome(total) == :value(2_880_067_194_370_816_120)
+  expect machine.name(total) == "fib(90)" and machine.work().added == 91
+}
+
+test "totals share their calls, and each has one number" {
+  var machine = Machine(compile(fibonacci))
+  expect machine.watch("fib", [10]) == 0
+  expect machine.watch("fib", [5]) == 1 and machine.work().added == 0
+  expect machine.watch("fib", [10]) == 0 and machine.total_count() == 2
+  expect machine.outcome(1) == :value(5)
+}
+
+test "a fault stops each caller" {
+  var machine = Machine(compile(fibonacci))
+  expect machine.outcome(machine.watch("fib", [100])) == :fault(:overflow)
+}
+
+test "bytecode can be supplied directly" {
+  double = Formula { name: "double", arity: 1, code: [:local(0), :constant(2), :apply(:multiply)] }
+  var machine = Machine(Program([], [double]))
+  expect machine.outcome(machine.watch("double", [21])) == :value(42)
+}
+
+test "calls can be far deeper than the native stack" {
+  var machine = Machine(compile("formula count(n) = if n == 0 then 0 else count(n - 1) + 1"))
+  expect machine.outcome(machine.watch("count", [200_000])) == :value(200_000)
+}
+
+test "an unknown formula is refused" {
+  var machine = Machine(compile("figure rate {fibonacci}"))
+  expect machine.watch("rate", []) fails recalc.Unknown.formula("rate", [])
+  expect machine.watch("fib", [1, 2]) fails recalc.Unknown.formula("fib", [1, 2])
+}
+
+test "a calculation that never ends is refused, and leaves nothing behind" {
+  source = """
+    {fibonacci}
+    formula ring(n) = fib(n + 5) + ring((n + 1) % 3)
+    formula climb(n) = fib(8) + climb(n + 1)
+    """
+  var machine = Machine(compile(source), max_new_calls: 100)
+  _ = machine.watch("fib", [3])
+  expect machine.watch("ring", [0]) fails recalc.Runaway.circular("ring(0)")
+  expect machine.watch("climb", [0]) fails recalc.Runaway.too_many_calls(100)
+  expect machine.total_count() == 1 and machine.call_count() == 4
+  expect machine.outcome(machine.watch("fib", [10])) == :value(55)
+}
+
+test "max_new_calls allows exactly that many" {
+  var machine = Machine(compile(fibonacci), max_new_calls: 10)
+  expect machine.watch("fib", [10]) fails recalc.Runaway.too_many_calls(10)
+  expect machine.watch("fib", [9]) succeeds
+}
