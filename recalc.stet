@@ -19,6 +19,7 @@ pub type Flaw = bytecode.Flaw
 pub type Outcome = arithmetic.Outcome
 pub type Fault = arithmetic.Fault
 pub type Runaway = engine.Runaway
+pub type Change = engine.Change
 pub type Work = engine.Work
 
 // The program has no figure or formula with this name that takes these indexes or arguments.
@@ -56,6 +57,17 @@ pub fn Machine.watch(edit self, formula: Str, arguments: [Int]) -> Size fails Un
   fail Unknown.formula(formula, arguments)
 }
 
+// Sets a figure, and returns the totals that changed, in the order of their numbers. A failure
+// changes nothing. Until something is watched this calculates nothing, so use it to load figures.
+pub fn Machine.amend(edit self, figure: Str, indexes: [Int], value: Int) -> List<Change>
+    fails Unknown | Runaway {
+  @engine.amend(@locate(figure, indexes), value)
+}
+
+pub fn Machine.figure(self, figure: Str, indexes: [Int]) -> Int fails Unknown {
+  @engine.figures[@locate(figure, indexes)]
+}
+
 pub fn Machine.total_count(self) -> Size { @engine.totals.size }
 
 pub fn Machine.outcome(self, total: Size) -> Outcome {
@@ -76,3 +88,12 @@ pub fn Machine.call_count(self) -> Size { @engine.call_count() }
 
 // Returns what the latest watch or amendment did.
 pub fn Machine.work(self) -> Work { @engine.work }
+
+fn Machine.locate(self, figure: Str, indexes: [Int]) -> Size fails Unknown {
+  if @engine.program.table_number(figure) is some(number)
+      and @engine.program.locate(number, indexes) is some(position) {
+    return position
+  }
+
+  fail Unknown.figure(figure, indexes)
+}

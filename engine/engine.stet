@@ -1,12 +1,12 @@
 // Holds a calculation: its figures, every call that its totals need, and what each of those read.
 
-part evaluation
+part amendment, evaluation
 
 import ../bytecode/arithmetic { Fault, Outcome }
 import ../bytecode/interpreter { Activation }
 import ../bytecode/program { Program }
 import ./calls { CallId, CallTable }
-import ./reads { Reads, Source }
+import ./reads { ReadId, Reads, Source, no_read }
 
 // A calculation that can't be finished.
 pub type Runaway =
@@ -25,19 +25,24 @@ Runaway is Shown {
 // What one operation did, as counts of calls.
 pub data Work {
   added: Int = 0,    // These were run for the first time.
+  rerun: Int = 0,    // These were run again, because something that they had read had changed.
+  checked: Int = 0,  // These had their records checked, and didn't have to be rerun.
+  marked: Int = 0,   // These were noted as depending on the figure.
   dropped: Int = 0,  // These are no longer needed, and were forgotten.
 }
 
 type Status =
+  | unrun    // It has no outcome or record yet.
   | clean    // Its outcome is right.
-  | stale    // It has to run before its outcome is used.
+  | suspect  // It read a call that may have changed.
+  | stale    // It read something that has changed.
   | dropped  // Its id is vacant.
 
 // The outcome is kept as two fields, which take less room than an Outcome does.
 type CallState {
   amount: Int = 0,
   fault: Fault? = none,
-  status: Status = :stale,
+  status: Status = :unrun,
   is_active: Bool = false,
   is_total: Bool = false,
 }
@@ -54,12 +59,18 @@ pub type Engine {
   reads: Reads,
 
   // The rest only means something during an operation.
+  allowance: Int = 0,  // The most that work.added may reach.
   frames: List<Frame> = [],
   stack: List<Int> = [],
   // What the running calls have read so far. A call's record is only replaced when it finishes.
   new_reads: List<Source> = [],
   // Calls that may have no readers left.
   unread: List<CallId> = [],
+  // Marked calls whose readers haven't been marked yet.
+  frontier: List<CallId> = [],
+  // Marked totals that have left the frontier.
+  due: List<CallId> = [],
+  changes: List<Change> = [],
 }
 
 pub fn Engine.new(take program: Program, max_new_calls: Size) -> Engine {
@@ -71,6 +82,7 @@ pub fn Engine.new(take program: Program, max_new_calls: Size) -> Engine {
 // Makes a call a total, if it isn't one already, and returns that total's number.
 pub fn Engine.watch(edit self, formula: u32, arguments: [Int]) -> Size fails Runaway {
   @work = Work {}
+  @allowance = @max_new_calls
   (call, is_new) = @calls.find_or_add(formula, arguments)
   if is_new {
     _ = {
