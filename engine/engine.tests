@@ -1,0 +1,146 @@
+// Runs random amendments on random programs, and compares each with a fresh calculation.
+
+import random { Rng }
+import ../language/compiler
+import ../tests/generated
+import ../tests/plain { Calculation, Key }
+
+// What the engine should hold: a fresh calculation of these totals.
+data Model { totals: List<Key>, fresh: Calculation }
+
+// Returns none if the calculation never ends.
+fn calculate(program: Program, take figures: Map<Key, Int>, take totals: List<Key>) -> Model? {
+  var fresh = Calculation { figures }
+  for total in totals {
+    _ = fresh.call(program, total) catch _ { return none }
+  }
+
+  Model { totals, fresh }
+}
+
+fn Model.outcome(self, total: Size) -> Outcome {
+  @fresh.records.get(@totals[total])?.outcome else panic("each total was calculated")
+}
+
+fn Engine.key_of(self, source: Source) -> Key {
+  call = source.call() else return ("x", [Int(u32(source)) / 2])
+  (@program.formulas[@calls.formula(call)].name, copy @calls.arguments(call))
+}
+
+// The engine holds just the calls that a fresh calculation makes, with the same outcomes and reads.
+// So nothing that's only in a branch that isn't taken has a record that could trigger work.
+fn expect_same_records(engine: Engine, model: Model) {
+  expect engine.call_count() == model.fresh.records.size
+  for id, state in engine.states {
+    if state.status is :dropped { continue }
+
+    call = CallId(u32(id))
+    var sources = List<Key>(), next = engine.reads.first(call)
+    while next != no_read {
+      sources.push(engine.key_of(engine.reads.source(next)))
+      next = engine.reads.next(next)
+    }
+
+    record = model.fresh.records.get(engine.key_of(Source.of_call(call)))
+    expect record?.outcome == engine.outcome(call)
+    expect record.map(found => found.reads.map(each => each.0)) == sources
+    expect state.status is :clean and not state.is_active
+  }
+
+  for figure, value in engine.figures {
+    expect value == (model.fresh.figures.get(("x", [figure])) else 0)
+  }
+}
+
+// The only calls that run are those that a fresh calculation makes, and that are new or read
+// something different from what they read before.
+fn expect_least_work(work: Work, before: Model, after: Model) {
+  was = before.fresh.records
+  now = after.fresh.records
+  expect work.added == now.count((key, _) => not was.has(key))
+  expect work.dropped == was.count((key, _) => not now.has(key))
+  expect work.rerun
+    == now.count((key, record) => was.get(key) is some(earlier) and earlier.reads != record.reads)
+}
+
+// The only calls that are looked at are those that depended on the figure.
+fn expect_local_work(work: Work, before: Model, figure: Key) {
+  // Each record comes after those of the calls that it read.
+  var affected = Set.of([figure])
+  for key, record in before.fresh.records {
+    if record.reads.any(each => affected.has(each.0)) { affected.add(key) }
+  }
+
+  expect work.marked < affected.size and work.rerun + work.checked < affected.size
+}
+
+fn try_amendment(edit engine: Engine, edit model: Model, edit rng: Rng) {
+  (figure, value) = (rng.below(generated.figure_count), rng.below(4))
+  var figures = copy model.fresh.figures
+  figures[("x", [figure])] = value
+  after = calculate(engine.program, figures, model.totals) else {
+    expect engine.amend(figure, value) fails :circular(_)
+    return
+  }
+
+  expected = List.filled_by(model.totals.size, total => {
+    Change { total, before: model.outcome(total), after: after.outcome(total) }
+  })
+
+  expect engine.amend(figure, value) == expected.filter(change => change.before != change.after)
+  expect_least_work(engine.work, model, after)
+  expect_local_work(engine.work, model, ("x", [figure]))
+  model = after
+}
+
+fn try_watching(edit engine: Engine, edit model: Model, edit rng: Rng) {
+  (formula, argument) =
+    (rng.below(1 + 2 * model.totals.size) % generated.formula_count, rng.below(3))
+  key: Key = ("f{formula}", [argument])
+  var totals = copy model.totals
+  totals.push_unique(key)
+  after = calculate(engine.program, model.fresh.figures, totals) else {
+    expect engine.watch(u32(formula), [argument]) fails :circular(_)
+    return
+  }
+
+  expect engine.watch(u32(formula), [argument]) == after.totals.find(key)
+  expect_least_work(engine.work, model, after)
+  model = after
+}
+
+fn random_engine(edit rng: Rng) -> (Engine, Model) {
+  program = compiler.compile(generated.program_text(edit rng)) catch error { panic("{error}") }
+  (Engine(program, 1000), Model { totals: [], fresh: Calculation {} })
+}
+
+test "every amendment matches a fresh calculation, and runs no more than it must" (seed: u64) {
+  var rng = random.new(seed)
+  var (engine, model) = random_engine(edit rng)
+  for step in 0..40 {
+    if step == 0 or rng.chance(0.06) {
+      try_watching(edit engine, edit model, edit rng)
+    } else {
+      try_amendment(edit engine, edit model, edit rng)
+    }
+
+    expect_same_records(engine, model)
+  }
+}
+
+test "an amendment that's stopped partway by the limit changes nothing" (seed: u64) {
+  var rng = random.new(seed)
+  var (engine, model) = random_engine(edit rng)
+  for _ in 0..2 { try_watching(edit engine, edit model, edit rng) }
+  for _ in 0..20 {
+    var limited = copy engine
+    limited.max_new_calls = rng.below(3)
+    _ = limited.amend(rng.below(generated.figure_count), rng.below(4)) catch _ {
+      engine = Engine { ..limited, max_new_calls: 1000 }
+      expect_same_records(engine, model)
+      []
+    }
+
+    try_amendment(edit engine, edit model, edit rng)
+  }
+}
