@@ -8,7 +8,8 @@ pub type Fault = overflow | division_by_zero | no_such_figure
 pub type Outcome = value(Int) | fault(Fault)
 
 // `divide` rounds toward negative infinity, and `remainder` is what that leaves. A comparison gives
-// 1 if it's true and 0 if it isn't.
+// 1 if it's true and 0 if it isn't. `split` gives the roundest binary number that's strictly
+// between its operands, or the first operand if there's none.
 pub type Operator =
   | add
   | subtract
@@ -17,6 +18,7 @@ pub type Operator =
   | remainder
   | min
   | max
+  | split
   | equal
   | not_equal
   | less
@@ -43,6 +45,7 @@ pub inline fn apply(operator: Operator, a: Int, b: Int) -> Outcome {
     :remainder => :value(a.floor_mod(b))
     :min => :value(min(a, b))
     :max => :value(max(a, b))
+    :split => :value(split_point(a, b))
     :equal => :value(Int(a == b))
     :not_equal => :value(Int(a != b))
     :less => :value(Int(a < b))
@@ -67,6 +70,18 @@ pub fn scale(amount: Int, numerator: Int, denominator: Int, rounding: Round) -> 
 
   if denominator == 0 { return :fault(:division_by_zero) }
   or_overflow(amount.mul_div(numerator, denominator, rounding))
+}
+
+// Splitting a range at a round number, and not at its middle, means that most of its parts stay the
+// same when one of its ends moves.
+fn split_point(from: Int, to: Int) -> Int {
+  // Both parts are shorter than the whole, so splitting comes to an end.
+  claim if from + 1 < to { from < result < to } else { result == from }
+
+  if to <= from or to - 1 == from { return from }
+  if from < 0 and to > 0 { return 0 }
+  low_bits = (from ^ (to - 1)).bit_width() - 1
+  (to - 1) & (-1 << low_bits)
 }
 
 inline fn or_overflow(value: Int?) -> Outcome {

@@ -1,20 +1,26 @@
 test apply {
-  :add, Int.max_value(), 1        => :fault(:overflow)
-  :subtract, 0, Int.min_value()   => :fault(:overflow)
-  :multiply, 1 << 32, 1 << 31     => :fault(:overflow)
-  :multiply, -(1 << 32), 1 << 31  => :value(Int.min_value())
-  :divide, 7, 2                   => :value(3)
-  :divide, -7, 2                  => :value(-4)
-  :divide, 7, -2                  => :value(-4)
-  :divide, 7, -1                  => :value(-7)
-  :divide, 7, 0                   => :fault(:division_by_zero)
-  :divide, Int.min_value(), -1    => :fault(:overflow)
-  :remainder, -7, 2               => :value(1)
-  :remainder, 7, -2               => :value(-1)
-  :remainder, 7, 0                => :fault(:division_by_zero)
-  :remainder, Int.min_value(), -1 => :value(0)
-  :min, 3, -4                     => :value(-4)
-  :max, 3, -4                     => :value(3)
+  :add, Int.max_value(), 1                 => :fault(:overflow)
+  :subtract, 0, Int.min_value()            => :fault(:overflow)
+  :multiply, 1 << 32, 1 << 31              => :fault(:overflow)
+  :multiply, -(1 << 32), 1 << 31           => :value(Int.min_value())
+  :divide, 7, 2                            => :value(3)
+  :divide, -7, 2                           => :value(-4)
+  :divide, 7, -2                           => :value(-4)
+  :divide, 7, -1                           => :value(-7)
+  :divide, 7, 0                            => :fault(:division_by_zero)
+  :divide, Int.min_value(), -1             => :fault(:overflow)
+  :remainder, -7, 2                        => :value(1)
+  :remainder, 7, -2                        => :value(-1)
+  :remainder, 7, 0                         => :fault(:division_by_zero)
+  :remainder, Int.min_value(), -1          => :value(0)
+  :min, 3, -4                              => :value(-4)
+  :split, 0, 12                            => :value(8)
+  :split, 0, 16                            => :value(8)
+  :split, 9, 16                            => :value(12)
+  :split, -12, 0                           => :value(-8)
+  :split, Int.min_value(), Int.max_value() => :value(0)
+  :split, 4, 5                             => :value(4)
+  :max, 3, -4                              => :value(3)
 }
 
 fn against_one(operator: Operator) -> List<Bool> {

@@ -1,8 +1,11 @@
 // Compiles the formula language to bytecode.
 
+part sums
+
 import scan
+import ../bytecode/arithmetic { Operator }
 import ../bytecode/program { Formula, Meaning, Op, Program, Table }
-import ./syntax { Branch, Declarations, Expression, Name }
+import ./syntax { Branch, Declarations, Expression, FormulaDeclaration, Name, Sum }
 
 // What's wrong with the source, and the byte offset where it is.
 type Mistake { offset: Size, message: Text }
@@ -12,7 +15,7 @@ type Compiler { names: Map<Text, Meaning>, tables: List<Table>, formulas: List<F
 
 // The code for one formula so far. `depth` counts the values that it leaves on the stack, and
 // `locals` has the slot of each parameter and `let` that's in scope.
-type Body { code: List<Op> = [], depth: Int = 0, locals: Map<Text, u32> = Map() }
+type Body { formula: Text, code: List<Op> = [], depth: Int = 0, locals: Map<Text, u32> = Map() }
 
 pub fn compile(source: Str) -> Program fails scan.ParseError {
   declarations = syntax.parse(source)
@@ -28,28 +31,33 @@ fn translate(declarations: Declarations) -> Program fails Mistake {
     compiler.tables.push(Table { name: declared.name.text, shape: declared.shape })
   }
 
-  for position, declared in declarations.formulas {
-    compiler.define(declared.name, :formula(position))
-    arity = declared.parameters.size
-    compiler.formulas.push(Formula { name: declared.name.text, arity, code: [] })
-  }
-
-  for position, declared in declarations.formulas {
-    var body = Body {}
-    for parameter in declared.parameters {
-      body.depth += 1
-      compiler.name_top_value(edit body, parameter)
-    }
-
-    compiler.emit(edit body, declared.body)
-    compiler.formulas[position].code = take body.code
-  }
+  for declared in declarations.formulas { _ = compiler.declare_formula(declared) }
+  for position, declared in declarations.formulas { compiler.write_formula(position, declared) }
 
   Program(take compiler.tables, take compiler.formulas) catch problem {
     if problem is not :too_many_figures { panic("the compiler wrote bad bytecode: {problem}") }
     last = declarations.tables[declarations.tables.size - 1]
     fail mistake(last.name, "{problem}")
   }
+}
+
+// Returns the formula's position.
+fn Compiler.declare_formula(edit self, declared: FormulaDeclaration) -> Size {
+  position = @formulas.size
+  @define(declared.name, :formula(position))
+  @formulas.push(Formula { name: declared.name.text, arity: declared.parameters.size, code: [] })
+  position
+}
+
+fn Compiler.write_formula(edit self, position: Size, declared: FormulaDeclaration) fails Mistake {
+  var body = Body { formula: declared.name.text }
+  for parameter in declared.parameters {
+    body.depth += 1
+    @name_top_value(edit body, parameter)
+  }
+
+  @emit(edit body, declared.body)
+  @formulas[position].code = take body.code
 }
 
 fn Compiler.define(edit self, name: Name, meaning: Meaning) {
@@ -68,6 +76,7 @@ fn Compiler.name_top_value(self, edit body: Body, name: Name) {
 }
 
 // Writes code that pushes an expression's value.
+// allow(may-not-terminate): It follows the syntax tree, whose depth the parser limits.
 fn Compiler.emit(edit self, edit body: Body, expression: Expression) fails Mistake {
   depth = body.depth
   match expression {
@@ -87,6 +96,7 @@ fn Compiler.emit(edit self, edit body: Body, expression: Expression) fails Mista
       }
     }
     :choice(branches, otherwise) => @emit_choice(edit body, branches, otherwise)
+    :sum(sum) => @emit_sum(edit body, sum)
     :bindings(bound, value) => {
       for (name, named_value) in bound {
         @emit(edit body, named_value)

@@ -28,12 +28,30 @@ test value_of {
   "if x < 5 then 1 else if x < 50 then 2 else 3" => :value(2)
   "1 + (if x then let y = x + 1 in y * y else 0) + (let y = 3 in y)" => :value(125)
   "if 0 then 1 else let a = x in let b = a * 2 in 1 + (let c = b in a + c)" => :value(31)
+  "sum(i in 0..2, sum(j in 0..3, sales[i, j] + x))" => :value(560)
+  "let y = 2 in sum(i in 1..x, sum(j in 0..i, if j == 0 then y else 0))" => :value(18)
+  "sum(i in 0..2, i) + sum(i in 0..2, 10)"       => :value(21)
+  "sum(i in x..x, 1 / 0)"                        => :value(0)
+  "sum(i in 9223372036854775806..9223372036854775807, 1)" => :value(1)
+  "sum(i in 9223372036854775807..-9223372036854775807, 1)" => :value(0)
   "x and 7"                                      => :value(1)
   "1 or 0 and 0"                                 => :value(1)
   "not x == 3 and 0"                             => :value(0)
   "x or 1 / 0"                                   => :value(1)
   "not x and 1 / 0"                              => :value(0)
   "x and 1 / 0"                                  => :fault(:division_by_zero)
+}
+
+test "a sum adds each term of its range once" (from: i8, to: i8) {
+  var expected = 0
+  for i in Int(from)..Int(to) { expected += i * i * i + 10 }
+  expect value_of("sum(i in {from}..{to}, i * i * i + x)") == :value(expected)
+}
+
+test "nested sums make one formula each, at any depth that parses" {
+  var body = "1"
+  for level in 0..198 { body = "sum(i{level} in 0..1, {body})" }
+  expect compile("formula f() = {body}").formulas.size == 199
 }
 
 fn problem(source: Str) -> Text {
@@ -53,6 +71,8 @@ test problem {
   "formula rate() = 1"                                => "4:9: rate is defined twice"
   "formula f(rate) = 1"                               => "4:11: rate is defined twice"
   "formula f(x) = let x = 1 in x"                     => "4:20: x is defined twice"
+  "formula f(i) = sum(i in 0..9, i)"                  => "4:20: i is defined twice"
+  "formula f() = sum(i in 0..i, 1)"                   => "4:27: there's no figure named i"
   "formula f(difference) = difference(difference, 1)" => "none"
   "figure big[3_000_000_000]"                         => "4:8: the tables hold more than 2,147,483,648 figures"
 }

@@ -16,8 +16,10 @@ pub type Expression =
   | scale(List<Expression>, Round)
   | choice(List<Branch>, Expression)
   | bindings(List<(Name, Expression)>, Expression)
+  | sum(Sum)
 
 pub data Branch { condition: Expression, value: Expression }
+pub data Sum { index: Name, from: Expression, to: Expression, term: Expression }
 
 pub data TableDeclaration { name: Name, shape: List<Size> }
 pub data FormulaDeclaration { name: Name, parameters: List<Name>, body: Expression }
@@ -27,6 +29,7 @@ const word_bytes = ascii_set_where(c => c.is_letter() or c.is_digit() or c == '_
 
 const keywords: List<Text> = [
   "figure", "formula", "if", "then", "else", "let", "in", "and", "or", "not", "min", "max", "scale",
+  "sum",
 ]
 
 // From the loosest binding to the tightest.
@@ -102,9 +105,9 @@ fn conjunction(edit input: Scanner) -> Expression {
 }
 
 fn comparison(edit input: Scanner) -> Expression {
-  left = chain(edit input, :addition)
+  left = addition(edit input)
   operator = eat_operator(edit input, :comparison) else return left
-  right = chain(edit input, :addition)
+  right = addition(edit input)
 
   // `0 <= x < 9` would compare 9 with the 0 or 1 of the first test, which nobody means.
   if eat_operator(edit input, :comparison) is not none {
@@ -114,18 +117,26 @@ fn comparison(edit input: Scanner) -> Expression {
   :chain(left, [(operator, right)])
 }
 
-fn chain(edit input: Scanner, level: Level) -> Expression {
-  first = chain_item(edit input, level)
+fn addition(edit input: Scanner) -> Expression {
+  chain(edit input, :addition, (edit rest) => multiplication(edit rest))
+}
+
+fn multiplication(edit input: Scanner) -> Expression {
+  chain(edit input, :multiplication, (edit rest) => operand(edit rest))
+}
+
+fn chain<E>(
+  edit input: Scanner,
+  level: Level,
+  item: fn(edit Scanner) -> Expression fails E,
+) -> Expression {
+  first = item(edit input)
   var rest = List<(Operator, Expression)>()
   while eat_operator(edit input, level) is some(operator) {
-    rest.push((operator, chain_item(edit input, level)))
+    rest.push((operator, item(edit input)))
   }
 
   if rest.is_empty() { first } else { :chain(first, rest) }
-}
-
-fn chain_item(edit input: Scanner, level: Level) -> Expression {
-  if level is :addition { chain(edit input, :multiplication) } else { operand(edit input) }
 }
 
 fn operand(edit input: Scanner) -> Expression {
@@ -146,6 +157,7 @@ fn operand(edit input: Scanner) -> Expression {
   if eat_keyword(edit input, "min") { return min_or_max(edit input, :min) }
   if eat_keyword(edit input, "max") { return min_or_max(edit input, :max) }
   if eat_keyword(edit input, "scale") { return scale(edit input) }
+  if eat_keyword(edit input, "sum") { return sum(edit input) }
 
   name = parse_name(edit input, wanted: "a value")
   if input.eat_token("(") { return :call(name, expressions(edit input, ")")) }
@@ -188,6 +200,15 @@ fn scale(edit input: Scanner) -> Expression {
     else fail input.error("expected one of {Round.all.map(each => each.name).join(", ")}")
   input.expect_token(")")
   :scale(operands, rounding)
+}
+
+fn sum(edit input: Scanner) -> Expression {
+  input.expect_token("(")
+  index = parse_name(edit input)
+  expect_keyword(edit input, "in")
+  from = expression_before(edit input, "..")
+  to = expression_before(edit input, ",")
+  :sum(Sum { index, from, to, term: expression_before(edit input, ")") })
 }
 
 fn negation(take value: Expression) -> Expression { :chain(value, [(:equal, :number(0))]) }

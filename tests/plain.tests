@@ -102,6 +102,7 @@ pub fn operate(operator: Operator, a: i128, b: i128) -> Outcome {
     :remainder => if b == 0 { return :fault(:division_by_zero) } else { a - a.floor_div(b) * b }
     :min => if a < b { a } else { b }
     :max => if a < b { b } else { a }
+    :split => roundest_between(a, b)
     :equal => if a == b { 1 } else { 0 }
     :not_equal => if a == b { 0 } else { 1 }
     :less => if a < b { 1 } else { 0 }
@@ -109,6 +110,17 @@ pub fn operate(operator: Operator, a: i128, b: i128) -> Outcome {
     :greater => if b < a { 1 } else { 0 }
     :greater_or_equal => if a < b { 0 } else { 1 }
   })
+}
+
+fn roundest_between(a: i128, b: i128) -> i128 {
+  var step: i128 = 1 << 64
+  while step > 0 {
+    multiple = (a.floor_div(step) + 1) * step
+    if multiple < b { return multiple }
+    step /= 2
+  }
+
+  a
 }
 
 fn quotient(dividend: i128, divisor: i128, rounding: Round) -> Outcome {

@@ -1,0 +1,47 @@
+// An amendment's work is counted in calls, so these tests don't depend on the machine's speed.
+
+import recalc { Machine, compile }
+
+// Counts every call that the latest amendment did anything with.
+fn effort(machine: Machine) -> Int {
+  work = machine.work()
+  work.added + work.rerun + work.checked + work.marked + work.dropped
+}
+
+const long_sum = """
+  figure count
+  figure extra
+  figure x[20_000]
+  formula total() = let unused = extra in sum(i in 0..count, x[i] + 1)
+  """
+
+fn watching_long_sum() -> Machine {
+  var machine = Machine(compile(long_sum))
+  _ = machine.amend("count", [], 10_000)
+  _ = machine.watch("total", [])
+  machine
+}
+
+test "amending one term of a long sum reruns one path through it" {
+  var machine = watching_long_sum()
+  _ = machine.amend("x", [4321], 5)
+  expect machine.outcome(0) == :value(10_005) and machine.work().rerun == 13
+  expect effort(machine) < 30
+}
+
+test "moving the end of a long sum keeps the rest of it" {
+  var machine = watching_long_sum()
+  _ = machine.amend("count", [], 10_002)
+  expect machine.outcome(0) == :value(10_002) and effort(machine) < 30
+}
+
+test "a sum doesn't depend on a local that its term doesn't use" {
+  var machine = watching_long_sum()
+  expect machine.amend("extra", [], 1).is_empty() and effort(machine) == 2
+}
+
+test "other totals cost an amendment nothing" {
+  var machine = Machine(compile("figure x[5000] formula double(i) = x[i] * 2"))
+  for i in 0..5000 { _ = machine.watch("double", [i]) }
+  expect machine.amend("x", [4000], 1).size == 1 and effort(machine) == 2
+}
