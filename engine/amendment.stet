@@ -1,8 +1,8 @@
 // Passes a changed figure on to the totals.
 //
-// A call that read something that has changed is stale, and a call that depends on a stale one is
-// suspect. Marks spread up from the figure, and run nothing. Then each marked total is settled from
-// the top down, which only reaches the calls that a fresh calculation would make.
+// Marks spread up from the figure, and run nothing. A call is only settled when it's certain that a
+// fresh calculation would make it, and settling works from the top down, so a branch that's no
+// longer taken is never reached.
 
 part of engine
 
@@ -31,31 +31,36 @@ pub fn Engine.amend(edit self, figure: Size, value: Int) -> List<Change> fails R
 
 fn Engine.propagate(edit self, figure: Size, value: Int, allowance: Int) fails Runaway {
   @allowance = allowance
+  @rank_step = 1
   @figures[figure] = value
   @mark_readers(Source.of_figure(figure), :stale)
-  while @frontier.pop() is some(call) {
-    if @states[Int(call)].is_total { @due.push(call) }
-    @mark_readers(Source.of_call(call), :suspect)
-  }
 
-  // A total stays in the list until it's settled, in case this is abandoned.
-  while @due.last() is some(total) {
-    if @states[Int(total)].status is not :clean { @settle(total) }
-    _ = @due.pop()
-  }
-}
+  // Whether the records still lead from some total to each call in the frontier.
+  var is_attached = false
+  loop {
+    if @unread.is_empty() { is_attached = true }
 
-fn Engine.mark_readers(edit self, source: Source, status: Status) {
-  @reads.each_reader(source, reader => {
-    edit state = @states[Int(reader)]
-    if state.status is :clean {
-      state.status = status
-      @frontier.push(reader)
-      @work.marked += 1
-    } else if status is :stale {
-      state.status = :stale
+    // A total stays in the list until it's settled, in case this is abandoned.
+    if @due.last() is some(total) {
+      is_attached = false
+      if @states[Int(total)].status is not :clean { @settle(total) }
+      _ = @due.pop()
+      continue
     }
-  })
+
+    lowest = @lowest_marked() else return
+    if is_attached and @frontier.size == 1 {
+      // Every path from a total to a change goes through this call, so a fresh calculation is the
+      // same as the old one until it gets here. If its outcome is the same too, nothing above it is
+      // ever visited. Settling it can only detach calls beneath it, so is_attached stays true.
+      @settle(lowest.call)
+    } else if @states[Int(lowest.call)].is_total {
+      is_attached = false
+      @settle(lowest.call)
+    } else {
+      @spread_lowest()
+    }
+  }
 }
 
 // Passes on a rerun call's new outcome.

@@ -1,6 +1,6 @@
 // Holds a calculation: its figures, every call that its totals need, and what each of those read.
 
-part amendment, evaluation
+part amendment, evaluation, frontier
 
 import ../bytecode/arithmetic { Fault, Outcome }
 import ../bytecode/interpreter { Activation }
@@ -40,6 +40,7 @@ type Status =
 
 // The outcome is kept as two fields, which take less room than an Outcome does.
 type CallState {
+  rank: Int = 0,  // frontier.stet explains this.
   amount: Int = 0,
   fault: Fault? = none,
   status: Status = :unrun,
@@ -57,17 +58,18 @@ pub type Engine {
   calls: CallTable,
   states: List<CallState> = [],
   reads: Reads,
+  next_rank: Int = 0,  // Where the ranks of the next total's calls start.
 
   // The rest only means something during an operation.
   allowance: Int = 0,  // The most that work.added may reach.
+  rank_step: Int = 1,  // How far a call is ranked above those that it read.
   frames: List<Frame> = [],
   stack: List<Int> = [],
   // What the running calls have read so far. A call's record is only replaced when it finishes.
   new_reads: List<Source> = [],
   // Calls that may have no readers left.
   unread: List<CallId> = [],
-  // Marked calls whose readers haven't been marked yet.
-  frontier: List<CallId> = [],
+  frontier: Heap<Marked> = Heap(),
   // Marked totals that have left the frontier.
   due: List<CallId> = [],
   changes: List<Change> = [],
@@ -83,16 +85,19 @@ pub fn Engine.new(take program: Program, max_new_calls: Size) -> Engine {
 pub fn Engine.watch(edit self, formula: u32, arguments: [Int]) -> Size fails Runaway {
   @work = Work {}
   @allowance = @max_new_calls
+  @rank_step = rank_gap
   (call, is_new) = @calls.find_or_add(formula, arguments)
   if is_new {
     _ = {
       @admit(call)
-      @settle(call)
+      @settle(call, @next_rank)
     } catch runaway {
       @unwind()
       @drop_unread()
       fail runaway
     }
+
+    @next_rank = @states[Int(call)].rank + rank_gap
   }
 
   if @total_numbers.get(call) is some(number) { return number }

@@ -38,6 +38,10 @@ fn expect_same_records(engine: Engine, model: Model) {
     var sources = List<Key>(), next = engine.reads.first(call)
     while next != no_read {
       sources.push(engine.key_of(engine.reads.source(next)))
+      if engine.reads.source(next).call() is some(callee) {
+        expect engine.states[Int(callee)].rank < state.rank
+      }
+
       next = engine.reads.next(next)
     }
 

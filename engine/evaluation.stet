@@ -3,8 +3,8 @@
 part of engine
 
 // A call that's being worked out. Its values start at stack[base], and its reads at
-// new_reads[first_read].
-type Frame { call: CallId, base: Size, first_read: Size, phase: Phase }
+// new_reads[first_read]. `rank` is above every call that it has read so far.
+type Frame { call: CallId, base: Size, first_read: Size, rank: Int, phase: Phase }
 
 type Phase =
   | checking(ReadId)  // The reads before this one are known to be unchanged.
@@ -12,59 +12,69 @@ type Phase =
   | waiting(Activation, CallId)  // It has stopped for the result of this call.
 
 // Brings a call up to date, along with every call that it needs.
-fn Engine.settle(edit self, call: CallId) fails Runaway {
-  @enter(call, 0)
+fn Engine.settle(edit self, call: CallId, rank_if_new: Int = 0) fails Runaway {
+  @enter(call, 0, rank_if_new)
   while @frames.last() is some(frame) {
     match frame.phase {
-      :checking(next) => @check(frame, next)
-      :starting => @run(frame, @start(frame), none)
-      :waiting(activation, callee) => @run(frame, activation, callee)
+      :checking(next) => @check(next)
+      :starting => @run(@start(frame), none)
+      :waiting(activation, callee) => @run(activation, callee)
     }
   }
 }
 
-inline fn Engine.enter(edit self, call: CallId, base: Size) fails Runaway {
-  if @states[Int(call)].is_active { fail :circular(@describe(call)) }
+inline fn Engine.enter(edit self, call: CallId, base: Size, rank_if_new: Int) fails Runaway {
+  state = @states[Int(call)]
+  if state.is_active { fail :circular(@describe(call)) }
   @states[Int(call)].is_active = true
-  phase: Phase = if @states[Int(call)].status is :suspect {
-    :checking(@reads.first(call))
-  } else {
-    :starting
-  }
 
-  @frames.push(Frame { call, base, first_read: @new_reads.size, phase })
+  rank = if state.status is :unrun { rank_if_new } else { 0 }
+  phase: Phase = if state.status is :suspect { :checking(@reads.first(call)) } else { :starting }
+  @frames.push(Frame { call, base, first_read: @new_reads.size, rank, phase })
+}
+
+// Leaves the top frame to go on from `phase`, once a call that it needs has been settled.
+inline fn Engine.descend(edit self, phase: Phase, callee: CallId, base: Size) fails Runaway {
+  @top().phase = phase
+  @enter(callee, base, @top().rank)
+}
+
+inline fn Engine.top(self) -> edit Frame { @frames[@frames.size - 1] }
+
+inline fn Engine.rank_top_above(edit self, callee: CallId) {
+  @top().rank = max(@top().rank, @states[Int(callee)].rank + @rank_step)
 }
 
 // Goes through the top frame's record, until it finds a call that isn't up to date.
 //
 // The order matters. A read was only made because of the values before it, so once one of those has
 // changed, the rest of the record may be a branch that's no longer taken.
-fn Engine.check(edit self, frame: Frame, next: ReadId) fails Runaway {
-  if @states[Int(frame.call)].status is :stale {
-    @frames[@frames.size - 1].phase = :starting
+fn Engine.check(edit self, next: ReadId) fails Runaway {
+  if @states[Int(@top().call)].status is :stale {
+    @top().phase = :starting
     return
   }
 
   var id = next
   while id != no_read {
-    if @reads.source(id).call() is some(callee) and @states[Int(callee)].status is not :clean {
-      @frames[@frames.size - 1].phase = :checking(id)
-      return @enter(callee, frame.base)
+    if @reads.source(id).call() is some(callee) {
+      if not @is_up_to_date(callee) { return @descend(:checking(id), callee, @top().base) }
+      @rank_top_above(callee)
     }
 
     id = @reads.next(id)
   }
 
   @work.checked += 1
-  @leave(frame)
+  @leave()
 }
 
 // Runs the top frame until it finishes, or needs a call that isn't up to date.
-fn Engine.run(edit self, frame: Frame, take activation: Activation, take awaited: CallId?)
-    fails Runaway {
+fn Engine.run(edit self, take activation: Activation, take awaited: CallId?) fails Runaway {
   loop {
     if awaited is some(callee) {
-      :value(value) = @outcome(callee) else return @finish_run(frame, @outcome(callee))
+      @rank_top_above(callee)
+      :value(value) = @outcome(callee) else return @finish_run(@outcome(callee))
       activation.receive(edit @stack, @calls.arguments(callee).size, value)
     }
 
@@ -73,7 +83,7 @@ fn Engine.run(edit self, frame: Frame, take activation: Activation, take awaited
     })
 
     formula = match stop {
-      :finished(outcome) => return @finish_run(frame, outcome)
+      :finished(outcome) => return @finish_run(outcome)
       :calls(called) => called
     }
 
@@ -82,9 +92,8 @@ fn Engine.run(edit self, frame: Frame, take activation: Activation, take awaited
     if is_new { @admit(callee) }
     @new_reads.push(Source.of_call(callee))
     awaited = callee
-    if @states[Int(callee)].status is not :clean {
-      @frames[@frames.size - 1].phase = :waiting(activation, callee)
-      return @enter(callee, activation.top)
+    if not @is_up_to_date(callee) {
+      return @descend(:waiting(activation, callee), callee, activation.top)
     }
   }
 }
@@ -111,7 +120,8 @@ inline fn Engine.admit(edit self, call: CallId) fails Runaway {
   @work.added += 1
 }
 
-fn Engine.finish_run(edit self, frame: Frame, outcome: Outcome) {
+fn Engine.finish_run(edit self, outcome: Outcome) {
+  frame = @top()
   @reads.record(frame.call, @new_reads[frame.first_read..], edit @unread)
   @new_reads.truncate(frame.first_read)
 
@@ -127,14 +137,15 @@ fn Engine.finish_run(edit self, frame: Frame, outcome: Outcome) {
     if outcome != before { @report_change(frame.call, before) }
   }
 
-  @leave(frame)
+  @leave()
 }
 
-inline fn Engine.leave(edit self, frame: Frame) {
+inline fn Engine.leave(edit self) {
+  frame = @frames.pop() else panic("a call is in progress")
+  @raise_rank(frame.call, frame.rank)
   edit state = @states[Int(frame.call)]
   state.status = :clean
   state.is_active = false
-  _ = @frames.pop()
 }
 
 // Abandons the calls in progress. Each keeps the record and the status that it had.

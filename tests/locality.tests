@@ -45,3 +45,14 @@ test "other totals cost an amendment nothing" {
   for i in 0..5000 { _ = machine.watch("double", [i]) }
   expect machine.amend("x", [4000], 1).size == 1 and effort(machine) == 2
 }
+
+test "a call that gives the same result costs nothing, however much depends on it" {
+  var machine = Machine(compile("""
+    figure loss
+    formula has_loss() = loss > 0
+    formula brought_forward(year) = if year == 0 then has_loss() else brought_forward(year - 1) + 1
+    """))
+  _ = machine.amend("loss", [], 1)
+  _ = machine.watch("brought_forward", [10_000])
+  expect machine.amend("loss", [], 2).is_empty() and effort(machine) == 2
+}

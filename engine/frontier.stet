@@ -1,0 +1,66 @@
+// Spreads marks up from what has changed, no further than it has to.
+//
+// A call that read something that has changed is stale, and a call that read a marked one is
+// suspect. The frontier holds the marked calls whose readers haven't been marked yet. A clean call
+// always has a higher rank than the calls that it read, so one that's ranked no higher than the
+// whole frontier can't depend on anything in it, and is up to date.
+
+part of engine
+
+// Calls are first ranked in the order that they finish, this far apart. That leaves room for the
+// calls that amendments add.
+const rank_gap = 1 << 20
+
+// An entry stays in the heap after its call is settled, and is passed over when it gets to the top.
+type Marked { rank: Int, call: CallId }
+
+fn is_lower(a: Marked, b: Marked) -> Bool { a.rank < b.rank }
+
+inline fn Engine.lowest_marked(edit self) -> Marked? {
+  loop {
+    lowest = copy (try @frontier.peek())
+    if @states[Int(lowest.call)].status is not :clean { return lowest }
+    _ = @frontier.pop(is_lower)
+  }
+}
+
+// Returns whether a call's outcome can be used as it is, after spreading marks as far as its rank.
+inline fn Engine.is_up_to_date(edit self, call: CallId) -> Bool {
+  while @states[Int(call)].status is :clean {
+    lowest = @lowest_marked() else return true
+    if lowest.rank >= @states[Int(call)].rank { return true }
+    @spread_lowest()
+  }
+
+  false
+}
+
+// Takes the lowest call out of the frontier, and marks its readers.
+fn Engine.spread_lowest(edit self) {
+  lowest = @frontier.pop(is_lower) else panic("the frontier isn't empty")
+  if @states[Int(lowest.call)].is_total { @due.push(lowest.call) }
+  @mark_readers(Source.of_call(lowest.call), :suspect)
+}
+
+// Marks those of a source's readers whose rank is at most `up_to`.
+fn Engine.mark_readers(edit self, source: Source, status: Status, up_to: Int = Int.max_value()) {
+  @reads.each_reader(source, reader => {
+    edit state = @states[Int(reader)]
+    if state.rank > up_to { return }
+    if state.status is :clean {
+      state.status = status
+      @frontier.push(Marked { rank: state.rank, call: reader }, is_lower)
+      @work.marked += 1
+    } else if status is :stale {
+      state.status = :stale
+    }
+  })
+}
+
+// Raises a call's rank to at least this. A reader that's no longer above it is marked, and so gets
+// a new rank when its record is checked.
+inline fn Engine.raise_rank(edit self, call: CallId, rank: Int) {
+  if rank <= @states[Int(call)].rank { return }
+  @states[Int(call)].rank = rank
+  @mark_readers(Source.of_call(call), :suspect, up_to: rank)
+}
