@@ -43,8 +43,7 @@ fn Engine.propagate(edit self, figure: Size, value: Int, allowance: Int) fails R
     // A total stays in the list until it's settled, in case this is abandoned.
     if @due.last() is some(total) {
       is_attached = false
-      if @states[Int(total)].status is not :clean { @settle(total) }
-      _ = @due.pop()
+      if @states[Int(total)].status is :clean { _ = @due.pop() } else { @settle(total) }
       continue
     }
 

@@ -84,6 +84,19 @@ test "two calls can swap which depends on which" {
   expect machine.amend("swapped", [], 0) == [change(0, 1101, 12_002)]
 }
 
+test "no total is missed when earlier ones start to use later ones" {
+  var machine = Machine(compile("""
+    figure x
+    formula first() = if x then third() else 0
+    formula second() = if x then fifth() else 0
+    formula third() = 3
+    formula fourth() = x
+    formula fifth() = 5
+    """))
+  for name in ["first", "second", "third", "fourth", "fifth"] { _ = machine.watch(name, []) }
+  expect machine.amend("x", [], 1) == [change(0, 0, 3), change(1, 0, 5), change(3, 0, 1)]
+}
+
 test "an amendment that makes the calculation endless is undone" {
   var machine = watching("""
     figure step
