@@ -47,15 +47,15 @@ fn Engine.propagate(edit self, figure: Size, value: Int, allowance: Int) fails R
       continue
     }
 
-    lowest = @lowest_marked() else return
+    lowest = @lowest_marked() else return @forget_confirmations()
     if is_attached and @frontier.size == 1 {
       // Every path from a total to a change goes through this call, so a fresh calculation is the
       // same as the old one until it gets here. If its outcome is the same too, nothing above it is
       // ever visited. Settling it can only detach calls beneath it, so is_attached stays true.
       @settle(lowest.call)
-    } else if @states[Int(lowest.call)].is_total {
+    } else if @total_above(lowest.call) is some(total) {
       is_attached = false
-      @settle(lowest.call)
+      @settle(total)
     } else {
       @spread_lowest()
     }

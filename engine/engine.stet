@@ -24,16 +24,17 @@ Runaway is Shown {
 
 // What one operation did, as counts of calls.
 pub data Work {
-  added: Int = 0,    // These were run for the first time.
-  rerun: Int = 0,    // These were run again, because something that they had read had changed.
-  checked: Int = 0,  // These had their records checked, and didn't have to be rerun.
-  marked: Int = 0,   // These were noted as depending on the figure.
-  dropped: Int = 0,  // These are no longer needed, and were forgotten.
+  added: Int = 0,     // These were run for the first time.
+  rerun: Int = 0,     // These were run again, because something that they had read had changed.
+  checked: Int = 0,   // These had their records checked, and didn't have to be rerun.
+  marked: Int = 0,    // These were noted as depending on the figure.
+  searched: Int = 0,  // These were visited to find where a widely read call is first used.
+  dropped: Int = 0,   // These are no longer needed, and were forgotten.
 }
 
 type Status =
   | unrun    // It has no outcome or record yet.
-  | clean    // Its outcome is right.
+  | clean    // Its outcome is right, unless it depends on a call in the frontier.
   | suspect  // It read a call that may have changed.
   | stale    // It read something that has changed.
   | dropped  // Its id is vacant.
@@ -46,6 +47,7 @@ type CallState {
   status: Status = :unrun,
   is_active: Bool = false,
   is_total: Bool = false,
+  is_confirmed: Bool = false,
 }
 
 pub type Engine {
@@ -54,6 +56,7 @@ pub type Engine {
   pub readonly totals: List<CallId>,
   pub readonly work: Work = Work {},
   max_new_calls: Size,
+  few_readers: Size = 16,  // A call with no more readers than this isn't worth a search.
   total_numbers: Map<CallId, Size> = Map(),
   calls: CallTable,
   states: List<CallState> = [],
@@ -70,6 +73,8 @@ pub type Engine {
   // Calls that may have no readers left.
   unread: List<CallId> = [],
   frontier: Heap<Marked> = Heap(),
+  search_steps: Int = 0,  // These were spent on the lowest call in the frontier.
+  confirmed: List<CallId> = [],
   // Marked totals that have left the frontier.
   due: List<CallId> = [],
   changes: List<Change> = [],

@@ -48,7 +48,7 @@ fn expect_same_records(engine: Engine, model: Model) {
     record = model.fresh.records.get(engine.key_of(Source.of_call(call)))
     expect record?.outcome == engine.outcome(call)
     expect record.map(found => found.reads.map(each => each.0)) == sources
-    expect state.status is :clean and not state.is_active
+    expect state.status is :clean and not state.is_active and not state.is_confirmed
   }
 
   for figure, value in engine.figures {
@@ -67,7 +67,7 @@ fn expect_least_work(work: Work, before: Model, after: Model) {
     == now.count((key, record) => was.get(key) is some(earlier) and earlier.reads != record.reads)
 }
 
-// The only calls that are looked at are those that depended on the figure.
+// Only calls that depended on the figure are marked or checked, and their reads pay for any search.
 fn expect_local_work(work: Work, before: Model, figure: Key) {
   // Each record comes after those of the calls that it read.
   var affected = Set.of([figure])
@@ -76,6 +76,8 @@ fn expect_local_work(work: Work, before: Model, figure: Key) {
   }
 
   expect work.marked < affected.size and work.rerun + work.checked < affected.size
+  expect work.searched
+    <= before.fresh.records.values().sum(record => record.reads.count(each => affected.has(each.0)))
 }
 
 fn try_amendment(edit engine: Engine, edit model: Model, edit rng: Rng) {
@@ -115,7 +117,10 @@ fn try_watching(edit engine: Engine, edit model: Model, edit rng: Rng) {
 
 fn random_engine(edit rng: Rng) -> (Engine, Model) {
   program = compiler.compile(generated.program_text(edit rng)) catch error { panic("{error}") }
-  (Engine(program, 1000), Model { totals: [], fresh: Calculation {} })
+
+  // These programs are small, so a call with a few readers has to count as widely read.
+  engine = Engine { ..Engine(program, 1000), few_readers: [0, 0, 1, 16][rng.below(4)] }
+  (engine, Model { totals: [], fresh: Calculation {} })
 }
 
 test "every amendment matches a fresh calculation, and runs no more than it must" (seed: u64) {

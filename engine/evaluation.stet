@@ -29,7 +29,12 @@ inline fn Engine.enter(edit self, call: CallId, base: Size, rank_if_new: Int) fa
   @states[Int(call)].is_active = true
 
   rank = if state.status is :unrun { rank_if_new } else { 0 }
-  phase: Phase = if state.status is :suspect { :checking(@reads.first(call)) } else { :starting }
+  phase: Phase = if state.status is :unrun | :stale {
+    :starting
+  } else {
+    :checking(@reads.first(call))
+  }
+
   @frames.push(Frame { call, base, first_read: @new_reads.size, rank, phase })
 }
 
@@ -65,7 +70,7 @@ fn Engine.check(edit self, next: ReadId) fails Runaway {
     id = @reads.next(id)
   }
 
-  @work.checked += 1
+  if @states[Int(@top().call)].status is :suspect { @work.checked += 1 }
   @leave()
 }
 
@@ -143,6 +148,7 @@ fn Engine.finish_run(edit self, outcome: Outcome) {
 inline fn Engine.leave(edit self) {
   frame = @frames.pop() else panic("a call is in progress")
   @raise_rank(frame.call, frame.rank)
+  @confirm(frame.call)
   edit state = @states[Int(frame.call)]
   state.status = :clean
   state.is_active = false
@@ -150,6 +156,7 @@ inline fn Engine.leave(edit self) {
 
 // Abandons the calls in progress. Each keeps the record and the status that it had.
 fn Engine.unwind(edit self) {
+  @forget_confirmations()
   while @frames.pop() is some(frame) {
     @states[Int(frame.call)].is_active = false
     @unread.push(frame.call)

@@ -4,6 +4,11 @@
 // suspect. The frontier holds the marked calls whose readers haven't been marked yet. A clean call
 // always has a higher rank than the calls that it read, so one that's ranked no higher than the
 // whole frontier can't depend on anything in it, and is up to date.
+//
+// A call with many readers, such as a tax rate, usually turns out not to have changed, and marking
+// them all would be wasted. So it's held in the frontier while the machine searches down from a
+// total for its first use. A search gets no more steps than the call has readers, and then they're
+// marked after all.
 
 part of engine
 
@@ -20,24 +25,66 @@ inline fn Engine.lowest_marked(edit self) -> Marked? {
   loop {
     lowest = copy (try @frontier.peek())
     if @states[Int(lowest.call)].status is not :clean { return lowest }
-    _ = @frontier.pop(is_lower)
+    _ = @pop_lowest()
   }
 }
 
+inline fn Engine.pop_lowest(edit self) -> Marked {
+  @search_steps = 0
+  @frontier.pop(is_lower) else panic("the frontier isn't empty")
+}
+
 // Returns whether a call's outcome can be used as it is, after spreading marks as far as its rank.
+// If a held call is in the way, this says no even for a clean call, so that its record is searched.
 inline fn Engine.is_up_to_date(edit self, call: CallId) -> Bool {
   while @states[Int(call)].status is :clean {
     lowest = @lowest_marked() else return true
-    if lowest.rank >= @states[Int(call)].rank { return true }
+    if lowest.rank >= @states[Int(call)].rank or @states[Int(call)].is_confirmed { return true }
+    if @take_search_step(lowest.call) { return false }
     @spread_lowest()
   }
 
   false
 }
 
+// Returns whether the lowest call in the frontier is worth holding there for one more step.
+inline fn Engine.take_search_step(edit self, lowest: CallId) -> Bool {
+  if @reads.reader_count(Source.of_call(lowest)) <= @few_readers + @search_steps { return false }
+  @search_steps += 1
+  @work.searched += 1
+  true
+}
+
+// Returns a total that depends on the lowest call in the frontier, or none if that call's readers
+// should just be marked. It follows the oldest readers, which are likely to lead to the first use.
+fn Engine.total_above(edit self, lowest: CallId) -> CallId? {
+  var call = lowest
+  while not @states[Int(call)].is_total {
+    if not @take_search_step(lowest) { return none }
+    call = @reads.oldest_reader(Source.of_call(call)) else {
+      // That led into a branch that has just been dropped, so start again by another reader.
+      @reads.rotate_readers(Source.of_call(lowest))
+      lowest
+    }
+  }
+
+  call
+}
+
+// Notes that a call has been settled, so that no search goes through it again.
+inline fn Engine.confirm(edit self, call: CallId) {
+  if @frontier.is_empty() { return }
+  @states[Int(call)].is_confirmed = true
+  @confirmed.push(call)
+}
+
+fn Engine.forget_confirmations(edit self) {
+  while @confirmed.pop() is some(call) { @states[Int(call)].is_confirmed = false }
+}
+
 // Takes the lowest call out of the frontier, and marks its readers.
 fn Engine.spread_lowest(edit self) {
-  lowest = @frontier.pop(is_lower) else panic("the frontier isn't empty")
+  lowest = @pop_lowest()
   if @states[Int(lowest.call)].is_total { @due.push(lowest.call) }
   @mark_readers(Source.of_call(lowest.call), :suspect)
 }

@@ -61,6 +61,18 @@ pub inline fn Reads.each_reader(self, source: Source, visit: fn(CallId)) {
   }
 }
 
+pub fn Reads.oldest_reader(self, source: Source) -> CallId? {
+  ring = @ring(source)
+  if ring.size == 0 { none } else { @reads[Int(ring.oldest)].reader }
+}
+
+// Makes a source's oldest reader its newest.
+pub fn Reads.rotate_readers(edit self, source: Source) {
+  require @reader_count(source) > 0
+
+  @ring(source).oldest = @reads[Int(@ring(source).oldest)].newer
+}
+
 // Replaces a call's record. Each call that's left with no readers is added to `unread`, though it
 // may have one again by the time this returns.
 pub fn Reads.record(edit self, call: CallId, sources: [Source], edit unread: List<CallId>) {

@@ -58,7 +58,10 @@ fn main() {
   start = Clock.monotonic()
   for _ in 0..2000 {
     set_invoice(edit machine, edit books, rng.below(books.invoices.size), rng.below(500_000))
-    if machine.work().rerun > 60 { fail Wrong { what: "an invoice took {machine.work()}" } }
+    work = machine.work()
+    if work.rerun + work.checked + work.marked + work.searched > 200 {
+      fail Wrong { what: "an invoice took {work}" }
+    }
   }
 
   Console.print("an invoice: {(Clock.monotonic() - start) / 2000}")

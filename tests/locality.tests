@@ -5,7 +5,7 @@ import recalc { Machine, compile }
 // Counts every call that the latest amendment did anything with.
 fn effort(machine: Machine) -> Int {
   work = machine.work()
-  work.added + work.rerun + work.checked + work.marked + work.dropped
+  work.added + work.rerun + work.checked + work.marked + work.searched + work.dropped
 }
 
 const long_sum = """
@@ -55,4 +55,32 @@ test "a call that gives the same result costs nothing, however much depends on i
   _ = machine.amend("loss", [], 1)
   _ = machine.watch("brought_forward", [10_000])
   expect machine.amend("loss", [], 2).is_empty() and effort(machine) == 2
+}
+
+// Each company's sales go into its own tax, and also into a rate that every company uses.
+const shared_rate = """
+  figure sales[3000]
+  formula turnover() = sum(c in 0..3000, sales[c])
+  formula rate() = if turnover() > 1000 then 25 else 19
+  formula tax_on(c, amount) = (amount + 1) * rate() + c
+  formula tax(c) = if sales[c] < 0 then 0 else tax_on(c, sales[c])
+  formula group() = sum(c in 0..3000, tax(c))
+  formula unrelated() = sum(c in 0..3000, c)
+  """
+
+test "a rate that stays the same costs nothing for the calls that use it" {
+  var machine = Machine(compile(shared_rate))
+  _ = machine.watch("unrelated", [])
+  if each(true, false) { _ = machine.watch("group", []) }
+  for c in 0..each(0, 3000) { _ = machine.watch("tax", [c]) }
+  _ = machine.watch("group", [])
+
+  // A negative amount drops the branch that uses the rate, even in the company that used it first.
+  for (company, amount) in [(1500, 5), (0, 7), (1, -1), (0, -1), (2999, 3), (2, -1), (0, 1)] {
+    expect not machine.amend("sales", [company], amount).is_empty()
+    expect effort(machine) < 200
+  }
+
+  _ = machine.amend("sales", [5], 2000)
+  expect machine.work().rerun > 5900
 }
