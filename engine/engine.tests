@@ -123,11 +123,13 @@ fn random_engine(edit rng: Rng) -> (Engine, Model) {
   (engine, Model { totals: [], fresh: Calculation {} })
 }
 
-test "every amendment matches a fresh calculation, and runs no more than it must" (seed: u64) {
-  var rng = random.new(seed)
+fn try_a_program(edit rng: Rng) {
   var (engine, model) = random_engine(edit rng)
-  for step in 0..40 {
-    if step == 0 or rng.chance(0.06) {
+
+  // With one total, most calls can be dropped. With many, the order among totals gets tested.
+  for _ in 0..[1, 1, 3, 12][rng.below(4)] { try_watching(edit engine, edit model, edit rng) }
+  for _ in 0..30 {
+    if rng.chance(0.05) {
       try_watching(edit engine, edit model, edit rng)
     } else {
       try_amendment(edit engine, edit model, edit rng)
@@ -135,6 +137,18 @@ test "every amendment matches a fresh calculation, and runs no more than it must
 
     expect_same_records(engine, model)
   }
+}
+
+test "every amendment matches a fresh calculation, and runs no more than it must" (seed: u64) {
+  var rng = random.new(seed)
+  try_a_program(edit rng)
+}
+
+// Some orders of events only come up once in thousands of programs.
+test "so do the amendments of many more programs" {
+  set_time_limit(120s)
+  var rng = random.new(each(0..4))
+  for _ in 0..1500 { try_a_program(edit rng) }
 }
 
 test "an amendment that's stopped partway by the limit changes nothing" (seed: u64) {

@@ -112,6 +112,19 @@ test "an amendment that makes the calculation endless is undone" {
   expect machine.amend("step", [], -1) == [change(0, 10, 0), change(1, 0, -5)]
 }
 
+test "undoing doesn't evaluate a branch that only the refused amendment took" {
+  var machine = watching("""
+    figure x
+    formula endless() = endless()
+    formula later() = 1
+    formula only_safe_with_x() = if x then later() else endless()
+    formula total() = if x then only_safe_with_x() + endless() else 0
+    """)
+  _ = machine.watch("later", [])
+  expect machine.amend("x", [], 1) fails Runaway.circular("endless()")
+  expect machine.outcome(0) == :value(0) and machine.call_count() == 2
+}
+
 test "an unknown figure is refused" {
   var machine = watching("figure sales[2] formula total() = 0")
   expect machine.amend("sales", [2], 1) fails Unknown.figure("sales", [2])
