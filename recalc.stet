@@ -83,6 +83,13 @@ pub fn Machine.name(self, total: Size) -> Text {
   @engine.describe(@engine.totals[total])
 }
 
+// Returns the call where a total's fault began, such as "share(3)", or none if it has a value.
+pub fn Machine.fault_origin(self, total: Size) -> Text? {
+  require total < @total_count()
+
+  @engine.describe(try @engine.fault_origin(@engine.totals[total]))
+}
+
 // Returns how many calls the totals need, which is how many records are held.
 pub fn Machine.call_count(self) -> Size { @engine.call_count() }
 

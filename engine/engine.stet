@@ -117,6 +117,23 @@ pub inline fn Engine.outcome(self, call: CallId) -> Outcome {
   if state.fault is some(fault) { :fault(fault) } else { :value(state.amount) }
 }
 
+// Follows a call's fault down to the call that didn't get it from another.
+pub fn Engine.fault_origin(self, call: CallId) -> CallId? {
+  if @outcome(call) is :value(_) { return none }
+
+  var origin = call, id = @reads.first(call)
+  while id != no_read {
+    if @reads.source(id).call() is some(callee) and @outcome(callee) is :fault(_) {
+      origin = callee
+      id = @reads.first(callee)
+    } else {
+      id = @reads.next(id)
+    }
+  }
+
+  origin
+}
+
 pub fn Engine.call_count(self) -> Size { @calls.size }
 
 // Returns a call as it would be written, such as "tax(3)".

@@ -17,9 +17,11 @@ test "totals share their calls, and each has one number" {
   expect machine.outcome(1) == :value(5)
 }
 
-test "a fault stops each caller" {
+test "a fault stops each caller, and can be traced to where it began" {
   var machine = Machine(compile(fibonacci))
-  expect machine.outcome(machine.watch("fib", [100])) == :fault(:overflow)
+  total = machine.watch("fib", [100])
+  expect machine.outcome(total) == :fault(:overflow) and machine.fault_origin(total) == "fib(93)"
+  expect machine.fault_origin(machine.watch("fib", [92])) is none
 }
 
 test "bytecode can be supplied directly" {
