@@ -1,0 +1,76 @@
+// Tries calculations of about a million calls whose shapes are awkward: one that's very deep, one
+// whose calls are replaced all the time, and one that never ends.
+
+import random
+import recalc { Machine }
+
+data Wrong { what: Text }
+
+fn effort(machine: Machine) -> Int {
+  work = machine.work()
+  work.added + work.rerun + work.checked + work.marked + work.searched + work.dropped
+}
+
+fn check(is_right: Bool, what: Str) {
+  if not is_right { fail Wrong { what } }
+}
+
+fn deep() {
+  var machine = Machine(recalc.compile("""
+    figure opening
+    figure years
+    formula balance(year) = if year == 0 then opening / 100 else balance(year - 1) + 1
+    formula closing() = balance(years)
+    """))
+  _ = machine.amend("years", [], 1_000_000)
+  total = machine.watch("closing", [])
+
+  _ = machine.amend("opening", [], 99)
+  check(effort(machine) == 2, "an unchanged balance was passed up the chain")
+  _ = machine.amend("opening", [], 500)
+  check(machine.outcome(total) == :value(1_000_005), "the closing balance")
+  _ = machine.amend("years", [], 3)
+  check(machine.outcome(total) == :value(8) and machine.call_count() == 5, "the short chain")
+}
+
+fn churning() {
+  company_count = 400_000
+  var machine = Machine(recalc.compile("""
+    figure sales[{company_count}]
+    formula rate() = if sum(c in 0..{company_count}, sales[c]) < 0 then 19 else 25
+    formula tax_on(c, amount) = amount * rate()
+    formula tax(c) = if sales[c] == 1 then 0 else tax_on(c, sales[c])
+    formula group() = sum(c in 0..{company_count}, tax(c))
+    """))
+  total = machine.watch("group", [])
+
+  // Half the amendments go to the first few companies, where the rate is first used.
+  var rng = random.new(1), sales = List.filled(company_count, 0), most = 0
+  for _ in 0..100_000 {
+    company = rng.below(if rng.chance(0.5) { 20 } else { company_count })
+    sales[company] = rng.below(4)
+    _ = machine.amend("sales", [company], sales[company])
+    most = max(most, effort(machine))
+  }
+
+  expected = sales.sum(amount => if amount == 1 { 0 } else { amount * 25 })
+  check(machine.outcome(total) == :value(expected), "the group's tax")
+  check(most < 500, "an amendment visited {most} calls")
+}
+
+fn endless() {
+  source = "figure x formula climb(n) = if x then climb(n + 1) else n"
+  var machine = Machine(recalc.compile(source), max_new_calls: 1_000_000)
+  total = machine.watch("climb", [0])
+  _ = machine.amend("x", [], 1) catch _ {
+    return check(machine.outcome(total) == :value(0) and machine.call_count() == 1, "the undo")
+  }
+
+  fail Wrong { what: "an endless amendment was accepted" }
+}
+
+fn main() {
+  deep()
+  churning()
+  endless()
+}
