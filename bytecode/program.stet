@@ -18,7 +18,7 @@ pub type Op =
   | skip_if_zero(u32)  // Pops a value, and skips this many instructions if it's 0.
   | drop_under(u32)  // Removes this many values from beneath the top one.
 
-pub data Formula { name: Text, arity: Size, code: List<Op> }
+pub data Formula { name: Text, arity: u32, code: List<Op> }
 
 // A table of figures, with a size for each dimension. A single figure has no dimensions.
 pub data Table { name: Text, shape: List<Size> = [] }
@@ -141,7 +141,7 @@ fn check_code(formula: Formula, tables: [Table], formulas: [Formula]) -> Size {
     _ = {
       (popped, pushed) = stack_effect(op, tables, formulas)
       if popped > before { fail Flaw.too_few_values }
-      if op is :local(slot) and slot >= formula.arity + before { fail Flaw.no_such_local }
+      if op is :local(slot) and slot >= Int(formula.arity) + before { fail Flaw.no_such_local }
 
       after = before - popped + pushed
       deepest = max(deepest, after)

@@ -57,3 +57,13 @@ test "a table and a formula can't share a name" {
   formula = Formula { name: "tax", arity: 0, code: [:constant(1)] }
   expect Program([Table { name: "tax" }], [formula]) fails :repeated_name("tax")
 }
+
+test "no declarations can crash the checks" (tables: List<Table>, formulas: List<Formula>) {
+  program = Program(tables, formulas) catch _ { return }
+  expect program.figure_count <= max_figures
+}
+
+test "a formula can have any arity that its type allows" {
+  widest = Formula { name: "f", arity: 0xffff_ffff, code: [:constant(1)] }
+  expect Program([], [widest]).stack_size(0) == 1 << 32
+}

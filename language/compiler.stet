@@ -45,7 +45,12 @@ fn translate(declarations: Declarations) -> Program fails Mistake {
 fn Compiler.declare_formula(edit self, declared: FormulaDeclaration) -> Size {
   position = @formulas.size
   @define(declared.name, :formula(position))
-  @formulas.push(Formula { name: declared.name.text, arity: declared.parameters.size, code: [] })
+  @formulas.push(Formula {
+    name: declared.name.text,
+    arity: u32(declared.parameters.size),
+    code: [],
+  })
+
   position
 }
 
@@ -157,7 +162,7 @@ fn Compiler.figure_op(self, name: Name, index_count: Size) -> Op {
 fn Compiler.call_op(self, name: Name, argument_count: Size) -> Op {
   some(:formula(number)) =
     @names.get(name.text) else fail mistake(name, "there's no formula named {name.text}")
-  wanted = @formulas[number].arity
+  wanted = Int(@formulas[number].arity)
   if argument_count != wanted {
     fail mistake(name, "{name.text} takes {wanted.with_noun("argument", "arguments")}")
   }
