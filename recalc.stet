@@ -42,7 +42,7 @@ pub type Machine { engine: Engine }
 
 // Every figure starts at 0. max_new_calls is how many calls one watch or amendment may add, and is
 // there to stop a recursion that never ends before it fills the memory.
-pub fn Machine.new(take program: Program, max_new_calls: Size = 20_000_000) -> Machine {
+pub fn Machine.new(take program: Program, max_new_calls: Size = 10_000_000) -> Machine {
   Machine { engine: Engine(program, max_new_calls) }
 }
 
