@@ -14,3 +14,13 @@
 5. An amendment's time depends on the part affected, and not on the size of the calculation.
 6. An amount is never silently wrapped or cut off. It's exact, rounded as the formula says, or a fault.
 7. An amendment that's refused leaves every figure and total as it was.
+
+## Other rules
+- A sum adds its terms in groups. It's an overflow if a group's subtotal doesn't fit in 64 bits, even if the whole sum would.
+- A sum's own calls are named like `tax.sum@57(0, 8)`, which `fault_origin` and a refusal may show. That's the formula, the byte offset of the sum's index in the source, and the part of the range, followed by any locals that the term uses.
+- A parameter, a `let` or a sum's index can't hide a figure or another local.
+- Comparisons don't chain, so `0 <= x < 9` is refused.
+- An expression can nest 200 deep. Runs of operators, `let`s and `else if`s don't count as nesting.
+- A program can declare up to 2^31 figures.
+- A total stays watched for the life of its machine.
+- `work()` after a refused amendment counts the attempt and its undoing together.
