@@ -33,7 +33,7 @@ fn Engine.propagate(edit self, figure: Size, value: Int, allowance: Int) fails R
   @allowance = allowance
   @rank_step = 1
   @figures[figure] = value
-  @mark_readers(Source.of_figure(figure), :stale)
+  @mark_readers(@figure_readers[figure], stale)
 
   // Whether the records still lead from some total to each call in the frontier.
   var is_attached = false
@@ -43,7 +43,7 @@ fn Engine.propagate(edit self, figure: Size, value: Int, allowance: Int) fails R
     // A total stays in the list until it's settled, in case this is abandoned.
     if @due.last() is some(total) {
       is_attached = false
-      if @states[Int(total)].status is :clean { _ = @due.pop() } else { @settle(total) }
+      if @state(total).is_clean() { _ = @due.pop() } else { @settle(total) }
       continue
     }
 
@@ -64,8 +64,8 @@ fn Engine.propagate(edit self, figure: Size, value: Int, allowance: Int) fails R
 
 // Passes on a rerun call's new outcome.
 fn Engine.report_change(edit self, call: CallId, before: Outcome) {
-  @mark_readers(Source.of_call(call), :stale)
-  if @states[Int(call)].is_total {
+  @mark_readers(@state(call).readers, stale)
+  if @state(call).has(watched) {
     total = @total_numbers.get(call) else panic("a total has a number")
     @changes.push(Change { total, before, after: @outcome(call) })
   }

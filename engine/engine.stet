@@ -2,11 +2,15 @@
 
 part amendment, evaluation, frontier
 
-import ../bytecode/arithmetic { Fault, Outcome }
+import ../bytecode/arithmetic { Outcome }
 import ../bytecode/interpreter { Activation }
 import ../bytecode/program { Program }
 import ./calls { CallId, CallTable }
-import ./reads { ReadId, Reads, Source, no_read }
+import ./readers { ReaderLists, Readers, no_readers }
+import ./records { Records, Source }
+import ./states {
+  CallState, Flags, active, confirmed, dropped, faulted, stale, suspect, unrun, watched,
+}
 
 // A calculation that can't be finished.
 pub type Runaway =
@@ -32,24 +36,6 @@ pub data Work {
   dropped: Int = 0,   // These are no longer needed, and were forgotten.
 }
 
-type Status =
-  | unrun    // It has no outcome or record yet.
-  | clean    // Its outcome is right, unless it depends on a call in the frontier.
-  | suspect  // It read a call that may have changed.
-  | stale    // It read something that has changed.
-  | dropped  // Its id is vacant.
-
-// The outcome is kept as two fields, which take less room than an Outcome does.
-type CallState {
-  rank: Int = 0,  // frontier.stet explains this.
-  amount: Int = 0,
-  fault: Fault? = none,
-  status: Status = :unrun,
-  is_active: Bool = false,
-  is_total: Bool = false,
-  is_confirmed: Bool = false,
-}
-
 pub type Engine {
   pub readonly program: Program,
   pub readonly figures: List<Int>,
@@ -60,7 +46,9 @@ pub type Engine {
   total_numbers: Map<CallId, Size> = Map(),
   calls: CallTable,
   states: List<CallState> = [],
-  reads: Reads,
+  records: Records = Records(),
+  figure_readers: List<Readers>,
+  reader_lists: ReaderLists = ReaderLists(),
   next_rank: Int = 0,  // Where the ranks of the next total's calls start.
 
   // The rest only means something during an operation.
@@ -74,7 +62,7 @@ pub type Engine {
   unread: List<CallId> = [],
   frontier: Heap<Marked> = Heap(),
   search_steps: Int = 0,  // These were spent on the lowest call in the frontier.
-  confirmed: List<CallId> = [],
+  confirmations: List<CallId> = [],
   // Marked totals that have left the frontier.
   due: List<CallId> = [],
   changes: List<Change> = [],
@@ -82,8 +70,8 @@ pub type Engine {
 
 pub fn Engine.new(take program: Program, max_new_calls: Size) -> Engine {
   figures = List.filled(program.figure_count, 0)
-  reads = Reads(program.figure_count)
-  Engine { program, figures, totals: [], max_new_calls, calls: CallTable(), reads }
+  figure_readers = List.filled(program.figure_count, no_readers)
+  Engine { program, figures, totals: [], max_new_calls, calls: CallTable(), figure_readers }
 }
 
 // Makes a call a total, if it isn't one already, and returns that total's number.
@@ -102,32 +90,28 @@ pub fn Engine.watch(edit self, formula: u32, arguments: [Int]) -> Size fails Run
       fail runaway
     }
 
-    @next_rank = @states[Int(call)].rank + rank_gap
+    @next_rank = @state(call).rank + rank_gap
   }
 
   if @total_numbers.get(call) is some(number) { return number }
-  @states[Int(call)].is_total = true
+  @state(call).set(watched)
   @total_numbers[call] = @totals.size
   @totals.push(call)
   @totals.size - 1
 }
 
-pub inline fn Engine.outcome(self, call: CallId) -> Outcome {
-  state = @states[Int(call)]
-  if state.fault is some(fault) { :fault(fault) } else { :value(state.amount) }
-}
+pub inline fn Engine.outcome(self, call: CallId) -> Outcome { @state(call).outcome() }
 
 // Follows a call's fault down to the call that didn't get it from another.
 pub fn Engine.fault_origin(self, call: CallId) -> CallId? {
-  if @outcome(call) is :value(_) { return none }
+  if not @state(call).has(faulted) { return none }
 
-  var origin = call, id = @reads.first(call)
-  while id != no_read {
-    if @reads.source(id).call() is some(callee) and @outcome(callee) is :fault(_) {
-      origin = callee
-      id = @reads.first(callee)
+  var origin = call, at = 0
+  while @records.get(@state(origin).record, at) is some(source) {
+    if source.call() is some(callee) and @state(callee).has(faulted) {
+      (origin, at) = (callee, 0)
     } else {
-      id = @reads.next(id)
+      at += 1
     }
   }
 
@@ -142,15 +126,43 @@ pub fn Engine.describe(self, call: CallId) -> Text {
   "{@program.formulas[@calls.formula(call)].name}({arguments.join(", ")})"
 }
 
+inline fn Engine.state(self, call: CallId) -> edit CallState { @states[Int(call)] }
+
+inline fn Engine.readers(self, source: Source) -> edit Readers {
+  if source.is_call() { @states[source.number()].readers } else { @figure_readers[source.number()] }
+}
+
+inline fn Engine.link(edit self, source: Source, reader: CallId) {
+  @readers(source) = @reader_lists.add(@readers(source), reader)
+}
+
+fn Engine.unlink(edit self, source: Source, reader: CallId) {
+  left = @reader_lists.remove(@readers(source), reader)
+  @readers(source) = left
+  if left == no_readers and source.call() is some(call) { @unread.push(call) }
+}
+
+// Replaces a call's record with new_reads[first_read..], which have been linked already.
+inline fn Engine.replace_record(edit self, call: CallId, first_read: Size) {
+  previous = @state(call).record
+  var at = 0
+  while @records.get(previous, at) is some(source) {
+    if @new_reads.get(first_read + at) != source { @unlink(source, call) }
+    at += 1
+  }
+
+  @state(call).record = @records.rewrite(previous, @new_reads[first_read..])
+  @new_reads.truncate(first_read)
+}
+
 // Forgets each call that nothing reads any more, and then those that only they read.
 fn Engine.drop_unread(edit self) {
   while @unread.pop() is some(call) {
-    edit state = @states[Int(call)]
-    if state.status is :dropped or state.is_total { continue }
-    if @reads.reader_count(Source.of_call(call)) > 0 { continue }
+    edit state = @state(call)
+    if state.has(dropped | watched) or state.readers != no_readers { continue }
 
-    state.status = :dropped
-    @reads.record(call, [], edit @unread)
+    state.set(dropped)
+    @replace_record(call, @new_reads.size)
     @calls.remove(call)
     @work.dropped += 1
   }

@@ -31,28 +31,45 @@ fn Engine.key_of(self, source: Source) -> Key {
 // So nothing that's only in a branch that isn't taken has a record that could trigger work.
 fn expect_same_records(engine: Engine, model: Model) {
   expect engine.call_count() == model.fresh.records.size
+
+  var readers = Map<Source, List<u32>>()
   for id, state in engine.states {
-    if state.status is :dropped { continue }
+    if state.has(dropped) { continue }
 
     call = CallId(u32(id))
-    var sources = List<Key>(), next = engine.reads.first(call)
-    while next != no_read {
-      sources.push(engine.key_of(engine.reads.source(next)))
-      if engine.reads.source(next).call() is some(callee) {
-        expect engine.states[Int(callee)].rank < state.rank
-      }
-
-      next = engine.reads.next(next)
-    }
+    var sources = List<Key>()
+    engine.records.each(state.record, (_, source) => {
+      sources.push(engine.key_of(source))
+      readers.get_or_insert(source, []).push(u32(call))
+      if source.call() is some(callee) { expect engine.state(callee).rank < state.rank }
+    })
 
     record = model.fresh.records.get(engine.key_of(Source.of_call(call)))
     expect record?.outcome == engine.outcome(call)
     expect record.map(found => found.reads.map(each => each.0)) == sources
-    expect state.status is :clean and not state.is_active and not state.is_confirmed
+    expect state.is_clean() and not state.has(active | confirmed)
   }
 
+  expect_readers(engine, readers)
   for figure, value in engine.figures {
     expect value == (model.fresh.figures.get(("x", [figure])) else 0)
+  }
+}
+
+// Each figure and call lists just the calls that have it in their records.
+fn expect_readers(engine: Engine, expected: Map<Source, List<u32>>) {
+  var lists = copy engine.reader_lists
+  figures = List.filled_by(engine.figures.size, figure => Source.of_figure(figure))
+  calls = List.filled_by(engine.states.size, id => Source.of_call(CallId(u32(id))))
+  for source in figures + calls {
+    var found = List<u32>()
+    lists.each(engine.readers(source), reader => found.push(u32(reader)))
+    found.sort()
+    if expected.get(source) is some(readers) {
+      expect found == readers
+    } else {
+      expect found.is_empty()
+    }
   }
 }
 

@@ -7,7 +7,7 @@ part of engine
 type Frame { call: CallId, base: Size, first_read: Size, rank: Int, phase: Phase }
 
 type Phase =
-  | checking(ReadId)  // The reads before this one are known to be unchanged.
+  | checking(Size)  // The reads before this one are known to be unchanged.
   | starting
   | waiting(Activation, CallId)  // It has stopped for the result of this call.
 
@@ -24,17 +24,12 @@ fn Engine.settle(edit self, call: CallId, rank_if_new: Int = 0) fails Runaway {
 }
 
 inline fn Engine.enter(edit self, call: CallId, base: Size, rank_if_new: Int) fails Runaway {
-  state = @states[Int(call)]
-  if state.is_active { fail :circular(@describe(call)) }
-  @states[Int(call)].is_active = true
+  if @state(call).has(active) { fail :circular(@describe(call)) }
+  edit state = @state(call)
+  state.set(active)
 
-  rank = if state.status is :unrun { rank_if_new } else { 0 }
-  phase: Phase = if state.status is :unrun | :stale {
-    :starting
-  } else {
-    :checking(@reads.first(call))
-  }
-
+  rank = if state.has(unrun) { rank_if_new } else { 0 }
+  phase: Phase = if state.has(unrun | stale) { :starting } else { :checking(0) }
   @frames.push(Frame { call, base, first_read: @new_reads.size, rank, phase })
 }
 
@@ -47,30 +42,30 @@ inline fn Engine.descend(edit self, phase: Phase, callee: CallId, base: Size) fa
 inline fn Engine.top(self) -> edit Frame { @frames[@frames.size - 1] }
 
 inline fn Engine.rank_top_above(edit self, callee: CallId) {
-  @top().rank = max(@top().rank, @states[Int(callee)].rank + @rank_step)
+  @top().rank = max(@top().rank, @state(callee).rank + @rank_step)
 }
 
 // Goes through the top frame's record, until it finds a call that isn't up to date.
 //
 // The order matters. A read was only made because of the values before it, so once one of those has
 // changed, the rest of the record may be a branch that's no longer taken.
-fn Engine.check(edit self, next: ReadId) fails Runaway {
-  if @states[Int(@top().call)].status is :stale {
+fn Engine.check(edit self, next: Size) fails Runaway {
+  if @state(@top().call).has(stale) {
     @top().phase = :starting
     return
   }
 
-  var id = next
-  while id != no_read {
-    if @reads.source(id).call() is some(callee) {
-      if not @is_up_to_date(callee) { return @descend(:checking(id), callee, @top().base) }
+  var at = next
+  while @records.get(@state(@top().call).record, at) is some(source) {
+    if source.call() is some(callee) {
+      if not @is_up_to_date(callee) { return @descend(:checking(at), callee, @top().base) }
       @rank_top_above(callee)
     }
 
-    id = @reads.next(id)
+    at += 1
   }
 
-  if @states[Int(@top().call)].status is :suspect { @work.checked += 1 }
+  if @state(@top().call).has(suspect) { @work.checked += 1 }
   @leave()
 }
 
@@ -83,9 +78,12 @@ fn Engine.run(edit self, take activation: Activation, take awaited: CallId?) fai
       activation.receive(edit @stack, @calls.arguments(callee).size, value)
     }
 
+    first_unlinked = @new_reads.size
     stop = activation.run(@program, @figures, edit @stack, figure => {
       @new_reads.push(Source.of_figure(figure))
     })
+
+    for at in first_unlinked..@new_reads.size { @link_new_read(at) }
 
     formula = match stop {
       :finished(outcome) => return @finish_run(outcome)
@@ -96,11 +94,22 @@ fn Engine.run(edit self, take activation: Activation, take awaited: CallId?) fai
     (callee, is_new) = @calls.find_or_add(formula, @stack[first_argument..activation.top])
     if is_new { @admit(callee) }
     @new_reads.push(Source.of_call(callee))
+    @link_new_read(@new_reads.size - 1)
     awaited = callee
     if not @is_up_to_date(callee) {
       return @descend(:waiting(activation, callee), callee, activation.top)
     }
   }
+}
+
+// A read is linked as soon as it's made, so a call's oldest reader is the one that called it first.
+inline fn Engine.link_new_read(edit self, at: Size) {
+  if not @is_in_old_record(@top(), at) { @link(@new_reads[at], @top().call) }
+}
+
+// A rerun mostly reads what it read before, and those reads keep the links that they have.
+inline fn Engine.is_in_old_record(self, frame: Frame, at: Size) -> Bool {
+  @records.get(@state(frame.call).record, at - frame.first_read) == @new_reads[at]
 }
 
 inline fn Engine.start(edit self, frame: Frame) -> Activation {
@@ -110,12 +119,7 @@ inline fn Engine.start(edit self, frame: Frame) -> Activation {
 
 // Sets up a call that has just been given its id.
 inline fn Engine.admit(edit self, call: CallId) fails Runaway {
-  if Int(call) == @states.size {
-    @states.push(CallState {})
-    @reads.add_call()
-  } else {
-    @states[Int(call)] = CallState {}
-  }
+  if Int(call) == @states.size { @states.push(CallState {}) } else { @state(call) = CallState {} }
 
   if @work.added >= @allowance {
     @unread.push(call)
@@ -126,20 +130,14 @@ inline fn Engine.admit(edit self, call: CallId) fails Runaway {
 }
 
 fn Engine.finish_run(edit self, outcome: Outcome) {
-  frame = @top()
-  @reads.record(frame.call, @new_reads[frame.first_read..], edit @unread)
-  @new_reads.truncate(frame.first_read)
+  call = @top().call
+  @replace_record(call, @top().first_read)
 
-  before = @outcome(frame.call)
-  edit state = @states[Int(frame.call)]
-  (state.amount, state.fault) = match outcome {
-    :value(amount) => (amount, none)
-    :fault(fault) => (0, fault)
-  }
-
-  if state.status is :stale {
+  before = @outcome(call)
+  @state(call).set_outcome(outcome)
+  if not @state(call).has(unrun) {
     @work.rerun += 1
-    if outcome != before { @report_change(frame.call, before) }
+    if outcome != before { @report_change(call, before) }
   }
 
   @leave()
@@ -149,20 +147,19 @@ inline fn Engine.leave(edit self) {
   frame = @frames.pop() else panic("a call is in progress")
   @raise_rank(frame.call, frame.rank)
   @confirm(frame.call)
-  edit state = @states[Int(frame.call)]
-  state.status = :clean
-  state.is_active = false
+  @state(frame.call).clear(unrun | suspect | stale | active)
 }
 
-// Abandons the calls in progress. Each keeps the record and the status that it had.
+// Abandons the calls in progress. Each keeps the record and the marks that it had.
 fn Engine.unwind(edit self) {
   @forget_confirmations()
   while @frames.pop() is some(frame) {
-    @states[Int(frame.call)].is_active = false
-    @unread.push(frame.call)
-  }
+    for at in frame.first_read..@new_reads.size {
+      if not @is_in_old_record(frame, at) { @unlink(@new_reads[at], frame.call) }
+    }
 
-  while @new_reads.pop() is some(source) {
-    if source.call() is some(call) { @unread.push(call) }
+    @new_reads.truncate(frame.first_read)
+    @state(frame.call).clear(active)
+    @unread.push(frame.call)
   }
 }

@@ -24,7 +24,7 @@ fn is_lower(a: Marked, b: Marked) -> Bool { a.rank < b.rank }
 inline fn Engine.lowest_marked(edit self) -> Marked? {
   loop {
     lowest = copy (try @frontier.peek())
-    if @states[Int(lowest.call)].status is not :clean { return lowest }
+    if not @state(lowest.call).is_clean() { return lowest }
     _ = @pop_lowest()
   }
 }
@@ -37,9 +37,9 @@ inline fn Engine.pop_lowest(edit self) -> Marked {
 // Returns whether a call's outcome can be used as it is, after spreading marks as far as its rank.
 // If a held call is in the way, this says no even for a clean call, so that its record is searched.
 inline fn Engine.is_up_to_date(edit self, call: CallId) -> Bool {
-  while @states[Int(call)].status is :clean {
+  while @state(call).is_clean() {
     lowest = @lowest_marked() else return true
-    if lowest.rank >= @states[Int(call)].rank or @states[Int(call)].is_confirmed { return true }
+    if lowest.rank >= @state(call).rank or @state(call).has(confirmed) { return true }
     if @take_search_step(lowest.call) { return false }
     @spread_lowest()
   }
@@ -49,7 +49,7 @@ inline fn Engine.is_up_to_date(edit self, call: CallId) -> Bool {
 
 // Returns whether the lowest call in the frontier is worth holding there for one more step.
 inline fn Engine.take_search_step(edit self, lowest: CallId) -> Bool {
-  if @reads.reader_count(Source.of_call(lowest)) <= @few_readers + @search_steps { return false }
+  if @reader_lists.count(@state(lowest).readers) <= @few_readers + @search_steps { return false }
   @search_steps += 1
   @work.searched += 1
   true
@@ -59,11 +59,11 @@ inline fn Engine.take_search_step(edit self, lowest: CallId) -> Bool {
 // should just be marked. It follows the oldest readers, which are likely to lead to the first use.
 fn Engine.total_above(edit self, lowest: CallId) -> CallId? {
   var call = lowest
-  while not @states[Int(call)].is_total {
+  while not @state(call).has(watched) {
     if not @take_search_step(lowest) { return none }
-    call = @reads.oldest_reader(Source.of_call(call)) else {
+    call = @reader_lists.oldest(@state(call).readers) else {
       // That led into a branch that has just been dropped, so start again by another reader.
-      @reads.rotate_readers(Source.of_call(lowest))
+      @state(lowest).readers = @reader_lists.rotate(@state(lowest).readers)
       lowest
     }
   }
@@ -74,40 +74,39 @@ fn Engine.total_above(edit self, lowest: CallId) -> CallId? {
 // Notes that a call has been settled, so that no search goes through it again.
 inline fn Engine.confirm(edit self, call: CallId) {
   if @frontier.is_empty() { return }
-  @states[Int(call)].is_confirmed = true
-  @confirmed.push(call)
+  @state(call).set(confirmed)
+  @confirmations.push(call)
 }
 
 fn Engine.forget_confirmations(edit self) {
-  while @confirmed.pop() is some(call) { @states[Int(call)].is_confirmed = false }
+  while @confirmations.pop() is some(call) { @state(call).clear(confirmed) }
 }
 
 // Takes the lowest call out of the frontier, and marks its readers.
 fn Engine.spread_lowest(edit self) {
   lowest = @pop_lowest()
-  if @states[Int(lowest.call)].is_total { @due.push(lowest.call) }
-  @mark_readers(Source.of_call(lowest.call), :suspect)
+  if @state(lowest.call).has(watched) { @due.push(lowest.call) }
+  @mark_readers(@state(lowest.call).readers, suspect)
 }
 
-// Marks those of a source's readers whose rank is at most `up_to`.
-fn Engine.mark_readers(edit self, source: Source, status: Status, up_to: Int = Int.max_value()) {
-  @reads.each_reader(source, reader => {
+// Marks each of these readers whose rank is at most `up_to`, as stale or as suspect.
+fn Engine.mark_readers(edit self, readers: Readers, mark: Flags, up_to: Int = Int.max_value()) {
+  @reader_lists.each(readers, reader => {
     edit state = @states[Int(reader)]
     if state.rank > up_to { return }
-    if state.status is :clean {
-      state.status = status
+    if state.is_clean() {
       @frontier.push(Marked { rank: state.rank, call: reader }, is_lower)
       @work.marked += 1
-    } else if status is :stale {
-      state.status = :stale
     }
+
+    state.set(mark)
   })
 }
 
 // Raises a call's rank to at least this. A reader that's no longer above it is marked, and so gets
 // a new rank when its record is checked.
 inline fn Engine.raise_rank(edit self, call: CallId, rank: Int) {
-  if rank <= @states[Int(call)].rank { return }
-  @states[Int(call)].rank = rank
-  @mark_readers(Source.of_call(call), :suspect, up_to: rank)
+  if rank <= @state(call).rank { return }
+  @state(call).rank = rank
+  if not @state(call).has(unrun) { @mark_readers(@state(call).readers, suspect, up_to: rank) }
 }

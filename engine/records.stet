@@ -1,0 +1,70 @@
+// The record of what each call read, in order.
+//
+// A read takes 4 bytes. It doesn't hold the value that was read, since every record is brought up
+// to date before an amendment returns, so that value is always the one that its source holds.
+
+import ./calls { CallId }
+import ./pool { Block, Pool }
+
+// A figure or a call. The low bit says which, and the rest is its number.
+pub type Source = distinct u32
+
+// These would be the last two calls, and no call is given their numbers.
+const no_source: u32 = 0xffff_ffff
+const in_pool: u32 = 0xffff_fffd
+
+// Most calls make one or two reads, and those are held right here. For more, `first` is a block.
+pub type Record { first: u32, second: u32 }
+
+pub const empty_record = Record { first: no_source, second: no_source }
+
+pub type Records { pool: Pool }
+
+pub inline fn Source.of_figure(figure: Size) -> Source { Source(u32(figure * 2)) }
+
+pub inline fn Source.of_call(call: CallId) -> Source { Source(u32(call) * 2 + 1) }
+
+pub inline fn Source.is_call(self) -> Bool { u32(self) % 2 == 1 }
+
+// Returns the figure's position, or the call's id.
+pub inline fn Source.number(self) -> u32 { u32(self) / 2 }
+
+// Returns none for a figure.
+pub inline fn Source.call(self) -> CallId? {
+  if @is_call() { CallId(@number()) } else { none }
+}
+
+pub fn Records.new() -> Records { Records { pool: Pool() } }
+
+// Returns none if the record has ended before this position.
+pub inline fn Records.get(self, record: Record, at: Size) -> Source? {
+  if record.second == in_pool { return Source(try @pool.items(Block(record.first)).get(at)) }
+  source = if at == 0 { record.first } else if at == 1 { record.second } else { no_source }
+  if source == no_source { none } else { Source(source) }
+}
+
+// Visits each read, with its position.
+pub inline fn Records.each(self, record: Record, visit: fn(Size, Source)) {
+  if record.second == in_pool {
+    for at, source in @pool.items(Block(record.first)) { visit(at, Source(source)) }
+  } else if record.first != no_source {
+    visit(0, Source(record.first))
+    if record.second != no_source { visit(1, Source(record.second)) }
+  }
+}
+
+// Returns a record of these reads, which takes the place of `previous`.
+pub inline fn Records.rewrite(edit self, previous: Record, sources: [Source]) -> Record {
+  if previous.second == in_pool { @pool.release(Block(previous.first)) }
+  match sources {
+    [] => empty_record
+    [only] => Record { first: u32(only), second: no_source }
+    [first, second] => Record { first: u32(first), second: u32(second) }
+    else => {
+      block = @pool.allocate(sources.size)
+      edit items = @pool.items(block)
+      for at, source in sources { items[at] = u32(source) }
+      Record { first: u32(block), second: in_pool }
+    }
+  }
+}

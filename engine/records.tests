@@ -1,0 +1,25 @@
+type Few = u8 where it < 3
+type Pick = figure(Few) | call(Few) | last_figure
+
+fn source_of(pick: Pick) -> Source {
+  match pick {
+    :figure(number) => Source.of_figure(number)
+    :call(number) => Source.of_call(CallId(u32(number)))
+    :last_figure => Source.of_figure((1 << 31) - 1)
+  }
+}
+
+test "records agree with plain lists" (steps: List<(Few, List<Pick>)>) {
+  var records = Records(), held = [empty_record; 3], model = List.filled(3, List<Source>())
+  for (number, picks) in steps {
+    model[number] = picks.map(source_of)
+    held[number] = records.rewrite(held[number], model[number])
+
+    for n, record in held {
+      var visited = List<(Int, Source)>()
+      records.each(record, (at, source) => visited.push((at, source)))
+      expect visited == List.filled_by(model[n].size, at => (at, model[n][at]))
+      for at in 0..model[n].size + 3 { expect records.get(record, at) == model[n].get(at) }
+    }
+  }
+}

@@ -1,0 +1,49 @@
+// What the engine holds for each call. An amendment mostly waits for these to come from memory, so
+// one takes just 32 bytes, which is half a cache line.
+
+import ../bytecode/arithmetic { Fault, Outcome }
+import ./readers { Readers, no_readers }
+import ./records { Record, empty_record }
+
+// A set of the flags below.
+pub type Flags = u16
+
+// A call that has none of these four is clean. Its outcome is right, unless it depends on a call in
+// the frontier.
+pub const unrun: Flags = 1 << 0    // It has no outcome or record yet.
+pub const suspect: Flags = 1 << 1  // It read a call that may have changed.
+pub const stale: Flags = 1 << 2    // It read something that has changed.
+pub const dropped: Flags = 1 << 3  // Its id is vacant.
+
+pub const active: Flags = 1 << 4     // It's being worked out.
+pub const watched: Flags = 1 << 5    // It's a total.
+pub const confirmed: Flags = 1 << 6  // It has been settled by this amendment.
+pub const faulted: Flags = 1 << 7    // Its amount is the number of a Fault.
+
+pub data CallState {
+  amount: Int = 0,
+  rank: Int = 0,  // frontier.stet explains this.
+  readers: Readers = no_readers,
+  record: Record = empty_record,
+  flags: Flags = unrun,
+}
+
+// Returns whether it has any of these flags.
+pub inline fn CallState.has(self, flags: Flags) -> Bool { @flags & flags != 0 }
+
+pub inline fn CallState.set(edit self, flags: Flags) { @flags |= flags }
+
+pub inline fn CallState.clear(edit self, flags: Flags) { @flags &= ~flags }
+
+pub inline fn CallState.is_clean(self) -> Bool { not @has(unrun | suspect | stale | dropped) }
+
+pub inline fn CallState.outcome(self) -> Outcome {
+  if @has(faulted) { :fault(Fault.all[@amount]) } else { :value(@amount) }
+}
+
+pub inline fn CallState.set_outcome(edit self, outcome: Outcome) {
+  (@amount, @flags) = match outcome {
+    :value(amount) => (amount, @flags & ~faulted)
+    :fault(fault) => (Int(fault), @flags | faulted)
+  }
+}
