@@ -1,8 +1,9 @@
 // Passes a changed figure on to the totals.
 //
-// Marks spread up from the figure, and run nothing. A call is only settled when it's certain that a
-// fresh calculation would make it, and settling works from the top down, so a branch that's no
-// longer taken is never reached.
+// Marked calls are taken from the lowest rank up, which is about the order that they first ran in.
+// One is only settled when it's certain that a fresh calculation would make it. If that's in doubt,
+// a call above it is settled from the top down, so a branch that's no longer taken is never
+// reached.
 
 part of engine
 
@@ -32,6 +33,7 @@ pub fn Engine.amend(edit self, figure: Size, value: Int) -> List<Change> fails R
 fn Engine.propagate(edit self, figure: Size, value: Int, allowance: Int) fails Runaway {
   @allowance = allowance
   @rank_step = 1
+  @spare_steps_spent = 0
   @figures[figure] = value
   @mark_readers(@figure_readers[figure], stale)
 
@@ -47,19 +49,22 @@ fn Engine.propagate(edit self, figure: Size, value: Int, allowance: Int) fails R
       continue
     }
 
-    lowest = @lowest_marked() else return @forget_confirmations()
+    lowest = @lowest_marked() else break
     if is_attached and @frontier.size == 1 {
       // Every path from a total to a change goes through this call, so a fresh calculation is the
       // same as the old one until it gets here. If its outcome is the same too, nothing above it is
       // ever visited. Settling it can only detach calls beneath it, so is_attached stays true.
       @settle(lowest.call)
-    } else if @total_above(lowest.call) is some(total) {
+    } else if @climb(lowest) is some(call) {
       is_attached = false
-      @settle(total)
+      @settle(call)
     } else {
       @spread_lowest()
     }
   }
+
+  @forget_confirmations()
+  @forget_path()
 }
 
 // Passes on a rerun call's new outcome.

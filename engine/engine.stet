@@ -1,6 +1,6 @@
 // Holds a calculation: its figures, every call that its totals need, and what each of those read.
 
-part amendment, evaluation, frontier
+part amendment, climbing, evaluation, frontier
 
 import ../bytecode/arithmetic { Outcome }
 import ../bytecode/interpreter { Activation }
@@ -8,8 +8,9 @@ import ../bytecode/program { Program }
 import ./calls { CallId, CallTable }
 import ./readers { ReaderLists, Readers, no_readers }
 import ./records { Records, Source }
+import ./states { CallState, Flags, Rank, top_rank }
 import ./states {
-  CallState, Flags, active, confirmed, dropped, faulted, stale, suspect, unrun, watched,
+  active, confirmed, dropped, faulted, needed, regate, stale, suspect, unrun, watched,
 }
 
 // A calculation that can't be finished.
@@ -32,7 +33,7 @@ pub data Work {
   rerun: Int = 0,     // These were run again, because something that they had read had changed.
   checked: Int = 0,   // These had their records checked, and didn't have to be rerun.
   marked: Int = 0,    // These were noted as depending on the figure.
-  searched: Int = 0,  // These were visited to find where a widely read call is first used.
+  searched: Int = 0,  // These were visited to find where a call is first used.
   dropped: Int = 0,   // These are no longer needed, and were forgotten.
 }
 
@@ -42,18 +43,19 @@ pub type Engine {
   pub readonly totals: List<CallId>,
   pub readonly work: Work = Work {},
   max_new_calls: Size,
-  few_readers: Size = 16,  // A call with no more readers than this isn't worth a search.
+  few_readers: Size = 16,   // A call with no more readers than this isn't worth a search.
+  spare_steps: Size = 256,  // An amendment may search this far, whatever it's for.
   total_numbers: Map<CallId, Size> = Map(),
   calls: CallTable,
   states: List<CallState> = [],
   records: Records = Records(),
   figure_readers: List<Readers>,
   reader_lists: ReaderLists = ReaderLists(),
-  next_rank: Int = 0,  // Where the ranks of the next total's calls start.
+  last_rank: Rank = 0,  // The next total's calls are ranked above this.
 
   // The rest only means something during an operation.
-  allowance: Int = 0,  // The most that work.added may reach.
-  rank_step: Int = 1,  // How far a call is ranked above those that it read.
+  allowance: Int = 0,   // The most that work.added may reach.
+  rank_step: Rank = 1,  // How far a call is ranked above those that it read.
   frames: List<Frame> = [],
   stack: List<Int> = [],
   // What the running calls have read so far. A call's record is only replaced when it finishes.
@@ -62,6 +64,8 @@ pub type Engine {
   unread: List<CallId> = [],
   frontier: Heap<Marked> = Heap(),
   search_steps: Int = 0,  // These were spent on the lowest call in the frontier.
+  spare_steps_spent: Int = 0,
+  path: List<CallId> = [],  // The calls that are flagged as needed.
   confirmations: List<CallId> = [],
   // Marked totals that have left the frontier.
   due: List<CallId> = [],
@@ -78,19 +82,21 @@ pub fn Engine.new(take program: Program, max_new_calls: Size) -> Engine {
 pub fn Engine.watch(edit self, formula: u32, arguments: [Int]) -> Size fails Runaway {
   @work = Work {}
   @allowance = @max_new_calls
-  @rank_step = rank_gap
+
+  // Gaps leave room for the calls that amendments add. They start at 63, and narrow as ranks go.
+  @rank_step = max((top_rank - @last_rank) >> 26, 1)
   (call, is_new) = @calls.find_or_add(formula, arguments)
   if is_new {
     _ = {
       @admit(call)
-      @settle(call, @next_rank)
+      @settle(call, @last_rank)
     } catch runaway {
       @unwind()
       @drop_unread()
       fail runaway
     }
 
-    @next_rank = @state(call).rank + rank_gap
+    @last_rank = @state(call).rank
   }
 
   if @total_numbers.get(call) is some(number) { return number }
@@ -132,14 +138,14 @@ inline fn Engine.readers(self, source: Source) -> edit Readers {
   if source.is_call() { @states[source.number()].readers } else { @figure_readers[source.number()] }
 }
 
-inline fn Engine.link(edit self, source: Source, reader: CallId) {
-  @readers(source) = @reader_lists.add(@readers(source), reader)
-}
-
 fn Engine.unlink(edit self, source: Source, reader: CallId) {
+  was_owner = @reader_lists.oldest(@readers(source)) == reader
   left = @reader_lists.remove(@readers(source), reader)
   @readers(source) = left
-  if left == no_readers and source.call() is some(call) { @unread.push(call) }
+
+  call = source.call() else return
+  owner = @reader_lists.oldest(left) else return @unread.push(call)
+  if was_owner { @state(owner).set(regate) }
 }
 
 // Replaces a call's record with new_reads[first_read..], which have been linked already.

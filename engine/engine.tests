@@ -37,17 +37,25 @@ fn expect_same_records(engine: Engine, model: Model) {
     if state.has(dropped) { continue }
 
     call = CallId(u32(id))
-    var sources = List<Key>()
+    var sources = List<Key>(), highest: Rank = 0
     engine.records.each(state.record, (_, source) => {
+      is_repeat = sources.has(engine.key_of(source))
       sources.push(engine.key_of(source))
       readers.get_or_insert(source, []).push(u32(call))
-      if source.call() is some(callee) { expect engine.state(callee).rank < state.rank }
+      if source.call() is some(callee) {
+        expect engine.state(callee).rank < state.rank or state.rank == top_rank
+        if engine.reader_lists.oldest(engine.state(callee).readers) == call and not is_repeat {
+          expect engine.state(callee).gate >= highest or state.has(regate)
+        }
+
+        highest = max(highest, engine.state(callee).rank)
+      }
     })
 
     record = model.fresh.records.get(engine.key_of(Source.of_call(call)))
     expect record?.outcome == engine.outcome(call)
     expect record.map(found => found.reads.map(each => each.0)) == sources
-    expect state.is_clean() and not state.has(active | confirmed)
+    expect state.is_clean() and not state.has(active | confirmed | needed)
   }
 
   expect_readers(engine, readers)
@@ -84,8 +92,9 @@ fn expect_least_work(work: Work, before: Model, after: Model) {
     == now.count((key, record) => was.get(key) is some(earlier) and earlier.reads != record.reads)
 }
 
-// Only calls that depended on the figure are marked or checked, and their reads pay for any search.
-fn expect_local_work(work: Work, before: Model, figure: Key) {
+// Only calls that depended on the figure are marked or checked, and their reads pay for any search
+// that goes beyond the spare steps.
+fn expect_local_work(work: Work, spare_steps: Size, before: Model, figure: Key) {
   // Each record comes after those of the calls that it read.
   var affected = Set.of([figure])
   for key, record in before.fresh.records {
@@ -93,7 +102,7 @@ fn expect_local_work(work: Work, before: Model, figure: Key) {
   }
 
   expect work.marked < affected.size and work.rerun + work.checked < affected.size
-  expect work.searched
+  expect work.searched - spare_steps - work.rerun
     <= before.fresh.records.values().sum(record => record.reads.count(each => affected.has(each.0)))
 }
 
@@ -112,7 +121,7 @@ fn try_amendment(edit engine: Engine, edit model: Model, edit rng: Rng) {
 
   expect engine.amend(figure, value) == expected.filter(change => change.before != change.after)
   expect_least_work(engine.work, model, after)
-  expect_local_work(engine.work, model, ("x", [figure]))
+  expect_local_work(engine.work, engine.spare_steps, model, ("x", [figure]))
   model = after
 }
 
@@ -135,8 +144,15 @@ fn try_watching(edit engine: Engine, edit model: Model, edit rng: Rng) {
 fn random_engine(edit rng: Rng) -> (Engine, Model) {
   program = compiler.compile(generated.program_text(edit rng)) catch error { panic("{error}") }
 
-  // These programs are small, so a call with a few readers has to count as widely read.
-  engine = Engine { ..Engine(program, 1000), few_readers: [0, 0, 1, 16][rng.below(4)] }
+  // These programs are small, so a call with a few readers has to count as widely read, and
+  // steps and ranks have to run out early.
+  engine = Engine {
+    ..Engine(program, 1000),
+    few_readers: [0, 0, 1, 16][rng.below(4)],
+    spare_steps: [0, 0, 3, 256, 256][rng.below(5)],
+    last_rank: if rng.chance(0.15) { top_rank - u32(rng.below(30)) } else { 0 },
+  }
+
   (engine, Model { totals: [], fresh: Calculation {} })
 }
 

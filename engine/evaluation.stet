@@ -3,8 +3,8 @@
 part of engine
 
 // A call that's being worked out. Its values start at stack[base], and its reads at
-// new_reads[first_read]. `rank` is above every call that it has read so far.
-type Frame { call: CallId, base: Size, first_read: Size, rank: Int, phase: Phase }
+// new_reads[first_read]. `rank` is at least that of every call that it has read so far.
+type Frame { call: CallId, base: Size, first_read: Size, rank: Rank, phase: Phase }
 
 type Phase =
   | checking(Size)  // The reads before this one are known to be unchanged.
@@ -12,7 +12,7 @@ type Phase =
   | waiting(Activation, CallId)  // It has stopped for the result of this call.
 
 // Brings a call up to date, along with every call that it needs.
-fn Engine.settle(edit self, call: CallId, rank_if_new: Int = 0) fails Runaway {
+fn Engine.settle(edit self, call: CallId, rank_if_new: Rank = 0) fails Runaway {
   @enter(call, 0, rank_if_new)
   while @frames.last() is some(frame) {
     match frame.phase {
@@ -23,12 +23,12 @@ fn Engine.settle(edit self, call: CallId, rank_if_new: Int = 0) fails Runaway {
   }
 }
 
-inline fn Engine.enter(edit self, call: CallId, base: Size, rank_if_new: Int) fails Runaway {
+inline fn Engine.enter(edit self, call: CallId, base: Size, rank_if_new: Rank) fails Runaway {
   if @state(call).has(active) { fail :circular(@describe(call)) }
   edit state = @state(call)
   state.set(active)
 
-  rank = if state.has(unrun) { rank_if_new } else { 0 }
+  rank = if state.has(unrun) { rank_if_new } else { state.starting_rank() }
   phase: Phase = if state.has(unrun | stale) { :starting } else { :checking(0) }
   @frames.push(Frame { call, base, first_read: @new_reads.size, rank, phase })
 }
@@ -41,8 +41,8 @@ inline fn Engine.descend(edit self, phase: Phase, callee: CallId, base: Size) fa
 
 inline fn Engine.top(self) -> edit Frame { @frames[@frames.size - 1] }
 
-inline fn Engine.rank_top_above(edit self, callee: CallId) {
-  @top().rank = max(@top().rank, @state(callee).rank + @rank_step)
+inline fn Engine.note_rank(edit self, callee: CallId) {
+  @top().rank = max(@top().rank, @state(callee).rank)
 }
 
 // Goes through the top frame's record, until it finds a call that isn't up to date.
@@ -59,7 +59,7 @@ fn Engine.check(edit self, next: Size) fails Runaway {
   while @records.get(@state(@top().call).record, at) is some(source) {
     if source.call() is some(callee) {
       if not @is_up_to_date(callee) { return @descend(:checking(at), callee, @top().base) }
-      @rank_top_above(callee)
+      @note_rank(callee)
     }
 
     at += 1
@@ -73,7 +73,7 @@ fn Engine.check(edit self, next: Size) fails Runaway {
 fn Engine.run(edit self, take activation: Activation, take awaited: CallId?) fails Runaway {
   loop {
     if awaited is some(callee) {
-      @rank_top_above(callee)
+      @note_rank(callee)
       :value(value) = @outcome(callee) else return @finish_run(@outcome(callee))
       activation.receive(edit @stack, @calls.arguments(callee).size, value)
     }
@@ -104,7 +104,15 @@ fn Engine.run(edit self, take activation: Activation, take awaited: CallId?) fai
 
 // A read is linked as soon as it's made, so a call's oldest reader is the one that called it first.
 inline fn Engine.link_new_read(edit self, at: Size) {
-  if not @is_in_old_record(@top(), at) { @link(@new_reads[at], @top().call) }
+  if @is_in_old_record(@top(), at) { return }
+
+  (source, reader) = (@new_reads[at], @top().call)
+  if source.call() is some(callee) {
+    if @state(callee).readers == no_readers { @state(callee).gate = @top().rank }
+    if not @state(reader).has(unrun) { @state(reader).set(regate) }
+  }
+
+  @readers(source) = @reader_lists.add(@readers(source), reader)
 }
 
 // A rerun mostly reads what it read before, and those reads keep the links that they have.
@@ -145,7 +153,7 @@ fn Engine.finish_run(edit self, outcome: Outcome) {
 
 inline fn Engine.leave(edit self) {
   frame = @frames.pop() else panic("a call is in progress")
-  @raise_rank(frame.call, frame.rank)
+  @raise_rank(frame.call, frame.rank.saturating_add(@rank_step))
   @confirm(frame.call)
   @state(frame.call).clear(unrun | suspect | stale | active)
 }
@@ -153,6 +161,7 @@ inline fn Engine.leave(edit self) {
 // Abandons the calls in progress. Each keeps the record and the marks that it had.
 fn Engine.unwind(edit self) {
   @forget_confirmations()
+  @forget_path()
   while @frames.pop() is some(frame) {
     for at in frame.first_read..@new_reads.size {
       if not @is_in_old_record(frame, at) { @unlink(@new_reads[at], frame.call) }

@@ -20,9 +20,20 @@ pub const watched: Flags = 1 << 5    // It's a total.
 pub const confirmed: Flags = 1 << 6  // It has been settled by this amendment.
 pub const faulted: Flags = 1 << 7    // Its amount is the number of a Fault.
 
+pub const needed: Flags = 1 << 8  // A fresh calculation is certain to make it.
+pub const regate: Flags = 1 << 9  // The gates of the calls that it owns may be too low.
+
+// Calls are ranked in about the order that a fresh calculation would finish them, and a clean one
+// is above every call that it read. If the ranks run out, the rest of the calls share the top one.
+// That only makes amendments mark more of the calls that depend on a figure.
+pub type Rank = u32
+
+pub const top_rank: Rank = 0xffff_ffff
+
 pub data CallState {
   amount: Int = 0,
-  rank: Int = 0,  // frontier.stet explains this.
+  rank: Rank = 0,
+  gate: Rank = 0,  // climbing.stet explains this.
   readers: Readers = no_readers,
   record: Record = empty_record,
   flags: Flags = unrun,
@@ -36,6 +47,11 @@ pub inline fn CallState.set(edit self, flags: Flags) { @flags |= flags }
 pub inline fn CallState.clear(edit self, flags: Flags) { @flags &= ~flags }
 
 pub inline fn CallState.is_clean(self) -> Bool { not @has(unrun | suspect | stale | dropped) }
+
+// Returns the rank above which the calls that it makes belong.
+pub inline fn CallState.starting_rank(self) -> Rank {
+  if @gate < @rank { @gate } else { 0 }
+}
 
 pub inline fn CallState.outcome(self) -> Outcome {
   if @has(faulted) { :fault(Fault.all[@amount]) } else { :value(@amount) }

@@ -68,6 +68,23 @@ const shared_rate = """
   formula unrelated() = sum(c in 0..3000, c)
   """
 
+test "a rate that's handed down a tree costs nothing while it stays the same" {
+  var machine = Machine(compile("""
+    figure sales[3000]
+    formula rate(c) =
+      if c > 0 then rate((c - 1) / 2) else if sum(i in 0..3000, sales[i]) > 1000 then 25 else 19
+    formula tax(c) = if sales[c] < 0 then 0 else sales[c] * rate(c)
+    formula group() = sum(c in 0..3000, tax(c))
+    """))
+  _ = machine.watch("group", [])
+
+  // The rate's first use moves from company 0 to 1 and then 2, and back to 0.
+  for (company, amount) in [(1500, 5), (0, 7), (0, -1), (1, 3), (1, -1), (9, 2), (0, 1), (9, 1)] {
+    expect not machine.amend("sales", [company], amount).is_empty()
+    expect effort(machine) < 200
+  }
+}
+
 test "a rate that stays the same costs nothing for the calls that use it" {
   var machine = Machine(compile(shared_rate))
   _ = machine.watch("unrelated", [])

@@ -1,0 +1,117 @@
+// Finds out whether the lowest marked call is still needed, without marking what depends on it.
+//
+// A call's owner is its oldest reader. If the owner is needed, and nothing that it read before the
+// call has changed, then a fresh calculation makes that call too. So it's enough to follow owners
+// up to a total. Each call has a gate, which is at least the rank of every call that its owner read
+// before it. If the gate is below the whole frontier, those earlier calls are up to date.
+
+part of engine
+
+// Returns the lowest call in the frontier if it's certain to be needed. If it isn't, returns a call
+// above it that is, or else none.
+inline fn Engine.climb(edit self, lowest: Marked) -> CallId? {
+  if @state(lowest.call).has(watched | needed) { return lowest.call }
+
+  var tries = 0
+  loop {
+    first = @path.size
+    (top, is_clear) = @follow_owners(lowest)
+    if @state(top).has(watched | needed) {
+      return if is_clear { lowest.call } else { @first_obstacle(first, top, lowest.rank) }
+    }
+
+    // That was too far, or it led into a branch that has just been dropped. Another reader may not.
+    fork = @path[first..].last_where(call => @state(call).readers.only() is none).map(call => call)
+    @retreat(first, @path.size)
+    shared = try fork
+    tries += 1
+    if @steps_left(lowest.call) == 0 or tries > @reader_lists.count(@state(shared).readers) {
+      return none
+    }
+
+    @rotate_readers(shared)
+  }
+}
+
+// Goes up as far as it can, adding each call that it leaves to the path on trust. Returns where it
+// stopped, and whether each owner plainly gets as far as the call beneath it.
+inline fn Engine.follow_owners(edit self, lowest: Marked) -> (CallId, Bool) {
+  var call = lowest.call, highest_gate: Rank = 0, doubts: Flags = 0, newly_marked = 0
+  for _ in 0..@steps_left(call) {
+    edit state = @states[Int(call)]
+    if state.has(watched | needed) { break }
+    owner = @reader_lists.oldest(state.readers) else break
+
+    newly_marked += Int(state.is_clean())
+    state.set(needed)
+    highest_gate = max(highest_gate, state.gate)
+    @path.push(call)
+    doubts |= @state(owner).flags
+    call = owner
+  }
+
+  @work.marked += newly_marked
+  (call, highest_gate < lowest.rank and doubts & (stale | suspect | regate) == 0)
+}
+
+// Comes down path[first..] from `top`, and returns the last call that's certain to be needed.
+fn Engine.first_obstacle(edit self, first: Size, top: CallId, lowest: Rank) -> CallId {
+  var owner = top
+  for at in reverse first..@path.size {
+    call = @path[at]
+    if @state(owner).has(regate) { @set_gates(owner) }
+    if @state(call).gate >= lowest or @state(owner).has(stale | suspect) {
+      @retreat(first, at + 1)
+      break
+    }
+
+    owner = call
+  }
+
+  owner
+}
+
+// Takes calls off the path, and counts the steps to them as a search.
+fn Engine.retreat(edit self, from: Size, to: Size) {
+  if from == to { return }
+
+  lowest = @path[from]
+  for call in @path[from..to] {
+    @states[Int(call)].clear(needed)
+    @work.marked -= Int(@states[Int(call)].is_clean())
+  }
+
+  @path.remove_range(from, to)
+  @spend_steps(lowest, to - from)
+}
+
+fn Engine.forget_path(edit self) {
+  for call in @path { @states[Int(call)].clear(needed) }
+  @path.clear()
+}
+
+// Works out the gates of the calls that this one owns.
+fn Engine.set_gates(edit self, owner: CallId) {
+  record = @state(owner).record
+  @records.each(record, (_, source) => {
+    if source.call() is some(call) and @reader_lists.oldest(@states[Int(call)].readers) == owner {
+      @states[Int(call)].gate = top_rank
+    }
+  })
+
+  // If it read a call twice, the first time counts.
+  var highest = @state(owner).starting_rank()
+  @records.each(record, (_, source) => {
+    call = source.call() else return
+    edit state = @states[Int(call)]
+    if @reader_lists.oldest(state.readers) == owner { state.gate = min(state.gate, highest) }
+    highest = max(highest, state.rank)
+  })
+
+  @state(owner).clear(regate)
+}
+
+fn Engine.rotate_readers(edit self, call: CallId) {
+  @state(call).readers = @reader_lists.rotate(@state(call).readers)
+  if @reader_lists.oldest(@state(call).readers) is some(owner) { @state(owner).set(regate) }
+}
