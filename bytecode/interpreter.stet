@@ -4,9 +4,21 @@
 import ./arithmetic { Outcome }
 import ./program { Program }
 
+// Which way a call has gone at each `skip_if_zero`. After a leading 1, it has a 1 for each skip
+// that was taken and a 0 for each that wasn't.
+pub type Path = u64
+
+pub const too_long: Path = 0xffff_ffff_ffff_ffff
+
 // A call that has started. Its values are stack[base..top], and the first of those are its
 // arguments.
-pub type Activation { formula: u32, next_op: Size, base: Size, pub readonly top: Size }
+pub type Activation {
+  pub readonly formula: u32,
+  next_op: Size,
+  base: Size,
+  pub readonly top: Size,
+  pub readonly path: Path,
+}
 
 // When it stops for a call, that call's arguments are the values just below `top`.
 pub type Stop = finished(Outcome) | calls(u32)
@@ -22,7 +34,7 @@ pub inline fn start(
   room = base + program.stack_size(formula)
   if stack.size < room { stack.grow_to(room, 0) }
   for at, argument in arguments { stack[base + at] = argument }
-  Activation { formula, next_op: 0, base, top: base + arguments.size }
+  Activation { formula, next_op: 0, base, top: base + arguments.size, path: 1 }
 }
 
 // Runs until the call finishes or makes another. on_read gets the position of each figure read.
@@ -76,6 +88,7 @@ pub inline fn Activation.run(
       :skip(count) => at += count
       :skip_if_zero(count) => {
         top -= 1
+        @path = if @path >> 63 == 0 { (@path << 1) | u64(stack[top] == 0) } else { too_long }
         if stack[top] == 0 { at += count }
       }
       :drop_under(count) => {

@@ -91,6 +91,9 @@ pub fn Program.formula_number(self, name: Str) -> Size? {
   if @names.get(name) is some(:formula(number)) { number } else { none }
 }
 
+// Returns the position of a table's first figure.
+pub fn Program.table_start(self, table_number: Size) -> Size { @table_starts[table_number] }
+
 // Returns the most values that one call of a formula can have on its stack.
 pub fn Program.stack_size(self, formula: Size) -> Size { @stack_sizes[formula] }
 

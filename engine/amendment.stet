@@ -54,8 +54,9 @@ fn Engine.propagate(edit self, figure: Size, value: Int, allowance: Int) fails R
       // Every path from a total to a change goes through this call, so a fresh calculation is the
       // same as the old one until it gets here. If its outcome is the same too, nothing above it is
       // ever visited. Settling it can only detach calls beneath it, so is_attached stays true.
-      @settle(lowest.call)
+      if not @replay(lowest.call) { @settle(lowest.call) }
     } else if @climb(lowest) is some(call) {
+      if call == lowest.call and @replay(call) { continue }
       is_attached = false
       @settle(call)
     } else {
@@ -69,7 +70,12 @@ fn Engine.propagate(edit self, figure: Size, value: Int, allowance: Int) fails R
 
 // Passes on a rerun call's new outcome.
 fn Engine.report_change(edit self, call: CallId, before: Outcome) {
-  @mark_readers(@state(call).readers, stale)
+  readers = @state(call).readers
+  @mark_readers(readers, stale)
+  if @state(call).has(faulted) {
+    @reader_lists.each(readers, reader => @states[Int(reader)].trace = no_trace)
+  }
+
   if @state(call).has(watched) {
     total = @total_numbers.get(call) else panic("a total has a number")
     @changes.push(Change { total, before, after: @outcome(call) })

@@ -54,13 +54,16 @@ inline fn Engine.follow_owners(edit self, lowest: Marked) -> (CallId, Bool) {
   (call, highest_gate < lowest.rank and doubts & (stale | suspect | regate) == 0)
 }
 
-// Comes down path[first..] from `top`, and returns the last call that's certain to be needed.
+// Comes down path[first..] from `top`, and returns the last call that's certain to be needed. Going
+// this way means that no part of an owner is run until it's known to be needed itself.
 fn Engine.first_obstacle(edit self, first: Size, top: CallId, lowest: Rank) -> CallId {
   var owner = top
   for at in reverse first..@path.size {
     call = @path[at]
     if @state(owner).has(regate) { @set_gates(owner) }
-    if @state(call).gate >= lowest or @state(owner).has(stale | suspect) {
+    if @state(call).gate >= lowest
+        or @state(owner).has(suspect)
+        or (@state(owner).has(stale) and not @still_calls(owner, call)) {
       @retreat(first, at + 1)
       break
     }

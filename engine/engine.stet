@@ -1,13 +1,14 @@
 // Holds a calculation: its figures, every call that its totals need, and what each of those read.
 
-part amendment, climbing, evaluation, frontier
+part amendment, climbing, evaluation, frontier, replay
 
 import ../bytecode/arithmetic { Outcome }
 import ../bytecode/interpreter { Activation }
 import ../bytecode/program { Program }
+import ../bytecode/trace { Fact, Traces, no_trace }
 import ./calls { CallId, CallTable }
 import ./readers { ReaderLists, Readers, no_readers }
-import ./records { Records, Source }
+import ./records { Record, Records, Source }
 import ./states { CallState, Flags, Rank, top_rank }
 import ./states {
   active, confirmed, dropped, faulted, needed, regate, stale, suspect, unrun, watched,
@@ -49,6 +50,7 @@ pub type Engine {
   calls: CallTable,
   states: List<CallState> = [],
   records: Records = Records(),
+  traces: Traces = Traces(),
   figure_readers: List<Readers>,
   reader_lists: ReaderLists = ReaderLists(),
   last_rank: Rank = 0,  // The next total's calls are ranked above this.

@@ -74,7 +74,7 @@ fn Engine.run(edit self, take activation: Activation, take awaited: CallId?) fai
   loop {
     if awaited is some(callee) {
       @note_rank(callee)
-      :value(value) = @outcome(callee) else return @finish_run(@outcome(callee))
+      :value(value) = @outcome(callee) else return @finish_run(@outcome(callee), activation)
       activation.receive(edit @stack, @calls.arguments(callee).size, value)
     }
 
@@ -86,7 +86,7 @@ fn Engine.run(edit self, take activation: Activation, take awaited: CallId?) fai
     for at in first_unlinked..@new_reads.size { @link_new_read(at) }
 
     formula = match stop {
-      :finished(outcome) => return @finish_run(outcome)
+      :finished(outcome) => return @finish_run(outcome, activation)
       :calls(called) => called
     }
 
@@ -137,12 +137,18 @@ inline fn Engine.admit(edit self, call: CallId) fails Runaway {
   @work.added += 1
 }
 
-fn Engine.finish_run(edit self, outcome: Outcome) {
+fn Engine.finish_run(edit self, outcome: Outcome, activation: Activation) {
   call = @top().call
   @replace_record(call, @top().first_read)
 
   before = @outcome(call)
   @state(call).set_outcome(outcome)
+  @state(call).trace = if outcome is :value(_) {
+    @traces.find(@program, activation.formula, activation.path)
+  } else {
+    no_trace
+  }
+
   if not @state(call).has(unrun) {
     @work.rerun += 1
     if outcome != before { @report_change(call, before) }

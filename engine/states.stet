@@ -2,6 +2,7 @@
 // one takes just 32 bytes, which is half a cache line.
 
 import ../bytecode/arithmetic { Fault, Outcome }
+import ../bytecode/trace { TraceId, no_trace }
 import ./readers { Readers, no_readers }
 import ./records { Record, empty_record }
 
@@ -36,6 +37,7 @@ pub data CallState {
   gate: Rank = 0,  // climbing.stet explains this.
   readers: Readers = no_readers,
   record: Record = empty_record,
+  trace: TraceId = no_trace,
   flags: Flags = unrun,
 }
 

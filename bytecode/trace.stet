@@ -1,0 +1,118 @@
+// Traces, which rerun a call without working out again what it reads.
+//
+// A call's arguments never change, so most of its code does the same on every run: it finds the
+// same figures, calls and branches. A trace is what's left of one path through a formula without
+// that. It takes the values of the reads, and gives up if they'd now send the call another way.
+
+part tracing
+
+import ./arithmetic { Operator }
+import ./interpreter { Path, too_long }
+import ./program { Op, Program }
+
+// Calls that took the same path through the same formula share a trace.
+pub type TraceId = distinct u16
+
+pub const no_trace = TraceId(0)
+
+// What a trace may need to know about a call, beyond the values that it read. A u8 is the position
+// of a read, and a u32 is that of an argument.
+pub type Fact = argument(u32) | callee_argument(u8, u32) | figure_position(u8)
+
+type Action = apply(Operator) | scale(Round) | fetch(Fact) | expect_zero | expect_nonzero
+
+// The operands and the target are registers.
+type Step { action: Action, operands: [u8; 3], target: u8 }
+
+pub const register_count = 256
+
+// Its registers start with the values of its reads, and have its constants in them already.
+type Trace {
+  steps: List<Step> = [],
+  steps_before: List<u8> = [],  // How many steps come before each read.
+  first_register: u32 = 0,
+  result: u8 = 0,
+}
+
+type Known { formula: u32, path: Path, trace: TraceId }
+
+// Traces are never freed, so only so many paths get one. The interpreter reruns the other calls.
+const most_paths = 20_000
+const most_paths_in_formula = 500
+
+pub type Traces {
+  traces: List<Trace> = [Trace {}],
+  registers: List<Int> = [],
+  by_path: Map<(u32, Path), TraceId> = Map(),
+  path_counts: Map<u32, Int> = Map(),
+  recent: [Known; 64] = [Known { formula: 0, path: too_long, trace: no_trace }; 64],
+}
+
+pub fn Traces.new() -> Traces { Traces {} }
+
+// Returns the trace for a run that took this path and gave a value, or no_trace.
+pub inline fn Traces.find(edit self, program: Program, formula: u32, path: Path) -> TraceId {
+  slot = ((path ^ (u64(formula) << 32)) *% 0x9e37_79b9_7f4a_7c15) >> 58
+  if @recent[slot].formula != formula or @recent[slot].path != path {
+    @recent[slot] = Known { formula, path, trace: @find_or_add(program, formula, path) }
+  }
+
+  @recent[slot].trace
+}
+
+// Returns where the caller has to put the values of a call's reads, before it runs the trace.
+pub inline fn Traces.inputs(self, id: TraceId) -> edit [Int] {
+  first = Int(@traces[Int(id)].first_register)
+  @registers[first..first + register_count]
+}
+
+// Returns the call's new value, or none if it would now fault, or read something else.
+pub inline fn Traces.run(edit self, id: TraceId, fetch: fn(Fact) -> Int) -> Int? {
+  trace = @traces[Int(id)]
+  edit registers = @registers[trace.first_register..Int(trace.first_register) + register_count]
+  if run_steps(trace.steps, edit registers, fetch) { registers[trace.result] } else { none }
+}
+
+// Returns whether the call would still get as far as this read. Later inputs aren't used.
+pub inline fn Traces.reaches(
+  edit self,
+  id: TraceId,
+  position: Size,
+  fetch: fn(Fact) -> Int,
+) -> Bool {
+  trace = @traces[Int(id)]
+  edit registers = @registers[trace.first_register..Int(trace.first_register) + register_count]
+  run_steps(trace.steps[..trace.steps_before[position]], edit registers, fetch)
+}
+
+inline fn run_steps(steps: [Step], edit registers: [Int], fetch: fn(Fact) -> Int) -> Bool {
+  require registers.size == register_count
+
+  for step in steps {
+    (a, b) = (registers[step.operands[0]], registers[step.operands[1]])
+    outcome: arithmetic.Outcome = match step.action {
+      :apply(operator) => arithmetic.apply(operator, a, b)
+      :scale(rounding) => arithmetic.scale(a, b, registers[step.operands[2]], rounding)
+      :fetch(fact) => :value(fetch(fact))
+      :expect_zero => if a == 0 { continue } else { return false }
+      :expect_nonzero => if a != 0 { continue } else { return false }
+    }
+
+    :value(value) = outcome else return false
+    registers[step.target] = value
+  }
+
+  true
+}
+
+fn Traces.find_or_add(edit self, program: Program, formula: u32, path: Path) -> TraceId {
+  if @by_path.get((formula, path)) is some(id) { return id }
+  if path == too_long or @by_path.size == most_paths { return no_trace }
+  edit path_count = @path_counts.get_or_insert(formula, 0)
+  if path_count == most_paths_in_formula { return no_trace }
+  path_count += 1
+
+  id = @add(follow(program, formula, path))
+  @by_path[(formula, path)] = id
+  id
+}

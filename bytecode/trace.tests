@@ -1,0 +1,59 @@
+import ../language/compiler
+
+// Formula 0 is f(a), with this body.
+fn with_body(body: Str) -> Program {
+  compiler.compile("formula f(a) = {body} formula g(b) = b figure y figure x[4, 5]") catch error {
+    panic("{error}")
+  }
+}
+
+// Runs the trace of a path as if a were 3, each figure were x[2, 1], and each call were g(7).
+fn rerun(body: Str, path: Path, values: List<Int>) -> Int? {
+  var traces = Traces()
+  id = traces.find(with_body(body), 0, path)
+  traces.inputs(id)[..values.size].copy_from(values)
+  traces.run(id, fact => match fact {
+    :argument(_) => 3
+    :figure_position(_) => 12
+    :callee_argument(_, _) => 7
+  })
+}
+
+test rerun {
+  "y * a - g(a + 1)", 0b1, [10, 4]      => 26
+  "scale(y, 1, 4, half_up)", 0b1, [10]  => 3
+  "if y then g(1) else 5", 0b10, [2, 9] => 9
+  "if y then g(1) else 5", 0b10, [0, 9] => none
+  "if y then g(1) else 5", 0b11, [0]    => 5
+  "if y then g(1) else 5", 0b11, [1]    => none
+  "let unused = 1 / y in 5", 0b1, [0]   => none
+  "y + y", 0b1, [1 << 62, 1 << 62]      => none
+  "g(y)", 0b1, [7, 50]                  => 50
+  "g(y)", 0b1, [8, 50]                  => none
+  "x[y, y]", 0b1, [2, 1, 50]            => 50
+  "x[y, y]", 0b1, [1, 6, 50]            => none
+  "x[y, y]", 0b1, [6, 1, 50]            => none
+}
+
+test "what only depends on the arguments is left out" {
+  var traces = Traces()
+  id = traces.find(with_body("if a > 1 then x[a / 2, a % 5] + g(a * a) + 0 else 0"), 0, 0b10)
+  expect traces.traces[Int(id)].steps.size == 1
+}
+
+test "a read is reached if the steps before it still pass" {
+  var traces = Traces()
+  id = traces.find(with_body("g(0) + 1 / y + g(1)"), 0, 0b1)
+  traces.inputs(id)[..3].copy_from([5, 0, 5])
+  expect traces.reaches(id, 1, _ => 0) and not traces.reaches(id, 2, _ => 0)
+}
+
+test "a path gets no trace if it's too long, or one of too many" {
+  var traces = Traces()
+  expect traces.find(with_body("y + ".repeat(each(200, 300)) + "y"), 0, 0b1) == no_trace
+  expect Traces().find_or_add(with_body("1"), 0, too_long) == no_trace
+
+  branching = with_body("(if y then 1 else 2) + ".repeat(10) + "0")
+  traced = List.filled_by(1024, n => traces.find(branching, 0, u64(1024 + n)) != no_trace)
+  expect traced.count(each => each) == most_paths_in_formula - 1
+}

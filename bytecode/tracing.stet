@@ -1,0 +1,157 @@
+// Makes a trace, by following a path through a formula with terms on the stack in place of values.
+
+part of trace
+
+// A term's operands are the positions of earlier terms.
+type Term = input(u8) | constant(Int) | step(Action, List<Size>)
+
+// A term varies if it depends on the value of a read.
+type Draft {
+  terms: List<Term> = [],
+  varies: List<Bool> = [],
+  read_count: Size = 0,
+  result: Size = 0,
+}
+
+// Returns none if there are too many reads.
+fn follow(program: Program, number: u32, path: Path) -> Draft? {
+  formula = program.formulas[number]
+  var draft = Draft {}, stack = List<Size>(), at = 0, choices_left = path.bit_width() - 1
+  for position in 0..formula.arity { stack.push(draft.step(:fetch(:argument(position)), [])) }
+
+  while at < formula.code.size {
+    decreases formula.code.size - at
+
+    op = formula.code[at]
+    at += 1
+    match op {
+      :constant(value) => stack.push(draft.add(:constant(value), false))
+      :local(slot) => stack.push(stack[slot])
+      :figure(table_number) => {
+        indexes = pop(edit stack, program.tables[table_number].shape.size)
+        stack.push(try draft.read_figure(program, table_number, indexes))
+      }
+      :call(callee) =>
+        stack.push(try draft.read_call(pop(edit stack, program.formulas[callee].arity)))
+      :apply(operator) => stack.push(draft.apply(operator, pop(edit stack, 2)))
+      :scale(rounding) => stack.push(draft.step(:scale(rounding), pop(edit stack, 3)))
+      :skip(count) => at += count
+      :skip_if_zero(count) => {
+        choices_left -= 1
+        is_zero = (path >> choices_left) & 1 == 1
+        _ = draft.step(if is_zero { :expect_zero } else { :expect_nonzero }, pop(edit stack, 1))
+        if is_zero { at += count }
+      }
+      :drop_under(count) => stack.remove_range(stack.size - 1 - count, stack.size - 1)
+    }
+  }
+
+  draft.result = stack[stack.size - 1]
+  draft
+}
+
+fn pop(edit stack: List<Size>, count: Size) -> List<Size> { stack.split_off(stack.size - count) }
+
+fn Draft.add(edit self, take term: Term, varies: Bool) -> Size {
+  @terms.push(term)
+  @varies.push(varies)
+  @terms.size - 1
+}
+
+fn Draft.step(edit self, action: Action, operands: [Size]) -> Size {
+  @add(:step(action, operands), operands.any(operand => @varies[operand]))
+}
+
+// Every sum ends by adding 0, which can be left out.
+fn Draft.apply(edit self, operator: Operator, operands: [Size]) -> Size {
+  if operator is :add and @terms[operands[1]] is :constant(0) { return operands[0] }
+  @step(:apply(operator), operands)
+}
+
+fn Draft.apply_constant(edit self, operator: Operator, term: Size, constant: Int) -> Size {
+  @step(:apply(operator), [term, @add(:constant(constant), false)])
+}
+
+fn Draft.expect_equal(edit self, a: Size, b: Size) {
+  _ = @step(:expect_nonzero, [@step(:apply(:equal), [a, b])])
+}
+
+// An argument that varies has to be the one that the recorded call has.
+fn Draft.read_call(edit self, arguments: [Size]) -> Size? {
+  position = try u8.of(@read_count)
+  for at, argument in arguments {
+    if not @varies[argument] { continue }
+    @expect_equal(argument, @step(:fetch(:callee_argument(position, u32(at))), []))
+  }
+
+  @read_count += 1
+  @add(:input(position), true)
+}
+
+// An index that varies has to be the one that the recorded figure has.
+fn Draft.read_figure(edit self, program: Program, table_number: u32, indexes: [Size]) -> Size? {
+  position = try u8.of(@read_count)
+  figure = @step(:fetch(:figure_position(position)), [])
+  var offset = @apply_constant(:subtract, figure, program.table_start(table_number))
+  for dimension, size in reverse program.tables[table_number].shape {
+    if @varies[indexes[dimension]] {
+      @expect_equal(indexes[dimension], @apply_constant(:remainder, offset, size))
+    }
+
+    offset = @apply_constant(:divide, offset, size)
+  }
+
+  @read_count += 1
+  @add(:input(position), true)
+}
+
+// A term that varies is kept even if nothing uses it, since it could fault. One that doesn't vary
+// has been run before without a fault.
+fn Draft.kept_terms(self) -> List<Bool> {
+  var is_kept = copy @varies
+  is_kept[@result] = true
+  for at, term in reverse @terms {
+    if is_kept[at] and term is :step(_, operands) {
+      for operand in operands { is_kept[operand] = true }
+    }
+  }
+
+  is_kept
+}
+
+// Gives each term that's kept a register, or returns no_trace if there aren't enough.
+fn Traces.add(edit self, found: Draft?) -> TraceId {
+  draft = found else return no_trace
+  is_kept = draft.kept_terms()
+  if is_kept.count(each => each) >= register_count { return no_trace }
+
+  // Each trace's registers run on into the next one's, so that any u8 is a safe index.
+  first_register = max(@registers.size - register_count, 0)
+  var trace = Trace { first_register: u32(first_register) }
+  var values = List.filled(draft.read_count, 0), register_of = List.filled(draft.terms.size, u8(0))
+  for at, term in draft.terms {
+    if not is_kept[at] { continue }
+
+    register_of[at] = u8(values.size)
+    match term {
+      :input(position) => {
+        register_of[at] = position
+        trace.steps_before.push(u8(trace.steps.size))
+      }
+      :constant(value) => values.push(value)
+      :step(action, operands) => {
+        var step = Step { action, operands: [0; 3], target: register_of[at] }
+        for n, operand in operands { step.operands[n] = register_of[operand] }
+        trace.steps.push(step)
+        values.push(0)
+      }
+    }
+  }
+
+  trace.result = register_of[draft.result]
+  @registers.truncate(first_register)
+  @registers.extend(values)
+  @registers.grow_by(register_count, 0)
+  @traces.push(trace)
+  TraceId(u16(@traces.size - 1))
+}
