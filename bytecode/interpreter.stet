@@ -27,14 +27,15 @@ pub type Stop = finished(Outcome) | calls(u32)
 pub inline fn start(
   program: Program,
   formula: u32,
-  arguments: [Int],
+  argument: fn(Size) -> Int,
   edit stack: List<Int>,
   base: Size,
 ) -> Activation {
   room = base + program.stack_size(formula)
   if stack.size < room { stack.grow_to(room, 0) }
-  for at, argument in arguments { stack[base + at] = argument }
-  Activation { formula, next_op: 0, base, top: base + arguments.size, path: 1 }
+  arity = program.formulas[formula].arity
+  for at in 0..arity { stack[base + at] = argument(at) }
+  Activation { formula, next_op: 0, base, top: base + arity, path: 1 }
 }
 
 // Runs until the call finishes or makes another. on_read gets the position of each figure read.

@@ -77,7 +77,8 @@ pub type Engine {
 pub fn Engine.new(take program: Program, max_new_calls: Size) -> Engine {
   figures = List.filled(program.figure_count, 0)
   figure_readers = List.filled(program.figure_count, no_readers)
-  Engine { program, figures, totals: [], max_new_calls, calls: CallTable(), figure_readers }
+  calls = CallTable(program.formulas.map(formula => formula.arity))
+  Engine { program, figures, totals: [], max_new_calls, calls, figure_readers }
 }
 
 // Makes a call a total, if it isn't one already, and returns that total's number.

@@ -24,7 +24,7 @@ fn Model.outcome(self, total: Size) -> Outcome {
 
 fn Engine.key_of(self, source: Source) -> Key {
   call = source.call() else return ("x", [Int(u32(source)) / 2])
-  (@program.formulas[@calls.formula(call)].name, copy @calls.arguments(call))
+  (@program.formulas[@calls.formula(call)].name, @calls.arguments(call))
 }
 
 // The engine holds just the calls that a fresh calculation makes, with the same outcomes and reads.

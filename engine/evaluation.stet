@@ -75,7 +75,7 @@ fn Engine.run(edit self, take activation: Activation, take awaited: CallId?) fai
     if awaited is some(callee) {
       @note_rank(callee)
       :value(value) = @outcome(callee) else return @finish_run(@outcome(callee), activation)
-      activation.receive(edit @stack, @calls.arguments(callee).size, value)
+      activation.receive(edit @stack, @program.formulas[@calls.formula(callee)].arity, value)
     }
 
     first_unlinked = @new_reads.size
@@ -122,13 +122,22 @@ inline fn Engine.is_in_old_record(self, frame: Frame, at: Size) -> Bool {
 
 inline fn Engine.start(edit self, frame: Frame) -> Activation {
   formula = @calls.formula(frame.call)
-  interpreter.start(@program, formula, @calls.arguments(frame.call), edit @stack, frame.base)
+  interpreter.start(
+    @program,
+    formula,
+    at => @calls.argument(frame.call, at),
+    edit @stack,
+    frame.base,
+  )
 }
 
 // Sets up a call that has just been given its id.
 inline fn Engine.admit(edit self, call: CallId) fails Runaway {
-  if Int(call) == @states.size { @states.push(CallState {}) } else { @state(call) = CallState {} }
+  if Int(call) >= @states.size {
+    @states.grow_to(@calls.id_count(), CallState { flags: dropped })
+  }
 
+  @state(call) = CallState {}
   if @work.added >= @allowance {
     @unread.push(call)
     fail :too_many_calls(@max_new_calls)

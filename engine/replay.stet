@@ -44,9 +44,9 @@ inline fn Engine.load_inputs(edit self, call: CallId) {
 
 fn fetch(fact: Fact, call: CallId, record: Record, calls: CallTable, records: Records) -> Int {
   match fact {
-    :argument(at) => calls.arguments(call)[at]
+    :argument(at) => calls.argument(call, at)
     :callee_argument(position, at) =>
-      calls.arguments(CallId(source_at(records, record, position).number()))[at]
+      calls.argument(CallId(source_at(records, record, position).number()), at)
     :figure_position(position) => source_at(records, record, position).number()
   }
 }
