@@ -26,12 +26,18 @@ type Step { action: Action, operands: [u8; 3], target: u8 }
 
 pub const register_count = 256
 
+const most_terms = 32
+
+// However a sum groups its terms, it can't overflow while all of them are small.
+pub inline fn is_small(term: Int) -> Bool { -(1 << 58) <= term < 1 << 58 }
+
 // Its registers start with the values of its reads, and have its constants in them already.
 type Trace {
   steps: List<Step> = [],
   steps_before: List<u8> = [],  // How many steps come before each read.
   first_register: u32 = 0,
   result: u8 = 0,
+  is_sum: Bool = false,
 }
 
 type Known { formula: u32, path: Path, trace: TraceId }
@@ -59,6 +65,9 @@ pub inline fn Traces.find(edit self, program: Program, formula: u32, path: Path)
 
   @recent[slot].trace
 }
+
+// Returns whether all that it does is add up its reads, of which there are at most most_terms.
+pub inline fn Traces.is_sum(self, id: TraceId) -> Bool { @traces[Int(id)].is_sum }
 
 // Returns where the caller has to put the values of a call's reads, before it runs the trace.
 pub inline fn Traces.inputs(self, id: TraceId) -> edit [Int] {

@@ -35,6 +35,26 @@ test rerun {
   "x[y, y]", 0b1, [6, 1, 50]            => none
 }
 
+fn is_sum(body: Str) -> Bool {
+  var traces = Traces()
+  id = traces.find(with_body(body), 0, 0b1)
+  traces.is_sum(id)
+}
+
+test is_sum {
+  "y"                        => true
+  "g(a) + (x[a, 1] + y) + 0" => true
+  "y + ".repeat(31) + "y"    => true
+  "y + ".repeat(32) + "y"    => false
+  "y + 1"                    => false
+  "y + a"                    => false
+  "y - y"                    => false
+  "g(y)"                     => false
+  "let b = y in b + b"       => false
+  "let unused = y in y"      => false
+  "0"                        => false
+}
+
 test "what only depends on the arguments is left out" {
   var traces = Traces()
   id = traces.find(with_body("if a > 1 then x[a / 2, a % 5] + g(a * a) + 0 else 0"), 0, 0b10)

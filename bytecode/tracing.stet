@@ -119,6 +119,22 @@ fn Draft.kept_terms(self) -> List<Bool> {
   is_kept
 }
 
+// Each term of a sum is a read or an addition, and is used just once.
+fn Draft.is_sum(self, is_kept: [Bool]) -> Bool {
+  var uses = List.filled(@terms.size, 0)
+  uses[@result] = 1
+  for at, term in reverse @terms {
+    if not is_kept[at] { continue }
+    if uses[at] != 1 { return false }
+    if term is :input(_) { continue }
+
+    :step(:apply(:add), operands) = term else return false
+    for operand in operands { uses[operand] += 1 }
+  }
+
+  @read_count <= most_terms
+}
+
 // Gives each term that's kept a register, or returns no_trace if there aren't enough.
 fn Traces.add(edit self, found: Draft?) -> TraceId {
   draft = found else return no_trace
@@ -127,7 +143,7 @@ fn Traces.add(edit self, found: Draft?) -> TraceId {
 
   // Each trace's registers run on into the next one's, so that any u8 is a safe index.
   first_register = max(@registers.size - register_count, 0)
-  var trace = Trace { first_register: u32(first_register) }
+  var trace = Trace { first_register: u32(first_register), is_sum: draft.is_sum(is_kept) }
   var values = List.filled(draft.read_count, 0), register_of = List.filled(draft.terms.size, u8(0))
   for at, term in draft.terms {
     if not is_kept[at] { continue }

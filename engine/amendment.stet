@@ -33,9 +33,9 @@ pub fn Engine.amend(edit self, figure: Size, value: Int) -> List<Change> fails R
 fn Engine.propagate(edit self, figure: Size, value: Int, allowance: Int) fails Runaway {
   @allowance = allowance
   @rank_step = 1
-  @spare_steps_spent = 0
+  (@searched_for, @spare_steps_spent) = (none, 0)
   @figures[figure] = value
-  @mark_readers(@figure_readers[figure], stale)
+  @mark_stale(@figure_readers[figure], :value(value))
 
   // Whether the records still lead from some total to each call in the frontier.
   var is_attached = false
@@ -49,18 +49,15 @@ fn Engine.propagate(edit self, figure: Size, value: Int, allowance: Int) fails R
       continue
     }
 
-    lowest = @lowest_marked() else break
-    if is_attached and @frontier.size == 1 {
-      // Every path from a total to a change goes through this call, so a fresh calculation is the
-      // same as the old one until it gets here. If its outcome is the same too, nothing above it is
-      // ever visited. Settling it can only detach calls beneath it, so is_attached stays true.
-      if not @replay(lowest.call) { @settle(lowest.call) }
-    } else if @climb(lowest) is some(call) {
-      if call == lowest.call and @replay(call) { continue }
-      is_attached = false
-      @settle(call)
-    } else {
-      @spread_lowest()
+    match @replay_lowest(is_attached) {
+      :done => break
+      // Settling it can only detach calls beneath it, so is_attached stays true.
+      :settle_only(call) => @settle(call)
+      :settle(call) => {
+        is_attached = false
+        @settle(call)
+      }
+      :spread => @spread_lowest()
     }
   }
 
@@ -68,16 +65,9 @@ fn Engine.propagate(edit self, figure: Size, value: Int, allowance: Int) fails R
   @forget_path()
 }
 
-// Passes on a rerun call's new outcome.
-fn Engine.report_change(edit self, call: CallId, before: Outcome) {
-  readers = @state(call).readers
-  @mark_readers(readers, stale)
-  if @state(call).has(faulted) {
-    @reader_lists.each(readers, reader => @states[Int(reader)].trace = no_trace)
-  }
+inline fn Engine.report_change(edit self, call: CallId, before: Outcome) {
+  if not @state(call).has(watched) { return }
 
-  if @state(call).has(watched) {
-    total = @total_numbers.get(call) else panic("a total has a number")
-    @changes.push(Change { total, before, after: @outcome(call) })
-  }
+  total = @total_numbers.get(call) else panic("a total has a number")
+  @changes.push(Change { total, before, after: @outcome(call) })
 }

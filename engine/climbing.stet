@@ -10,14 +10,14 @@ part of engine
 // Returns the lowest call in the frontier if it's certain to be needed. If it isn't, returns a call
 // above it that is, or else none.
 inline fn Engine.climb(edit self, lowest: Marked) -> CallId? {
-  if @state(lowest.call).has(watched | needed) { return lowest.call }
+  if @state(lowest.call()).has(watched | needed) { return lowest.call() }
 
   var tries = 0
   loop {
     first = @path.size
     (top, is_clear) = @follow_owners(lowest)
     if @state(top).has(watched | needed) {
-      return if is_clear { lowest.call } else { @first_obstacle(first, top, lowest.rank) }
+      return if is_clear { lowest.call() } else { @first_obstacle(first, top, lowest.rank()) }
     }
 
     // That was too far, or it led into a branch that has just been dropped. Another reader may not.
@@ -25,7 +25,7 @@ inline fn Engine.climb(edit self, lowest: Marked) -> CallId? {
     @retreat(first, @path.size)
     shared = try fork
     tries += 1
-    if @steps_left(lowest.call) == 0 or tries > @reader_lists.count(@state(shared).readers) {
+    if @steps_left(lowest.call()) == 0 or tries > @reader_lists.count(@state(shared).readers) {
       return none
     }
 
@@ -36,7 +36,7 @@ inline fn Engine.climb(edit self, lowest: Marked) -> CallId? {
 // Goes up as far as it can, adding each call that it leaves to the path on trust. Returns where it
 // stopped, and whether each owner plainly gets as far as the call beneath it.
 inline fn Engine.follow_owners(edit self, lowest: Marked) -> (CallId, Bool) {
-  var call = lowest.call, highest_gate: Rank = 0, doubts: Flags = 0, newly_marked = 0
+  var call = lowest.call(), highest_gate: Rank = 0, doubts: Flags = 0, newly_marked = 0
   for _ in 0..@steps_left(call) {
     edit state = @states[Int(call)]
     if state.has(watched | needed) { break }
@@ -46,12 +46,18 @@ inline fn Engine.follow_owners(edit self, lowest: Marked) -> (CallId, Bool) {
     state.set(needed)
     highest_gate = max(highest_gate, state.gate)
     @path.push(call)
-    doubts |= @state(owner).flags
+    doubts |= doubts_about(@state(owner))
     call = owner
   }
 
   @work.marked += newly_marked
-  (call, highest_gate < lowest.rank and doubts & (stale | suspect | regate) == 0)
+  (call, highest_gate < lowest.rank() and doubts == 0)
+}
+
+// Returns the flags that make it unsure that an owner gets to all of its reads. A small sum does,
+// however its terms have changed.
+inline fn doubts_about(owner: CallState) -> Flags {
+  owner.flags & (if owner.has(small_sum) { suspect | regate } else { stale | suspect | regate })
 }
 
 // Comes down path[first..] from `top`, and returns the last call that's certain to be needed. Going
@@ -63,7 +69,7 @@ fn Engine.first_obstacle(edit self, first: Size, top: CallId, lowest: Rank) -> C
     if @state(owner).has(regate) { @set_gates(owner) }
     if @state(call).gate >= lowest
         or @state(owner).has(suspect)
-        or (@state(owner).has(stale) and not @still_calls(owner, call)) {
+        or (doubts_about(@state(owner)) & stale != 0 and not @still_calls(owner, call)) {
       @retreat(first, at + 1)
       break
     }

@@ -5,14 +5,13 @@ part amendment, climbing, evaluation, frontier, replay
 import ../bytecode/arithmetic { Outcome }
 import ../bytecode/interpreter { Activation }
 import ../bytecode/program { Program }
-import ../bytecode/trace { Fact, Traces, no_trace }
+import ../bytecode/trace { Fact, Traces, is_small, no_trace }
 import ./calls { CallId, CallTable }
+import ./queue { Marked, Queue, nothing_marked }
 import ./readers { ReaderLists, Readers, no_readers }
 import ./records { Record, Records, Source }
-import ./states { CallState, Flags, Rank, top_rank }
-import ./states {
-  active, confirmed, dropped, faulted, needed, regate, stale, suspect, unrun, watched,
-}
+import ./states { CallState, Flags, Rank, dropped, stale, suspect, top_rank, unrun }
+import ./states { active, confirmed, faulted, needed, regate, small_sum, watched }
 
 // A calculation that can't be finished.
 pub type Runaway =
@@ -64,8 +63,9 @@ pub type Engine {
   new_reads: List<Source> = [],
   // Calls that may have no readers left.
   unread: List<CallId> = [],
-  frontier: Heap<Marked> = Heap(),
-  search_steps: Int = 0,  // These were spent on the lowest call in the frontier.
+  frontier: Queue = Queue(),
+  searched_for: CallId? = none,
+  search_steps: Int = 0,  // That call has spent this many of its own.
   spare_steps_spent: Int = 0,
   path: List<CallId> = [],  // The calls that are flagged as needed.
   confirmations: List<CallId> = [],

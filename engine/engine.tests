@@ -106,8 +106,14 @@ fn expect_local_work(work: Work, spare_steps: Size, before: Model, figure: Key) 
     <= before.fresh.records.values().sum(record => record.reads.count(each => affected.has(each.0)))
 }
 
+// A few are large enough that some sums of them overflow.
+fn any_value(edit rng: Rng) -> Int {
+  if rng.chance(0.9) { return rng.below(4) }
+  [(1 << 58) - 1, 1 << 58, 1 << 62, Int.max_value(), Int.min_value()][rng.below(5)]
+}
+
 fn try_amendment(edit engine: Engine, edit model: Model, edit rng: Rng) {
-  (figure, value) = (rng.below(generated.figure_count), rng.below(4))
+  (figure, value) = (rng.below(generated.figure_count), any_value(edit rng))
   var figures = copy model.fresh.figures
   figures[("x", [figure])] = value
   after = calculate(engine.program, figures, model.totals) else {

@@ -158,9 +158,13 @@ fn Engine.finish_run(edit self, outcome: Outcome, activation: Activation) {
     no_trace
   }
 
+  @note_if_small_sum(call)
   if not @state(call).has(unrun) {
     @work.rerun += 1
-    if outcome != before { @report_change(call, before) }
+    if outcome != before {
+      @mark_stale(@state(call).readers, outcome)
+      @report_change(call, before)
+    }
   }
 
   @leave()

@@ -12,22 +12,14 @@
 
 part of engine
 
-// An entry stays in the heap after its call is settled, and is passed over when it gets to the top.
-type Marked { rank: Rank, call: CallId }
-
-fn is_lower(a: Marked, b: Marked) -> Bool { a.rank < b.rank }
-
+// An entry stays in the queue after its call is settled, and is passed over when it's the lowest.
 inline fn Engine.lowest_marked(edit self) -> Marked? {
-  loop {
-    lowest = copy (try @frontier.peek())
-    if not @state(lowest.call).is_clean() { return lowest }
-    _ = @pop_lowest()
+  while not @frontier.is_empty() {
+    if not @state(@frontier.lowest.call()).is_clean() { return @frontier.lowest }
+    _ = @frontier.pop()
   }
-}
 
-inline fn Engine.pop_lowest(edit self) -> Marked {
-  @search_steps = 0
-  @frontier.pop(is_lower) else panic("the frontier isn't empty")
+  none
 }
 
 // Returns whether a call's outcome can be used as it is, after spreading marks as far as its rank.
@@ -35,9 +27,9 @@ inline fn Engine.pop_lowest(edit self) -> Marked {
 inline fn Engine.is_up_to_date(edit self, call: CallId) -> Bool {
   while @state(call).is_clean() {
     lowest = @lowest_marked() else return true
-    if lowest.rank > @state(call).rank or @state(call).has(confirmed) { return true }
-    if @steps_left(lowest.call) > 0 {
-      @spend_steps(lowest.call, 1)
+    if lowest.rank() > @state(call).rank or @state(call).has(confirmed) { return true }
+    if @steps_left(lowest.call()) > 0 {
+      @spend_steps(lowest.call(), 1)
       return false
     }
 
@@ -54,11 +46,13 @@ inline fn Engine.steps_left(self, lowest: CallId) -> Int {
 
 inline fn Engine.own_steps_left(self, lowest: CallId) -> Int {
   if @state(lowest).readers.only() is not none { return 0 }
-  max(@reader_lists.count(@state(lowest).readers) - @few_readers - @search_steps, 0)
+  spent = if @searched_for == lowest { @search_steps } else { 0 }
+  max(@reader_lists.count(@state(lowest).readers) - @few_readers - spent, 0)
 }
 
 fn Engine.spend_steps(edit self, lowest: CallId, steps: Int) {
   own = min(steps, @own_steps_left(lowest))
+  if @searched_for != lowest { (@searched_for, @search_steps) = (lowest, 0) }
   @search_steps += own
   @spare_steps_spent += steps - own
   @work.searched += steps
@@ -77,9 +71,21 @@ fn Engine.forget_confirmations(edit self) {
 
 // Takes the lowest call out of the frontier, and marks its readers.
 fn Engine.spread_lowest(edit self) {
-  lowest = @pop_lowest()
-  if @state(lowest.call).has(watched) { @due.push(lowest.call) }
-  @mark_readers(@state(lowest.call).readers, suspect)
+  lowest = @frontier.pop()
+  if @state(lowest.call()).has(watched) { @due.push(lowest.call()) }
+  @mark_readers(@state(lowest.call()).readers, suspect)
+}
+
+// Marks the readers of something that now has this outcome.
+fn Engine.mark_stale(edit self, readers: Readers, outcome: Outcome) {
+  @mark_readers(readers, stale)
+  if outcome is :value(amount) and is_small(amount) { return }
+
+  @reader_lists.each(readers, reader => {
+    edit state = @states[Int(reader)]
+    state.clear(small_sum)
+    if outcome is :fault(_) { state.trace = no_trace }
+  })
 }
 
 // Marks each of these readers as stale or as suspect.
@@ -93,11 +99,11 @@ inline fn add_mark(
   edit state: CallState,
   call: CallId,
   mark: Flags,
-  edit frontier: Heap<Marked>,
+  edit frontier: Queue,
   edit work: Work,
 ) {
   if state.is_clean() {
-    frontier.push(Marked { rank: state.rank, call }, is_lower)
+    frontier.push(Marked.of(state.rank, call))
     work.marked += Int(not state.has(needed))
   }
 
