@@ -57,19 +57,47 @@ pub inline fn apply(operator: Operator, a: Int, b: Int) -> Outcome {
 
 // Returns amount * numerator / denominator. The product is exact however large it is, and is
 // rounded once.
-pub fn scale(amount: Int, numerator: Int, denominator: Int, rounding: Round) -> Outcome {
+pub inline fn scale(amount: Int, numerator: Int, denominator: Int, rounding: Round) -> Outcome {
   // Taking a percentage always works, and never gives more than the whole.
-  claim if amount >= 0 and 0 <= numerator <= denominator and denominator > 0 {
+  tested claim if amount >= 0 and 0 <= numerator <= denominator and denominator > 0 {
     result is :value(share) and 0 <= share <= amount
   }
 
   // No rounding is out by a whole unit.
-  claim if denominator > 0 and result is :value(share) {
+  tested claim if denominator > 0 and result is :value(share) {
     (share - 1) * denominator < amount * numerator < (share + 1) * denominator
   }
 
+  if denominator > 0 and amount.checked_mul(numerator) is some(product) {
+    return :value(divide_and_round(product, denominator, rounding))
+  }
+
+  plain_scale(amount, numerator, denominator, rounding)
+}
+
+fn plain_scale(amount: Int, numerator: Int, denominator: Int, rounding: Round) -> Outcome {
   if denominator == 0 { return :fault(:division_by_zero) }
   or_overflow(amount.mul_div(numerator, denominator, rounding))
+}
+
+// This has no branch on the amount, since its sign and its remainder can't be predicted.
+inline fn divide_and_round(amount: Int, divisor: Int, rounding: Round) -> Int {
+  require divisor > 0
+
+  (quotient, remainder) = (amount / divisor, amount % divisor)
+  sign = Int(remainder > 0) - Int(remainder < 0)
+  excess = remainder * sign
+  is_away = match rounding {
+    :down => return quotient
+    :up => true
+    :ceiling => remainder > 0
+    :floor => remainder < 0
+    :half_up => excess >= divisor - excess
+    :half_down => excess > divisor - excess
+    :half_even => excess + (quotient & 1) > divisor - excess
+  }
+
+  quotient + sign * Int(is_away)
 }
 
 // Splitting a range at a round number, and not at its middle, means that most of its parts stay the

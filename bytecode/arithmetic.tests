@@ -46,3 +46,29 @@ test scale {
   Int.max_value(), 3, 2, :half_up           => :fault(:overflow)
   1, 1, 0, :half_up                         => :fault(:division_by_zero)
 }
+
+test "scale rounds small amounts as the plain version does" {
+  rounding = each(Round.all)
+  for amount in -13..=13 {
+    for denominator in -6..=6 {
+      expect scale(amount, 1, denominator, rounding)
+        == plain_scale(amount, 1, denominator, rounding)
+    }
+  }
+}
+
+test "and those at the edges" {
+  rounding = each(Round.all)
+  edges = [Int.min_value(), -Int.max_value(), -(1 << 62), -1, 0, 1, 2, 3, 1 << 62, Int.max_value()]
+  for a in edges {
+    for b in edges {
+      for c in edges {
+        expect scale(a, b, c, rounding) == plain_scale(a, b, c, rounding)
+      }
+    }
+  }
+}
+
+test "and any others" (a: Int, b: i16, c: Int, rounding: Round) {
+  expect scale(a, b, c, rounding) == plain_scale(a, b, c, rounding)
+}
