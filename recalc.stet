@@ -61,11 +61,12 @@ pub fn Machine.watch(edit self, formula: Str, arguments: [Int]) -> Size fails Un
 // changes nothing. Until something is watched this calculates nothing, so use it to load figures.
 pub fn Machine.amend(edit self, figure: Str, indexes: [Int], value: Int) -> List<Change>
     fails Unknown | Runaway {
-  @engine.amend(@locate(figure, indexes), value)
+  (number, position) = @locate(figure, indexes)
+  @engine.amend(position, @engine.program.row_of(number, position), value)
 }
 
 pub fn Machine.figure(self, figure: Str, indexes: [Int]) -> Int fails Unknown {
-  @engine.figures[@locate(figure, indexes)]
+  @engine.figures[@locate(figure, indexes).1]
 }
 
 pub fn Machine.total_count(self) -> Size { @engine.totals.size }
@@ -96,10 +97,11 @@ pub fn Machine.call_count(self) -> Size { @engine.call_count() }
 // Returns what the latest watch or amendment did.
 pub fn Machine.work(self) -> Work { @engine.work }
 
-fn Machine.locate(self, figure: Str, indexes: [Int]) -> Size fails Unknown {
+// Returns the number of the figure's table, and the figure's position.
+inline fn Machine.locate(self, figure: Str, indexes: [Int]) -> (Size, Size) fails Unknown {
   if @engine.program.table_number(figure) is some(number)
       and @engine.program.locate(number, indexes) is some(position) {
-    return position
+    return (number, position)
   }
 
   fail Unknown.figure(figure, indexes)

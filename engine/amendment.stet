@@ -10,8 +10,9 @@ part of engine
 pub data Change { total: Size, before: Outcome, after: Outcome }
 
 // Sets a figure, and returns the totals that changed, in order. A failure changes nothing.
-pub fn Engine.amend(edit self, figure: Size, value: Int) -> List<Change> fails Runaway {
+pub fn Engine.amend(edit self, figure: Size, row: Size, value: Int) -> List<Change> fails Runaway {
   @work = Work {}
+  is_learning = @prefetch_amendment(figure, row)
   before = @figures[figure]
   if value == before { return [] }
 
@@ -26,6 +27,8 @@ pub fn Engine.amend(edit self, figure: Size, value: Int) -> List<Change> fails R
 
   // Calls are only dropped now, since one that has lost a caller may gain another further on.
   @drop_unread()
+  if is_learning { @learn_footprint(row) }
+  if @work.added > 0 { @footprints.grow(@program.row_count, @calls.size) }
   @changes.sort_by(change => change.total)
   @changes.take()
 }

@@ -95,6 +95,10 @@ fn Engine.retreat(edit self, from: Size, to: Size) {
 }
 
 fn Engine.forget_path(edit self) {
+  if @visits_wanted > 0 {
+    for at in 0..@path.size { @note_visit(@path[at], false) }
+  }
+
   for call in @path { @states[Int(call)].clear(needed) }
   @path.clear()
 }

@@ -1,12 +1,14 @@
 // Holds a calculation: its figures, every call that its totals need, and what each of those read.
 
-part amendment, climbing, evaluation, frontier, replay
+part amendment, climbing, evaluation, frontier, prefetch, replay
 
 import ../bytecode/arithmetic { Outcome }
 import ../bytecode/interpreter { Activation }
 import ../bytecode/program { Program }
 import ../bytecode/trace { Fact, Traces, is_small, no_trace }
 import ./calls { CallId, CallTable }
+import ./footprints { Footprints }
+import ./pool { Block }
 import ./queue { Marked, Queue, nothing_marked }
 import ./readers { ReaderLists, Readers, no_readers }
 import ./records { Record, Records, Source }
@@ -52,6 +54,7 @@ pub type Engine {
   traces: Traces = Traces(),
   figure_readers: List<Readers>,
   reader_lists: ReaderLists = ReaderLists(),
+  footprints: Footprints = Footprints(),
   last_rank: Rank = 0,  // The next total's calls are ranked above this.
 
   // The rest only means something during an operation.
@@ -71,6 +74,8 @@ pub type Engine {
   confirmations: List<CallId> = [],
   // Marked totals that have left the frontier.
   due: List<CallId> = [],
+  visited: List<(CallId, Bool)> = [],  // These are for learning a footprint.
+  visits_wanted: Size = 0,
   changes: List<Change> = [],
 }
 
@@ -100,6 +105,7 @@ pub fn Engine.watch(edit self, formula: u32, arguments: [Int]) -> Size fails Run
     }
 
     @last_rank = @state(call).rank
+    @footprints.grow(@program.row_count, @calls.size)
   }
 
   if @total_numbers.get(call) is some(number) { return number }

@@ -16,6 +16,8 @@ pub inline fn Pool.items(self, block: Block) -> edit [u32] {
   @words[start..start + @words[start - 1]]
 }
 
+pub inline fn Pool.prefetch(self, block: Block) { @words.prefetch(2 * Int(block)) }
+
 // Returns a block of `count` items, which the caller has to set.
 pub inline fn Pool.allocate(edit self, count: Size) -> Block {
   (class, word_count) = size_class(count)

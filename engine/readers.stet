@@ -30,6 +30,8 @@ pub fn ReaderLists.new() -> ReaderLists {
   ReaderLists { pool: Pool(), crowds: [], vacant_crowds: [] }
 }
 
+pub inline fn ReaderLists.prefetch(self, block: Block) { @pool.prefetch(block) }
+
 pub fn ReaderLists.count(self, readers: Readers) -> Size {
   if readers.only() is not none { return 1 }
   if readers.block() is some(block) { return @pool.items(block).size }
@@ -175,7 +177,7 @@ inline fn ReaderLists.crowd(self, readers: Readers) -> edit Crowd {
   @crowds[u32(readers) - in_crowd]
 }
 
-inline fn Readers.block(self) -> Block? {
+pub inline fn Readers.block(self) -> Block? {
   if in_pool <= u32(self) < in_crowd { Block(u32(self) - in_pool) } else { none }
 }
 

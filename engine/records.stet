@@ -36,6 +36,12 @@ pub inline fn Source.call(self) -> CallId? {
 
 pub fn Records.new() -> Records { Records { pool: Pool() } }
 
+pub inline fn Record.block(self) -> Block? {
+  if @second == in_pool { Block(@first) } else { none }
+}
+
+pub inline fn Records.prefetch(self, block: Block) { @pool.prefetch(block) }
+
 // Returns none if the record has ended before this position.
 pub inline fn Records.get(self, record: Record, at: Size) -> Source? {
   if record.second == in_pool { return Source(try @pool.items(Block(record.first)).get(at)) }

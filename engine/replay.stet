@@ -52,6 +52,7 @@ inline fn Engine.replay(edit self, call: CallId, shift: Int?) -> Int? {
   CallState { amount, rank, record, trace, flags, .. } = @state(call)
   if flags & suspect != 0 or rank == top_rank { return none }
   if flags & small_sum != 0 {
+    @note_visit(call, shift is none)
     if shift is some(difference) { return amount + difference }
 
     var sum = 0
@@ -60,6 +61,7 @@ inline fn Engine.replay(edit self, call: CallId, shift: Int?) -> Int? {
   }
 
   if trace == no_trace { return none }
+  @note_visit(call, true)
   @load_inputs(call)
   result = @traces.run(trace, fact => fetch(fact, call, record, @calls, @records))
   if result is not none { @note_if_small_sum(call) }

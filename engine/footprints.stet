@@ -1,0 +1,80 @@
+// Remembers which memory an amendment used, so that the next one like it can ask for it all at
+// once.
+//
+// In a large calculation, most of an amendment's time would go on waiting for one call after
+// another to come from memory. Figures in the same row of a table mostly affect the same calls, so
+// each row has a footprint. It's only a hint, and one that's out of date can't change an answer.
+
+// Each list has the first item of some cache lines, from the most recently seen, and then zeros.
+// Altogether it takes three cache lines itself.
+pub type Footprint {
+  visits: u32 = 0,
+  pub readonly calls: [u32; 34] = [0; 34],
+  pub readonly figures: [u32; 5] = [0; 5],
+  pub readonly records: [u32; 4] = [0; 4],
+  pub readonly readers: [u32; 4] = [0; 4],
+}
+
+pub type Place = call | figure | record | readers
+
+// A smaller calculation stays in the cache anyway.
+const calls_worth_footprints = 20_000
+
+// If there are more rows than this allows, they share footprints.
+const calls_per_footprint = 16
+
+const recent_count = 4096
+
+pub type Footprints {
+  footprints: List<Footprint> = [],
+  // A line that has been seen lately is used so often that it stays in the cache.
+  recent: List<u32> = [],
+}
+
+pub fn Footprints.new() -> Footprints { Footprints {} }
+
+// Makes as many footprints as a calculation of this size has use for.
+pub fn Footprints.grow(edit self, row_count: Size, call_count: Size) {
+  if call_count < calls_worth_footprints { return }
+  @footprints.grow_to(min(row_count, call_count / calls_per_footprint), Footprint {})
+  @recent.grow_to(recent_count, 0)
+}
+
+// Lends a row's footprint to `prefetch`, and returns whether it's due to be learned again. That's
+// less and less often.
+pub inline fn Footprints.visit(edit self, row: Size, prefetch: fn(Footprint)) -> Bool {
+  if @footprints.is_empty() { return false }
+
+  @footprints.prefetch(@number(row))
+  edit footprint = @footprints[@number(row)]
+  prefetch(footprint)
+  footprint.visits +%= 1
+  footprint.visits.is_power_of_two() or footprint.visits % 256 == 0
+}
+
+// Notes that an amendment to this row used the item with this number.
+pub inline fn Footprints.learn(edit self, row: Size, place: Place, item: u32) {
+  line = item & (if place is :call { ~u32(1) } else { ~u32(7) })
+  tag = line *% 4 +% u32(Int(place))
+  if replace(edit @recent[(tag *% 0x9e37_79b9) >> 20], tag) == tag { return }
+
+  edit footprint = @footprints[@number(row)]
+  match place {
+    :call => move_to_front(edit footprint.calls, line)
+    :figure => move_to_front(edit footprint.figures, line)
+    :record => move_to_front(edit footprint.records, line)
+    :readers => move_to_front(edit footprint.readers, line)
+  }
+}
+
+inline fn Footprints.number(self, row: Size) -> Size {
+  if row < @footprints.size { row } else { row % @footprints.size }
+}
+
+inline fn move_to_front(edit lines: [u32], line: u32) {
+  var carried = line
+  for edit each in lines {
+    swap(edit each, edit carried)
+    if carried == line or carried == 0 { return }
+  }
+}
