@@ -24,12 +24,17 @@ type Action = apply(Operator) | scale(Round) | fetch(Fact) | expect_zero | expec
 // The operands and the target are registers.
 type Step { action: Action, operands: [u8; 3], target: u8 }
 
-pub const register_count = 256
+const register_count = 256
 
 const most_terms = 32
 
 // However a sum groups its terms, it can't overflow while all of them are small.
-pub inline fn is_small(term: Int) -> Bool { -(1 << 58) <= term < 1 << 58 }
+pub inline fn is_small(term: Int) -> Bool { are_small(term, term) }
+
+// Returns whether both are at least -2^58, and less than 2^58.
+pub inline fn are_small(a: Int, b: Int) -> Bool {
+  u64.wrap((((a >> 58) + 1) | ((b >> 58) + 1))) < 2
+}
 
 // Its registers start with the values of its reads, and have its constants in them already.
 type Trace {
@@ -69,28 +74,31 @@ pub inline fn Traces.find(edit self, program: Program, formula: u32, path: Path)
 // Returns whether all that it does is add up its reads, of which there are at most most_terms.
 pub inline fn Traces.is_sum(self, id: TraceId) -> Bool { @traces[Int(id)].is_sum }
 
-// Returns where the caller has to put the values of a call's reads, before it runs the trace.
-pub inline fn Traces.inputs(self, id: TraceId) -> edit [Int] {
-  first = Int(@traces[Int(id)].first_register)
-  @registers[first..first + register_count]
-}
-
-// Returns the call's new value, or none if it would now fault, or read something else.
-pub inline fn Traces.run(edit self, id: TraceId, fetch: fn(Fact) -> Int) -> Int? {
+// Returns the call's new value, or none if it would now fault, or read something else. `load` has
+// to put the values of the call's reads at the start of the slice that it's given.
+pub inline fn Traces.run(
+  edit self,
+  id: TraceId,
+  load: fn(edit [Int]),
+  fetch: fn(Fact) -> Int,
+) -> Int? {
   trace = @traces[Int(id)]
   edit registers = @registers[trace.first_register..Int(trace.first_register) + register_count]
+  load(edit registers)
   if run_steps(trace.steps, edit registers, fetch) { registers[trace.result] } else { none }
 }
 
-// Returns whether the call would still get as far as this read. Later inputs aren't used.
+// Returns whether the call would still get as far as this read. Later ones aren't used.
 pub inline fn Traces.reaches(
   edit self,
   id: TraceId,
   position: Size,
+  load: fn(edit [Int]),
   fetch: fn(Fact) -> Int,
 ) -> Bool {
   trace = @traces[Int(id)]
   edit registers = @registers[trace.first_register..Int(trace.first_register) + register_count]
+  load(edit registers)
   run_steps(trace.steps[..trace.steps_before[position]], edit registers, fetch)
 }
 

@@ -11,12 +11,15 @@ fn with_body(body: Str) -> Program {
 fn rerun(body: Str, path: Path, values: List<Int>) -> Int? {
   var traces = Traces()
   id = traces.find(with_body(body), 0, path)
-  traces.inputs(id)[..values.size].copy_from(values)
-  traces.run(id, fact => match fact {
-    :argument(_) => 3
-    :figure_position(_) => 12
-    :callee_argument(_, _) => 7
-  })
+  traces.run(
+    id,
+    (edit inputs) => inputs[..values.size].copy_from(values),
+    fact => match fact {
+      :argument(_) => 3
+      :figure_position(_) => 12
+      :callee_argument(_, _) => 7
+    },
+  )
 }
 
 test rerun {
@@ -33,6 +36,13 @@ test rerun {
   "x[y, y]", 0b1, [2, 1, 50]            => 50
   "x[y, y]", 0b1, [1, 6, 50]            => none
   "x[y, y]", 0b1, [6, 1, 50]            => none
+}
+
+test are_small {
+  (1 << 58) - 1, -(1 << 58)        => true
+  1 << 58, 0                       => false
+  0, -(1 << 58) - 1                => false
+  Int.max_value(), Int.min_value() => false
 }
 
 fn is_sum(body: Str) -> Bool {
@@ -64,8 +74,9 @@ test "what only depends on the arguments is left out" {
 test "a read is reached if the steps before it still pass" {
   var traces = Traces()
   id = traces.find(with_body("g(0) + 1 / y + g(1)"), 0, 0b1)
-  traces.inputs(id)[..3].copy_from([5, 0, 5])
-  expect traces.reaches(id, 1, _ => 0) and not traces.reaches(id, 2, _ => 0)
+  position = each(1, 2)
+  reaches = traces.reaches(id, position, (edit inputs) => inputs[..3].copy_from([5, 0, 5]), _ => 0)
+  expect reaches == (position == 1)
 }
 
 test "a path gets no trace if it's too long, or one of too many" {

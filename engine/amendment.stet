@@ -12,33 +12,46 @@ pub data Change { total: Size, before: Outcome, after: Outcome }
 // Sets a figure, and returns the totals that changed, in order. A failure changes nothing.
 pub fn Engine.amend(edit self, figure: Size, row: Size, value: Int) -> List<Change> fails Runaway {
   @work = Work {}
+  if @totals.is_empty() {
+    @figures[figure] = value
+    return []
+  }
+
   is_learning = @prefetch_amendment(figure, row)
   before = @figures[figure]
   if value == before { return [] }
 
-  @propagate(figure, value, @max_new_calls) catch runaway {
-    // Undoing is one more amendment. It needs no limit, since that calculation has ended before.
+  @propagate(figure, value, is_undo: false) catch runaway {
+    // Undoing is one more amendment.
     @unwind()
-    @propagate(figure, before, Int.max_value()) catch again { panic("couldn't undo: {again}") }
+    @propagate(figure, before, is_undo: true) catch again { panic("couldn't undo: {again}") }
     @changes.clear()
     @drop_unread()
     fail runaway
   }
 
   // Calls are only dropped now, since one that has lost a caller may gain another further on.
-  @drop_unread()
+  if not @unread.is_empty() { @drop_unread() }
   if is_learning { @learn_footprint(row) }
   if @work.added > 0 { @footprints.grow(@program.row_count, @calls.size) }
   @changes.sort_by(change => change.total)
   @changes.take()
 }
 
-fn Engine.propagate(edit self, figure: Size, value: Int, allowance: Int) fails Runaway {
-  @allowance = allowance
+fn Engine.propagate(edit self, figure: Size, value: Int, is_undo: Bool) fails Runaway {
+  // An undo needs no limit, since that calculation has ended before.
+  @allowance = if is_undo { Int.max_value() } else { @max_new_calls }
   @rank_step = 1
   (@searched_for, @spare_steps_spent) = (none, 0)
-  @figures[figure] = value
-  @mark_stale(@figure_readers[figure], :value(value))
+  before = replace(edit @figures[figure], value)
+
+  // An undo starts with the marks that the refused amendment left, so it queues its own with those.
+  var next = no_next
+  if is_undo {
+    @mark_stale(@figure_readers[figure], :value(value))
+  } else {
+    next = @pass_on(Source.of_figure(figure), @figure_readers[figure], before, value, true)
+  }
 
   // Whether the records still lead from some total to each call in the frontier.
   var is_attached = false
@@ -52,7 +65,7 @@ fn Engine.propagate(edit self, figure: Size, value: Int, allowance: Int) fails R
       continue
     }
 
-    match @replay_lowest(is_attached) {
+    match @replay_lowest(replace(edit next, no_next), is_attached) {
       :done => break
       // Settling it can only detach calls beneath it, so is_attached stays true.
       :settle_only(call) => @settle(call)

@@ -9,13 +9,15 @@ part of engine
 
 // Returns the lowest call in the frontier if it's certain to be needed. If it isn't, returns a call
 // above it that is, or else none.
-inline fn Engine.climb(edit self, lowest: Marked) -> CallId? {
-  if @state(lowest.call()).has(watched | needed) { return lowest.call() }
+fn Engine.climb(edit self, lowest: Marked) -> CallId? {
+  hint.no_inline()
 
   var tries = 0
   loop {
     first = @path.size
-    (top, is_clear) = @follow_owners(lowest)
+    steps = @steps_left(lowest.call())
+    (top, is_clear) =
+      follow_owners(edit @states, @reader_lists, lowest, steps, edit @path, edit @work)
     if @state(top).has(watched | needed) {
       return if is_clear { lowest.call() } else { @first_obstacle(first, top, lowest.rank()) }
     }
@@ -35,22 +37,34 @@ inline fn Engine.climb(edit self, lowest: Marked) -> CallId? {
 
 // Goes up as far as it can, adding each call that it leaves to the path on trust. Returns where it
 // stopped, and whether each owner plainly gets as far as the call beneath it.
-inline fn Engine.follow_owners(edit self, lowest: Marked) -> (CallId, Bool) {
-  var call = lowest.call(), highest_gate: Rank = 0, doubts: Flags = 0, newly_marked = 0
-  for _ in 0..@steps_left(call) {
-    edit state = @states[Int(call)]
-    if state.has(watched | needed) { break }
-    owner = @reader_lists.oldest(state.readers) else break
+inline fn follow_owners(
+  edit states: [CallState],
+  lists: ReaderLists,
+  lowest: Marked,
+  most_steps: Int,
+  edit path: List<CallId>,
+  edit work: Work,
+) -> (CallId, Bool) {
+  var call = lowest.call(), highest_gate: Rank = 0, doubts: Flags = 0
+  first = path.size
+  end = first + most_steps
+  loop {
+    edit state = states[Int(call)]
+    if state.has(watched | needed | suspect | stale | regate) {
+      if path.size > first { doubts |= doubts_about(state) }
+      if state.has(watched | needed) or state.readers == no_readers or path.size == end { break }
+      work.marked -= Int(not state.is_clean())
+    }
 
-    newly_marked += Int(state.is_clean())
+    if path.size == end { break }
+    owner = lists.oldest(state.readers) else break
     state.set(needed)
     highest_gate = max(highest_gate, state.gate)
-    @path.push(call)
-    doubts |= doubts_about(@state(owner))
+    path.push(call)
     call = owner
   }
 
-  @work.marked += newly_marked
+  work.marked += path.size - first
   (call, highest_gate < lowest.rank() and doubts == 0)
 }
 
@@ -99,7 +113,8 @@ fn Engine.forget_path(edit self) {
     for at in 0..@path.size { @note_visit(@path[at], false) }
   }
 
-  for call in @path { @states[Int(call)].clear(needed) }
+  edit states = @states[..]
+  for call in @path { states[Int(call)].clear(needed) }
   @path.clear()
 }
 

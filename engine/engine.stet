@@ -2,16 +2,17 @@
 
 part amendment, climbing, evaluation, frontier, prefetch, replay
 
+import hint
 import ../bytecode/arithmetic { Outcome }
 import ../bytecode/interpreter { Activation }
 import ../bytecode/program { Program }
-import ../bytecode/trace { Fact, Traces, is_small, no_trace }
+import ../bytecode/trace { Fact, Traces, are_small, is_small, no_trace }
 import ./calls { CallId, CallTable }
 import ./footprints { Footprints }
 import ./pool { Block }
 import ./queue { Marked, Queue, nothing_marked }
 import ./readers { ReaderLists, Readers, no_readers }
-import ./records { Record, Records, Source }
+import ./records { Record, Records, Source, no_source }
 import ./states { CallState, Flags, Rank, dropped, stale, suspect, top_rank, unrun }
 import ./states { active, confirmed, faulted, needed, regate, small_sum, watched }
 

@@ -10,13 +10,15 @@ import ./pool { Block, Pool }
 pub type Source = distinct u32
 
 // These would be the last two calls, and no call is given their numbers.
-const no_source: u32 = 0xffff_ffff
+const unused: u32 = 0xffff_ffff
 const in_pool: u32 = 0xffff_fffd
+
+pub const no_source = Source(unused)
 
 // Most calls make one or two reads, and those are held right here. For more, `first` is a block.
 pub type Record { first: u32, second: u32 }
 
-pub const empty_record = Record { first: no_source, second: no_source }
+pub const empty_record = Record { first: unused, second: unused }
 
 pub type Records { pool: Pool }
 
@@ -45,17 +47,17 @@ pub inline fn Records.prefetch(self, block: Block) { @pool.prefetch(block) }
 // Returns none if the record has ended before this position.
 pub inline fn Records.get(self, record: Record, at: Size) -> Source? {
   if record.second == in_pool { return Source(try @pool.items(Block(record.first)).get(at)) }
-  source = if at == 0 { record.first } else if at == 1 { record.second } else { no_source }
-  if source == no_source { none } else { Source(source) }
+  source = if at == 0 { record.first } else if at == 1 { record.second } else { unused }
+  if source == unused { none } else { Source(source) }
 }
 
 // Visits each read, with its position.
 pub inline fn Records.each(self, record: Record, visit: fn(Size, Source)) {
   if record.second == in_pool {
     for at, source in @pool.items(Block(record.first)) { visit(at, Source(source)) }
-  } else if record.first != no_source {
+  } else if record.first != unused {
     visit(0, Source(record.first))
-    if record.second != no_source { visit(1, Source(record.second)) }
+    if record.second != unused { visit(1, Source(record.second)) }
   }
 }
 
@@ -64,7 +66,7 @@ pub inline fn Records.rewrite(edit self, previous: Record, sources: [Source]) ->
   if previous.second == in_pool { @pool.release(Block(previous.first)) }
   match sources {
     [] => empty_record
-    [only] => Record { first: u32(only), second: no_source }
+    [only] => Record { first: u32(only), second: unused }
     [first, second] => Record { first: u32(first), second: u32(second) }
     else => {
       block = @pool.allocate(sources.size)

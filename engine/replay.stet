@@ -10,19 +10,21 @@ type Fallback =
   | settle(CallId)       // Settle this call, which is that one or one above it.
   | spread               // It isn't known to be needed, so mark its readers.
 
-// A stale call that isn't in the frontier's queue. If only one of its reads has changed, and only
-// between small values, `shift` is by how much.
-type Next { marked: Marked, shift: Int? }
+// A stale call that isn't in the frontier's queue. If just one of its reads has changed, `changed`
+// is that one, and `shift` is by how much.
+type Next { marked: Marked, changed: Source = no_source, shift: Int = 0 }
+
+const no_next = Next { marked: nothing_marked }
 
 // Replays the lowest call in the frontier for as long as it can, which is most of an amendment.
 // is_attached says that the records still lead from some total to each call in the frontier.
-fn Engine.replay_lowest(edit self, is_attached: Bool) -> Fallback {
-  var next = Next { marked: nothing_marked, shift: none }
+fn Engine.replay_lowest(edit self, first: Next, is_attached: Bool) -> Fallback {
+  var next = first
   loop {
     if not next.marked.is_below(@frontier.lowest) {
       if next.marked != nothing_marked { @frontier.push(next.marked) }
       if @lowest_marked() is none { return :done }
-      next = Next { marked: @frontier.pop(), shift: none }
+      next = Next { marked: @frontier.pop() }
     }
 
     // If every path from a total to a change goes through this call, then a fresh calculation is
@@ -37,63 +39,90 @@ fn Engine.replay_lowest(edit self, is_attached: Bool) -> Fallback {
       }
     }
 
-    amount = @replay(call, next.shift) else {
+    amount = @replay(call, next) else {
       @frontier.push(next.marked)
       return if is_only { :settle_only(call) } else { :settle(call) }
     }
 
-    next = @finish_replay(call, amount)
+    edit state = @state(call)
+    state.clear(stale)
+    (before, readers) = (replace(edit state.amount, amount), state.readers)
+    @work.rerun += 1
+    next = no_next
+    if amount != before {
+      @report_change(call, :value(before))
+      next = @pass_on(Source.of_call(call), readers, before, amount, is_only)
+    }
   }
 }
 
 // Returns the new amount of the lowest marked call, or none if that takes the interpreter.
-inline fn Engine.replay(edit self, call: CallId, shift: Int?) -> Int? {
+inline fn Engine.replay(edit self, call: CallId, next: Next) -> Int? {
   // The calls that it read are all up to date, unless one is marked or shares the top rank.
-  CallState { amount, rank, record, trace, flags, .. } = @state(call)
-  if flags & suspect != 0 or rank == top_rank { return none }
-  if flags & small_sum != 0 {
-    @note_visit(call, shift is none)
-    if shift is some(difference) { return amount + difference }
+  state = @state(call)
+  if state.has(suspect) or state.rank == top_rank { return none }
+  if state.has(small_sum) and next.changed != no_source {
+    amount = state.amount + next.shift
+    @note_visit(call, false)
+    return amount
+  }
 
+  @run_trace(call)
+}
+
+fn Engine.run_trace(edit self, call: CallId) -> Int? {
+  hint.no_inline()
+
+  @note_visit(call, true)
+  CallState { record, trace, flags, .. } = @state(call)
+  if flags & small_sum != 0 {
     var sum = 0
     @records.each(record, (_, source) => sum += value_of(source, @states, @figures))
     return sum
   }
 
   if trace == no_trace { return none }
-  @note_visit(call, true)
-  @load_inputs(call)
-  result = @traces.run(trace, fact => fetch(fact, call, record, @calls, @records))
-  if result is not none { @note_if_small_sum(call) }
-  result
+  @traces.run(
+    trace,
+    (edit inputs) => load(edit inputs, record, @records, @states, @figures),
+    fact => fetch(fact, call, record, @calls, @records),
+  )
 }
 
-// Stores a call's new amount, and marks its readers. The lowest of those is returned, and not
-// queued.
-inline fn Engine.finish_replay(edit self, call: CallId, amount: Int) -> Next {
-  var next = Next { marked: nothing_marked, shift: none }
-  @work.rerun += 1
-  @state(call).clear(stale)
-  before = replace(edit @state(call).amount, amount)
-  if amount == before { return next }
-
-  readers = @state(call).readers
-  @report_change(call, :value(before))
-  if not is_small(before) or not is_small(amount) {
-    @mark_stale(readers, :value(amount))
-    return next
+// Marks the readers of something whose amount has changed, and returns the lowest of them without
+// queuing it. is_only says that there's no other change to pass on.
+inline fn Engine.pass_on(
+  edit self,
+  source: Source,
+  readers: Readers,
+  before: Int,
+  after: Int,
+  is_only: Bool,
+) -> Next {
+  if not are_small(before, after) {
+    @mark_stale(readers, :value(after))
+    return no_next
   }
 
-  @reader_lists.each(readers, reader => {
+  shift = after - before
+  var changed = source, above = readers
+  if @visits_wanted == 0 {
+    required = if is_only { small_sum } else { small_sum | needed }
+    (changed, above) =
+      shift_sums(edit @states, changed, above, shift, required, @frontier.lowest.rank(), edit @work)
+  }
+
+  var next = Next { marked: nothing_marked, changed, shift }
+  @reader_lists.each(above, reader => {
     edit state = @states[Int(reader)]
     marked = Marked.of(state.rank, reader)
     if not state.is_clean() {
-      if marked == next.marked { next.shift = none }
+      if marked == next.marked { next.changed = no_source }
     } else {
       @work.marked += Int(not state.has(needed))
       if marked.is_below(next.marked) {
         if next.marked != nothing_marked { @frontier.push(next.marked) }
-        next = Next { marked, shift: amount - before }
+        (next.marked, next.changed) = (marked, changed)
       } else {
         @frontier.push(marked)
       }
@@ -103,6 +132,36 @@ inline fn Engine.finish_replay(edit self, call: CallId, amount: Int) -> Next {
   })
 
   next
+}
+
+// Does what replay_lowest would, for as long as the only reader is a small sum that would be next.
+// Most reruns are of those. Returns the last thing that changed, and its readers.
+inline fn shift_sums(
+  edit states: [CallState],
+  source: Source,
+  readers: Readers,
+  shift: Int,
+  required: Flags,
+  below: Rank,
+  edit work: Work,
+) -> (Source, Readers) {
+  tested = required | unrun | suspect | stale | watched
+  var changed = source, above = readers, count: u32 = 0, already_marked: u32 = 0
+  while above.only() is some(call) {
+    edit state = states[Int(call)]
+    if state.flags & tested != required or state.rank >= below { break }
+    amount = state.amount + shift
+    if not are_small(state.amount, amount) { break }
+
+    state.amount = amount
+    (changed, above) = (Source.of_call(call), state.readers)
+    count += 1
+    already_marked += u32(state.has(needed))
+  }
+
+  work.rerun += count
+  work.marked += count - already_marked
+  (changed, above)
 }
 
 inline fn Engine.note_if_small_sum(edit self, call: CallId) {
@@ -123,15 +182,22 @@ fn Engine.still_calls(edit self, owner: CallId, call: CallId) -> Bool {
 
   var position = 0
   while source_at(@records, record, position) != Source.of_call(call) { position += 1 }
-  @load_inputs(owner)
-  @traces.reaches(trace, position, fact => fetch(fact, owner, record, @calls, @records))
+  @traces.reaches(
+    trace,
+    position,
+    (edit inputs) => load(edit inputs, record, @records, @states, @figures),
+    fact => fetch(fact, owner, record, @calls, @records),
+  )
 }
 
-inline fn Engine.load_inputs(edit self, call: CallId) {
-  edit inputs = @traces.inputs(@states[Int(call)].trace)
-  @records.each(@states[Int(call)].record, (at, source) => {
-    inputs[at] = value_of(source, @states, @figures)
-  })
+inline fn load(
+  edit inputs: [Int],
+  record: Record,
+  records: Records,
+  states: [CallState],
+  figures: [Int],
+) {
+  records.each(record, (at, source) => inputs[at] = value_of(source, states, figures))
 }
 
 inline fn value_of(source: Source, states: [CallState], figures: [Int]) -> Int {
