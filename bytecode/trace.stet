@@ -26,7 +26,7 @@ type Step { action: Action, operands: [u8; 3], target: u8 }
 
 const register_count = 256
 
-const most_terms = 32
+const most_addends = 32
 
 // However a sum groups its terms, it can't overflow while all of them are small.
 pub inline fn is_small(term: Int) -> Bool { are_small(term, term) }
@@ -43,7 +43,13 @@ type Trace {
   first_register: u32 = 0,
   result: u8 = 0,
   is_sum: Bool = false,
+  addends: List<u8> = [],  // If its last steps add up several values, these are their registers.
+  parts: List<Part> = [],  // It has one for each read, or none at all.
 }
+
+// The steps that work out the one addend that depends on some read, and the reads that they need.
+// If there's no such addend, it has no reads.
+type Part { steps: List<Step> = [], reads: List<u8> = [], addend: u8 = 0 }
 
 type Known { formula: u32, path: Path, trace: TraceId }
 
@@ -71,7 +77,7 @@ pub inline fn Traces.find(edit self, program: Program, formula: u32, path: Path)
   @recent[slot].trace
 }
 
-// Returns whether all that it does is add up its reads, of which there are at most most_terms.
+// Returns whether all that it does is add up its reads, of which there are at most most_addends.
 pub inline fn Traces.is_sum(self, id: TraceId) -> Bool { @traces[Int(id)].is_sum }
 
 // Returns the call's new value, or none if it would now fault, or read something else. `load` has
@@ -86,6 +92,40 @@ pub inline fn Traces.run(
   edit registers = @registers[trace.first_register..Int(trace.first_register) + register_count]
   load(edit registers)
   if run_steps(trace.steps, edit registers, fetch) { registers[trace.result] } else { none }
+}
+
+// Returns whether the run that has just ended added up several small values, and so whether
+// run_part can be used for that call's next change.
+pub inline fn Traces.had_small_addends(self, id: TraceId) -> Bool {
+  trace = @traces[Int(id)]
+  not trace.addends.is_empty()
+    and trace.addends.all(addend => is_small(@registers[Int(trace.first_register) + addend]))
+}
+
+// Returns how much a call's value changes when just this read has changed by `shift`, by running
+// one addend with its old and new values. Returns none if that isn't enough, or the addend isn't
+// small.
+pub inline fn Traces.run_part(
+  edit self,
+  id: TraceId,
+  position: Size,
+  shift: Int,
+  value_of: fn(Size) -> Int,
+  fetch: fn(Fact) -> Int,
+) -> Int? {
+  trace = @traces[Int(id)]
+  part = try trace.parts.get(position)
+  if part.reads.is_empty() { return none }
+
+  edit registers = @registers[trace.first_register..Int(trace.first_register) + register_count]
+  for each in part.reads { registers[each] = value_of(each) }
+  if not run_steps(part.steps, edit registers, fetch) { return none }
+  after = registers[part.addend]
+  if not is_small(after) { return none }
+
+  registers[position] -= shift
+  if not run_steps(part.steps, edit registers, fetch) { panic("it passed with the old value") }
+  after - registers[part.addend]
 }
 
 // Returns whether the call would still get as far as this read. Later ones aren't used.

@@ -65,6 +65,28 @@ test is_sum {
   "0"                        => false
 }
 
+// Runs a trace with every read as 10, and then one part of it with this read at a new value.
+fn part_shift(body: Str, path: Path, position: Size, value: Int) -> Int? {
+  var traces = Traces()
+  id = traces.find(with_body(body), 0, path)
+  _ = traces.run(id, (edit inputs) => inputs[..read_count(body)].fill(10), _ => 3)
+  if not traces.had_small_addends(id) { return none }
+  traces.run_part(id, position, value - 10, at => if at == position { value } else { 10 }, _ => 3)
+}
+
+fn read_count(body: Str) -> Size { body.count("y") }
+
+test part_shift {
+  "y * y + y * a + y * 2", 0b1, 1, 12                              => 20
+  "y * y + y * a + y * 2", 0b1, 2, 12                              => 6
+  "y * y + y * a + y * 2", 0b1, 3, 1 << 57                         => none
+  "y * y + y * a + y * (1 * 28823037615171175)", 0b1, 0, 12        => none
+  "60 / y + y * 2 + y * 3", 0b1, 0, 0                              => none
+  "(let b = y in b * 2 + b * 3) + y * 2 + y * 3", 0b1, 0, 12       => none
+  "(let b = y in if b then b else 0) + y * 2 + y * 3", 0b10, 0, 12 => 2
+  "(let b = y in if b then b else 0) + y * 2 + y * 3", 0b10, 0, 0  => none
+}
+
 test "what only depends on the arguments is left out" {
   var traces = Traces()
   id = traces.find(with_body("if a > 1 then x[a / 2, a % 5] + g(a * a) + 0 else 0"), 0, 0b10)

@@ -119,22 +119,6 @@ fn Draft.kept_terms(self) -> List<Bool> {
   is_kept
 }
 
-// Each term of a sum is a read or an addition, and is used just once.
-fn Draft.is_sum(self, is_kept: [Bool]) -> Bool {
-  var uses = List.filled(@terms.size, 0)
-  uses[@result] = 1
-  for at, term in reverse @terms {
-    if not is_kept[at] { continue }
-    if uses[at] != 1 { return false }
-    if term is :input(_) { continue }
-
-    :step(:apply(:add), operands) = term else return false
-    for operand in operands { uses[operand] += 1 }
-  }
-
-  @read_count <= most_terms
-}
-
 // Gives each term that's kept a register, or returns no_trace if there aren't enough.
 fn Traces.add(edit self, found: Draft?) -> TraceId {
   draft = found else return no_trace
@@ -143,7 +127,7 @@ fn Traces.add(edit self, found: Draft?) -> TraceId {
 
   // Each trace's registers run on into the next one's, so that any u8 is a safe index.
   first_register = max(@registers.size - register_count, 0)
-  var trace = Trace { first_register: u32(first_register), is_sum: draft.is_sum(is_kept) }
+  var trace = Trace { first_register: u32(first_register) }
   var values = List.filled(draft.read_count, 0), register_of = List.filled(draft.terms.size, u8(0))
   for at, term in draft.terms {
     if not is_kept[at] { continue }
@@ -165,9 +149,82 @@ fn Traces.add(edit self, found: Draft?) -> TraceId {
   }
 
   trace.result = register_of[draft.result]
+  trace.split()
   @registers.truncate(first_register)
   @registers.extend(values)
   @registers.grow_by(register_count, 0)
   @traces.push(trace)
   TraceId(u16(@traces.size - 1))
+}
+
+// Returns the values that the trace's last additions add up, and all of its other steps. An
+// addition that anything else uses counts as one value.
+fn Trace.find_addends(self) -> (List<u8>, List<Step>) {
+  var uses = [0; register_count]
+  uses[@result] = 1
+  for step in @steps {
+    for each in step.inputs() { uses[each] += 1 }
+  }
+
+  var addends: List<u8> = [@result], other_steps = List<Step>()
+  for step in reverse @steps {
+    if step.action is :apply(:add)
+        and uses[step.target] == 1
+        and addends.find(step.target) is some(at) {
+      _ = addends.swap_remove(at)
+      addends.extend(step.inputs())
+    } else {
+      other_steps.push(step)
+    }
+  }
+
+  (addends, other_steps.reversed())
+}
+
+// Notes whether a trace is a sum, and which of its parts can be rerun alone.
+fn Trace.split(edit self) {
+  (addends, other_steps) = @find_addends()
+  if addends.size > most_addends { return }
+
+  read_count = @steps_before.size
+  @is_sum = other_steps.is_empty() and addends.sorted() == List.filled_by(read_count, at => u8(at))
+  if addends.size < 2 { return }
+
+  @addends = addends
+  if @is_sum { return }
+
+  // A part is run twice, so it only pays if it's short.
+  @parts = List.filled_by(read_count, position => {
+    part = part_for(position, read_count, @addends, other_steps)
+    if 2 * part.steps.size < @steps.size { part } else { Part {} }
+  })
+}
+
+fn part_for(position: Size, read_count: Size, addends: [u8], steps: [Step]) -> Part {
+  var is_used = [false; register_count]
+  is_used[position] = true
+  for step in steps {
+    is_used[step.target] = step.inputs().any(each => is_used[each])
+  }
+
+  [addend] = addends.filter(each => is_used[each]) else return Part {}
+
+  for step in reverse steps {
+    if not is_used[step.target] { continue }
+    for each in step.inputs() { is_used[each] = true }
+  }
+
+  reads = List.filled_by(read_count, at => u8(at)).filter(each => is_used[each])
+  Part { steps: steps.filter(step => is_used[step.target]), reads, addend }
+}
+
+fn Step.inputs(self) -> [u8] {
+  @operands[
+    ..match @action {
+      :fetch(_) => 0
+      :expect_zero | :expect_nonzero => 1
+      :apply(_) => 2
+      :scale(_) => 3
+    }
+  ]
 }

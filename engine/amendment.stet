@@ -17,7 +17,7 @@ pub fn Engine.amend(edit self, figure: Size, row: Size, value: Int) -> List<Chan
     return []
   }
 
-  is_learning = @prefetch_amendment(figure, row)
+  @prefetch_amendment(figure, row)
   before = @figures[figure]
   if value == before { return [] }
 
@@ -32,7 +32,6 @@ pub fn Engine.amend(edit self, figure: Size, row: Size, value: Int) -> List<Chan
 
   // Calls are only dropped now, since one that has lost a caller may gain another further on.
   if not @unread.is_empty() { @drop_unread() }
-  if is_learning { @learn_footprint(row) }
   if @work.added > 0 { @footprints.grow(@program.row_count, @calls.size) }
   @changes.sort_by(change => change.total)
   @changes.take()

@@ -109,8 +109,8 @@ fn Engine.retreat(edit self, from: Size, to: Size) {
 }
 
 fn Engine.forget_path(edit self) {
-  if @visits_wanted > 0 {
-    for at in 0..@path.size { @note_visit(@path[at], false) }
+  if @footprints.is_learning() {
+    for at in 0..@path.size { @note_call(@path[at]) }
   }
 
   edit states = @states[..]

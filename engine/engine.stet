@@ -14,7 +14,7 @@ import ./queue { Marked, Queue, nothing_marked }
 import ./readers { ReaderLists, Readers, no_readers }
 import ./records { Record, Records, Source, no_source }
 import ./states { CallState, Flags, Rank, dropped, stale, suspect, top_rank, unrun }
-import ./states { active, confirmed, faulted, needed, regate, small_sum, watched }
+import ./states { active, confirmed, faulted, needed, regate, small_addends, small_sum, watched }
 
 // A calculation that can't be finished.
 pub type Runaway =
@@ -75,8 +75,6 @@ pub type Engine {
   confirmations: List<CallId> = [],
   // Marked totals that have left the frontier.
   due: List<CallId> = [],
-  visited: List<(CallId, Bool)> = [],  // These are for learning a footprint.
-  visits_wanted: Size = 0,
   changes: List<Change> = [],
 }
 

@@ -158,6 +158,7 @@ fn Engine.finish_run(edit self, outcome: Outcome, activation: Activation) {
     no_trace
   }
 
+  @state(call).clear(small_addends)
   @note_if_small_sum(call)
   if not @state(call).has(unrun) {
     @work.rerun += 1

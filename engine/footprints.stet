@@ -5,6 +5,8 @@
 // another to come from memory. Figures in the same row of a table mostly affect the same calls, so
 // each row has a footprint. It's only a hint, and one that's out of date can't change an answer.
 
+import hint
+
 // Each list has the first item of some cache lines, from the most recently seen, and then zeros.
 // Altogether it takes three cache lines itself.
 pub type Footprint {
@@ -25,10 +27,15 @@ const calls_per_footprint = 16
 
 const recent_count = 4096
 
+// Only the start of a large amendment is learned.
+const most_notes = 160
+
 pub type Footprints {
   footprints: List<Footprint> = [],
   // A line that has been seen lately is used so often that it stays in the cache.
   recent: List<u32> = [],
+  current: Size = 0,
+  notes_left: Size = 0,
 }
 
 pub fn Footprints.new() -> Footprints { Footprints {} }
@@ -40,35 +47,42 @@ pub fn Footprints.grow(edit self, row_count: Size, call_count: Size) {
   @recent.grow_to(recent_count, 0)
 }
 
-// Lends a row's footprint to `prefetch`, and returns whether it's due to be learned again. That's
-// less and less often.
-pub inline fn Footprints.visit(edit self, row: Size, prefetch: fn(Footprint)) -> Bool {
-  if @footprints.is_empty() { return false }
+// Starts an amendment to this row, and lends its footprint to `prefetch`. The amendment then learns
+// the footprint again if that's due, which is less and less often.
+pub inline fn Footprints.visit(edit self, row: Size, prefetch: fn(Footprint)) {
+  if @footprints.is_empty() { return }
 
-  @footprints.prefetch(@number(row))
-  edit footprint = @footprints[@number(row)]
+  @current = if row < @footprints.size { row } else { row % @footprints.size }
+  @footprints.prefetch(@current)
+  edit footprint = @footprints[@current]
   prefetch(footprint)
   footprint.visits +%= 1
-  footprint.visits.is_power_of_two() or footprint.visits % 256 == 0
+  is_due = footprint.visits.is_power_of_two() or footprint.visits % 256 == 0
+  @notes_left = if is_due { most_notes } else { 0 }
 }
 
-// Notes that an amendment to this row used the item with this number.
-pub inline fn Footprints.learn(edit self, row: Size, place: Place, item: u32) {
+pub inline fn Footprints.is_learning(self) -> Bool { @notes_left > 0 }
+
+// Notes that the amendment has used the item with this number.
+pub inline fn Footprints.note(edit self, place: Place, item: u32) {
+  if @is_learning() { @learn(place, item) }
+}
+
+fn Footprints.learn(edit self, place: Place, item: u32) {
+  hint.no_inline()
+
+  @notes_left -= 1
   line = item & (if place is :call { ~u32(1) } else { ~u32(7) })
   tag = line *% 4 +% u32(Int(place))
   if replace(edit @recent[(tag *% 0x9e37_79b9) >> 20], tag) == tag { return }
 
-  edit footprint = @footprints[@number(row)]
+  edit footprint = @footprints[@current]
   match place {
     :call => move_to_front(edit footprint.calls, line)
     :figure => move_to_front(edit footprint.figures, line)
     :record => move_to_front(edit footprint.records, line)
     :readers => move_to_front(edit footprint.readers, line)
   }
-}
-
-inline fn Footprints.number(self, row: Size) -> Size {
-  if row < @footprints.size { row } else { row % @footprints.size }
 }
 
 inline fn move_to_front(edit lines: [u32], line: u32) {

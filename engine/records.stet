@@ -44,6 +44,9 @@ pub inline fn Record.block(self) -> Block? {
 
 pub inline fn Records.prefetch(self, block: Block) { @pool.prefetch(block) }
 
+// Returns the reads of a record that has a block. Each is a Source.
+pub inline fn Records.sources(self, block: Block) -> [u32] { @pool.items(block) }
+
 // Returns none if the record has ended before this position.
 pub inline fn Records.get(self, record: Record, at: Size) -> Source? {
   if record.second == in_pool { return Source(try @pool.items(Block(record.first)).get(at)) }

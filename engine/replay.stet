@@ -44,6 +44,7 @@ fn Engine.replay_lowest(edit self, first: Next, is_attached: Bool) -> Fallback {
       return if is_only { :settle_only(call) } else { :settle(call) }
     }
 
+    if @footprints.is_learning() { @note_call(call) }
     edit state = @state(call)
     state.clear(stale)
     (before, readers) = (replace(edit state.amount, amount), state.readers)
@@ -61,19 +62,44 @@ inline fn Engine.replay(edit self, call: CallId, next: Next) -> Int? {
   // The calls that it read are all up to date, unless one is marked or shares the top rank.
   state = @state(call)
   if state.has(suspect) or state.rank == top_rank { return none }
-  if state.has(small_sum) and next.changed != no_source {
-    amount = state.amount + next.shift
-    @note_visit(call, false)
-    return amount
+  (amount, flags) = (state.amount, state.flags)
+  if next.changed != no_source {
+    if flags & small_sum != 0 { return amount + next.shift }
+    if flags & small_addends != 0 and @run_part(call, next.changed, next.shift) is some(shift) {
+      return amount + shift
+    }
   }
 
   @run_trace(call)
 }
 
+// Returns how much a call's amount changes, if rerunning one addend is enough to tell.
+fn Engine.run_part(edit self, call: CallId, changed: Source, shift: Int) -> Int? {
+  hint.no_inline()
+
+  CallState { record, trace, .. } = @state(call)
+  block = try record.block()
+  @footprints.note(:record, u32(block))
+  sources = @records.sources(block)
+  var position = 0
+  while sources[position] != u32(changed) { position += 1 }
+
+  @traces.run_part(
+    trace,
+    position,
+    shift,
+    at => {
+      note_source(edit @footprints, Source(sources[at]))
+      value_of(Source(sources[at]), @states, @figures)
+    },
+    fact => fetch(fact, call, record, @calls, @records),
+  )
+}
+
 fn Engine.run_trace(edit self, call: CallId) -> Int? {
   hint.no_inline()
 
-  @note_visit(call, true)
+  if @footprints.is_learning() { @note_reads(call) }
   CallState { record, trace, flags, .. } = @state(call)
   if flags & small_sum != 0 {
     var sum = 0
@@ -82,11 +108,18 @@ fn Engine.run_trace(edit self, call: CallId) -> Int? {
   }
 
   if trace == no_trace { return none }
-  @traces.run(
+  amount = try @traces.run(
     trace,
     (edit inputs) => load(edit inputs, record, @records, @states, @figures),
     fact => fetch(fact, call, record, @calls, @records),
   )
+
+  @state(call).clear(small_addends)
+  if @traces.had_small_addends(trace) {
+    @state(call).set(if @traces.is_sum(trace) { small_sum } else { small_addends })
+  }
+
+  amount
 }
 
 // Marks the readers of something whose amount has changed, and returns the lowest of them without
@@ -106,7 +139,7 @@ inline fn Engine.pass_on(
 
   shift = after - before
   var changed = source, above = readers
-  if @visits_wanted == 0 {
+  if not @footprints.is_learning() {
     required = if is_only { small_sum } else { small_sum | needed }
     (changed, above) =
       shift_sums(edit @states, changed, above, shift, required, @frontier.lowest.rank(), edit @work)

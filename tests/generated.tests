@@ -23,7 +23,9 @@ fn expression(edit rng: Rng, formula: Int, depth: Int) -> Text {
   b = expression(edit rng, formula, depth - 1)
   match rng.below(20) {
     0..=5 => "(if {a} % 2 then {b} else {expression(edit rng, formula, depth - 1)})"
-    6..=10 => "({a} + {b})"
+    6..=8 => "({a} + {b})"
+    9 => "({a} + {b} + {leaf(edit rng, formula)})"
+    10 => "({a} * 2 + {b} + scale({leaf(edit rng, formula)}, 2, 3, up) + min({leaf(edit rng, formula)}, 2))"
     11..=12 => "({a} < {b})"
     13..=14 => "min({a}, {b})"
     15 => "({a} / ({b} - 2))"
