@@ -14,7 +14,9 @@ import ./queue { Marked, Queue, nothing_marked }
 import ./readers { ReaderLists, Readers, no_readers }
 import ./records { Record, Records, Source, no_source }
 import ./states { CallState, Flags, Rank, dropped, stale, suspect, top_rank, unrun }
-import ./states { active, confirmed, faulted, needed, regate, small_addends, small_sum, watched }
+import ./states {
+  active, confirmed, faulted, needed, regate, small_addends, small_sum, tallied, watched,
+}
 
 // A calculation that can't be finished.
 pub type Runaway =
@@ -75,6 +77,7 @@ pub type Engine {
   confirmations: List<CallId> = [],
   // Marked totals that have left the frontier.
   due: List<CallId> = [],
+  tallies: [Tally; tally_count] = [Tally {}; tally_count],
   changes: List<Change> = [],
 }
 

@@ -55,7 +55,7 @@ fn expect_same_records(engine: Engine, model: Model) {
     record = model.fresh.records.get(engine.key_of(Source.of_call(call)))
     expect record?.outcome == engine.outcome(call)
     expect record.map(found => found.reads.map(each => each.0)) == sources
-    expect state.is_clean() and not state.has(active | confirmed | needed)
+    expect state.is_clean() and not state.has(active | confirmed | needed | tallied)
   }
 
   expect_readers(engine, readers)
@@ -188,6 +188,25 @@ test "so do the amendments of many more programs" {
   set_time_limit(120s)
   var rng = random.new(each(0..4))
   for _ in 0..1500 { try_a_program(edit rng) }
+}
+
+// More sums are stale at once here than there are tallies.
+const wide_program = """
+  figure x[5]
+  formula item(i) = if (x[i % 5] + i) % 7 == 0 then 0 else x[(i + 1) % 5] * i + x[0]
+  formula share(i) = scale(item(i), 2, 3, half_up)
+  formula part(i) = item(i) + share(i) + item((i + 1) % 150)
+  formula f0(a) = sum(i in 0..150, share(i)) + sum(i in 0..x[4] % 4 * 50, part(i) * 2)
+  """
+
+test "so do amendments that make hundreds of calls stale at once" {
+  var rng = random.new(each(0..2)), engine = Engine(compiler.compile(wide_program), 10_000)
+  var model = calculate(engine.program, Map(), [("f0", [0])]) else panic("it has no cycle")
+  _ = engine.watch(3, [0])
+  for _ in 0..25 {
+    try_amendment(edit engine, edit model, edit rng)
+    expect_same_records(engine, model)
+  }
 }
 
 test "an amendment that's stopped partway by the limit changes nothing" (seed: u64) {

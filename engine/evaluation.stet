@@ -175,7 +175,7 @@ inline fn Engine.leave(edit self) {
   frame = @frames.pop() else panic("a call is in progress")
   @raise_rank(frame.call, frame.rank.saturating_add(@rank_step))
   @confirm(frame.call)
-  @state(frame.call).clear(unrun | suspect | stale | active)
+  @state(frame.call).clear(unrun | suspect | stale | active | tallied)
 }
 
 // Abandons the calls in progress. Each keeps the record and the marks that it had.

@@ -108,6 +108,7 @@ inline fn add_mark(
   }
 
   state.set(mark)
+  state.clear(tallied)
 }
 
 // Raises a call's rank to at least this. A reader that's no longer above it is marked, and so gets

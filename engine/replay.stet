@@ -14,6 +14,12 @@ type Fallback =
 // is that one, and `shift` is by how much.
 type Next { marked: Marked, changed: Source = no_source, shift: Int = 0 }
 
+// A small sum that's waiting its turn keeps up with its terms here, so that it won't have to load
+// them. Sums share tallies by their ids, and one that has lost its tally adds up its terms again.
+type Tally { call: CallId = CallId(0), amount: Int = 0 }
+
+const tally_count = 64
+
 const no_next = Next { marked: nothing_marked }
 
 // Replays the lowest call in the frontier for as long as it can, which is most of an amendment.
@@ -46,7 +52,7 @@ fn Engine.replay_lowest(edit self, first: Next, is_attached: Bool) -> Fallback {
 
     if @footprints.is_learning() { @note_call(call) }
     edit state = @state(call)
-    state.clear(stale)
+    state.clear(stale | tallied)
     (before, readers) = (replace(edit state.amount, amount), state.readers)
     @work.rerun += 1
     next = no_next
@@ -63,11 +69,12 @@ inline fn Engine.replay(edit self, call: CallId, next: Next) -> Int? {
   state = @state(call)
   if state.has(suspect) or state.rank == top_rank { return none }
   (amount, flags) = (state.amount, state.flags)
-  if next.changed != no_source {
-    if flags & small_sum != 0 { return amount + next.shift }
-    if flags & small_addends != 0 and @run_part(call, next.changed, next.shift) is some(shift) {
-      return amount + shift
-    }
+  tally = @tallies[Int(call) % tally_count]
+  if flags & tallied != 0 and tally.call == call { return tally.amount }
+  if flags & small_addends != 0
+      and next.changed != no_source
+      and @run_part(call, next.changed, next.shift) is some(shift) {
+    return amount + shift
   }
 
   @run_trace(call)
@@ -149,9 +156,16 @@ inline fn Engine.pass_on(
   @reader_lists.each(above, reader => {
     edit state = @states[Int(reader)]
     marked = Marked.of(state.rank, reader)
+    edit tally = @tallies[Int(reader) % tally_count]
     if not state.is_clean() {
       if marked == next.marked { next.changed = no_source }
+      if state.has(tallied) and tally.call == reader { tally.amount += shift }
     } else {
+      if state.has(small_sum) {
+        tally = Tally { call: reader, amount: state.amount + shift }
+        state.set(tallied)
+      }
+
       @work.marked += Int(not state.has(needed))
       if marked.is_below(next.marked) {
         if next.marked != nothing_marked { @frontier.push(next.marked) }

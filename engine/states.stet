@@ -24,8 +24,9 @@ pub const faulted: Flags = 1 << 7    // Its amount is the number of a Fault.
 pub const needed: Flags = 1 << 8  // A fresh calculation is certain to make it.
 pub const regate: Flags = 1 << 9  // The gates of the calls that it owns may be too low.
 
-pub const small_sum: Flags = 1 << 10      // Its trace is a sum, and each term is small.
+pub const small_sum: Flags = 1 << 10  // Its trace is a sum, and each term is small.
 pub const small_addends: Flags = 1 << 11  // Its trace last added up several small values.
+pub const tallied: Flags = 1 << 12  // It's a stale small sum, whose new amount may be in a tally.
 
 // Calls are ranked in about the order that a fresh calculation would finish them, and a clean one
 // is above every call that it read. If the ranks run out, the rest of the calls share the top one.
