@@ -108,6 +108,20 @@ fn Engine.retreat(edit self, from: Size, to: Size) {
   @spend_steps(lowest, to - from)
 }
 
+// Takes the calls that are behind the frontier off a long path, while they're still in the cache.
+fn Engine.trim_path(edit self) {
+  if @path.size < 2 * @path_kept { return }
+
+  lowest = @frontier.lowest.rank()
+  @path.retain(call => {
+    edit state = @states[Int(call)]
+    if state.rank < lowest and state.is_clean() { state.clear(needed) }
+    state.has(needed)
+  })
+
+  @path_kept = @path.size
+}
+
 fn Engine.forget_path(edit self) {
   if @footprints.is_learning() {
     for at in 0..@path.size { @note_call(@path[at]) }
@@ -116,6 +130,7 @@ fn Engine.forget_path(edit self) {
   edit states = @states[..]
   for call in @path { states[Int(call)].clear(needed) }
   @path.clear()
+  @path_kept = 0
 }
 
 // Works out the gates of the calls that this one owns.

@@ -74,6 +74,7 @@ pub type Engine {
   search_steps: Int = 0,  // That call has spent this many of its own.
   spare_steps_spent: Int = 0,
   path: List<CallId> = [],  // The calls that are flagged as needed.
+  path_kept: Size = 0,      // How long it was when it was last trimmed.
   confirmations: List<CallId> = [],
   // Marked totals that have left the frontier.
   due: List<CallId> = [],

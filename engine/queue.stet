@@ -1,8 +1,10 @@
 // A priority queue of calls, from the lowest rank up.
 //
-// A call's owner is usually the next to be taken, so a call that's lower than the last one goes on
-// a stack, and never has to work its way through a large heap.
+// A call's owner is usually among the next to be taken, so it goes on a stack and never has to work
+// its way through a large heap. A large heap is sorted when its turn comes, which is quicker than
+// taking it apart, and shows which calls are coming.
 
+import hint
 import ./calls { CallId }
 import ./states { Rank }
 
@@ -22,30 +24,83 @@ pub inline fn Marked.call(self) -> CallId { CallId(u32.wrap(u64(self))) }
 
 pub inline fn Marked.is_below(self, other: Marked) -> Bool { u64(self) < u64(other) }
 
-// The lowest of all is kept apart from the others.
-pub type Queue { pub readonly lowest: Marked, descending: List<Marked>, heap: Heap<Marked> }
+const worth_sorting = 64
 
-pub fn Queue.new() -> Queue {
-  Queue { lowest: nothing_marked, descending: [], heap: Heap() }
+// The lowest of all is kept apart from the others. Both lists go from high to low.
+pub type Queue {
+  pub readonly lowest: Marked = nothing_marked,
+  stack: List<Marked> = [],
+  heap: Heap<Marked> = Heap(),
+  sorted: List<Marked> = [],
+  unseen: Size = 0,  // How many of those haven't been in a preview.
 }
+
+pub fn Queue.new() -> Queue { Queue {} }
 
 pub inline fn Queue.is_empty(self) -> Bool { @lowest == nothing_marked }
 
 pub inline fn Queue.push(edit self, marked: Marked) {
-  if not marked.is_below(@lowest) { return @heap.push(marked, (a, b) => a.is_below(b)) }
-  if not @is_empty() { @descending.push(@lowest) }
-  @lowest = marked
+  if @is_empty() { @lowest = marked } else { @push_another(marked) }
 }
 
 // Returns nothing_marked if it's empty.
 pub inline fn Queue.pop(edit self) -> Marked {
-  var next = @descending.last() else nothing_marked
-  if @heap.peek() is some(first) and first.is_below(next) {
-    next = first
-    _ = @heap.pop((a, b) => a.is_below(b))
-  } else {
-    _ = @descending.pop()
+  if @heap.is_empty() and @sorted.is_empty() {
+    return replace(edit @lowest, @stack.pop() else nothing_marked)
   }
 
+  next = @take_next()
   replace(edit @lowest, next)
+}
+
+// Returns whether the sorted calls that were last previewed have all been taken, and there are
+// more.
+pub inline fn Queue.needs_preview(self) -> Bool { @unseen > 0 and @sorted.size <= @unseen }
+
+// Visits some of the calls that are coming next.
+pub inline fn Queue.preview(edit self, most: Size, visit: fn(CallId)) {
+  end = min(@unseen, @sorted.size)
+  @unseen = max(end - most, 0)
+  for marked in @sorted[@unseen..end] { visit(marked.call()) }
+}
+
+fn Queue.push_another(edit self, marked: Marked) {
+  hint.no_inline()
+
+  higher = if marked.is_below(@lowest) { replace(edit @lowest, marked) } else { marked }
+  if higher.is_below(@stack.last() else nothing_marked) {
+    @stack.push(higher)
+  } else {
+    @heap.push(higher, (a, b) => a.is_below(b))
+  }
+}
+
+fn Queue.take_next(edit self) -> Marked {
+  hint.no_inline()
+
+  (stacked, listed) = (@stack.last() else nothing_marked, @sorted.last() else nothing_marked)
+  if @heap.peek() is some(first) and first.is_below(stacked) and first.is_below(listed) {
+    if @heap.size >= worth_sorting and @sorted.is_empty() {
+      @sort_heap()
+    } else {
+      return @heap.pop((a, b) => a.is_below(b)) else panic("it has a first item")
+    }
+  } else if stacked.is_below(listed) {
+    return @stack.pop() else panic("it has a last item")
+  }
+
+  @sorted.pop() else panic("it has a last item")
+}
+
+fn Queue.sort_heap(edit self) {
+  @sorted.extend(@heap.unordered())
+  @heap.clear()
+
+  // The readers of one thing mostly arrive in order.
+  if not every at in 1..@sorted.size { @sorted[at - 1].is_below(@sorted[at]) } {
+    @sorted.sort_by_int(marked => Int.wrap(u64(marked) ^ (1 << 63)))
+  }
+
+  @sorted.reverse()
+  @unseen = @sorted.size
 }

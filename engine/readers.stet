@@ -26,6 +26,8 @@ pub inline fn Readers.only(self) -> CallId? {
   if u32(self) < in_pool { CallId(u32(self)) } else { none }
 }
 
+pub inline fn Readers.is_crowd(self) -> Bool { u32(self) >= in_crowd and self != no_readers }
+
 pub fn ReaderLists.new() -> ReaderLists {
   ReaderLists { pool: Pool(), crowds: [], vacant_crowds: [] }
 }

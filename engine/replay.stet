@@ -31,6 +31,10 @@ fn Engine.replay_lowest(edit self, first: Next, is_attached: Bool) -> Fallback {
       if next.marked != nothing_marked { @frontier.push(next.marked) }
       if @lowest_marked() is none { return :done }
       next = Next { marked: @frontier.pop() }
+      if @frontier.needs_preview() {
+        @trim_path()
+        @prefetch_batch()
+      }
     }
 
     // If every path from a total to a change goes through this call, then a fresh calculation is
@@ -152,6 +156,7 @@ inline fn Engine.pass_on(
       shift_sums(edit @states, changed, above, shift, required, @frontier.lowest.rank(), edit @work)
   }
 
+  if above.is_crowd() { @prefetch_readers(above) }
   var next = Next { marked: nothing_marked, changed, shift }
   @reader_lists.each(above, reader => {
     edit state = @states[Int(reader)]
