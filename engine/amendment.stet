@@ -81,8 +81,6 @@ fn Engine.propagate(edit self, figure: Size, value: Int, is_undo: Bool) fails Ru
 }
 
 inline fn Engine.report_change(edit self, call: CallId, before: Outcome) {
-  if not @state(call).has(watched) { return }
-
-  total = @total_numbers.get(call) else panic("a total has a number")
+  total = @state(call).total_number() else return
   @changes.push(Change { total, before, after: @outcome(call) })
 }

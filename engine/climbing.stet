@@ -138,7 +138,7 @@ fn Engine.set_gates(edit self, owner: CallId) {
   record = @state(owner).record
   @records.each(record, (_, source) => {
     if source.call() is some(call) and @reader_lists.oldest(@states[Int(call)].readers) == owner {
-      @states[Int(call)].gate = top_rank
+      @states[Int(call)].set_gate(top_rank)
     }
   })
 
@@ -147,7 +147,7 @@ fn Engine.set_gates(edit self, owner: CallId) {
   @records.each(record, (_, source) => {
     call = source.call() else return
     edit state = @states[Int(call)]
-    if @reader_lists.oldest(state.readers) == owner { state.gate = min(state.gate, highest) }
+    if @reader_lists.oldest(state.readers) == owner { state.set_gate(min(state.gate, highest)) }
     highest = max(highest, state.rank)
   })
 

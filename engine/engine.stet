@@ -50,7 +50,6 @@ pub type Engine {
   max_new_calls: Size,
   few_readers: Size = 16,   // A call with no more readers than this isn't worth a search.
   spare_steps: Size = 256,  // An amendment may search this far, whatever it's for.
-  total_numbers: Map<CallId, Size> = Map(),
   calls: CallTable,
   states: List<CallState> = [],
   records: Records = Records(),
@@ -111,9 +110,8 @@ pub fn Engine.watch(edit self, formula: u32, arguments: [Int]) -> Size fails Run
     @footprints.grow(@program.row_count, @calls.size)
   }
 
-  if @total_numbers.get(call) is some(number) { return number }
-  @state(call).set(watched)
-  @total_numbers[call] = @totals.size
+  if @state(call).total_number() is some(number) { return number }
+  @state(call).make_total(@totals.size)
   @totals.push(call)
   @totals.size - 1
 }

@@ -45,7 +45,9 @@ fn expect_same_records(engine: Engine, model: Model) {
       if source.call() is some(callee) {
         expect engine.state(callee).rank < state.rank or state.rank == top_rank
         if engine.reader_lists.oldest(engine.state(callee).readers) == call and not is_repeat {
-          expect engine.state(callee).gate >= highest or state.has(regate)
+          expect engine.state(callee).gate >= highest
+            or state.has(regate)
+            or engine.state(callee).has(watched)
         }
 
         highest = max(highest, engine.state(callee).rank)

@@ -108,7 +108,7 @@ inline fn Engine.link_new_read(edit self, at: Size) {
 
   (source, reader) = (@new_reads[at], @top().call)
   if source.call() is some(callee) {
-    if @state(callee).readers == no_readers { @state(callee).gate = @top().rank }
+    if @state(callee).readers == no_readers { @state(callee).set_gate(@top().rank) }
     if not @state(reader).has(unrun) { @state(reader).set(regate) }
   }
 

@@ -38,7 +38,8 @@ pub const top_rank: Rank = 0xffff_ffff
 pub data CallState {
   amount: Int = 0,
   rank: Rank = 0,
-  gate: Rank = 0,  // climbing.stet explains this.
+  // climbing.stet explains gates. A total needs none, and keeps its number here.
+  gate: Rank = 0,
   readers: Readers = no_readers,
   record: Record = empty_record,
   trace: TraceId = no_trace,
@@ -56,7 +57,20 @@ pub inline fn CallState.is_clean(self) -> Bool { not @has(unrun | suspect | stal
 
 // Returns the rank above which the calls that it makes belong.
 pub inline fn CallState.starting_rank(self) -> Rank {
-  if @gate < @rank { @gate } else { 0 }
+  if @gate < @rank and not @has(watched) { @gate } else { 0 }
+}
+
+pub inline fn CallState.set_gate(edit self, gate: Rank) {
+  if not @has(watched) { @gate = gate }
+}
+
+pub inline fn CallState.total_number(self) -> Size? {
+  if @has(watched) { @gate } else { none }
+}
+
+pub fn CallState.make_total(edit self, number: Size) {
+  @set(watched)
+  @gate = u32(number)
 }
 
 pub inline fn CallState.outcome(self) -> Outcome {
