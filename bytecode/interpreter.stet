@@ -2,6 +2,7 @@
 // decide whether that one has to run. So deep calculations never use the native stack.
 
 import ./arithmetic { Outcome }
+import ./lowering { Operand }
 import ./program { Program }
 
 // Which way a call has gone at each `skip_if_zero`. After a leading 1, it has a 1 for each skip
@@ -10,33 +11,33 @@ pub type Path = u64
 
 pub const too_long: Path = 0xffff_ffff_ffff_ffff
 
-// A call that has started. Its values are stack[base..top], and the first of those are its
-// arguments.
+// A call that has started. Its part of the stack starts at `base`, with its arguments.
 pub type Activation {
   pub readonly formula: u32,
-  next_op: Size,
-  base: Size,
-  pub readonly top: Size,
-  pub readonly path: Path,
+  pub readonly base: Size,
+  pub readonly path: Path = 1,
+  next: Size = 0,
+  awaited_slot: Size = 0,  // Where the result of the call that it stopped for goes.
 }
 
-// When it stops for a call, that call's arguments are the values just below `top`.
-pub type Stop = finished(Outcome) | calls(u32)
+// When it stops for a call, it gives the formula, and where that call's arguments are on the stack.
+// Nothing from there up is in use, so that call can run in place.
+pub type Stop = finished(Outcome) | calls(u32, Size)
 
-// Starts a call, using the part of the stack from `base` on.
+// Starts a call whose arguments are already on the stack at `base`, or are put there before it
+// runs.
 pub inline fn start(
   program: Program,
   formula: u32,
-  argument: fn(Size) -> Int,
   edit stack: List<Int>,
   base: Size,
 ) -> Activation {
   room = base + program.stack_size(formula)
   if stack.size < room { stack.grow_to(room, 0) }
-  arity = program.formulas[formula].arity
-  for at in 0..arity { stack[base + at] = argument(at) }
-  Activation { formula, next_op: 0, base, top: base + arity, path: 1 }
+  Activation { formula, base }
 }
+
+pub inline fn Activation.has_run(self) -> Bool { @next > 0 }
 
 // Runs until the call finishes or makes another. on_read gets the position of each figure read.
 pub inline fn Activation.run(
@@ -46,64 +47,60 @@ pub inline fn Activation.run(
   edit stack: [Int],
   on_read: fn(Size),
 ) -> Stop {
-  code = program.formulas[@formula].code[..]
-  var at = @next_op, top = @top
-  while at < code.size {
-    decreases code.size - at
-
-    op = code[at]
+  code = program.instructions_of(@formula)
+  edit slots = stack[@base..]
+  var at = @next
+  loop {
+    instruction = code[at]
     at += 1
-    match op {
-      :constant(value) => {
-        stack[top] = value
-        top += 1
-      }
-      :local(slot) => {
-        stack[top] = stack[@base + slot]
-        top += 1
-      }
-      :figure(number) => {
-        first = top - program.tables[number].shape.size
-        figure =
-          program.locate(number, stack[first..top]) else return :finished(:fault(:no_such_figure))
-        on_read(figure)
-        stack[first] = figures[figure]
-        top = first + 1
-      }
-      :call(formula) => {
-        (@next_op, @top) = (at, top)
-        return :calls(formula)
-      }
-      :apply(operator) => {
-        outcome = arithmetic.apply(operator, stack[top - 2], stack[top - 1])
+    match instruction {
+      :move(target, from) => slots[target] = value_of(from, slots)
+      :apply(target, operator, a, b) => {
+        outcome = arithmetic.apply(operator, value_of(a, slots), value_of(b, slots))
         :value(value) = outcome else return :finished(outcome)
-        top -= 1
-        stack[top - 1] = value
+        slots[target] = value
       }
-      :scale(rounding) => {
-        outcome = arithmetic.scale(stack[top - 3], stack[top - 2], stack[top - 1], rounding)
+      :scale(target, rounding, operands) => {
+        (amount, numerator) = (value_of(operands[0], slots), value_of(operands[1], slots))
+        outcome = arithmetic.scale(amount, numerator, value_of(operands[2], slots), rounding)
         :value(value) = outcome else return :finished(outcome)
-        top -= 2
-        stack[top - 1] = value
+        slots[target] = value
       }
-      :skip(count) => at += count
-      :skip_if_zero(count) => {
-        top -= 1
-        @path = if @path >> 63 == 0 { (@path << 1) | u64(stack[top] == 0) } else { too_long }
-        if stack[top] == 0 { at += count }
+      :figure(target, table_start, indexes) => {
+        var offset = 0
+        for (operand, limit) in indexes {
+          index = value_of(operand, slots)
+          if not 0 <= index < limit { return :finished(:fault(:no_such_figure)) }
+          offset = offset * limit + index
+        }
+
+        slots[target] = figures[table_start + offset]
+        on_read(table_start + offset)
       }
-      :drop_under(count) => {
-        stack[top - 1 - count] = stack[top - 1]
-        top -= count
+      :call(target, formula, first, arguments) => {
+        for n, argument in arguments { slots[first + n] = value_of(argument, slots) }
+        (@next, @awaited_slot) = (at, @base + target)
+        return :calls(formula, @base + first)
       }
+      :jump(target) => at = target
+      :jump_if_zero(target, condition) => {
+        is_zero = value_of(condition, slots) == 0
+        @path = if @path >> 63 == 0 { (@path << 1) | u64(is_zero) } else { too_long }
+        if is_zero { at = target }
+      }
+      :finish(result) => return :finished(:value(value_of(result, slots)))
     }
   }
-
-  :finished(:value(stack[top - 1]))
 }
 
-// Replaces the arguments of the call that this one stopped for with that call's result.
-pub inline fn Activation.receive(edit self, edit stack: [Int], arity: Size, value: Int) {
-  stack[@top - arity] = value
-  @top = @top - arity + 1
+// Gives it the result of the call that it stopped for.
+pub inline fn Activation.receive(self, edit stack: [Int], value: Int) {
+  stack[@awaited_slot] = value
+}
+
+inline fn value_of(operand: Operand, slots: [Int]) -> Int {
+  match operand {
+    :slot(slot) => slots[slot]
+    :constant(value) => value
+  }
 }

@@ -14,7 +14,8 @@ fn with_code(take code: List<Op>) -> Program {
 fn run_with(argument: Int, take code: List<Op>) -> (Stop, List<Size>) {
   checked = with_code(code) catch problem { panic("{problem}") }
   var stack = List<Int>(), seen = List<Size>()
-  var activation = start(checked, 0, _ => argument, edit stack, 5)
+  var activation = start(checked, 0, edit stack, 5)
+  stack[5] = argument
   stop = activation.run(checked, figures, edit stack, figure => seen.push(figure))
   (stop, seen)
 }
@@ -52,10 +53,11 @@ test "a fault ends the call before it reads any more" {
 test "it stops at a call, and goes on with that call's result" {
   checked = with_code([:constant(100), :local(0), :constant(8), :call(1), :apply(:add)])
   var stack = List<Int>()
-  var activation = start(checked, 0, _ => 7, edit stack, 0)
-  expect activation.run(checked, figures, edit stack, _ => {}) == :calls(1)
-  expect stack[activation.top - 2..activation.top] == [7, 8]
+  var activation = start(checked, 0, edit stack, 0)
+  stack[0] = 7
+  expect activation.run(checked, figures, edit stack, _ => {}) == :calls(1, 2)
+  expect stack[2..4] == [7, 8]
 
-  activation.receive(edit stack, 2, 56)
+  activation.receive(edit stack, 56)
   expect activation.run(checked, figures, edit stack, _ => {}) == :finished(:value(156))
 }

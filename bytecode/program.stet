@@ -1,6 +1,7 @@
 // Bytecode, and the checks that it has to pass before it can run.
 
 import ./arithmetic { Operator }
+import ./lowering { Instruction }
 
 // An instruction for a stack machine. A call's stack starts with its arguments, and has to end with
 // one more value, which is its result.
@@ -62,6 +63,7 @@ pub type Program {
   table_starts: List<Size>,
   first_rows: List<Size>,
   stack_sizes: List<Size>,
+  instructions: List<List<Instruction>>,
   names: Map<Text, Meaning>,
 }
 
@@ -80,10 +82,12 @@ pub fn Program.new(take tables: List<Table>, take formulas: List<Formula>) -> Pr
     if count > 0 { row_count += count.ceil_div(row_size(declared)) }
   }
 
-  var stack_sizes = List<Size>()
+  var stack_sizes = List<Size>(), instructions = List<List<Instruction>>()
   for position, formula in formulas {
     define(edit names, formula.name, :formula(position))
-    stack_sizes.push(check_code(formula, tables, formulas))
+    depths = check_code(formula, tables, formulas)
+    stack_sizes.push(formula.arity + (depths.filter_map(depth => depth).max() else 0))
+    instructions.push(lowering.lower(formula, depths, tables, table_starts, formulas))
   }
 
   Program {
@@ -94,6 +98,7 @@ pub fn Program.new(take tables: List<Table>, take formulas: List<Formula>) -> Pr
     table_starts,
     first_rows,
     stack_sizes,
+    instructions,
     names,
   }
 }
@@ -107,7 +112,11 @@ pub fn Program.formula_number(self, name: Str) -> Size? {
 }
 
 // Returns the position of a table's first figure.
-pub fn Program.table_start(self, table_number: Size) -> Size { @table_starts[table_number] }
+internal fn Program.table_start(self, table_number: Size) -> Size { @table_starts[table_number] }
+
+internal inline fn Program.instructions_of(self, formula: Size) -> [Instruction] {
+  @instructions[formula]
+}
 
 // Returns the most values that one call of a formula can have on its stack.
 pub fn Program.stack_size(self, formula: Size) -> Size { @stack_sizes[formula] }
@@ -156,12 +165,11 @@ fn figures_in(shape: [Size]) -> Size? {
   count
 }
 
-// Follows the stack's depth along every path through a formula, and returns the greatest.
-fn check_code(formula: Formula, tables: [Table], formulas: [Formula]) -> Size {
+// Follows the stack along every path through a formula. Returns its depth above the arguments
+// before each instruction and at the end, or none where no path reaches.
+fn check_code(formula: Formula, tables: [Table], formulas: [Formula]) -> List<Int?> {
   end = formula.code.size
-
-  // The depth above the arguments before each instruction, or none if no path reaches it.
-  var depths = List<Int?>.filled(end + 1, none), deepest = 0
+  var depths = List<Int?>.filled(end + 1, none)
   depths[0] = 0
   for at, op in formula.code {
     before = depths[at] else continue
@@ -171,7 +179,6 @@ fn check_code(formula: Formula, tables: [Table], formulas: [Formula]) -> Size {
       if op is :local(slot) and slot >= Int(formula.arity) + before { fail Flaw.no_such_local }
 
       after = before - popped + pushed
-      deepest = max(deepest, after)
       if op is :skip(count) | :skip_if_zero(count) { reach(edit depths, at + 1 + count, after) }
       if op is not :skip(_) { reach(edit depths, at + 1, after) }
     } catch flaw {
@@ -183,7 +190,7 @@ fn check_code(formula: Formula, tables: [Table], formulas: [Formula]) -> Size {
     fail InvalidProgram.bad_code(formula.name, end, :not_one_result)
   }
 
-  formula.arity + deepest
+  depths
 }
 
 // Returns how many values an instruction pops, and how many it then pushes.

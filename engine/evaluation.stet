@@ -75,7 +75,7 @@ fn Engine.run(edit self, take activation: Activation, take awaited: CallId?) fai
     if awaited is some(callee) {
       @note_rank(callee)
       :value(value) = @outcome(callee) else return @finish_run(@outcome(callee), activation)
-      activation.receive(edit @stack, @program.formulas[@calls.formula(callee)].arity, value)
+      activation.receive(edit @stack, value)
     }
 
     first_unlinked = @new_reads.size
@@ -85,19 +85,19 @@ fn Engine.run(edit self, take activation: Activation, take awaited: CallId?) fai
 
     for at in first_unlinked..@new_reads.size { @link_new_read(at) }
 
-    formula = match stop {
+    (formula, first_argument) = match stop {
       :finished(outcome) => return @finish_run(outcome, activation)
-      :calls(called) => called
+      :calls(called, first) => (called, first)
     }
 
-    first_argument = activation.top - @program.formulas[formula].arity
-    (callee, is_new) = @calls.find_or_add(formula, @stack[first_argument..activation.top])
+    end = first_argument + @program.formulas[formula].arity
+    (callee, is_new) = @calls.find_or_add(formula, @stack[first_argument..end])
     if is_new { @admit(callee) }
     @new_reads.push(Source.of_call(callee))
     @link_new_read(@new_reads.size - 1)
     awaited = callee
     if not @is_up_to_date(callee) {
-      return @descend(:waiting(activation, callee), callee, activation.top)
+      return @descend(:waiting(activation, callee), callee, first_argument)
     }
   }
 }
@@ -122,13 +122,12 @@ inline fn Engine.is_in_old_record(self, frame: Frame, at: Size) -> Bool {
 
 inline fn Engine.start(edit self, frame: Frame) -> Activation {
   formula = @calls.formula(frame.call)
-  interpreter.start(
-    @program,
-    formula,
-    at => @calls.argument(frame.call, at),
-    edit @stack,
-    frame.base,
-  )
+  activation = interpreter.start(@program, formula, edit @stack, frame.base)
+  for at in 0..@program.formulas[formula].arity {
+    @stack[frame.base + at] = @calls.argument(frame.call, at)
+  }
+
+  activation
 }
 
 // Sets up a call that has just been given its id.

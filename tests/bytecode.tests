@@ -49,6 +49,60 @@ test "any bytecode is either refused, or gives the plain evaluator's answers" (s
   }
 }
 
+// Adds instructions that push one value, and may use any of the `depth` values beneath it.
+fn add_value(edit rng: Rng, edit code: List<Op>, depth: Int, size: Int) {
+  if size == 0 {
+    code.push(if rng.chance(0.3) { :constant(rng.below(3)) } else { :local(u32(rng.below(depth))) })
+    return
+  }
+
+  kind = rng.below(7)
+  operand_count = [1, 1, 2, 2, 3, rng.between(1, 3), 2][kind]
+  for n in 0..operand_count { add_value(edit rng, edit code, depth + n, rng.below(size)) }
+  match kind {
+    0 => code.extend([:constant(2), :apply(:remainder), :figure(1)])
+    1 => code.extend([:constant(2), :apply(:remainder), :call(0)])
+    2..=3 => code.push(:apply([Operator.add, :subtract, :less][rng.below(3)]))
+    4 => code.push(:scale(:half_even))
+    5 => code.push(:drop_under(u32(operand_count - 1)))
+    else => {
+      // This replaces a value from before the skip, on only one of the paths.
+      var skipped = List<Op>()
+      add_value(edit rng, edit skipped, depth + 1, size - 1)
+      skipped.push(if rng.chance(0.5) { :drop_under(1) } else { :apply(:subtract) })
+      code.push(:skip_if_zero(u32(skipped.size)))
+      code.append(skipped)
+    }
+  }
+}
+
+test "so does longer bytecode that copies and drops values freely" (seed: u64) {
+  var rng = random.new(seed)
+  for _ in 0..30 {
+    var code = List<Op>(), figures = Map<plain.Key, Int>()
+    add_value(edit rng, edit code, 2, 5)
+    program = Program(tables, [helper, Formula { name: "f", arity: 2, code }])
+    var machine = Machine(program)
+    total = machine.watch("f", [3, 10])
+    for _ in 0..6 {
+      key: plain.Key = ("x", [rng.below(2)])
+      value = rng.between(-2, 5)
+      figures[key] = value
+      _ = machine.amend(key.0, key.1, value)
+
+      var fresh = Calculation { figures }
+      expect machine.outcome(total) == fresh.call(program, ("f", [3, 10]))
+    }
+  }
+}
+
+test "a table with an empty dimension has no figure to read, however large the others are" {
+  empty = Table { name: "empty", shape: [1 << 50, 1 << 50, 0] }
+  code: List<Op> = [:constant(1 << 49), :local(0), :constant(0), :figure(0)]
+  var machine = Machine(Program([empty], [Formula { name: "f", arity: 0, code }]))
+  expect machine.outcome(machine.watch("f", [])) == :fault(:no_such_figure)
+}
+
 test "each refusal says what was wrong" {
   expect "{recalc.InvalidProgram.bad_code("tax", 3, :too_few_values)}"
     == "tax, instruction 3: too few values"
