@@ -12,7 +12,7 @@ import ./footprints { Footprints }
 import ./pool { Block }
 import ./queue { Marked, Queue, nothing_marked }
 import ./readers { ReaderLists, Readers, no_readers }
-import ./records { Record, Records, Source, no_source }
+import ./records { Record, Records, Source, empty_record, no_source }
 import ./states { CallState, Flags, Rank, dropped, stale, suspect, top_rank, unrun }
 import ./states {
   active, confirmed, faulted, needed, regate, small_addends, small_sum, tallied, watched,
@@ -98,7 +98,7 @@ pub fn Engine.watch(edit self, formula: u32, arguments: [Int]) -> Size fails Run
   (call, is_new) = @calls.find_or_add(formula, arguments)
   if is_new {
     _ = {
-      @admit(call)
+      @admit(call, CallState {})
       @settle(call, @last_rank)
     } catch runaway {
       @unwind()

@@ -2,179 +2,222 @@
 
 part of engine
 
-// A call that's being worked out. Its values start at stack[base], and its reads at
-// new_reads[first_read]. `rank` is at least that of every call that it has read so far.
-type Frame { call: CallId, base: Size, first_read: Size, rank: Rank, phase: Phase }
+// A call that's being worked out. Its reads start at new_reads[first_read], and `rank` is at least
+// that of every call that it has read so far.
+type Frame {
+  call: CallId,
+  rank: Rank,
+  first_read: Size,
+  phase: Phase,
+  checked: Size = 0,  // The reads before this one are known to be unchanged.
+  activation: Activation,
+}
 
-type Phase =
-  | checking(Size)  // The reads before this one are known to be unchanged.
-  | starting
-  | waiting(Activation, CallId)  // It has stopped for the result of this call.
+type Phase = checking | first_run | rerun
 
 // Brings a call up to date, along with every call that it needs.
 fn Engine.settle(edit self, call: CallId, rank_if_new: Rank = 0) fails Runaway {
-  @enter(call, 0, rank_if_new)
-  while @frames.last() is some(frame) {
-    match frame.phase {
-      :checking(next) => @check(next)
-      :starting => @run(@start(frame), none)
-      :waiting(activation, callee) => @run(activation, callee)
+  // The frame that's in progress is kept here, and only those beneath it are in the list.
+  var frame = @enter(call, 0, rank_if_new)
+  loop {
+    if frame.phase is :checking and @state(frame.call).has(stale) { @begin(edit frame, :rerun) }
+    needs = (if frame.phase is :checking {
+      @check(edit frame)
+    } else {
+      @run(edit frame)
+    }) catch runaway {
+      @frames.push(frame)
+      fail runaway
+    }
+
+    if needs is some(callee) {
+      @frames.push(replace(edit frame, callee))
+    } else {
+      frame = @frames.pop() else return
     }
   }
 }
 
-inline fn Engine.enter(edit self, call: CallId, base: Size, rank_if_new: Rank) fails Runaway {
+// Returns a frame for a call, which may use the stack from `base` on.
+fn Engine.enter(edit self, call: CallId, base: Size, rank_if_new: Rank) -> Frame fails Runaway {
   if @state(call).has(active) { fail :circular(@describe(call)) }
-  edit state = @state(call)
-  state.set(active)
+  @state(call).set(active)
 
-  rank = if state.has(unrun) { rank_if_new } else { state.starting_rank() }
-  phase: Phase = if state.has(unrun | stale) { :starting } else { :checking(0) }
-  @frames.push(Frame { call, base, first_read: @new_reads.size, rank, phase })
+  is_new = @state(call).has(unrun)
+  var frame = Frame {
+    call,
+    rank: if is_new { rank_if_new } else { @state(call).starting_rank() },
+    first_read: @new_reads.size,
+    phase: :checking,
+    activation: interpreter.start(@program, @calls.formula(call), edit @stack, base),
+  }
+
+  if is_new { @begin(edit frame, :first_run) }
+  frame
 }
 
-// Leaves the top frame to go on from `phase`, once a call that it needs has been settled.
-inline fn Engine.descend(edit self, phase: Phase, callee: CallId, base: Size) fails Runaway {
-  @top().phase = phase
-  @enter(callee, base, @top().rank)
+inline fn Engine.begin(edit self, edit frame: Frame, phase: Phase) {
+  frame.phase = phase
+  for at in 0..@program.formulas[frame.activation.formula].arity {
+    @stack[frame.activation.base + at] = @calls.argument(frame.call, at)
+  }
 }
 
-inline fn Engine.top(self) -> edit Frame { @frames[@frames.size - 1] }
-
-inline fn Engine.note_rank(edit self, callee: CallId) {
-  @top().rank = max(@top().rank, @state(callee).rank)
-}
-
-// Goes through the top frame's record, until it finds a call that isn't up to date.
+// Goes through a frame's record, until it finds a call that isn't up to date, and returns a frame
+// for that. Returns none if the record is all still right.
 //
 // The order matters. A read was only made because of the values before it, so once one of those has
 // changed, the rest of the record may be a branch that's no longer taken.
-fn Engine.check(edit self, next: Size) fails Runaway {
-  if @state(@top().call).has(stale) {
-    @top().phase = :starting
-    return
-  }
-
-  var at = next
-  while @records.get(@state(@top().call).record, at) is some(source) {
+inline fn Engine.check(edit self, edit frame: Frame) -> Frame? fails Runaway {
+  while @records.get(@state(frame.call).record, frame.checked) is some(source) {
     if source.call() is some(callee) {
-      if not @is_up_to_date(callee) { return @descend(:checking(at), callee, @top().base) }
-      @note_rank(callee)
+      if not @is_up_to_date(callee) { return @enter(callee, frame.activation.base, frame.rank) }
+      frame.rank = max(frame.rank, @state(callee).rank)
     }
 
-    at += 1
+    frame.checked += 1
   }
 
-  if @state(@top().call).has(suspect) { @work.checked += 1 }
-  @leave()
+  if @state(frame.call).has(suspect) { @work.checked += 1 }
+  @leave(frame.call, frame.rank)
+  none
 }
 
-// Runs the top frame until it finishes, or needs a call that isn't up to date.
-fn Engine.run(edit self, take activation: Activation, take awaited: CallId?) fails Runaway {
+// Runs a frame until it needs a call that isn't up to date, and returns a frame for that. Returns
+// none once it has finished.
+inline fn Engine.run(edit self, edit frame: Frame) -> Frame? fails Runaway {
   loop {
-    if awaited is some(callee) {
-      @note_rank(callee)
-      :value(value) = @outcome(callee) else return @finish_run(@outcome(callee), activation)
-      activation.receive(edit @stack, value)
+    if frame.activation.has_run() {
+      answer = @states[@new_reads[@new_reads.size - 1].number()]
+      frame.rank = max(frame.rank, answer.rank)
+      if answer.has(faulted) { return @finish(frame, answer.outcome()) }
+      frame.activation.receive(edit @stack, answer.amount)
     }
 
     first_unlinked = @new_reads.size
-    stop = activation.run(@program, @figures, edit @stack, figure => {
+    stop = frame.activation.run(@program, @figures, edit @stack, figure => {
       @new_reads.push(Source.of_figure(figure))
     })
 
-    for at in first_unlinked..@new_reads.size { @link_new_read(at) }
-
-    (formula, first_argument) = match stop {
-      :finished(outcome) => return @finish_run(outcome, activation)
-      :calls(called, first) => (called, first)
+    for at in first_unlinked..@new_reads.size {
+      if @is_in_old_record(frame, at) { continue }
+      edit readers = @figure_readers[@new_reads[at].number()]
+      readers = @reader_lists.add(readers, frame.call)
     }
 
-    end = first_argument + @program.formulas[formula].arity
-    (callee, is_new) = @calls.find_or_add(formula, @stack[first_argument..end])
-    if is_new { @admit(callee) }
+    (formula, base) = match stop {
+      :finished(outcome) => return @finish(frame, outcome)
+      :calls(called, first_argument) => (called, first_argument)
+    }
+
+    arguments = @stack[base..base + @program.formulas[formula].arity]
+    (callee, is_new) = @calls.find_or_add(formula, arguments)
+    if is_new {
+      // This is what admit, link and enter would do, but it's most of a first calculation.
+      @admit(callee, CallState {
+        gate: frame.rank,
+        readers: Readers.of(frame.call),
+        flags: unrun | active,
+      })
+
+      if frame.phase is :rerun { @state(frame.call).set(regate) }
+      @new_reads.push(Source.of_call(callee))
+      activation = interpreter.start(@program, formula, edit @stack, base)
+      return Frame {
+        call: callee,
+        rank: frame.rank,
+        first_read: @new_reads.size,
+        phase: :first_run,
+        activation,
+      }
+    }
+
     @new_reads.push(Source.of_call(callee))
-    @link_new_read(@new_reads.size - 1)
-    awaited = callee
-    if not @is_up_to_date(callee) {
-      return @descend(:waiting(activation, callee), callee, first_argument)
-    }
+    if not @is_in_old_record(frame, @new_reads.size - 1) { @link(callee, frame) }
+    if not @is_up_to_date(callee) { return @enter(callee, base, frame.rank) }
   }
 }
 
 // A read is linked as soon as it's made, so a call's oldest reader is the one that called it first.
-inline fn Engine.link_new_read(edit self, at: Size) {
-  if @is_in_old_record(@top(), at) { return }
-
-  (source, reader) = (@new_reads[at], @top().call)
-  if source.call() is some(callee) {
-    if @state(callee).readers == no_readers { @state(callee).set_gate(@top().rank) }
-    if not @state(reader).has(unrun) { @state(reader).set(regate) }
-  }
-
-  @readers(source) = @reader_lists.add(@readers(source), reader)
+inline fn Engine.link(edit self, callee: CallId, frame: Frame) {
+  if frame.phase is :rerun { @state(frame.call).set(regate) }
+  edit state = @states[Int(callee)]
+  if state.readers == no_readers { state.set_gate(frame.rank) }
+  state.readers = @reader_lists.add(state.readers, frame.call)
 }
 
 // A rerun mostly reads what it read before, and those reads keep the links that they have.
 inline fn Engine.is_in_old_record(self, frame: Frame, at: Size) -> Bool {
-  @records.get(@state(frame.call).record, at - frame.first_read) == @new_reads[at]
+  frame.phase is :rerun
+    and @records.get(@state(frame.call).record, at - frame.first_read) == @new_reads[at]
 }
 
-inline fn Engine.start(edit self, frame: Frame) -> Activation {
-  formula = @calls.formula(frame.call)
-  activation = interpreter.start(@program, formula, edit @stack, frame.base)
-  for at in 0..@program.formulas[formula].arity {
-    @stack[frame.base + at] = @calls.argument(frame.call, at)
-  }
-
-  activation
-}
-
-// Sets up a call that has just been given its id.
-inline fn Engine.admit(edit self, call: CallId) fails Runaway {
+// Gives a call that has just got its id this state, unless that's one call too many.
+inline fn Engine.admit(edit self, call: CallId, state: CallState) fails Runaway {
   if Int(call) >= @states.size {
     @states.grow_to(@calls.id_count(), CallState { flags: dropped })
   }
 
-  @state(call) = CallState {}
   if @work.added >= @allowance {
+    @state(call) = CallState {}
     @unread.push(call)
     fail :too_many_calls(@max_new_calls)
   }
 
+  @state(call) = state
   @work.added += 1
 }
 
-fn Engine.finish_run(edit self, outcome: Outcome, activation: Activation) {
-  call = @top().call
-  @replace_record(call, @top().first_read)
-
-  before = @outcome(call)
-  @state(call).set_outcome(outcome)
-  @state(call).trace = if outcome is :value(_) {
-    @traces.find(@program, activation.formula, activation.path)
+// Always returns none, for `run` to return.
+inline fn Engine.finish(edit self, frame: Frame, outcome: Outcome) -> Frame? {
+  trace = if outcome is :value(_) {
+    @traces.find(@program, frame.activation.formula, frame.activation.path)
   } else {
     no_trace
   }
 
-  @state(call).clear(small_addends)
-  @note_if_small_sum(call)
-  if not @state(call).has(unrun) {
-    @work.rerun += 1
-    if outcome != before {
-      @mark_stale(@state(call).readers, outcome)
-      @report_change(call, before)
-    }
+  is_small_sum = @traces.is_sum(trace)
+    and @new_reads[frame.first_read..].all(source => is_small(value_of(source, @states, @figures)))
+  if frame.phase is :rerun {
+    @finish_rerun(frame.call, frame.first_read, outcome)
+    @leave(frame.call, frame.rank)
+  } else {
+    @finish_first_run(frame, outcome)
   }
 
-  @leave()
+  edit state = @state(frame.call)
+  state.trace = trace
+  state.clear(small_sum | small_addends)
+  if is_small_sum { state.set(small_sum) }
+  none
 }
 
-inline fn Engine.leave(edit self) {
-  frame = @frames.pop() else panic("a call is in progress")
-  @raise_rank(frame.call, frame.rank.saturating_add(@rank_step))
+inline fn Engine.finish_first_run(edit self, frame: Frame, outcome: Outcome) {
+  edit state = @states[Int(frame.call)]
+  state.record = @records.rewrite(empty_record, @new_reads[frame.first_read..])
+  state.rank = frame.rank.saturating_add(@rank_step)
+  state.clear(unrun | suspect | stale | active)
+  state.set_outcome(outcome)
+  @new_reads.truncate(frame.first_read)
   @confirm(frame.call)
-  @state(frame.call).clear(unrun | suspect | stale | active | tallied)
+}
+
+fn Engine.finish_rerun(edit self, call: CallId, first_read: Size, outcome: Outcome) {
+  @replace_record(call, first_read)
+  @work.rerun += 1
+  before = @outcome(call)
+  if outcome == before { return }
+
+  @state(call).set_outcome(outcome)
+  @mark_stale(@state(call).readers, outcome)
+  @report_change(call, before)
+}
+
+// Ends a call's check or rerun. `rank` is at least that of every call that it read.
+fn Engine.leave(edit self, call: CallId, rank: Rank) {
+  @raise_rank(call, rank.saturating_add(@rank_step))
+  @confirm(call)
+  @state(call).clear(suspect | stale | active | tallied)
 }
 
 // Abandons the calls in progress. Each keeps the record and the marks that it had.

@@ -116,7 +116,6 @@ inline fn add_mark(
 inline fn Engine.raise_rank(edit self, call: CallId, rank: Rank) {
   if rank <= @state(call).rank { return }
   @state(call).rank = rank
-  if @state(call).has(unrun) { return }
 
   readers = @state(call).readers
   @reader_lists.each(readers, reader => {

@@ -21,6 +21,8 @@ type Crowd { readers: List<u32> = [], start: Size = 0, gone: Map<u32, Int> = Map
 
 pub type ReaderLists { pool: Pool, crowds: List<Crowd>, vacant_crowds: List<u32> }
 
+pub inline fn Readers.of(reader: CallId) -> Readers { Readers(u32(reader)) }
+
 // Returns the reader if there's just one, without touching any list.
 pub inline fn Readers.only(self) -> CallId? {
   if u32(self) < in_pool { CallId(u32(self)) } else { none }
@@ -60,7 +62,7 @@ pub inline fn ReaderLists.each(edit self, readers: Readers, visit: fn(CallId)) {
 
 // This and the next two return what takes the place of `readers`.
 pub inline fn ReaderLists.add(edit self, readers: Readers, reader: CallId) -> Readers {
-  if readers == no_readers { Readers(u32(reader)) } else { @add_another(readers, reader) }
+  if readers == no_readers { Readers.of(reader) } else { @add_another(readers, reader) }
 }
 
 // A reader that's there twice keeps its older place, if the newer one was the last to be added.

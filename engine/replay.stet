@@ -216,17 +216,6 @@ inline fn shift_sums(
   (changed, above)
 }
 
-inline fn Engine.note_if_small_sum(edit self, call: CallId) {
-  var is_small_sum = @traces.is_sum(@state(call).trace)
-  if is_small_sum {
-    @records.each(@state(call).record, (_, source) => {
-      is_small_sum &= is_small(value_of(source, @states, @figures))
-    })
-  }
-
-  if is_small_sum { @state(call).set(small_sum) } else { @state(call).clear(small_sum) }
-}
-
 // Returns whether a stale call still makes this one, given that its earlier reads are up to date.
 fn Engine.still_calls(edit self, owner: CallId, call: CallId) -> Bool {
   CallState { trace, record, .. } = @state(owner)
