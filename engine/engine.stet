@@ -4,7 +4,7 @@ part amendment, climbing, evaluation, frontier, prefetch, replay
 
 import hint
 import ../bytecode/arithmetic { Outcome }
-import ../bytecode/interpreter { Activation }
+import ../bytecode/interpreter { Activation, Stop }
 import ../bytecode/program { Program }
 import ../bytecode/trace { Fact, Traces, are_small, is_small, no_trace }
 import ./calls { CallId, CallTable }

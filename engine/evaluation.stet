@@ -94,17 +94,7 @@ inline fn Engine.run(edit self, edit frame: Frame) -> Frame? fails Runaway {
       frame.activation.receive(edit @stack, answer.amount)
     }
 
-    first_unlinked = @new_reads.size
-    stop = frame.activation.run(@program, @figures, edit @stack, figure => {
-      @new_reads.push(Source.of_figure(figure))
-    })
-
-    for at in first_unlinked..@new_reads.size {
-      if @is_in_old_record(frame, at) { continue }
-      edit readers = @figure_readers[@new_reads[at].number()]
-      readers = @reader_lists.add(readers, frame.call)
-    }
-
+    stop = @run_code(edit frame)
     (formula, base) = match stop {
       :finished(outcome) => return @finish(frame, outcome)
       :calls(called, first_argument) => (called, first_argument)
@@ -136,6 +126,26 @@ inline fn Engine.run(edit self, edit frame: Frame) -> Frame? fails Runaway {
     if not @is_in_old_record(frame, @new_reads.size - 1) { @link(callee, frame) }
     if not @is_up_to_date(callee) { return @enter(callee, base, frame.rank) }
   }
+}
+
+fn Engine.run_code(edit self, edit frame: Frame) -> Stop {
+  hint.no_inline()
+
+  Frame { call, first_read, phase, .. } = frame
+  frame.activation.run(@program, @figures, edit @stack, figure => {
+    source = Source.of_figure(figure)
+    @new_reads.push(source)
+    if phase is :rerun
+        and @records.get(@states[Int(call)].record, @new_reads.size - 1 - first_read) == source {
+      return
+    }
+
+    @figure_readers[figure] = @reader_lists.add(@figure_readers[figure], call)
+
+    // A table is usually read along its rows.
+    @figures.prefetch(figure + 16)
+    @figure_readers.prefetch(figure + 16)
+  })
 }
 
 // A read is linked as soon as it's made, so a call's oldest reader is the one that called it first.
