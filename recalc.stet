@@ -38,7 +38,10 @@ Unknown is Shown {
 pub fn compile(source: Str) -> Program fails scan.ParseError { compiler.compile(source) }
 
 // A program, its figures and the totals that are kept up to date.
-pub type Machine { engine: Engine }
+pub type Machine {
+  engine: Engine,
+  last_table: Size = 0,  // The next amendment is usually to the same one.
+}
 
 // Every figure starts at 0. max_new_calls is how many calls one watch or amendment may add, and is
 // there to stop a recursion that never ends before it fills the memory.
@@ -62,7 +65,8 @@ pub fn Machine.watch(edit self, formula: Str, arguments: [Int]) -> Size fails Un
 pub fn Machine.amend(edit self, figure: Str, indexes: [Int], value: Int) -> List<Change>
     fails Unknown | Runaway {
   (number, position) = @locate(figure, indexes)
-  @engine.amend(position, @engine.program.row_of(number, position), value)
+  @last_table = number
+  @engine.amend(number, position, value)
 }
 
 pub fn Machine.figure(self, figure: Str, indexes: [Int]) -> Int fails Unknown {
@@ -99,8 +103,9 @@ pub fn Machine.work(self) -> Work { @engine.work }
 
 // Returns the number of the figure's table, and the figure's position.
 inline fn Machine.locate(self, figure: Str, indexes: [Int]) -> (Size, Size) fails Unknown {
-  if @engine.program.table_number(figure) is some(number)
-      and @engine.program.locate(number, indexes) is some(position) {
+  is_last = @engine.program.tables.get(@last_table) is some(last) and last.name == figure
+  found = if is_last { @last_table } else { @engine.program.table_number(figure) }
+  if found is some(number) and @engine.program.locate(number, indexes) is some(position) {
     return (number, position)
   }
 

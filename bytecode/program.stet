@@ -59,9 +59,7 @@ pub type Program {
   pub readonly tables: List<Table>,
   pub readonly formulas: List<Formula>,
   pub readonly figure_count: Size,
-  pub readonly row_count: Size,
   table_starts: List<Size>,
-  first_rows: List<Size>,
   stack_sizes: List<Size>,
   instructions: List<List<Instruction>>,
   names: Map<Text, Meaning>,
@@ -71,15 +69,11 @@ pub type Program {
 pub fn Program.new(take tables: List<Table>, take formulas: List<Formula>) -> Program
     fails InvalidProgram {
   var names = Map<Text, Meaning>(), table_starts = List<Size>(), figure_count = 0
-  var first_rows = List<Size>(), row_count = 0
   for position, declared in tables {
     define(edit names, declared.name, :table(position))
     table_starts.push(figure_count)
-    first_rows.push(row_count)
-    count = figures_in(declared.shape) else fail InvalidProgram.too_many_figures
-    figure_count += count
+    figure_count += figures_in(declared.shape) else fail InvalidProgram.too_many_figures
     if figure_count > max_figures { fail InvalidProgram.too_many_figures }
-    if count > 0 { row_count += count.ceil_div(row_size(declared)) }
   }
 
   var stack_sizes = List<Size>(), instructions = List<List<Instruction>>()
@@ -90,17 +84,7 @@ pub fn Program.new(take tables: List<Table>, take formulas: List<Formula>) -> Pr
     instructions.push(lowering.lower(formula, depths, tables, table_starts, formulas))
   }
 
-  Program {
-    tables,
-    formulas,
-    figure_count,
-    row_count,
-    table_starts,
-    first_rows,
-    stack_sizes,
-    instructions,
-    names,
-  }
+  Program { tables, formulas, figure_count, table_starts, stack_sizes, instructions, names }
 }
 
 pub fn Program.table_number(self, name: Str) -> Size? {
@@ -138,22 +122,13 @@ pub inline fn Program.locate(self, table_number: Size, indexes: [Int]) -> Size? 
   @table_starts[table_number] + offset
 }
 
-// Returns the row that a figure is in, among those of all the tables. A row is a run of figures
-// that differ only in their last index, or a part of a long run.
-pub inline fn Program.row_of(self, table_number: Size, figure: Size) -> Size {
-  @first_rows[table_number]
-    + (figure - @table_starts[table_number]) / row_size(@tables[table_number])
-}
-
-inline fn row_size(declared: Table) -> Size { min(declared.shape.last() else 1, 64) }
-
 fn define(edit names: Map<Text, Meaning>, name: Str, meaning: Meaning) {
   if names.has(name) { fail InvalidProgram.repeated_name(name) }
   names[name] = meaning
 }
 
 // Returns none if there are more than max_figures.
-fn figures_in(shape: [Size]) -> Size? {
+pub fn figures_in(shape: [Size]) -> Size? {
   if shape.has(0) { return 0 }
 
   var count = 1

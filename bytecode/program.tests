@@ -41,18 +41,6 @@ test "each figure has a position of its own" {
   expect program.locate(1, [1]) is none
 }
 
-test "a row is a run of figures that differ in their last index, and a long one is split" {
-  tables = [
-    Table { name: "a" },
-    Table { name: "b", shape: [2, 3] },
-    Table { name: "c", shape: [65] },
-  ]
-  program = Program(tables, [])
-  expect program.row_count == 5 and program.row_of(0, 0) == 0
-  expect [1, 3, 4].map(figure => program.row_of(1, figure)) == [1, 1, 2]
-  expect [7, 70, 71].map(figure => program.row_of(2, figure)) == [3, 3, 4]
-}
-
 test "a table with an empty dimension has no figures, however large the others are" {
   program = Program([Table { name: "none", shape: [1 << 50, 1 << 50, 0] }], [])
   expect program.figure_count == 0 and program.locate(0, [1 << 49, 1 << 49, 0]) is none

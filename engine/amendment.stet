@@ -9,15 +9,17 @@ part of engine
 
 pub data Change { total: Size, before: Outcome, after: Outcome }
 
-// Sets a figure, and returns the totals that changed, in order. A failure changes nothing.
-pub fn Engine.amend(edit self, figure: Size, row: Size, value: Int) -> List<Change> fails Runaway {
+// Sets the figure at this position, and returns the totals that changed, in order. A failure
+// changes nothing.
+pub fn Engine.amend(edit self, table_number: Size, figure: Size, value: Int) -> List<Change>
+    fails Runaway {
   @work = Work {}
   if @totals.is_empty() {
     @figures[figure] = value
     return []
   }
 
-  @prefetch_amendment(figure, row)
+  @prefetch_amendment(table_number, figure)
   before = @figures[figure]
   if value == before { return [] }
 
@@ -32,7 +34,7 @@ pub fn Engine.amend(edit self, figure: Size, row: Size, value: Int) -> List<Chan
 
   // Calls are only dropped now, since one that has lost a caller may gain another further on.
   if not @unread.is_empty() { @drop_unread() }
-  if @work.added > 0 { @footprints.grow(@program.row_count, @calls.size) }
+  if @work.added > 0 { @footprints.grow(@calls.size) }
   @changes.sort_by(change => change.total)
   @changes.take()
 }

@@ -56,7 +56,7 @@ pub type Engine {
   traces: Traces = Traces(),
   figure_readers: List<Readers>,
   reader_lists: ReaderLists = ReaderLists(),
-  footprints: Footprints = Footprints(),
+  footprints: Footprints,
   last_rank: Rank = 0,  // The next total's calls are ranked above this.
 
   // The rest only means something during an operation.
@@ -85,7 +85,8 @@ pub fn Engine.new(take program: Program, max_new_calls: Size) -> Engine {
   figures = List.filled(program.figure_count, 0)
   figure_readers = List.filled(program.figure_count, no_readers)
   calls = CallTable(program.formulas.map(formula => formula.arity))
-  Engine { program, figures, totals: [], max_new_calls, calls, figure_readers }
+  footprints = Footprints(program.tables)
+  Engine { program, figures, totals: [], max_new_calls, calls, figure_readers, footprints }
 }
 
 // Makes a call a total, if it isn't one already, and returns that total's number.
@@ -107,7 +108,7 @@ pub fn Engine.watch(edit self, formula: u32, arguments: [Int]) -> Size fails Run
     }
 
     @last_rank = @state(call).rank
-    @footprints.grow(@program.row_count, @calls.size)
+    @footprints.grow(@calls.size)
   }
 
   if @state(call).total_number() is some(number) { return number }

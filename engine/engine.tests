@@ -119,7 +119,7 @@ fn try_amendment(edit engine: Engine, edit model: Model, edit rng: Rng) {
   var figures = copy model.fresh.figures
   figures[("x", [figure])] = value
   after = calculate(engine.program, figures, model.totals) else {
-    expect engine.amend(figure, 0, value) fails :circular(_)
+    expect engine.amend(0, figure, value) fails :circular(_)
     return
   }
 
@@ -127,7 +127,7 @@ fn try_amendment(edit engine: Engine, edit model: Model, edit rng: Rng) {
     Change { total, before: model.outcome(total), after: after.outcome(total) }
   })
 
-  expect engine.amend(figure, 0, value) == expected.filter(change => change.before != change.after)
+  expect engine.amend(0, figure, value) == expected.filter(change => change.before != change.after)
   expect_least_work(engine.work, model, after)
   expect_local_work(engine.work, engine.spare_steps, model, ("x", [figure]))
   model = after
@@ -218,7 +218,7 @@ test "an amendment that's stopped partway by the limit changes nothing" (seed: u
   for _ in 0..20 {
     var limited = copy engine
     limited.max_new_calls = rng.below(3)
-    _ = limited.amend(rng.below(generated.figure_count), 0, rng.below(4)) catch _ {
+    _ = limited.amend(0, rng.below(generated.figure_count), rng.below(4)) catch _ {
       engine = Engine { ..limited, max_new_calls: 1000 }
       expect_same_records(engine, model)
       []

@@ -6,6 +6,7 @@
 // each row has a footprint. It's only a hint, and one that's out of date can't change an answer.
 
 import hint
+import ../bytecode/program { Table }
 
 // Each list has the first item of some cache lines, from the most recently seen, and then zeros.
 // Altogether it takes three cache lines itself.
@@ -30,7 +31,14 @@ const recent_count = 4096
 // Only the start of a large amendment is learned.
 const most_notes = 160
 
+// A row is a run of figures that differ only in their last index, or a part of a long run.
+type Rows { first_figure: Size, first_row: Size, row_size: Size }
+
+const longest_row = 64
+
 pub type Footprints {
+  tables: List<Rows>,
+  row_count: Size,
   footprints: List<Footprint> = [],
   // A line that has been seen lately is used so often that it stays in the cache.
   recent: List<u32> = [],
@@ -38,20 +46,40 @@ pub type Footprints {
   notes_left: Size = 0,
 }
 
-pub fn Footprints.new() -> Footprints { Footprints {} }
+pub fn Footprints.new(declared: [Table]) -> Footprints {
+  var tables = List<Rows>(), figure_count = 0, row_count = 0
+  for each in declared {
+    row_size = min(each.shape.last() else 1, longest_row)
+    tables.push(Rows { first_figure: figure_count, first_row: row_count, row_size })
+    if each.shape.has(0) { continue }
+
+    count = program.figures_in(each.shape) else panic("the program has been checked")
+    figure_count += count
+    row_count += count.ceil_div(row_size)
+  }
+
+  Footprints { tables, row_count }
+}
 
 // Makes as many footprints as a calculation of this size has use for.
-pub fn Footprints.grow(edit self, row_count: Size, call_count: Size) {
+pub fn Footprints.grow(edit self, call_count: Size) {
   if call_count < calls_worth_footprints { return }
-  @footprints.grow_to(min(row_count, call_count / calls_per_footprint), Footprint {})
+  @footprints.grow_to(min(@row_count, call_count / calls_per_footprint), Footprint {})
   @recent.grow_to(recent_count, 0)
 }
 
-// Starts an amendment to this row, and lends its footprint to `prefetch`. The amendment then learns
-// the footprint again if that's due, which is less and less often.
-pub inline fn Footprints.visit(edit self, row: Size, prefetch: fn(Footprint)) {
+// Starts an amendment to a figure, and lends its row's footprint to `prefetch`. The amendment then
+// learns the footprint again if that's due, which is less and less often.
+pub inline fn Footprints.visit(
+  edit self,
+  table_number: Size,
+  figure: Size,
+  prefetch: fn(Footprint),
+) {
   if @footprints.is_empty() { return }
 
+  rows = @tables[table_number]
+  row = rows.first_row + (figure - rows.first_figure) / rows.row_size
   @current = if row < @footprints.size { row } else { row % @footprints.size }
   @footprints.prefetch(@current)
   edit footprint = @footprints[@current]

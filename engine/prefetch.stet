@@ -3,10 +3,10 @@
 part of engine
 
 // Starts fetching what an amendment to this figure is likely to need.
-inline fn Engine.prefetch_amendment(edit self, figure: Size, row: Size) {
+inline fn Engine.prefetch_amendment(edit self, table_number: Size, figure: Size) {
   @figures.prefetch(figure)
   @figure_readers.prefetch(figure)
-  @footprints.visit(row, footprint => {
+  @footprints.visit(table_number, figure, footprint => {
     if @figure_readers[figure].only() is some(reader) { @states.prefetch(Int(reader)) }
     for call in reverse footprint.calls { @states.prefetch(call) }
     for block in footprint.readers { @reader_lists.prefetch(Block(block)) }
