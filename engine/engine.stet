@@ -48,8 +48,8 @@ pub type Engine {
   pub readonly totals: List<CallId>,
   pub readonly work: Work = Work {},
   max_new_calls: Size,
-  few_readers: Size = 16,   // A call with no more readers than this isn't worth a search.
-  spare_steps: Size = 256,  // An amendment may search this far, whatever it's for.
+  steps_per_reader: Size = 8,  // frontier.stet explains these two.
+  spare_steps: Size = 256,
   calls: CallTable,
   states: List<CallState> = [],
   records: Records = Records(),

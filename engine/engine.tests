@@ -96,16 +96,18 @@ fn expect_least_work(work: Work, before: Model, after: Model) {
 
 // Only calls that depended on the figure are marked or checked, and their reads pay for any search
 // that goes beyond the spare steps.
-fn expect_local_work(work: Work, spare_steps: Size, before: Model, figure: Key) {
+fn expect_local_work(engine: Engine, before: Model, figure: Key) {
   // Each record comes after those of the calls that it read.
   var affected = Set.of([figure])
   for key, record in before.fresh.records {
     if record.reads.any(each => affected.has(each.0)) { affected.add(key) }
   }
 
+  work = engine.work
   expect work.marked < affected.size and work.rerun + work.checked < affected.size
-  expect work.searched - spare_steps - work.rerun
-    <= before.fresh.records.values().sum(record => record.reads.count(each => affected.has(each.0)))
+  expect work.searched - engine.spare_steps - work.marked
+    <= engine.steps_per_reader * before.fresh.records.values()
+      .sum(record => record.reads.count(each => affected.has(each.0)))
 }
 
 // A few are large enough that some sums of them overflow.
@@ -129,7 +131,7 @@ fn try_amendment(edit engine: Engine, edit model: Model, edit rng: Rng) {
 
   expect engine.amend(0, figure, value) == expected.filter(change => change.before != change.after)
   expect_least_work(engine.work, model, after)
-  expect_local_work(engine.work, engine.spare_steps, model, ("x", [figure]))
+  expect_local_work(engine, model, ("x", [figure]))
   model = after
 }
 
@@ -152,11 +154,10 @@ fn try_watching(edit engine: Engine, edit model: Model, edit rng: Rng) {
 fn random_engine(edit rng: Rng) -> (Engine, Model) {
   program = compiler.compile(generated.program_text(edit rng)) catch error { panic("{error}") }
 
-  // These programs are small, so a call with a few readers has to count as widely read, and
-  // steps and ranks have to run out early.
+  // These programs are small, so steps and ranks have to run out early.
   engine = Engine {
     ..Engine(program, 1000),
-    few_readers: [0, 0, 1, 16][rng.below(4)],
+    steps_per_reader: [0, 1, 1, 8][rng.below(4)],
     spare_steps: [0, 0, 3, 256, 256][rng.below(5)],
     last_rank: if rng.chance(0.15) { top_rank - u32(rng.below(30)) } else { 0 },
   }

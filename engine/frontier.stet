@@ -6,9 +6,9 @@
 // depend on anything in it, and is up to date.
 //
 // A marked call often turns out not to have changed, and then marking its readers would be wasted.
-// So it's held in the frontier while the machine searches for its first use. An amendment has some
-// spare steps for that, and earns another with each rerun. A call with many readers also gets a
-// step for each of them. When the steps run out, the readers are marked after all.
+// So it's held in the frontier while the machine searches for its first use. It gets some steps of
+// its own for each reader after the first, and when those run out, the readers are marked after
+// all. A climb may also use the amendment's spare steps, of which each mark earns another.
 
 part of engine
 
@@ -28,7 +28,7 @@ inline fn Engine.is_up_to_date(edit self, call: CallId) -> Bool {
   while @state(call).is_clean() {
     lowest = @lowest_marked() else return true
     if lowest.rank() > @state(call).rank or @state(call).has(confirmed) { return true }
-    if @steps_left(lowest.call()) > 0 {
+    if @own_steps_left(lowest.call()) > 0 {
       @spend_steps(lowest.call(), 1)
       return false
     }
@@ -39,15 +39,17 @@ inline fn Engine.is_up_to_date(edit self, call: CallId) -> Bool {
   false
 }
 
-// Returns how many more steps may go on a search for the lowest call in the frontier.
+// Returns how far a climb from the lowest call in the frontier may go. A few steps would only be
+// wasted, so they're saved up.
 inline fn Engine.steps_left(self, lowest: CallId) -> Int {
-  @own_steps_left(lowest) + @spare_steps + @work.rerun - @spare_steps_spent
+  spare = @spare_steps + @work.marked - @spare_steps_spent
+  @own_steps_left(lowest) + (if spare < @spare_steps / 4 { 0 } else { spare })
 }
 
 inline fn Engine.own_steps_left(self, lowest: CallId) -> Int {
   if @state(lowest).readers.only() is not none { return 0 }
   spent = if @searched_for == lowest { @search_steps } else { 0 }
-  max(@reader_lists.count(@state(lowest).readers) - @few_readers - spent, 0)
+  max((@reader_lists.count(@state(lowest).readers) - 1) * @steps_per_reader - spent, 0)
 }
 
 fn Engine.spend_steps(edit self, lowest: CallId, steps: Int) {

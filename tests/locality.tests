@@ -101,3 +101,19 @@ test "a rate that stays the same costs nothing for the calls that use it" {
   _ = machine.amend("sales", [5], 2000)
   expect machine.work().rerun > 5900
 }
+
+test "a search that can't succeed doesn't spoil the rest of an amendment" {
+  var machine = Machine(compile("""
+    figure sales[2, 3000]
+    formula rate(year, c) =
+      if c > 0 then rate(year, (c - 1) / 2) else sum(i in 0..3000, sales[year, i]) > -9
+    formula tax(year, c) = if sales[year, c] < 0 then 0 else sales[year, c] * rate(year, c)
+    formula bill(c) = tax(0, c) + tax(1, c)
+    """))
+
+  // Year 0's rate is ranked after year 1's, and then comes to be read before it.
+  _ = machine.amend("sales", [0, 0], -1)
+  for c in 0..3000 { _ = machine.watch("bill", [c]) }
+  _ = machine.amend("sales", [1, 0], -1)
+  expect machine.amend("sales", [1, 2000], 5).size == 1 and effort(machine) < 200
+}
