@@ -58,13 +58,15 @@ pub inline fn apply(operator: Operator, a: Int, b: Int) -> Outcome {
 // Returns amount * numerator / denominator. The product is exact however large it is, and is
 // rounded once.
 pub inline fn scale(amount: Int, numerator: Int, denominator: Int, rounding: Round) -> Outcome {
+  claim same as plain_scale
+
   // Taking a percentage always works, and never gives more than the whole.
-  tested claim if amount >= 0 and 0 <= numerator <= denominator and denominator > 0 {
+  claim if amount >= 0 and 0 <= numerator <= denominator and denominator > 0 {
     result is :value(share) and 0 <= share <= amount
   }
 
   // No rounding is out by a whole unit.
-  tested claim if denominator > 0 and result is :value(share) {
+  claim if denominator > 0 and result is :value(share) {
     (share - 1) * denominator < amount * numerator < (share + 1) * denominator
   }
 

@@ -54,6 +54,18 @@ test "a branch that's no longer taken isn't evaluated, and its inputs go quiet" 
   expect machine.amend("payroll", [], 1000).is_empty() and machine.work() == Work {}
 }
 
+test "nor is a sum of totals that only such a branch uses" {
+  var machine = Machine(compile("""
+    figure exempt
+    formula relief() = exempt * 5
+    formula subtotal() = relief() + 0
+    formula total() = if exempt then 0 else subtotal()
+    """))
+  for name in ["total", "relief"] { _ = machine.watch(name, []) }
+  expect machine.amend("exempt", [], 1) == [change(1, 0, 5)]
+  expect machine.work() is Work { rerun: 2, dropped: 1, .. }
+}
+
 test "a call that moves from one caller to another isn't run again" {
   var machine = watching("""
     figure late
