@@ -51,7 +51,7 @@ fn Engine.propagate(edit self, figure: Size, value: Int, is_undo: Bool) fails Ru
   if is_undo {
     @mark_stale(@figure_readers[figure], :value(value))
   } else {
-    next = @pass_on(Source.of_figure(figure), @figure_readers[figure], before, value, true)
+    next = @pass_on(Source.of_figure(figure), @figure_readers[figure], before, value, is_only: true)
   }
 
   // Whether the records still lead from some total to each call in the frontier.

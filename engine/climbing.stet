@@ -50,9 +50,11 @@ inline fn follow_owners(
   end = first + most_steps
   loop {
     edit state = states[Int(call)]
-    if state.has(watched | needed | suspect | stale | regate) {
+    if state.has(watched | needed | suspect | stale | gates_outdated) {
       if path.size > first { doubts |= doubts_about(state) }
       if state.has(watched | needed) or state.readers == no_readers or path.size == end { break }
+
+      // The whole path is counted below, but this call was counted when it was marked.
       work.marked -= Int(not state.is_clean())
     }
 
@@ -71,7 +73,12 @@ inline fn follow_owners(
 // Returns the flags that make it unsure that an owner gets to all of its reads. A small sum does,
 // however its terms have changed.
 inline fn doubts_about(owner: CallState) -> Flags {
-  owner.flags & (if owner.has(small_sum) { suspect | regate } else { stale | suspect | regate })
+  owner.flags
+    & (if owner.has(small_sum) {
+      suspect | gates_outdated
+    } else {
+      stale | suspect | gates_outdated
+    })
 }
 
 // Comes down path[first..] from `top`, and returns the last call that's certain to be needed. Going
@@ -80,7 +87,7 @@ fn Engine.first_obstacle(edit self, first: Size, top: CallId, lowest: Rank) -> C
   var owner = top
   for at in reverse first..@path.size {
     call = @path[at]
-    if @state(owner).has(regate) { @set_gates(owner) }
+    if @state(owner).has(gates_outdated) { @set_gates(owner) }
     if @state(call).gate >= lowest
         or @state(owner).has(suspect)
         or (doubts_about(@state(owner)) & stale != 0 and not @still_calls(owner, call)) {
@@ -151,10 +158,10 @@ fn Engine.set_gates(edit self, owner: CallId) {
     highest = max(highest, state.rank)
   })
 
-  @state(owner).clear(regate)
+  @state(owner).clear(gates_outdated)
 }
 
 fn Engine.rotate_readers(edit self, call: CallId) {
   @state(call).readers = @reader_lists.rotate(@state(call).readers)
-  if @reader_lists.oldest(@state(call).readers) is some(owner) { @state(owner).set(regate) }
+  if @reader_lists.oldest(@state(call).readers) is some(owner) { @state(owner).set(gates_outdated) }
 }

@@ -15,7 +15,7 @@ import ./readers { ReaderLists, Readers, no_readers }
 import ./records { Record, Records, Source, empty_record, no_source }
 import ./states { CallState, Flags, Rank, dropped, stale, suspect, top_rank, unrun }
 import ./states {
-  active, confirmed, faulted, needed, regate, small_addends, small_sum, tallied, watched,
+  active, confirmed, faulted, needed, gates_outdated, small_addends, small_sum, tallied, watched,
 }
 
 // A calculation that can't be finished.
@@ -156,7 +156,7 @@ fn Engine.unlink(edit self, source: Source, reader: CallId) {
 
   call = source.call() else return
   owner = @reader_lists.oldest(left) else return @unread.push(call)
-  if was_owner { @state(owner).set(regate) }
+  if was_owner { @state(owner).set(gates_outdated) }
 }
 
 // Replaces a call's record with new_reads[first_read..], which have been linked already.

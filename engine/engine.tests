@@ -46,7 +46,7 @@ fn expect_same_records(engine: Engine, model: Model) {
         expect engine.state(callee).rank < state.rank or state.rank == top_rank
         if engine.reader_lists.oldest(engine.state(callee).readers) == call and not is_repeat {
           expect engine.state(callee).gate >= highest
-            or state.has(regate)
+            or state.has(gates_outdated)
             or engine.state(callee).has(watched)
         }
 

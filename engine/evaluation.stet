@@ -86,31 +86,39 @@ inline fn Engine.check(edit self, edit frame: Frame) -> Frame? fails Runaway {
 // Runs a frame until it needs a call that isn't up to date, and returns a frame for that. Returns
 // none once it has finished.
 inline fn Engine.run(edit self, edit frame: Frame) -> Frame? fails Runaway {
+  var outcome = Outcome.value(0)
   loop {
     if frame.activation.has_run() {
       answer = @states[@new_reads[@new_reads.size - 1].number()]
       frame.rank = max(frame.rank, answer.rank)
-      if answer.has(faulted) { return @finish(frame, answer.outcome()) }
+      if answer.has(faulted) {
+        outcome = answer.outcome()
+        break
+      }
+
       frame.activation.receive(edit @stack, answer.amount)
     }
 
     stop = @run_code(edit frame)
     (formula, base) = match stop {
-      :finished(outcome) => return @finish(frame, outcome)
+      :finished(found) => {
+        outcome = found
+        break
+      }
       :calls(called, first_argument) => (called, first_argument)
     }
 
     arguments = @stack[base..base + @program.formulas[formula].arity]
     (callee, is_new) = @calls.find_or_add(formula, arguments)
     if is_new {
-      // This is what admit, link and enter would do, but it's most of a first calculation.
+      // This does the work of link and enter too, since it's most of a first calculation.
       @admit(callee, CallState {
         gate: frame.rank,
         readers: Readers.of(frame.call),
         flags: unrun | active,
       })
 
-      if frame.phase is :rerun { @state(frame.call).set(regate) }
+      if frame.phase is :rerun { @state(frame.call).set(gates_outdated) }
       @new_reads.push(Source.of_call(callee))
       activation = interpreter.start(@program, formula, edit @stack, base)
       return Frame {
@@ -126,8 +134,12 @@ inline fn Engine.run(edit self, edit frame: Frame) -> Frame? fails Runaway {
     if not @is_in_old_record(frame, @new_reads.size - 1) { @link(callee, frame) }
     if not @is_up_to_date(callee) { return @enter(callee, base, frame.rank) }
   }
+
+  @finish(frame, outcome)
+  none
 }
 
+// Runs a frame's own code up to its next call, and records the figures that it reads.
 fn Engine.run_code(edit self, edit frame: Frame) -> Stop {
   hint.no_inline()
 
@@ -150,7 +162,7 @@ fn Engine.run_code(edit self, edit frame: Frame) -> Stop {
 
 // A read is linked as soon as it's made, so a call's oldest reader is the one that called it first.
 inline fn Engine.link(edit self, callee: CallId, frame: Frame) {
-  if frame.phase is :rerun { @state(frame.call).set(regate) }
+  if frame.phase is :rerun { @state(frame.call).set(gates_outdated) }
   edit state = @states[Int(callee)]
   if state.readers == no_readers { state.set_gate(frame.rank) }
   state.readers = @reader_lists.add(state.readers, frame.call)
@@ -178,8 +190,7 @@ inline fn Engine.admit(edit self, call: CallId, state: CallState) fails Runaway 
   @work.added += 1
 }
 
-// Always returns none, for `run` to return.
-inline fn Engine.finish(edit self, frame: Frame, outcome: Outcome) -> Frame? {
+inline fn Engine.finish(edit self, frame: Frame, outcome: Outcome) {
   trace = if outcome is :value(_) {
     @traces.find(@program, frame.activation.formula, frame.activation.path)
   } else {
@@ -199,7 +210,6 @@ inline fn Engine.finish(edit self, frame: Frame, outcome: Outcome) -> Frame? {
   state.trace = trace
   state.clear(small_sum | small_addends)
   if is_small_sum { state.set(small_sum) }
-  none
 }
 
 inline fn Engine.finish_first_run(edit self, frame: Frame, outcome: Outcome) {

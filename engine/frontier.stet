@@ -122,7 +122,7 @@ inline fn Engine.raise_rank(edit self, call: CallId, rank: Rank) {
   readers = @state(call).readers
   @reader_lists.each(readers, reader => {
     edit state = @states[Int(reader)]
-    state.set(regate)
+    state.set(gates_outdated)
     if state.rank <= rank {
       add_mark(edit state, reader, suspect, edit @frontier, edit @work)
     }

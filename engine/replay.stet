@@ -107,6 +107,7 @@ fn Engine.run_part(edit self, call: CallId, changed: Source, shift: Int) -> Int?
   )
 }
 
+// Returns a call's new amount, from all of its reads.
 fn Engine.run_trace(edit self, call: CallId) -> Int? {
   hint.no_inline()
 
@@ -151,6 +152,7 @@ inline fn Engine.pass_on(
   shift = after - before
   var changed = source, above = readers
   if not @footprints.is_learning() {
+    // A total is needed even if its only reader isn't, so a reader has to be known to be.
     required = if is_only { small_sum } else { small_sum | needed }
     (changed, above) =
       shift_sums(edit @states, changed, above, shift, required, @frontier.lowest.rank(), edit @work)

@@ -21,8 +21,8 @@ pub const watched: Flags = 1 << 5    // It's a total.
 pub const confirmed: Flags = 1 << 6  // It has been settled by this amendment.
 pub const faulted: Flags = 1 << 7    // Its amount is the number of a Fault.
 
-pub const needed: Flags = 1 << 8  // A fresh calculation is certain to make it.
-pub const regate: Flags = 1 << 9  // The gates of the calls that it owns may be too low.
+pub const needed: Flags = 1 << 8          // A fresh calculation is certain to make it.
+pub const gates_outdated: Flags = 1 << 9  // The gates of the calls that it owns may be too low.
 
 pub const small_sum: Flags = 1 << 10  // Its trace is a sum, and each term is small.
 pub const small_addends: Flags = 1 << 11  // Its trace last added up several small values.
