@@ -10,8 +10,6 @@ part of engine
 // Returns the lowest call in the frontier if it's certain to be needed. If it isn't, returns a call
 // above it that is, or else none.
 fn Engine.climb(edit self, lowest: Marked) -> CallId? {
-  hint.no_inline()
-
   var tries = 0
   loop {
     first = @path.size

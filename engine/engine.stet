@@ -2,7 +2,6 @@
 
 part amendment, climbing, evaluation, frontier, prefetch, replay
 
-import hint
 import ../bytecode/arithmetic { Outcome }
 import ../bytecode/interpreter { Activation, Stop }
 import ../bytecode/program { Program }

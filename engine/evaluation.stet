@@ -141,8 +141,6 @@ inline fn Engine.run(edit self, edit frame: Frame) -> Frame? fails Runaway {
 
 // Runs a frame's own code up to its next call, and records the figures that it reads.
 fn Engine.run_code(edit self, edit frame: Frame) -> Stop {
-  hint.no_inline()
-
   Frame { call, first_read, phase, .. } = frame
   frame.activation.run(@program, @figures, edit @stack, figure => {
     source = Source.of_figure(figure)

@@ -5,7 +5,6 @@
 // another to come from memory. Figures in the same row of a table mostly affect the same calls, so
 // each row has a footprint. It's only a hint, and one that's out of date can't change an answer.
 
-import hint
 import ../bytecode/program { Table }
 
 // Each list has the first item of some cache lines, from the most recently seen, and then zeros.
@@ -97,8 +96,6 @@ pub inline fn Footprints.note(edit self, place: Place, item: u32) {
 }
 
 fn Footprints.learn(edit self, place: Place, item: u32) {
-  hint.no_inline()
-
   @notes_left -= 1
   line = item & (if place is :call { ~u32(1) } else { ~u32(7) })
   tag = line *% 4 +% u32(Int(place))

@@ -21,8 +21,6 @@ const levels_ahead = 8
 // When many calls are waiting, this fetches what the next few will need, a level of readers at a
 // time. The calls of a level don't depend on each other, so they all come from memory at once.
 fn Engine.prefetch_batch(edit self) {
-  hint.no_inline()
-
   var level = [u32(0); batch_size], count = 0, forks = [no_readers; batch_size], fork_count = 0
   @frontier.preview(batch_size, call => {
     @states.prefetch(Int(call))
@@ -56,8 +54,6 @@ fn Engine.prefetch_batch(edit self) {
 }
 
 fn Engine.prefetch_readers(edit self, readers: Readers) {
-  hint.no_inline()
-
   @reader_lists.each(readers, reader => @states.prefetch(Int(reader)))
 }
 

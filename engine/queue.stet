@@ -4,7 +4,6 @@
 // its way through a large heap. A large heap is sorted when its turn comes, which is quicker than
 // taking it apart, and shows which calls are coming.
 
-import hint
 import ./calls { CallId }
 import ./states { Rank }
 
@@ -65,8 +64,6 @@ pub inline fn Queue.preview(edit self, most: Size, visit: fn(CallId)) {
 }
 
 fn Queue.push_another(edit self, marked: Marked) {
-  hint.no_inline()
-
   higher = if marked.is_below(@lowest) { replace(edit @lowest, marked) } else { marked }
   if higher.is_below(@stack.last() else nothing_marked) {
     @stack.push(higher)
@@ -76,8 +73,6 @@ fn Queue.push_another(edit self, marked: Marked) {
 }
 
 fn Queue.take_next(edit self) -> Marked {
-  hint.no_inline()
-
   (stacked, listed) = (@stack.last() else nothing_marked, @sorted.last() else nothing_marked)
   if @heap.peek() is some(first) and first.is_below(stacked) and first.is_below(listed) {
     if @heap.size >= worth_sorting and @sorted.is_empty() {

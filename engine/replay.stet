@@ -86,8 +86,6 @@ inline fn Engine.replay(edit self, call: CallId, next: Next) -> Int? {
 
 // Returns how much a call's amount changes, if rerunning one addend is enough to tell.
 fn Engine.run_part(edit self, call: CallId, changed: Source, shift: Int) -> Int? {
-  hint.no_inline()
-
   CallState { record, trace, .. } = @state(call)
   block = try record.block()
   @footprints.note(:record, u32(block))
@@ -109,8 +107,6 @@ fn Engine.run_part(edit self, call: CallId, changed: Source, shift: Int) -> Int?
 
 // Returns a call's new amount, from all of its reads.
 fn Engine.run_trace(edit self, call: CallId) -> Int? {
-  hint.no_inline()
-
   if @footprints.is_learning() { @note_reads(call) }
   CallState { record, trace, flags, .. } = @state(call)
   if flags & small_sum != 0 {
