@@ -4,6 +4,7 @@
 - **How are formulas written?** The spec only says "bytecode". A program can be given as bytecode, or as text in a small formula language that compiles to it.
 - **What if a formula has no answer?** An overflow, a division by zero or an index outside its table makes that call's outcome a fault, and its callers stop there with the same fault. The amendment is accepted, since figures arrive one at a time and the next may put it right.
 - **What if a calculation never ends?** An amendment that would make a call depend on itself, or start calls without end, is refused.
+- **Does a rerun have to run the call's whole bytecode?** It's taken not to. Running only the steps that depend on what the call read, or only the term of a sum that changed, counts as its one rerun. Seeing whether a stale call still gets as far as one of its reads counts as checking its record.
 - **What is "the part affected"?** It's taken to be, at most, the calls that depend on the figure, directly or through other calls, and the calls that a branch adds or drops. README.md says when less than that is visited.
 
 ## Rules that must always hold
@@ -22,5 +23,6 @@
 - Comparisons don't chain, so `0 <= x < 9` is refused.
 - An expression can nest 200 deep. Runs of operators, `let`s and `else if`s don't count as nesting.
 - A program can declare up to 2^31 figures.
+- A refusal for a cycle names one of the calls on it, which needn't be the first that a fresh calculation would come back to.
 - A total stays watched for the life of its machine.
 - `work()` after a refused amendment counts the attempt and its undoing together.

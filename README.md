@@ -64,14 +64,24 @@ Every value is a signed 64-bit whole number, so keep money in its smallest unit.
 
 ## What an amendment costs
 
-It marks and checks only calls that depend on the figure, and runs only those that are stale or new. Two shortcuts usually keep it to the calls that really change:
+It marks and checks only calls that depend on the figure, and runs only those that are stale or new. Stale calls are taken in about the order that they first ran, and one is only rerun once it's certain that a fresh calculation would make it. Two shortcuts usually show that without marking everything above it:
 
 - Where all the changes meet in one call and its result is the same, nothing above it is visited.
-- A call with many readers, such as a tax rate, is settled at its first use before they're marked. The search for that use is abandoned once it has cost as much as marking them would.
+- Otherwise the machine follows one chain of callers up to a total. So a tax rate that stays the same costs nothing for the calls that use it, even if it's handed down a tree. If a branch has moved the rate's first use, the machine searches for that, and gives up after a few steps for each call that it would have had to mark.
 
-A call is checked and rerun as a whole, so use `sum` and not one formula with thousands of terms.
+A call that still reads the same things is rerun from a trace, which leaves out all that only depends on its arguments. A sum just redoes the term that changed. Any other call is rerun as a whole, so use `sum` and not one formula with thousands of terms.
 
-On one core, the demo's 959,002 calls take about 0.27 s at first, and its peak memory is about 170 MB. Amending an invoice then takes about 17 µs, and a new VAT rate that reruns 778,000 calls takes about 0.3 s. A machine sets aside 16 bytes for each declared figure. The memory of dropped calls is reused, but not given back.
+The benchmark is the tax of 2,000 companies over ten years, in 1,046,991 calls: `stet build bench/main.stet -o tmp/bench && tmp/bench`. These times are for one core of a shared 2.1 GHz machine, and vary by about a fifth.
+
+| Step | Time |
+|-|-|
+| Loading 720,000 entries | 0.02 s |
+| The first calculation | 0.25 s |
+| Correcting an entry, which reruns about 34 calls | 2 µs |
+| A new exchange rate, which reruns about 35,000 | 2 ms |
+| The average amendment in its stream | 3 µs |
+
+Its peak memory is about 75 MB. A machine sets aside 12 bytes for each declared figure. The memory of dropped calls is reused, but not given back.
 
 ## What's proved and what's tested
 
@@ -79,12 +89,14 @@ On one core, the demo's 959,002 calls take about 0.27 s at first, and its peak m
 - Adding, subtracting and multiplying give the exact answer if it fits, and an overflow if it doesn't.
 - Dividing by a positive number always works, and rounds down. `/` and `%` report a division by zero exactly when there is one.
 - With a positive denominator, a value from `scale` is less than one unit from the exact one. Taking 0 to 100% of an amount that isn't negative always works, and never gives more than the amount.
+- `scale` has a shortcut for a product that fits in 64 bits, which gives the same answer as its plain version.
 - The point that's chosen to split a range of two or more terms leaves some on each side.
 - None of that arithmetic can panic.
 
-**Only tested:** everything else, including which way `scale` rounds, and the machine itself.
+**Only tested:** everything else, including which way `scale` rounds, and the machine itself. That includes its traces, and its updating of a sum by the change in one term, which doesn't go through the proved addition.
 - Thousands of random programs are amended, and compared after each step with a plain evaluator that starts afresh (engine/engine.tests). The totals, the reported changes and every call's record have to match, and no more calls may run than those that are new or read something different. A refused amendment has to change nothing.
 - The cost of an amendment is counted in calls, on small cases (tests/locality.tests) and at about a million calls (test/).
-- The parser, the compiler and the bytecode checks have examples and random inputs.
+- Half a million of the benchmark's amendments are checked against its rules written directly in Stet (test/ten_years.stet).
+- The parser, the compiler and the bytecode checks have examples and random inputs. Random bytecode is also run, and compared with the plain evaluator.
 
 **Checked at run time:** the machine's own indexes and counts. A mistake there would be a panic.

@@ -51,7 +51,7 @@ fn main() {
   // These are only updated from the changes that are reported.
   var reported = List<Outcome>.filled_by(machine.total_count(), total => machine.outcome(total))
   for _ in 0..5 {
-    for _ in 0..2000 {
+    for _ in 0..100_000 {
       for change in group.amend_something(edit machine, edit rng) {
         if change.before != reported[change.total] { fail Wrong { what: "{change}" } }
         reported[change.total] = change.after
