@@ -69,7 +69,7 @@ It marks and checks only calls that depend on the figure, and runs only those th
 - Where all the changes meet in one call and its result is the same, nothing above it is visited.
 - Otherwise the machine follows one chain of callers up to a total. So a tax rate that stays the same costs nothing for the calls that use it, even if it's handed down a tree. If a branch has moved the rate's first use, the machine searches for that, and gives up after a few steps for each call that it would have had to mark.
 
-A call that still reads the same things is rerun from a trace, which leaves out all that only depends on its arguments. A sum just redoes the term that changed. Any other call is rerun as a whole, so use `sum` and not one formula with thousands of terms.
+A call that still reads the same things is rerun from a trace, which leaves out all that only depends on its arguments. A sum usually just redoes the term that changed. Any other call is rerun as a whole, so use `sum` and not one formula with thousands of terms.
 
 The benchmark is the tax of 2,000 companies over ten years, in 1,046,991 calls: `stet build bench/main.stet -o tmp/bench && tmp/bench`. These times are for one core of a shared 2.1 GHz machine, and vary by about a fifth.
 
