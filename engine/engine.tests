@@ -61,6 +61,7 @@ fn expect_same_records(engine: Engine, model: Model) {
   }
 
   expect_readers(engine, readers)
+  expect_sound_shortcuts(engine)
   for figure, value in engine.figures {
     expect value == (model.fresh.figures.get(("x", [figure])) else 0)
   }
@@ -79,6 +80,36 @@ fn expect_readers(engine: Engine, expected: Map<Source, List<u32>>) {
       expect found == readers
     } else {
       expect found.is_empty()
+    }
+  }
+}
+
+// A flag that's wrongly set only gives a wrong total after just the right amendments, so this looks
+// at what each flag promises, and at whether each trace gives its call's amount.
+fn expect_sound_shortcuts(engine: Engine) {
+  var traces = copy engine.traces
+  for id, state in engine.states {
+    if state.has(dropped) { continue }
+    if state.trace == no_trace {
+      expect not state.has(small_sum | small_addends)
+      continue
+    }
+
+    var values = List<Int>()
+    engine.records.each(state.record, (_, source) => {
+      values.push(value_of(source, engine.states, engine.figures))
+    })
+
+    amount = traces.run(
+      state.trace,
+      (edit inputs) => inputs[..values.size].copy_from(values),
+      fact => fetch(fact, CallId(u32(id)), state.record, engine.calls, engine.records),
+    )
+    expect amount == state.amount and not state.has(faulted)
+    if state.has(small_addends) { expect traces.had_small_addends(state.trace) }
+    if state.has(small_sum) {
+      expect values.size <= 32 and values.all(value => -(1 << 58) <= value < 1 << 58)
+      expect traces.is_sum(state.trace) and values.sum() == state.amount
     }
   }
 }
