@@ -54,7 +54,8 @@ fn Engine.propagate(edit self, figure: Size, value: Int, is_undo: Bool) fails Ru
     next = @pass_on(Source.of_figure(figure), @figure_readers[figure], before, value, is_only: true)
   }
 
-  // Whether the records still lead from some total to each call in the frontier.
+  // Whether the records still lead from some total to each call in the frontier. They don't at the
+  // start of an undo, where the frontier may have calls that only the refused amendment made.
   var is_attached = false
   loop {
     if @unread.is_empty() { is_attached = true }

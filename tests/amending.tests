@@ -137,6 +137,21 @@ test "undoing doesn't evaluate a branch that only the refused amendment took" {
   expect machine.outcome(0) == :value(0) and machine.call_count() == 2
 }
 
+// The abandoned call is ranked above the total here, so it's the last one that the undo comes to.
+// Being the only marked call left doesn't make it needed, since no record leads to it.
+test "nor does it when that branch is the last thing left to undo" {
+  var machine = Machine(compile("""
+    figure x
+    formula endless() = endless()
+    formula deep(n) = if n == 0 then 0 else deep(n - 1)
+    formula only_safe_with_x() = if x then deep(100) else endless()
+    formula total() = if x then only_safe_with_x() + endless() else 0
+    """))
+  _ = machine.watch("total", [])
+  expect machine.amend("x", [], 1) fails Runaway.circular("endless()")
+  expect machine.outcome(0) == :value(0) and machine.call_count() == 1
+}
+
 test "an unknown figure is refused" {
   var machine = watching("figure sales[2] formula total() = 0")
   expect machine.amend("sales", [2], 1) fails Unknown.figure("sales", [2])
