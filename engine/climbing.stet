@@ -114,10 +114,10 @@ fn Engine.retreat(edit self, from: Size, to: Size) {
 }
 
 // Takes the calls that are behind the frontier off a long path, while they're still in the cache.
-fn Engine.trim_path(edit self) {
+// `lowest` is the rank of the call that's next, which has already left the queue.
+fn Engine.trim_path(edit self, lowest: Rank) {
   if @path.size < 2 * @path_kept { return }
 
-  lowest = @frontier.lowest.rank()
   @path.retain(call => {
     edit state = @states[Int(call)]
     if state.rank < lowest and state.is_clean() { state.clear(needed) }

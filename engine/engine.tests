@@ -4,6 +4,7 @@ import random { Rng }
 import ../language/compiler
 import ../tests/generated
 import ../tests/plain { Calculation, Key }
+import ../tests/varied
 
 // What the engine should hold: a fresh calculation of these totals.
 data Model { totals: List<Key>, fresh: Calculation }
@@ -22,8 +23,29 @@ fn Model.outcome(self, total: Size) -> Outcome {
   @fresh.records.get(@totals[total])?.outcome else panic("each total was calculated")
 }
 
+fn Model.count_new(self, before: Model) -> Int {
+  @fresh.records.count((key, _) => not before.fresh.records.has(key))
+}
+
+// Returns the number of the table that has the figure at this position, and the figure's key.
+fn figure_at(program: Program, position: Int) -> (Size, Key) {
+  var rest = position
+  for number, declared in program.tables {
+    var indexes = List<Int>(), count = 1
+    for size in reverse declared.shape {
+      indexes.insert(0, rest / count % size)
+      count *= size
+    }
+
+    if rest < count { return (number, (declared.name, indexes)) }
+    rest -= count
+  }
+
+  panic("there's no such figure")
+}
+
 fn Engine.key_of(self, source: Source) -> Key {
-  call = source.call() else return ("x", [Int(u32(source)) / 2])
+  call = source.call() else return figure_at(@program, Int(u32(source)) / 2).1
   (@program.formulas[@calls.formula(call)].name, @calls.arguments(call))
 }
 
@@ -63,7 +85,7 @@ fn expect_same_records(engine: Engine, model: Model) {
   expect_readers(engine, readers)
   expect_sound_shortcuts(engine)
   for figure, value in engine.figures {
-    expect value == (model.fresh.figures.get(("x", [figure])) else 0)
+    expect value == (model.fresh.figures.get(figure_at(engine.program, figure).1) else 0)
   }
 }
 
@@ -119,7 +141,7 @@ fn expect_sound_shortcuts(engine: Engine) {
 fn expect_least_work(work: Work, before: Model, after: Model) {
   was = before.fresh.records
   now = after.fresh.records
-  expect work.added == now.count((key, _) => not was.has(key))
+  expect work.added == after.count_new(before)
   expect work.dropped == was.count((key, _) => not now.has(key))
   expect work.rerun
     == now.count((key, record) => was.get(key) is some(earlier) and earlier.reads != record.reads)
@@ -147,47 +169,80 @@ fn any_value(edit rng: Rng) -> Int {
   [(1 << 58) - 1, 1 << 58, 1 << 62, Int.max_value(), Int.min_value()][rng.below(5)]
 }
 
-fn try_amendment(edit engine: Engine, edit model: Model, edit rng: Rng) {
-  (figure, value) = (rng.below(generated.figure_count), any_value(edit rng))
-  var figures = copy model.fresh.figures
-  figures[("x", [figure])] = value
-  after = calculate(engine.program, figures, model.totals) else {
-    expect engine.amend(0, figure, value) fails :circular(_)
-    return
+// No calculation here needs this many calls.
+const generous_limit = 1_000_000
+
+// Expects an operation to be refused for the right reason, if it has to be. Returns the model that
+// it should lead to, or none if it was refused.
+fn unless_refused(
+  take after: Model?,
+  before: Model,
+  limit: Size,
+  attempt: fn() fails Runaway,
+) -> Model? {
+  if after is some(ended) {
+    if ended.count_new(before) <= limit { return after }
+    expect attempt() fails Runaway.too_many_calls(limit)
+  } else if limit == generous_limit {
+    expect attempt() fails :circular(_)
+  } else {
+    // Either the cycle or the limit may be met first.
+    expect attempt() fails _
   }
+
+  none
+}
+
+fn try_amendment(edit engine: Engine, edit model: Model, edit rng: Rng) {
+  (figure, value) = (rng.below(engine.figures.size), any_value(edit rng))
+  check_amendment(edit engine, edit model, figure, value)
+}
+
+fn check_amendment(edit engine: Engine, edit model: Model, figure: Size, value: Int) {
+  (table_number, key) = figure_at(engine.program, figure)
+  var figures = copy model.fresh.figures
+  figures[key] = value
+  (fresh, limit) = (calculate(engine.program, figures, model.totals), engine.max_new_calls)
+  after = unless_refused(fresh, model, limit, () => _ = engine.amend(table_number, figure, value))
+    else return
 
   expected = List.filled_by(model.totals.size, total => {
     Change { total, before: model.outcome(total), after: after.outcome(total) }
   })
 
-  expect engine.amend(0, figure, value) == expected.filter(change => change.before != change.after)
+  expect engine.amend(table_number, figure, value)
+    == expected.filter(change => change.before != change.after)
   expect_least_work(engine.work, model, after)
-  expect_local_work(engine, model, ("x", [figure]))
+  expect_local_work(engine, model, key)
   model = after
 }
 
 fn try_watching(edit engine: Engine, edit model: Model, edit rng: Rng) {
-  (formula, argument) =
-    (rng.below(1 + 2 * model.totals.size) % generated.formula_count, rng.below(3))
-  key: Key = ("f{formula}", [argument])
-  var totals = copy model.totals
-  totals.push_unique(key)
-  after = calculate(engine.program, model.fresh.figures, totals) else {
-    expect engine.watch(u32(formula), [argument]) fails :circular(_)
-    return
+  formula_count = engine.program.formulas.count(each => not each.name.contains("sum"))
+  formula = u32(rng.below(1 + 2 * model.totals.size) % formula_count)
+  var arguments: List<Int> = [rng.below(3)]
+  if engine.program.formulas[formula].arity == 2 {
+    arguments.push(varied.amounts[rng.below(varied.amounts.size)])
   }
 
-  expect engine.watch(u32(formula), [argument]) == after.totals.find(key)
+  key: Key = ("f{formula}", arguments)
+  var totals = copy model.totals
+  totals.push_unique(key)
+  (fresh, limit) = (calculate(engine.program, model.fresh.figures, totals), engine.max_new_calls)
+  after =
+    unless_refused(fresh, model, limit, () => _ = engine.watch(formula, arguments)) else return
+
+  expect engine.watch(formula, arguments) == after.totals.find(key)
   expect_least_work(engine.work, model, after)
   model = after
 }
 
-fn random_engine(edit rng: Rng) -> (Engine, Model) {
-  program = compiler.compile(generated.program_text(edit rng)) catch error { panic("{error}") }
+fn random_engine(source: Str, edit rng: Rng) -> (Engine, Model) {
+  program = compiler.compile(source) catch error { panic("{error}") }
 
   // These programs are small, so steps and ranks have to run out early.
   engine = Engine {
-    ..Engine(program, 1000),
+    ..Engine(program, generous_limit),
     steps_per_reader: [0, 1, 1, 8][rng.below(4)],
     spare_steps: [0, 0, 3, 256, 256][rng.below(5)],
     last_rank: if rng.chance(0.15) { top_rank - u32(rng.below(30)) } else { 0 },
@@ -196,19 +251,34 @@ fn random_engine(edit rng: Rng) -> (Engine, Model) {
   (engine, Model { totals: [], fresh: Calculation {} })
 }
 
+fn try_a_step(edit engine: Engine, edit model: Model, edit rng: Rng) {
+  if rng.chance(0.05) {
+    try_watching(edit engine, edit model, edit rng)
+  } else {
+    try_amendment(edit engine, edit model, edit rng)
+  }
+
+  expect_same_records(engine, model)
+}
+
 fn try_a_program(edit rng: Rng) {
-  var (engine, model) = random_engine(edit rng)
+  var (engine, model) = random_engine(generated.program_text(edit rng), edit rng)
 
   // With one total, most calls can be dropped. With many, the order among totals gets tested.
   for _ in 0..[1, 1, 3, 12][rng.below(4)] { try_watching(edit engine, edit model, edit rng) }
-  for _ in 0..30 {
-    if rng.chance(0.05) {
-      try_watching(edit engine, edit model, edit rng)
-    } else {
-      try_amendment(edit engine, edit model, edit rng)
-    }
+  for _ in 0..30 { try_a_step(edit engine, edit model, edit rng) }
+}
 
-    expect_same_records(engine, model)
+fn try_a_varied_program(edit rng: Rng) {
+  var (engine, model) = random_engine(varied.program_text(edit rng), edit rng)
+
+  // Half of them learn footprints, which is otherwise only done from 20,000 calls up.
+  if rng.chance(0.5) { engine.footprints.grow(20_000) }
+  for _ in 0..[0, 8][rng.below(2)] { try_amendment(edit engine, edit model, edit rng) }
+  for _ in 0..[1, 1, 3, 8][rng.below(4)] { try_watching(edit engine, edit model, edit rng) }
+  for _ in 0..40 {
+    engine.max_new_calls = if rng.chance(0.15) { rng.below(20) } else { generous_limit }
+    try_a_step(edit engine, edit model, edit rng)
   }
 }
 
@@ -222,6 +292,17 @@ test "so do the amendments of many more programs" {
   set_time_limit(120s)
   var rng = random.new(each(0..4))
   for _ in 0..1500 { try_a_program(edit rng) }
+}
+
+test "so do those of programs with sums, tables, large arguments and refusals" (seed: u64) {
+  var rng = random.new(seed)
+  try_a_varied_program(edit rng)
+}
+
+test "and those of many more such programs" {
+  set_time_limit(120s)
+  var rng = random.new(each(0..4))
+  for _ in 0..100 { try_a_varied_program(edit rng) }
 }
 
 // More sums are stale at once here than there are tallies.
@@ -245,13 +326,13 @@ test "so do amendments that make hundreds of calls stale at once" {
 
 test "an amendment that's stopped partway by the limit changes nothing" (seed: u64) {
   var rng = random.new(seed)
-  var (engine, model) = random_engine(edit rng)
+  var (engine, model) = random_engine(generated.program_text(edit rng), edit rng)
   for _ in 0..2 { try_watching(edit engine, edit model, edit rng) }
   for _ in 0..20 {
     var limited = copy engine
     limited.max_new_calls = rng.below(3)
     _ = limited.amend(0, rng.below(generated.figure_count), rng.below(4)) catch _ {
-      engine = Engine { ..limited, max_new_calls: 1000 }
+      engine = Engine { ..limited, max_new_calls: generous_limit }
       expect_same_records(engine, model)
       []
     }

@@ -32,7 +32,7 @@ fn Engine.replay_lowest(edit self, first: Next, is_attached: Bool) -> Fallback {
       if @lowest_marked() is none { return :done }
       next = Next { marked: @frontier.pop() }
       if @frontier.needs_preview() {
-        @trim_path()
+        @trim_path(next.marked.rank())
         @prefetch_batch()
       }
     }
