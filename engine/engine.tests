@@ -324,6 +324,30 @@ test "so do amendments that make hundreds of calls stale at once" {
   }
 }
 
+// The first has too many branches for a Path, the second has too many reads for a trace, and the
+// third takes more paths than one formula may have traces for.
+fn untraceable_formulas() -> List<Text> {
+  [
+    List.filled_by(70, n => "(if x[{n % 5}] % 2 then {n} else x[a])").join(" + "),
+    List.filled_by(300, n => "x[{n % 5}]").join(" + "),
+    List.filled_by(10, n => "(if (x[{n % 5}] % 4 + a / {1 << n}) % 2 then {n} else 0)").join(" + "),
+  ]
+}
+
+test "so do amendments to calls that can't be given a trace" {
+  kind = each(0..3)
+  (body, count) = (untraceable_formulas()[kind], [5, 5, 600][kind])
+  source = "figure x[5] formula f0() = sum(a in 0..{count}, g(a)) formula g(a) = {body}"
+  var rng = random.new(1), engine = Engine(compiler.compile(source), generous_limit)
+  var model = calculate(engine.program, Map(), [("f0", [])]) else panic("it has no cycle")
+  _ = engine.watch(0, [])
+  expect engine.states.count(state => not state.has(dropped) and state.trace == no_trace) > 3
+  for _ in 0..10 {
+    try_amendment(edit engine, edit model, edit rng)
+    expect_same_records(engine, model)
+  }
+}
+
 test "an amendment that's stopped partway by the limit changes nothing" (seed: u64) {
   var rng = random.new(seed)
   var (engine, model) = random_engine(generated.program_text(edit rng), edit rng)
