@@ -3,7 +3,7 @@
 import random { Rng }
 import ../language/compiler
 import ../tests/generated
-import ../tests/plain { Calculation, Key }
+import ../tests/plain { Calculation, Key, figure_at }
 import ../tests/varied
 
 // What the engine should hold: a fresh calculation of these totals.
@@ -25,23 +25,6 @@ fn Model.outcome(self, total: Size) -> Outcome {
 
 fn Model.count_new(self, before: Model) -> Int {
   @fresh.records.count((key, _) => not before.fresh.records.has(key))
-}
-
-// Returns the number of the table that has the figure at this position, and the figure's key.
-fn figure_at(program: Program, position: Int) -> (Size, Key) {
-  var rest = position
-  for number, declared in program.tables {
-    var indexes = List<Int>(), count = 1
-    for size in reverse declared.shape {
-      indexes.insert(0, rest / count % size)
-      count *= size
-    }
-
-    if rest < count { return (number, (declared.name, indexes)) }
-    rest -= count
-  }
-
-  panic("there's no such figure")
 }
 
 fn Engine.key_of(self, source: Source) -> Key {
@@ -147,20 +130,35 @@ fn expect_least_work(work: Work, before: Model, after: Model) {
     == now.count((key, record) => was.get(key) is some(earlier) and earlier.reads != record.reads)
 }
 
-// Only calls that depended on the figure are marked or checked, and their reads pay for any search
-// that goes beyond the spare steps.
-fn expect_local_work(engine: Engine, before: Model, figure: Key) {
-  // Each record comes after those of the calls that it read.
-  var affected = Set.of([figure])
-  for key, record in before.fresh.records {
-    if record.reads.any(each => affected.has(each.0)) { affected.add(key) }
+// Only calls that depended on the figure are marked or checked, and their reads pay for any search.
+// tests/visits.tests shows that far fewer of them usually are.
+fn expect_local_work(engine: Engine, before: Model, after: Model, figure: Key) {
+  (work, affected) = (engine.work, before.fresh.dependents(figure))
+  expect work.marked <= affected.size and work.rerun + work.checked <= affected.size
+
+  // With a step for each reader and none to spare, a search takes no more steps than there are
+  // reads.
+  var readers = before.fresh.reader_counts()
+  reads = affected.keys().sum(key => readers.get(key) else 0) + (readers.get(figure) else 0)
+  if engine.steps_per_reader <= 1 and engine.spare_steps == 0 { expect work.searched <= reads }
+
+  // Whatever it's allowed, only a call's second and later readers earn steps of its own. That
+  // includes those that it gains in this amendment.
+  for key, record in after.fresh.records {
+    for at, (source, _) in record.reads {
+      was = before.fresh.records.get(key)?.reads.get(at)
+      if not (was is some(earlier) and earlier.0 == source) { readers.increment(source) }
+    }
   }
 
-  work = engine.work
-  expect work.marked < affected.size and work.rerun + work.checked < affected.size
-  expect work.searched - engine.spare_steps - work.marked
-    <= engine.steps_per_reader * before.fresh.records.values()
-      .sum(record => record.reads.count(each => affected.has(each.0)))
+  later_readers = affected.keys().sum(key => max((readers.get(key) else 0) - 1, 0))
+  expect work.searched
+    <= engine.steps_per_reader * min(later_readers, reads) + engine.spare_steps + work.marked
+}
+
+test "a machine may search 8 steps for each later reader, with 256 to spare" {
+  engine = Engine(Program([], []), 0)
+  expect engine.steps_per_reader == 8 and engine.spare_steps == 256
 }
 
 // A few are large enough that some sums of them overflow.
@@ -213,7 +211,7 @@ fn check_amendment(edit engine: Engine, edit model: Model, figure: Size, value: 
   expect engine.amend(table_number, figure, value)
     == expected.filter(change => change.before != change.after)
   expect_least_work(engine.work, model, after)
-  expect_local_work(engine, model, key)
+  expect_local_work(engine, model, after, key)
   model = after
 }
 

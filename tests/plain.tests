@@ -7,8 +7,8 @@ import ../bytecode/program { Formula, Program }
 // A figure or a call, as its name and its indexes or arguments.
 pub type Key = (Text, List<Int>)
 
-// Each thing that a call read, in order, with what it got.
-pub data Record { outcome: Outcome, reads: List<(Key, Outcome)> }
+// `reads` has each thing that a call read, in order, with what it got.
+pub data Record { outcome: Outcome, reads: List<(Key, Outcome)>, first_caller: Key? }
 
 pub data Endless {}
 
@@ -19,6 +19,44 @@ pub fn Calculation.call(edit self, program: Program, key: Key) -> Outcome fails 
   @call_within(program, key, [])
 }
 
+// Returns the calls that depend on a figure, directly or through other calls.
+pub fn Calculation.dependents(self, figure: Key) -> Set<Key> {
+  // Each record comes after those of the calls that it read.
+  var found = Set<Key>()
+  for key, record in @records {
+    if record.reads.any(each => each.0 == figure or found.has(each.0)) { found.add(key) }
+  }
+
+  found
+}
+
+// Returns how many times each figure and call was read.
+pub fn Calculation.reader_counts(self) -> Map<Key, Int> {
+  var counts = Map<Key, Int>()
+  for _, record in @records {
+    for (source, _) in record.reads { counts.increment(source) }
+  }
+
+  counts
+}
+
+// Returns the number of the table that has the figure at this position, and the figure's key.
+pub fn figure_at(program: Program, position: Int) -> (Size, Key) {
+  var rest = position
+  for number, declared in program.tables {
+    var indexes = List<Int>(), count = 1
+    for size in reverse declared.shape {
+      indexes.insert(0, rest / count % size)
+      count *= size
+    }
+
+    if rest < count { return (number, (declared.name, indexes)) }
+    rest -= count
+  }
+
+  panic("there's no such figure")
+}
+
 fn Calculation.call_within(edit self, program: Program, key: Key, callers: [Key]) -> Outcome
     fails Endless {
   if @records.get(key) is some(record) { return record.outcome }
@@ -27,7 +65,7 @@ fn Calculation.call_within(edit self, program: Program, key: Key, callers: [Key]
   formula = program.formulas.first_where(each => each.name == key.0) else panic("no such formula")
   var reads = List<(Key, Outcome)>()
   outcome = @run(program, formula, key.1, callers + [key], edit reads)
-  @records[key] = Record { outcome, reads }
+  @records[key] = Record { outcome, reads, first_caller: callers.last().map(caller => caller) }
   outcome
 }
 
