@@ -32,6 +32,9 @@ pub inline fn apply(operator: Operator, a: Int, b: Int) -> Outcome {
   claim if operator is :multiply { is_exactly(result, a * b) }
   claim (result == :fault(:division_by_zero)) == (b == 0 and operator is :divide | :remainder)
 
+  claim if operator is :divide and b != 0 { is_exactly(result, rounded(a, b, :floor)) }
+  claim if operator is :remainder and b != 0 { is_exactly(result, a - rounded(a, b, :floor) * b) }
+
   // Sharing an amount out never hands out more than there is, or leaves a whole share behind.
   claim if operator is :divide and b > 0 { result is :value(each) and 0 <= a - each * b < b }
 
@@ -59,6 +62,7 @@ pub inline fn apply(operator: Operator, a: Int, b: Int) -> Outcome {
 // rounded once.
 pub inline fn scale(amount: Int, numerator: Int, denominator: Int, rounding: Round) -> Outcome {
   claim same as plain_scale
+  claim is_scaled(result, amount * numerator, denominator, rounding)
 
   // Taking a percentage always works, and never gives more than the whole.
   claim if amount >= 0 and 0 <= numerator <= denominator and denominator > 0 {
@@ -70,6 +74,13 @@ pub inline fn scale(amount: Int, numerator: Int, denominator: Int, rounding: Rou
     (share - 1) * denominator < amount * numerator < (share + 1) * denominator
   }
 
+  // Rounding to the nearest is never out by more than half a unit.
+  claim if denominator > 0
+      and result is :value(share)
+      and rounding is :half_up | :half_down | :half_even {
+    -denominator <= 2 * (share * denominator - amount * numerator) <= denominator
+  }
+
   if denominator > 0 and amount.checked_mul(numerator) is some(product) {
     return :value(divide_and_round(product, denominator, rounding))
   }
@@ -78,13 +89,26 @@ pub inline fn scale(amount: Int, numerator: Int, denominator: Int, rounding: Rou
 }
 
 fn plain_scale(amount: Int, numerator: Int, denominator: Int, rounding: Round) -> Outcome {
+  claim is_scaled(result, amount * numerator, denominator, rounding)
+
   if denominator == 0 { return :fault(:division_by_zero) }
-  or_overflow(amount.mul_div(numerator, denominator, rounding))
+  if denominator > 0 and amount.mul_div(numerator, denominator, rounding) is some(share) {
+    prove share == rounded(amount * numerator, denominator, rounding) by { cases rounding }
+    return :value(share)
+  }
+
+  // mul_div promises nothing about a negative denominator, or about just when it overflows.
+  (product, divisor) = (i128(amount) * numerator, i128(denominator))
+  (top, bottom) = if divisor < 0 { (-product, -divisor) } else { (product, divisor) }
+  quotient = top.div_round(bottom, rounding) else never
+  prove quotient == rounded(top, bottom, rounding) by { cases rounding }
+  or_overflow(Int.of(quotient))
 }
 
 // This has no branch on the amount, since its sign and its remainder can't be predicted.
 inline fn divide_and_round(amount: Int, divisor: Int, rounding: Round) -> Int {
   require divisor > 0
+  claim result == rounded(amount, divisor, rounding) by { cases rounding }
 
   (quotient, remainder) = (amount / divisor, amount % divisor)
   sign = Int(remainder > 0) - Int(remainder < 0)
@@ -123,5 +147,33 @@ spec fn is_exactly(outcome: Outcome, exact: Int) -> Bool {
     outcome is :value(value) and value == exact
   } else {
     outcome is :fault(:overflow)
+  }
+}
+
+spec fn is_scaled(outcome: Outcome, product: Int, denominator: Int, rounding: Round) -> Bool {
+  if denominator == 0 { return outcome is :fault(:division_by_zero) }
+  is_exactly(outcome, rounded(product, denominator, rounding))
+}
+
+// What each way of rounding means, as a choice between the whole numbers on either side.
+spec fn rounded(dividend: Int, divisor: Int, rounding: Round) -> Int {
+  require divisor != 0
+
+  (top, bottom) = if divisor < 0 { (-dividend, -divisor) } else { (dividend, divisor) }
+  below = top.floor_div(bottom)
+  excess = top - below * bottom
+  if excess == 0 { return below }
+
+  (toward_zero, away_from_zero) = if top < 0 { (below + 1, below) } else { (below, below + 1) }
+  match rounding {
+    :floor => below
+    :ceiling => below + 1
+    :down => toward_zero
+    :up => away_from_zero
+    _ if 2 * excess < bottom => below
+    _ if 2 * excess > bottom => below + 1
+    :half_down => toward_zero
+    :half_up => away_from_zero
+    :half_even => if below % 2 == 0 { below } else { below + 1 }
   }
 }
