@@ -2,6 +2,7 @@
 // decide whether that one has to run. So deep calculations never use the native stack.
 
 import ./arithmetic { Outcome }
+import ./bounds
 import ./lowering { Operand }
 import ./program { Program }
 
@@ -39,6 +40,14 @@ pub inline fn start(
 
 pub inline fn Activation.has_run(self) -> Bool { @next > 0 }
 
+// Whether it's at an instruction of this program, and has all of its stack and the figures.
+pub spec fn Activation.is_ready(self, program: Program, figures: [Int], stack: [Int]) -> Bool {
+  @formula < program.formulas.size
+    and @next < program.instructions_of(@formula).size
+    and @base + program.stack_size(@formula) <= stack.size
+    and figures.size == program.figure_count
+}
+
 // Runs until the call finishes or makes another. on_read gets the position of each figure read.
 pub inline fn Activation.run(
   edit self,
@@ -47,10 +56,16 @@ pub inline fn Activation.run(
   edit stack: [Int],
   on_read: fn(Size),
 ) -> Stop {
+  spec is_ready = @is_ready(program, figures, stack)
+
   code = program.instructions_of(@formula)
   edit slots = stack[@base..]
   var at = @next
   loop {
+    invariant @next == old @next and @formula == old @formula and @base == old @base
+    invariant if is_ready { @next <= at < code.size }
+    decreases code.size - at
+
     instruction = code[at]
     at += 1
     match instruction {
@@ -68,7 +83,9 @@ pub inline fn Activation.run(
       }
       :figure(target, table_start, indexes) => {
         var offset = 0
-        for (operand, limit) in indexes {
+        for n, (operand, limit) in indexes {
+          invariant if is_ready { 0 <= offset < bounds.span(indexes, n) }
+
           index = value_of(operand, slots)
           if not 0 <= index < limit { return :finished(:fault(:no_such_figure)) }
           offset = offset * limit + index
@@ -102,5 +119,34 @@ inline fn value_of(operand: Operand, slots: [Int]) -> Int {
   match operand {
     :slot(slot) => slots[slot]
     :constant(value) => value
+  }
+}
+
+// Runs a call to its end in the way that the engine does, with `answer` as the result of each call
+// that it makes. This is only here to be proved.
+pub fn run_to_end(
+  program: Program,
+  formula: u32,
+  figures: [Int],
+  edit stack: List<Int>,
+  base: Size,
+  answer: Int,
+) -> Outcome {
+  require formula < program.formulas.size and figures.size == program.figure_count
+  require base + program.stack_size(formula) <= 1 << 48
+  claim never panics
+  claim terminates
+
+  var activation = start(program, formula, edit stack, base)
+  loop {
+    invariant activation.is_ready(program, figures, stack) and activation.formula == formula
+    decreases program.instructions_of(formula).size - activation.next
+
+    match activation.run(program, figures, edit stack, figure => _ = figures[figure]) {
+      :finished(outcome) => return outcome
+      :calls(callee, first) => _ = stack[first..first + program.formulas[callee].arity]
+    }
+
+    activation.receive(edit stack, answer)
   }
 }

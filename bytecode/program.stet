@@ -1,6 +1,7 @@
 // Bytecode, and the checks that it has to pass before it can run.
 
 import ./arithmetic { Operator }
+import ./bounds { Bounds }
 import ./lowering { Instruction }
 
 // An instruction for a stack machine. A call's stack starts with its arguments, and has to end with
@@ -64,6 +65,13 @@ pub type Program {
   instructions: List<List<Instruction>>,
   names: Map<Text, Meaning>,
 }
+  claim @stack_sizes.size == @formulas.size and @instructions.size == @formulas.size
+  claim every n in 0..@formulas.size {
+    Bounds { slot_count: @stack_sizes[n], figure_count: @figure_count }.hold(
+      @instructions[n],
+      @formulas,
+    )
+  }
 
 // Checks bytecode. An instruction refers to a table or a formula by its position in these lists.
 pub fn Program.new(take tables: List<Table>, take formulas: List<Formula>) -> Program
@@ -78,10 +86,21 @@ pub fn Program.new(take tables: List<Table>, take formulas: List<Formula>) -> Pr
 
   var stack_sizes = List<Size>(), instructions = List<List<Instruction>>()
   for position, formula in formulas {
+    invariant stack_sizes.size == position and instructions.size == position
+    invariant every n in 0..position {
+      Bounds { slot_count: stack_sizes[n], figure_count }.hold(instructions[n], formulas)
+    }
+
     define(edit names, formula.name, :formula(position))
     depths = check_code(formula, tables, formulas)
-    stack_sizes.push(formula.arity + (depths.filter_map(depth => depth).max() else 0))
-    instructions.push(lowering.lower(formula, depths, tables, table_starts, formulas))
+    stack_size: Size = formula.arity + (depths.filter_map(depth => depth).max() else 0)
+    code = lowering.lower(formula, depths, tables, table_starts, formulas)
+    if not (Bounds { slot_count: stack_size, figure_count }).hold(code, formulas) {
+      panic("checked bytecode was lowered wrongly")
+    }
+
+    stack_sizes.push(stack_size)
+    instructions.push(code)
   }
 
   Program { tables, formulas, figure_count, table_starts, stack_sizes, instructions, names }
