@@ -4,10 +4,11 @@
 // same figures, calls and branches. A trace is what's left of one path through a formula without
 // that. It takes the values of the reads, and gives up if they'd now send the call another way.
 
-part tracing
+part tracing, proofs/registers
 
 import ./arithmetic { Operator }
 import ./interpreter { Path, too_long }
+import ./meaning { Value }
 import ./program { Op, Program }
 
 // Calls that took the same path through the same formula share a trace.
@@ -41,11 +42,19 @@ type Trace {
   steps: List<Step> = [],
   steps_before: List<u8> = [],  // How many steps come before each read.
   first_register: u32 = 0,
+  read_count: u8 = 0,
   result: u8 = 0,
   is_sum: Bool = false,
   addends: List<u8> = [],  // If its last steps add up several values, these are their registers.
   parts: List<Part> = [],  // It has one for each read, or none at all.
+  constants: ProofOnly<List<Value?>> = proof_only([]),  // By register.
 }
+  claim is_laid_out(@steps, @read_count, @constants)
+  claim every part in @parts {
+    is_laid_out(part.steps, @read_count, @constants)
+      and every each in part.reads { each < @read_count }
+  }
+  claim @parts.size == 0 or @parts.size == @read_count
 
 // The steps that work out the one addend that depends on some read, and the reads that they need.
 // If there's no such addend, it has no reads.
@@ -64,6 +73,16 @@ pub type Traces {
   path_counts: Map<u32, Int> = Map(),
   recent: [Known; 64] = [Known { formula: 0, path: too_long, trace: no_trace }; 64],
 }
+  // The traces share one list of registers, and never disturb each other's constants.
+  claim every each in @traces {
+    has_constants(each.constants, @registers, each.first_register)
+      and each.first_register + each.constants.size <= max(@registers.size - register_count, 0)
+  }
+  claim every j in 0..@traces.size {
+    every i in 0..j {
+      @traces[i].first_register + @traces[i].constants.size <= @traces[j].first_register
+    }
+  }
 
 pub fn Traces.new() -> Traces { Traces {} }
 
@@ -81,16 +100,21 @@ pub inline fn Traces.find(edit self, program: Program, formula: u32, path: Path)
 pub inline fn Traces.is_sum(self, id: TraceId) -> Bool { @traces[Int(id)].is_sum }
 
 // Returns the call's new value, or none if it would now fault, or read something else. `load` has
-// to put the values of the call's reads at the start of the slice that it's given.
+// to put the values of the call's reads in the slice that it's given.
 pub inline fn Traces.run(
   edit self,
   id: TraceId,
   load: fn(edit [Int]),
   fetch: fn(Fact) -> Int,
 ) -> Int? {
+  claim if result is some(value) {
+    all_hold(@traces[Int(id)].steps, @registers_of(id))
+      and value == @registers_of(id)[@traces[Int(id)].result]
+  }
+
   trace = @traces[Int(id)]
   edit registers = @registers[trace.first_register..Int(trace.first_register) + register_count]
-  load(edit registers)
+  load(edit registers[..trace.read_count])
   if run_steps(trace.steps, edit registers, fetch) { registers[trace.result] } else { none }
 }
 
@@ -138,14 +162,31 @@ pub inline fn Traces.reaches(
 ) -> Bool {
   trace = @traces[Int(id)]
   edit registers = @registers[trace.first_register..Int(trace.first_register) + register_count]
-  load(edit registers)
+  load(edit registers[..trace.read_count])
   run_steps(trace.steps[..trace.steps_before[position]], edit registers, fetch)
 }
 
 inline fn run_steps(steps: [Step], edit registers: [Int], fetch: fn(Fact) -> Int) -> Bool {
   require registers.size == register_count
+  proved require is_in_order(steps)
+  claim every at in 0..register_count { writes(steps, at) or registers[at] == (old registers)[at] }
+  claim if result {
+    every step in steps {
+      holds(step, registers)
+        and if step.action is :fetch(fact) { registers[step.target] == fetch(fact) }
+    }
+  }
 
-  for step in steps {
+  for done, step in steps {
+    invariant every at in 0..register_count {
+      writes(steps, at) or registers[at] == (old registers)[at]
+    }
+
+    invariant every n in 0..done {
+      holds(steps[n], registers)
+        and if steps[n].action is :fetch(fact) { registers[steps[n].target] == fetch(fact) }
+    }
+
     (a, b) = (registers[step.operands[0]], registers[step.operands[1]])
     outcome: arithmetic.Outcome = match step.action {
       :apply(operator) => arithmetic.apply(operator, a, b)

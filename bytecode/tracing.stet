@@ -12,6 +12,8 @@ type Draft {
   read_count: Size = 0,
   result: Size = 0,
 }
+  claim @varies.size == @terms.size
+  claim every at, term in @terms { is_well_formed(term, at, @varies[at], @read_count) }
 
 // Returns none if there are too many reads.
 fn follow(program: Program, number: u32, path: Path) -> Draft? {
@@ -20,6 +22,7 @@ fn follow(program: Program, number: u32, path: Path) -> Draft? {
   for position in 0..formula.arity { stack.push(draft.step(:fetch(:argument(position)), [])) }
 
   while at < formula.code.size {
+    invariant draft.has_terms(stack)
     decreases formula.code.size - at
 
     op = formula.code[at]
@@ -53,26 +56,36 @@ fn follow(program: Program, number: u32, path: Path) -> Draft? {
 fn pop(edit stack: List<Size>, count: Size) -> List<Size> { stack.split_off(stack.size - count) }
 
 fn Draft.add(edit self, take term: Term, varies: Bool) -> Size {
+  proved require is_well_formed(term, @terms.size, varies, @read_count)
+
   @terms.push(term)
   @varies.push(varies)
   @terms.size - 1
 }
 
 fn Draft.step(edit self, action: Action, operands: [Size]) -> Size {
+  proved require operands.size == input_count(action) and @has_terms(operands)
+
   @add(:step(action, operands), operands.any(operand => @varies[operand]))
 }
 
 // Every sum ends by adding 0, which can be left out.
 fn Draft.apply(edit self, operator: Operator, operands: [Size]) -> Size {
+  proved require operands.size == 2 and @has_terms(operands)
+
   if operator is :add and @terms[operands[1]] is :constant(0) { return operands[0] }
   @step(:apply(operator), operands)
 }
 
 fn Draft.apply_constant(edit self, operator: Operator, term: Size, constant: Int) -> Size {
+  proved require term < @terms.size
+
   @step(:apply(operator), [term, @add(:constant(constant), false)])
 }
 
 fn Draft.expect_equal(edit self, a: Size, b: Size) {
+  proved require a < @terms.size and b < @terms.size
+
   _ = @step(:expect_nonzero, [@step(:apply(:equal), [a, b])])
 }
 
@@ -108,9 +121,18 @@ fn Draft.read_figure(edit self, program: Program, table_number: u32, indexes: [S
 // A term that varies is kept even if nothing uses it, since it could fault. One that doesn't vary
 // has been run before without a fault.
 fn Draft.kept_terms(self) -> List<Bool> {
+  claim @keeps_enough(result)
+
   var is_kept = copy @varies
   is_kept[@result] = true
   for at, term in reverse @terms {
+    invariant is_kept.size == @terms.size and is_kept[@result]
+    invariant every each in 0..@terms.size {
+      if @varies[each] { is_kept[each] }
+    }
+
+    invariant every each in at..@terms.size { keeps_operands(@terms[each], each, is_kept) }
+
     if is_kept[at] and term is :step(_, operands) {
       for operand in operands { is_kept[operand] = true }
     }
@@ -119,7 +141,7 @@ fn Draft.kept_terms(self) -> List<Bool> {
   is_kept
 }
 
-// Gives each term that's kept a register, or returns no_trace if there aren't enough.
+// Returns no_trace if there aren't enough registers.
 fn Traces.add(edit self, found: Draft?) -> TraceId {
   draft = found else return no_trace
   is_kept = draft.kept_terms()
@@ -127,28 +149,7 @@ fn Traces.add(edit self, found: Draft?) -> TraceId {
 
   // Each trace's registers run on into the next one's, so that any u8 is a safe index.
   first_register = max(@registers.size - register_count, 0)
-  var trace = Trace { first_register: u32(first_register) }
-  var values = List.filled(draft.read_count, 0), register_of = List.filled(draft.terms.size, u8(0))
-  for at, term in draft.terms {
-    if not is_kept[at] { continue }
-
-    register_of[at] = u8(values.size)
-    match term {
-      :input(position) => {
-        register_of[at] = position
-        trace.steps_before.push(u8(trace.steps.size))
-      }
-      :constant(value) => values.push(value)
-      :step(action, operands) => {
-        var step = Step { action, operands: [0; 3], target: register_of[at] }
-        for n, operand in operands { step.operands[n] = register_of[operand] }
-        trace.steps.push(step)
-        values.push(0)
-      }
-    }
-  }
-
-  trace.result = register_of[draft.result]
+  var (trace, values) = draft.to_trace(is_kept, u32(first_register))
   trace.split()
   @registers.truncate(first_register)
   @registers.extend(values)
@@ -157,9 +158,63 @@ fn Traces.add(edit self, found: Draft?) -> TraceId {
   TraceId(u16(@traces.size - 1))
 }
 
+// Gives each term that's kept a register. Returns the trace, and what its registers start with.
+fn Draft.to_trace(self, is_kept: [Bool], first_register: u32) -> (Trace, List<Int>) {
+  proved require @keeps_enough(is_kept)
+  claim result.0.first_register == first_register and result.0.parts.size == 0
+  claim result.1.size == result.0.constants.size and has_constants(result.0.constants, result.1, 0)
+
+  read_count = u8(@read_count)
+  var steps = List<Step>(), steps_before = List<u8>()
+  var values = List.filled(read_count, 0), register_of = List.filled(@terms.size, u8(0))
+  spec var constants: [Value?] = range_list(0, read_count).map(_ => none)
+  for at, term in @terms {
+    invariant values.size == constants.size and has_constants(constants, values, 0)
+    invariant is_laid_out(steps, read_count, constants)
+    invariant register_of.size == @terms.size
+    invariant every earlier in 0..at {
+      if is_kept[earlier] { register_of[earlier] < values.size }
+    }
+
+    if not is_kept[at] { continue }
+
+    register_of[at] = u8(values.size)
+    match term {
+      :input(position) => {
+        register_of[at] = position
+        steps_before.push(u8(steps.size))
+      }
+      :constant(value) => {
+        values.push(value)
+        spec constants = constants + [value]
+      }
+      :step(action, operands) => {
+        var step = Step { action, operands: [0; 3], target: register_of[at] }
+        for n, operand in operands { step.operands[n] = register_of[operand] }
+        steps.push(step)
+        values.push(0)
+        spec constants = constants + [none]
+      }
+    }
+  }
+
+  trace = Trace {
+    steps,
+    steps_before,
+    first_register,
+    read_count,
+    result: register_of[@result],
+    constants: proof_only(constants),
+  }
+
+  (trace, values)
+}
+
 // Returns the values that the trace's last additions add up, and all of its other steps. An
 // addition that anything else uses counts as one value.
 fn Trace.find_addends(self) -> (List<u8>, List<Step>) {
+  claim is_laid_out(result.1, @read_count, @constants)
+
   var uses = [0; register_count]
   uses[@result] = 1
   for step in @steps {
@@ -167,18 +222,23 @@ fn Trace.find_addends(self) -> (List<u8>, List<Step>) {
   }
 
   var addends: List<u8> = [@result], other_steps = List<Step>()
-  for step in reverse @steps {
+  for at, step in reverse @steps {
+    invariant is_laid_out(other_steps, @read_count, @constants)
+    invariant every other in other_steps {
+      every n in 0..at { @steps[n].target < other.target }
+    }
+
     if step.action is :apply(:add)
         and uses[step.target] == 1
-        and addends.find(step.target) is some(at) {
-      _ = addends.swap_remove(at)
+        and addends.find(step.target) is some(place) {
+      _ = addends.swap_remove(place)
       addends.extend(step.inputs())
     } else {
-      other_steps.push(step)
+      other_steps.insert(0, step)
     }
   }
 
-  (addends, other_steps.reversed())
+  (addends, other_steps)
 }
 
 // Notes whether a trace is a sum, and which of its parts can be rerun alone.
@@ -186,7 +246,7 @@ fn Trace.split(edit self) {
   (addends, other_steps) = @find_addends()
   if addends.size > most_addends { return }
 
-  read_count = @steps_before.size
+  read_count = @read_count
   @is_sum = other_steps.is_empty() and addends.sorted() == List.filled_by(read_count, at => u8(at))
   if addends.size < 2 { return }
 
@@ -201,6 +261,10 @@ fn Trace.split(edit self) {
 }
 
 fn part_for(position: Size, read_count: Size, addends: [u8], steps: [Step]) -> Part {
+  claim if is_in_order(steps) { is_in_order(result.steps) }
+  claim every step in result.steps { steps.has(step) }
+  claim every each in result.reads { each < read_count }
+
   var is_used = [false; register_count]
   is_used[position] = true
   for step in steps {

@@ -1,0 +1,101 @@
+// A trace's steps are read as equations between its registers. Running them finds a solution.
+
+part of trace
+
+// Whether a step's equation is true. A `fetch` is left to has_facts.
+spec fn holds(step: Step, registers: [Value]) -> Bool {
+  if registers.size != register_count { return false }
+
+  (a, b, c) =
+    (registers[step.operands[0]], registers[step.operands[1]], registers[step.operands[2]])
+  match step.action {
+    :apply(operator) => meaning.applied(operator, a, b) == registers[step.target]
+    :scale(rounding) => meaning.scaled(a, b, c, rounding) == registers[step.target]
+    :fetch(_) => true
+    :expect_zero => a == 0
+    :expect_nonzero => a != 0
+  }
+}
+
+spec fn all_hold(steps: [Step], registers: [Value]) -> Bool {
+  every step in steps { holds(step, registers) }
+}
+
+spec fn input_count(action: Action) -> Int {
+  match action {
+    :fetch(_) => 0
+    :expect_zero | :expect_nonzero => 1
+    :apply(_) => 2
+    :scale(_) => 3
+  }
+}
+
+// Each step writes a higher register than those that it reads, and than the steps before it wrote.
+spec fn is_in_order(steps: [Step]) -> Bool {
+  (every step in steps {
+    every n in 0..input_count(step.action) { step.operands[n] < step.target }
+  })
+    and every j in 0..steps.size {
+      every i in 0..j { steps[i].target < steps[j].target }
+    }
+}
+
+spec fn writes(steps: [Step], register: Int) -> Bool {
+  any step in steps { step.target == register }
+}
+
+// `constants` has an item for each of a trace's registers. No read or step overwrites a constant.
+spec fn is_laid_out(steps: [Step], read_count: Int, constants: [Value?]) -> Bool {
+  is_in_order(steps)
+    and 0 <= read_count <= constants.size <= register_count
+    and (every at in 0..read_count { constants[at] is none })
+    and every step in steps {
+      read_count <= step.target < constants.size and constants[step.target] is none
+    }
+}
+
+spec fn has_constants(constants: [Value?], registers: [Value], first: Int) -> Bool {
+  0 <= first and first + constants.size <= registers.size and every at in 0..constants.size {
+    constants[at] is none or constants[at] == registers[first + at]
+  }
+}
+
+spec fn Traces.registers_of(self, id: TraceId) -> [Value] {
+  first = @traces.get(Int(id))?.first_register else 0
+  if first + register_count <= @registers.size {
+    @registers[first..first + register_count]
+  } else {
+    []
+  }
+}
+
+spec fn is_well_formed(term: Term, at: Int, varies: Bool, read_count: Int) -> Bool {
+  match term {
+    :input(position) => varies and position < read_count
+    :constant(_) => not varies
+    :step(action, operands) => operands.size == input_count(action)
+      and every operand in operands { operand < at }
+  }
+}
+
+spec fn Draft.keeps_enough(self, is_kept: [Bool]) -> Bool {
+  is_kept.size == @terms.size
+    and @result < @terms.size
+    and is_kept[@result]
+    and (every at in 0..@terms.size {
+      if @varies[at] { is_kept[at] }
+    })
+    and every at in 0..@terms.size { keeps_operands(@terms[at], at, is_kept) }
+}
+
+spec fn keeps_operands(term: Term, at: Int, is_kept: [Bool]) -> Bool {
+  if is_kept.get(at) == true and term is :step(_, operands) {
+    every operand in operands { is_kept.get(operand) == true }
+  } else {
+    true
+  }
+}
+
+spec fn Draft.has_terms(self, terms: [Size]) -> Bool {
+  every term in terms { term < @terms.size }
+}
