@@ -65,6 +65,7 @@ pub type Program {
   instructions: List<List<Instruction>>,
   names: Map<Text, Meaning>,
 }
+  claim @table_starts.size == @tables.size
   claim @stack_sizes.size == @formulas.size and @instructions.size == @formulas.size
   claim every n in 0..@formulas.size {
     Bounds { slot_count: @stack_sizes[n], figure_count: @figure_count }.hold(

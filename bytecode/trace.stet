@@ -4,11 +4,11 @@
 // same figures, calls and branches. A trace is what's left of one path through a formula without
 // that. It takes the values of the reads, and gives up if they'd now send the call another way.
 
-part tracing, proofs/registers
+part tracing, proofs/following, proofs/registers
 
 import ./arithmetic { Operator }
 import ./interpreter { Path, too_long }
-import ./meaning { Value }
+import ./meaning { Recorded, Route, State, Value, result_of }
 import ./program { Op, Program }
 
 // Calls that took the same path through the same formula share a trace.
@@ -48,7 +48,9 @@ type Trace {
   addends: List<u8> = [],  // If its last steps add up several values, these are their registers.
   parts: List<Part> = [],  // It has one for each read, or none at all.
   constants: ProofOnly<List<Value?>> = proof_only([]),  // By register.
+  route: ProofOnly<Route?> = proof_only(none),  // Only no_trace has none.
 }
+  claim if @route is some(route) { computes(route, @read_count, @constants, @steps, [@result]) }
   claim is_laid_out(@steps, @read_count, @constants)
   claim every part in @parts {
     is_laid_out(part.steps, @read_count, @constants)
@@ -73,6 +75,8 @@ pub type Traces {
   path_counts: Map<u32, Int> = Map(),
   recent: [Known; 64] = [Known { formula: 0, path: too_long, trace: no_trace }; 64],
 }
+  claim every key, id in @by_path { is_trace_of(@traces, id, key.0, key.1) }
+  claim every known in @recent { is_trace_of(@traces, known.trace, known.formula, known.path) }
   // The traces share one list of registers, and never disturb each other's constants.
   claim every each in @traces {
     has_constants(each.constants, @registers, each.first_register)
@@ -84,10 +88,43 @@ pub type Traces {
     }
   }
 
-pub fn Traces.new() -> Traces { Traces {} }
+pub fn Traces.new() -> Traces {
+  claim every any_program: Program { result.are_for(any_program) }
+
+  Traces {}
+}
+
+pub spec fn Traces.route_of(self, id: TraceId) -> Route? {
+  if Int(id) < @traces.size { @traces[Int(id)].route } else { none }
+}
+
+// Whether they were all found with this program.
+pub spec fn Traces.are_for(self, program: Program) -> Bool {
+  every each in @traces {
+    if each.route is some(route) { identical(route.program, program) }
+  }
+}
+
+// Whether a call took a trace's route when it was recorded, and `fetch` gives that call's facts.
+pub spec fn Traces.is_for(self, id: TraceId, call: Recorded, fetch: fn(Fact) -> Int) -> Bool {
+  @route_of(id) is some(route)
+    and result_of(route, call, call.values) is not none
+    and tells_facts(fetch, @traces[Int(id)].steps, call)
+}
+
+// The values of the reads that a trace was last run with.
+pub spec fn Traces.loaded(self, id: TraceId) -> [Value] {
+  count = @traces.get(Int(id))?.read_count else 0
+  if count <= @registers_of(id).size { @registers_of(id)[..count] } else { [] }
+}
 
 // Returns the trace for a run that took this path and gave a value, or no_trace.
 pub inline fn Traces.find(edit self, program: Program, formula: u32, path: Path) -> TraceId {
+  claim if (old self).are_for(program) {
+    @are_for(program)
+      and (result == no_trace or identical(@route_of(result), Route { program, formula, path }))
+  }
+
   slot = ((path ^ (u64(formula) << 32)) *% 0x9e37_79b9_7f4a_7c15) >> 58
   if @recent[slot].formula != formula or @recent[slot].path != path {
     @recent[slot] = Known { formula, path, trace: @find_or_add(program, formula, path) }
@@ -107,15 +144,32 @@ pub inline fn Traces.run(
   load: fn(edit [Int]),
   fetch: fn(Fact) -> Int,
 ) -> Int? {
-  claim if result is some(value) {
-    all_hold(@traces[Int(id)].steps, @registers_of(id))
-      and value == @registers_of(id)[@traces[Int(id)].result]
+  // Take any call that went this way when it was recorded. With its reads at their new values, its
+  // bytecode would read the same things and give this value.
+  claim if result is some(value) and @route_of(id) is some(route) {
+    every call: Recorded {
+      if @is_for(id, call, fetch) { result_of(route, call, @loaded(id)) == value }
+    }
   }
 
   trace = @traces[Int(id)]
   edit registers = @registers[trace.first_register..Int(trace.first_register) + register_count]
   load(edit registers[..trace.read_count])
-  if run_steps(trace.steps, edit registers, fetch) { registers[trace.result] } else { none }
+  if not run_steps(trace.steps, edit registers, fetch) { return none }
+
+  prove every call: Recorded {
+    if trace.route is some(route)
+        and result_of(route, call, call.values) is not none
+        and tells_facts(fetch, trace.steps, call) {
+      result_of(route, call, registers[..trace.read_count]) == registers[trace.result]
+    }
+  } by {
+    prove if trace.route is some(route) {
+      Run { call, registers }.solves(route, trace.constants, trace.steps)
+    }
+  }
+
+  registers[trace.result]
 }
 
 // Returns whether the run that has just ended added up several small values, and so whether
@@ -210,7 +264,7 @@ fn Traces.find_or_add(edit self, program: Program, formula: u32, path: Path) -> 
   if path_count == most_paths_in_formula { return no_trace }
   path_count += 1
 
-  id = @add(follow(program, formula, path))
+  id = @add(follow(program, formula, path), proof_only(Route { program, formula, path }))
   @by_path[(formula, path)] = id
   id
 }

@@ -17,14 +17,29 @@ type Draft {
 
 // Returns none if there are too many reads.
 fn follow(program: Program, number: u32, path: Path) -> Draft? {
+  spec route = Route { program, formula: number, path }
+  claim if result is some(draft) { draft.stands_for(route) }
+
   formula = program.formulas[number]
   var draft = Draft {}, stack = List<Size>(), at = 0, choices_left = path.bit_width() - 1
-  for position in 0..formula.arity { stack.push(draft.step(:fetch(:argument(position)), [])) }
+  for position in 0..formula.arity {
+    invariant draft.read_count == 0 and stack.size == position and draft.has_arguments(stack)
 
+    stack.push(draft.step(:fetch(:argument(position)), []))
+  }
+
+  spec var count = 0
   while at < formula.code.size {
-    invariant draft.has_terms(stack)
+    invariant draft.has_terms(stack) and count >= 0 and at >= 0
+    invariant every scene: Scene {
+      if draft.suits(route, scene) {
+        are_in_step(route, scene, count, draft.varies, stack, (at, draft.read_count, choices_left))
+      }
+    }
+
     decreases formula.code.size - at
 
+    spec (earlier, was_stack, place) = (draft, stack, (at, draft.read_count, choices_left))
     op = formula.code[at]
     at += 1
     match op {
@@ -47,6 +62,25 @@ fn follow(program: Program, number: u32, path: Path) -> Draft? {
       }
       :drop_under(count) => stack.remove_range(stack.size - 1 - count, stack.size - 1)
     }
+
+    prove draft.extends(earlier)
+    prove every scene: Scene {
+      if draft.suits(route, scene) {
+        are_in_step(
+          route,
+          scene,
+          count + 1,
+          draft.varies,
+          stack,
+          (at, draft.read_count, choices_left),
+        )
+      }
+    } by {
+      prove are_in_step(route, scene, count, earlier.varies, was_stack, place)
+      cases op
+    }
+
+    spec count += 1
   }
 
   draft.result = stack[stack.size - 1]
@@ -57,6 +91,13 @@ fn pop(edit stack: List<Size>, count: Size) -> List<Size> { stack.split_off(stac
 
 fn Draft.add(edit self, take term: Term, varies: Bool) -> Size {
   proved require is_well_formed(term, @terms.size, varies, @read_count)
+  claim @extends(old self) and @read_count == old @read_count
+  claim @terms.size == old @terms.size + 1
+    and result == old @terms.size
+    and @varies[result] == varies
+  claim every scene: Scene {
+    if @allows(scene) { is_right(old term, varies, scene.amount(result), scene) }
+  }
 
   @terms.push(term)
   @varies.push(varies)
@@ -65,6 +106,13 @@ fn Draft.add(edit self, take term: Term, varies: Bool) -> Size {
 
 fn Draft.step(edit self, action: Action, operands: [Size]) -> Size {
   proved require operands.size == input_count(action) and @has_terms(operands)
+  claim @extends(old self) and @read_count == old @read_count and result < @terms.size
+  claim @varies[result] == any operand in operands { (old @varies)[operand] }
+  claim every scene: Scene {
+    if @allows(scene) {
+      is_right(:step(action, operands), @varies[result], scene.amount(result), scene)
+    }
+  }
 
   @add(:step(action, operands), operands.any(operand => @varies[operand]))
 }
@@ -79,20 +127,49 @@ fn Draft.apply(edit self, operator: Operator, operands: [Size]) -> Size {
 
 fn Draft.apply_constant(edit self, operator: Operator, term: Size, constant: Int) -> Size {
   proved require term < @terms.size
+  claim @extends(old self) and @read_count == old @read_count and result < @terms.size
+  claim every scene: Scene {
+    if @allows(scene) and scene.amount(result) is some(amount) {
+      scene.amount(term) is some(a) and meaning.applied(operator, a, constant) == amount
+    }
+  }
 
   @step(:apply(operator), [term, @add(:constant(constant), false)])
 }
 
 fn Draft.expect_equal(edit self, a: Size, b: Size) {
   proved require a < @terms.size and b < @terms.size
+  claim @extends(old self) and @read_count == old @read_count
+  claim every scene: Scene {
+    if @allows(scene) and @varies[a] {
+      scene.amount(a) is not none and scene.amount(a) == scene.amount(b)
+    }
+  }
 
   _ = @step(:expect_nonzero, [@step(:apply(:equal), [a, b])])
 }
 
 // An argument that varies has to be the one that the recorded call has.
 fn Draft.read_call(edit self, arguments: [Size]) -> Size? {
+  proved require @has_terms(arguments)
+  claim if result is some(term) { @adds_read(old self, term) }
+  claim every scene: Scene {
+    if result is not none
+        and @allows(scene)
+        and scene.call.reads.get(old @read_count) is some(made) {
+      @pins(arguments, made.operands, scene, 0, arguments.size)
+    }
+  }
+
   position = try u8.of(@read_count)
   for at, argument in arguments {
+    invariant @extends(old self) and @read_count == position
+    invariant every scene: Scene {
+      if @allows(scene) and scene.call.reads.get(position) is some(made) {
+        @pins(arguments, made.operands, scene, 0, at)
+      }
+    }
+
     if not @varies[argument] { continue }
     @expect_equal(argument, @step(:fetch(:callee_argument(position, u32(at))), []))
   }
@@ -103,10 +180,35 @@ fn Draft.read_call(edit self, arguments: [Size]) -> Size? {
 
 // An index that varies has to be the one that the recorded figure has.
 fn Draft.read_figure(edit self, program: Program, table_number: u32, indexes: [Size]) -> Size? {
+  proved require @has_terms(indexes)
+    and indexes.size == meaning.shape_of(program, table_number).size
+  claim if result is some(term) { @adds_read(old self, term) }
+  claim every scene: Scene {
+    if result is not none
+        and @allows(scene)
+        and scene.call.reads.get(old @read_count) is some(made)
+        and meaning.is_figure(program, table_number, made) {
+      @pins(indexes, made.operands, scene, 0, indexes.size)
+    }
+  }
+
   position = try u8.of(@read_count)
   figure = @step(:fetch(:figure_position(position)), [])
   var offset = @apply_constant(:subtract, figure, program.table_start(table_number))
   for dimension, size in reverse program.tables[table_number].shape {
+    invariant @extends(old self) and @read_count == position and offset < @terms.size
+    invariant every scene: Scene {
+      if @allows(scene)
+          and scene.call.reads.get(position) is some(made)
+          and meaning.is_figure(program, table_number, made) {
+        @pins(indexes, made.operands, scene, dimension, indexes.size)
+          and if scene.amount(offset) is some(amount) {
+            amount
+              == meaning.offset_of(program.tables[table_number].shape, made.operands, dimension)
+          }
+      }
+    }
+
     if @varies[indexes[dimension]] {
       @expect_equal(indexes[dimension], @apply_constant(:remainder, offset, size))
     }
@@ -142,14 +244,21 @@ fn Draft.kept_terms(self) -> List<Bool> {
 }
 
 // Returns no_trace if there aren't enough registers.
-fn Traces.add(edit self, found: Draft?) -> TraceId {
+fn Traces.add(edit self, found: Draft?, route: ProofOnly<Route>) -> TraceId {
+  proved require if found is some(draft) { draft.stands_for(route) }
+  claim result == no_trace or identical(@route_of(result), route)
+  claim every id: TraceId {
+    identical(@route_of(id), (old self).route_of(id))
+      or (id == result and (old self).route_of(id) is none)
+  }
+
   draft = found else return no_trace
   is_kept = draft.kept_terms()
   if is_kept.count(each => each) >= register_count { return no_trace }
 
   // Each trace's registers run on into the next one's, so that any u8 is a safe index.
   first_register = max(@registers.size - register_count, 0)
-  var (trace, values) = draft.to_trace(is_kept, u32(first_register))
+  var (trace, values) = draft.to_trace(is_kept, u32(first_register), route)
   trace.split()
   @registers.truncate(first_register)
   @registers.extend(values)
@@ -159,8 +268,14 @@ fn Traces.add(edit self, found: Draft?) -> TraceId {
 }
 
 // Gives each term that's kept a register. Returns the trace, and what its registers start with.
-fn Draft.to_trace(self, is_kept: [Bool], first_register: u32) -> (Trace, List<Int>) {
-  proved require @keeps_enough(is_kept)
+fn Draft.to_trace(
+  self,
+  is_kept: [Bool],
+  first_register: u32,
+  route: ProofOnly<Route>,
+) -> (Trace, List<Int>) {
+  proved require @keeps_enough(is_kept) and @stands_for(route)
+  claim identical(result.0.route, route)
   claim result.0.first_register == first_register and result.0.parts.size == 0
   claim result.1.size == result.0.constants.size and has_constants(result.0.constants, result.1, 0)
 
@@ -173,7 +288,9 @@ fn Draft.to_trace(self, is_kept: [Bool], first_register: u32) -> (Trace, List<In
     invariant is_laid_out(steps, read_count, constants)
     invariant register_of.size == @terms.size
     invariant every earlier in 0..at {
-      if is_kept[earlier] { register_of[earlier] < values.size }
+      if is_kept[earlier] {
+        is_placed(@terms[earlier], register_of[earlier], register_of, steps, constants)
+      }
     }
 
     if not is_kept[at] { continue }
@@ -198,6 +315,7 @@ fn Draft.to_trace(self, is_kept: [Bool], first_register: u32) -> (Trace, List<In
     }
   }
 
+  proof trace_computes(route, self, is_kept, register_of, steps, constants)
   trace = Trace {
     steps,
     steps_before,
@@ -205,6 +323,7 @@ fn Draft.to_trace(self, is_kept: [Bool], first_register: u32) -> (Trace, List<In
     read_count,
     result: register_of[@result],
     constants: proof_only(constants),
+    route: proof_only(route),
   }
 
   (trace, values)

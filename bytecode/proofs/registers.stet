@@ -2,23 +2,90 @@
 
 part of trace
 
-// Whether a step's equation is true. A `fetch` is left to has_facts.
+// Whether a step's equation is true. A `fetch` is left to Run.solves.
 spec fn holds(step: Step, registers: [Value]) -> Bool {
   if registers.size != register_count { return false }
 
   (a, b, c) =
     (registers[step.operands[0]], registers[step.operands[1]], registers[step.operands[2]])
-  match step.action {
-    :apply(operator) => meaning.applied(operator, a, b) == registers[step.target]
-    :scale(rounding) => meaning.scaled(a, b, c, rounding) == registers[step.target]
+  gives(step.action, a, b, c, registers[step.target])
+}
+
+spec fn gives(action: Action, a: Value, b: Value, c: Value, value: Value) -> Bool {
+  match action {
+    :apply(operator) => meaning.applied(operator, a, b) == value
+    :scale(rounding) => meaning.scaled(a, b, c, rounding) == value
     :fetch(_) => true
     :expect_zero => a == 0
     :expect_nonzero => a != 0
   }
 }
 
-spec fn all_hold(steps: [Step], registers: [Value]) -> Bool {
-  every step in steps { holds(step, registers) }
+// A recorded call, and amounts for a trace's registers.
+spec data Run { call: Recorded, registers: [Value] }
+
+// Whether the call took this route, and the registers have its facts and solve these steps.
+spec fn Run.solves(self, route: Route, constants: [Value?], steps: [Step]) -> Bool {
+  result_of(route, @call, @call.values) is not none
+    and @registers.size == register_count
+    and has_constants(constants, @registers, 0)
+    and every step in steps {
+      holds(step, @registers)
+        and if step.action is :fetch(fact) { @registers[step.target] == fact_about(@call, fact) }
+    }
+}
+
+// Whether, in any solution to these steps, the addends add up to what the bytecode gives. That
+// leaves out addends that could overflow in some grouping.
+spec fn computes(
+  route: Route,
+  read_count: Int,
+  constants: [Value?],
+  steps: [Step],
+  addends: [u8],
+) -> Bool {
+  opaque
+
+  0 <= read_count <= register_count and every run: Run {
+    if run.solves(route, constants, steps) and fit_in_any_order(addends, run.registers) {
+      result_of(route, run.call, run.registers[..read_count]) is some(value)
+        and value == total(addends, run.registers)
+    }
+  }
+}
+
+spec fn tells_facts(fetch: fn(Fact) -> Int, steps: [Step], call: Recorded) -> Bool {
+  every step in steps {
+    if step.action is :fetch(fact) { fetch(fact) == fact_about(call, fact) }
+  }
+}
+
+spec fn is_trace_of(traces: [Trace], id: TraceId, formula: u32, path: Path) -> Bool {
+  id == no_trace
+    or (Int(id) < traces.size
+      and traces[Int(id)].route is some(route)
+      and route.formula == formula
+      and route.path == path)
+}
+
+spec fn at_register(registers: [Value], register: u8) -> Value {
+  if register < registers.size { registers[register] } else { 0 }
+}
+
+spec fn total(addends: [u8], registers: [Value]) -> Int {
+  addends.sum(each => at_register(registers, each))
+}
+
+spec fn gains(addends: [u8], registers: [Value]) -> Int {
+  addends.sum(each => max(at_register(registers, each), 0))
+}
+
+spec fn losses(addends: [u8], registers: [Value]) -> Int {
+  addends.sum(each => min(at_register(registers, each), 0))
+}
+
+spec fn fit_in_any_order(addends: [u8], registers: [Value]) -> Bool {
+  gains(addends, registers) <= Int.max_value() and losses(addends, registers) >= Int.min_value()
 }
 
 spec fn input_count(action: Action) -> Int {
