@@ -18,6 +18,9 @@ pub spec data Read { op: Op, operands: [Value], position: Value }
 // A call that has been run, with what it read and the values that it got then.
 pub spec data Recorded { arguments: [Value], reads: [Read], values: [Value] }
 
+// The same call, with new values for its reads.
+pub spec data Rerun { call: Recorded, values: [Value] }
+
 pub spec data State { at: Int, stack: [Value], read_count: Int, choices_left: Int }
 
 // Returns a call's result when its reads have these values. Returns none if it would then fault,

@@ -4,11 +4,11 @@
 // same figures, calls and branches. A trace is what's left of one path through a formula without
 // that. It takes the values of the reads, and gives up if they'd now send the call another way.
 
-part tracing, proofs/following, proofs/registers
+part tracing, proofs/addends, proofs/following, proofs/registers
 
 import ./arithmetic { Operator }
 import ./interpreter { Path, too_long }
-import ./meaning { Recorded, Route, State, Value, result_of }
+import ./meaning { Recorded, Rerun, Route, State, Value, result_of }
 import ./program { Op, Program }
 
 // Calls that took the same path through the same formula share a trace.
@@ -34,6 +34,8 @@ pub inline fn is_small(term: Int) -> Bool { are_small(term, term) }
 
 // Returns whether both are at least -2^58, and less than 2^58.
 pub inline fn are_small(a: Int, b: Int) -> Bool {
+  claim result == (is_small_amount(a) and is_small_amount(b))
+
   u64.wrap((((a >> 58) + 1) | ((b >> 58) + 1))) < 2
 }
 
@@ -48,10 +50,17 @@ type Trace {
   addends: List<u8> = [],  // If its last steps add up several values, these are their registers.
   parts: List<Part> = [],  // It has one for each read, or none at all.
   constants: ProofOnly<List<Value?>> = proof_only([]),  // By register.
+  other_steps: ProofOnly<List<Step>> = proof_only([]),  // Those that don't add up the addends.
   route: ProofOnly<Route?> = proof_only(none),  // Only no_trace has none.
 }
   claim if @route is some(route) { computes(route, @read_count, @constants, @steps, [@result]) }
+  claim if @route is some(route) and @addends.size > 0 {
+    computes(route, @read_count, @constants, @other_steps, @addends)
+  }
+  claim if @route is some(route) and @is_sum { adds_up_reads(route, @read_count) }
+  claim @addends.size <= most_addends and every step in @other_steps { @steps.has(step) }
   claim is_laid_out(@steps, @read_count, @constants)
+    and is_complete(@steps, @read_count, @constants)
   claim every part in @parts {
     is_laid_out(part.steps, @read_count, @constants)
       and every each in part.reads { each < @read_count }
@@ -134,7 +143,21 @@ pub inline fn Traces.find(edit self, program: Program, formula: u32, path: Path)
 }
 
 // Returns whether all that it does is add up its reads, of which there are at most most_addends.
-pub inline fn Traces.is_sum(self, id: TraceId) -> Bool { @traces[Int(id)].is_sum }
+pub inline fn Traces.is_sum(self, id: TraceId) -> Bool {
+  // While its terms are small, such a call's bytecode can't overflow, and gives their exact sum. So
+  // a change in one term changes it by just as much.
+  claim if result and @route_of(id) is some(route) {
+    every now: Rerun {
+      if result_of(route, now.call, now.call.values) is not none
+          and now.values.size == @traces[Int(id)].read_count
+          and now.values.all(each => is_small_amount(each)) {
+        result_of(route, now.call, now.values) is some(value) and value == now.values.sum()
+      }
+    }
+  }
+
+  @traces[Int(id)].is_sum
+}
 
 // Returns the call's new value, or none if it would now fault, or read something else. `load` has
 // to put the values of the call's reads in the slice that it's given.

@@ -286,6 +286,10 @@ fn Draft.to_trace(
   for at, term in @terms {
     invariant values.size == constants.size and has_constants(constants, values, 0)
     invariant is_laid_out(steps, read_count, constants)
+    invariant every each in read_count..constants.size {
+      constants[each] is not none or writes(steps, each)
+    }
+
     invariant register_of.size == @terms.size
     invariant every earlier in 0..at {
       if is_kept[earlier] {
@@ -333,31 +337,50 @@ fn Draft.to_trace(
 // addition that anything else uses counts as one value.
 fn Trace.find_addends(self) -> (List<u8>, List<Step>) {
   claim is_laid_out(result.1, @read_count, @constants)
+    and is_complete(result.1, @read_count, @constants)
+  claim every step in result.1 { @steps.has(step) }
+  claim if @route is some(route) { computes(route, @read_count, @constants, result.1, result.0) }
 
-  var uses = [0; register_count]
-  uses[@result] = 1
-  for step in @steps {
-    for each in step.inputs() { uses[each] += 1 }
-  }
-
-  var addends: List<u8> = [@result], other_steps = List<Step>()
-  for at, step in reverse @steps {
-    invariant is_laid_out(other_steps, @read_count, @constants)
-    invariant every other in other_steps {
-      every n in 0..at { @steps[n].target < other.target }
+  var addends: List<u8> = [@result], steps = copy @steps, is_needed = [false; register_count]
+  for at in reverse 0..@steps.size {
+    invariant at <= steps.size
+      and steps[..at] == @steps[..at]
+      and every step in steps { @steps.has(step) }
+    invariant is_laid_out(steps, @read_count, @constants)
+      and is_complete(steps, @read_count, @constants)
+    invariant every later in at..steps.size {
+      every n in 0..input_count(steps[later].action) { is_needed[steps[later].operands[n]] }
     }
 
+    invariant if @route is some(route) { computes(route, @read_count, @constants, steps, addends) }
+
+    step = steps[at]
     if step.action is :apply(:add)
-        and uses[step.target] == 1
-        and addends.find(step.target) is some(place) {
-      _ = addends.swap_remove(place)
-      addends.extend(step.inputs())
+        and not is_needed[step.target]
+        and addends.find(step.target) is some(place)
+        and not addends[place + 1..].has(step.target) {
+      proof if @route is some(route) {
+        leave_out_addition(
+          route,
+          @read_count,
+          @constants,
+          steps,
+          step,
+          steps.without(at),
+          addends,
+          place,
+        )
+      }
+
+      _ = steps.remove(at)
+      _ = addends.remove(place)
+      addends.extend([step.operands[0], step.operands[1]])
     } else {
-      other_steps.insert(0, step)
+      for each in step.inputs() { is_needed[each] = true }
     }
   }
 
-  (addends, other_steps)
+  (addends, steps)
 }
 
 // Notes whether a trace is a sum, and which of its parts can be rerun alone.
@@ -366,10 +389,15 @@ fn Trace.split(edit self) {
   if addends.size > most_addends { return }
 
   read_count = @read_count
-  @is_sum = other_steps.is_empty() and addends.sorted() == List.filled_by(read_count, at => u8(at))
+  reads = List.filled_by(read_count, at => u8(at))
+  @is_sum = other_steps.is_empty() and addends.sorted() == reads
+  proof if @is_sum and @route is some(route) {
+    only_additions(route, read_count, @constants, addends, reads)
+  }
+
   if addends.size < 2 { return }
 
-  @addends = addends
+  (@addends, @other_steps) = (addends, proof_only(other_steps))
   if @is_sum { return }
 
   // A part is run twice, so it only pays if it's short.
