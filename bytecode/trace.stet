@@ -4,7 +4,7 @@
 // same figures, calls and branches. A trace is what's left of one path through a formula without
 // that. It takes the values of the reads, and gives up if they'd now send the call another way.
 
-part tracing, proofs/addends, proofs/following, proofs/registers
+part tracing, proofs/addends, proofs/following, proofs/parts, proofs/registers
 
 import ./arithmetic { Operator }
 import ./interpreter { Path, too_long }
@@ -65,11 +65,19 @@ type Trace {
     is_laid_out(part.steps, @read_count, @constants)
       and every each in part.reads { each < @read_count }
   }
+  claim every position, part in @parts {
+    part.reads.is_empty() or part.covers(position, @other_steps, @addends, @constants)
+  }
   claim @parts.size == 0 or @parts.size == @read_count
 
 // The steps that work out the one addend that depends on some read, and the reads that they need.
 // If there's no such addend, it has no reads.
-type Part { steps: List<Step> = [], reads: List<u8> = [], addend: u8 = 0 }
+type Part {
+  steps: List<Step> = [],
+  reads: List<u8> = [],
+  addend: u8 = 0,
+  moves: ProofOnly<List<Bool>> = proof_only([]),  // Which registers depend on the read.
+}
 
 type Known { formula: u32, path: Path, trace: TraceId }
 
@@ -127,6 +135,11 @@ pub spec fn Traces.loaded(self, id: TraceId) -> [Value] {
   if count <= @registers_of(id).size { @registers_of(id)[..count] } else { [] }
 }
 
+// Whether a call's addends are small when its reads have these values.
+pub spec fn Traces.has_small_addends(self, id: TraceId, call: Recorded, values: [Value]) -> Bool {
+  Int(id) < @traces.size and @traces[Int(id)].has_small_addends(call, values)
+}
+
 // Returns the trace for a run that took this path and gave a value, or no_trace.
 pub inline fn Traces.find(edit self, program: Program, formula: u32, path: Path) -> TraceId {
   claim if (old self).are_for(program) {
@@ -175,6 +188,12 @@ pub inline fn Traces.run(
     }
   }
 
+  claim if result is not none and @had_small_addends(id) {
+    every call: Recorded {
+      if @is_for(id, call, fetch) { @has_small_addends(id, call, @loaded(id)) }
+    }
+  }
+
   trace = @traces[Int(id)]
   edit registers = @registers[trace.first_register..Int(trace.first_register) + register_count]
   load(edit registers[..trace.read_count])
@@ -190,6 +209,17 @@ pub inline fn Traces.run(
     prove if trace.route is some(route) {
       Run { call, registers }.solves(route, trace.constants, trace.steps)
     }
+  }
+
+  prove every call: Recorded {
+    if trace.route is some(route)
+        and Run { call, registers }.solves(route, trace.constants, trace.steps)
+        and trace.addends.size > 0
+        and are_all_small(trace.addends, registers) {
+      trace.has_small_addends(call, registers[..trace.read_count])
+    }
+  } by {
+    prove trace.shows_small_addends(Run { call, registers }, registers[..trace.read_count])
   }
 
   registers[trace.result]
@@ -213,19 +243,56 @@ pub inline fn Traces.run_part(
   shift: Int,
   value_of: fn(Size) -> Int,
   fetch: fn(Fact) -> Int,
+  on_load: fn(Size),
 ) -> Int? {
+  // If the call's addends were small, then they still are, and its bytecode's value has changed by
+  // just this much.
+  claim if result is some(change) and @route_of(id) is some(route) {
+    every now: Rerun {
+      if @is_for(id, now.call, fetch)
+          and @tells_values(id, position, value_of, now.values)
+          and undone(now.values, position, shift) is some(was)
+          and @has_small_addends(id, now.call, was) {
+        @has_small_addends(id, now.call, now.values)
+          and changes_by(route, now.call, was, now.values, change)
+      }
+    }
+  }
+
   trace = @traces[Int(id)]
   part = try trace.parts.get(position)
   if part.reads.is_empty() { return none }
 
   edit registers = @registers[trace.first_register..Int(trace.first_register) + register_count]
-  for each in part.reads { registers[each] = value_of(each) }
+  for each in part.reads {
+    on_load(each)
+    registers[each] = value_of(each)
+  }
+
   if not run_steps(part.steps, edit registers, fetch) { return none }
   after = registers[part.addend]
   if not is_small(after) { return none }
 
+  spec first_run = registers
   registers[position] -= shift
   if not run_steps(part.steps, edit registers, fetch) { panic("it passed with the old value") }
+  prove every now: Rerun {
+    if trace.route is some(route)
+        and result_of(route, now.call, now.call.values) is not none
+        and tells_facts(fetch, trace.steps, now.call)
+        and now.values.size == trace.read_count
+        and (every each in part.reads { value_of(each) == now.values[each] })
+        and undone(now.values, position, shift) is some(was)
+        and trace.has_small_addends(now.call, was) {
+      trace.has_small_addends(now.call, now.values)
+        and changes_by(route, now.call, was, now.values, after - registers[part.addend])
+    }
+  } by {
+    if undone(now.values, position, shift) is some(was) {
+      part_gives_change(trace, position, now.call, was, now.values, first_run, registers)
+    }
+  }
+
   after - registers[part.addend]
 }
 
@@ -269,8 +336,8 @@ inline fn run_steps(steps: [Step], edit registers: [Int], fetch: fn(Fact) -> Int
       :apply(operator) => arithmetic.apply(operator, a, b)
       :scale(rounding) => arithmetic.scale(a, b, registers[step.operands[2]], rounding)
       :fetch(fact) => :value(fetch(fact))
-      :expect_zero => if a == 0 { continue } else { return false }
-      :expect_nonzero => if a != 0 { continue } else { return false }
+      :expect_zero => if a == 0 { :value(0) } else { return false }
+      :expect_nonzero => if a != 0 { :value(0) } else { return false }
     }
 
     :value(value) = outcome else return false

@@ -71,7 +71,14 @@ fn part_shift(body: Str, path: Path, position: Size, value: Int) -> Int? {
   id = traces.find(with_body(body), 0, path)
   _ = traces.run(id, (edit inputs) => inputs[..read_count(body)].fill(10), _ => 3)
   if not traces.had_small_addends(id) { return none }
-  traces.run_part(id, position, value - 10, at => if at == position { value } else { 10 }, _ => 3)
+  traces.run_part(
+    id,
+    position,
+    value - 10,
+    at => if at == position { value } else { 10 },
+    _ => 3,
+    _ => {},
+  )
 }
 
 fn read_count(body: Str) -> Size { body.count("y") }

@@ -385,6 +385,8 @@ fn Trace.find_addends(self) -> (List<u8>, List<Step>) {
 
 // Notes whether a trace is a sum, and which of its parts can be rerun alone.
 fn Trace.split(edit self) {
+  proved require @parts.size == 0
+
   (addends, other_steps) = @find_addends()
   if addends.size > most_addends { return }
 
@@ -402,31 +404,61 @@ fn Trace.split(edit self) {
 
   // A part is run twice, so it only pays if it's short.
   @parts = List.filled_by(read_count, position => {
-    part = part_for(position, read_count, @addends, other_steps)
+    part = part_for(position, read_count, @addends, other_steps, @constants)
     if 2 * part.steps.size < @steps.size { part } else { Part {} }
   })
 }
 
-fn part_for(position: Size, read_count: Size, addends: [u8], steps: [Step]) -> Part {
-  claim if is_in_order(steps) { is_in_order(result.steps) }
-  claim every step in result.steps { steps.has(step) }
-  claim every each in result.reads { each < read_count }
+fn part_for(
+  position: Size,
+  read_count: Size,
+  addends: [u8],
+  steps: [Step],
+  constants: ProofOnly<List<Value?>>,
+) -> Part {
+  proved require position < read_count
+    and is_laid_out(steps, read_count, constants)
+    and is_complete(steps, read_count, constants)
+  claim is_laid_out(result.steps, read_count, constants)
+    and every each in result.reads { each < read_count }
+  claim result.reads.is_empty() or result.covers(position, steps, addends, constants)
 
   var is_used = [false; register_count]
   is_used[position] = true
-  for step in steps {
+  for at, step in steps {
+    invariant follows_read(is_used, position, steps[..at])
+
     is_used[step.target] = step.inputs().any(each => is_used[each])
   }
 
   [addend] = addends.filter(each => is_used[each]) else return Part {}
 
-  for step in reverse steps {
+  spec moves = is_used
+  for at, step in reverse steps {
+    invariant every each in 0..register_count {
+      if moves[each] { is_used[each] }
+    }
+
+    invariant every later in at..steps.size {
+      if is_used[steps[later].target] { uses_only(steps[later], is_used) }
+    }
+
     if not is_used[step.target] { continue }
     for each in step.inputs() { is_used[each] = true }
   }
 
   reads = List.filled_by(read_count, at => u8(at)).filter(each => is_used[each])
-  Part { steps: steps.filter(step => is_used[step.target]), reads, addend }
+  kept = steps.filter(step => is_used[step.target])
+  prove every each: u8 {
+    if is_used[each] and writes(steps, each) { writes(kept, each) }
+  }
+
+  prove every step in kept { uses_only(step, is_used) }
+  prove every each: u8 {
+    if is_used[each] and each < read_count { reads.has(each) }
+  }
+
+  Part { steps: kept, reads, addend, moves: proof_only(moves) }
 }
 
 fn Step.inputs(self) -> [u8] {

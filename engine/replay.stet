@@ -97,11 +97,9 @@ fn Engine.run_part(edit self, call: CallId, changed: Source, shift: Int) -> Int?
     trace,
     position,
     shift,
-    at => {
-      note_source(edit @footprints, Source(sources[at]))
-      value_of(Source(sources[at]), @states, @figures)
-    },
+    at => value_of(Source(sources[at]), @states, @figures),
     fact => fetch(fact, call, record, @calls, @records),
+    at => note_source(edit @footprints, Source(sources[at])),
   )
 }
 

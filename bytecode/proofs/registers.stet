@@ -16,8 +16,8 @@ spec fn gives(action: Action, a: Value, b: Value, c: Value, value: Value) -> Boo
     :apply(operator) => meaning.applied(operator, a, b) == value
     :scale(rounding) => meaning.scaled(a, b, c, rounding) == value
     :fetch(_) => true
-    :expect_zero => a == 0
-    :expect_nonzero => a != 0
+    :expect_zero => a == 0 and value == 0
+    :expect_nonzero => a != 0 and value == 0
   }
 }
 
