@@ -160,13 +160,7 @@ pub inline fn Traces.is_sum(self, id: TraceId) -> Bool {
   // While its terms are small, such a call's bytecode can't overflow, and gives their exact sum. So
   // a change in one term changes it by just as much.
   claim if result and @route_of(id) is some(route) {
-    every now: Rerun {
-      if result_of(route, now.call, now.call.values) is not none
-          and now.values.size == @traces[Int(id)].read_count
-          and now.values.all(each => is_small_amount(each)) {
-        result_of(route, now.call, now.values) is some(value) and value == now.values.sum()
-      }
-    }
+    adds_up_reads(route, @traces[Int(id)].read_count)
   }
 
   @traces[Int(id)].is_sum
@@ -199,29 +193,7 @@ pub inline fn Traces.run(
   load(edit registers[..trace.read_count])
   if not run_steps(trace.steps, edit registers, fetch) { return none }
 
-  prove every call: Recorded {
-    if trace.route is some(route)
-        and result_of(route, call, call.values) is not none
-        and tells_facts(fetch, trace.steps, call) {
-      result_of(route, call, registers[..trace.read_count]) == registers[trace.result]
-    }
-  } by {
-    prove if trace.route is some(route) {
-      Run { call, registers }.solves(route, trace.constants, trace.steps)
-    }
-  }
-
-  prove every call: Recorded {
-    if trace.route is some(route)
-        and Run { call, registers }.solves(route, trace.constants, trace.steps)
-        and trace.addends.size > 0
-        and are_all_small(trace.addends, registers) {
-      trace.has_small_addends(call, registers[..trace.read_count])
-    }
-  } by {
-    prove trace.shows_small_addends(Run { call, registers }, registers[..trace.read_count])
-  }
-
+  proof run_gives_value(trace, registers, fetch)
   registers[trace.result]
 }
 
@@ -250,7 +222,7 @@ pub inline fn Traces.run_part(
   claim if result is some(change) and @route_of(id) is some(route) {
     every now: Rerun {
       if @is_for(id, now.call, fetch)
-          and @tells_values(id, position, value_of, now.values)
+          and @traces[Int(id)].is_told(position, value_of, now.values)
           and undone(now.values, position, shift) is some(was)
           and @has_small_addends(id, now.call, was) {
         @has_small_addends(id, now.call, now.values)
@@ -276,23 +248,7 @@ pub inline fn Traces.run_part(
   spec first_run = registers
   registers[position] -= shift
   if not run_steps(part.steps, edit registers, fetch) { panic("it passed with the old value") }
-  prove every now: Rerun {
-    if trace.route is some(route)
-        and result_of(route, now.call, now.call.values) is not none
-        and tells_facts(fetch, trace.steps, now.call)
-        and now.values.size == trace.read_count
-        and (every each in part.reads { value_of(each) == now.values[each] })
-        and undone(now.values, position, shift) is some(was)
-        and trace.has_small_addends(now.call, was) {
-      trace.has_small_addends(now.call, now.values)
-        and changes_by(route, now.call, was, now.values, after - registers[part.addend])
-    }
-  } by {
-    if undone(now.values, position, shift) is some(was) {
-      part_gives_change(trace, position, now.call, was, now.values, first_run, registers)
-    }
-  }
-
+  proof runs_give_change(trace, position, shift, value_of, fetch, first_run, registers)
   after - registers[part.addend]
 }
 
@@ -314,22 +270,14 @@ inline fn run_steps(steps: [Step], edit registers: [Int], fetch: fn(Fact) -> Int
   require registers.size == register_count
   proved require is_in_order(steps)
   claim every at in 0..register_count { writes(steps, at) or registers[at] == (old registers)[at] }
-  claim if result {
-    every step in steps {
-      holds(step, registers)
-        and if step.action is :fetch(fact) { registers[step.target] == fetch(fact) }
-    }
-  }
+  claim if result { have_run(steps, registers, fetch) }
 
   for done, step in steps {
     invariant every at in 0..register_count {
       writes(steps, at) or registers[at] == (old registers)[at]
     }
 
-    invariant every n in 0..done {
-      holds(steps[n], registers)
-        and if steps[n].action is :fetch(fact) { registers[steps[n].target] == fetch(fact) }
-    }
+    invariant have_run(steps[..done], registers, fetch)
 
     (a, b) = (registers[step.operands[0]], registers[step.operands[1]])
     outcome: arithmetic.Outcome = match step.action {

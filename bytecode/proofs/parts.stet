@@ -190,15 +190,49 @@ spec fn undone(values: [Value], position: Int, shift: Int) -> [Value]? {
 }
 
 // Whether `value_of` gives these values for the reads that a part uses.
-spec fn Traces.tells_values(
-  self,
-  id: TraceId,
-  position: Int,
-  value_of: fn(Size) -> Int,
-  values: [Value],
-) -> Bool {
-  @traces.get(Int(id)) is some(trace)
-    and values.size == trace.read_count
-    and trace.parts.get(position) is some(part)
+spec fn Trace.is_told(self, position: Int, value_of: fn(Size) -> Int, values: [Value]) -> Bool {
+  values.size == @read_count
+    and @parts.get(position) is some(part)
     and every each in part.reads { value_of(each) == values[each] }
+}
+
+// The same, for the two runs that run_part makes.
+proof fn runs_give_change(
+  trace: Trace,
+  position: Int,
+  shift: Int,
+  value_of: fn(Size) -> Int,
+  fetch: fn(Fact) -> Int,
+  after: [Value],
+  before: [Value],
+) {
+  require 0 <= position < trace.parts.size and trace.parts[position].reads.size > 0
+
+  spec part = trace.parts[position]
+
+  require after.size == register_count and before.size == register_count
+  require have_run(part.steps, after, fetch) and has_constants(trace.constants, after, 0)
+  require have_run(part.steps, before, fetch) and has_constants(trace.constants, before, 0)
+  require every each in part.reads {
+    after[each] == value_of(each)
+      and before[each] == after[each] - (if each == position { shift } else { 0 })
+  }
+
+  require is_small_amount(after[part.addend])
+
+  claim every now: Rerun {
+    if trace.route is some(route)
+        and result_of(route, now.call, now.call.values) is not none
+        and tells_facts(fetch, trace.steps, now.call)
+        and trace.is_told(position, value_of, now.values)
+        and undone(now.values, position, shift) is some(was)
+        and trace.has_small_addends(now.call, was) {
+      trace.has_small_addends(now.call, now.values)
+        and changes_by(route, now.call, was, now.values, after[part.addend] - before[part.addend])
+    }
+  } by {
+    if undone(now.values, position, shift) is some(was) {
+      part_gives_change(trace, position, now.call, was, now.values, after, before)
+    }
+  }
 }

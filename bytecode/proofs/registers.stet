@@ -60,6 +60,37 @@ spec fn tells_facts(fetch: fn(Fact) -> Int, steps: [Step], call: Recorded) -> Bo
   }
 }
 
+spec fn have_run(steps: [Step], registers: [Value], fetch: fn(Fact) -> Int) -> Bool {
+  every step in steps {
+    holds(step, registers)
+      and if step.action is :fetch(fact) { registers[step.target] == fetch(fact) }
+  }
+}
+
+// What a whole run shows about any call whose facts it was given.
+proof fn run_gives_value(trace: Trace, registers: [Value], fetch: fn(Fact) -> Int) {
+  require registers.size == register_count and has_constants(trace.constants, registers, 0)
+  require have_run(trace.steps, registers, fetch)
+
+  spec values = registers[..trace.read_count]
+  claim every call: Recorded {
+    if trace.route is some(route)
+        and result_of(route, call, call.values) is not none
+        and tells_facts(fetch, trace.steps, call) {
+      result_of(route, call, values) == registers[trace.result]
+        and if trace.addends.size > 0 and are_all_small(trace.addends, registers) {
+          trace.has_small_addends(call, values)
+        }
+    }
+  } by {
+    run = Run { call, registers }
+    prove if trace.route is some(route) { run.solves(route, trace.constants, trace.steps) }
+    prove if trace.addends.size > 0 and are_all_small(trace.addends, registers) {
+      trace.shows_small_addends(run, values)
+    }
+  }
+}
+
 spec fn is_trace_of(traces: [Trace], id: TraceId, formula: u32, path: Path) -> Bool {
   id == no_trace
     or (Int(id) < traces.size
