@@ -13,6 +13,17 @@ pub data Change { total: Size, before: Outcome, after: Outcome }
 // changes nothing.
 pub fn Engine.amend(edit self, table_number: Size, figure: Size, value: Int) -> List<Change>
     fails Runaway {
+  // No other figure is touched, and a refusal puts this one back.
+  claim @figures == if succeeds { (old @figures).with_item_at(figure, value) } else { old @figures }
+  claim @totals == old @totals and identical(@program, old @program)
+
+  // What's reported is in order, and has really changed. Nothing is left for the next amendment.
+  claim if succeeds {
+    result.map(change => change.total).is_sorted() and are_real(result)
+  }
+
+  claim if old @changes.is_empty() { @changes.is_empty() }
+
   @work = Work {}
   if @totals.is_empty() {
     @figures[figure] = value
@@ -40,6 +51,8 @@ pub fn Engine.amend(edit self, table_number: Size, figure: Size, value: Int) -> 
 }
 
 fn Engine.propagate(edit self, figure: Size, value: Int, is_undo: Bool) fails Runaway {
+  proved require is_undo or @figures.get(figure) != value
+
   // An undo needs no limit, since that calculation has ended before.
   @allowance = if is_undo { Int.max_value() } else { @max_new_calls }
   @rank_step = 1
@@ -84,6 +97,12 @@ fn Engine.propagate(edit self, figure: Size, value: Int, is_undo: Bool) fails Ru
 }
 
 inline fn Engine.report_change(edit self, call: CallId, before: Outcome) {
+  proved require Int(call) < @states.size and not @state(call).has_outcome(before)
+
   total = @state(call).total_number() else return
   @changes.push(Change { total, before, after: @outcome(call) })
+}
+
+spec fn are_real(changes: [Change]) -> Bool {
+  every change in changes { change.before != change.after }
 }

@@ -12,7 +12,7 @@ import ./pool { Block }
 import ./queue { Marked, Queue, nothing_marked }
 import ./readers { ReaderLists, Readers, no_readers }
 import ./records { Record, Records, Source, empty_record, no_source }
-import ./states { CallState, Flags, Rank, dropped, stale, suspect, top_rank, unrun }
+import ./states { CallState, Flags, Rank, differ_only_in, dropped, stale, suspect, top_rank, unrun }
 import ./states {
   active, confirmed, faulted, needed, gates_outdated, small_addends, small_sum, tallied, watched,
 }
@@ -79,6 +79,8 @@ pub type Engine {
   tallies: [Tally; tally_count] = [Tally {}; tally_count],
   changes: List<Change> = [],
 }
+  claim are_real(@changes)
+  claim @figures.size == @program.figure_count
 
 pub fn Engine.new(take program: Program, max_new_calls: Size) -> Engine {
   figures = List.filled(program.figure_count, 0)
@@ -90,6 +92,9 @@ pub fn Engine.new(take program: Program, max_new_calls: Size) -> Engine {
 
 // Makes a call a total, if it isn't one already, and returns that total's number.
 pub fn Engine.watch(edit self, formula: u32, arguments: [Int]) -> Size fails Runaway {
+  claim @figures == old @figures
+  claim if fails { @totals == old @totals } else { (old @totals).is_prefix_of(@totals) }
+
   @work = Work {}
   @allowance = @max_new_calls
 
@@ -160,9 +165,13 @@ fn Engine.unlink(edit self, source: Source, reader: CallId) {
 
 // Replaces a call's record with new_reads[first_read..], which have been linked already.
 inline fn Engine.replace_record(edit self, call: CallId, first_read: Size) {
+  claim differ_only_in(gates_outdated, old @states, @states)
+
   previous = @state(call).record
   var at = 0
   while @records.get(previous, at) is some(source) {
+    invariant differ_only_in(gates_outdated, old @states, @states)
+
     if @new_reads.get(first_read + at) != source { @unlink(source, call) }
     at += 1
   }

@@ -221,6 +221,25 @@ inline fn Engine.finish_first_run(edit self, frame: Frame, outcome: Outcome) {
 }
 
 fn Engine.finish_rerun(edit self, call: CallId, first_read: Size, outcome: Outcome) {
+  spec was = old @states[Int(call)]
+  claim @state(call).has_outcome(outcome)
+
+  // If the result is the same, no caller is marked on its account, and nothing is reported.
+  claim if was.has_outcome(outcome) {
+    identical(@frontier, old @frontier)
+      and @changes == old @changes
+      and differ_only_in(gates_outdated, old @states, @states)
+  }
+
+  // If it isn't, and the call is a total, that's reported.
+  claim if not was.has_outcome(outcome) and was.total_number() is some(total) {
+    @changes.size == old @changes.size + 1
+      and @changes.last() is some(change)
+      and change.total == total
+      and was.has_outcome(change.before)
+      and change.after == outcome
+  }
+
   @replace_record(call, first_read)
   @work.rerun += 1
   before = @outcome(call)

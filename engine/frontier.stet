@@ -80,10 +80,14 @@ fn Engine.spread_lowest(edit self) {
 
 // Marks the readers of something that now has this outcome.
 fn Engine.mark_stale(edit self, readers: Readers, outcome: Outcome) {
+  claim differ_only_in(stale | tallied | small_sum, old @states, @states)
+
   @mark_readers(readers, stale)
   if outcome is :value(amount) and is_small(amount) { return }
 
   @reader_lists.each(readers, reader => {
+    invariant differ_only_in(stale | tallied | small_sum, old @states, @states)
+
     edit state = @states[Int(reader)]
     state.clear(small_sum)
     if outcome is :fault(_) { state.trace = no_trace }
@@ -92,7 +96,11 @@ fn Engine.mark_stale(edit self, readers: Readers, outcome: Outcome) {
 
 // Marks each of these readers as stale or as suspect.
 fn Engine.mark_readers(edit self, readers: Readers, mark: Flags) {
+  claim differ_only_in(mark | tallied, old @states, @states)
+
   @reader_lists.each(readers, reader => {
+    invariant differ_only_in(mark | tallied, old @states, @states)
+
     add_mark(edit @states[Int(reader)], reader, mark, edit @frontier, edit @work)
   })
 }

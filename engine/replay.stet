@@ -105,6 +105,13 @@ fn Engine.run_part(edit self, call: CallId, changed: Source, shift: Int) -> Int?
 
 // Returns a call's new amount, from all of its reads.
 fn Engine.run_trace(edit self, call: CallId) -> Int? {
+  // Its flag can't outlast the small addends that run_part relies on.
+  claim if result is not none
+      and not (old self).state(call).has(small_sum)
+      and @state(call).has(small_addends) {
+    @traces.had_small_addends(@state(call).trace)
+  }
+
   if @footprints.is_learning() { @note_reads(call) }
   CallState { record, trace, flags, .. } = @state(call)
   if flags & small_sum != 0 {
@@ -138,6 +145,8 @@ inline fn Engine.pass_on(
   after: Int,
   is_only: Bool,
 ) -> Next {
+  proved require before != after  // So a result that's the same marks nothing.
+
   if not are_small(before, after) {
     @mark_stale(readers, :value(after))
     return no_next
@@ -193,9 +202,19 @@ inline fn shift_sums(
   below: Rank,
   edit work: Work,
 ) -> (Source, Readers) {
+  proved require required == small_sum or required == small_sum | needed
+
+  // It never changes a total, which would go unreported. Any other sum moves by just the shift, and
+  // stays small, as the sum above it needs.
+  claim if ranks_rise(old states) { are_shifted(old states, states, shift) }
+
   tested = required | unrun | suspect | stale | watched
   var changed = source, above = readers, count: u32 = 0, already_marked: u32 = 0
   while above.only() is some(call) {
+    invariant if ranks_rise(old states) {
+      are_shifted(old states, states, shift) and are_untouched_from(above, old states, states)
+    }
+
     edit state = states[Int(call)]
     if state.flags & tested != required or state.rank >= below { break }
     amount = state.amount + shift
@@ -252,4 +271,35 @@ fn fetch(fact: Fact, call: CallId, record: Record, calls: CallTable, records: Re
 
 inline fn source_at(records: Records, record: Record, position: Size) -> Source {
   records.get(record, position) else panic("the record has that read")
+}
+
+// Whether each call is ranked below its reader, if it has just one and the ranks haven't run out.
+spec fn ranks_rise(states: [CallState]) -> Bool {
+  every state in states {
+    if state.readers.only() is some(call) and states.get(Int(call)) is some(reader) {
+      state.rank < reader.rank or reader.rank == top_rank
+    }
+  }
+}
+
+spec fn are_shifted(was: [CallState], now: [CallState], shift: Int) -> Bool {
+  was.size == now.size and every id in 0..now.size {
+    now[id] == was[id]
+      or (was[id].has(small_sum)
+        and not was[id].has(watched | unrun | suspect | stale)
+        and is_small(was[id].amount)
+        and is_small(now[id].amount)
+        and now[id].amount == was[id].amount + shift
+        and now[id] == CallState { ..was[id], amount: now[id].amount })
+  }
+}
+
+spec fn are_untouched_from(readers: Readers, was: [CallState], now: [CallState]) -> Bool {
+  if readers.only() is some(call)
+      and was.get(Int(call)) is some(reader)
+      and reader.rank < top_rank {
+    every id in 0..min(was.size, now.size) { was[id].rank < reader.rank or now[id] == was[id] }
+  } else {
+    true
+  }
 }

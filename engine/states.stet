@@ -73,7 +73,25 @@ pub fn CallState.make_total(edit self, number: Size) {
   @gate = u32(number)
 }
 
+pub spec fn CallState.has_outcome(self, outcome: Outcome) -> Bool {
+  match outcome {
+    :value(amount) => not @has(faulted) and @amount == amount
+    :fault(fault) => @has(faulted) and @amount == Int(fault)
+  }
+}
+
+// Whether these calls have the same amounts and gates, and the same flags apart from these.
+pub spec fn differ_only_in(flags: Flags, was: [CallState], now: [CallState]) -> Bool {
+  was.size == now.size and every id in 0..now.size {
+    now[id].amount == was[id].amount
+      and now[id].gate == was[id].gate
+      and now[id].flags & ~flags == was[id].flags & ~flags
+  }
+}
+
 pub inline fn CallState.outcome(self) -> Outcome {
+  claim every outcome: Outcome { @has_outcome(outcome) == (outcome == result) }
+
   if @has(faulted) { :fault(Fault.all[@amount]) } else { :value(@amount) }
 }
 
