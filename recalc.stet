@@ -64,7 +64,23 @@ pub fn Machine.watch(edit self, formula: Str, arguments: [Int]) -> Size fails Un
 // changes nothing. Until something is watched this calculates nothing, so use it to load figures.
 pub fn Machine.amend(edit self, figure: Str, indexes: [Int], value: Int) -> List<Change>
     fails Unknown | Runaway {
+  // It sets just the figure that's named, and a failure sets none.
+  claim every name: Text, at: List<Int> {
+    if (old self).figure(name, at) returns before and @figure(name, at) returns after {
+      after == if succeeds and name == figure and at == indexes { value } else { before }
+    }
+  }
+
   (number, position) = @locate(figure, indexes)
+  prove every other: Size, at: List<Int> {
+    if other < @engine.program.tables.size
+        and @engine.program.locate(other, at) returns some(found) {
+      (found == position) == (other == number and at == indexes)
+    }
+  } by {
+    bytecode.positions_differ(@engine.program, number, indexes, other, at)
+  }
+
   @last_table = number
   @engine.amend(number, position, value)
 }

@@ -138,9 +138,12 @@ pub spec fn shape_of(program: Program, number: u32) -> [Size] {
 pub spec fn is_figure(program: Program, number: u32, found: Read) -> Bool {
   shape = shape_of(program, number)
   number < program.tables.size
-    and found.operands.size == shape.size
-    and (every n in 0..shape.size { 0 <= found.operands[n] < shape[n] })
+    and is_in_table(shape, found.operands)
     and found.position == program.table_start(number) + offset_of(shape, found.operands, shape.size)
+}
+
+pub spec fn is_in_table(shape: [Size], indexes: [Value]) -> Bool {
+  indexes.size == shape.size and every n in 0..shape.size { 0 <= indexes[n] < shape[n] }
 }
 
 // Returns a figure's place in its table, going by its first n indexes.

@@ -1,8 +1,11 @@
 // Bytecode, and the checks that it has to pass before it can run.
 
+part proofs/positions
+
 import ./arithmetic { Operator }
 import ./bounds { Bounds }
 import ./lowering { Instruction }
+import ./meaning { Value, is_in_table, offset_of }
 
 // An instruction for a stack machine. A call's stack starts with its arguments, and has to end with
 // one more value, which is its result.
@@ -65,7 +68,8 @@ pub type Program {
   instructions: List<List<Instruction>>,
   names: Map<Text, Meaning>,
 }
-  claim @table_starts.size == @tables.size
+  claim @table_starts.size == @tables.size and are_apart(@tables, @table_starts, @figure_count)
+  claim are_named(@tables, @tables.size, @names)
   claim @stack_sizes.size == @formulas.size and @instructions.size == @formulas.size
   claim every n in 0..@formulas.size {
     Bounds { slot_count: @stack_sizes[n], figure_count: @figure_count }.hold(
@@ -79,6 +83,9 @@ pub fn Program.new(take tables: List<Table>, take formulas: List<Formula>) -> Pr
     fails InvalidProgram {
   var names = Map<Text, Meaning>(), table_starts = List<Size>(), figure_count = 0
   for position, declared in tables {
+    invariant table_starts.size == position and are_apart(tables, table_starts, figure_count)
+    invariant are_named(tables, position, names)
+
     define(edit names, declared.name, :table(position))
     table_starts.push(figure_count)
     figure_count += figures_in(declared.shape) else fail InvalidProgram.too_many_figures
@@ -87,6 +94,7 @@ pub fn Program.new(take tables: List<Table>, take formulas: List<Formula>) -> Pr
 
   var stack_sizes = List<Size>(), instructions = List<List<Instruction>>()
   for position, formula in formulas {
+    invariant are_named(tables, tables.size, names)
     invariant stack_sizes.size == position and instructions.size == position
     invariant every n in 0..position {
       Bounds { slot_count: stack_sizes[n], figure_count }.hold(instructions[n], formulas)
@@ -128,11 +136,20 @@ pub fn Program.stack_size(self, formula: Size) -> Size { @stack_sizes[formula] }
 // Returns a figure's position among all the program's figures, or none if the indexes aren't in
 // the table.
 pub inline fn Program.locate(self, table_number: Size, indexes: [Int]) -> Size? {
+  claim if result is some(position) {
+    is_in_table(@tables[table_number].shape, indexes)
+      and position
+        == @table_starts[table_number]
+          + offset_of(@tables[table_number].shape, indexes, indexes.size)
+  }
+
   shape = @tables[table_number].shape
   if indexes.size != shape.size { return none }
 
   var offset = 0
   for dimension, size in shape {
+    invariant offset == offset_of(shape, indexes, dimension)
+
     if not 0 <= indexes[dimension] < size { return none }
 
     // Only a table with an empty dimension can overflow here, and that one has no figures.
@@ -149,10 +166,17 @@ fn define(edit names: Map<Text, Meaning>, name: Str, meaning: Meaning) {
 
 // Returns none if there are more than max_figures.
 pub fn figures_in(shape: [Size]) -> Size? {
-  if shape.has(0) { return 0 }
+  claim if result is some(count) { count == count_of(shape, shape.size) }
+
+  if shape.has(0) {
+    proof empty_dimension(shape, shape.size)
+    return 0
+  }
 
   var count = 1
-  for size in shape {
+  for at, size in shape {
+    invariant count == count_of(shape, at)
+
     count = try count.checked_mul(size)
     if count > max_figures { return none }
   }
