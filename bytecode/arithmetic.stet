@@ -93,7 +93,6 @@ fn plain_scale(amount: Int, numerator: Int, denominator: Int, rounding: Round) -
 
   if denominator == 0 { return :fault(:division_by_zero) }
   if denominator > 0 and amount.mul_div(numerator, denominator, rounding) is some(share) {
-    prove share == rounded(amount * numerator, denominator, rounding) by { cases rounding }
     return :value(share)
   }
 
@@ -101,14 +100,13 @@ fn plain_scale(amount: Int, numerator: Int, denominator: Int, rounding: Round) -
   (product, divisor) = (i128(amount) * numerator, i128(denominator))
   (top, bottom) = if divisor < 0 { (-product, -divisor) } else { (product, divisor) }
   quotient = top.div_round(bottom, rounding) else never
-  prove quotient == rounded(top, bottom, rounding) by { cases rounding }
   or_overflow(Int.of(quotient))
 }
 
 // This has no branch on the amount, since its sign and its remainder can't be predicted.
 inline fn divide_and_round(amount: Int, divisor: Int, rounding: Round) -> Int {
   require divisor > 0
-  claim result == rounded(amount, divisor, rounding) by { cases rounding }
+  claim result == rounded(amount, divisor, rounding)
 
   (quotient, remainder) = (amount / divisor, amount % divisor)
   sign = Int(remainder > 0) - Int(remainder < 0)

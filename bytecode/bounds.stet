@@ -49,9 +49,7 @@ fn count_positions(indexes: [(Operand, Size)]) -> Size? {
   }
 
   var count: Size = 1
-  for at, (_, limit) in indexes {
-    invariant count == span(indexes, at) and every n in 0..=at { span(indexes, n) <= max_figures }
-
+  for (_, limit) in indexes {
     product = try count.checked_mul(limit)
     if product > max_figures { return none }
     count = product

@@ -83,7 +83,6 @@ pub fn Program.new(take tables: List<Table>, take formulas: List<Formula>) -> Pr
     fails InvalidProgram {
   var names = Map<Text, Meaning>(), table_starts = List<Size>(), figure_count = 0
   for position, declared in tables {
-    invariant table_starts.size == position and are_apart(tables, table_starts, figure_count)
     invariant are_named(tables, position, names)
 
     define(edit names, declared.name, :table(position))
@@ -96,9 +95,6 @@ pub fn Program.new(take tables: List<Table>, take formulas: List<Formula>) -> Pr
   for position, formula in formulas {
     invariant are_named(tables, tables.size, names)
     invariant stack_sizes.size == position and instructions.size == position
-    invariant every n in 0..position {
-      Bounds { slot_count: stack_sizes[n], figure_count }.hold(instructions[n], formulas)
-    }
 
     define(edit names, formula.name, :formula(position))
     depths = check_code(formula, tables, formulas)
@@ -148,8 +144,6 @@ pub inline fn Program.locate(self, table_number: Size, indexes: [Int]) -> Size? 
 
   var offset = 0
   for dimension, size in shape {
-    invariant offset == offset_of(shape, indexes, dimension)
-
     if not 0 <= indexes[dimension] < size { return none }
 
     // Only a table with an empty dimension can overflow here, and that one has no figures.
@@ -174,9 +168,7 @@ pub fn figures_in(shape: [Size]) -> Size? {
   }
 
   var count = 1
-  for at, size in shape {
-    invariant count == count_of(shape, at)
-
+  for size in shape {
     count = try count.checked_mul(size)
     if count > max_figures { return none }
   }

@@ -273,10 +273,6 @@ inline fn run_steps(steps: [Step], edit registers: [Int], fetch: fn(Fact) -> Int
   claim if result { have_run(steps, registers, fetch) }
 
   for done, step in steps {
-    invariant every at in 0..register_count {
-      writes(steps, at) or registers[at] == (old registers)[at]
-    }
-
     invariant have_run(steps[..done], registers, fetch)
 
     (a, b) = (registers[step.operands[0]], registers[step.operands[1]])

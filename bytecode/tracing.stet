@@ -63,17 +63,11 @@ fn follow(program: Program, number: u32, path: Path) -> Draft? {
       :drop_under(count) => stack.remove_range(stack.size - 1 - count, stack.size - 1)
     }
 
+    spec reached = (at, draft.read_count, choices_left)
     prove draft.extends(earlier)
     prove every scene: Scene {
       if draft.suits(route, scene) {
-        are_in_step(
-          route,
-          scene,
-          count + 1,
-          draft.varies,
-          stack,
-          (at, draft.read_count, choices_left),
-        )
+        are_in_step(route, scene, count + 1, draft.varies, stack, reached)
       }
     } by {
       prove are_in_step(route, scene, count, earlier.varies, was_stack, place)
@@ -163,7 +157,6 @@ fn Draft.read_call(edit self, arguments: [Size]) -> Size? {
 
   position = try u8.of(@read_count)
   for at, argument in arguments {
-    invariant @extends(old self) and @read_count == position
     invariant every scene: Scene {
       if @allows(scene) and scene.call.reads.get(position) is some(made) {
         @pins(arguments, made.operands, scene, 0, at)
@@ -196,7 +189,6 @@ fn Draft.read_figure(edit self, program: Program, table_number: u32, indexes: [S
   figure = @step(:fetch(:figure_position(position)), [])
   var offset = @apply_constant(:subtract, figure, program.table_start(table_number))
   for dimension, size in reverse program.tables[table_number].shape {
-    invariant @extends(old self) and @read_count == position and offset < @terms.size
     invariant every scene: Scene {
       if @allows(scene)
           and scene.call.reads.get(position) is some(made)
@@ -228,13 +220,6 @@ fn Draft.kept_terms(self) -> List<Bool> {
   var is_kept = copy @varies
   is_kept[@result] = true
   for at, term in reverse @terms {
-    invariant is_kept.size == @terms.size and is_kept[@result]
-    invariant every each in 0..@terms.size {
-      if @varies[each] { is_kept[each] }
-    }
-
-    invariant every each in at..@terms.size { keeps_operands(@terms[each], each, is_kept) }
-
     if is_kept[at] and term is :step(_, operands) {
       for operand in operands { is_kept[operand] = true }
     }
@@ -285,12 +270,8 @@ fn Draft.to_trace(
   spec var constants: [Value?] = range_list(0, read_count).map(_ => none)
   for at, term in @terms {
     invariant values.size == constants.size and has_constants(constants, values, 0)
-    invariant is_laid_out(steps, read_count, constants)
-    invariant every each in read_count..constants.size {
-      constants[each] is not none or writes(steps, each)
-    }
 
-    invariant register_of.size == @terms.size
+    // Each term that's kept becomes the same equation between registers.
     invariant every earlier in 0..at {
       if is_kept[earlier] {
         is_placed(@terms[earlier], register_of[earlier], register_of, steps, constants)
@@ -343,15 +324,13 @@ fn Trace.find_addends(self) -> (List<u8>, List<Step>) {
 
   var addends: List<u8> = [@result], steps = copy @steps, is_needed = [false; register_count]
   for at in reverse 0..@steps.size {
-    invariant at <= steps.size
-      and steps[..at] == @steps[..at]
-      and every step in steps { @steps.has(step) }
     invariant is_laid_out(steps, @read_count, @constants)
       and is_complete(steps, @read_count, @constants)
     invariant every later in at..steps.size {
       every n in 0..input_count(steps[later].action) { is_needed[steps[later].operands[n]] }
     }
 
+    // What's left of the steps, and the addends, still give the bytecode's value.
     invariant if @route is some(route) { computes(route, @read_count, @constants, steps, addends) }
 
     step = steps[at]

@@ -140,8 +140,6 @@ proof fn only_additions(
     prove registers[..read_count] == now.values
     prove Run { call: now.call, registers }.solves(route, constants, [])
     small_addends_fit(addends, registers)
-    permutation_sum(addends, reads, each => at_register(registers, each))
-    total_of_reads(reads, registers, read_count)
   }
 }
 
@@ -153,12 +151,4 @@ spec fn starting_value(values: [Value], constants: [Value?], at: Int) -> Value {
   } else {
     0
   }
-}
-
-proof fn total_of_reads(reads: [u8], registers: [Value], count: Int) {
-  require 0 <= count <= reads.size <= registers.size
-    and every at in 0..reads.size { reads[at] == at }
-  claim total(reads[..count], registers) == registers[..count].sum()
-
-  if count > 0 { total_of_reads(reads, registers, count - 1) }
 }

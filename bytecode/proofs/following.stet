@@ -241,13 +241,7 @@ proof fn trace_computes(
     }
 
     prove every at in 0..is_kept.size {
-      if is_kept[at] { scene.amount(at) == run.registers[register_of[at]] }
-    }
-
-    prove every at in 0..is_kept.size {
       is_right(draft.terms[at], draft.varies[at], scene.amount(at), scene)
     }
-
-    prove draft.allows(scene)
   }
 }
