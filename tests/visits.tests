@@ -106,8 +106,9 @@ test "if no branch moves, only the reruns and one chain of callers from each are
 }
 
 // Where branches move, what's visited depends on the machine's history. So this adds it up over
-// fixed programs, and allows only about 2% more than it takes today.
-test "moving branches costs no more visits than it used to" {
+// fixed programs, and allows it to move by 1%. A count that falls may have stopped counting
+// something.
+test "moving branches costs as many visits as it used to" {
   set_time_limit(120s)
   var rng = random.new(1), sum = Work {}
   for _ in 0..1000 {
@@ -129,5 +130,9 @@ test "moving branches costs no more visits than it used to" {
   }
 
   expect sum.rerun == 213_138
-  expect sum.marked < 257_000 and sum.checked < 3180 and sum.searched < 176_000
+  expect is_near(sum.marked, 251_737)
+    and is_near(sum.checked, 3112)
+    and is_near(sum.searched, 172_615)
 }
+
+fn is_near(count: Int, expected: Int) -> Bool { (count - expected).abs() * 100 <= expected }
