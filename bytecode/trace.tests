@@ -7,13 +7,28 @@ fn with_body(body: Str) -> Program {
   }
 }
 
+// The engine only asks for a path that a call has taken, and never runs no_trace.
+fn Traces.of_body(edit self, body: Str, path: Path) -> TraceId {
+  checked = with_body(body)
+  if checked.formulas[0].code.count(op => op is :skip_if_zero(_)) >= path.bit_width() {
+    panic("the path is too short for this body")
+  }
+
+  id = @find(checked, 0, path)
+  if id == no_trace { panic("this body has no trace") }
+  id
+}
+
 // Runs the trace of a path as if a were 3, each figure were x[2, 1], and each call were g(7).
 fn rerun(body: Str, path: Path, values: List<Int>) -> Int? {
   var traces = Traces()
-  id = traces.find(with_body(body), 0, path)
+  id = traces.of_body(body, path)
   traces.run(
     id,
-    (edit inputs) => inputs[..values.size].copy_from(values),
+    (edit inputs) => {
+      if inputs.size != values.size { panic("this body makes {inputs.size} reads") }
+      inputs.copy_from(values)
+    },
     fact => match fact {
       :argument(_) => 3
       :figure_position(_) => 12
@@ -47,7 +62,7 @@ test are_small {
 
 fn is_sum(body: Str) -> Bool {
   var traces = Traces()
-  id = traces.find(with_body(body), 0, 0b1)
+  id = traces.of_body(body, 0b1)
   traces.is_sum(id)
 }
 
@@ -68,8 +83,8 @@ test is_sum {
 // Runs a trace with every read as 10, and then one part of it with this read at a new value.
 fn part_shift(body: Str, path: Path, position: Size, value: Int) -> Int? {
   var traces = Traces()
-  id = traces.find(with_body(body), 0, path)
-  _ = traces.run(id, (edit inputs) => inputs[..read_count(body)].fill(10), _ => 3)
+  id = traces.of_body(body, path)
+  _ = traces.run(id, (edit inputs) => inputs.fill(10), _ => 3)
   if not traces.had_small_addends(id) { return none }
   traces.run_part(
     id,
@@ -80,8 +95,6 @@ fn part_shift(body: Str, path: Path, position: Size, value: Int) -> Int? {
     _ => {},
   )
 }
-
-fn read_count(body: Str) -> Size { body.count("y") }
 
 test part_shift {
   "y * y + y * a + y * 2", 0b1, 1, 12                              => 20
@@ -116,4 +129,21 @@ test "a path gets no trace if it's too long, or one of too many" {
   branching = with_body("(if y then 1 else 2) + ".repeat(10) + "0")
   traced = List.filled_by(1024, n => traces.find(branching, 0, u64(1024 + n)) != no_trace)
   expect traced.count(each => each) == most_paths_in_formula - 1
+}
+
+test "nor if there are too many in the whole program" {
+  body = "(if y then 1 else 2) + ".repeat(9) + "0"
+  source = List.filled_by(41, n => "formula f{n}() = {body}").join("\n")
+  (checked, count) = (compiler.compile("figure y {source}"), most_paths_in_formula)
+  var traces = Traces()
+  for n in 0..41 * count {
+    id = traces.find(checked, u32(n / count), u64(512 + n % count))
+    expect (id == no_trace) == (n >= most_paths)
+  }
+
+  // The first and the last still work.
+  for formula in [0, 39] {
+    id = traces.find(checked, u32(formula), 512)
+    expect traces.run(id, (edit inputs) => inputs.fill(1), _ => 0) == 9
+  }
 }
