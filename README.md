@@ -66,7 +66,7 @@ Every value is a signed 64-bit whole number, so keep money in its smallest unit.
 
 It marks and checks only calls that depend on the figure, and runs only those that are stale or new. Stale calls are taken in about the order that they first ran, and one is only rerun once it's certain that a fresh calculation would make it. Two shortcuts usually show that without marking everything above it:
 
-- Where all the changes meet in one call and its result is the same, nothing above it is visited.
+- Where a change passes from one call to the next and stops, nothing above it is visited. Where several meet in one call and cancel out, a few hundred calls above it may be.
 - Otherwise the machine follows one chain of callers up to a total. So a tax rate that stays the same costs nothing for the calls that use it, even if it's handed down a tree. If a branch has moved the rate's first use, the machine searches for that, and gives up after a few steps for each call that it would have had to mark.
 
 A call that still reads the same things is rerun from a trace, which leaves out all that only depends on its arguments. A sum usually just redoes the term that changed. Any other call is rerun as a whole, so use `sum` and not one formula with thousands of terms.

@@ -57,6 +57,19 @@ test "a call that gives the same result costs nothing, however much depends on i
   expect machine.amend("loss", [], 2).is_empty() and effort(machine) == 2
 }
 
+test "changes that cancel out cost only a bounded search, however much depends on them" {
+  var machine = Machine(compile("""
+    figure loan
+    formula owed() = loan
+    formula lent() = loan * 1
+    formula net() = lent() - owed()
+    formula brought_forward(year) = if year == 0 then net() else brought_forward(year - 1) + 1
+    """))
+  _ = machine.watch("brought_forward", [each(1000, 10_000)])
+  expect machine.amend("loan", [], 2).is_empty()
+  expect machine.work() == recalc.Work { rerun: 3, marked: 3, searched: 258 }
+}
+
 // Each company's sales go into its own tax, and also into a rate that every company uses.
 const shared_rate = """
   figure sales[3000]
