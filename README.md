@@ -85,18 +85,37 @@ Its peak memory is about 75 MB. A machine sets aside 12 bytes for each declared 
 
 ## What's proved and what's tested
 
-**Proved,** in bytecode/arithmetic.stet:
-- Adding, subtracting and multiplying give the exact answer if it fits, and an overflow if it doesn't.
-- Dividing by a positive number always works, and rounds down. `/` and `%` report a division by zero exactly when there is one.
-- With a positive denominator, a value from `scale` is less than one unit from the exact one. Taking 0 to 100% of an amount that isn't negative always works, and never gives more than the amount.
-- `scale` has a shortcut for a product that fits in 64 bits, which gives the same answer as its plain version.
+The arithmetic, the traces and the shortcuts for sums are proved, and so are several of the machine's own steps. **That the machine as a whole gives a fresh calculation's totals is only tested.** A proof covers the calls that return, unless it says that there's no panic.
+
+**Proved about arithmetic** (bytecode/arithmetic.stet):
+- `+ - * / %` give the exact answer if it fits, and an overflow if it doesn't. `/` rounds toward negative infinity.
+- `scale` gives the exact product, divided and rounded once in the way that's asked for, whatever the signs. It's an overflow just when that doesn't fit.
+- `/`, `%` and `scale` report a division by zero exactly when there is one.
+- Taking 0 to 100% of an amount that isn't negative always works, and never gives more than the amount. With a positive denominator, no rounding is out by a whole unit, and none to the nearest is out by more than half.
 - The point that's chosen to split a range of two or more terms leaves some on each side.
-- None of that arithmetic can panic.
+- None of that can panic. `min`, `max` and the comparisons are only tested.
 
-**Only tested:** everything else, including which way `scale` rounds, and the machine itself. That includes its traces, and its updating of a sum by the change in one term, which doesn't go through the proved addition.
-- Thousands of random programs are amended, and compared after each step with a plain evaluator that starts afresh (engine/engine.tests). The totals, the reported changes and every call's record have to match, and no more calls may run than those that are new or read something different. A refused amendment has to change nothing.
-- The cost of an amendment is counted in calls, on small cases (tests/locality.tests) and at about a million calls (test/).
-- Half a million of the benchmark's amendments are checked against its rules written directly in Stet (test/ten_years.stet).
-- The parser, the compiler and the bytecode checks have examples and random inputs. Random bytecode is also run, and compared with the plain evaluator.
+**Proved about running one call** (bytecode/interpreter.stet and bytecode/trace.stet):
+- A call of any `Program` comes to an end, and can't panic the interpreter. That rests on a check of its instructions, which is made each time that a `Program` is. That valid bytecode always passes it is only tested.
+- If a trace gives a value, the call's bytecode would read the same figures and calls as before, and give that value. The trace that's found for a path is that path's own.
+- If a trace counts as a sum and its terms are small, the bytecode gives their exact total and can't overflow. Small means within about 2^58 of 0.
+- If a call's addends were small and rerunning one of them gives a change, the bytecode's value has changed by just that much, with no overflow, and they're still small.
 
-**Checked at run time:** the machine's own indexes and counts. A mistake there would be a panic.
+The last three take it that the machine passes in the call's own trace, arguments and reads, which is only tested. They're about bytecode as bytecode/meaning.stet defines it, and that the interpreter agrees with that is only tested too. So is a trace's answer to whether a call still gets as far as one of its reads.
+
+**Proved about the machine** (recalc.stet and engine/):
+- An amendment sets the figure that it names, and no other. A refused one leaves every figure as it was, and so does any `watch`. A refusal doesn't add or remove a total. That it also puts back the totals' outcomes is only tested.
+- Changes are reported in order of their totals, and each has a different outcome before and after. That none is missed or repeated is only tested.
+- When the interpreter reruns a call and gets the same result, nothing is marked or reported. If it gets another and the call is a total, that's reported. A rerun from a trace only passes on a result that's different.
+- When a change is passed up a chain of sums, each moves by exactly that much, and is small before and after. None of them is a total. This takes it that calls are ranked below their readers, which is only tested.
+- After a call's trace has been run in full, the call is only flagged for rerunning one addend if they're all small. The rest of the upkeep of such flags, and the running tally of a sum that's waiting its turn, are only tested.
+- The queue of marked calls always gives up its lowest, and loses none.
+
+**Only tested:** everything else. Above all, that's which calls are marked, rerun and dropped, the undoing of a refusal, and what an amendment costs.
+- Thousands of random programs are amended, and compared after each step with a plain evaluator that starts afresh (engine/engine.tests). Hundreds have sums whose ends move, tables of up to three dimensions and very large arguments. The totals, the reported changes and every call's record have to match, and just those calls may run that are new or read something different. Each call's trace and flags are checked too. An operation has to be refused just when a cycle or the limit calls for it, and then change nothing.
+- Half a million of the benchmark's amendments are checked against its rules written directly in Stet (test/ten_years.stet). So are 12,000 that often fault or are refused, in a calculation of 35,000 calls (test/mishaps.stet).
+- The calls that an amendment visits are counted, on random programs (engine/engine.tests and tests/visits.tests), on small cases (tests/locality.tests) and at about a million calls (test/). A search may take 8 steps for each reader after a call's first, one for each mark, and 256 more. With one step for each reader and none to spare, it's held to the number of reads of what's affected.
+- Nine kinds of amendment are timed in a calculation that's a hundred times larger, where they may take about five times as long (test/scaling.stet). That would show work that `work()` doesn't count.
+- The parser, the compiler and the bytecode checks have examples and random inputs. Random bytecode is also run, and compared with the plain evaluator. That evaluator runs bytecode, so only the compiler's own tests would show a formula that's compiled wrongly.
+
+**Checked at run time:** that a `Program`'s instructions stay within their stack, their code and the figures, and the machine's own indexes and counts. A mistake there would be a panic.
