@@ -5,7 +5,7 @@
 - **What if a formula has no answer?** An overflow, a division by zero or an index outside its table makes that call's outcome a fault, and its callers stop there with the same fault. The amendment is accepted, since figures arrive one at a time and the next may put it right.
 - **What if a calculation never ends?** An amendment that would make a call depend on itself, or start calls without end, is refused.
 - **Does a rerun have to run the call's whole bytecode?** It's taken not to. Running only the steps that depend on what the call read, or only the term of a sum that changed, counts as its one rerun. Seeing whether a stale call still gets as far as one of its reads counts as checking its record.
-- **What is "the part affected"?** It's taken to be, at most, the calls that depend on the figure, directly or through other calls, and the calls that a branch adds or drops. README.md says when less than that is visited.
+- **What is "the part affected"?** It's taken to be, at most, the calls that depend on the figure, directly or through other calls, and the calls that a branch adds or drops. README.md says when less than that is visited. A search for a call's first use may also visit other calls, but only 8 for each read of an affected call, one for each marked call, and 256 more. That's taken to keep rule 5, since none of those grows with the calculation.
 
 ## Rules that must always hold
 1. Every amended total equals a fresh calculation, to the smallest unit of money.

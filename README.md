@@ -104,9 +104,9 @@ The arithmetic, the traces and the shortcuts for sums are proved, and so are sev
 The last three take it that the machine passes in the call's own trace, arguments and reads, which is only tested. They're about bytecode as bytecode/meaning.stet defines it, and that the interpreter agrees with that is only tested too. So is a trace's answer to whether a call still gets as far as one of its reads.
 
 **Proved about the machine** (recalc.stet and engine/):
-- An amendment sets the figure that it names, and no other. A refused one leaves every figure as it was, and so does any `watch`. A refusal doesn't add or remove a total. That it also puts back the totals' outcomes is only tested.
+- An amendment sets the figure that it names, and no other. A refused one leaves every figure as it was, and so does any `watch`. A refusal doesn't add or remove a total. That it also puts back the totals' outcomes is only tested, as is that a sound amendment isn't refused.
 - Changes are reported in order of their totals, and each has a different outcome before and after. That none is missed or repeated is only tested.
-- When the interpreter reruns a call and gets the same result, nothing is marked or reported. If it gets another and the call is a total, that's reported. A rerun from a trace only passes on a result that's different.
+- Storing the result of a rerun by the interpreter marks and reports nothing if it's the same as before. If it isn't and the call is a total, that's reported. A rerun from a trace only passes on a result that's different.
 - When a change is passed up a chain of sums, each moves by exactly that much, and is small before and after. None of them is a total. This takes it that calls are ranked below their readers, which is only tested.
 - After a call's trace has been run in full, the call is only flagged for rerunning one addend if they're all small. The rest of the upkeep of such flags, and the running tally of a sum that's waiting its turn, are only tested.
 - The queue of marked calls always gives up its lowest, and loses none.

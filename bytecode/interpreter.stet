@@ -122,15 +122,15 @@ inline fn value_of(operand: Operand, slots: [Int]) -> Int {
   }
 }
 
-// Runs a call to its end in the way that the engine does, with `answer` as the result of each call
-// that it makes. This is only here to be proved.
+// Runs a call to its end in the way that the engine does. Each call that it makes gets the answer
+// for that place in its code, which it never comes back to. This is only here to be proved.
 pub fn run_to_end(
   program: Program,
   formula: u32,
   figures: [Int],
   edit stack: List<Int>,
   base: Size,
-  answer: Int,
+  answers: [Int],
 ) -> Outcome {
   require formula < program.formulas.size and figures.size == program.figure_count
   require base + program.stack_size(formula) <= 1 << 48
@@ -147,6 +147,6 @@ pub fn run_to_end(
       :calls(callee, first) => _ = stack[first..first + program.formulas[callee].arity]
     }
 
-    activation.receive(edit stack, answer)
+    activation.receive(edit stack, answers.get(activation.next) else 0)
   }
 }
