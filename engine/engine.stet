@@ -47,7 +47,8 @@ pub type Engine {
   pub readonly totals: List<CallId>,
   pub readonly work: Work = Work {},
   max_new_calls: Size,
-  steps_per_reader: Size = 8,  // frontier.stet explains these two.
+  steps_per_reader: Size = 8,  // frontier.stet explains these three.
+  steps_per_mark: u8 = 1,
   spare_steps: Size = 256,
   calls: CallTable,
   states: List<CallState> = [],

@@ -145,7 +145,8 @@ fn expect_local_work(engine: Engine, before: Model, after: Model, figure: Key) {
   // reads.
   var readers = before.fresh.reader_counts()
   reads = affected.keys().sum(key => readers.get(key) else 0) + (readers.get(figure) else 0)
-  if engine.steps_per_reader <= 1 and engine.spare_steps == 0 { expect work.searched <= reads }
+  spare = engine.spare_steps + engine.steps_per_mark * work.marked
+  if engine.steps_per_reader <= 1 and spare == 0 { expect work.searched <= reads }
 
   // Whatever it's allowed, only a call's second and later readers earn steps of its own. That
   // includes those that it gains in this amendment.
@@ -157,13 +158,12 @@ fn expect_local_work(engine: Engine, before: Model, after: Model, figure: Key) {
   }
 
   later_readers = affected.keys().sum(key => max((readers.get(key) else 0) - 1, 0))
-  expect work.searched
-    <= engine.steps_per_reader * min(later_readers, reads) + engine.spare_steps + work.marked
+  expect work.searched <= engine.steps_per_reader * min(later_readers, reads) + spare
 }
 
-test "a machine may search 8 steps for each later reader, with 256 to spare" {
+test "a machine may search 8 steps for each later reader and one for each mark, with 256 to spare" {
   engine = Engine(Program([], []), 0)
-  expect engine.steps_per_reader == 8 and engine.spare_steps == 256
+  expect engine.steps_per_reader == 8 and engine.steps_per_mark == 1 and engine.spare_steps == 256
 }
 
 // A few are large enough that some sums of them overflow.
@@ -244,10 +244,13 @@ fn random_engine(source: Str, edit rng: Rng) -> (Engine, Model) {
   program = compiler.compile(source) catch error { panic("{error}") }
 
   // These programs are small, so steps and ranks have to run out early.
+  steps_per_reader = [0, 1, 1, 8][rng.below(4)]
+  (spare_steps, steps_per_mark) = [(0, 0), (0, 1), (3, 1), (256, 1), (256, 1)][rng.below(5)]
   engine = Engine {
     ..Engine(program, generous_limit),
-    steps_per_reader: [0, 1, 1, 8][rng.below(4)],
-    spare_steps: [0, 0, 3, 256, 256][rng.below(5)],
+    steps_per_reader,
+    steps_per_mark: u8(steps_per_mark),
+    spare_steps,
     last_rank: if rng.chance(0.15) { top_rank - u32(rng.below(30)) } else { 0 },
   }
 

@@ -42,7 +42,7 @@ inline fn Engine.is_up_to_date(edit self, call: CallId) -> Bool {
 // Returns how far a climb from the lowest call in the frontier may go. A few steps would only be
 // wasted, so they're saved up.
 inline fn Engine.steps_left(self, lowest: CallId) -> Int {
-  spare = @spare_steps + @work.marked - @spare_steps_spent
+  spare = @spare_steps + @steps_per_mark * @work.marked - @spare_steps_spent
   @own_steps_left(lowest) + (if spare < @spare_steps / 4 { 0 } else { spare })
 }
 
