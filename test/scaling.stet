@@ -12,8 +12,9 @@ const most_slowdown = 5
 // A large calculation also fetches a footprint for each amendment, even one that has little to do.
 const fixed_cost = 200us
 
-// A figure, its indexes, and two values that it goes back and forth between.
-data Case { name: Text, figure: Text, indexes: List<Int> = [], values: [Int; 2] }
+// A figure, its indexes, and two values that it goes back and forth between. With no values, it
+// goes up by one each time.
+data Case { name: Text, figure: Text, indexes: List<Int> = [], values: [Int; 2]? = none }
 
 const cases: List<Case> = [
   Case { name: "a term of a sum", figure: "sales", indexes: [1234], values: [7, 8] },
@@ -25,12 +26,16 @@ const cases: List<Case> = [
   Case { name: "a fault", figure: "mishap", values: [1, 0] },
   Case { name: "a cycle", figure: "mishap", values: [2, 0] },
   Case { name: "a figure that nothing reads", figure: "unused", values: [1, 0] },
+  Case { name: "a ledger that grows beneath the rate", figure: "entries" },
 ]
 
 fn calculation(count: Int) -> Machine {
   var machine = Machine(recalc.compile("""
     figure sales[{count}] figure threshold figure left_out figure mishap figure unused
-    formula rate() = if sum(c in 0..{count}, sales[c]) > threshold then 3 else 2
+    figure entries
+    formula entry(n) = n % 2
+    formula rate() =
+      if sum(c in 0..{count}, sales[c]) + sum(n in 0..entries, entry(n)) > threshold then 3 else 2
     formula tax_on(c, amount) = amount * rate()
     formula tax(c) = if sales[c] == 1 then 0 else tax_on(c, sales[c])
     formula group() = sum(c in 0..{count} - left_out, tax(c))
@@ -45,7 +50,8 @@ fn calculation(count: Int) -> Machine {
 fn time_of(edit machine: Machine, case: Case) -> Duration {
   start = Clock.monotonic()
   for n in 0..1000 {
-    _ = machine.amend(case.figure, case.indexes, case.values[n % 2]) catch recalc.Runaway(_) { [] }
+    value = case.values.map(both => both[n % 2]) else (machine.figure(case.figure, []) + 1)
+    _ = machine.amend(case.figure, case.indexes, value) catch recalc.Runaway(_) { [] }
   }
 
   Clock.monotonic() - start

@@ -57,6 +57,28 @@ test "a call that gives the same result costs nothing, however much depends on i
   expect machine.amend("loss", [], 2).is_empty() and effort(machine) == 2
 }
 
+test "nor does it cost much if it needs another call each time" {
+  var machine = Machine(compile("""
+    figure entries
+    figure years
+    formula balance(n) = if n == 0 then 0 else balance(n - 1) + 1
+    formula has_loss() = balance(entries) < 0
+    formula brought_forward(year) = if year == 0 then has_loss() else brought_forward(year - 1) + 1
+    formula closing() = brought_forward(years)
+    """))
+  _ = machine.watch("closing", [])
+  _ = machine.amend("years", [], 10_000)
+
+  var spent = 0
+  for entries in 1..=200 {
+    expect machine.amend("entries", [], entries).is_empty()
+    spent += effort(machine)
+  }
+
+  // The years may be visited a few times, but not for every entry.
+  expect spent < 100_000
+}
+
 test "changes that cancel out cost only a bounded search, however much depends on them" {
   var machine = Machine(compile("""
     figure loan
