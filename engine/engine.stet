@@ -33,12 +33,13 @@ Runaway is Shown {
 
 // What one operation did, as counts of calls.
 pub data Work {
-  added: Int = 0,     // These were run for the first time.
-  rerun: Int = 0,     // These were run again, because something that they had read had changed.
-  checked: Int = 0,   // These had their records checked, and didn't have to be rerun.
-  marked: Int = 0,    // These were noted as depending on the figure.
-  searched: Int = 0,  // These were visited to find where a call is first used.
-  dropped: Int = 0,   // These are no longer needed, and were forgotten.
+  added: Int = 0,      // These were run for the first time.
+  rerun: Int = 0,      // These were run again, because something that they had read had changed.
+  checked: Int = 0,    // These had their records checked, and didn't have to be rerun.
+  marked: Int = 0,     // These were noted as depending on the figure.
+  searched: Int = 0,   // These were visited to find where a call is first used.
+  dropped: Int = 0,    // These are no longer needed, and were forgotten.
+  reordered: Int = 0,  // These were visited to keep the calls in order.
 }
 
 pub type Engine {

@@ -131,6 +131,7 @@ inline fn Engine.raise_rank(edit self, call: CallId, rank: Rank) {
   @reader_lists.each(readers, reader => {
     edit state = @states[Int(reader)]
     state.set(gates_outdated)
+    @work.reordered += 1
     if state.rank <= rank {
       add_mark(edit state, reader, suspect, edit @frontier, edit @work)
     }

@@ -59,7 +59,7 @@ fn main() {
   for _ in 0..2000 {
     set_invoice(edit machine, edit books, rng.below(books.invoices.size), rng.below(500_000))
     work = machine.work()
-    if work.rerun + work.checked + work.marked + work.searched > 200 {
+    if work.rerun + work.checked + work.marked + work.searched + work.reordered > 200 {
       fail Wrong { what: "an invoice took {work}" }
     }
   }

@@ -8,7 +8,13 @@ data Wrong { what: Text }
 
 fn effort(machine: Machine) -> Int {
   work = machine.work()
-  work.added + work.rerun + work.checked + work.marked + work.searched + work.dropped
+  work.added
+    + work.rerun
+    + work.checked
+    + work.marked
+    + work.searched
+    + work.dropped
+    + work.reordered
 }
 
 fn check(is_right: Bool, what: Str) {

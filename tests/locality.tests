@@ -3,9 +3,15 @@
 import recalc { Machine, compile }
 
 // Counts every call that the latest amendment did anything with.
-fn effort(machine: Machine) -> Int {
+pub fn effort(machine: Machine) -> Int {
   work = machine.work()
-  work.added + work.rerun + work.checked + work.marked + work.searched + work.dropped
+  work.added
+    + work.rerun
+    + work.checked
+    + work.marked
+    + work.searched
+    + work.dropped
+    + work.reordered
 }
 
 const long_sum = """
