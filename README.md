@@ -64,10 +64,12 @@ Every value is a signed 64-bit whole number, so keep money in its smallest unit.
 
 ## What an amendment costs
 
-It marks and checks only calls that depend on the figure, and runs only those that are stale or new. Stale calls are taken in about the order that they first ran, and one is only rerun once it's certain that a fresh calculation would make it. Two shortcuts usually show that without marking everything above it:
+It marks and checks only calls that depend on the figure, and runs only those that are stale or new. Stale calls are taken in about the order that they first ran, and one is only rerun once it's certain that a fresh calculation would make it. Two shortcuts usually show that without marking everything above it, as long as no call has to move in the order:
 
 - Where a change passes from one call to the next and stops, nothing above it is visited. Where several meet in one call and cancel out, a few hundred calls above it may be.
 - Otherwise the machine follows one chain of callers up to a total. So a tax rate that stays the same costs nothing for the calls that use it, even if it's handed down a tree. If a branch has moved the rate's first use, the machine searches for that, and gives up after a few steps for each call that it would have had to mark.
+
+A call that starts to use new or later calls may have to move later in that order, even if its result stays the same. That visits its callers, and theirs if it passes them, which `work()` counts as `reordered`. A calculation that keeps growing is given room, so it only pays for that now and then. A call that keeps switching to calls that already exist, and ran after it, can pay every time.
 
 A call that still reads the same things is rerun from a trace, which leaves out all that only depends on its arguments. A sum usually just redoes the term that changed. Any other call is rerun as a whole, so use `sum` and not one formula with thousands of terms.
 
@@ -114,8 +116,8 @@ The last three take it that the machine passes in the call's own trace, argument
 **Only tested:** everything else. Above all, that's which calls are marked, rerun and dropped, the undoing of a refusal, and what an amendment costs.
 - Thousands of random programs are amended, and compared after each step with a plain evaluator that starts afresh (engine/engine.tests). Hundreds have sums whose ends move, tables of up to three dimensions and very large arguments. The totals, the reported changes and every call's record have to match, and just those calls may run that are new or read something different. Each call's trace and flags are checked too. An operation has to be refused just when a cycle or the limit calls for it, and then change nothing.
 - Half a million of the benchmark's amendments are checked against its rules written directly in Stet (test/ten_years.stet). So are 12,000 that often fault or are refused, in a calculation of 35,000 calls (test/mishaps.stet).
-- The calls that an amendment visits are counted, on random programs (engine/engine.tests and tests/visits.tests), on small cases (tests/locality.tests) and at about a million calls (test/). A search may take 8 steps for each reader after a call's first, one for each mark, and 256 more. With one step for each reader and none to spare, it's held to the number of reads of what's affected.
-- Nine kinds of amendment are timed in a calculation that's a hundred times larger, where they may take about five times as long (test/scaling.stet). That would show work that `work()` doesn't count.
+- The calls that an amendment visits are counted, on random programs (engine/engine.tests and tests/visits.tests), on small cases (tests/locality.tests), on calculations that keep growing (tests/growing.tests) and at about a million calls (test/). A search may take 8 steps for each reader after a call's first, one for each mark, and 256 more. With one step for each reader and none to spare, it's held to the number of reads of what's affected.
+- Ten kinds of amendment are timed in a calculation that's a hundred times larger, where they may take about five times as long (test/scaling.stet). That would show work that `work()` doesn't count.
 - The parser, the compiler and the bytecode checks have examples and random inputs. Random bytecode is also run, and compared with the plain evaluator. That evaluator runs bytecode, so only the compiler's own tests would show a formula that's compiled wrongly.
 
 **Checked at run time:** that a `Program`'s instructions stay within their stack, their code and the figures, and the machine's own indexes and counts. A mistake there would be a panic.

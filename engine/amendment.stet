@@ -94,6 +94,7 @@ fn Engine.propagate(edit self, figure: Size, value: Int, is_undo: Bool) fails Ru
 
   @forget_confirmations()
   @forget_path()
+  @spacing.end_amendment(@work.added, @work.reordered)
 }
 
 inline fn Engine.report_change(edit self, call: CallId, before: Outcome) {

@@ -12,6 +12,7 @@ import ./pool { Block }
 import ./queue { Marked, Queue, nothing_marked }
 import ./readers { ReaderLists, Readers, no_readers }
 import ./records { Record, Records, Source, empty_record, no_source }
+import ./spacing { Spacing }
 import ./states { CallState, Flags, Rank, differ_only_in, dropped, stale, suspect, top_rank, unrun }
 import ./states {
   active, confirmed, faulted, needed, gates_outdated, small_addends, small_sum, tallied, watched,
@@ -58,6 +59,7 @@ pub type Engine {
   figure_readers: List<Readers>,
   reader_lists: ReaderLists = ReaderLists(),
   footprints: Footprints,
+  spacing: Spacing = Spacing(),
   last_rank: Rank = 0,  // The next total's calls are ranked above this.
 
   // The rest only means something during an operation.

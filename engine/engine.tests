@@ -330,6 +330,28 @@ test "so do amendments that make hundreds of calls stale at once" {
   }
 }
 
+// Ranks have to be raised a long way here, and often, so calls are given room.
+const growing_program = """
+  figure x[4]
+  formula entry(n) = x[3] % 2
+  formula balance(n) = if n <= 0 then 0 else balance(n - 1) + entry(n)
+  formula rate() = balance(x[0]) % 2
+  formula forward(n) = (if n <= 0 then rate() else forward(n - 1)) + (if n == x[1] then tax(-n) else 0)
+  formula tax(c) = if c < 0 then balance(x[2]) / 50 else rate()
+  formula f0(a) = forward(40 + x[2] % 50) + sum(c in 0..70, tax(c))
+  """
+
+test "so do amendments that keep making the calculation deeper" {
+  var rng = random.new(each(0..3)), engine = Engine(compiler.compile(growing_program), 10_000)
+  var model = calculate(engine.program, Map(), [("f0", [0])]) else panic("it has no cycle")
+  _ = engine.watch(5, [0])
+  for _ in 0..40 {
+    figure = rng.below(4)
+    check_amendment(edit engine, edit model, figure, engine.figures[figure] + rng.between(-5, 25))
+    expect_same_records(engine, model)
+  }
+}
+
 // The first has too many branches for a Path, the second has too many reads for a trace, and the
 // third takes more paths than one formula may have traces for.
 fn untraceable_formulas() -> List<Text> {

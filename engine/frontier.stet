@@ -123,8 +123,10 @@ inline fn add_mark(
 
 // Raises a call's rank to at least this. A reader that's no longer above it is marked, and so gets
 // a new rank when its record is checked.
-inline fn Engine.raise_rank(edit self, call: CallId, rank: Rank) {
-  if rank <= @state(call).rank { return }
+inline fn Engine.raise_rank(edit self, call: CallId, least: Rank) {
+  if least <= @state(call).rank { return }
+
+  rank = least.saturating_add(@spacing.room_for(call, @state(call).has(stale), @work.reordered))
   @state(call).rank = rank
 
   readers = @state(call).readers

@@ -73,3 +73,17 @@ test "a thousand amendments that only add calls don't each visit the calls above
   // A visit is counted up to three times, so this allows for about ten to each extra call.
   expect in_large - in_small <= 30 * 9000
 }
+
+test "two calls that keep swapping which reads which don't push up all that depends on them" {
+  var machine = Machine(compile("""
+    figure swapped
+    formula a() = if swapped then 1 else b()
+    formula b() = if swapped then a() else 1
+    formula tax(c) = a() + b()
+    formula group() = sum(c in 0..5000, tax(c))
+    """))
+  _ = machine.watch("group", [])
+  for n in 0..200 {
+    expect machine.amend("swapped", [], 1 - n % 2).is_empty() and machine.work().marked < 50
+  }
+}

@@ -1,0 +1,62 @@
+// Decides how much room to leave beneath a call whose rank has to be raised.
+//
+// Raising a rank visits the call's readers, and may raise theirs in turn. With no room, a
+// calculation that keeps growing in one place would pay for that in every amendment. So a call
+// whose move took many visits is given room the next time. Any amount of room gives the same
+// answers.
+
+import ./calls { CallId }
+import ./states { Rank, top_rank }
+
+// With fewer, the room that one call gets would be enough to push up all the same calls again.
+const visits_per_rank = 4
+
+// Only new calls earn room. Two calls that keep swapping which reads which would otherwise climb
+// over each other's room, and soon push up everything that depends on them.
+const room_per_new_call = 16
+
+// An amendment that has made this many visits has met calls that are packed close together.
+const visits_worth_gaps = 64
+
+pub type Spacing {
+  earned: Int = 0,
+  // The most room that each of these gets when it's next raised. If it's dropped first, that goes
+  // to the next call with its id, which does no harm.
+  owed: Map<CallId, Int> = Map(),
+  // This amendment's reruns that had to be raised.
+  outgrown: List<CallId> = [],
+  // Whether this amendment has given a call room that it was owed.
+  has_paid: Bool = false,
+}
+
+pub fn Spacing.new() -> Spacing { Spacing {} }
+
+// `visits` is how many the amendment has made so far to keep calls in order.
+pub fn Spacing.room_for(edit self, call: CallId, is_rerun: Bool, visits: Int) -> Rank {
+  if is_rerun { @outgrown.push(call) }
+  if @owed.swap_remove(call) is some(owed) {
+    room = min(min(owed, @earned), top_rank)
+    @earned -= room
+    @has_paid = true
+    return u32(room)
+  }
+
+  // Calls that are pushed up by that room have to close ranks, or the push would never stop. Others
+  // spread out, ready for growth anywhere among them.
+  if @has_paid { 0 } else { u32((visits / visits_worth_gaps).bit_width()) }
+}
+
+// Shares out room among the calls that caused an amendment's visits. Visits that came of making
+// room don't count, or each amendment would set off the next.
+pub inline fn Spacing.end_amendment(edit self, added: Int, visits: Int) {
+  @earned += added * room_per_new_call
+  if @outgrown.is_empty() { return }
+
+  share = visits / (visits_per_rank * @outgrown.size)
+  if share > 0 and not @has_paid {
+    for call in @outgrown { @owed[call] = share }
+  }
+
+  @outgrown.clear()
+  @has_paid = false
+}
