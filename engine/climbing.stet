@@ -142,6 +142,7 @@ fn Engine.forget_path(edit self) {
 fn Engine.set_gates(edit self, owner: CallId) {
   record = @state(owner).record
   @records.each(record, (_, source) => {
+    @work.reordered += 1
     if source.call() is some(call) and @reader_lists.oldest(@states[Int(call)].readers) == owner {
       @states[Int(call)].set_gate(top_rank)
     }
