@@ -116,7 +116,7 @@ The last three take it that the machine passes in the call's own trace, argument
 **Only tested:** everything else. Above all, that's which calls are marked, rerun and dropped, the undoing of a refusal, and what an amendment costs.
 - Thousands of random programs are amended, and compared after each step with a plain evaluator that starts afresh (engine/engine.tests). Hundreds have sums whose ends move, tables of up to three dimensions and very large arguments. The totals, the reported changes and every call's record have to match, and just those calls may run that are new or read something different. Each call's trace and flags are checked too. An operation has to be refused just when a cycle or the limit calls for it, and then change nothing.
 - Half a million of the benchmark's amendments are checked against its rules written directly in Stet (test/ten_years.stet). So are 12,000 that often fault or are refused, in a calculation of 35,000 calls (test/mishaps.stet).
-- The calls that an amendment visits are counted, on random programs (engine/engine.tests and tests/visits.tests), on small cases (tests/locality.tests), on calculations that keep growing (tests/growing.tests) and at about a million calls (test/). A search may take 8 steps for each reader after a call's first, one for each mark, and 256 more. With one step for each reader and none to spare, it's held to the number of reads of what's affected.
+- The calls that an amendment visits are counted, on random programs (engine/engine.tests and tests/visits.tests), on small cases (tests/locality.tests), on calculations that keep growing (tests/growing.tests), on long formulas (tests/wide.tests) and at about a million calls (test/). A search may take 8 steps for each reader after a call's first, one for each mark, and 256 more. With one step for each reader and none to spare, it's held to the number of reads of what's affected.
 - Ten kinds of amendment are timed in a calculation that's a hundred times larger, where they may take about five times as long (test/scaling.stet). That would show work that `work()` doesn't count.
 - The parser, the compiler and the bytecode checks have examples and random inputs. Random bytecode is also run, and compared with the plain evaluator. That evaluator runs bytecode, so only the compiler's own tests would show a formula that's compiled wrongly.
 

@@ -7,6 +7,10 @@
 
 part of engine
 
+// Each call beneath an owner could make its gates out of date again. So if it has more reads than
+// this, it's settled as a whole, which is done only once.
+const longest_to_pass = 32
+
 // Returns the lowest call in the frontier if it's certain to be needed. If it isn't, returns a call
 // above it that is, or else none.
 fn Engine.climb(edit self, lowest: Marked) -> CallId? {
@@ -85,8 +89,10 @@ fn Engine.first_obstacle(edit self, first: Size, top: CallId, lowest: Rank) -> C
   var owner = top
   for at in reverse first..@path.size {
     call = @path[at]
-    if @state(owner).has(gates_outdated) { @set_gates(owner) }
+    is_outdated = @state(owner).has(gates_outdated)
+    if is_outdated { @set_gates(owner) }
     if @state(call).gate >= lowest
+        or (is_outdated and @records.get(@state(owner).record, longest_to_pass) is not none)
         or @state(owner).has(suspect)
         or (doubts_about(@state(owner)) & stale != 0 and not @still_calls(owner, call)) {
       @retreat(first, at + 1)

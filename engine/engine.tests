@@ -330,6 +330,23 @@ test "so do amendments that make hundreds of calls stale at once" {
   }
 }
 
+test "so do amendments that change which calls a long formula is the first to use" {
+  terms = List.filled_by(60, c => if c < 40 { "tax({c})" } else { "relief({c - 40})" })
+  source = """
+    figure x[3]
+    formula relief(c) = x[2] % 2 + c
+    formula tax(c) = if (x[c % 2] + c) % 3 == 0 then 0 else relief(c + x[0] % 2) / 9
+    formula f0() = {terms.join(" + ")}
+    """
+  var rng = random.new(each(0..3)), engine = Engine(compiler.compile(source), 1000)
+  var model = calculate(engine.program, Map(), [("f0", [])]) else panic("it has no cycle")
+  _ = engine.watch(2, [])
+  for _ in 0..40 {
+    try_amendment(edit engine, edit model, edit rng)
+    expect_same_records(engine, model)
+  }
+}
+
 // Ranks have to be raised a long way here, and often, so calls are given room.
 const growing_program = """
   figure x[4]
