@@ -1,0 +1,151 @@
+// The plain evaluator runs bytecode, so it can't notice a formula that's compiled wrongly. This
+// writes random formulas with no more parentheses than they need, and works them out from their own
+// trees, without the parser or the compiler.
+
+import random { Rng }
+import recalc { Fault, Machine, Operator, Outcome, compile }
+import ./plain
+
+// A local is named by its position among those in scope.
+type Tree =
+  | number(Int)
+  | local(Size)
+  | figure(Tree)
+  | difference(Tree, Tree)
+  | apply(Size, Tree, Tree)  // The position of the operator in `operators`.
+  | negative(Tree)
+  | negation(Tree)
+  | both(Tree, Tree)
+  | either(Tree, Tree)
+  | choice(Tree, Tree, Tree)
+  | binding(Tree, Tree)
+  | sum(Tree, Tree, Tree)
+
+// From the loosest binding to the tightest.
+type Level = open | either | both | negation | comparison | addition | multiplication | operand
+
+const operators: List<(Text, Operator, Level)> = [
+  ("==", :equal, :comparison),
+  ("!=", :not_equal, :comparison),
+  ("<", :less, :comparison),
+  ("<=", :less_or_equal, :comparison),
+  (">", :greater, :comparison),
+  (">=", :greater_or_equal, :comparison),
+  ("+", :add, :addition),
+  ("-", :subtract, :addition),
+  ("*", :multiply, :multiplication),
+  ("/", :divide, :multiplication),
+  ("%", :remainder, :multiplication),
+  ("min", :min, :operand),
+  ("max", :max, :operand),
+]
+
+fn any_tree(edit rng: Rng, locals: Size, depth: Int) -> Tree {
+  if depth == 0 {
+    return if rng.chance(0.6) { :local(rng.below(locals)) } else { :number(rng.below(5)) }
+  }
+
+  (a, b) = (any_tree(edit rng, locals, rng.below(depth)), any_tree(edit rng, locals, depth - 1))
+  match rng.below(18) {
+    0 => :figure(b)
+    1 => :difference(a, b)
+    2 => :negative(b)
+    3 => :negation(b)
+    4 => :both(a, b)
+    5 => :either(a, b)
+    6..=7 => :choice(a, b, any_tree(edit rng, locals, depth - 1))
+    8..=9 => :binding(a, any_tree(edit rng, locals + 1, depth - 1))
+    10..=11 => :sum(a, b, any_tree(edit rng, locals + 1, depth - 1))
+    else => {
+      operator = rng.below(operators.size)
+      if rng.chance(0.5) { :apply(operator, a, b) } else { :apply(operator, b, a) }
+    }
+  }
+}
+
+// `least` is the loosest level that can go here without parentheses.
+fn Tree.write(self, locals: Size, least: Level = :open) -> Text {
+  (text, level): (Text, Level) = match self {
+    :number(value) => ("{value}", :operand)
+    :local(position) => ("v{position}", :operand)
+    :figure(index) => ("x[{index.write(locals)}]", :operand)
+    :difference(a, b) => ("difference({a.write(locals)}, {b.write(locals)})", :operand)
+    :negative(a) => ("-{a.write(locals, :operand)}", :operand)
+    :negation(a) => ("not {a.write(locals, :negation)}", :negation)
+    :both(a, b) => ("{a.write(locals, :both)} and {b.write(locals, :negation)}", :both)
+    :either(a, b) => ("{a.write(locals, :either)} or {b.write(locals, :both)}", :either)
+    :choice(test, a, b) =>
+      ("if {test.write(locals)} then {a.write(locals)} else {b.write(locals)}", :open)
+    :binding(a, b) => ("let v{locals} = {a.write(locals)} in {b.write(locals + 1)}", :open)
+    :sum(from, to, term) => {
+      range =
+        "{from.write(locals, :multiplication)} % 7 - 3..{to.write(locals, :multiplication)} % 20"
+      ("sum(v{locals} in {range}, {term.write(locals + 1)})", :operand)
+    }
+    :apply(position, a, b) => {
+      (symbol, _, own) = operators[position]
+      if own is :operand { return "{symbol}({a.write(locals)}, {b.write(locals)})" }
+
+      tighter = Level.all[Int(own) + 1]
+      left = a.write(locals, if own is :comparison { tighter } else { own })
+      ("{left} {symbol} {b.write(locals, tighter)}", own)
+    }
+  }
+
+  if Int(level) < Int(least) { "({text})" } else { text }
+}
+
+fn Tree.value(self, locals: [Int], x: [Int]) -> Int fails Fault {
+  match self {
+    :number(value) => value
+    :local(position) => locals[position]
+    :figure(index) => x.get(index.value(locals, x)) else fail Fault.no_such_figure
+    :difference(a, b) => operate(:subtract, a.value(locals, x), b.value(locals, x))
+    :apply(position, a, b) => operate(operators[position].1, a.value(locals, x), b.value(locals, x))
+    :negative(a) => operate(:subtract, 0, a.value(locals, x))
+    :negation(a) => Int(a.value(locals, x) == 0)
+    :both(a, b) => Int(a.value(locals, x) != 0 and b.value(locals, x) != 0)
+    :either(a, b) => Int(a.value(locals, x) != 0 or b.value(locals, x) != 0)
+    :choice(test, a, b) => if test.value(locals, x) != 0 {
+      a.value(locals, x)
+    } else {
+      b.value(locals, x)
+    }
+    :binding(a, b) => b.value(locals + [a.value(locals, x)], x)
+    :sum(from, to, term) => {
+      (start, end) = (from.value(locals, x).floor_mod(7) - 3, to.value(locals, x).floor_mod(20))
+      var total = 0
+      for index in start..end { total += term.value(locals + [index], x) }
+      total
+    }
+  }
+}
+
+fn operate(operator: Operator, a: Int, b: Int) -> Int fails Fault {
+  match plain.operate(operator, a, b) {
+    :value(value) => value
+    :fault(fault) => fail fault
+  }
+}
+
+test "a formula means what it says, before and after amendments" (seed: u64) {
+  var rng = random.new(seed)
+  for _ in 0..20 {
+    (tree, arguments) = (any_tree(edit rng, 2, rng.between(1, 4)), [rng.between(-3, 12), 2])
+    var machine = Machine(compile("""
+      figure x[16]
+      formula difference(a, b) = a - b
+      formula f(v0, v1) = {tree.write(2)}
+      """))
+    var x = [0; 16]
+    total = machine.watch("f", arguments)
+    for _ in 0..4 {
+      expected = Outcome.value(tree.value(arguments, x)) catch fault { Outcome.fault(fault) }
+      expect machine.outcome(total) == expected
+
+      at = rng.below(4)
+      x[at] = rng.between(-3, 12)
+      _ = machine.amend("x", [at], x[at])
+    }
+  }
+}
