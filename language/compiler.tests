@@ -19,6 +19,7 @@ test value_of {
   "2 + x * 3 % 7"                                => :value(4)
   "(2 + x) * -3"                                 => :value(-36)
   "-x / 4"                                       => :value(-3)
+  "-9223372036854775808"                         => :value(Int.min_value())
   "min(x, 3) + max(x, 30)"                       => :value(33)
   "scale(sales[1, 2], rate, 1000, half_even)"    => :value(10)
   "difference(x, difference(5, 1))"              => :value(6)
