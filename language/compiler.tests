@@ -43,6 +43,15 @@ test value_of {
   "x and 1 / 0"                                  => :fault(:division_by_zero)
 }
 
+test "a number can be written just if it fits in 64 bits" (offset: i8) {
+  number = i128(each(Int.min_value(), 0, Int.max_value())) + offset
+  if Int.of(number) is some(value) {
+    expect value_of("{number}") == :value(value)
+  } else {
+    expect problem("formula f() = {number}").contains("fits in 64 bits")
+  }
+}
+
 test "a sum adds each term of its range once" (from: i8, to: i8) {
   var expected = 0
   for i in Int(from)..Int(to) { expected += i * i * i + 10 }
