@@ -142,11 +142,10 @@ fn chain<E>(
 fn operand(edit input: Scanner) -> Expression {
   max_depth 200  // Parsing and compiling recurse, and have to fit on the native stack.
 
-  if input.skip_to_token() is some(byte) and byte.is_digit() {
-    return :number(parse_number(edit input))
-  }
-
+  if is_at_number(edit input) { return :number(parse_number(edit input)) }
   if input.eat_token("-") {
+    // The lowest number only fits with its sign.
+    if is_at_number(edit input) { return :number(parse_number(edit input, sign: "-")) }
     return :chain(:number(0), [(:subtract, operand(edit input))])
   }
 
@@ -244,10 +243,14 @@ fn parse_name(edit input: Scanner, wanted: Str = "a name") -> Name {
   Name { text, offset }
 }
 
-fn parse_number(edit input: Scanner) -> Int {
+fn is_at_number(edit input: Scanner) -> Bool {
+  input.skip_to_token() is some(byte) and byte.is_digit()
+}
+
+fn parse_number(edit input: Scanner, sign: Str = "") -> Int {
   _ = input.skip_to_token()
   offset = input.offset()
-  input.eat_word(word_bytes).replace("_", "").to_int()
+  (sign + input.eat_word(word_bytes).replace("_", "")).to_int()
     else fail input.error_at(offset, "expected a whole number that fits in 64 bits")
 }
 
