@@ -208,12 +208,17 @@ inline fn shift_sums(
   // stays small, as the sum above it needs.
   claim if ranks_rise(old states) { are_shifted(old states, states, shift) }
 
+  // No sum on the way is left as it was, and the first readers that weren't changed are returned.
+  claim if ranks_rise(old states) { misses_none(readers, result.1, old states, states, shift) }
+
   tested = required | unrun | suspect | stale | watched
   var changed = source, above = readers, count: u32 = 0, already_marked: u32 = 0
   while above.only() is some(call) {
     invariant if ranks_rise(old states) {
       are_shifted(old states, states, shift) and are_untouched_from(above, old states, states)
     }
+
+    invariant if ranks_rise(old states) { misses_none(readers, above, old states, states, shift) }
 
     edit state = states[Int(call)]
     if state.flags & tested != required or state.rank >= below { break }
@@ -292,6 +297,25 @@ spec fn are_shifted(was: [CallState], now: [CallState], shift: Int) -> Bool {
         and now[id].amount == was[id].amount + shift
         and now[id] == CallState { ..was[id], amount: now[id].amount })
   }
+}
+
+// Whether `first`, and the readers of each call that has changed, have moved too or are `left`.
+spec fn misses_none(
+  first: Readers,
+  left: Readers,
+  was: [CallState],
+  now: [CallState],
+  shift: Int,
+) -> Bool {
+  (first == left or has_moved(first, was, now, shift)) and every id in 0..min(was.size, now.size) {
+    now[id] == was[id] or was[id].readers == left or has_moved(was[id].readers, was, now, shift)
+  }
+}
+
+spec fn has_moved(readers: Readers, was: [CallState], now: [CallState], shift: Int) -> Bool {
+  readers.only() is some(call)
+    and Int(call) < min(was.size, now.size)
+    and now[Int(call)].amount == was[Int(call)].amount + shift
 }
 
 spec fn are_untouched_from(readers: Readers, was: [CallState], now: [CallState]) -> Bool {
