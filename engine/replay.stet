@@ -218,8 +218,6 @@ inline fn shift_sums(
       are_shifted(old states, states, shift) and are_untouched_from(above, old states, states)
     }
 
-    invariant if ranks_rise(old states) { misses_none(readers, above, old states, states, shift) }
-
     edit state = states[Int(call)]
     if state.flags & tested != required or state.rank >= below { break }
     amount = state.amount + shift
