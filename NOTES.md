@@ -6,6 +6,9 @@
 - **What if a calculation never ends?** An amendment that would make a call depend on itself, or start calls without end, is refused.
 - **Does a rerun have to run the call's whole bytecode?** It's taken not to. Running only the steps that depend on what the call read, or only the term of a sum that changed, counts as its one rerun. Seeing whether a stale call still gets as far as one of its reads counts as checking its record.
 - **What is "the part affected"?** It's taken to be, at most, the calls that depend on the figure, directly or through other calls, and the calls that a branch adds or drops. README.md says when less than that is visited. A search for a call's first use may also visit other calls, but only 8 for each read of an affected call, one for each marked call, and 256 more. That's taken to keep rule 5, since none of those grows with the calculation.
+- **May an amendment that changes no result still visit all that depends on its figure?** It's taken that it may, and two kinds do each time. In one, a figure is read beneath two separate long chains of calls. In the other, a call keeps switching to calls that already exist and ran after it, as when two calls swap which reads which. Ruling those out would take a structure that keeps every call in exact order, at a cost in memory and in every amendment's time.
+- **Should a runaway be limited by its memory?** Only its calls are counted. Reaching the default of ten million takes about 1.6 GB if each reads two figures, and 3.9 GB if each reads thirty, so a longer formula could fill the memory first. The alternatives are a lower default, or counting reads too.
+- **Should `not` be allowed inside arithmetic?** It is, and it covers the rest of the comparison, so `a * not b + c` means `a * not (b + c)`. The alternative is to refuse that without parentheses, as chained comparisons are.
 
 ## Rules that must always hold
 1. Every amended total equals a fresh calculation, to the smallest unit of money.
@@ -19,7 +22,9 @@
 ## Other rules
 - A sum adds its terms in groups. It's an overflow if a group's subtotal doesn't fit in 64 bits, even if the whole sum would.
 - A sum's own calls are named like `tax.sum@57(0, 8)`, which `fault_origin` and a refusal may show. That's the formula, the byte offset of the sum's index in the source, and the part of the range, followed by any locals that the term uses.
-- A parameter, a `let` or a sum's index can't hide a figure or another local.
+- A sum of 2^63 terms or more is an overflow, whatever its terms are.
+- A parameter, a `let` or a sum's index can't hide a figure or another local. The exception is that a sum may repeat the name of a local from outside it, if its term never reads that name.
+- The last part of an `if` or a `let` runs on as far as it can, so `if a then b else c + 1` only adds 1 to `c`.
 - Comparisons don't chain, so `0 <= x < 9` is refused.
 - An expression can nest 200 deep. Runs of operators, `let`s and `else if`s don't count as nesting.
 - A program can declare up to 2^31 figures.

@@ -45,7 +45,7 @@ The demo works out the tax of 2,000 companies, and then amends it: `stet build d
 
 An outcome is a value or a fault: an overflow, a division by zero or an index outside its table. A fault stops each caller, and a later amendment can clear it.
 
-`watch` and `amend` fail, and change nothing, if a call would depend on itself, or if they'd add more than `max_new_calls` calls. That's ten million unless you pass another number to `Machine`.
+`watch` and `amend` fail, and change nothing, if a call would depend on itself, or if they'd add more than `max_new_calls` calls. That's ten million unless you pass another number to `Machine`. Reaching it takes 1.6 GB or more, so pass a lower one where memory is short.
 
 ## Formulas
 
@@ -67,7 +67,7 @@ Every value is a signed 64-bit whole number, so keep money in its smallest unit.
 It marks and checks only calls that depend on the figure, and runs only those that are stale or new. Stale calls are taken in about the order that they first ran, and one is only rerun once it's certain that a fresh calculation would make it. Two shortcuts usually show that without marking everything above it, as long as no call has to move in the order:
 
 - Where a change passes from one call to the next and stops, nothing above it is visited. Where several meet in one call and cancel out, a few hundred calls above it may be.
-- Otherwise the machine follows one chain of callers up to a total. So a tax rate that stays the same costs nothing for the calls that use it, even if it's handed down a tree. If a branch has moved the rate's first use, the machine searches for that, and gives up after a few steps for each call that it would have had to mark.
+- Otherwise the machine follows one chain of callers up to a total, however long that is. So a tax rate that stays the same costs nothing for the calls that use it, even if it's handed down a tree. If a branch has moved the rate's first use, the machine searches for that, and gives up after a few steps for each call that it would have had to mark.
 
 A call that starts to use new or later calls may have to move later in that order, even if its result stays the same. That visits its callers, and theirs if it passes them, which `work()` counts as `reordered`. A calculation that keeps growing is given room, so it only pays for that now and then. A call that keeps switching to calls that already exist, and ran after it, can pay every time.
 
@@ -98,7 +98,7 @@ The arithmetic, the traces and the shortcuts for sums are proved, and so are sev
 - None of that can panic. `min`, `max` and the comparisons are only tested.
 
 **Proved about running one call** (bytecode/interpreter.stet and bytecode/trace.stet):
-- A call of any `Program` comes to an end, and can't panic the interpreter. That rests on a check of its instructions, which is made each time that a `Program` is. That valid bytecode always passes it is only tested.
+- A call of any `Program` comes to an end, and can't panic the interpreter. That rests on a check of its instructions, which is made each time that a `Program` is. That valid bytecode always passes it is only tested. So is that the machine drives the interpreter as the proof's own loop does.
 - If a trace gives a value, the call's bytecode would read the same figures and calls as before, and give that value. The trace that's found for a path is that path's own.
 - If a trace counts as a sum and its terms are small, the bytecode gives their exact total and can't overflow. Small means within about 2^58 of 0.
 - If a call's addends were small and rerunning one of them gives a change, the bytecode's value has changed by just that much, with no overflow, and they're still small.
@@ -109,7 +109,7 @@ The last three take it that the machine passes in the call's own trace, argument
 - An amendment sets the figure that it names, and no other. A refused one leaves every figure as it was, and so does any `watch`. A refusal doesn't add or remove a total. That it also puts back the totals' outcomes is only tested, as is that a sound amendment isn't refused.
 - Changes are reported in order of their totals, and each has a different outcome before and after. That none is missed or repeated is only tested.
 - Storing the result of a rerun by the interpreter marks and reports nothing if it's the same as before. If it isn't and the call is a total, that's reported. A rerun from a trace only passes on a result that's different.
-- When a change is passed up a chain of sums, each moves by exactly that much, and is small before and after. None of them is a total. This takes it that calls are ranked below their readers, which is only tested.
+- When a change is passed up a chain of sums, each moves by exactly that much, and is small before and after. None on the way is missed. None of them is a total. This takes it that calls are ranked below their readers, which is only tested.
 - After a call's trace has been run in full, the call is only flagged for rerunning one addend if they're all small. The rest of the upkeep of such flags, and the running tally of a sum that's waiting its turn, are only tested.
 - The queue of marked calls always gives up its lowest, and loses none.
 
