@@ -1,12 +1,6 @@
 # Notes
 
 ## Open questions about the spec
-- **How are formulas written?** The spec only says "bytecode". A program can be given as bytecode, or as text in a small formula language that compiles to it.
-- **What if a formula has no answer?** An overflow, a division by zero or an index outside its table makes that call's outcome a fault, and its callers stop there with the same fault. The amendment is accepted, since figures arrive one at a time and the next may put it right.
-- **What if a calculation never ends?** An amendment that would make a call depend on itself, or start calls without end, is refused.
-- **Does a rerun have to run the call's whole bytecode?** It's taken not to. Running only the steps that depend on what the call read, or only the term of a sum that changed, counts as its one rerun. Seeing whether a stale call still gets as far as one of its reads counts as checking its record.
-- **What is "the part affected"?** It's taken to be, at most, the calls that depend on the figure, directly or through other calls, and the calls that a branch adds or drops. README.md says when less than that is visited. A search for a call's first use may also visit other calls, but only 8 for each read of an affected call, one for each marked call, and 256 more. That's taken to keep rule 5, since none of those grows with the calculation.
-- **May an amendment that changes no result still visit all that depends on its figure?** It's taken that it may, and two kinds do each time. In one, a figure is read beneath two separate long chains of calls. In the other, a call keeps switching to calls that already exist and ran after it, as when two calls swap which reads which. Ruling those out would take a structure that keeps every call in exact order, at a cost in memory and in every amendment's time.
 - **Should a runaway be limited by its memory?** Only its calls are counted. Reaching the default of ten million takes about 1.6 GB if each reads two figures, and 3.9 GB if each reads thirty, so a longer formula could fill the memory first. The alternatives are a lower default, or counting reads too.
 - **Should `not` be allowed inside arithmetic?** It is, and it covers the rest of the comparison, so `a * not b + c` means `a * not (b + c)`. The alternative is to refuse that without parentheses, as chained comparisons are.
 
@@ -20,6 +14,12 @@
 7. An amendment that's refused leaves every figure and total as it was.
 
 ## Other rules
+- A program can be given as bytecode, or as text in a small formula language that compiles to it.
+- An overflow, a division by zero or an index outside its table makes that call's outcome a fault, and its callers stop there with the same fault. The amendment is accepted, since figures arrive one at a time and the next may put it right.
+- An amendment that would make a call depend on itself, or start calls without end, is refused.
+- A rerun needn't run the call's whole bytecode. Running only the steps that depend on what the call read, or only the term of a sum that changed, counts as its one rerun. Seeing whether a stale call still gets as far as one of its reads counts as checking its record.
+- "The part affected" is, at most, the calls that depend on the figure, directly or through other calls, and the calls that a branch adds or drops. README.md says when less than that is visited. A search for a call's first use may also visit other calls, but only 8 for each read of an affected call, one for each marked call, and 256 more. That keeps rule 5, since none of those grows with the calculation.
+- An amendment that changes no result may still visit all that depends on its figure, and so may one that changes only a few. Two kinds can do that each time. In one, a figure is read beneath a long chain of calls, and also has another reader. One chain is enough. In the other, a call keeps switching to calls that already exist and ran after it, as when two calls swap which reads which. Calls aren't kept in the exact order that would rule those out, since every amendment would pay for it.
 - A sum adds its terms in groups. It's an overflow if a group's subtotal doesn't fit in 64 bits, even if the whole sum would.
 - A sum's own calls are named like `tax.sum@57(0, 8)`, which `fault_origin` and a refusal may show. That's the formula, the byte offset of the sum's index in the source, and the part of the range, followed by any locals that the term uses.
 - A sum of 2^63 terms or more is an overflow, whatever its terms are.

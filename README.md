@@ -64,10 +64,12 @@ Every value is a signed 64-bit whole number, so keep money in its smallest unit.
 
 ## What an amendment costs
 
-It marks and checks only calls that depend on the figure, and runs only those that are stale or new. Stale calls are taken in about the order that they first ran, and one is only rerun once it's certain that a fresh calculation would make it. Two shortcuts usually show that without marking everything above it, as long as no call has to move in the order:
+It marks and checks only calls that depend on the figure, and runs only those that are stale or new. Stale calls are taken in about the order that they first ran, and one is only rerun once it's certain that a fresh calculation would make it. Two shortcuts usually show that without marking everything above it, apart from the two cases that follow them:
 
 - Where a change passes from one call to the next and stops, nothing above it is visited. Where several meet in one call and cancel out, a few hundred calls above it may be.
 - Otherwise the machine follows one chain of callers up to a total, however long that is. So a tax rate that stays the same costs nothing for the calls that use it, even if it's handed down a tree. If a branch has moved the rate's first use, the machine searches for that, and gives up after a few steps for each call that it would have had to mark.
+
+A long chain of calls can be visited in full, although none of its results changes. One chain is enough, if the figure beneath it also has another reader. Put `base() = min(x, 5)` beneath a chain of a million calls, and then watch a second total, `own() = x`. Each amendment of `x` between 10 and 11 reruns just 2 calls, but checks the whole chain, which has been timed at 46 to 100 ms. Keeping every call in exact order would avoid that, but every amendment would pay for it.
 
 A call that starts to use new or later calls may have to move later in that order, even if its result stays the same. That visits its callers, and theirs if it passes them, which `work()` counts as `reordered`. A calculation that keeps growing is given room, so it only pays for that now and then. A call that keeps switching to calls that already exist, and ran after it, can pay every time.
 
