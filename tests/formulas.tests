@@ -3,7 +3,8 @@
 // trees, without the parser or the compiler.
 
 import random { Rng }
-import recalc { Fault, Machine, Operator, Outcome, compile }
+import recalc { Change, Fault, Machine, Operator, Outcome, compile }
+import scan
 import ./plain
 
 // A local is named by its position among those in scope.
@@ -148,4 +149,40 @@ test "a formula means what it says, before and after amendments" (seed: u64) {
       _ = machine.amend("x", [at], x[at])
     }
   }
+}
+
+test "a `not` inside arithmetic needs parentheses" {
+  expect compile("figure exempt\nformula t() = 1000 * not exempt + 50") fails scan.ParseError {
+    line: 2,
+    column: 22,
+    message: "put this `not` in parentheses, with all that it applies to",
+    ..,
+  }
+
+  var machine = Machine(compile("figure exempt\nformula t() = 1000 * (not exempt) + 50"))
+  expect machine.outcome(machine.watch("t", [])) == :value(1050)
+  expect machine.amend("exempt", [], 1)
+    == [Change { total: 0, before: :value(1050), after: :value(50) }]
+}
+
+fn result_of(body: Str) -> Text {
+  var machine = Machine(compile("formula t() = {body}") catch error {
+    return "refused at {error.line}:{error.column}"
+  })
+
+  "{machine.outcome(machine.watch("t", []))}"
+}
+
+test result_of {
+  "-not 0"                           => "refused at 1:16"
+  "1 + not 0"                        => "refused at 1:19"
+  "1 == not 0"                       => "refused at 1:20"
+  "1 +  # unless it's 0\n  not 0"    => "refused at 2:3"
+  "not not 3"                        => "value(1)"
+  "not 0 + 1"                        => "value(0)"
+  "1 and not 0"                      => "value(1)"
+  "min(not 0, 3)"                    => "value(1)"
+  "sum(i in not 1..not 0, not i)"    => "value(1)"
+  "2 * if 1 then not 0 else 5"       => "value(2)"
+  "let notional = 4 in 2 * notional" => "value(8)"
 }
