@@ -151,12 +151,14 @@ test "a formula means what it says, before and after amendments" (seed: u64) {
   }
 }
 
+const needs_parentheses = "put this `not` in parentheses, with all that it applies to"
+
 test "a `not` inside arithmetic needs parentheses" {
   expect compile("figure exempt\nformula t() = 1000 * not exempt + 50") fails scan.ParseError {
+    message: needs_parentheses,
+    offset: 35,
     line: 2,
     column: 22,
-    message: "put this `not` in parentheses, with all that it applies to",
-    ..,
   }
 
   var machine = Machine(compile("figure exempt\nformula t() = 1000 * (not exempt) + 50"))
@@ -185,4 +187,26 @@ test result_of {
   "sum(i in not 1..not 0, not i)"    => "value(1)"
   "2 * if 1 then not 0 else 5"       => "value(2)"
   "let notional = 4 in 2 * notional" => "value(8)"
+}
+
+// A `not` binds more loosely than any of these, so it would reach past the operand that it seems to
+// be. That it means what it says everywhere else is tested above.
+test "a `not` is refused straight after any operator or sign, wherever that is" (seed: u64) {
+  var rng = random.new(seed)
+  source = "figure x[16] formula difference(a, b) = a - b formula f(v0, v1) = "
+    + any_tree(edit rng, 2, 4).write(2)
+  for at in 0..source.size {
+    (before, after) = (source[..at], source[at..])
+    follows_operator =
+      operators.any(((symbol, _, level)) => level is not :operand and before.ends_with(symbol))
+    if not follows_operator or after.starts_with("=") { continue }
+
+    gap = " ".repeat(rng.below(3))
+    expect compile("{before}{gap}not {after}") fails scan.ParseError {
+      message: needs_parentheses,
+      offset: at + gap.size,
+      line: 1,
+      column: at + gap.size + 1,
+    }
+  }
 }
