@@ -2,7 +2,6 @@
 
 ## Open questions about the spec
 - **Should a runaway be limited by its memory?** Only its calls are counted. Reaching the default of ten million takes about 1.6 GB if each reads two figures, and 3.9 GB if each reads thirty, so a longer formula could fill the memory first. The alternatives are a lower default, or counting reads too.
-- **Should `not` be allowed inside arithmetic?** It is, and it covers the rest of the comparison, so `a * not b + c` means `a * not (b + c)`. The alternative is to refuse that without parentheses, as chained comparisons are.
 
 ## Rules that must always hold
 1. Every amended total equals a fresh calculation, to the smallest unit of money.
@@ -24,6 +23,7 @@
 - A sum's own calls are named like `tax.sum@57(0, 8)`, which `fault_origin` and a refusal may show. That's the formula, the byte offset of the sum's index in the source, and the part of the range, followed by any locals that the term uses.
 - A sum of 2^63 terms or more is an overflow, whatever its terms are.
 - A parameter, a `let` or a sum's index can't hide a figure or another local. The exception is that a sum may repeat the name of a local from outside it, if its term never reads that name.
+- A `not` that comes straight after an arithmetic operator, a comparison operator or a minus sign is refused. The error gives the line and column of that `not`, and says to put it in parentheses.
 - The last part of an `if` or a `let` runs on as far as it can, so `if a then b else c + 1` only adds 1 to `c`.
 - Comparisons don't chain, so `0 <= x < 9` is refused.
 - An expression can nest 200 deep. Runs of operators, `let`s and `else if`s don't count as nesting.

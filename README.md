@@ -62,6 +62,12 @@ Every value is a signed 64-bit whole number, so keep money in its smallest unit.
 | `let x = a in b` | A name for a value. |
 | `sum(i in from..to, term)` | A sum that leaves out `to`. It's run as a tree of calls, so one term can change cheaply. |
 
+`not`, `if` and `let` each reach past the next value, so use parentheses to end one sooner:
+
+- `not` covers the arithmetic and the comparison that follow it, up to the next `and` or `or`. So `not a + b` is `not (a + b)`, and `not a == b and c` is `(not (a == b)) and c`. It's refused straight after an arithmetic operator, a comparison operator or a minus sign, so write `1000 * (not exempt) + 50`.
+- The `else` part of an `if` runs on as far as it can, past any operator, `and` or `or`. So `2 * if a then b else c + 1` is `2 * (if a then b else (c + 1))`.
+- So does the part of a `let` after `in`. `2 * let x = a in x + 1` is `2 * (let x = a in (x + 1))`.
+
 ## What an amendment costs
 
 It marks and checks only calls that depend on the figure, and runs only those that are stale or new. Stale calls are taken in about the order that they first ran, and one is only rerun once it's certain that a fresh calculation would make it. Two shortcuts usually show that without marking everything above it, apart from the two cases that follow them:

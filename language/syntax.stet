@@ -107,6 +107,7 @@ fn conjunction(edit input: Scanner) -> Expression {
 fn comparison(edit input: Scanner) -> Expression {
   left = addition(edit input)
   operator = eat_operator(edit input, :comparison) else return left
+  refuse_not(edit input)
   right = addition(edit input)
 
   // `0 <= x < 9` would compare 9 with the 0 or 1 of the first test, which nobody means.
@@ -133,6 +134,7 @@ fn chain<E>(
   first = item(edit input)
   var rest = List<(Operator, Expression)>()
   while eat_operator(edit input, level) is some(operator) {
+    refuse_not(edit input)
     rest.push((operator, item(edit input)))
   }
 
@@ -146,6 +148,7 @@ fn operand(edit input: Scanner) -> Expression {
   if input.eat_token("-") {
     // The lowest number only fits with its sign.
     if is_at_number(edit input) { return :number(parse_number(edit input, sign: "-")) }
+    refuse_not(edit input)
     return :chain(:number(0), [(:subtract, operand(edit input))])
   }
 
@@ -162,6 +165,16 @@ fn operand(edit input: Scanner) -> Expression {
   if input.eat_token("(") { return :call(name, expressions(edit input, ")")) }
   if input.eat_token("[") { return :figure(name, expressions(edit input, "]")) }
   :local_or_figure(name)
+}
+
+// This follows each operator and sign. A `not` covers a whole comparison, so `a * not b + c` would
+// silently mean `a * not (b + c)`.
+fn refuse_not(edit input: Scanner) {
+  _ = input.skip_to_token()
+  offset = input.offset()
+  if eat_keyword(edit input, "not") {
+    fail input.error_at(offset, "put this `not` in parentheses, with all that it applies to")
+  }
 }
 
 fn choice(edit input: Scanner) -> Expression {

@@ -186,6 +186,8 @@ test result_of {
   "min(not 0, 3)"                    => "value(1)"
   "sum(i in not 1..not 0, not i)"    => "value(1)"
   "2 * if 1 then not 0 else 5"       => "value(2)"
+  "2 * if 0 then 3 else 4 + 1"       => "value(10)"
+  "2 * let x = 4 in x + 1"           => "value(10)"
   "let notional = 4 in 2 * notional" => "value(8)"
 }
 
