@@ -43,10 +43,15 @@ pub type Machine {
   last_table: Size = 0,  // The next amendment is usually to the same one.
 }
 
-// Every figure starts at 0. max_new_calls is how many calls one watch or amendment may add, and is
-// there to stop a recursion that never ends before it fills the memory.
-pub fn Machine.new(take program: Program, max_new_calls: Size = 10_000_000) -> Machine {
-  Machine { engine: Engine(program, max_new_calls) }
+// Every figure starts at 0. max_new_calls is how many calls one watch or amendment may add, and
+// max_new_reads is how many times those calls may use a figure or a call's outcome. They're there
+// to stop a recursion that never ends before it fills the memory.
+pub fn Machine.new(
+  take program: Program,
+  max_new_calls: Size = 10_000_000,
+  max_new_reads: Size = 100_000_000,
+) -> Machine {
+  Machine { engine: Engine(program, max_new_calls, max_new_reads) }
 }
 
 // Calculates a call, and keeps it up to date from now on as a total. Totals are numbered from 0,

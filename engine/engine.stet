@@ -22,12 +22,14 @@ import ./states {
 pub type Runaway =
   | circular(Text)        // This call, such as "owner(3)", needs its own result.
   | too_many_calls(Size)  // It would add more calls than this, the machine's max_new_calls.
+  | too_many_reads(Size)  // Its new calls would make more reads than this, max_new_reads.
 
 Runaway is Shown {
   fn text(self) -> Text {
     match self {
       :circular(call) => "{call} depends on itself"
       :too_many_calls(limit) => "it needs more than max_new_calls, which is {limit.with_commas()}"
+      :too_many_reads(limit) => "it needs more than max_new_reads, which is {limit.with_commas()}"
     }
   }
 }
@@ -49,6 +51,7 @@ pub type Engine {
   pub readonly totals: List<CallId>,
   pub readonly work: Work = Work {},
   max_new_calls: Size,
+  max_new_reads: Size,
   steps_per_reader: Size = 8,  // frontier.stet explains these three.
   steps_per_mark: u8 = 1,
   spare_steps: Size = 256,
@@ -86,12 +89,21 @@ pub type Engine {
   claim are_real(@changes)
   claim @figures.size == @program.figure_count
 
-pub fn Engine.new(take program: Program, max_new_calls: Size) -> Engine {
+pub fn Engine.new(take program: Program, max_new_calls: Size, max_new_reads: Size) -> Engine {
   figures = List.filled(program.figure_count, 0)
   figure_readers = List.filled(program.figure_count, no_readers)
   calls = CallTable(program.formulas.map(formula => formula.arity))
   footprints = Footprints(program.tables)
-  Engine { program, figures, totals: [], max_new_calls, calls, figure_readers, footprints }
+  Engine {
+    program,
+    figures,
+    totals: [],
+    max_new_calls,
+    max_new_reads,
+    calls,
+    figure_readers,
+    footprints,
+  }
 }
 
 // Makes a call a total, if it isn't one already, and returns that total's number.

@@ -27,6 +27,12 @@ fn Model.count_new(self, before: Model) -> Int {
   @fresh.records.count((key, _) => not before.fresh.records.has(key))
 }
 
+fn Model.count_new_reads(self, before: Model) -> Int {
+  @fresh.records
+    .map((key, record) => if before.fresh.records.has(key) { 0 } else { record.reads.size })
+    .sum()
+}
+
 fn Engine.key_of(self, source: Source) -> Key {
   call = source.call() else return figure_at(@program, Int(u32(source)) / 2).1
   (@program.formulas[@calls.formula(call)].name, @calls.arguments(call))
@@ -162,7 +168,7 @@ fn expect_local_work(engine: Engine, before: Model, after: Model, figure: Key) {
 }
 
 test "a machine may search 8 steps for each later reader and one for each mark, with 256 to spare" {
-  engine = Engine(Program([], []), 0)
+  engine = Engine(Program([], []), 0, 0)
   expect engine.steps_per_reader == 8 and engine.steps_per_mark == 1 and engine.spare_steps == 256
 }
 
@@ -172,28 +178,41 @@ fn any_value(edit rng: Rng) -> Int {
   [(1 << 58) - 1, 1 << 58, 1 << 62, Int.max_value(), Int.min_value()][rng.below(5)]
 }
 
-// No calculation here needs this many calls.
+// No calculation here needs this many calls or reads.
 const generous_limit = 1_000_000
+
+fn Engine.limits(self) -> (Size, Size) { (@max_new_calls, @max_new_reads) }
 
 // Expects an operation to be refused for the right reason, if it has to be. Returns the model that
 // it should lead to, or none if it was refused.
 fn unless_refused(
   take after: Model?,
   before: Model,
-  limit: Size,
+  limits: (Size, Size),
   attempt: fn() fails Runaway,
 ) -> Model? {
-  if after is some(ended) {
-    if ended.count_new(before) <= limit { return after }
-    expect attempt() fails Runaway.too_many_calls(limit)
-  } else if limit == generous_limit {
-    expect attempt() fails :circular(_)
+  (max_calls, max_reads) = limits
+
+  // If there's a cycle, a low limit may be met before it.
+  (is_over_calls, is_over_reads) = if after is some(ended) {
+    (ended.count_new(before) > max_calls, ended.count_new_reads(before) > max_reads)
   } else {
-    // Either the cycle or the limit may be met first.
-    expect attempt() fails _
+    (max_calls != generous_limit, max_reads != generous_limit)
   }
 
-  none
+  if after is not none and not is_over_calls and not is_over_reads { return after }
+
+  attempt() catch refusal {
+    match refusal {
+      :circular(_) => expect after is none
+      :too_many_calls(limit) => expect is_over_calls and limit == max_calls
+      :too_many_reads(limit) => expect is_over_reads and limit == max_reads
+    }
+
+    return none
+  }
+
+  panic("it should have been refused")
 }
 
 fn try_amendment(edit engine: Engine, edit model: Model, edit rng: Rng) {
@@ -205,8 +224,8 @@ fn check_amendment(edit engine: Engine, edit model: Model, figure: Size, value: 
   (table_number, key) = figure_at(engine.program, figure)
   var figures = copy model.fresh.figures
   figures[key] = value
-  (fresh, limit) = (calculate(engine.program, figures, model.totals), engine.max_new_calls)
-  after = unless_refused(fresh, model, limit, () => _ = engine.amend(table_number, figure, value))
+  (fresh, limits) = (calculate(engine.program, figures, model.totals), engine.limits())
+  after = unless_refused(fresh, model, limits, () => _ = engine.amend(table_number, figure, value))
     else return
 
   expected = List.filled_by(model.totals.size, total => {
@@ -231,9 +250,9 @@ fn try_watching(edit engine: Engine, edit model: Model, edit rng: Rng) {
   key: Key = ("f{formula}", arguments)
   var totals = copy model.totals
   totals.push_unique(key)
-  (fresh, limit) = (calculate(engine.program, model.fresh.figures, totals), engine.max_new_calls)
+  (fresh, limits) = (calculate(engine.program, model.fresh.figures, totals), engine.limits())
   after =
-    unless_refused(fresh, model, limit, () => _ = engine.watch(formula, arguments)) else return
+    unless_refused(fresh, model, limits, () => _ = engine.watch(formula, arguments)) else return
 
   expect engine.watch(formula, arguments) == after.totals.find(key)
   expect_least_work(engine.work, model, after)
@@ -247,7 +266,7 @@ fn random_engine(source: Str, edit rng: Rng) -> (Engine, Model) {
   steps_per_reader = [0, 1, 1, 8][rng.below(4)]
   (spare_steps, steps_per_mark) = [(0, 0), (0, 1), (3, 1), (256, 1), (256, 1)][rng.below(5)]
   engine = Engine {
-    ..Engine(program, generous_limit),
+    ..Engine(program, generous_limit, generous_limit),
     steps_per_reader,
     steps_per_mark: u8(steps_per_mark),
     spare_steps,
@@ -284,6 +303,7 @@ fn try_a_varied_program(edit rng: Rng) {
   for _ in 0..[1, 1, 3, 8][rng.below(4)] { try_watching(edit engine, edit model, edit rng) }
   for _ in 0..40 {
     engine.max_new_calls = if rng.chance(0.15) { rng.below(20) } else { generous_limit }
+    engine.max_new_reads = if rng.chance(0.15) { rng.below(60) } else { generous_limit }
     try_a_step(edit engine, edit model, edit rng)
   }
 }
@@ -321,7 +341,8 @@ const wide_program = """
   """
 
 test "so do amendments that make hundreds of calls stale at once" {
-  var rng = random.new(each(0..2)), engine = Engine(compiler.compile(wide_program), 10_000)
+  var rng = random.new(each(0..2))
+  var engine = Engine(compiler.compile(wide_program), 10_000, generous_limit)
   var model = calculate(engine.program, Map(), [("f0", [0])]) else panic("it has no cycle")
   _ = engine.watch(3, [0])
   for _ in 0..25 {
@@ -338,7 +359,7 @@ test "so do amendments that change which calls a long formula is the first to us
     formula tax(c) = if (x[c % 2] + c) % 3 == 0 then 0 else relief(c + x[0] % 2) / 9
     formula f0() = {terms.join(" + ")}
     """
-  var rng = random.new(each(0..3)), engine = Engine(compiler.compile(source), 1000)
+  var rng = random.new(each(0..3)), engine = Engine(compiler.compile(source), 1000, generous_limit)
   var model = calculate(engine.program, Map(), [("f0", [])]) else panic("it has no cycle")
   _ = engine.watch(2, [])
   for _ in 0..40 {
@@ -359,7 +380,8 @@ const growing_program = """
   """
 
 test "so do amendments that keep making the calculation deeper" {
-  var rng = random.new(each(0..3)), engine = Engine(compiler.compile(growing_program), 10_000)
+  var rng = random.new(each(0..3))
+  var engine = Engine(compiler.compile(growing_program), 10_000, generous_limit)
   var model = calculate(engine.program, Map(), [("f0", [0])]) else panic("it has no cycle")
   _ = engine.watch(5, [0])
   for _ in 0..40 {
@@ -383,7 +405,7 @@ test "so do amendments to calls that can't be given a trace" {
   kind = each(0..3)
   (body, count) = (untraceable_formulas()[kind], [5, 5, 600][kind])
   source = "figure x[5] formula f0() = sum(a in 0..{count}, g(a)) formula g(a) = {body}"
-  var rng = random.new(1), engine = Engine(compiler.compile(source), generous_limit)
+  var rng = random.new(1), engine = Engine(compiler.compile(source), generous_limit, generous_limit)
   var model = calculate(engine.program, Map(), [("f0", [])]) else panic("it has no cycle")
   _ = engine.watch(0, [])
   expect engine.states.count(state => not state.has(dropped) and state.trace == no_trace) > 3
@@ -407,5 +429,65 @@ test "an amendment that's stopped partway by the limit changes nothing" (seed: u
     }
 
     try_amendment(edit engine, edit model, edit rng)
+  }
+}
+
+// `attempt` is tried on the engine with some limit that's too low, then with one read too few, and
+// then with just enough.
+fn expect_exact_read_limit(
+  edit engine: Engine,
+  before: Model,
+  after: Model,
+  edit rng: Rng,
+  attempt: fn(edit Engine) fails Runaway,
+) {
+  reads = after.count_new_reads(before)
+  if reads > 0 {
+    for limit in [rng.below(reads), reads - 1] {
+      engine.max_new_reads = limit
+      expect attempt(edit engine) fails Runaway.too_many_reads(limit)
+      expect_same_records(engine, before)
+    }
+  }
+
+  engine.max_new_reads = reads
+  expect attempt(edit engine) succeeds
+  expect_least_work(engine.work, before, after)
+  expect_same_records(engine, after)
+}
+
+test "an operation's new calls may make just max_new_reads, and one more changes nothing" (
+  seed: u64,
+) {
+  var rng = random.new(seed)
+  source = if rng.chance(0.5) {
+    varied.program_text(edit rng)
+  } else {
+    generated.program_text(edit rng)
+  }
+
+  var (engine, model) = random_engine(source, edit rng)
+  for formula in 0..2 {
+    arguments = List.filled(engine.program.formulas[formula].arity, rng.below(3))
+    total: Key = ("f{formula}", arguments)
+    after = calculate(engine.program, Map(), model.totals + [total]) else continue
+    expect_exact_read_limit(edit engine, model, after, edit rng, (edit limited) => {
+      _ = limited.watch(u32(formula), arguments)
+    })
+
+    model = after
+  }
+
+  for _ in 0..20 {
+    (figure, value) = (rng.below(engine.figures.size), any_value(edit rng))
+    (table_number, key) = figure_at(engine.program, figure)
+    var figures = copy model.fresh.figures
+    figures[key] = value
+    after = calculate(engine.program, figures, model.totals) else continue
+    expect_exact_read_limit(edit engine, model, after, edit rng, (edit limited) => {
+      _ = limited.amend(table_number, figure, value)
+    })
+
+    model = after
   }
 }
