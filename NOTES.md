@@ -1,7 +1,7 @@
 # Notes
 
 ## Open questions about the spec
-- **Should a runaway be limited by its memory?** Only its calls are counted. Reaching the default of ten million takes about 1.6 GB if each reads two figures, and 3.9 GB if each reads thirty, so a longer formula could fill the memory first. The alternatives are a lower default, or counting reads too.
+- **Should the values that a runaway's unfinished calls hold be limited too?** They aren't, since the two limits only count calls and reads. An endless recursion with 30 `let`s that reads no figures takes 3.9 GB to reach the default `max_new_calls`, and each further `let` adds 80 MB. So one with hundreds could still fill the memory.
 
 ## Rules that must always hold
 1. Every amended total equals a fresh calculation, to the smallest unit of money.
@@ -16,6 +16,8 @@
 - A program can be given as bytecode, or as text in a small formula language that compiles to it.
 - An overflow, a division by zero or an index outside its table makes that call's outcome a fault, and its callers stop there with the same fault. The amendment is accepted, since figures arrive one at a time and the next may put it right.
 - An amendment that would make a call depend on itself, or start calls without end, is refused.
+- One `watch` or `amend` may add exactly `max_new_calls` calls, and those may make exactly `max_new_reads` reads. More is refused. Reads by calls that already existed don't count, and each operation starts from 0.
+- Where an operation has several reasons to be refused, any one may be given.
 - A rerun needn't run the call's whole bytecode. Running only the steps that depend on what the call read, or only the term of a sum that changed, counts as its one rerun. Seeing whether a stale call still gets as far as one of its reads counts as checking its record.
 - "The part affected" is, at most, the calls that depend on the figure, directly or through other calls, and the calls that a branch adds or drops. README.md says when less than that is visited. A search for a call's first use may also visit other calls, but only 8 for each read of an affected call, one for each marked call, and 256 more. That keeps rule 5, since none of those grows with the calculation.
 - An amendment that changes no result may still visit all that depends on its figure, and so may one that changes only a few. Two kinds can do that each time. In one, a figure is read beneath a long chain of calls, and also has another reader. One chain is enough. In the other, a call keeps switching to calls that already exist and ran after it, as when two calls swap which reads which. Calls aren't kept in the exact order that would rule those out, since every amendment would pay for it.

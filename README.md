@@ -45,7 +45,23 @@ The demo works out the tax of 2,000 companies, and then amends it: `stet build d
 
 An outcome is a value or a fault: an overflow, a division by zero or an index outside its table. A fault stops each caller, and a later amendment can clear it.
 
-`watch` and `amend` fail, and change nothing, if a call would depend on itself, or if they'd add more than `max_new_calls` calls. That's ten million unless you pass another number to `Machine`. Reaching it takes 1.6 GB or more, so pass a lower one where memory is short.
+`watch` and `amend` fail with a `Runaway`, and change nothing, if a call would depend on itself, or if they'd go past one of two limits. You can pass others to `Machine`, after the program.
+
+| Limit | Default | What it counts | Refusal |
+|-|-|-|-|
+| `max_new_calls` | 10,000,000 | The calls that one `watch` or `amend` adds, including a sum's own. | `too_many_calls` |
+| `max_new_reads` | 100,000,000 | The reads that those calls make, whether or not they've finished. A read is one use of a figure or of a call's outcome, and a repeat counts again. | `too_many_reads` |
+
+With the defaults, allow about 4 GB for a runaway and its undoing, and pass lower limits where memory is short. These endless recursions were measured:
+
+| Each step of the recursion | Peak memory |
+|-|-|
+| Reads 300 figures | 1.1 GB |
+| Reads no figures | 1.5 GB |
+| Reads 9 figures, and so comes to both limits together | 2.2 GB |
+| Makes another call that reads 18 figures, which other totals read too | 3.9 GB |
+
+Neither limit counts the arguments and `let`s that unfinished calls hold, so a formula with dozens of those and few reads can take more. Each `let` adds up to 80 MB, and 30 of them came to 3.9 GB in all.
 
 ## Formulas
 
@@ -122,7 +138,7 @@ The last three take it that the machine passes in the call's own trace, argument
 - The queue of marked calls always gives up its lowest, and loses none.
 
 **Only tested:** everything else. Above all, that's which calls are marked, rerun and dropped, the undoing of a refusal, and what an amendment costs.
-- Thousands of random programs are amended, and compared after each step with a plain evaluator that starts afresh (engine/engine.tests). Hundreds have sums whose ends move, tables of up to three dimensions and very large arguments. The totals, the reported changes and every call's record have to match, and just those calls may run that are new or read something different. Each call's trace and flags are checked too. An operation has to be refused just when a cycle or the limit calls for it, and then change nothing.
+- Thousands of random programs are amended, and compared after each step with a plain evaluator that starts afresh (engine/engine.tests). Hundreds have sums whose ends move, tables of up to three dimensions and very large arguments. The totals, the reported changes and every call's record have to match, and just those calls may run that are new or read something different. Each call's trace and flags are checked too. An operation has to be refused just when a cycle or a limit calls for it, and then change nothing. The limit on reads is tried at just what each operation needs and at one less, and test/runaway.stet reaches its default.
 - Half a million of the benchmark's amendments are checked against its rules written directly in Stet (test/ten_years.stet). So are 12,000 that often fault or are refused, in a calculation of 35,000 calls (test/mishaps.stet).
 - The calls that an amendment visits are counted, on random programs (engine/engine.tests and tests/visits.tests), on small cases (tests/locality.tests), on calculations that keep growing (tests/growing.tests), on long formulas (tests/wide.tests) and at about a million calls (test/). A search may take 8 steps for each reader after a call's first, one for each mark, and 256 more. With one step for each reader and none to spare, it's held to the number of reads of what's affected.
 - Ten kinds of amendment are timed in a calculation that's a hundred times larger, where they may take about five times as long (test/scaling.stet). That would show work that `work()` doesn't count.

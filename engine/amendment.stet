@@ -53,8 +53,9 @@ pub fn Engine.amend(edit self, table_number: Size, figure: Size, value: Int) -> 
 fn Engine.propagate(edit self, figure: Size, value: Int, is_undo: Bool) fails Runaway {
   proved require is_undo or @figures.get(figure) != value
 
-  // An undo needs no limit, since that calculation has ended before.
+  // An undo needs no limits, since that calculation has ended before.
   @allowance = if is_undo { Int.max_value() } else { @max_new_calls }
+  @reads_left = if is_undo { Int.max_value() } else { @max_new_reads }
   @rank_step = 1
   (@searched_for, @spare_steps_spent) = (none, 0)
   before = replace(edit @figures[figure], value)

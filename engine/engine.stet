@@ -67,6 +67,7 @@ pub type Engine {
 
   // The rest only means something during an operation.
   allowance: Int = 0,   // The most that work.added may reach.
+  reads_left: Int = 0,  // How many more reads the new calls may make.
   rank_step: Rank = 1,  // How far a call is ranked above those that it read.
   frames: List<Frame> = [],
   stack: List<Int> = [],
@@ -113,6 +114,7 @@ pub fn Engine.watch(edit self, formula: u32, arguments: [Int]) -> Size fails Run
 
   @work = Work {}
   @allowance = @max_new_calls
+  @reads_left = @max_new_reads
 
   // Gaps leave room for the calls that amendments add. They start at 63, and narrow as ranks go.
   @rank_step = max((top_rank - @last_rank) >> 26, 1)

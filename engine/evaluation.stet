@@ -99,7 +99,14 @@ inline fn Engine.run(edit self, edit frame: Frame) -> Frame? fails Runaway {
       frame.activation.receive(edit @stack, answer.amount)
     }
 
+    earlier_reads = @new_reads.size
     stop = @run_code(edit frame)
+    if frame.phase is :first_run {
+      // A call is counted before it's made, since it may never finish.
+      @reads_left -= @new_reads.size - earlier_reads + Int(stop is :calls(_, _))
+      if @reads_left < 0 { fail :too_many_reads(@max_new_reads) }
+    }
+
     (formula, base) = match stop {
       :finished(found) => {
         outcome = found
