@@ -86,3 +86,18 @@ test problem {
   "formula f(difference) = difference(difference, 1)" => "none"
   "figure big[3_000_000_000]"                         => "4:8: the tables hold more than 2,147,483,648 figures"
 }
+
+// Returns the line and column where these lines are refused for having too many figures.
+fn too_many_at(lines: [Text]) -> (Int, Int)? {
+  _ = compile(lines.join("\n")) catch error {
+    expect error.message == "the tables hold more than 2,147,483,648 figures"
+    return (error.line, error.column)
+  }
+
+  none
+}
+
+test too_many_at {
+  ["figure big[100000, 100000]", "figure rate", "figure small[3]"] => (1, 8)
+  ["figure a[2147483648]", "figure b", "figure c[3]"]              => (2, 8)
+}
