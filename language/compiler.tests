@@ -1,3 +1,4 @@
+import random
 import ../bytecode/arithmetic { Outcome }
 import ../tests/plain { Calculation }
 
@@ -100,4 +101,20 @@ fn too_many_at(lines: [Text]) -> (Int, Int)? {
 test too_many_at {
   ["figure big[100000, 100000]", "figure rate", "figure small[3]"] => (1, 8)
   ["figure a[2147483648]", "figure b", "figure c[3]"]              => (2, 8)
+}
+
+test "too many figures are blamed on the first declaration that passes the limit" (seed: u64) {
+  sizes = [0, 1, 2, 1 << 15, 1 << 16, 1 << 30, (1 << 31) - 1, 1 << 31, 1 << 40]
+  var rng = random.new(seed), lines = List<Text>(), count: i128 = 0, expected: (Int, Int)? = none
+  for number in 0..8 {
+    if rng.chance(0.3) { lines.push("formula f{number}() = 1") }
+    shape = List.filled_by(rng.below(4), _ => sizes[rng.below(sizes.size)])
+    lines.push(if shape.is_empty() { "figure t{number}" } else { "figure t{number}{shape}" })
+
+    var figures: i128 = 1
+    for size in shape { figures *= size }
+    count += figures
+    if expected is none and count > 2_147_483_648 { expected = (lines.size, 8) }
+    expect too_many_at(lines) == expected
+  }
 }
