@@ -29,7 +29,7 @@
 - The last part of an `if` or a `let` runs on as far as it can, so `if a then b else c + 1` only adds 1 to `c`.
 - Comparisons don't chain, so `0 <= x < 9` is refused.
 - An expression can nest 200 deep. Runs of operators, `let`s and `else if`s don't count as nesting.
-- A program can declare up to 2^31 figures.
+- A program can declare up to 2^31 figures. The error for more points at the name of the first declaration, in the order written, that takes the count past that.
 - A refusal for a cycle names one of the calls on it, which needn't be the first that a fresh calculation would come back to.
 - A total stays watched for the life of its machine.
 - `work()` after a refused amendment counts the attempt and its undoing together.

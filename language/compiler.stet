@@ -4,8 +4,10 @@ part sums
 
 import scan
 import ../bytecode/arithmetic { Operator }
-import ../bytecode/program { Formula, Meaning, Op, Program, Table }
-import ./syntax { Branch, Declarations, Expression, FormulaDeclaration, Name, Sum }
+import ../bytecode/program { Formula, Meaning, Op, Program, Table, figures_in, max_figures }
+import ./syntax {
+  Branch, Declarations, Expression, FormulaDeclaration, Name, Sum, TableDeclaration,
+}
 
 // What's wrong with the source, and the byte offset where it is.
 type Mistake { offset: Size, message: Text }
@@ -36,9 +38,19 @@ fn translate(declarations: Declarations) -> Program fails Mistake {
 
   Program(take compiler.tables, take compiler.formulas) catch problem {
     if problem is not :too_many_figures { panic("the compiler wrote bad bytecode: {problem}") }
-    last = declarations.tables[declarations.tables.size - 1]
-    fail mistake(last.name, "{problem}")
+    fail mistake(first_past_limit(declarations.tables), "{problem}")
   }
+}
+
+// Returns the name of the table that takes the count of figures past max_figures.
+fn first_past_limit(tables: [TableDeclaration]) -> Name {
+  var count = 0
+  for declared in tables {
+    count += figures_in(declared.shape) else return declared.name
+    if count > max_figures { return declared.name }
+  }
+
+  panic("these tables were refused for holding too many figures")
 }
 
 // Returns the formula's position.
