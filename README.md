@@ -142,6 +142,6 @@ The last three take it that the machine passes in the call's own trace, argument
 - Half a million of the benchmark's amendments are checked against its rules written directly in Stet (test/ten_years.stet). So are 12,000 that often fault or are refused, in a calculation of 35,000 calls (test/mishaps.stet).
 - The calls that an amendment visits are counted, on random programs (engine/engine.tests and tests/visits.tests), on small cases (tests/locality.tests), on calculations that keep growing (tests/growing.tests), on long formulas (tests/wide.tests) and at about a million calls (test/). A search may take 8 steps for each reader after a call's first, one for each mark, and 256 more. With one step for each reader and none to spare, it's held to the number of reads of what's affected.
 - Ten kinds of amendment are timed in a calculation that's a hundred times larger, where they may take about five times as long (test/scaling.stet). That would show work that `work()` doesn't count.
-- The parser, the compiler and the bytecode checks have examples and random inputs. Random bytecode is also run, and compared with the plain evaluator. That evaluator runs bytecode, so random formulas are also worked out from their own trees, without the parser or the compiler (tests/formulas.tests). Those leave out `scale`, which only has an example.
+- The parser, the compiler and the bytecode checks have examples and random inputs. Random bytecode is also run, and compared with the plain evaluator. That evaluator runs bytecode, so random formulas are also worked out from their own trees, without the parser or the compiler (tests/formulas.tests). Each of `scale`'s seven roundings is also compiled from text, and checked on amounts that tell it from the other six.
 
 **Checked at run time:** that a `Program`'s instructions stay within their stack, their code and the figures, and the machine's own indexes and counts. A mistake there would be a panic.

@@ -14,6 +14,7 @@ type Tree =
   | figure(Tree)
   | difference(Tree, Tree)
   | apply(Size, Tree, Tree)  // The position of the operator in `operators`.
+  | scale(Tree, Tree, Tree, Round)
   | negative(Tree)
   | negation(Tree)
   | both(Tree, Tree)
@@ -47,7 +48,7 @@ fn any_tree(edit rng: Rng, locals: Size, depth: Int) -> Tree {
   }
 
   (a, b) = (any_tree(edit rng, locals, rng.below(depth)), any_tree(edit rng, locals, depth - 1))
-  match rng.below(18) {
+  match rng.below(21) {
     0 => :figure(b)
     1 => :difference(a, b)
     2 => :negative(b)
@@ -57,6 +58,7 @@ fn any_tree(edit rng: Rng, locals: Size, depth: Int) -> Tree {
     6..=7 => :choice(a, b, any_tree(edit rng, locals, depth - 1))
     8..=9 => :binding(a, any_tree(edit rng, locals + 1, depth - 1))
     10..=11 => :sum(a, b, any_tree(edit rng, locals + 1, depth - 1))
+    12..=14 => :scale(a, b, any_tree(edit rng, locals, rng.below(depth)), Round.all[rng.below(7)])
     else => {
       operator = rng.below(operators.size)
       if rng.chance(0.5) { :apply(operator, a, b) } else { :apply(operator, b, a) }
@@ -71,6 +73,8 @@ fn Tree.write(self, locals: Size, least: Level = :open) -> Text {
     :local(position) => ("v{position}", :operand)
     :figure(index) => ("x[{index.write(locals)}]", :operand)
     :difference(a, b) => ("difference({a.write(locals)}, {b.write(locals)})", :operand)
+    :scale(a, b, c, rounding) =>
+      ("scale({a.write(locals)}, {b.write(locals)}, {c.write(locals)}, {rounding})", :operand)
     :negative(a) => ("-{a.write(locals, :operand)}", :operand)
     :negation(a) => ("not {a.write(locals, :negation)}", :negation)
     :both(a, b) => ("{a.write(locals, :both)} and {b.write(locals, :negation)}", :both)
@@ -103,6 +107,10 @@ fn Tree.value(self, locals: [Int], x: [Int]) -> Int fails Fault {
     :figure(index) => x.get(index.value(locals, x)) else fail Fault.no_such_figure
     :difference(a, b) => operate(:subtract, a.value(locals, x), b.value(locals, x))
     :apply(position, a, b) => operate(operators[position].1, a.value(locals, x), b.value(locals, x))
+    :scale(a, b, c, rounding) => {
+      product = i128(a.value(locals, x)) * b.value(locals, x)
+      amount_of(plain.quotient(product, c.value(locals, x), rounding))
+    }
     :negative(a) => operate(:subtract, 0, a.value(locals, x))
     :negation(a) => Int(a.value(locals, x) == 0)
     :both(a, b) => Int(a.value(locals, x) != 0 and b.value(locals, x) != 0)
@@ -123,7 +131,11 @@ fn Tree.value(self, locals: [Int], x: [Int]) -> Int fails Fault {
 }
 
 fn operate(operator: Operator, a: Int, b: Int) -> Int fails Fault {
-  match plain.operate(operator, a, b) {
+  amount_of(plain.operate(operator, a, b))
+}
+
+fn amount_of(outcome: Outcome) -> Int fails Fault {
+  match outcome {
     :value(value) => value
     :fault(fault) => fail fault
   }
@@ -149,6 +161,32 @@ test "a formula means what it says, before and after amendments" (seed: u64) {
       _ = machine.amend("x", [at], x[at])
     }
   }
+}
+
+// Returns a tenth of 25, -25, 35, 21 and 26. No two roundings agree on all of those.
+fn tenths(rounding: Str) -> List<Int> {
+  program = compile("figure x formula t() = scale(x, 1, 10, {rounding})")
+  var machine = Machine(program)
+  total = machine.watch("t", [])
+  [25, -25, 35, 21, 26].map(x => {
+    _ = machine.amend("x", [], x)
+
+    // An amendment runs the formula's trace, and a first calculation runs its bytecode.
+    var fresh = Machine(program)
+    _ = fresh.amend("x", [], x)
+    expect fresh.outcome(fresh.watch("t", [])) == machine.outcome(total)
+    amount_of(machine.outcome(total))
+  })
+}
+
+test tenths {
+  "up"        => [3, -3, 4, 3, 3]
+  "down"      => [2, -2, 3, 2, 2]
+  "ceiling"   => [3, -2, 4, 3, 3]
+  "floor"     => [2, -3, 3, 2, 2]
+  "half_up"   => [3, -3, 4, 2, 3]
+  "half_down" => [2, -2, 3, 2, 3]
+  "half_even" => [2, -2, 4, 2, 3]
 }
 
 const needs_parentheses = "put this `not` in parentheses, with all that it applies to"

@@ -161,7 +161,7 @@ fn roundest_between(a: i128, b: i128) -> i128 {
   a
 }
 
-fn quotient(dividend: i128, divisor: i128, rounding: Round) -> Outcome {
+pub fn quotient(dividend: i128, divisor: i128, rounding: Round) -> Outcome {
   fitted(dividend.div_round(divisor, rounding) else return :fault(:division_by_zero))
 }
 
