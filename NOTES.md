@@ -1,23 +1,31 @@
 # Notes
 
 ## Open questions about the spec
-- **Should the values that a runaway's unfinished calls hold be limited too?** They aren't, since the two limits only count calls and reads. An endless recursion with 30 `let`s that reads no figures takes 3.9 GB to reach the default `max_new_calls`, and each further `let` adds 80 MB. So one with hundreds could still fill the memory.
+None.
 
 ## Rules that must always hold
-1. Every amended total equals a fresh calculation, to the smallest unit of money.
-2. An amendment reports exactly the totals that changed.
-3. A call is rerun only if something that it read has changed, and then only once. So when a rerun call gives the same result, its callers aren't rerun on its account.
+A filing is a list of entries that are set as one. Here and below, what's said of an amendment also holds for a filing as a whole.
+
+1. Every amended total equals a fresh calculation from the final figures, to the smallest unit of money.
+2. An amendment reports exactly the totals that changed, once each and in order of their numbers.
+3. A call is rerun only if something that it read has changed, and then only once, however many entries reach it. So when a rerun call gives the same result, its callers aren't rerun on its account.
 4. A branch that's no longer taken is never evaluated, and its inputs stop triggering work.
-5. An amendment's time depends on the part affected, and not on the size of the calculation.
+5. An amendment's time depends on the part affected, and a filing's or a trial's on that and its length. None depends on the size of the calculation.
 6. An amount is never silently wrapped or cut off. It's exact, rounded as the formula says, or a fault.
 7. An amendment that's refused leaves every figure and total as it was.
+8. Only a filing's final figures count. A fault, a cycle or a runaway that would exist with only some of its entries in place has no effect.
+9. A trial returns the changes that its filing would, and is refused just when that would be.
+10. A trial leaves every figure, every total, where each fault began and the number of calls held as they were. Later operations give the same answers, and add, rerun and drop the same numbers of calls, as if there had been no trial.
 
 ## Other rules
 - A program can be given as bytecode, or as text in a small formula language that compiles to it.
 - An overflow, a division by zero or an index outside its table makes that call's outcome a fault, and its callers stop there with the same fault. The amendment is accepted, since figures arrive one at a time and the next may put it right.
 - An amendment that would make a call depend on itself, or start calls without end, is refused.
-- One `watch` or `amend` may add exactly `max_new_calls` calls, and those may make exactly `max_new_reads` reads. More is refused. Reads by calls that already existed don't count, and each operation starts from 0.
-- Where an operation has several reasons to be refused, any one may be given.
+- If several entries of a filing name one figure, the last wins. Otherwise their order changes no accepted result. A figure that ends as it began causes no reruns, and an empty filing is accepted.
+- An entry for a figure that doesn't exist refuses the whole filing or trial, naming the first such entry. That comes before any other refusal.
+- One `watch`, amendment, filing or trial may add exactly `max_new_calls` calls, and those may make exactly `max_new_reads` reads. More is refused. Reads by calls that already existed don't count, and each operation starts from 0. Putting things back never counts.
+- Neither limit counts the values that unfinished calls hold, such as their arguments and `let`s, and there's no third limit.
+- Where an operation has a cycle and passes a limit, or passes both limits, any one of those refusals may be given.
 - A rerun needn't run the call's whole bytecode. Running only the steps that depend on what the call read, or only the term of a sum that changed, counts as its one rerun. Seeing whether a stale call still gets as far as one of its reads counts as checking its record.
 - "The part affected" is, at most, the calls that depend on the figure, directly or through other calls, and the calls that a branch adds or drops. README.md says when less than that is visited. A search for a call's first use may also visit other calls, but only 8 for each read of an affected call, one for each marked call, and 256 more. That keeps rule 5, since none of those grows with the calculation.
 - An amendment that changes no result may still visit all that depends on its figure, and so may one that changes only a few. Two kinds can do that each time. In one, a figure is read beneath a long chain of calls, and also has another reader. One chain is enough. In the other, a call keeps switching to calls that already exist and ran after it, as when two calls swap which reads which. Calls aren't kept in the exact order that would rule those out, since every amendment would pay for it.
@@ -32,4 +40,4 @@
 - A program can declare up to 2^31 figures. The error for more points at the name of the first declaration, in the order written, that takes the count past that.
 - A refusal for a cycle names one of the calls on it, which needn't be the first that a fresh calculation would come back to.
 - A total stays watched for the life of its machine.
-- `work()` after a refused amendment counts the attempt and its undoing together.
+- `work()` after a trial or a refused amendment counts the attempt and its undoing together, so a call may be rerun twice.
