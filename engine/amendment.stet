@@ -31,46 +31,67 @@ pub fn Engine.amend(edit self, table_number: Size, figure: Size, value: Int) -> 
   }
 
   @prefetch_amendment(table_number, figure)
-  before = @figures[figure]
+  before = replace(edit @figures[figure], value)
   if value == before { return [] }
 
-  @propagate(figure, value, is_undo: false) catch runaway {
-    // Undoing is one more amendment.
-    @unwind()
-    @propagate(figure, before, is_undo: true) catch again { panic("couldn't undo: {again}") }
-    @changes.clear()
-    @drop_unread()
+  readers = @figure_readers[figure]
+  first = @pass_on(Source.of_figure(figure), readers, before, value, is_only: true)
+  @propagate(first, is_undo: false) catch runaway {
+    @undo(Map.of_pairs([(figure, before)]))
     fail runaway
   }
+
+  @commit()
+}
+
+// Gives each of these figures its value and marks its readers, and leaves the old value in the map.
+fn Engine.exchange(edit self, edit values: Map<Size, Int>) {
+  for figure, edit value in values {
+    if value == @figures[figure] { continue }
+
+    @mark_stale(@figure_readers[figure], :value(value))
+    swap(edit @figures[figure], edit value)
+  }
+}
+
+// Keeps what has been propagated, and returns the totals that changed, in order.
+inline fn Engine.commit(edit self) -> List<Change> {
+  @spacing.end_amendment(@work.added, @work.reordered)
 
   // Calls are only dropped now, since one that has lost a caller may gain another further on.
   if not @unread.is_empty() { @drop_unread() }
   if @work.added > 0 { @footprints.grow(@calls.size) }
+  @take_changes()
+}
+
+inline fn Engine.take_changes(edit self) -> List<Change> {
   @changes.sort_by(change => change.total)
   @changes.take()
 }
 
-fn Engine.propagate(edit self, figure: Size, value: Int, is_undo: Bool) fails Runaway {
-  proved require is_undo or @figures.get(figure) != value
+// Puts back these figures and all that followed from them. That's one more propagation, which
+// starts with any marks that the last one left. It adds no calls, since none has been dropped yet.
+fn Engine.undo(edit self, take earlier: Map<Size, Int>) {
+  @unwind()
+  @exchange(edit earlier)
+  @propagate(no_next, is_undo: true) catch again { panic("couldn't undo: {again}") }
+  @spacing.end_amendment(@work.added, @work.reordered)
+  @changes.clear()
+  @drop_unread()
+}
 
+// Brings the totals up to date, once the readers of every changed figure have been marked. `first`
+// is one of those that hasn't been queued, or else no_next.
+fn Engine.propagate(edit self, first: Next, is_undo: Bool) fails Runaway {
   // An undo needs no limits, since that calculation has ended before.
   @allowance = if is_undo { Int.max_value() } else { @max_new_calls }
   @reads_left = if is_undo { Int.max_value() } else { @max_new_reads }
   @rank_step = 1
   (@searched_for, @spare_steps_spent) = (none, 0)
-  before = replace(edit @figures[figure], value)
-
-  // An undo starts with the marks that the refused amendment left, so it queues its own with those.
-  var next = no_next
-  if is_undo {
-    @mark_stale(@figure_readers[figure], :value(value))
-  } else {
-    next = @pass_on(Source.of_figure(figure), @figure_readers[figure], before, value, is_only: true)
-  }
 
   // Whether the records still lead from some total to each call in the frontier. They don't at the
   // start of an undo, where the frontier may have calls that only the refused amendment made.
-  var is_attached = false
+  var is_attached = false, next = first
   loop {
     if @unread.is_empty() { is_attached = true }
 
@@ -95,7 +116,6 @@ fn Engine.propagate(edit self, figure: Size, value: Int, is_undo: Bool) fails Ru
 
   @forget_confirmations()
   @forget_path()
-  @spacing.end_amendment(@work.added, @work.reordered)
 }
 
 inline fn Engine.report_change(edit self, call: CallId, before: Outcome) {
