@@ -34,6 +34,9 @@ Unknown is Shown {
   }
 }
 
+// One line of a filing, which gives a figure a new value.
+pub data Entry { figure: Text, indexes: List<Int> = [], value: Int }
+
 // Compiles the formula language. To supply bytecode instead, use Program.new.
 pub fn compile(source: Str) -> Program fails scan.ParseError { compiler.compile(source) }
 
@@ -43,7 +46,7 @@ pub type Machine {
   last_table: Size = 0,  // The next amendment is usually to the same one.
 }
 
-// Every figure starts at 0. max_new_calls is how many calls one watch or amendment may add, and
+// Every figure starts at 0. max_new_calls is how many calls one operation may add, and
 // max_new_reads is how many times those calls may use a figure or a call's outcome. They're there
 // to stop a recursion that never ends before it fills the memory.
 pub fn Machine.new(
@@ -90,6 +93,12 @@ pub fn Machine.amend(edit self, figure: Str, indexes: [Int], value: Int) -> List
   @engine.amend(number, position, value)
 }
 
+// Sets all of these figures as one, and returns the totals that end up different, in the order of
+// their numbers. If several entries name one figure, the last wins. A failure changes nothing.
+pub fn Machine.file(edit self, entries: [Entry]) -> List<Change> fails Unknown | Runaway {
+  @engine.file(@final_values(entries))
+}
+
 pub fn Machine.figure(self, figure: Str, indexes: [Int]) -> Int fails Unknown {
   @engine.figures[@locate(figure, indexes).1]
 }
@@ -119,8 +128,20 @@ pub fn Machine.fault_origin(self, total: Size) -> Text? {
 // Returns how many calls the totals need, which is how many records are held.
 pub fn Machine.call_count(self) -> Size { @engine.call_count() }
 
-// Returns what the latest watch or amendment did.
+// Returns what the latest watch, amendment or filing did.
 pub fn Machine.work(self) -> Work { @engine.work }
+
+// Returns the last value that's given for each figure, by its position.
+fn Machine.final_values(edit self, entries: [Entry]) -> Map<Size, Int> fails Unknown {
+  var values = Map<Size, Int>()
+  for entry in entries {
+    (number, position) = @locate(entry.figure, entry.indexes)
+    @last_table = number
+    values[position] = entry.value
+  }
+
+  values
+}
 
 // Returns the number of the figure's table, and the figure's position.
 inline fn Machine.locate(self, figure: Str, indexes: [Int]) -> (Size, Size) fails Unknown {

@@ -1,6 +1,6 @@
 // Holds a calculation: its figures, every call that its totals need, and what each of those read.
 
-part amendment, climbing, evaluation, frontier, prefetch, replay
+part amendment, climbing, evaluation, filing, frontier, prefetch, replay
 
 import ../bytecode/arithmetic { Outcome }
 import ../bytecode/interpreter { Activation, Stop }

@@ -90,6 +90,9 @@ pub inline fn Footprints.visit(
 
 pub inline fn Footprints.is_learning(self) -> Bool { @notes_left > 0 }
 
+// A filing belongs to no one row, so it mustn't carry on with the last amendment's footprint.
+pub fn Footprints.stop_learning(edit self) { @notes_left = 0 }
+
 // Notes that the amendment has used the item with this number.
 pub inline fn Footprints.note(edit self, place: Place, item: u32) {
   if @is_learning() { @learn(place, item) }

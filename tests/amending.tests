@@ -7,7 +7,7 @@ fn watching(source: Str) -> Machine {
   machine
 }
 
-fn change(total: Size, before: Int, after: Int) -> Change {
+pub fn change(total: Size, before: Int, after: Int) -> Change {
   Change { total, before: :value(before), after: :value(after) }
 }
 
