@@ -23,6 +23,14 @@ fn Model.outcome(self, total: Size) -> Outcome {
   @fresh.records.get(@totals[total])?.outcome else panic("each total was calculated")
 }
 
+fn Model.changes_since(self, before: Model) -> List<Change> {
+  List
+    .filled_by(@totals.size, total => {
+      Change { total, before: before.outcome(total), after: @outcome(total) }
+    })
+    .filter(change => change.before != change.after)
+}
+
 fn Model.count_new(self, before: Model) -> Int {
   @fresh.records.count((key, _) => not before.fresh.records.has(key))
 }
@@ -141,16 +149,16 @@ fn expect_least_work(work: Work, before: Model, after: Model) {
     == now.count((key, record) => was.get(key) is some(earlier) and earlier.reads != record.reads)
 }
 
-// Only calls that depended on the figure are marked or checked, and their reads pay for any search.
-// tests/visits.tests shows that far fewer of them usually are.
-fn expect_local_work(engine: Engine, before: Model, after: Model, figure: Key) {
-  (work, affected) = (engine.work, before.fresh.dependents(figure))
+// Only calls that depended on the figures are marked or checked, and their reads pay for any
+// search. tests/visits.tests shows that far fewer of them usually are.
+fn expect_local_work(engine: Engine, before: Model, after: Model, figures: [Key]) {
+  (work, affected) = (engine.work, before.fresh.dependents(figures))
   expect work.marked <= affected.size and work.rerun + work.checked <= affected.size
 
   // With a step for each reader and none to spare, a search takes no more steps than there are
   // reads.
   var readers = before.fresh.reader_counts()
-  reads = affected.keys().sum(key => readers.get(key) else 0) + (readers.get(figure) else 0)
+  reads = (affected.keys() + figures).sum(key => readers.get(key) else 0)
   spare = engine.spare_steps + engine.steps_per_mark * work.marked
   if engine.steps_per_reader <= 1 and spare == 0 { expect work.searched <= reads }
 
@@ -228,14 +236,37 @@ fn check_amendment(edit engine: Engine, edit model: Model, figure: Size, value: 
   after = unless_refused(fresh, model, limits, () => _ = engine.amend(table_number, figure, value))
     else return
 
-  expected = List.filled_by(model.totals.size, total => {
-    Change { total, before: model.outcome(total), after: after.outcome(total) }
-  })
-
-  expect engine.amend(table_number, figure, value)
-    == expected.filter(change => change.before != change.after)
+  expect engine.amend(table_number, figure, value) == after.changes_since(model)
   expect_least_work(engine.work, model, after)
-  expect_local_work(engine, model, after, key)
+  expect_local_work(engine, model, after, [key])
+  model = after
+}
+
+// Most are short, and a few set nearly every figure.
+fn any_filing(engine: Engine, edit rng: Rng) -> Map<Size, Int> {
+  var values = Map<Size, Int>()
+  for _ in 0..[0, 1, 2, 2, 2, 3, 3, 5, 30][rng.below(9)] {
+    values[rng.below(engine.figures.size)] = any_value(edit rng)
+  }
+
+  values
+}
+
+// Returns a fresh calculation with these figures set, or none if it never ends.
+fn Model.after_filing(self, program: Program, values: Map<Size, Int>) -> Model? {
+  var figures = copy @fresh.figures
+  for figure, value in values { figures[figure_at(program, figure).1] = value }
+  calculate(program, figures, @totals)
+}
+
+fn check_filing(edit engine: Engine, edit model: Model, values: Map<Size, Int>) {
+  (fresh, limits) = (model.after_filing(engine.program, values), engine.limits())
+  after = unless_refused(fresh, model, limits, () => _ = engine.file(values)) else return
+
+  changed = values.filter((figure, value) => engine.figures[figure] != value).keys()
+  expect engine.file(values) == after.changes_since(model)
+  expect_least_work(engine.work, model, after)
+  expect_local_work(engine, model, after, changed.map(at => figure_at(engine.program, at).1))
   model = after
 }
 
@@ -331,6 +362,34 @@ test "and those of many more such programs" {
   for _ in 0..100 { try_a_varied_program(edit rng) }
 }
 
+// Mixes filings with the other operations, on either kind of program.
+fn try_filings(edit rng: Rng) {
+  is_varied = rng.chance(0.1)
+  source = if is_varied { varied.program_text(edit rng) } else { generated.program_text(edit rng) }
+  var (engine, model) = random_engine(source, edit rng)
+  if rng.chance(0.5) { engine.footprints.grow(20_000) }
+  check_filing(edit engine, edit model, any_filing(engine, edit rng))
+  for _ in 0..[1, 1, 3, 12][rng.below(4)] { try_watching(edit engine, edit model, edit rng) }
+  for _ in 0..30 {
+    engine.max_new_calls = if rng.chance(0.15) { rng.below(8) } else { generous_limit }
+    engine.max_new_reads = if rng.chance(0.15) { rng.below(30) } else { generous_limit }
+    check_filing(edit engine, edit model, any_filing(engine, edit rng))
+    expect_same_records(engine, model)
+    if rng.chance(0.3) { try_a_step(edit engine, edit model, edit rng) }
+  }
+}
+
+test "every filing matches a fresh calculation, and runs no more than it must" (seed: u64) {
+  var rng = random.new(seed)
+  try_filings(edit rng)
+}
+
+test "so do the filings of many more programs" {
+  set_time_limit(120s)
+  var rng = random.new(each(0..4))
+  for _ in 0..400 { try_filings(edit rng) }
+}
+
 // More sums are stale at once here than there are tallies.
 const wide_program = """
   figure x[5]
@@ -387,6 +446,23 @@ test "so do amendments that keep making the calculation deeper" {
   for _ in 0..40 {
     figure = rng.below(4)
     check_amendment(edit engine, edit model, figure, engine.figures[figure] + rng.between(-5, 25))
+    expect_same_records(engine, model)
+  }
+}
+
+test "so do filings that make hundreds of calls stale at once, or the calculation deeper" {
+  (source, formula) = each((wide_program, 3), (growing_program, 5))
+  var rng = random.new(each(0..2))
+  var engine = Engine(compiler.compile(source), 10_000, generous_limit)
+  var model = calculate(engine.program, Map(), [("f0", [0])]) else panic("it has no cycle")
+  _ = engine.watch(u32(formula), [0])
+  for _ in 0..20 {
+    var values = Map<Size, Int>()
+    for figure, value in engine.figures {
+      if rng.chance(0.6) { values[figure] = value + rng.between(-5, 25) }
+    }
+
+    check_filing(edit engine, edit model, values)
     expect_same_records(engine, model)
   }
 }
@@ -486,6 +562,16 @@ test "an operation's new calls may make just max_new_reads, and one more changes
     after = calculate(engine.program, figures, model.totals) else continue
     expect_exact_read_limit(edit engine, model, after, edit rng, (edit limited) => {
       _ = limited.amend(table_number, figure, value)
+    })
+
+    model = after
+  }
+
+  for _ in 0..10 {
+    values = any_filing(engine, edit rng)
+    after = model.after_filing(engine.program, values) else continue
+    expect_exact_read_limit(edit engine, model, after, edit rng, (edit limited) => {
+      _ = limited.file(values)
     })
 
     model = after

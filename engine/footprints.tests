@@ -35,6 +35,14 @@ test "a row is learned less and less often, and rows may share a footprint" {
   expect learned == [1, 2, 4, 8, 16, 32, 64, 128, 256, 512, 768]
 }
 
+test "nothing is added to a footprint once learning has been stopped" {
+  var footprints = large()
+  footprints.visit(0, 1, _ => {})
+  footprints.stop_learning()
+  footprints.note(:figure, 8)
+  expect footprints.footprints[1].figures == [0; 5]
+}
+
 test "a footprint keeps the latest lines, but not those that another row has just used" {
   var footprints = large()
   footprints.visit(0, 1, _ => {})

@@ -19,12 +19,12 @@ pub fn Calculation.call(edit self, program: Program, key: Key) -> Outcome fails 
   @call_within(program, key, [])
 }
 
-// Returns the calls that depend on a figure, directly or through other calls.
-pub fn Calculation.dependents(self, figure: Key) -> Set<Key> {
+// Returns the calls that depend on any of these figures, directly or through other calls.
+pub fn Calculation.dependents(self, figures: [Key]) -> Set<Key> {
   // Each record comes after those of the calls that it read.
   var found = Set<Key>()
   for key, record in @records {
-    if record.reads.any(each => each.0 == figure or found.has(each.0)) { found.add(key) }
+    if record.reads.any(each => figures.has(each.0) or found.has(each.0)) { found.add(key) }
   }
 
   found

@@ -93,7 +93,7 @@ fn try_first_amendment(edit rng: Rng) -> Int {
     expect work.marked == reruns.size
   }
 
-  if reruns.is_empty() { 0 } else { before.dependents(key).size - work.marked }
+  if reruns.is_empty() { 0 } else { before.dependents([key]).size - work.marked }
 }
 
 test "if no branch moves, only the reruns and one chain of callers from each are visited" {
