@@ -99,6 +99,11 @@ pub fn Machine.file(edit self, entries: [Entry]) -> List<Change> fails Unknown |
   @engine.file(@final_values(entries))
 }
 
+// Returns what `file` would, or fails if that would, and leaves the machine as it was.
+pub fn Machine.try_filing(edit self, entries: [Entry]) -> List<Change> fails Unknown | Runaway {
+  @engine.try_filing(@final_values(entries))
+}
+
 pub fn Machine.figure(self, figure: Str, indexes: [Int]) -> Int fails Unknown {
   @engine.figures[@locate(figure, indexes).1]
 }
@@ -128,7 +133,7 @@ pub fn Machine.fault_origin(self, total: Size) -> Text? {
 // Returns how many calls the totals need, which is how many records are held.
 pub fn Machine.call_count(self) -> Size { @engine.call_count() }
 
-// Returns what the latest watch, amendment or filing did.
+// Returns what the latest watch, amendment, filing or trial did, including any undoing.
 pub fn Machine.work(self) -> Work { @engine.work }
 
 // Returns the last value that's given for each figure, by its position.

@@ -90,7 +90,7 @@ fn Engine.propagate(edit self, first: Next, is_undo: Bool) fails Runaway {
   (@searched_for, @spare_steps_spent) = (none, 0)
 
   // Whether the records still lead from some total to each call in the frontier. They don't at the
-  // start of an undo, where the frontier may have calls that only the refused amendment made.
+  // start of an undo, where the frontier may have calls that only the undone figures lead to.
   var is_attached = false, next = first
   loop {
     if @unread.is_empty() { is_attached = true }

@@ -35,6 +35,12 @@ fn Model.count_new(self, before: Model) -> Int {
   @fresh.records.count((key, _) => not before.fresh.records.has(key))
 }
 
+fn Model.count_reruns(self, before: Model) -> Int {
+  @fresh.records.count((key, record) => {
+    before.fresh.records.get(key) is some(earlier) and earlier.reads != record.reads
+  })
+}
+
 fn Model.count_new_reads(self, before: Model) -> Int {
   @fresh.records
     .map((key, record) => if before.fresh.records.has(key) { 0 } else { record.reads.size })
@@ -141,12 +147,9 @@ fn expect_sound_shortcuts(engine: Engine) {
 // The only calls that run are those that a fresh calculation makes, and that are new or read
 // something different from what they read before.
 fn expect_least_work(work: Work, before: Model, after: Model) {
-  was = before.fresh.records
-  now = after.fresh.records
   expect work.added == after.count_new(before)
-  expect work.dropped == was.count((key, _) => not now.has(key))
-  expect work.rerun
-    == now.count((key, record) => was.get(key) is some(earlier) and earlier.reads != record.reads)
+  expect work.dropped == before.count_new(after)
+  expect work.rerun == after.count_reruns(before)
 }
 
 // Only calls that depended on the figures are marked or checked, and their reads pay for any
@@ -259,15 +262,46 @@ fn Model.after_filing(self, program: Program, values: Map<Size, Int>) -> Model? 
   calculate(program, figures, @totals)
 }
 
+fn changed_by(engine: Engine, values: Map<Size, Int>) -> List<Key> {
+  values.filter_map((figure, value) => {
+    if engine.figures[figure] == value { none } else { figure_at(engine.program, figure).1 }
+  })
+}
+
 fn check_filing(edit engine: Engine, edit model: Model, values: Map<Size, Int>) {
   (fresh, limits) = (model.after_filing(engine.program, values), engine.limits())
   after = unless_refused(fresh, model, limits, () => _ = engine.file(values)) else return
 
-  changed = values.filter((figure, value) => engine.figures[figure] != value).keys()
+  changed = changed_by(engine, values)
   expect engine.file(values) == after.changes_since(model)
   expect_least_work(engine.work, model, after)
-  expect_local_work(engine, model, after, changed.map(at => figure_at(engine.program, at).1))
+  expect_local_work(engine, model, after, changed)
   model = after
+}
+
+// A trial has to be refused just when its filing would be, and leave every record as it was.
+fn check_trial(edit engine: Engine, model: Model, values: Map<Size, Int>) {
+  (fresh, limits) = (model.after_filing(engine.program, values), engine.limits())
+  if unless_refused(fresh, model, limits, () => _ = engine.try_filing(values)) is some(after) {
+    changed = changed_by(engine, values)
+    expect engine.try_filing(values) == after.changes_since(model)
+    expect_trial_work(engine, model, after, changed)
+  }
+
+  expect_same_records(engine, model)
+}
+
+// A trial drops just the calls that it added. It reruns what the filing would, and each of those
+// again to undo it. An affected call that the filing would drop may be rerun once, by the undo.
+fn expect_trial_work(engine: Engine, before: Model, after: Model, figures: [Key]) {
+  (work, affected) = (engine.work, before.fresh.dependents(figures))
+  expect work.added == after.count_new(before) and work.dropped == work.added
+
+  reruns = after.count_reruns(before)
+  left_out = affected.count(key => not after.fresh.records.has(key))
+  expect 2 * reruns <= work.rerun <= 2 * reruns + left_out
+  expect work.marked <= 2 * affected.size + work.added
+  expect work.rerun + work.checked <= 2 * affected.size
 }
 
 fn try_watching(edit engine: Engine, edit model: Model, edit rng: Rng) {
@@ -362,29 +396,36 @@ test "and those of many more such programs" {
   for _ in 0..100 { try_a_varied_program(edit rng) }
 }
 
-// Mixes filings with the other operations, on either kind of program.
+// Mixes filings and trials with the other operations, on either kind of program.
 fn try_filings(edit rng: Rng) {
   is_varied = rng.chance(0.1)
   source = if is_varied { varied.program_text(edit rng) } else { generated.program_text(edit rng) }
   var (engine, model) = random_engine(source, edit rng)
   if rng.chance(0.5) { engine.footprints.grow(20_000) }
+  check_trial(edit engine, model, any_filing(engine, edit rng))
   check_filing(edit engine, edit model, any_filing(engine, edit rng))
   for _ in 0..[1, 1, 3, 12][rng.below(4)] { try_watching(edit engine, edit model, edit rng) }
   for _ in 0..30 {
     engine.max_new_calls = if rng.chance(0.15) { rng.below(8) } else { generous_limit }
     engine.max_new_reads = if rng.chance(0.15) { rng.below(30) } else { generous_limit }
+    while rng.chance(0.5) {
+      check_trial(edit engine, model, any_filing(engine, edit rng))
+    }
+
     check_filing(edit engine, edit model, any_filing(engine, edit rng))
     expect_same_records(engine, model)
     if rng.chance(0.3) { try_a_step(edit engine, edit model, edit rng) }
   }
 }
 
-test "every filing matches a fresh calculation, and runs no more than it must" (seed: u64) {
+test "every filing and trial matches a fresh calculation, and runs no more than it must" (
+  seed: u64,
+) {
   var rng = random.new(seed)
   try_filings(edit rng)
 }
 
-test "so do the filings of many more programs" {
+test "so do the filings and trials of many more programs" {
   set_time_limit(120s)
   var rng = random.new(each(0..4))
   for _ in 0..400 { try_filings(edit rng) }
@@ -450,7 +491,7 @@ test "so do amendments that keep making the calculation deeper" {
   }
 }
 
-test "so do filings that make hundreds of calls stale at once, or the calculation deeper" {
+test "so do filings and trials that make hundreds of calls stale at once, or the calculation deeper" {
   (source, formula) = each((wide_program, 3), (growing_program, 5))
   var rng = random.new(each(0..2))
   var engine = Engine(compiler.compile(source), 10_000, generous_limit)
@@ -462,6 +503,7 @@ test "so do filings that make hundreds of calls stale at once, or the calculatio
       if rng.chance(0.6) { values[figure] = value + rng.between(-5, 25) }
     }
 
+    if rng.chance(0.5) { check_trial(edit engine, model, values) }
     check_filing(edit engine, edit model, values)
     expect_same_records(engine, model)
   }
@@ -570,6 +612,11 @@ test "an operation's new calls may make just max_new_reads, and one more changes
   for _ in 0..10 {
     values = any_filing(engine, edit rng)
     after = model.after_filing(engine.program, values) else continue
+    for limit in [after.count_new_reads(model) - 1, after.count_new_reads(model)] {
+      engine.max_new_reads = max(limit, 0)
+      check_trial(edit engine, model, values)
+    }
+
     expect_exact_read_limit(edit engine, model, after, edit rng, (edit limited) => {
       _ = limited.file(values)
     })

@@ -1,4 +1,4 @@
-// Sets several figures as one.
+// Sets several figures as one, or finds out what that would do.
 //
 // Every figure is set, and its readers are marked, before any call is run. From there on it's just
 // like amending one figure that all of those calls read.
@@ -8,6 +8,21 @@ part of engine
 // Sets the figure at each of these positions, and returns the totals that changed, in order. A
 // failure changes nothing.
 pub fn Engine.file(edit self, take values: Map<Size, Int>) -> List<Change> fails Runaway {
+  @attempt(edit values)
+  @commit()
+}
+
+// Returns what `file` would, and then undoes it as if it had been refused.
+pub fn Engine.try_filing(edit self, take values: Map<Size, Int>) -> List<Change> fails Runaway {
+  @attempt(edit values)
+  changes = @take_changes()
+  @undo(values)
+  changes
+}
+
+// Sets these figures and brings the totals up to date, leaving the old values in the map. The
+// caller then has to commit or undo it, unless it fails, when it has been undone already.
+fn Engine.attempt(edit self, edit values: Map<Size, Int>) fails Runaway {
   @work = Work {}
   @footprints.stop_learning()
   @exchange(edit values)
@@ -15,6 +30,4 @@ pub fn Engine.file(edit self, take values: Map<Size, Int>) -> List<Change> fails
     @undo(values)
     fail runaway
   }
-
-  @commit()
 }
