@@ -1,7 +1,7 @@
 # Notes
 
 ## Open questions about the spec
-None.
+- **After a trial, does a later refusal have to be the same in every detail?** It's taken that it doesn't. The same operations are refused, and they still change nothing. But a trial can leave the calls in another order, as a refused amendment can. So a later refusal may name another call on a cycle, or give another of its reasons, and may add, rerun and drop more or fewer calls before it stops. On random programs, about 1 refusal in 30 had other words. Putting the order back exactly would take a log of every change to it, which amendments would pay for too.
 
 ## Rules that must always hold
 A filing is a list of entries that are set as one. Here and below, what's said of an amendment also holds for a filing as a whole.
@@ -15,7 +15,7 @@ A filing is a list of entries that are set as one. Here and below, what's said o
 7. An amendment that's refused leaves every figure and total as it was.
 8. Only a filing's final figures count. A fault, a cycle or a runaway that would exist with only some of its entries in place has no effect.
 9. A trial returns the changes that its filing would, and is refused just when that would be.
-10. A trial leaves every figure, every total, where each fault began and the number of calls held as they were. Later operations give the same answers, and add, rerun and drop the same numbers of calls, as if there had been no trial.
+10. A trial leaves every figure, every total, where each fault began and the number of calls held as they were. Later operations give the same answers, and add, rerun and drop the same numbers of calls, as if there had been no trial. The question above is about those that are refused.
 
 ## Other rules
 - A program can be given as bytecode, or as text in a small formula language that compiles to it.
