@@ -1,7 +1,7 @@
-// The figures of an invented group, and a stream of amendments to them.
+// The figures of an invented group, and amendments and filings for them.
 
 import random { Rng }
-import recalc { Change, Machine }
+import recalc { Change, Entry, Machine }
 
 pub const formulas: Str = embed "group.formulas"
 pub const company_count = 2000
@@ -56,6 +56,45 @@ pub fn amend_something(edit machine: Machine, edit rng: Rng) -> List<Change> {
     else =>
       machine.amend("entry", [company, year, rng.below(entries_per_year)], any_entry(edit rng))
   }
+}
+
+pub table Filing | title: Str {
+  transfer       | "a transfer between two companies"
+  company_year   | "one company's 36 entries for a year"
+  exchange_rates | "a year's 12 exchange rates"
+  every_entry    | "all 720,000 entries"
+}
+
+pub fn any_filing(kind: Filing, machine: Machine, edit rng: Rng) -> List<Entry> {
+  (company, year) = (rng.below(company_count), rng.below(year_count))
+  match kind {
+    :transfer => {
+      other = (company + rng.between(1, company_count - 1)) % company_count
+      (n, amount) = (rng.below(entries_per_year), rng.between(1, 500_000))
+      [(company, -amount), (other, amount)].map(((whose, shift)) => {
+        indexes: List<Int> = [whose, year, n]
+        Entry { figure: "entry", indexes, value: machine.figure("entry", indexes) + shift }
+      })
+    }
+    :company_year => new_entries(company, year, edit rng)
+    :exchange_rates => List.filled_by(12, month => {
+      Entry { figure: "exchange_rate", indexes: [year, month], value: any_exchange_rate(edit rng) }
+    })
+    :every_entry => {
+      var entries = List<Entry>()
+      for at in 0..company_count * year_count {
+        entries.append(new_entries(at / year_count, at % year_count, edit rng))
+      }
+
+      entries
+    }
+  }
+}
+
+fn new_entries(company: Int, year: Int, edit rng: Rng) -> List<Entry> {
+  List.filled_by(entries_per_year, n => {
+    Entry { figure: "entry", indexes: [company, year, n], value: any_entry(edit rng) }
+  })
 }
 
 // About three years in ten make a loss.

@@ -8,21 +8,21 @@ part of engine
 // Sets the figure at each of these positions, and returns the totals that changed, in order. A
 // failure changes nothing.
 pub fn Engine.file(edit self, take values: Map<Size, Int>) -> List<Change> fails Runaway {
-  @attempt(edit values)
+  _ = @attempt(values)
   @commit()
 }
 
 // Returns what `file` would, and then undoes it as if it had been refused.
 pub fn Engine.try_filing(edit self, take values: Map<Size, Int>) -> List<Change> fails Runaway {
-  @attempt(edit values)
+  earlier = @attempt(values)
   changes = @take_changes()
-  @undo(values)
+  @undo(earlier)
   changes
 }
 
-// Sets these figures and brings the totals up to date, leaving the old values in the map. The
-// caller then has to commit or undo it, unless it fails, when it has been undone already.
-fn Engine.attempt(edit self, edit values: Map<Size, Int>) fails Runaway {
+// Sets these figures and brings the totals up to date, and returns the figures' old values. The
+// caller then has to commit or undo it. If it fails, it has been undone already.
+fn Engine.attempt(edit self, take values: Map<Size, Int>) -> Map<Size, Int> fails Runaway {
   @work = Work {}
   @footprints.stop_learning()
   @exchange(edit values)
@@ -30,4 +30,6 @@ fn Engine.attempt(edit self, edit values: Map<Size, Int>) fails Runaway {
     @undo(values)
     fail runaway
   }
+
+  values
 }
