@@ -1,7 +1,7 @@
-// Times the same amendments in a calculation of 5,000 companies and one of 500,000. Work that grows
-// with the calculation would show here even if work() didn't count it.
+// Times the same amendments, filings and trials in a calculation of 5,000 companies and one of
+// 500,000. Work that grows with the calculation would show here even if work() didn't count it.
 
-import recalc { Machine }
+import recalc { Entry, Machine }
 
 data Wrong { what: Text }
 
@@ -15,6 +15,9 @@ const fixed_cost = 200us
 // A figure, its indexes, and two values that it goes back and forth between. With no values, it
 // goes up by one each time.
 data Case { name: Text, figure: Text, indexes: List<Int> = [], values: [Int; 2]? = none }
+
+// A filing or a trial has a second entry, for another company's sales.
+type Way = amendment | filing | trial
 
 const cases: List<Case> = [
   Case { name: "a term of a sum", figure: "sales", indexes: [1234], values: [7, 8] },
@@ -47,28 +50,45 @@ fn calculation(count: Int) -> Machine {
   machine
 }
 
-fn time_of(edit machine: Machine, case: Case) -> Duration {
+fn time_of(edit machine: Machine, case: Case, way: Way) -> Duration {
   start = Clock.monotonic()
   for n in 0..1000 {
     value = case.values.map(both => both[n % 2]) else (machine.figure(case.figure, []) + 1)
-    _ = machine.amend(case.figure, case.indexes, value) catch recalc.Runaway(_) { [] }
+    _ = match way {
+      :amendment => machine.amend(case.figure, case.indexes, value)
+      :filing => machine.file(case.entries(value, 3 + n % 2))
+      :trial => machine.try_filing(case.entries(value, 5))
+    } catch recalc.Runaway(_) {
+      []
+    }
   }
 
   Clock.monotonic() - start
 }
 
-fn main() {
+fn Case.entries(self, value: Int, other_sales: Int) -> List<Entry> {
+  [
+    Entry { figure: @figure, indexes: @indexes, value },
+    Entry { figure: "sales", indexes: [3456], value: other_sales },
+  ]
+}
+
+fn compare_sizes(way: Way) {
   var small = calculation(5000), large = calculation(500_000)
   for case in cases {
     // Other programs can only slow a batch down, so the quickest of many is a steady measure.
     var in_small = 1h, in_large = 1h
     for _ in 0..30 {
-      in_small = min(in_small, time_of(edit small, case))
-      in_large = min(in_large, time_of(edit large, case))
+      in_small = min(in_small, time_of(edit small, case, way))
+      in_large = min(in_large, time_of(edit large, case, way))
     }
 
-    summary = "{case.name}: a thousand take {in_small}, and then {in_large}"
+    summary = "{way}, {case.name}: a thousand take {in_small}, and then {in_large}"
     Console.print(summary)
     if in_large > in_small * most_slowdown + fixed_cost { fail Wrong { what: summary } }
   }
+}
+
+fn main() {
+  for way in Way.all { compare_sizes(way) }
 }

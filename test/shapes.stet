@@ -1,8 +1,8 @@
 // Tries calculations of about a million calls whose shapes are awkward: one that's very deep, one
-// whose calls are replaced all the time, and one that never ends.
+// whose calls are replaced all the time, one that a filing turns around, and one that never ends.
 
 import random
-import recalc { Machine }
+import recalc { Change, Entry, Machine }
 
 data Wrong { what: Text }
 
@@ -64,6 +64,34 @@ fn churning() {
   check(most < 500, "an amendment visited {most} calls")
 }
 
+fn turned_around() {
+  count = 1_000_000
+  var machine = Machine(recalc.compile("""
+    figure parent[{count}]
+    formula depth(c) = if parent[c] < 0 then 0 else depth(parent[c]) + 1
+    """))
+  _ = machine.file(List.filled_by(count, c => parent(c, c - 1)))
+  for company in [0, count - 1] { _ = machine.watch("depth", [company]) }
+
+  ring = List.filled_by(count, c => parent(c, (c + 1) % count))
+  check((machine.file(ring).size catch recalc.Runaway(_) { -1 }) == -1, "a ring was accepted")
+
+  // The last entry breaks the ring.
+  reversed = ring + [parent(count - 1, -1)]
+  expected: List<Change> = [
+    Change { total: 0, before: :value(0), after: :value(count - 1) },
+    Change { total: 1, before: :value(count - 1), after: :value(0) },
+  ]
+
+  check(machine.try_filing(reversed) == expected, "the trial of the reversed chain")
+  check(machine.file(reversed) == expected, "the reversed chain")
+  check(machine.work().rerun == count and effort(machine) < 5 * count, "it took {machine.work()}")
+}
+
+fn parent(company: Int, value: Int) -> Entry {
+  Entry { figure: "parent", indexes: [company], value }
+}
+
 fn endless() {
   source = "figure x formula climb(n) = if x then climb(n + 1) else n"
   var machine = Machine(recalc.compile(source), max_new_calls: 1_000_000)
@@ -78,5 +106,6 @@ fn endless() {
 fn main() {
   deep()
   churning()
+  turned_around()
   endless()
 }
