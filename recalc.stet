@@ -96,11 +96,40 @@ pub fn Machine.amend(edit self, figure: Str, indexes: [Int], value: Int) -> List
 // Sets all of these figures as one, and returns the totals that end up different, in the order of
 // their numbers. If several entries name one figure, the last wins. A failure changes nothing.
 pub fn Machine.file(edit self, entries: [Entry]) -> List<Change> fails Unknown | Runaway {
+  // Each figure has the value of the last entry that names it, or else the value that it had. A
+  // failure sets none.
+  claim every name: Text, at: List<Int> {
+    if (old self).figure(name, at) returns before and @figure(name, at) returns after {
+      after == if succeeds { filed(entries, name, at) else before } else { before }
+    }
+  }
+
+  // An entry for a figure that doesn't exist comes before any other refusal, and the first is
+  // named.
+  claim if fails Unknown(unknown) {
+    is_first_missing(unknown, entries, @engine.program)
+  } else {
+    every entry in entries { exists(entry, @engine.program) }
+  }
+
   @engine.file(@final_values(entries))
 }
 
 // Returns what `file` would, or fails if that would, and leaves the machine as it was.
 pub fn Machine.try_filing(edit self, entries: [Entry]) -> List<Change> fails Unknown | Runaway {
+  // It sets no figure, whether or not it fails.
+  claim every name: Text, at: List<Int> {
+    if (old self).figure(name, at) returns before and @figure(name, at) returns after {
+      after == before
+    }
+  }
+
+  claim if fails Unknown(unknown) {
+    is_first_missing(unknown, entries, @engine.program)
+  } else {
+    every entry in entries { exists(entry, @engine.program) }
+  }
+
   @engine.try_filing(@final_values(entries))
 }
 
@@ -138,9 +167,24 @@ pub fn Machine.work(self) -> Work { @engine.work }
 
 // Returns the last value that's given for each figure, by its position.
 fn Machine.final_values(edit self, entries: [Entry]) -> Map<Size, Int> fails Unknown {
+  claim identical(@engine, old @engine)
+  claim if succeeds { are_final(result, entries, @engine.program) }
+
   var values = Map<Size, Int>()
-  for entry in entries {
+  for done, entry in entries {
+    invariant are_final(values, entries[..done], @engine.program)
+    invariant every earlier in entries[..done] { exists(earlier, @engine.program) }
+
     (number, position) = @locate(entry.figure, entry.indexes)
+    prove every other: Size, at: List<Int> {
+      if other < @engine.program.tables.size
+          and @engine.program.locate(other, at) returns some(found) {
+        (found == position) == (other == number and at == entry.indexes)
+      }
+    } by {
+      bytecode.positions_differ(@engine.program, number, entry.indexes, other, at)
+    }
+
     @last_table = number
     values[position] = entry.value
   }
@@ -157,4 +201,33 @@ inline fn Machine.locate(self, figure: Str, indexes: [Int]) -> (Size, Size) fail
   }
 
   fail Unknown.figure(figure, indexes)
+}
+
+// The value of the last entry that names this figure, if any does.
+spec fn filed(entries: [Entry], figure: Str, indexes: [Int]) -> Int? {
+  last = entries.last() else return none
+  if last.figure == figure and last.indexes == indexes { return last.value }
+  filed(entries[..entries.size - 1], figure, indexes)
+}
+
+spec fn exists(entry: Entry, program: Program) -> Bool {
+  program.table_number(entry.figure) is some(number)
+    and program.locate(number, entry.indexes) is not none
+}
+
+spec fn is_first_missing(unknown: Unknown, entries: [Entry], program: Program) -> Bool {
+  unknown is :figure(name, indexes) and any at in 0..entries.size {
+    entries[at].figure == name
+      and entries[at].indexes == indexes
+      and not exists(entries[at], program)
+      and every earlier in entries[..at] { exists(earlier, program) }
+  }
+}
+
+spec fn are_final(values: Map<Size, Int>, entries: [Entry], program: Program) -> Bool {
+  every number: Size, at: List<Int> {
+    if number < program.tables.size and program.locate(number, at) returns some(position) {
+      values.get(position) == filed(entries, program.tables[number].name, at)
+    }
+  }
 }

@@ -46,7 +46,17 @@ pub fn Engine.amend(edit self, table_number: Size, figure: Size, value: Int) -> 
 
 // Gives each of these figures its value and marks its readers, and leaves the old value in the map.
 fn Engine.exchange(edit self, edit values: Map<Size, Int>) {
+  claim are_set(old values, old @figures, @figures) and are_set(values, @figures, old @figures)
+
   for figure, edit value in values {
+    invariant @figures.size == old @figures.size and every at in 0..@figures.size {
+      if _rest.has(at) or not (old values).has(at) {
+        @figures[at] == (old @figures)[at] and values.get(at) == (old values).get(at)
+      } else {
+        @figures[at] == (old values).get(at) and values.get(at) == (old @figures)[at]
+      }
+    }
+
     if value == @figures[figure] { continue }
 
     @mark_stale(@figure_readers[figure], :value(value))
@@ -123,6 +133,11 @@ inline fn Engine.report_change(edit self, call: CallId, before: Outcome) {
 
   total = @state(call).total_number() else return
   @changes.push(Change { total, before, after: @outcome(call) })
+}
+
+// Whether `now` has each of these values at its position, and is otherwise the same as `was`.
+pub spec fn are_set(values: Map<Size, Int>, was: [Int], now: [Int]) -> Bool {
+  was.size == now.size and every at in 0..now.size { now[at] == (values.get(at) else was[at]) }
 }
 
 spec fn are_real(changes: [Change]) -> Bool {

@@ -8,12 +8,31 @@ part of engine
 // Sets the figure at each of these positions, and returns the totals that changed, in order. A
 // failure changes nothing.
 pub fn Engine.file(edit self, take values: Map<Size, Int>) -> List<Change> fails Runaway {
+  // No other figure is touched, and a refusal puts these back.
+  claim if succeeds { are_set(values, old @figures, @figures) } else { @figures == old @figures }
+  claim @totals == old @totals and identical(@program, old @program)
+
+  // What's reported is in order, and has really changed. Nothing is left for the next operation.
+  claim if succeeds {
+    result.map(change => change.total).is_sorted() and are_real(result)
+  }
+
+  claim @changes.is_empty()
+
   _ = @attempt(values)
   @commit()
 }
 
 // Returns what `file` would, and then undoes it as if it had been refused.
 pub fn Engine.try_filing(edit self, take values: Map<Size, Int>) -> List<Change> fails Runaway {
+  claim @figures == old @figures
+  claim @totals == old @totals and identical(@program, old @program)
+  claim if succeeds {
+    result.map(change => change.total).is_sorted() and are_real(result)
+  }
+
+  claim @changes.is_empty()
+
   earlier = @attempt(values)
   changes = @take_changes()
   @undo(earlier)

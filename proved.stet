@@ -1,0 +1,23 @@
+// Rules that compare several calls. Nothing runs these, and they're only here to be proved.
+
+import ./recalc { Change, Entry, Machine, Runaway, Unknown }
+
+type Answer = changes(List<Change>) | unknown(Unknown) | runaway(Runaway)
+
+// A trial gives the changes that filing its entries instead would, or else the same refusal.
+pub fn trial_foretells_filing(machine: Machine, entries: [Entry]) -> Bool {
+  claim result
+
+  answer(copy machine, entries, is_trial: true) == answer(copy machine, entries, is_trial: false)
+}
+
+fn answer(take machine: Machine, entries: [Entry], is_trial: Bool) -> Answer {
+  Answer.changes(
+    if is_trial { machine.try_filing(entries) } else { machine.file(entries) }
+  ) catch refusal {
+    match refusal {
+      Unknown(unknown) => :unknown(unknown)
+      Runaway(runaway) => :runaway(runaway)
+    }
+  }
+}
