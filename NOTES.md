@@ -1,28 +1,31 @@
 # Notes
 
 ## Open questions about the spec
-- **After a trial, does a later refusal have to be the same in every detail?** It's taken that it doesn't. The same operations are refused, and they still change nothing. But a trial can leave the calls in another order, as a refused amendment can. So a later refusal may name another call on a cycle, or give another of its reasons, and may add, rerun and drop more or fewer calls before it stops. On random programs, about 1 refusal in 30 had other words. Putting the order back exactly would take a log of every change to it, which amendments would pay for too.
+- **What if adjustments take a figure past 64 bits?** It's taken that the whole filing or trial is refused, with `OutOfRange`, since a figure can't hold a fault and rule 6 forbids wrapping it. By rule 8, only what the figure finally comes to has to fit. So it may pass the range on the way, if a later entry brings it back or sets it.
 
 ## Rules that must always hold
-A filing is a list of entries that are set as one. Here and below, what's said of an amendment also holds for a filing as a whole.
+A filing is a list of entries that take effect as one. Each sets a figure, or is an adjustment, which adds an amount to it. Here and below, what's said of an amendment also holds for a filing as a whole.
 
 1. Every amended total equals a fresh calculation from the final figures, to the smallest unit of money.
 2. An amendment reports exactly the totals that changed, once each and in order of their numbers.
 3. A call is rerun only if something that it read has changed, and then only once, however many entries reach it. So when a rerun call gives the same result, its callers aren't rerun on its account.
 4. A branch that's no longer taken is never evaluated, and its inputs stop triggering work.
 5. An amendment's time depends on the part affected, and a filing's or a trial's on that and its length. None depends on the size of the calculation.
-6. An amount is never silently wrapped or cut off. It's exact, rounded as the formula says, or a fault.
+6. An amount is never silently wrapped or cut off. It's exact, rounded as the formula says, or a fault. A figure is exact, or its filing is refused.
 7. An amendment that's refused leaves every figure and total as it was.
-8. Only a filing's final figures count. A fault, a cycle or a runaway that would exist with only some of its entries in place has no effect.
+8. Only a filing's final figures count. A fault, a cycle, a runaway or a figure out of range that would exist with only some of its entries in place has no effect.
 9. A trial returns the changes that its filing would, and is refused just when that would be.
-10. A trial leaves every figure, every total, where each fault began and the number of calls held as they were. Later operations give the same answers, and add, rerun and drop the same numbers of calls, as if there had been no trial. The question above is about those that are refused.
+10. A trial leaves every figure, every total, where each fault began and the number of calls held as they were. Later operations give the same answers, and add, rerun and drop the same numbers of calls, as if there had been no trial. The exception is a later refusal, which may name another call on a cycle, give another of its reasons, or do more or less work. The same operations are still refused, and they still change nothing.
+11. A filing with adjustments reports the same changes, and reruns the same calls, as one that sets the values that they come to.
 
 ## Other rules
 - A program can be given as bytecode, or as text in a small formula language that compiles to it.
 - An overflow, a division by zero or an index outside its table makes that call's outcome a fault, and its callers stop there with the same fault. The amendment is accepted, since figures arrive one at a time and the next may put it right.
 - An amendment that would make a call depend on itself, or start calls without end, is refused.
-- If several entries of a filing name one figure, the last wins. Otherwise their order changes no accepted result. A figure that ends as it began causes no reruns, and an empty filing is accepted.
-- An entry for a figure that doesn't exist refuses the whole filing or trial, naming the first such entry. That comes before any other refusal.
+- The entries for one figure count in the order given. An adjustment adds its amount, which may be negative or 0, to what the earlier ones come to, or to the figure's present value if it's the first. An entry that sets a value replaces all that came before it.
+- The order of entries for different figures changes no accepted result. A figure that ends as it began causes no reruns, and an empty filing is accepted.
+- An entry for a figure that doesn't exist refuses the whole filing or trial, naming the first such entry, even if it's an adjustment by 0. That comes before any other refusal.
+- Next comes `OutOfRange`, which names the first entry whose figure would end outside 64 bits. Neither of those two refusals calculates anything, so they leave `work()` as it was.
 - One `watch`, amendment, filing or trial may add exactly `max_new_calls` calls, and those may make exactly `max_new_reads` reads. More is refused. Reads by calls that already existed don't count, and each operation starts from 0. Putting things back never counts.
 - Neither limit counts the values that unfinished calls hold, such as their arguments and `let`s, and there's no third limit.
 - Where an operation has a cycle and passes a limit, or passes both limits, any one of those refusals may be given.
