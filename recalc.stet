@@ -34,8 +34,13 @@ Unknown is Shown {
   }
 }
 
-// One line of a filing, which gives a figure a new value.
-pub data Entry { figure: Text, indexes: List<Int> = [], value: Int }
+// One line of a filing. It sets a figure to `value`, or adds that to it if it's an adjustment.
+pub data Entry { figure: Text, indexes: List<Int> = [], value: Int, is_adjustment: Bool = false }
+
+// Returns an entry that adds an amount to a figure. The amount may be negative or 0.
+pub fn Entry.adjustment(take figure: Text, take indexes: List<Int>, amount: Int) -> Entry {
+  Entry { figure, indexes, value: amount, is_adjustment: true }
+}
 
 // Compiles the formula language. To supply bytecode instead, use Program.new.
 pub fn compile(source: Str) -> Program fails scan.ParseError { compiler.compile(source) }
@@ -93,14 +98,13 @@ pub fn Machine.amend(edit self, figure: Str, indexes: [Int], value: Int) -> List
   @engine.amend(number, position, value)
 }
 
-// Sets all of these figures as one, and returns the totals that end up different, in the order of
-// their numbers. If several entries name one figure, the last wins. A failure changes nothing.
+// Sets or adjusts all of these figures as one, and returns the totals that end up different, in the
+// order of their numbers. One figure's entries count in the order given. A failure changes nothing.
 pub fn Machine.file(edit self, entries: [Entry]) -> List<Change> fails Unknown | Runaway {
-  // Each figure has the value of the last entry that names it, or else the value that it had. A
-  // failure sets none.
+  // Each figure has exactly the value that its entries come to. A failure sets none.
   claim every name: Text, at: List<Int> {
     if (old self).figure(name, at) returns before and @figure(name, at) returns after {
-      after == if succeeds { filed(entries, name, at) else before } else { before }
+      after == if succeeds { filed(entries, name, at, before) } else { before }
     }
   }
 
@@ -165,14 +169,14 @@ pub fn Machine.call_count(self) -> Size { @engine.call_count() }
 // Returns what the latest watch, amendment, filing or trial did, including any undoing.
 pub fn Machine.work(self) -> Work { @engine.work }
 
-// Returns the last value that's given for each figure, by its position.
+// Returns the value that each figure's entries come to, by its position.
 fn Machine.final_values(edit self, entries: [Entry]) -> Map<Size, Int> fails Unknown {
   claim identical(@engine, old @engine)
-  claim if succeeds { are_final(result, entries, @engine.program) }
+  claim if succeeds { are_final(result, entries, @engine) }
 
   var values = Map<Size, Int>()
   for done, entry in entries {
-    invariant are_final(values, entries[..done], @engine.program)
+    invariant are_final(values, entries[..done], @engine)
     invariant every earlier in entries[..done] { exists(earlier, @engine.program) }
 
     (number, position) = @locate(entry.figure, entry.indexes)
@@ -186,7 +190,11 @@ fn Machine.final_values(edit self, entries: [Entry]) -> Map<Size, Int> fails Unk
     }
 
     @last_table = number
-    values[position] = entry.value
+    if entry.is_adjustment {
+      values.get_or_insert(position, @engine.figures[position]) += entry.value
+    } else {
+      values[position] = entry.value
+    }
   }
 
   values
@@ -203,11 +211,12 @@ inline fn Machine.locate(self, figure: Str, indexes: [Int]) -> (Size, Size) fail
   fail Unknown.figure(figure, indexes)
 }
 
-// The value of the last entry that names this figure, if any does.
-spec fn filed(entries: [Entry], figure: Str, indexes: [Int]) -> Int? {
-  last = entries.last() else return none
-  if last.figure == figure and last.indexes == indexes { return last.value }
-  filed(entries[..entries.size - 1], figure, indexes)
+// What these entries bring a figure to, from `start`. It's exact, however large it is.
+spec fn filed(entries: [Entry], figure: Str, indexes: [Int], start: Int) -> Int {
+  last = entries.last() else return start
+  earlier = filed(entries[..entries.size - 1], figure, indexes, start)
+  if last.figure != figure or last.indexes != indexes { return earlier }
+  if last.is_adjustment { earlier + last.value } else { last.value }
 }
 
 spec fn exists(entry: Entry, program: Program) -> Bool {
@@ -224,10 +233,13 @@ spec fn is_first_missing(unknown: Unknown, entries: [Entry], program: Program) -
   }
 }
 
-spec fn are_final(values: Map<Size, Int>, entries: [Entry], program: Program) -> Bool {
+spec fn are_final(values: Map<Size, Int>, entries: [Entry], engine: Engine) -> Bool {
+  program = engine.program
   every number: Size, at: List<Int> {
-    if number < program.tables.size and program.locate(number, at) returns some(position) {
-      values.get(position) == filed(entries, program.tables[number].name, at)
+    if number < program.tables.size
+        and program.locate(number, at) returns some(position)
+        and engine.figures.get(position) is some(start) {
+      (values.get(position) else start) == filed(entries, program.tables[number].name, at, start)
     }
   }
 }

@@ -12,16 +12,18 @@ pub fn has_totals(machine: Machine, amounts: [Int]) -> Bool {
     == amounts.map(amount => Outcome.value(amount))
 }
 
+pub const tax_formulas = """
+  figure profit[3]
+  figure threshold
+  formula group() = profit[0] + profit[1] + profit[2]
+  formula rate() = if group() > threshold then 25 else 19
+  formula tax(c) = scale(profit[c], rate(), 100, down)
+  """
+
 // Returns a machine that watches each of three companies' tax. They pay 25% while the group makes
 // more than 5500, and otherwise 19%.
 pub fn taxes(profits: [Int; 3]) -> Machine {
-  var machine = Machine(compile("""
-    figure profit[3]
-    figure threshold
-    formula group() = profit[0] + profit[1] + profit[2]
-    formula rate() = if group() > threshold then 25 else 19
-    formula tax(c) = scale(profit[c], rate(), 100, down)
-    """))
+  var machine = Machine(compile(tax_formulas))
   entries = List.filled_by(3, c => profit(c, profits[c])) + [entry("threshold", [], 5500)]
   expect machine.file(entries).is_empty() and machine.work() == Work {}
   for company in 0..3 { _ = machine.watch("tax", [company]) }
