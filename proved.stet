@@ -1,8 +1,8 @@
 // Rules that compare several calls. Nothing runs these, and they're only here to be proved.
 
-import ./recalc { Change, Entry, Machine, Runaway, Unknown }
+import ./recalc { Change, Entry, Machine, OutOfRange, Runaway, Unknown }
 
-type Answer = changes(List<Change>) | unknown(Unknown) | runaway(Runaway)
+type Answer = changes(List<Change>) | unknown(Unknown) | out_of_range(OutOfRange) | runaway(Runaway)
 
 // A trial gives the changes that filing its entries instead would, or else the same refusal.
 pub fn trial_foretells_filing(machine: Machine, entries: [Entry]) -> Bool {
@@ -17,6 +17,7 @@ fn answer(take machine: Machine, entries: [Entry], is_trial: Bool) -> Answer {
   ) catch refusal {
     match refusal {
       Unknown(unknown) => :unknown(unknown)
+      OutOfRange(figure) => :out_of_range(figure)
       Runaway(runaway) => :runaway(runaway)
     }
   }

@@ -34,6 +34,13 @@ Unknown is Shown {
   }
 }
 
+// A filing's adjustments would leave this figure outside the range of 64 bits.
+pub data OutOfRange { figure: Text, indexes: List<Int> }
+
+OutOfRange is Shown {
+  fn text(self) -> Text { "figure {@figure} at {@indexes} wouldn't fit in 64 bits" }
+}
+
 // One line of a filing. It sets a figure to `value`, or adds that to it if it's an adjustment.
 pub data Entry { figure: Text, indexes: List<Int> = [], value: Int, is_adjustment: Bool = false }
 
@@ -100,7 +107,8 @@ pub fn Machine.amend(edit self, figure: Str, indexes: [Int], value: Int) -> List
 
 // Sets or adjusts all of these figures as one, and returns the totals that end up different, in the
 // order of their numbers. One figure's entries count in the order given. A failure changes nothing.
-pub fn Machine.file(edit self, entries: [Entry]) -> List<Change> fails Unknown | Runaway {
+pub fn Machine.file(edit self, entries: [Entry]) -> List<Change>
+    fails Unknown | OutOfRange | Runaway {
   // Each figure has exactly the value that its entries come to. A failure sets none.
   claim every name: Text, at: List<Int> {
     if (old self).figure(name, at) returns before and @figure(name, at) returns after {
@@ -120,7 +128,8 @@ pub fn Machine.file(edit self, entries: [Entry]) -> List<Change> fails Unknown |
 }
 
 // Returns what `file` would, or fails if that would, and leaves the machine as it was.
-pub fn Machine.try_filing(edit self, entries: [Entry]) -> List<Change> fails Unknown | Runaway {
+pub fn Machine.try_filing(edit self, entries: [Entry]) -> List<Change>
+    fails Unknown | OutOfRange | Runaway {
   // It sets no figure, whether or not it fails.
   claim every name: Text, at: List<Int> {
     if (old self).figure(name, at) returns before and @figure(name, at) returns after {
@@ -170,7 +179,7 @@ pub fn Machine.call_count(self) -> Size { @engine.call_count() }
 pub fn Machine.work(self) -> Work { @engine.work }
 
 // Returns the value that each figure's entries come to, by its position.
-fn Machine.final_values(edit self, entries: [Entry]) -> Map<Size, Int> fails Unknown {
+fn Machine.final_values(edit self, entries: [Entry]) -> Map<Size, Int> fails Unknown | OutOfRange {
   claim identical(@engine, old @engine)
   claim if succeeds { are_final(result, entries, @engine) }
 
@@ -179,25 +188,50 @@ fn Machine.final_values(edit self, entries: [Entry]) -> Map<Size, Int> fails Unk
     invariant are_final(values, entries[..done], @engine)
     invariant every earlier in entries[..done] { exists(earlier, @engine.program) }
 
-    (number, position) = @locate(entry.figure, entry.indexes)
-    prove every other: Size, at: List<Int> {
-      if other < @engine.program.tables.size
-          and @engine.program.locate(other, at) returns some(found) {
-        (found == position) == (other == number and at == entry.indexes)
-      }
-    } by {
-      bytecode.positions_differ(@engine.program, number, entry.indexes, other, at)
-    }
+    // Adding up takes wider numbers and a second pass, which other filings shouldn't pay for.
+    if entry.is_adjustment { return @adjusted_values(entries) }
 
-    @last_table = number
-    if entry.is_adjustment {
-      values.get_or_insert(position, @engine.figures[position]) += entry.value
-    } else {
-      values[position] = entry.value
-    }
+    position = @position_of(entry)
+    values[position] = entry.value
   }
 
   values
+}
+
+// Does the same for entries of either kind. Only what a figure finally comes to has to fit.
+fn Machine.adjusted_values(edit self, entries: [Entry]) -> Map<Size, Int>
+    fails Unknown | OutOfRange {
+  var exact = Map<Size, i128>(), positions = List<Size>()
+  for entry in entries {
+    position = @position_of(entry)
+    positions.push(position)
+    edit amount = exact.get_or_insert(position, @engine.figures[position])
+    amount = if entry.is_adjustment { amount + entry.value } else { entry.value }
+  }
+
+  var values = Map<Size, Int>()
+  for done, entry in entries {
+    position = positions[done]
+    values[position] = Int.of(exact[position])
+      else fail OutOfRange { figure: entry.figure, indexes: entry.indexes }
+  }
+
+  values
+}
+
+inline fn Machine.position_of(edit self, entry: Entry) -> Size fails Unknown {
+  (number, position) = @locate(entry.figure, entry.indexes)
+  prove every other: Size, at: List<Int> {
+    if other < @engine.program.tables.size
+        and @engine.program.locate(other, at) returns some(found) {
+      (found == position) == (other == number and at == entry.indexes)
+    }
+  } by {
+    bytecode.positions_differ(@engine.program, number, entry.indexes, other, at)
+  }
+
+  @last_table = number
+  position
 }
 
 // Returns the number of the figure's table, and the figure's position.

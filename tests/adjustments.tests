@@ -1,6 +1,9 @@
-import recalc { Entry, Machine, Runaway, Work, compile }
+import recalc { Entry, Machine, OutOfRange, Runaway, Work, compile }
 import ./amending { change }
 import ./filing { depths, entry, has_totals, profit, tax_formulas, taxes }
+
+const largest = Int.max_value()
+const smallest = Int.min_value()
 
 fn add_profit(company: Int, amount: Int) -> Entry { Entry.adjustment("profit", [company], amount) }
 
@@ -83,4 +86,53 @@ test "a million adjustments add up while nothing is watched" {
   expect machine.file(entries).is_empty() and profits(machine) == [3_000_000, -40, 0]
   _ = machine.watch("tax", [0])
   expect has_totals(machine, [750_000])
+}
+
+test "a figure can be adjusted to either end of its range, but not past it" {
+  (end, step) = each((largest, 1), (smallest, -1))
+  var machine = Machine(compile(tax_formulas))
+  _ = machine.file([add_profit(1, end - step), add_profit(1, step)])
+  expect refusal(edit machine, [profit(0, 5), add_profit(1, step)])
+    == "figure profit at [1] wouldn't fit in 64 bits"
+  expect profits(machine) == [0, end, 0]
+}
+
+test "adjustments that would wrap right round to the same value are refused" {
+  var machine = taxes([1000, 2000, 3000])
+  work = machine.work()
+  expect machine.file([
+    add_profit(0, 5),
+    add_profit(1, smallest),
+    add_profit(1, smallest),
+  ]) fails OutOfRange { figure: "profit", indexes: [1] }
+  expect profits(machine) == [1000, 2000, 3000] and has_totals(machine, [250, 500, 750])
+  expect machine.work() == work
+}
+
+test "a figure may leave its range on the way, if later adjustments bring it back" {
+  var machine = taxes([1000, 2000, 3000])
+  (amount, count) = (each(largest, -largest), each(1, 2, 5))
+  out = List.filled(count, add_profit(1, amount))
+  back = List.filled(count, add_profit(1, -amount))
+  expect machine.file(out + back).is_empty() and machine.work() == Work {}
+  expect machine.file(out + [add_profit(1, 400)] + back) == [change(1, 500, 600)]
+}
+
+test "setting a figure replaces adjustments that had taken it out of range" {
+  var machine = taxes([1000, 2000, 3000])
+  expect machine.file([add_profit(1, largest), profit(1, 2300), add_profit(1, 100)])
+    == [change(1, 500, 600)]
+}
+
+test "a figure out of range comes after an unknown one, and before a cycle" {
+  var machine = depths([-1, 0, 1])
+  entries: List<Entry> = [add_parent(0, 1), add_parent(2, largest)]
+  expect refusal(edit machine, entries) == "figure parent at [2] wouldn't fit in 64 bits"
+  expect refusal(edit machine, entries + [add_parent(3, 0)]) == "there's no figure parent at [3]"
+}
+
+test "of several figures that end out of range, the one with the first entry is named" {
+  var machine = taxes([1000, 2000, 3000])
+  entries = [add_profit(2, 0)] + List.filled_by(3, c => add_profit(c, largest))
+  expect machine.file(entries) fails OutOfRange { figure: "profit", indexes: [2] }
 }
