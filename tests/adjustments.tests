@@ -1,3 +1,4 @@
+import random { Rng }
 import recalc { Entry, Machine, OutOfRange, Runaway, Work, compile }
 import ./amending { change }
 import ./filing { depths, entry, has_totals, profit, tax_formulas, taxes }
@@ -135,4 +136,47 @@ test "of several figures that end out of range, the one with the first entry is 
   var machine = taxes([1000, 2000, 3000])
   entries = [add_profit(2, 0)] + List.filled_by(3, c => add_profit(c, largest))
   expect machine.file(entries) fails OutOfRange { figure: "profit", indexes: [2] }
+}
+
+// What a company's profit comes to, worked out backward from its last entry.
+fn plain_profit(entries: [Entry], company: Int, present: Int) -> i128 {
+  var added: i128 = 0
+  for entry in entries.filter(each => each.indexes == [company]).reversed() {
+    if not entry.is_adjustment { return added + entry.value }
+    added += entry.value
+  }
+
+  added + present
+}
+
+// Most amounts are huge, so that figures often leave their range. Company 3 doesn't exist.
+fn any_entry(edit rng: Rng) -> Entry {
+  company = if rng.chance(0.02) { 3 } else { rng.below(3) }
+  amount = [0, 1, -1, 3000, largest, largest, -largest, smallest][rng.below(8)]
+  if rng.chance(0.75) { add_profit(company, amount) } else { profit(company, amount) }
+}
+
+test "random entries do just what setting their exact sums would, or are refused" (seed: u64) {
+  var rng = random.new(seed), machine = taxes([1000, 2000, 3000])
+  for _ in 0..50 {
+    entries = List.filled_by(rng.below(9), _ => any_entry(edit rng))
+    before = profits(machine)
+    sums = List.filled_by(3, c => plain_profit(entries, c, before[c]))
+
+    var twin = copy machine
+    expected: Text = if entries.any(entry => entry.indexes == [3]) {
+      "there's no figure profit at [3]"
+    } else if entries.first_where(entry => Int.of(sums[entry.indexes[0]]) is none) is some(first) {
+      "figure profit at {first.indexes} wouldn't fit in 64 bits"
+    } else {
+      "{twin.file(List.filled_by(3, c => profit(c, Int(sums[c]))))}"
+    }
+
+    var tried = copy machine
+    expect ("{tried.try_filing(entries)}" catch e { "{e}" }) == expected
+    expect profits(tried) == before
+    expect ("{machine.file(entries)}" catch e { "{e}" }) == expected
+    expect profits(machine) == profits(twin) and machine.work().rerun == twin.work().rerun
+    for total in 0..3 { expect machine.outcome(total) == twin.outcome(total) }
+  }
 }

@@ -1,5 +1,6 @@
 // Gives two machines the same operations, on random programs. One also gets trials in between, and
-// its filings have their entries repeated and in another order. None of that should show.
+// its filings have their entries repeated, in another order or as adjustments. None of that should
+// show.
 
 import random { Rng }
 import recalc { Change, Entry, Machine, Outcome, Program, Runaway, compile }
@@ -32,10 +33,21 @@ fn any_entries(program: Program, edit rng: Rng) -> List<Entry> {
 }
 
 // Returns entries that come to the same as these.
-fn disguised(entries: [Entry], edit rng: Rng) -> List<Entry> {
+fn disguised(entries: [Entry], machine: Machine, edit rng: Rng) -> List<Entry> {
   var last = copy entries
   rng.shuffle(edit last)
-  entries.filter(_ => rng.chance(0.5)).map(entry => Entry { ..entry, value: rng.below(4) }) + last
+  first = entries.filter(_ => rng.chance(0.5)).map(entry => Entry { ..entry, value: rng.below(4) })
+  if rng.chance(0.5) { as_adjustments(first + last, machine, edit rng) } else { first + last }
+}
+
+// Returns the same steps from the machine's figures, with most of them given as adjustments.
+fn as_adjustments(entries: [Entry], machine: Machine, edit rng: Rng) -> List<Entry> {
+  List.filled_by(entries.size, at => {
+    Entry { figure, indexes, value, .. } = entries[at]
+    earlier = entries[..at].last_where(other => other.figure == figure and other.indexes == indexes)
+    before = earlier?.value else (machine.figure(figure, indexes) catch e { panic("{e}") })
+    if rng.chance(0.7) { Entry.adjustment(figure, indexes, value - before) } else { entries[at] }
+  })
 }
 
 fn compare_twins(edit rng: Rng) {
@@ -58,11 +70,16 @@ fn compare_twins(edit rng: Rng) {
     } else {
       entries = any_entries(program, edit rng)
       changes: List<Change>? = untried.file(entries) catch Runaway(_) { none }
-      foretold: List<Change>? = tried.try_filing(disguised(entries, edit rng)) catch Runaway(_) {
+      foretold: List<Change>? = tried.try_filing(
+        disguised(entries, tried, edit rng)
+      ) catch Runaway(_) {
         none
       }
 
-      filed: List<Change>? = tried.file(disguised(entries, edit rng)) catch Runaway(_) { none }
+      filed: List<Change>? = tried.file(disguised(entries, tried, edit rng)) catch Runaway(_) {
+        none
+      }
+
       expect foretold == changes and filed == changes
       changes is not none
     }
@@ -82,6 +99,6 @@ test "trials, and the order of a filing's entries, make no difference to what fo
 
 test "nor do they in many more programs" {
   set_time_limit(120s)
-  var rng = random.new(each(0..2))
+  var rng = random.new(each(0..4))
   for _ in 0..300 { compare_twins(edit rng) }
 }
