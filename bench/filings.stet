@@ -16,17 +16,18 @@ fn main() {
     (Filing.exchange_rates, 50),
     (Filing.every_entry, 5),
   ] {
-    for is_trial in [true, false] {
+    for (is_trial, adjusts) in [(true, false), (false, false), (false, true)] {
       var time = 0s, reruns = 0
       for _ in 0..count {
-        entries = group.any_filing(kind, machine, edit rng)
+        var entries = group.any_filing(kind, machine, edit rng)
+        if adjusts { entries = group.as_adjustments(entries, machine) }
         start = Clock.monotonic()
         _ = if is_trial { machine.try_filing(entries) } else { machine.file(entries) }
         time += Clock.monotonic() - start
         reruns += machine.work().rerun
       }
 
-      action = if is_trial { "trying" } else { "filing" }
+      action = if is_trial { "trying" } else if adjusts { "adjusting" } else { "filing" }
       Console.print("{action} {kind.title}: {time / count}, with {reruns / count} reruns")
     }
   }

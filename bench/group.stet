@@ -91,6 +91,14 @@ pub fn any_filing(kind: Filing, machine: Machine, edit rng: Rng) -> List<Entry> 
   }
 }
 
+// Returns adjustments that come to the same as these entries, which each set a different figure.
+pub fn as_adjustments(entries: [Entry], machine: Machine) -> List<Entry> {
+  entries.map(entry => {
+    amount = entry.value - machine.figure(entry.figure, entry.indexes)
+    Entry.adjustment(entry.figure, entry.indexes, amount)
+  })
+}
+
 fn new_entries(company: Int, year: Int, edit rng: Rng) -> List<Entry> {
   List.filled_by(entries_per_year, n => {
     Entry { figure: "entry", indexes: [company, year, n], value: any_entry(edit rng) }

@@ -26,10 +26,12 @@ fn main() {
   var machine = copy loaded
   group.watch_totals(edit machine)
 
-  for kind in Filing.all[..] + Filing.all {
+  // The last round gives its entries as adjustments.
+  for at, kind in Filing.all[..] + Filing.all + Filing.all {
     entries = group.any_filing(kind, machine, edit rng)
+    given = if at < 2 * Filing.all.size { entries } else { group.as_adjustments(entries, loaded) }
     (before, call_count) = (outcomes(machine), machine.call_count())
-    foretold = machine.try_filing(entries)
+    foretold = machine.try_filing(given)
     trial_reruns = machine.work().rerun
     check(
       figures(machine, entries) == figures(loaded, entries),
@@ -38,7 +40,7 @@ fn main() {
     check(outcomes(machine) == before, "totals after trying {kind.title}")
     check(machine.call_count() == call_count, "calls after trying {kind.title}")
 
-    changes = machine.file(entries)
+    changes = machine.file(given)
     check(changes == foretold and not changes.is_empty(), "the trial of {kind.title}")
     check(trial_reruns == 2 * machine.work().rerun, "reruns for {kind.title}")
 

@@ -16,8 +16,9 @@ const fixed_cost = 200us
 // goes up by one each time.
 data Case { name: Text, figure: Text, indexes: List<Int> = [], values: [Int; 2]? = none }
 
-// A filing or a trial has a second entry, for another company's sales.
-type Way = amendment | filing | trial
+// A filing or a trial has a second entry, for another company's sales. A mixed filing adjusts
+// those sales, where the others set them.
+type Way = amendment | filing | trial | mixed_filing
 
 const cases: List<Case> = [
   Case { name: "a term of a sum", figure: "sales", indexes: [1234], values: [7, 8] },
@@ -58,6 +59,7 @@ fn time_of(edit machine: Machine, case: Case, way: Way) -> Duration {
       :amendment => machine.amend(case.figure, case.indexes, value)
       :filing => machine.file(case.entries(value, 3 + n % 2))
       :trial => machine.try_filing(case.entries(value, 5))
+      :mixed_filing => machine.file(case.entries(value, 1, is_adjustment: true))
     } catch recalc.Runaway(_) {
       []
     }
@@ -66,10 +68,10 @@ fn time_of(edit machine: Machine, case: Case, way: Way) -> Duration {
   Clock.monotonic() - start
 }
 
-fn Case.entries(self, value: Int, other_sales: Int) -> List<Entry> {
+fn Case.entries(self, value: Int, other_sales: Int, is_adjustment: Bool = false) -> List<Entry> {
   [
     Entry { figure: @figure, indexes: @indexes, value },
-    Entry { figure: "sales", indexes: [3456], value: other_sales },
+    Entry { figure: "sales", indexes: [3456], value: other_sales, is_adjustment },
   ]
 }
 
