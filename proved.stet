@@ -22,3 +22,20 @@ fn answer(take machine: Machine, entries: [Entry], is_trial: Bool) -> Answer {
     }
   }
 }
+
+// A transfer neither makes nor loses money, even if it's huge, refused, or from a figure to itself.
+pub fn transfer_keeps_the_sum(
+  take machine: Machine,
+  figure: Str,
+  from: [Int],
+  to: [Int],
+  amount: Int,
+) -> Bool {
+  require amount >= 0
+  claim if succeeds { result }
+
+  before = i128(machine.figure(figure, from)) + machine.figure(figure, to)
+  transfer = [Entry.adjustment(figure, from, -amount), Entry.adjustment(figure, to, amount)]
+  _ = machine.file(transfer) catch _ { [] }
+  i128(machine.figure(figure, from)) + machine.figure(figure, to) == before
+}

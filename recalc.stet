@@ -124,6 +124,13 @@ pub fn Machine.file(edit self, entries: [Entry]) -> List<Change>
     every entry in entries { exists(entry, @engine.program) }
   }
 
+  // Next comes a figure that would end out of range. One that's only out on the way is accepted.
+  claim if fails OutOfRange(refusal) {
+    is_first_out_of_range(refusal, entries, old @engine)
+  } else {
+    fails Unknown or every entry in entries { not ends_out_of_range(entry, entries, old @engine) }
+  }
+
   @engine.file(@final_values(entries))
 }
 
@@ -182,6 +189,12 @@ pub fn Machine.work(self) -> Work { @engine.work }
 fn Machine.final_values(edit self, entries: [Entry]) -> Map<Size, Int> fails Unknown | OutOfRange {
   claim identical(@engine, old @engine)
   claim if succeeds { are_final(result, entries, @engine) }
+  claim if fails OutOfRange(refusal) { is_first_out_of_range(refusal, entries, @engine) }
+  claim if fails Unknown(unknown) {
+    is_first_missing(unknown, entries, @engine.program)
+  } else {
+    every entry in entries { exists(entry, @engine.program) }
+  }
 
   var values = Map<Size, Int>()
   for done, entry in entries {
@@ -201,8 +214,24 @@ fn Machine.final_values(edit self, entries: [Entry]) -> Map<Size, Int> fails Unk
 // Does the same for entries of either kind. Only what a figure finally comes to has to fit.
 fn Machine.adjusted_values(edit self, entries: [Entry]) -> Map<Size, Int>
     fails Unknown | OutOfRange {
+  claim identical(@engine, old @engine)
+  claim if succeeds { are_final(result, entries, @engine) }
+  claim if fails OutOfRange(refusal) { is_first_out_of_range(refusal, entries, @engine) }
+  claim if fails Unknown(unknown) {
+    is_first_missing(unknown, entries, @engine.program)
+  } else {
+    every entry in entries { exists(entry, @engine.program) }
+  }
+
   var exact = Map<Size, i128>(), positions = List<Size>()
-  for entry in entries {
+  for done, entry in entries {
+    invariant are_exact(exact, entries[..done], @engine)
+    invariant positions.size == done and every at in 0..done {
+      position_in(@engine.program, entries[at]) == positions[at] and exact.has(positions[at])
+    }
+
+    invariant every position, _ in exact { positions.has(position) }
+
     position = @position_of(entry)
     positions.push(position)
     edit amount = exact.get_or_insert(position, @engine.figures[position])
@@ -211,6 +240,9 @@ fn Machine.adjusted_values(edit self, entries: [Entry]) -> Map<Size, Int>
 
   var values = Map<Size, Int>()
   for done, entry in entries {
+    invariant every position, value in values { exact.get(position) is some(sum) and sum == value }
+    invariant every at in 0..done { values.has(positions[at]) }
+
     position = positions[done]
     values[position] = Int.of(exact[position])
       else fail OutOfRange { figure: entry.figure, indexes: entry.indexes }
@@ -220,6 +252,8 @@ fn Machine.adjusted_values(edit self, entries: [Entry]) -> Map<Size, Int>
 }
 
 inline fn Machine.position_of(edit self, entry: Entry) -> Size fails Unknown {
+  claim if succeeds { position_in(@engine.program, entry) == result }
+
   (number, position) = @locate(entry.figure, entry.indexes)
   prove every other: Size, at: List<Int> {
     if other < @engine.program.tables.size
@@ -267,6 +301,26 @@ spec fn is_first_missing(unknown: Unknown, entries: [Entry], program: Program) -
   }
 }
 
+spec fn position_in(program: Program, entry: Entry) -> Size? {
+  program.locate(try program.table_number(entry.figure), entry.indexes)
+}
+
+// Whether `entries` leave this entry's figure too large or too small for an Int.
+spec fn ends_out_of_range(entry: Entry, entries: [Entry], engine: Engine) -> Bool {
+  position_in(engine.program, entry) is some(position)
+    and engine.figures.get(position) is some(start)
+    and not Int.min_value() <= filed(entries, entry.figure, entry.indexes, start) <= Int.max_value()
+}
+
+spec fn is_first_out_of_range(refusal: OutOfRange, entries: [Entry], engine: Engine) -> Bool {
+  any at in 0..entries.size {
+    entries[at].figure == refusal.figure
+      and entries[at].indexes == refusal.indexes
+      and ends_out_of_range(entries[at], entries, engine)
+      and every earlier in entries[..at] { not ends_out_of_range(earlier, entries, engine) }
+  }
+}
+
 spec fn are_final(values: Map<Size, Int>, entries: [Entry], engine: Engine) -> Bool {
   program = engine.program
   every number: Size, at: List<Int> {
@@ -274,6 +328,18 @@ spec fn are_final(values: Map<Size, Int>, entries: [Entry], engine: Engine) -> B
         and program.locate(number, at) returns some(position)
         and engine.figures.get(position) is some(start) {
       (values.get(position) else start) == filed(entries, program.tables[number].name, at, start)
+    }
+  }
+}
+
+// The same as are_final, for sums that may not fit in an Int.
+spec fn are_exact(sums: Map<Size, i128>, entries: [Entry], engine: Engine) -> Bool {
+  program = engine.program
+  every number: Size, at: List<Int> {
+    if number < program.tables.size
+        and program.locate(number, at) returns some(position)
+        and engine.figures.get(position) is some(start) {
+      (sums.get(position) else start) == filed(entries, program.tables[number].name, at, start)
     }
   }
 }

@@ -29,7 +29,12 @@ fn main() {
   // The last round gives its entries as adjustments.
   for at, kind in Filing.all[..] + Filing.all + Filing.all {
     entries = group.any_filing(kind, machine, edit rng)
-    given = if at < 2 * Filing.all.size { entries } else { group.as_adjustments(entries, loaded) }
+    given = if at < 2 * Filing.all.size {
+      copy entries
+    } else {
+      group.as_adjustments(entries, loaded)
+    }
+
     (before, call_count) = (outcomes(machine), machine.call_count())
     foretold = machine.try_filing(given)
     trial_reruns = machine.work().rerun
