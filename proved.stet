@@ -1,6 +1,6 @@
 // Rules that compare several calls. Nothing runs these, and they're only here to be proved.
 
-import ./recalc { Change, Entry, Machine, OutOfRange, Runaway, Unknown }
+import ./recalc { Change, Entry, Machine, OutOfRange, Runaway, Unknown, Work }
 
 type Answer = changes(List<Change>) | unknown(Unknown) | out_of_range(OutOfRange) | runaway(Runaway)
 
@@ -21,6 +21,23 @@ fn answer(take machine: Machine, entries: [Entry], is_trial: Bool) -> Answer {
       Runaway(runaway) => :runaway(runaway)
     }
   }
+}
+
+// A filing reports the same changes, and does the same work, as one that sets the values that it
+// comes to. If either is refused, so is the other.
+pub proof fn adjusting_is_setting(machine: Machine, entries: [Entry], settings: [Entry]) {
+  require recalc.come_to(entries, settings, machine)
+  claim if changes_and_work(machine, entries) returns adjusted
+      and changes_and_work(machine, settings) returns set {
+    adjusted == set
+  }
+
+  recalc.same_values(machine, entries, settings)
+}
+
+fn changes_and_work(take machine: Machine, entries: [Entry]) -> (List<Change>?, Work) {
+  changes: List<Change>? = machine.file(entries) catch _ { none }
+  (changes, machine.work())
 }
 
 // A transfer neither makes nor loses money, even if it's huge, refused, or from a figure to itself.

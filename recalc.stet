@@ -3,6 +3,8 @@
 
 pub module
 
+part filing_proofs
+
 import scan
 import ./bytecode/arithmetic
 import ./bytecode/program as bytecode
@@ -189,6 +191,7 @@ pub fn Machine.work(self) -> Work { @engine.work }
 fn Machine.final_values(edit self, entries: [Entry]) -> Map<Size, Int> fails Unknown | OutOfRange {
   claim identical(@engine, old @engine)
   claim if succeeds { are_final(result, entries, @engine) }
+  claim if succeeds { result.keys() == named_positions(entries, @engine.program) }
   claim if fails OutOfRange(refusal) { is_first_out_of_range(refusal, entries, @engine) }
   claim if fails Unknown(unknown) {
     is_first_missing(unknown, entries, @engine.program)
@@ -199,6 +202,7 @@ fn Machine.final_values(edit self, entries: [Entry]) -> Map<Size, Int> fails Unk
   var values = Map<Size, Int>()
   for done, entry in entries {
     invariant are_final(values, entries[..done], @engine)
+    invariant values.keys() == named_positions(entries[..done], @engine.program)
     invariant every earlier in entries[..done] { exists(earlier, @engine.program) }
 
     // Adding up takes wider numbers and a second pass, which other filings shouldn't pay for.
@@ -216,6 +220,7 @@ fn Machine.adjusted_values(edit self, entries: [Entry]) -> Map<Size, Int>
     fails Unknown | OutOfRange {
   claim identical(@engine, old @engine)
   claim if succeeds { are_final(result, entries, @engine) }
+  claim if succeeds { result.keys() == named_positions(entries, @engine.program) }
   claim if fails OutOfRange(refusal) { is_first_out_of_range(refusal, entries, @engine) }
   claim if fails Unknown(unknown) {
     is_first_missing(unknown, entries, @engine.program)
@@ -242,6 +247,7 @@ fn Machine.adjusted_values(edit self, entries: [Entry]) -> Map<Size, Int>
   for done, entry in entries {
     invariant every position, value in values { exact.get(position) is some(sum) and sum == value }
     invariant every at in 0..done { values.has(positions[at]) }
+    invariant values.keys() == named_positions(entries[..done], @engine.program)
 
     position = positions[done]
     values[position] = Int.of(exact[position])
@@ -277,69 +283,4 @@ inline fn Machine.locate(self, figure: Str, indexes: [Int]) -> (Size, Size) fail
   }
 
   fail Unknown.figure(figure, indexes)
-}
-
-// What these entries bring a figure to, from `start`. It's exact, however large it is.
-spec fn filed(entries: [Entry], figure: Str, indexes: [Int], start: Int) -> Int {
-  last = entries.last() else return start
-  earlier = filed(entries[..entries.size - 1], figure, indexes, start)
-  if last.figure != figure or last.indexes != indexes { return earlier }
-  if last.is_adjustment { earlier + last.value } else { last.value }
-}
-
-spec fn exists(entry: Entry, program: Program) -> Bool {
-  program.table_number(entry.figure) is some(number)
-    and program.locate(number, entry.indexes) is not none
-}
-
-spec fn is_first_missing(unknown: Unknown, entries: [Entry], program: Program) -> Bool {
-  unknown is :figure(name, indexes) and any at in 0..entries.size {
-    entries[at].figure == name
-      and entries[at].indexes == indexes
-      and not exists(entries[at], program)
-      and every earlier in entries[..at] { exists(earlier, program) }
-  }
-}
-
-spec fn position_in(program: Program, entry: Entry) -> Size? {
-  program.locate(try program.table_number(entry.figure), entry.indexes)
-}
-
-// Whether `entries` leave this entry's figure too large or too small for an Int.
-spec fn ends_out_of_range(entry: Entry, entries: [Entry], engine: Engine) -> Bool {
-  position_in(engine.program, entry) is some(position)
-    and engine.figures.get(position) is some(start)
-    and not Int.min_value() <= filed(entries, entry.figure, entry.indexes, start) <= Int.max_value()
-}
-
-spec fn is_first_out_of_range(refusal: OutOfRange, entries: [Entry], engine: Engine) -> Bool {
-  any at in 0..entries.size {
-    entries[at].figure == refusal.figure
-      and entries[at].indexes == refusal.indexes
-      and ends_out_of_range(entries[at], entries, engine)
-      and every earlier in entries[..at] { not ends_out_of_range(earlier, entries, engine) }
-  }
-}
-
-spec fn are_final(values: Map<Size, Int>, entries: [Entry], engine: Engine) -> Bool {
-  program = engine.program
-  every number: Size, at: List<Int> {
-    if number < program.tables.size
-        and program.locate(number, at) returns some(position)
-        and engine.figures.get(position) is some(start) {
-      (values.get(position) else start) == filed(entries, program.tables[number].name, at, start)
-    }
-  }
-}
-
-// The same as are_final, for sums that may not fit in an Int.
-spec fn are_exact(sums: Map<Size, i128>, entries: [Entry], engine: Engine) -> Bool {
-  program = engine.program
-  every number: Size, at: List<Int> {
-    if number < program.tables.size
-        and program.locate(number, at) returns some(position)
-        and engine.figures.get(position) is some(start) {
-      (sums.get(position) else start) == filed(entries, program.tables[number].name, at, start)
-    }
-  }
 }
