@@ -110,11 +110,6 @@ proof fn same_maps(a: Map<Size, Int>, b: Map<Size, Int>) {
   claim identical(a, b)
 
   maps_go_by_entries()
-  prove every at in 0..a.size { a.entry_list()[at] == b.entry_list()[at] } by {
-    prove a.keys()[at] == b.keys()[at]
-  }
-
-  prove a.entry_list() == b.entry_list()
 }
 
 // Without adjustments, a figure that's named comes to the value of one of its entries.
