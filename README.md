@@ -28,13 +28,13 @@ fn main() {
 
 This prints `group_tax(): value(2500) to value(3500)`.
 
-Figures that belong together go in one filing, so that no total passes through a false answer on the way. A trial says what a filing would do, and changes nothing. Import `Entry` too, and go on:
+Figures that belong together go in one filing, so that no total passes through a false answer on the way. Each entry sets a figure, or adjusts it by an amount. A trial says what a filing would do, and changes nothing. Import `Entry` too, and go on:
 
 ```stet
-  // A transfer from company 0 to company 1 leaves the group's tax alone, so this returns [].
+  // Moving 4000 from company 0 to company 1 leaves the group's tax alone, so this returns [].
   _ = machine.file([
-    Entry { figure: "profit", indexes: [0], value: 6000 },
-    Entry { figure: "profit", indexes: [1], value: 4000 },
+    Entry.adjustment("profit", [0], -4000),
+    Entry.adjustment("profit", [1], 4000),
   ])
 
   proposal = [Entry { figure: "rate", value: 19 }, Entry { figure: "profit", indexes: [2], value: 0 }]
@@ -56,15 +56,19 @@ The demo works out the tax of 2,000 companies, and then amends it: `stet build d
 | `Machine(program)` | Makes a machine whose figures are all 0. |
 | `watch(formula, arguments)` | Calculates a call, keeps it up to date as a total, and returns the total's number. |
 | `amend(figure, indexes, value)` | Sets a figure, and returns each changed total with its old and new outcome. It's also how you load figures, before you watch anything. |
-| `file(entries)` | Sets any number of figures as one, from any tables, and returns each total that ends up different. Only the final figures count, and if several entries name one figure, the last wins. It loads figures too. |
+| `Entry { figure, indexes, value }` | Makes an entry that sets a figure. |
+| `Entry.adjustment(figure, indexes, amount)` | Makes an entry that adds to a figure. The amount may be negative or 0. |
+| `file(entries)` | Sets or adjusts any number of figures as one, from any tables, and returns each total that ends up different. Only the final figures count. It loads figures too. |
 | `try_filing(entries)` | Returns what `file` would, or is refused as that would be, and leaves the machine as it was. |
 | `outcome(total)`, `name(total)`, `figure(name, indexes)` | Read the machine. |
 | `fault_origin(total)` | Names the call where a fault began. |
 | `work()`, `call_count()` | Say what the last operation did, and how many records are held. For a trial or a refusal, the work includes undoing it. |
 
+A filing or a trial may mix both kinds of entry, and those for one figure count in the order given. An adjustment adds to what the earlier ones come to, or to the figure's present value if it's the first. An entry that sets a value replaces all that came before it.
+
 An outcome is a value or a fault: an overflow, a division by zero or an index outside its table. A fault stops each caller, and a later amendment can clear it.
 
-`watch`, `amend`, `file` and `try_filing` fail with a `Runaway`, and change nothing, if a call would depend on itself, or if they'd go past one of two limits. You can pass others to `Machine`, after the program. A whole filing is one operation, and undoing a trial doesn't count toward either limit. Before any of that, a filing or a trial fails with `Unknown` at its first entry for a figure that doesn't exist.
+`watch`, `amend`, `file` and `try_filing` fail with a `Runaway`, and change nothing, if a call would depend on itself, or if they'd go past one of two limits. You can pass others to `Machine`, after the program. A whole filing is one operation, and undoing a trial doesn't count toward either limit. Before any of that, a filing or a trial fails with `Unknown` at its first entry for a figure that doesn't exist. If there's none, it fails with `OutOfRange` at its first entry for a figure that adjustments would leave outside 64 bits. A figure may leave that range on the way, so long as it ends inside it. Those two refusals change nothing either.
 
 | Limit | Default | What it counts | Refusal |
 |-|-|-|-|
@@ -143,6 +147,8 @@ These are for the benchmark's group, and are timed by `stet build bench/filings.
 
 The last takes the peak memory to about 190 MB, including the list itself.
 
+That program also files each of them as adjustments. The first three then take about as long. All 720,000 take about 1.6 times as long, and bring the peak to about 260 MB.
+
 ## What's proved and what's tested
 
 The arithmetic, the traces and the shortcuts for sums are proved, and so are several of the machine's own steps. **That the machine as a whole gives a fresh calculation's totals is only tested,** after an amendment, a filing or a trial. A proof covers the calls that return, unless it says that there's no panic.
@@ -163,11 +169,14 @@ The arithmetic, the traces and the shortcuts for sums are proved, and so are sev
 
 The last three take it that the machine passes in the call's own trace, arguments and reads, which is only tested. They're about bytecode as bytecode/meaning.stet defines it, and that the interpreter agrees with that is only tested too. So is a trace's answer to whether a call still gets as far as one of its reads.
 
-**Proved about the machine** (recalc.stet, proved.stet and engine/):
+**Proved about the machine** (recalc.stet, filing_proofs.stet, proved.stet and engine/):
 - An amendment sets the figure that it names, and no other. A refused one leaves every figure as it was, and so does any `watch`. A refusal doesn't add or remove a total. That it also puts back the totals' outcomes is only tested, as is that a sound amendment isn't refused.
-- A filing gives each figure the value of the last entry that names it, and sets no other. A refused one leaves every figure as it was. That a sound filing isn't refused as a runaway is only tested.
+- A filing gives each figure exactly what its entries come to, in the order given, and sets no other. No adjustment is wrapped, or lost unless a later entry sets its figure. A refused filing leaves every figure as it was. That a sound one isn't refused as a runaway is only tested.
+- A transfer of two opposite adjustments within a table leaves the sum of its two figures as it was.
+- A filing with adjustments reports the same changes, and has the same `work()`, as it would if each of its entries set that figure's final value. If either is refused, so is the other. That the same holds with the settings in another order, or each given once, is only tested, for the changes and the calls added, rerun and dropped.
 - A trial returns just the changes that filing the same entries instead would, or else the same refusal. Either way, it leaves every figure as it was, and doesn't add or remove a total. That it puts back the totals' outcomes, their faults and the calls, and that later operations aren't affected, is only tested.
 - A filing or a trial fails with `Unknown` just when the lookup of some entry's figure finds nothing, and names the first such entry. That the lookup finds every declared figure is only tested.
+- Otherwise, it fails with `OutOfRange` just when some figure would end outside 64 bits, and names the first entry for such a figure.
 - The changes from an amendment, a filing or a trial are in order of their totals, and each has a different outcome before and after. That none is missed or repeated is only tested.
 - Storing the result of a rerun by the interpreter marks and reports nothing if it's the same as before. If it isn't and the call is a total, that's reported. A rerun from a trace only passes on a result that's different.
 - When a change is passed up a chain of sums, each moves by exactly that much, and is small before and after. None on the way is missed. None of them is a total. This takes it that calls are ranked below their readers, which is only tested.
@@ -176,11 +185,12 @@ The last three take it that the machine passes in the call's own trace, argument
 
 **Only tested:** everything else. Above all, that's which calls are marked, rerun and dropped, the undoing of a refusal or a trial, and what an operation costs.
 - Thousands of random programs are amended, and compared after each step with a plain evaluator that starts afresh (engine/engine.tests). Hundreds have sums whose ends move, tables of up to three dimensions and very large arguments. The totals, the reported changes and every call's record have to match, and just those calls may run that are new or read something different. Each call's trace and flags are checked too. An operation has to be refused just when a cycle or a limit calls for it, and then change nothing. The limit on reads is tried at just what each operation needs and at one less, and test/runaway.stet reaches its default.
-- Filings on random programs are held to all of that too. After each random trial, every record has to be as it was, and its reruns are counted. Two machines are also given the same operations, one with trials in between and with its entries shuffled and repeated (tests/twins.tests). They have to accept the same operations, and give those the same answers and the same numbers of calls added, rerun and dropped. A refusal's words and work may differ, as NOTES.md explains.
-- The four filings that are timed above are tried, filed and compared with a new machine (test/filings.stet). One of a million entries turns a chain around (test/shapes.stet).
+- Filings on random programs are held to all of that too. After each random trial, every record has to be as it was, and its reruns are counted. Two machines are also given the same operations, one with trials in between and with its entries shuffled, repeated and often turned into adjustments (tests/twins.tests). They have to accept the same operations, and give those the same answers and the same numbers of calls added, rerun and dropped. A refusal's words and work may differ, as rule 10 in NOTES.md allows.
+- Random lists of huge adjustments and settings are tried and filed, and compared with sums that are worked out another way (tests/adjustments.tests). A million adjustments of one figure are filed there too.
+- The four filings that are timed above are tried, filed and compared with a new machine, both as settings and as adjustments (test/filings.stet). One of a million entries turns a chain around (test/shapes.stet).
 - Half a million of the benchmark's amendments are checked against its rules written directly in Stet (test/ten_years.stet). So are 12,000 that often fault or are refused, in a calculation of 35,000 calls (test/mishaps.stet).
 - The calls that an amendment visits are counted, on random programs (engine/engine.tests and tests/visits.tests), on small cases (tests/locality.tests), on calculations that keep growing (tests/growing.tests), on long formulas (tests/wide.tests) and at about a million calls (test/). A search may take 8 steps for each reader after a call's first, one for each mark, and 256 more. With one step for each reader and none to spare, it's held to the number of reads of what's affected.
-- Ten kinds of amendment, and a filing and a trial of each, are timed in a calculation that's a hundred times larger, where they may take about five times as long (test/scaling.stet). That would show work that `work()` doesn't count.
+- Ten kinds of amendment, and for each a filing, a trial and a filing with an adjustment, are timed in a calculation that's a hundred times larger, where they may take about five times as long (test/scaling.stet). That would show work that `work()` doesn't count.
 - The parser, the compiler and the bytecode checks have examples and random inputs. Random bytecode is also run, and compared with the plain evaluator. That evaluator runs bytecode, so random formulas are also worked out from their own trees, without the parser or the compiler (tests/formulas.tests). Each of `scale`'s seven roundings is also compiled from text, and checked on amounts that tell it from the other six.
 
 **Checked at run time:** that a `Program`'s instructions stay within their stack, their code and the figures, and the machine's own indexes and counts. A mistake there would be a panic.
