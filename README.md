@@ -151,7 +151,7 @@ That program also files each of them as adjustments. The first three then take a
 
 ## What's proved and what's tested
 
-The arithmetic, the traces and the shortcuts for sums are proved, and so are several of the machine's own steps. **That the machine as a whole gives a fresh calculation's totals is only tested,** after an amendment, a filing or a trial. A proof covers the calls that return, unless it says that there's no panic.
+The arithmetic, the traces and the shortcuts for sums are proved, and so are several of the machine's own steps. **That the machine as a whole gives a fresh calculation's totals is only tested,** after an amendment, a filing or a trial. A proof doesn't rule out a panic or an endless loop, unless it says so.
 
 **Proved about arithmetic** (bytecode/arithmetic.stet):
 - `+ - * / %` give the exact answer if it fits, and an overflow if it doesn't. `/` rounds toward negative infinity.
@@ -161,27 +161,38 @@ The arithmetic, the traces and the shortcuts for sums are proved, and so are sev
 - The point that's chosen to split a range of two or more terms leaves some on each side.
 - None of that can panic. `min`, `max` and the comparisons are only tested.
 
+Those are about one operation at a time. That a formula's text leads to the right operations is only tested. A `sum` adds its terms in groups, so it can overflow even if its total would fit.
+
 **Proved about running one call** (bytecode/interpreter.stet and bytecode/trace.stet):
-- A call of any `Program` comes to an end, and can't panic the interpreter. That rests on a check of its instructions, which is made each time that a `Program` is. That valid bytecode always passes it is only tested. So is that the machine drives the interpreter as the proof's own loop does.
-- If a trace gives a value, the call's bytecode would read the same figures and calls as before, and give that value. The trace that's found for a path is that path's own.
+- A call's own instructions come to an end and can't panic the interpreter, so long as each call that it makes gives an answer. That a cycle or an endless recursion is refused is only tested.
+- That rests on a check of the instructions, which runs whenever a `Program` is made. That valid bytecode always passes it is only tested. So is that the machine drives the interpreter as the proof's own loop does.
+- If a trace gives a value, the call's bytecode would read the same figures and calls as before, and give that value. A trace is only ever handed out for the path through the formula that it was made from.
 - If a trace counts as a sum and its terms are small, the bytecode gives their exact total and can't overflow. Small means within about 2^58 of 0.
-- If a call's addends were small and rerunning one of them gives a change, the bytecode's value has changed by just that much, with no overflow, and they're still small.
+- If a call ends by adding up small values, the machine may redo just the one that changed. When that gives an answer, it's the same as the bytecode's, with no overflow, and the values are still small.
 
 The last three take it that the machine passes in the call's own trace, arguments and reads, which is only tested. They're about bytecode as bytecode/meaning.stet defines it, and that the interpreter agrees with that is only tested too. So is a trace's answer to whether a call still gets as far as one of its reads.
 
-**Proved about the machine** (recalc.stet, filing_proofs.stet, proved.stet and engine/):
-- An amendment sets the figure that it names, and no other. A refused one leaves every figure as it was, and so does any `watch`. A refusal doesn't add or remove a total. That it also puts back the totals' outcomes is only tested, as is that a sound amendment isn't refused.
-- A filing gives each figure exactly what its entries come to, in the order given, and sets no other. No adjustment is wrapped, or lost unless a later entry sets its figure. A refused filing leaves every figure as it was. That a sound one isn't refused as a runaway is only tested.
+**Proved about figures, filings and trials** (recalc.stet, filing_proofs.stet, proved.stet and engine/):
+- An amendment sets the figure that it names, and no other.
+- A filing gives each figure exactly what its entries come to, in the order given, and sets no other. No adjustment is wrapped, or lost unless a later entry sets its figure.
 - A transfer of two opposite adjustments within a table leaves the sum of its two figures as it was.
-- A filing with adjustments reports the same changes, and has the same `work()`, as it would if each of its entries set that figure's final value. If either is refused, so is the other. That the same holds with the settings in another order, or each given once, is only tested, for the changes and the calls added, rerun and dropped.
-- A trial returns just the changes that filing the same entries instead would, or else the same refusal. Either way, it leaves every figure as it was, and doesn't add or remove a total. That it puts back the totals' outcomes, their faults and the calls, and that later operations aren't affected, is only tested.
-- A filing or a trial fails with `Unknown` just when the lookup of some entry's figure finds nothing, and names the first such entry. That the lookup finds every declared figure is only tested.
-- Otherwise, it fails with `OutOfRange` just when some figure would end outside 64 bits, and names the first entry for such a figure.
-- The changes from an amendment, a filing or a trial are in order of their totals, and each has a different outcome before and after. That none is missed or repeated is only tested.
-- Storing the result of a rerun by the interpreter marks and reports nothing if it's the same as before. If it isn't and the call is a total, that's reported. A rerun from a trace only passes on a result that's different.
-- When a change is passed up a chain of sums, each moves by exactly that much, and is small before and after. None on the way is missed. None of them is a total. This takes it that calls are ranked below their readers, which is only tested.
-- After a call's trace has been run in full, the call is only flagged for rerunning one addend if they're all small. The rest of the upkeep of such flags, and the running tally of a sum that's waiting its turn, are only tested.
-- The queue of marked calls always gives up its lowest, and loses none.
+- A filing with adjustments reports the same changes, and has the same `work()`, as it would if each of its entries set that figure's final value. If either is refused, so is the other. Giving those settings in another order, or each just once, is only tested, for the changes and the calls added, rerun and dropped.
+- A trial returns the same changes, or the same refusal, as filing those entries instead would.
+- A trial, a `watch` and any refused operation leave every figure as it was. A trial or a refusal doesn't add or remove a total.
+- A filing or a trial fails with `Unknown` just when some entry's figure isn't found, and names the first such entry. Otherwise, it fails with `OutOfRange` just when some figure would end outside 64 bits, and names the first entry for such a figure.
+- The reported changes are in order of their totals, and each has a different outcome before and after.
+
+Those leave four things that are only tested:
+- The reported outcomes are the right ones, and no change is missed or repeated.
+- A trial or a refusal puts back the totals' outcomes, their faults and the calls, and doesn't affect later answers.
+- Every declared figure is found by its name and indexes.
+- An operation is only refused as a `Runaway` when it really is one.
+
+**Proved about single steps of the machine** (engine/):
+- Storing a rerun's result passes nothing on to its callers if it's the same as before. If the interpreter reruns a total and gets a different result, that's reported.
+- One shortcut passes a change straight up a chain of small sums. Until it stops, it moves each by exactly that much, skips none, and keeps them small. It never changes a total. This takes it that each call comes before its callers in the machine's order, which is only tested.
+- After a call's trace has been run in full, the call is only flagged for redoing one of the values that it adds up if they're all small. The rest of the upkeep of such flags, and the running tally of a sum that's waiting its turn, are only tested.
+- The queue of marked calls always hands out the earliest in that order, and loses none.
 
 **Only tested:** everything else. Above all, that's which calls are marked, rerun and dropped, the undoing of a refusal or a trial, and what an operation costs.
 - Thousands of random programs are amended, and compared after each step with a plain evaluator that starts afresh (engine/engine.tests). Hundreds have sums whose ends move, tables of up to three dimensions and very large arguments. The totals, the reported changes and every call's record have to match, and just those calls may run that are new or read something different. Each call's trace and flags are checked too. An operation has to be refused just when a cycle or a limit calls for it, and then change nothing. The limit on reads is tried at just what each operation needs and at one less, and test/runaway.stet reaches its default.
