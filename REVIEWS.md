@@ -45,3 +45,4 @@ README.md or NOTES.md names each of these, so they aren't counted as bugs.
 - **Should a runaway's memory have a limit?** `formula f(n) = let v0 = n + 0 in … let v99 = n + 99 in f(n + 1)` took 9.5 GB before `watch` refused it. An endless recursion with 40 arguments took 7.8 GB. On a smaller computer, one mistake in a formula would end the caller's process.
 - **Should a sum overflow when its total fits?** With `t` at -1, 1 and 2^63 - 1, `sum(i in 0..3, t[i])` is an overflow, and `t[0] + t[1] + t[2]` has a value. It's a fault and not a wrong amount, and it takes amounts near 2^63.
 - **Is the cost of one long chain acceptable?** README.md's example took 72 to 98 ms for each amendment that reran 2 calls, as it says. SPEC.md asks for "time that depends on the part affected".
+- **Is the cost of calls that keep switching acceptable?** Give the bug's program a chain of just 2,000 links. Each trial of `flip = 1` reruns 4,000 calls and reports nothing, but checks 500,000 and takes about 40 ms. That was still so after 10,000 trials.
