@@ -3,6 +3,7 @@
 import random { Rng }
 import ../language/compiler
 import ../tests/generated
+import ../tests/lasting
 import ../tests/plain { Calculation, Key, figure_at }
 import ../tests/varied
 
@@ -623,4 +624,27 @@ test "an operation's new calls may make just max_new_reads, and one more changes
 
     model = after
   }
+}
+
+// A machine takes minutes to use up all of its ranks, so this one starts with few left.
+test "amendments aren't left slower by a chain that has turned until the ranks ran out" {
+  program = compiler.compile(lasting.chain_formulas(300, 300))
+  var engine = Engine { ..Engine(program, 10_000, generous_limit), last_rank: top_rank - 10_000 }
+  _ = engine.watch(u32(program.formula_number("total") else panic("it's declared")), [])
+  is_trial = each(true, false)
+  for n in 0..100 {
+    _ = if is_trial {
+      engine.try_filing(Map.of_pairs([(0, 1)]))
+    } else {
+      engine.amend(0, 0, 1 - n % 2)
+    }
+  }
+
+  var searched = 0
+  for company in 0..300 {
+    expect engine.amend(1, 1 + company, 1000).size == 1
+    searched += engine.work.searched
+  }
+
+  expect searched < 3 * engine.call_count()
 }

@@ -55,3 +55,37 @@ test "a change of a relief doesn't slow the corrections that follow" {
   expect machine.amend("profit", [0], 999_000_001) == [change(0, 190_000, 250_000)]
   expect machine.try_filing([entry("relief", [], 0)]) == [change(0, 250_000, 250_000_000)]
 }
+
+// `flip` turns a chain of links around, beneath the rate.
+pub fn chain_formulas(link_count: Int, company_count: Int) -> Text {
+  """
+    figure flip
+    figure profit[{company_count}]
+    formula link(i) =
+      if flip then (if i > 0 then link(i - 1) else 0)
+      else (if i < {link_count - 1} then link(i + 1) else 0)
+    formula group() = link(0) + link({link_count - 1}) + sum(c in 0..{company_count}, profit[c])
+    formula rate() = if group() > 1_000_000_000 then 25 else 19
+    formula tax(c) = scale(profit[c], rate(), 100, down)
+    formula total() = sum(c in 0..{company_count}, tax(c))
+    """
+}
+
+fn with_chain(link_count: Int, company_count: Int) -> Machine {
+  var machine = Machine(compile(chain_formulas(link_count, company_count)))
+  expect machine.outcome(machine.watch("total", [])) == :value(0)
+  machine
+}
+
+test "turning a chain around many times doesn't slow amendments that never touch it" {
+  var fresh = with_chain(300, 300), machine = copy fresh
+  if each(true, false) {
+    for _ in 0..1000 { expect machine.try_filing([entry("flip", [], 1)]).is_empty() }
+  } else {
+    for n in 0..2000 { expect machine.amend("flip", [], 1 - n % 2).is_empty() }
+  }
+
+  expect effort_of_correcting(edit machine, 0, 300)
+    <= effort_of_correcting(edit fresh, 0, 300) * 3 / 2
+  expect machine.work() == fresh.work()
+}
