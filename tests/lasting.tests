@@ -1,7 +1,8 @@
 // Whatever a machine has been through, a long run of amendments should cost about what it would on
 // a new machine with the same figures. These count the calls visited, in small calculations.
 
-import recalc { Machine, compile }
+import random { Rng }
+import recalc { Entry, Machine, Runaway, compile }
 import ./amending { change }
 import ./filing { entry }
 import ./locality { effort }
@@ -88,4 +89,82 @@ test "turning a chain around many times doesn't slow amendments that never touch
   expect effort_of_correcting(edit machine, 0, 300)
     <= effort_of_correcting(edit fresh, 0, 300) * 3 / 2
   expect machine.work() == fresh.work()
+}
+
+const group_size = 400
+const switch_count = 5
+
+// Returns a group's tax, where each `on[n]` decides which calls are made, or in what order.
+pub fn any_group(edit rng: Rng) -> Text {
+  handed_down = ["rate()", "rate_for((c - 1) / 2)", "rate_for(c - 1)"][rng.below(3)]
+  exempt = ["c < on[0] * 130", "c % 4 < on[0]", "c >= on[0] * 100 + 50"][rng.below(3)]
+  var profits: List<Text> = ["link(0)", "link(99)", "sum(c in 0..{group_size}, profit[c])"]
+  var parts: List<Text> = [
+    "sum(c in on[1] * 60..{group_size}, tax(c))",
+    "(if on[2] % 2 then rate() else 0)",
+    "(if on[2] > 1 then sum(c in 0..{group_size}, levy(c)) else 0)",
+    "(if on[3] == 3 and on[4] == 3 then total() else 0)",
+    "sum(c in 0..on[3] * 100, levy({group_size} - c))",
+  ]
+
+  rng.shuffle(edit profits)
+  rng.shuffle(edit parts)
+  """
+    figure on[{switch_count}]
+    figure profit[{group_size}]
+    formula link(i) =
+      if on[4] % 2 then (if i > 0 then link(i - 1) else 0) else (if i < 99 then link(i + 1) else 0)
+    formula rate() = if {profits.join(" + ")} > 1_000_000_000 then 25 else 19
+    formula rate_for(c) = if c == 0 then rate() else {handed_down}
+    formula levy(c) = if on[3] == 2 then rate() else c
+    formula tax(c) = if {exempt} then 0 else scale(profit[c], rate_for(c), 100, down)
+    formula total() = {parts.join(" + ")}
+    """
+}
+
+pub fn any_switching(edit rng: Rng) -> List<Entry> {
+  List.filled_by(rng.between(1, 2), _ => entry("on", [rng.below(switch_count)], rng.below(4)))
+}
+
+// Returns the calls visited by a run of corrections, which are either kept or only tried.
+fn effort_of_a_run(edit machine: Machine, is_trial: Bool) -> Int {
+  var spent = 0
+  for n in 1..=1000 {
+    company = n * 37 % group_size
+    _ = if is_trial {
+      machine.try_filing([entry("profit", [company], n * 100)])
+    } else {
+      machine.amend("profit", [company], n * 100)
+    }
+
+    spent += effort(machine)
+  }
+
+  spent
+}
+
+test "after any history, a long run of corrections costs about what it does on a new machine" {
+  set_time_limit(120s)
+  var rng = random.new(each(0..60))
+  var fresh = Machine(compile(any_group(edit rng))), machine = copy fresh
+  _ = machine.watch("total", [])
+  for _ in 0..rng.between(1, 12) {
+    entries = any_switching(edit rng)
+    _ = (if rng.chance(0.3) {
+      machine.try_filing(entries)
+    } else {
+      machine.file(entries)
+    }) catch Runaway(_) {
+      []
+    }
+  }
+
+  for n in 0..switch_count { _ = fresh.amend("on", [n], machine.figure("on", [n])) }
+  _ = fresh.watch("total", [])
+
+  // Putting the machine in order may cost a few visits to each call, but only once.
+  is_trial = rng.chance(0.3)
+  expect effort_of_a_run(edit machine, is_trial)
+    <= effort_of_a_run(edit fresh, is_trial) * 5 / 4 + 5 * machine.call_count()
+  expect machine.outcome(0) == fresh.outcome(0)
 }
