@@ -10,7 +10,7 @@ A filing is a list of entries that take effect as one. Each sets a figure, or is
 2. An amendment reports exactly the totals that changed, once each and in order of their numbers.
 3. A call is rerun only if something that it read has changed, and then only once, however many entries reach it. So when a rerun call gives the same result, its callers aren't rerun on its account.
 4. A branch that's no longer taken is never evaluated, and its inputs stop triggering work.
-5. An amendment's time depends on the part affected, and a filing's or a trial's on that and its length. None depends on the size of the calculation.
+5. An amendment's time depends on the part affected, and a filing's or a trial's on that and its length. None depends on the size of the calculation, except that one may now and then tidy the machine, once detours have cost as much as that does.
 6. An amount is never silently wrapped or cut off. It's exact, rounded as the formula says, or a fault. A figure is exact, or its filing is refused.
 7. An amendment that's refused leaves every figure and total as it was.
 8. Only a filing's final figures count. A fault, a cycle, a runaway or a figure out of range that would exist with only some of its entries in place has no effect.
@@ -32,6 +32,7 @@ A filing is a list of entries that take effect as one. Each sets a figure, or is
 - A rerun needn't run the call's whole bytecode. Running only the steps that depend on what the call read, or only the term of a sum that changed, counts as its one rerun. Seeing whether a stale call still gets as far as one of its reads counts as checking its record.
 - "The part affected" is, at most, the calls that depend on the figure, directly or through other calls, and the calls that a branch adds or drops. README.md says when less than that is visited. A search for a call's first use may also visit other calls, but only 8 for each read of an affected call, one for each marked call, and 256 more. That keeps rule 5, since none of those grows with the calculation.
 - An amendment that changes no result may still visit all that depends on its figure, and so may one that changes only a few. Two kinds can do that each time. In one, a figure is read beneath a long chain of calls, and also has another reader. One chain is enough. In the other, a call keeps switching to calls that already exist and ran after it, as when two calls swap which reads which. Calls aren't kept in the exact order that would rule those out, since every amendment would pay for it.
+- Moving a branch can leave calls out of order, so that later operations make detours. When those have added up to about one check for each call, the operation that's ending tidies the machine, which then costs what a new one would. That runs no call, and `work()` counts it as `reordered`. An operation that moves a branch itself may make 64 detours, and one more for each call that it adds, reruns or drops, before any count.
 - A sum adds its terms in groups. It's an overflow if a group's subtotal doesn't fit in 64 bits, even if the whole sum would.
 - A sum's own calls are named like `tax.sum@57(0, 8)`, which `fault_origin` and a refusal may show. That's the formula, the byte offset of the sum's index in the source, and the part of the range, followed by any locals that the term uses.
 - A sum of 2^63 terms or more is an overflow, whatever its terms are.

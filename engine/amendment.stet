@@ -71,6 +71,7 @@ inline fn Engine.commit(edit self) -> List<Change> {
   // Calls are only dropped now, since one that has lost a caller may gain another further on.
   if not @unread.is_empty() { @drop_unread() }
   if @work.added > 0 { @footprints.grow(@calls.size) }
+  @tidy_if_due()
   @take_changes()
 }
 
@@ -88,6 +89,7 @@ fn Engine.undo(edit self, take earlier: Map<Size, Int>) {
   @spacing.end_amendment(@work.added, @work.reordered)
   @changes.clear()
   @drop_unread()
+  @tidy_if_due()
 }
 
 // Brings the totals up to date, once the readers of every changed figure have been marked. `first`

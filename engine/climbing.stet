@@ -91,7 +91,9 @@ fn Engine.first_obstacle(edit self, first: Size, top: CallId, lowest: Rank) -> C
     call = @path[at]
     is_outdated = @state(owner).has(gates_outdated)
     if is_outdated { @set_gates(owner) }
-    if @state(call).gate >= lowest
+    is_out_of_order = @state(call).gate >= lowest
+    if is_out_of_order { @new_detours += at + 1 - first }
+    if is_out_of_order
         or (is_outdated and @records.get(@state(owner).record, longest_to_pass) is not none)
         or @state(owner).has(suspect)
         or (doubts_about(@state(owner)) & stale != 0 and not @still_calls(owner, call)) {

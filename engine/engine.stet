@@ -1,6 +1,6 @@
 // Holds a calculation: its figures, every call that its totals need, and what each of those read.
 
-part amendment, climbing, evaluation, filing, frontier, prefetch, replay
+part amendment, climbing, evaluation, filing, frontier, prefetch, replay, tidying
 
 import ../bytecode/arithmetic { Outcome }
 import ../bytecode/interpreter { Activation, Stop }
@@ -55,6 +55,7 @@ pub type Engine {
   steps_per_reader: Size = 8,  // frontier.stet explains these three.
   steps_per_mark: u8 = 1,
   spare_steps: Size = 256,
+  patience: u16 = 1,  // How many times over the detours have to pay for tidying.
   calls: CallTable,
   states: List<CallState> = [],
   records: Records = Records(),
@@ -63,12 +64,16 @@ pub type Engine {
   reader_lists: ReaderLists = ReaderLists(),
   footprints: Footprints,
   spacing: Spacing = Spacing(),
-  last_rank: Rank = 0,  // The next total's calls are ranked above this.
+  last_rank: Rank = 0,      // The next total's calls are ranked above this.
+  is_untidy: Bool = false,  // Whether a branch has moved since the calls were put in order.
+  detours: Int = 0,         // What that has cost since, in checks.
 
   // The rest only means something during an operation.
-  allowance: Int = 0,   // The most that work.added may reach.
-  reads_left: Int = 0,  // How many more reads the new calls may make.
-  rank_step: Rank = 1,  // How far a call is ranked above those that it read.
+  allowance: Int = 0,       // The most that work.added may reach.
+  reads_left: Int = 0,      // How many more reads the new calls may make.
+  rank_step: Rank = 1,      // How far a call is ranked above those that it read.
+  has_moved: Bool = false,  // Whether a rerun has changed which things its call reads.
+  new_detours: Int = 0,     // Steps that calls in their right order would mostly have spared it.
   frames: List<Frame> = [],
   stack: List<Int> = [],
   // What the running calls have read so far. A call's record is only replaced when it finishes.
@@ -115,9 +120,7 @@ pub fn Engine.watch(edit self, formula: u32, arguments: [Int]) -> Size fails Run
   @work = Work {}
   @allowance = @max_new_calls
   @reads_left = @max_new_reads
-
-  // Gaps leave room for the calls that amendments add. They start at 63, and narrow as ranks go.
-  @rank_step = max((top_rank - @last_rank) >> 26, 1)
+  @rank_step = @first_rank_step()
   (call, is_new) = @calls.find_or_add(formula, arguments)
   if is_new {
     _ = {
@@ -138,6 +141,10 @@ pub fn Engine.watch(edit self, formula: u32, arguments: [Int]) -> Size fails Run
   @totals.push(call)
   @totals.size - 1
 }
+
+// Returns the gap between the ranks of the next total's calls. Gaps leave room for the calls that
+// amendments add. They start at 63, and narrow as ranks go.
+fn Engine.first_rank_step(self) -> Rank { max((top_rank - @last_rank) >> 26, 1) }
 
 pub inline fn Engine.outcome(self, call: CallId) -> Outcome { @state(call).outcome() }
 

@@ -328,7 +328,8 @@ fn try_watching(edit engine: Engine, edit model: Model, edit rng: Rng) {
 fn random_engine(source: Str, edit rng: Rng) -> (Engine, Model) {
   program = compiler.compile(source) catch error { panic("{error}") }
 
-  // These programs are small, so steps and ranks have to run out early.
+  // These programs are small, so steps and ranks have to run out early. Half are never tidied, so
+  // that their calls get far out of order.
   steps_per_reader = [0, 1, 1, 8][rng.below(4)]
   (spare_steps, steps_per_mark) = [(0, 0), (0, 1), (3, 1), (256, 1), (256, 1)][rng.below(5)]
   engine = Engine {
@@ -336,6 +337,7 @@ fn random_engine(source: Str, edit rng: Rng) -> (Engine, Model) {
     steps_per_reader,
     steps_per_mark: u8(steps_per_mark),
     spare_steps,
+    patience: u16([0, 1, 60_000, 60_000][rng.below(4)]),
     last_rank: if rng.chance(0.15) { top_rank - u32(rng.below(30)) } else { 0 },
   }
 
@@ -430,6 +432,44 @@ test "so do the filings and trials of many more programs" {
   set_time_limit(120s)
   var rng = random.new(each(0..4))
   for _ in 0..400 { try_filings(edit rng) }
+}
+
+// Returns each call's rank, its gate and its readers from the oldest.
+fn Engine.order(self) -> Map<Key, (Rank, Rank, List<Key>)> {
+  var order = Map<Key, (Rank, Rank, List<Key>)>(), lists = copy @reader_lists
+  for id, state in @states {
+    if state.has(dropped) { continue }
+
+    var readers = List<Key>()
+    lists.each(state.readers, reader => readers.push(@key_of(Source.of_call(reader))))
+    order[@key_of(Source.of_call(CallId(u32(id))))] = (state.rank, state.gate, readers)
+  }
+
+  order
+}
+
+test "tidying gives the calls just the order that a new machine would" (seed: u64) {
+  var rng = random.new(seed)
+  source = if rng.chance(0.2) {
+    varied.program_text(edit rng)
+  } else {
+    generated.program_text(edit rng)
+  }
+
+  var (engine, model) = random_engine(source, edit rng)
+  for _ in 0..3 { try_watching(edit engine, edit model, edit rng) }
+  for _ in 0..20 { try_a_step(edit engine, edit model, edit rng) }
+  engine.tidy()
+  expect_same_records(engine, model)
+
+  var fresh = Engine(engine.program, generous_limit, generous_limit)
+  for figure, value in engine.figures { _ = fresh.amend(0, figure, value) }
+  for total in engine.totals {
+    _ = fresh.watch(engine.calls.formula(total), engine.calls.arguments(total))
+  }
+
+  expect engine.order() == fresh.order() and engine.last_rank == fresh.last_rank
+  expect engine.records.pooled_reads == fresh.records.pooled_reads
 }
 
 // More sums are stale at once here than there are tallies.
@@ -647,4 +687,5 @@ test "amendments aren't left slower by a chain that has turned until the ranks r
   }
 
   expect searched < 3 * engine.call_count()
+  expect engine.states.all(state => state.rank < top_rank)
 }

@@ -78,6 +78,7 @@ inline fn Engine.check(edit self, edit frame: Frame) -> Frame? fails Runaway {
     frame.checked += 1
   }
 
+  @new_detours += 1
   if @state(frame.call).has(suspect) { @work.checked += 1 }
   @leave(frame.call, frame.rank)
   none
@@ -247,7 +248,13 @@ fn Engine.finish_rerun(edit self, call: CallId, first_read: Size, outcome: Outco
       and change.after == outcome
   }
 
-  @replace_record(call, first_read)
+  if @records.matches(@state(call).record, @new_reads[first_read..]) {
+    @new_reads.truncate(first_read)
+  } else {
+    @has_moved = true
+    @replace_record(call, first_read)
+  }
+
   @work.rerun += 1
   before = @outcome(call)
   if outcome == before { return }
@@ -259,6 +266,8 @@ fn Engine.finish_rerun(edit self, call: CallId, first_read: Size, outcome: Outco
 
 // Ends a call's check or rerun. `rank` is at least that of every call that it read.
 fn Engine.leave(edit self, call: CallId, rank: Rank) {
+  // A call that shares the top rank can never be replayed.
+  if @state(call).rank == top_rank { @new_detours += 1 }
   @raise_rank(call, rank.saturating_add(@rank_step))
   @confirm(call)
   @state(call).clear(suspect | stale | active | tallied)

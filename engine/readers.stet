@@ -98,6 +98,15 @@ pub fn ReaderLists.rotate(edit self, readers: Readers) -> Readers {
   @add(@remove(readers, oldest), oldest)
 }
 
+// Frees a whole list, which mustn't be used again.
+pub inline fn ReaderLists.release(edit self, readers: Readers) {
+  if readers.block() is some(block) { @pool.release(block) }
+  if readers.is_crowd() {
+    @crowd(readers) = Crowd {}
+    @vacant_crowds.push(u32(readers) - in_crowd)
+  }
+}
+
 fn ReaderLists.add_another(edit self, readers: Readers, reader: CallId) -> Readers {
   if readers.only() is some(first) {
     block = @pool.allocate(2)
@@ -138,8 +147,7 @@ fn ReaderLists.remove_from_crowd(edit self, readers: Readers, reader: CallId) ->
   edit crowd = @crowd(readers)
   crowd.size -= 1
   if crowd.size == 0 {
-    crowd = Crowd {}
-    @vacant_crowds.push(u32(readers) - in_crowd)
+    @release(readers)
     return no_readers
   }
 

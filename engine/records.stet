@@ -20,7 +20,10 @@ pub type Record { first: u32, second: u32 }
 
 pub const empty_record = Record { first: unused, second: unused }
 
-pub type Records { pool: Pool }
+pub type Records {
+  pool: Pool,
+  pub readonly pooled_reads: Int = 0,  // How many reads the records that have blocks hold.
+}
 
 pub inline fn Source.of_figure(figure: Size) -> Source { Source(u32(figure * 2)) }
 
@@ -64,14 +67,25 @@ pub inline fn Records.each(self, record: Record, visit: fn(Size, Source)) {
   }
 }
 
+// Returns whether a record has just these reads.
+pub inline fn Records.matches(self, record: Record, sources: [Source]) -> Bool {
+  @get(record, sources.size) is none
+    and every at in 0..sources.size { @get(record, at) == sources[at] }
+}
+
 // Returns a record of these reads, which takes the place of `previous`.
 pub inline fn Records.rewrite(edit self, previous: Record, sources: [Source]) -> Record {
-  if previous.second == in_pool { @pool.release(Block(previous.first)) }
+  if previous.block() is some(block) {
+    @pooled_reads -= @pool.items(block).size
+    @pool.release(block)
+  }
+
   match sources {
     [] => empty_record
     [only] => Record { first: u32(only), second: unused }
     [first, second] => Record { first: u32(first), second: u32(second) }
     else => {
+      @pooled_reads += sources.size
       block = @pool.allocate(sources.size)
       edit items = @pool.items(block)
       for at, source in sources { items[at] = u32(source) }

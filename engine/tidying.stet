@@ -1,0 +1,79 @@
+// Puts the calls back in the order that a new machine would give them, when that has been paid for.
+//
+// Moving a branch leaves ranks, gates and owners that are safe, but no longer in the order that the
+// calls run in. Later operations then make detours, and a detour doesn't mend anything. So they're
+// added up, and when they've cost as much as visiting every call, that's done instead.
+
+part of engine
+
+// A branch that moves makes some detours even on a new machine.
+const usual_detours = 64
+
+// Both of these are several times as quick as checking a call.
+const climbs_per_check = 8
+const reads_per_check = 4
+
+// Ends an operation that has been kept or undone.
+inline fn Engine.tidy_if_due(edit self) {
+  if @is_untidy {
+    @detours += @count_detours()
+    cost = @calls.size + @records.pooled_reads / reads_per_check
+    if @detours > cost * @patience { @tidy() }
+  }
+
+  @is_untidy = @is_untidy or @has_moved
+  (@has_moved, @new_detours) = (false, 0)
+}
+
+// Estimates how many more checks this operation has cost than it would have on a new machine.
+inline fn Engine.count_detours(self) -> Int {
+  usual = @work.added + @work.rerun + @work.dropped
+  long_climbs = max(@work.marked + @work.searched - 3 * usual - @spare_steps, 0)
+  allowed = if @has_moved { usual + usual_detours } else { 0 }
+  max(@new_detours + long_climbs / climbs_per_check - allowed, 0)
+}
+
+// Goes through the records as a first calculation would, giving each call its rank, gate and
+// readers afresh. No call is run.
+fn Engine.tidy(edit self) {
+  var reached = List<CallId>(), callers = List<(CallId, u32)>()
+  @last_rank = 0
+  for number in 0..@totals.size {
+    var call = @totals[number], at: u32 = 0
+    if @state(call).has(confirmed) { continue }
+
+    step = @first_rank_step()
+    @start_afresh(call, edit reached)
+    loop {
+      source = @records.get(@state(call).record, at) else {
+        @last_rank = @last_rank.saturating_add(step)
+        @state(call).rank = @last_rank
+        (call, at) = callers.pop() else break
+        continue
+      }
+
+      at += 1
+      callee = source.call() else continue
+      is_first_use = not @state(callee).has(confirmed)
+      if is_first_use { @start_afresh(callee, edit reached) }
+      @state(callee).readers = @reader_lists.add(@state(callee).readers, call)
+      if is_first_use {
+        callers.push((call, at))
+        (call, at) = (callee, 0)
+      }
+    }
+  }
+
+  for call in reached { @state(call).clear(confirmed) }
+  @work.reordered += reached.size
+  (@is_untidy, @has_moved, @detours) = (false, false, 0)
+}
+
+inline fn Engine.start_afresh(edit self, call: CallId, edit reached: List<CallId>) {
+  edit state = @states[Int(call)]
+  @reader_lists.release(replace(edit state.readers, no_readers))
+  state.set_gate(@last_rank)
+  state.set(confirmed)
+  state.clear(gates_outdated)
+  reached.push(call)
+}
