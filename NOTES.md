@@ -1,7 +1,7 @@
 # Notes
 
 ## Open questions about the spec
-- **What if adjustments take a figure past 64 bits?** It's taken that the whole filing or trial is refused, with `OutOfRange`, since a figure can't hold a fault and rule 6 forbids wrapping it. By rule 8, only what the figure finally comes to has to fit. So it may pass the range on the way, if a later entry brings it back or sets it.
+None.
 
 ## Rules that must always hold
 A filing is a list of entries that take effect as one. Each sets a figure, or is an adjustment, which adds an amount to it. Here and below, what's said of an amendment also holds for a filing as a whole.
@@ -11,7 +11,7 @@ A filing is a list of entries that take effect as one. Each sets a figure, or is
 3. A call is rerun only if something that it read has changed, and then only once, however many entries reach it. So when a rerun call gives the same result, its callers aren't rerun on its account.
 4. A branch that's no longer taken is never evaluated, and its inputs stop triggering work.
 5. An amendment's time depends on the part affected, and a filing's or a trial's on that and its length. None depends on the size of the calculation, except that one may now and then tidy the machine, once detours have cost as much as that does.
-6. An amount is never silently wrapped or cut off. It's exact, rounded as the formula says, or a fault. A figure is exact, or its filing is refused.
+6. An amount is never silently wrapped or cut off. It's exact, rounded as the formula says, or a fault. Adjustments that leave a figure outside 64 bits refuse their filing, and only its final value has to fit.
 7. An amendment that's refused leaves every figure and total as it was.
 8. Only a filing's final figures count. A fault, a cycle, a runaway or a figure out of range that would exist with only some of its entries in place has no effect.
 9. A trial returns the changes that its filing would, and is refused just when that would be.
@@ -27,6 +27,7 @@ A filing is a list of entries that take effect as one. Each sets a figure, or is
 - An entry for a figure that doesn't exist refuses the whole filing or trial, naming the first such entry, even if it's an adjustment by 0. That comes before any other refusal.
 - Next comes `OutOfRange`, which names the first entry whose figure would end outside 64 bits. Neither of those two refusals calculates anything, so they leave `work()` as it was.
 - One `watch`, amendment, filing or trial may add exactly `max_new_calls` calls, and those may make exactly `max_new_reads` reads. More is refused. Reads by calls that already existed don't count, and each operation starts from 0. Putting things back never counts.
+- Either limit can be raised or lowered at any time, even to 0 or to less than the machine holds. That changes nothing else, not even `work()`. A refusal names the limit that's in force.
 - Neither limit counts the values that unfinished calls hold, such as their arguments and `let`s, and there's no third limit.
 - Where an operation has a cycle and passes a limit, or passes both limits, any one of those refusals may be given.
 - A rerun needn't run the call's whole bytecode. Running only the steps that depend on what the call read, or only the term of a sum that changed, counts as its one rerun. Seeing whether a stale call still gets as far as one of its reads counts as checking its record.

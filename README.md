@@ -60,15 +60,16 @@ The demo works out the tax of 2,000 companies, and then amends it: `stet build d
 | `Entry.adjustment(figure, indexes, amount)` | Makes an entry that adds to a figure. The amount may be negative or 0. |
 | `file(entries)` | Sets or adjusts any number of figures as one, from any tables, and returns each total that ends up different. Only the final figures count. It loads figures too. |
 | `try_filing(entries)` | Returns what `file` would, or is refused as that would be, and leaves the machine as it was. |
+| `set_max_new_calls(limit)`, `set_max_new_reads(limit)` | Change one of the two limits below, for every later operation. They calculate nothing, and can't fail. |
 | `outcome(total)`, `name(total)`, `figure(name, indexes)` | Read the machine. |
 | `fault_origin(total)` | Names the call where a fault began. |
 | `work()`, `call_count()` | Say what the last operation did, and how many records are held. For a trial or a refusal, the work includes undoing it. |
 
 A filing or a trial may mix both kinds of entry, and those for one figure count in the order given. An adjustment adds to what the earlier ones come to, or to the figure's present value if it's the first. An entry that sets a value replaces all that came before it.
 
-An outcome is a value or a fault: an overflow, a division by zero or an index outside its table. A fault stops each caller, and a later amendment can clear it.
+An outcome is a value or a fault: an overflow, a division by zero or an index outside its table. A fault stops each caller, and a later amendment can clear it. The calls that a caller no longer gets to are dropped, so clearing the fault adds them all again, in one operation. If they're more than `max_new_calls`, or make more than `max_new_reads` reads, that's refused. It can happen in a calculation that was built up by several operations, or whose limits have been lowered. Raise the limit that the refusal names, and amend again.
 
-`watch`, `amend`, `file` and `try_filing` fail with a `Runaway`, and change nothing, if a call would depend on itself, or if they'd go past one of two limits. You can pass others to `Machine`, after the program. A whole filing is one operation, and undoing a trial doesn't count toward either limit. Before any of that, a filing or a trial fails with `Unknown` at its first entry for a figure that doesn't exist. If there's none, it fails with `OutOfRange` at its first entry for a figure that adjustments would leave outside 64 bits. A figure may leave that range on the way, so long as it ends inside it. Those two refusals change nothing either.
+`watch`, `amend`, `file` and `try_filing` fail with a `Runaway`, and change nothing, if a call would depend on itself, or if they'd go past one of two limits. You can pass others to `Machine`, after the program, or change either one later. A whole filing is one operation, and undoing a trial doesn't count toward either limit. Before any of that, a filing or a trial fails with `Unknown` at its first entry for a figure that doesn't exist. If there's none, it fails with `OutOfRange` at its first entry for a figure that adjustments would leave outside 64 bits. A figure may leave that range on the way, so long as it ends inside it. Those two refusals change nothing either.
 
 | Limit | Default | What it counts | Refusal |
 |-|-|-|-|

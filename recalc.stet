@@ -71,6 +71,21 @@ pub fn Machine.new(
   Machine { engine: Engine(program, max_new_calls, max_new_reads) }
 }
 
+// Changes how many calls each later operation may add. It calculates nothing. Clearing a fault may
+// need this, since it adds again all the calls that the fault cut off.
+pub fn Machine.set_max_new_calls(edit self, limit: Size) {
+  claim identical(@engine, (old @engine).with_limits(limit, old @engine.max_new_reads))
+
+  @engine.max_new_calls = limit
+}
+
+// Changes how many reads each later operation's new calls may make. It calculates nothing.
+pub fn Machine.set_max_new_reads(edit self, limit: Size) {
+  claim identical(@engine, (old @engine).with_limits(old @engine.max_new_calls, limit))
+
+  @engine.max_new_reads = limit
+}
+
 // Calculates a call, and keeps it up to date from now on as a total. Totals are numbered from 0,
 // and watching one again returns the number that it already has. A failure changes nothing.
 pub fn Machine.watch(edit self, formula: Str, arguments: [Int]) -> Size fails Unknown | Runaway {

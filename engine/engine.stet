@@ -50,8 +50,8 @@ pub type Engine {
   pub readonly figures: List<Int>,
   pub readonly totals: List<CallId>,
   pub readonly work: Work = Work {},
-  max_new_calls: Size,
-  max_new_reads: Size,
+  pub max_new_calls: Size,
+  pub max_new_reads: Size,
   steps_per_reader: Size = 8,  // frontier.stet explains these three.
   steps_per_mark: u8 = 1,
   spare_steps: Size = 256,
@@ -110,6 +110,11 @@ pub fn Engine.new(take program: Program, max_new_calls: Size, max_new_reads: Siz
     figure_readers,
     footprints,
   }
+}
+
+// The same engine in all but its limits.
+pub spec fn Engine.with_limits(self, max_new_calls: Size, max_new_reads: Size) -> Engine {
+  Engine { ..self, max_new_calls, max_new_reads }
 }
 
 // Makes a call a total, if it isn't one already, and returns that total's number.
