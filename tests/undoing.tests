@@ -1,0 +1,46 @@
+// Undoing a trial or a refusal should cost about what the attempt did, and should cost later
+// operations nothing. test/proposals.stet times that at full size.
+
+import recalc { Machine, Runaway, compile }
+import ./filing { entry }
+import ./locality { effort }
+
+fn beneath_a_chain(base: Str) -> Machine {
+  var machine = Machine(compile("""
+    figure elects
+    figure extra[9]
+    formula actual() = 5
+    formula flat() = 5
+    formula fee(k) = 5
+    formula base() = {base}
+    formula balance(i) = if i == 0 then base() else balance(i - 1) + 1
+    """))
+  expect machine.outcome(machine.watch("balance", [5000])) == :value(5005)
+  machine
+}
+
+test "trying an election that changes no result doesn't visit the chain above it" {
+  var machine = beneath_a_chain(
+    each(
+      "if elects then flat() else actual()",
+      "fee(elects)",
+      "5 + sum(i in 0..elects + 1, extra[i])",
+    )
+  )
+  for _ in 0..100 {
+    expect machine.try_filing([entry("elects", [], 1)]).is_empty() and effort(machine) < 10
+  }
+}
+
+test "nor does refusing one that's circular" {
+  var machine = beneath_a_chain("if elects then base() else 5")
+  entries = [entry("elects", [], 1)]
+  for _ in 0..100 {
+    expect machine.try_filing(entries) fails Runaway.circular(_)
+    expect effort(machine) < 10
+    expect machine.file(entries) fails Runaway.circular(_)
+    expect effort(machine) < 10
+    expect machine.amend("elects", [], 1) fails Runaway.circular(_)
+    expect effort(machine) < 10 and machine.outcome(0) == :value(5005)
+  }
+}
