@@ -3,6 +3,7 @@
 
 import recalc { Machine, Runaway, compile }
 import ./filing { entry }
+import ./lasting { chain_formulas }
 import ./locality { effort }
 
 fn beneath_a_chain(base: Str) -> Machine {
@@ -42,5 +43,15 @@ test "nor does refusing one that's circular" {
     expect effort(machine) < 10
     expect machine.amend("elects", [], 1) fails Runaway.circular(_)
     expect effort(machine) < 10 and machine.outcome(0) == :value(5005)
+  }
+}
+
+test "the same trial costs no more the 1,500th time than the first" {
+  var machine = Machine(compile(chain_formulas(50, 2000))), first: Int? = none
+  _ = machine.watch("total", [])
+  for _ in 0..1500 {
+    expect machine.try_filing([entry("flip", [], 1)]).is_empty()
+    first = first else effort(machine)
+    expect effort(machine) <= (first else 0) * 5 / 4
   }
 }
