@@ -472,6 +472,75 @@ test "tidying gives the calls just the order that a new machine would" (seed: u6
   expect engine.records.pooled_reads == fresh.records.pooled_reads
 }
 
+// Returns the id, the rank and the owner of each call.
+fn Engine.places(self) -> List<(Int, Rank, CallId?)> {
+  List
+    .filled_by(
+      @states.size,
+      id => (id, @states[id].rank, @reader_lists.oldest(@states[id].readers)),
+    )
+    .filter(place => not @states[place.0].has(dropped))
+}
+
+// Makes an attempt by hand, so that its work can be told from its undoing's, even if it's refused.
+fn check_undoing(edit engine: Engine, take values: Map<Size, Int>) {
+  (places, patience) = (engine.places(), replace(edit engine.patience, 60_000))
+  engine.work = Work {}
+  engine.exchange(edit values)
+  engine.propagate(no_next, is_undo: false) catch _ {}
+  attempt = replace(edit engine.work, Work {})
+  engine.undo(values)
+  engine.patience = patience
+
+  // It goes back over calls that the attempt visited, and has nothing to search for or to reorder.
+  expect engine.work.rerun + engine.work.checked <= attempt.marked
+  expect engine.work.marked <= attempt.marked and engine.work.reordered == 0
+  expect engine.work.searched == 0 or places.any(place => place.1 == top_rank)
+
+  // Those decide what later operations cost.
+  expect engine.places() == places
+}
+
+fn undo_in_a_program(edit rng: Rng) {
+  source = if rng.chance(0.1) {
+    varied.program_text(edit rng)
+  } else {
+    generated.program_text(edit rng)
+  }
+
+  var (engine, model) = random_engine(source, edit rng)
+  for _ in 0..[1, 1, 3, 12][rng.below(4)] { try_watching(edit engine, edit model, edit rng) }
+  for _ in 0..20 {
+    engine.max_new_calls = if rng.chance(0.2) { rng.below(8) } else { generous_limit }
+    check_undoing(edit engine, any_filing(engine, edit rng))
+    expect_same_records(engine, model)
+    if rng.chance(0.5) { try_amendment(edit engine, edit model, edit rng) }
+  }
+}
+
+test "undoing visits no more than the attempt did, and leaves each call its rank and its owner" {
+  set_time_limit(120s)
+  var rng = random.new(each(0..4))
+  for _ in 0..200 { undo_in_a_program(edit rng) }
+}
+
+test "so does undoing where hundreds of calls share a rate, or are handed it" {
+  set_time_limit(120s)
+  var rng = random.new(each(0..40))
+  var engine = Engine(compiler.compile(lasting.any_group(edit rng)), generous_limit, generous_limit)
+  _ = engine.watch(u32(engine.program.formula_number("total") else panic("it's declared")), [])
+  for _ in 0..20 {
+    // The switches come first, and then the profits.
+    var values = Map<Size, Int>()
+    for _ in 0..rng.between(1, 3) { values[rng.below(7)] = rng.below(4) }
+    engine.max_new_calls = if rng.chance(0.3) { rng.below(300) } else { generous_limit }
+    check_undoing(edit engine, values)
+    if rng.chance(0.3) {
+      _ = engine.file(values) catch _ { [] }
+    }
+  }
+}
+
 // More sums are stale at once here than there are tallies.
 const wide_program = """
   figure x[5]

@@ -1,9 +1,10 @@
 // Undoing a trial or a refusal should cost about what the attempt did, and should cost later
 // operations nothing. test/proposals.stet times that at full size.
 
+import random
 import recalc { Machine, Runaway, compile }
 import ./filing { entry }
-import ./lasting { chain_formulas }
+import ./lasting { any_group, any_switching, chain_formulas }
 import ./locality { effort }
 
 fn beneath_a_chain(base: Str) -> Machine {
@@ -53,5 +54,21 @@ test "the same trial costs no more the 1,500th time than the first" {
     expect machine.try_filing([entry("flip", [], 1)]).is_empty()
     first = first else effort(machine)
     expect effort(machine) <= (first else 0) * 5 / 4
+  }
+}
+
+test "any trial costs at most about twice its filing, however often it's repeated" {
+  set_time_limit(120s)
+  var rng = random.new(each(0..40)), machine = Machine(compile(any_group(edit rng)))
+  _ = machine.file(any_switching(edit rng))
+  _ = machine.watch("total", []) catch Runaway(_) { return }
+  for _ in 0..3 {
+    entries = any_switching(edit rng)
+    var filed = copy machine
+    _ = filed.file(entries) catch Runaway(_) { continue }
+    for _ in 0..10 {
+      _ = machine.try_filing(entries)
+      expect effort(machine) <= effort(filed) * 5 / 2
+    }
   }
 }
