@@ -35,8 +35,8 @@ pub fn Engine.amend(edit self, table_number: Size, figure: Size, value: Int) -> 
   if value == before { return [] }
 
   readers = @figure_readers[figure]
-  first = @pass_on(Source.of_figure(figure), readers, before, value, is_only: true)
-  @propagate(first, is_undo: false) catch runaway {
+  first = @pass_on(Source.of_figure(figure), readers, before, value, is_sure: true)
+  @propagate(first) catch runaway {
     @undo(Map.of_pairs([(figure, before)]))
     fail runaway
   }
@@ -68,10 +68,12 @@ fn Engine.exchange(edit self, edit values: Map<Size, Int>) {
 inline fn Engine.commit(edit self) -> List<Change> {
   @spacing.end_amendment(@work.added, @work.reordered)
 
+  for (_, record) in @journal.records { @records.release(record) }
+
   // Calls are only dropped now, since one that has lost a caller may gain another further on.
   if not @unread.is_empty() { @drop_unread() }
   if @work.added > 0 { @footprints.grow(@calls.size) }
-  @tidy_if_due()
+  @end_operation(is_kept: true)
   @take_changes()
 }
 
@@ -80,46 +82,53 @@ inline fn Engine.take_changes(edit self) -> List<Change> {
   @changes.take()
 }
 
-// Puts back these figures and all that followed from them. That's one more propagation, which
-// starts with any marks that the last one left. It adds no calls, since none has been dropped yet.
-fn Engine.undo(edit self, take earlier: Map<Size, Int>) {
-  @unwind()
-  @exchange(edit earlier)
-  @propagate(no_next, is_undo: true) catch again { panic("couldn't undo: {again}") }
-  @spacing.end_amendment(@work.added, @work.reordered)
-  @changes.clear()
-  @drop_unread()
-  @tidy_if_due()
-}
-
 // Brings the totals up to date, once the readers of every changed figure have been marked. `first`
 // is one of those that hasn't been queued, or else no_next.
-fn Engine.propagate(edit self, first: Next, is_undo: Bool) fails Runaway {
-  // An undo needs no limits, since that calculation has ended before.
-  @allowance = if is_undo { Int.max_value() } else { @max_new_calls }
-  @reads_left = if is_undo { Int.max_value() } else { @max_new_reads }
+fn Engine.propagate(edit self, first: Next) fails Runaway {
+  @allowance = @max_new_calls
+  @reads_left = @max_new_reads
+  @settle_marked(first, :attached)
+}
+
+// Settles the marked calls, when the records are already those of a fresh calculation. So every
+// call is needed, and none is added.
+fn Engine.catch_up(edit self) {
+  @settle_marked(no_next, :needed) catch runaway { panic("a record was wrong: {runaway}") }
+}
+
+// What's known of each call in the frontier.
+type Certainty =
+  | doubtful
+  | attached  // The records still lead to it from some total.
+  | needed    // A fresh calculation makes it.
+
+inline fn Engine.settle_marked(edit self, first: Next, at_first: Certainty) fails Runaway {
   @rank_step = 1
   (@searched_for, @spare_steps_spent) = (none, 0)
 
-  // Whether the records still lead from some total to each call in the frontier. They don't at the
-  // start of an undo, where the frontier may have calls that only the undone figures lead to.
-  var is_attached = false, next = first
+  var may_be_detached = false, next = first
   loop {
-    if @unread.is_empty() { is_attached = true }
+    if @unread.is_empty() { may_be_detached = false }
 
     // A total stays in the list until it's settled, in case this is abandoned.
     if @due.last() is some(total) {
-      is_attached = false
+      may_be_detached = true
       if @state(total).is_clean() { _ = @due.pop() } else { @settle(total) }
       continue
     }
 
-    match @replay_lowest(replace(edit next, no_next), is_attached) {
+    certainty = if may_be_detached and at_first is :attached {
+      Certainty.doubtful
+    } else {
+      at_first
+    }
+
+    match @replay_lowest(replace(edit next, no_next), certainty) {
       :done => break
-      // Settling it can only detach calls beneath it, so is_attached stays true.
+      // Settling it can only detach calls beneath it, and none of those is marked.
       :settle_only(call) => @settle(call)
       :settle(call) => {
-        is_attached = false
+        may_be_detached = true
         @settle(call)
       }
       :spread => @spread_lowest()

@@ -1,6 +1,6 @@
 // Holds a calculation: its figures, every call that its totals need, and what each of those read.
 
-part amendment, climbing, evaluation, filing, frontier, prefetch, replay, tidying
+part amendment, climbing, evaluation, filing, frontier, prefetch, replay, tidying, undoing
 
 import ../bytecode/arithmetic { Outcome }
 import ../bytecode/interpreter { Activation, Stop }
@@ -69,11 +69,11 @@ pub type Engine {
   detours: Int = 0,         // What that has cost since, in checks.
 
   // The rest only means something during an operation.
-  allowance: Int = 0,       // The most that work.added may reach.
-  reads_left: Int = 0,      // How many more reads the new calls may make.
-  rank_step: Rank = 1,      // How far a call is ranked above those that it read.
-  has_moved: Bool = false,  // Whether a rerun has changed which things its call reads.
-  new_detours: Int = 0,     // Steps that calls in their right order would mostly have spared it.
+  allowance: Int = 0,    // The most that work.added may reach.
+  reads_left: Int = 0,   // How many more reads the new calls may make.
+  rank_step: Rank = 1,   // How far a call is ranked above those that it read.
+  new_detours: Int = 0,  // Steps that calls in their right order would mostly have spared it.
+  journal: Journal = Journal {},
   frames: List<Frame> = [],
   stack: List<Int> = [],
   // What the running calls have read so far. A call's record is only replaced when it finishes.
@@ -193,8 +193,9 @@ fn Engine.unlink(edit self, source: Source, reader: CallId) {
   if was_owner { @state(owner).set(gates_outdated) }
 }
 
-// Replaces a call's record with new_reads[first_read..], which have been linked already.
-inline fn Engine.replace_record(edit self, call: CallId, first_read: Size) {
+// Replaces a call's record with new_reads[first_read..], which have been linked already. The old
+// one is held in the journal until the operation ends.
+fn Engine.replace_record(edit self, call: CallId, first_read: Size) {
   claim differ_only_in(gates_outdated, old @states, @states)
 
   previous = @state(call).record
@@ -206,8 +207,8 @@ inline fn Engine.replace_record(edit self, call: CallId, first_read: Size) {
     at += 1
   }
 
-  @state(call).record = @records.rewrite(previous, @new_reads[first_read..])
-  @new_reads.truncate(first_read)
+  @journal.records.push((call, previous))
+  @state(call).record = @records.add(@new_reads[first_read..])
 }
 
 // Forgets each call that nothing reads any more, and then those that only they read.
@@ -217,7 +218,14 @@ fn Engine.drop_unread(edit self) {
     if state.has(dropped | watched) or state.readers != no_readers { continue }
 
     state.set(dropped)
-    @replace_record(call, @new_reads.size)
+    record = replace(edit state.record, empty_record)
+    var at = 0
+    while @records.get(record, at) is some(source) {
+      @unlink(source, call)
+      at += 1
+    }
+
+    @records.release(record)
     @calls.remove(call)
     @work.dropped += 1
   }

@@ -93,6 +93,7 @@ fn expect_same_records(engine: Engine, model: Model) {
   expect engine.frames.is_empty() and engine.new_reads.is_empty() and engine.unread.is_empty()
   expect engine.frontier.is_empty() and engine.due.is_empty() and engine.changes.is_empty()
   expect engine.path.is_empty() and engine.confirmations.is_empty()
+  expect engine.journal == Journal {}
   for figure, value in engine.figures {
     expect value == (model.fresh.figures.get(figure_at(engine.program, figure).1) else 0)
   }
@@ -487,7 +488,7 @@ fn check_undoing(edit engine: Engine, take values: Map<Size, Int>) {
   (places, patience) = (engine.places(), replace(edit engine.patience, 60_000))
   engine.work = Work {}
   engine.exchange(edit values)
-  engine.propagate(no_next, is_undo: false) catch _ {}
+  engine.propagate(no_next) catch _ {}
   attempt = replace(edit engine.work, Work {})
   engine.undo(values)
   engine.patience = patience

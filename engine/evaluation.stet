@@ -220,7 +220,7 @@ inline fn Engine.finish(edit self, frame: Frame, outcome: Outcome) {
 
 inline fn Engine.finish_first_run(edit self, frame: Frame, outcome: Outcome) {
   edit state = @states[Int(frame.call)]
-  state.record = @records.rewrite(empty_record, @new_reads[frame.first_read..])
+  state.record = @records.add(@new_reads[frame.first_read..])
   state.rank = frame.rank.saturating_add(@rank_step)
   state.clear(unrun | suspect | stale | active)
   state.set_outcome(outcome)
@@ -248,13 +248,11 @@ fn Engine.finish_rerun(edit self, call: CallId, first_read: Size, outcome: Outco
       and change.after == outcome
   }
 
-  if @records.matches(@state(call).record, @new_reads[first_read..]) {
-    @new_reads.truncate(first_read)
-  } else {
-    @has_moved = true
+  if not @records.matches(@state(call).record, @new_reads[first_read..]) {
     @replace_record(call, first_read)
   }
 
+  @new_reads.truncate(first_read)
   @work.rerun += 1
   before = @outcome(call)
   if outcome == before { return }

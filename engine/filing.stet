@@ -45,7 +45,7 @@ fn Engine.attempt(edit self, take values: Map<Size, Int>) -> Map<Size, Int> fail
   @work = Work {}
   @footprints.stop_learning()
   @exchange(edit values)
-  @propagate(no_next, is_undo: false) catch runaway {
+  @propagate(no_next) catch runaway {
     @undo(values)
     fail runaway
   }

@@ -127,7 +127,7 @@ inline fn Engine.raise_rank(edit self, call: CallId, least: Rank) {
   if least <= @state(call).rank { return }
 
   rank = least.saturating_add(@spacing.room_for(call, @state(call).has(stale), @work.reordered))
-  @state(call).rank = rank
+  @journal.ranks.push((call, replace(edit @state(call).rank, rank)))
 
   readers = @state(call).readers
   @reader_lists.each(readers, reader => {

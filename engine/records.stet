@@ -73,13 +73,15 @@ pub inline fn Records.matches(self, record: Record, sources: [Source]) -> Bool {
     and every at in 0..sources.size { @get(record, at) == sources[at] }
 }
 
-// Returns a record of these reads, which takes the place of `previous`.
-pub inline fn Records.rewrite(edit self, previous: Record, sources: [Source]) -> Record {
-  if previous.block() is some(block) {
-    @pooled_reads -= @pool.items(block).size
-    @pool.release(block)
-  }
+// Frees a record, which mustn't be used again.
+pub inline fn Records.release(edit self, record: Record) {
+  block = record.block() else return
+  @pooled_reads -= @pool.items(block).size
+  @pool.release(block)
+}
 
+// Returns a record of these reads.
+pub inline fn Records.add(edit self, sources: [Source]) -> Record {
   match sources {
     [] => empty_record
     [only] => Record { first: u32(only), second: unused }

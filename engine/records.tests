@@ -13,12 +13,14 @@ test "records agree with plain lists" (steps: List<(Few, List<Pick>)>) {
   var records = Records(), held = [empty_record; 3], model = List.filled(3, List<Source>())
   for (number, picks) in steps {
     model[number] = picks.map(source_of)
-    held[number] = records.rewrite(held[number], model[number])
+    records.release(held[number])
+    held[number] = records.add(model[number])
 
     for n, record in held {
       var visited = List<(Int, Source)>()
       records.each(record, (at, source) => visited.push((at, source)))
       expect visited == List.filled_by(model[n].size, at => (at, model[n][at]))
+      expect records.matches(record, model[number]) == (model[n] == model[number])
       for at in 0..model[n].size + 3 { expect records.get(record, at) == model[n].get(at) }
     }
   }

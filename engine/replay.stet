@@ -6,7 +6,7 @@ part of engine
 // What to do about the lowest call in the frontier, when it can't be replayed.
 type Fallback =
   | done                 // The frontier is empty.
-  | settle_only(CallId)  // It's the only call there.
+  | settle_only(CallId)  // It's needed, and settling it leaves the others attached.
   | settle(CallId)       // Settle this call, which is that one or one above it.
   | spread               // It isn't known to be needed, so mark its readers.
 
@@ -23,8 +23,7 @@ const tally_count = 64
 const no_next = Next { marked: nothing_marked }
 
 // Replays the lowest call in the frontier for as long as it can, which is most of an amendment.
-// is_attached says that the records still lead from some total to each call in the frontier.
-fn Engine.replay_lowest(edit self, first: Next, is_attached: Bool) -> Fallback {
+fn Engine.replay_lowest(edit self, first: Next, certainty: Certainty) -> Fallback {
   var next = first
   loop {
     if not next.marked.is_below(@frontier.lowest) {
@@ -40,8 +39,8 @@ fn Engine.replay_lowest(edit self, first: Next, is_attached: Bool) -> Fallback {
     // If every path from a total to a change goes through this call, then a fresh calculation is
     // the same as the old one until it gets here. So it's needed, and nothing above it is visited.
     call = next.marked.call()
-    is_only = is_attached and @frontier.is_empty()
-    if not is_only and not @state(call).has(watched | needed) {
+    is_sure = certainty is :needed or (certainty is :attached and @frontier.is_empty())
+    if not is_sure and not @state(call).has(watched | needed) {
       start = @climb(next.marked)
       if start != call {
         @frontier.push(next.marked)
@@ -51,7 +50,7 @@ fn Engine.replay_lowest(edit self, first: Next, is_attached: Bool) -> Fallback {
 
     amount = @replay(call, next) else {
       @frontier.push(next.marked)
-      return if is_only { :settle_only(call) } else { :settle(call) }
+      return if is_sure { :settle_only(call) } else { :settle(call) }
     }
 
     if @footprints.is_learning() { @note_call(call) }
@@ -62,7 +61,7 @@ fn Engine.replay_lowest(edit self, first: Next, is_attached: Bool) -> Fallback {
     next = no_next
     if amount != before {
       @report_change(call, :value(before))
-      next = @pass_on(Source.of_call(call), readers, before, amount, is_only)
+      next = @pass_on(Source.of_call(call), readers, before, amount, is_sure)
     }
   }
 }
@@ -136,14 +135,14 @@ fn Engine.run_trace(edit self, call: CallId) -> Int? {
 }
 
 // Marks the readers of something whose amount has changed, and returns the lowest of them without
-// queuing it. is_only says that there's no other change to pass on.
+// queuing it. is_sure says that the lowest reader is needed, as when there's no other change.
 inline fn Engine.pass_on(
   edit self,
   source: Source,
   readers: Readers,
   before: Int,
   after: Int,
-  is_only: Bool,
+  is_sure: Bool,
 ) -> Next {
   proved require before != after  // So a result that's the same marks nothing.
 
@@ -156,7 +155,7 @@ inline fn Engine.pass_on(
   var changed = source, above = readers
   if not @footprints.is_learning() {
     // A total is needed even if its only reader isn't, so a reader has to be known to be.
-    required = if is_only { small_sum } else { small_sum | needed }
+    required = if is_sure { small_sum } else { small_sum | needed }
     (changed, above) =
       shift_sums(edit @states, changed, above, shift, required, @frontier.lowest.rank(), edit @work)
   }

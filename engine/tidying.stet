@@ -14,22 +14,22 @@ const climbs_per_check = 8
 const reads_per_check = 4
 
 // Ends an operation that has been kept or undone.
-inline fn Engine.tidy_if_due(edit self) {
-  if @is_untidy {
-    @detours += @count_detours()
-    cost = @calls.size + @records.pooled_reads / reads_per_check
-    if @detours > cost * @patience { @tidy() }
-  }
+inline fn Engine.end_operation(edit self, is_kept: Bool) {
+  has_moved = not @journal.records.is_empty()
+  if @is_untidy { @detours += @count_detours(has_moved) }
+  if has_moved and is_kept { @is_untidy = true }
+  @new_detours = 0
+  @journal.clear()
 
-  @is_untidy = @is_untidy or @has_moved
-  (@has_moved, @new_detours) = (false, 0)
+  cost = @calls.size + @records.pooled_reads / reads_per_check
+  if @detours > cost * @patience { @tidy() }
 }
 
 // Estimates how many more checks this operation has cost than it would have on a new machine.
-inline fn Engine.count_detours(self) -> Int {
+inline fn Engine.count_detours(self, has_moved: Bool) -> Int {
   usual = @work.added + @work.rerun + @work.dropped
   long_climbs = max(@work.marked + @work.searched - 3 * usual - @spare_steps, 0)
-  allowed = if @has_moved { usual + usual_detours } else { 0 }
+  allowed = if has_moved { usual + usual_detours } else { 0 }
   max(@new_detours + long_climbs / climbs_per_check - allowed, 0)
 }
 
@@ -66,7 +66,7 @@ fn Engine.tidy(edit self) {
 
   for call in reached { @state(call).clear(confirmed) }
   @work.reordered += reached.size
-  (@is_untidy, @has_moved, @detours) = (false, false, 0)
+  (@is_untidy, @detours) = (false, 0)
 }
 
 inline fn Engine.start_afresh(edit self, call: CallId, edit reached: List<CallId>) {

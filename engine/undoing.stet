@@ -1,0 +1,59 @@
+// Takes back a trial, or an amendment that has been refused.
+//
+// An attempt notes each record that it replaces and each rank that it raises. Once those are put
+// back, the calls are the ones from before, in the same order, and only their outcomes can be
+// wrong. Those aren't noted, since every amendment would pay for that. They're worked out again
+// instead.
+
+part of engine
+
+// What an attempt has replaced, from the earliest. It's empty unless a branch has moved.
+type Journal { records: List<(CallId, Record)> = [], ranks: List<(CallId, Rank)> = [] }
+
+inline fn Journal.clear(edit self) {
+  @records.clear()
+  @ranks.clear()
+}
+
+// Puts back these figures and all that followed from them, starting with any marks that are left.
+fn Engine.undo(edit self, take earlier: Map<Size, Int>) {
+  @unwind()
+  for (call, rank) in reverse @journal.ranks { @states[Int(call)].rank = rank }
+  for at in 0..@journal.records.size {
+    @restore_record(@journal.records[at].0, @journal.records[at].1)
+  }
+
+  @drop_unread()
+
+  @exchange(edit earlier)
+  @catch_up()
+  @changes.clear()
+  @spacing.end_amendment(@work.added, @work.reordered)
+  @end_operation(is_kept: false)
+}
+
+// Gives a call its earlier record, and marks it to be rerun from its bytecode.
+fn Engine.restore_record(edit self, call: CallId, earlier: Record) {
+  attempted = replace(edit @state(call).record, earlier)
+  var at = 0
+  while @records.get(earlier, at) is some(source) {
+    if @records.get(attempted, at) != source {
+      @readers(source) = @reader_lists.add(@readers(source), call)
+    }
+
+    at += 1
+  }
+
+  at = 0
+  while @records.get(attempted, at) is some(source) {
+    if @records.get(earlier, at) != source { @unlink(source, call) }
+    at += 1
+  }
+
+  @records.release(attempted)
+  edit state = @states[Int(call)]
+  state.trace = no_trace
+  state.clear(small_sum | small_addends)
+  state.set(gates_outdated)
+  add_mark(edit state, call, stale, edit @frontier, edit @work)
+}
