@@ -169,6 +169,10 @@ fn Engine.set_gates(edit self, owner: CallId) {
 }
 
 fn Engine.rotate_readers(edit self, call: CallId) {
+  if @reader_lists.oldest(@state(call).readers) is some(owner) {
+    @journal.owners.push((call, owner))
+  }
+
   @state(call).readers = @reader_lists.rotate(@state(call).readers)
   if @reader_lists.oldest(@state(call).readers) is some(owner) { @state(owner).set(gates_outdated) }
 }

@@ -203,7 +203,14 @@ fn Engine.replace_record(edit self, call: CallId, first_read: Size) {
   while @records.get(previous, at) is some(source) {
     invariant differ_only_in(gates_outdated, old @states, @states)
 
-    if @new_reads.get(first_read + at) != source { @unlink(source, call) }
+    if @new_reads.get(first_read + at) != source {
+      if source.call() is some(callee) and @reader_lists.oldest(@readers(source)) == call {
+        @journal.owners.push((callee, call))
+      }
+
+      @unlink(source, call)
+    }
+
     at += 1
   }
 

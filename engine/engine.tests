@@ -493,12 +493,16 @@ fn check_undoing(edit engine: Engine, take values: Map<Size, Int>) {
   engine.undo(values)
   engine.patience = patience
 
-  // It goes back over calls that the attempt visited, and has nothing to search for or to reorder.
-  expect engine.work.rerun + engine.work.checked <= attempt.marked
-  expect engine.work.marked <= attempt.marked and engine.work.reordered == 0
-  expect engine.work.searched == 0 or places.any(place => place.1 == top_rank)
+  // It goes back over calls that the attempt visited, and has nothing to search for. Calls that
+  // share the top rank have no order to go by, and expect_trial_work bounds those.
+  if places.all(place => place.1 < top_rank) {
+    expect engine.work.rerun + engine.work.checked <= attempt.marked
+    expect engine.work.marked <= attempt.marked and engine.work.searched == 0
+  }
 
-  // Those decide what later operations cost.
+  expect engine.work.reordered == 0
+
+  // Ranks and owners decide what later operations cost.
   expect engine.places() == places
 }
 

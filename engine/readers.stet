@@ -16,8 +16,14 @@ pub const no_readers = Readers(0xffff_ffff)
 const most_in_block = 31
 
 // A long list, from which a reader is removed by noting it in `gone`. The list starts at `start`,
-// and the reader there is never one that has gone.
-type Crowd { readers: List<u32> = [], start: Size = 0, gone: Map<u32, Int> = Map(), size: Size = 0 }
+// and `gone` only speaks of the readers after that one.
+type Crowd {
+  readers: List<u32> = [],
+  start: Size = 0,
+  gone: Map<u32, Int> = Map(),
+  size: Size = 0,
+  repeats: Size = 0,  // The first reader is there at least this many more times.
+}
 
 pub type ReaderLists { pool: Pool, crowds: List<Crowd>, vacant_crowds: List<u32> }
 
@@ -65,7 +71,7 @@ pub inline fn ReaderLists.add(edit self, readers: Readers, reader: CallId) -> Re
   if readers == no_readers { Readers.of(reader) } else { @add_another(readers, reader) }
 }
 
-// A reader that's there twice keeps its older place, if the newer one was the last to be added.
+// The oldest reader keeps its place if it has been added again since it got there.
 pub fn ReaderLists.remove(edit self, readers: Readers, reader: CallId) -> Readers {
   if readers.only() is some(only) {
     if only != reader { panic("only a reader can be removed") }
@@ -95,7 +101,32 @@ pub fn ReaderLists.rotate(edit self, readers: Readers) -> Readers {
     return readers
   }
 
+  if readers.is_crowd() { @crowd(readers).repeats = 0 }
   @add(@remove(readers, oldest), oldest)
+}
+
+// Makes one of the readers the oldest.
+pub fn ReaderLists.put_first(edit self, readers: Readers, reader: CallId) {
+  if @oldest(readers) == reader { return }
+  if readers.block() is some(block) {
+    edit items = @pool.items(block)
+    place = items.find(u32(reader)) else panic("only a reader can be moved")
+    for at in reverse 0..place { items.swap(at, at + 1) }
+    return
+  }
+
+  // A crowd stays a crowd until it's empty.
+  _ = @remove_from_crowd(readers, reader)
+  edit crowd = @crowd(readers)
+  if crowd.start == 0 {
+    crowd.start = crowd.size / 4 + 1
+    crowd.readers = List.filled(crowd.start, u32(0)) + crowd.readers
+  }
+
+  crowd.start -= 1
+  crowd.readers[crowd.start] = u32(reader)
+  crowd.size += 1
+  crowd.repeats = 0
 }
 
 // Frees a whole list, which mustn't be used again.
@@ -117,6 +148,7 @@ fn ReaderLists.add_another(edit self, readers: Readers, reader: CallId) -> Reade
 
   block = readers.block() else {
     edit crowd = @crowd(readers)
+    if crowd.readers[crowd.start] == u32(reader) { crowd.repeats += 1 }
     crowd.readers.push(u32(reader))
     crowd.size += 1
     return readers
@@ -139,6 +171,7 @@ fn ReaderLists.start_crowd(edit self, block: Block, reader: CallId) -> Readers {
   crowd.readers.extend(@pool.items(block))
   crowd.readers.push(u32(reader))
   crowd.size = crowd.readers.size
+  crowd.repeats = crowd.readers[1..].count(each => each == crowd.readers[0])
   @pool.release(block)
   tagged(in_crowd, number)
 }
@@ -151,11 +184,17 @@ fn ReaderLists.remove_from_crowd(edit self, readers: Readers, reader: CallId) ->
     return no_readers
   }
 
-  if crowd.readers.last() == u32(reader) {
-    _ = crowd.readers.pop()
-  } else {
-    crowd.gone.increment(u32(reader))
+  is_first = crowd.readers[crowd.start] == u32(reader)
+  if is_first and crowd.repeats == 0 {
+    crowd.start += 1
     while crowd.take_gone(crowd.readers[crowd.start]) { crowd.start += 1 }
+  } else {
+    if is_first { crowd.repeats -= 1 }
+    if crowd.readers.last() == u32(reader) {
+      _ = crowd.readers.pop()
+    } else {
+      crowd.gone.increment(u32(reader))
+    }
   }
 
   if crowd.readers.size > 2 * crowd.size { crowd.close_gaps() }
@@ -176,7 +215,7 @@ fn Crowd.close_gaps(edit self) {
   var kept = 0
   for at in @start..@readers.size {
     reader = @readers[at]
-    if @take_gone(reader) { continue }
+    if at > @start and @take_gone(reader) { continue }
     @readers[kept] = reader
     kept += 1
   }

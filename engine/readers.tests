@@ -18,6 +18,10 @@ test "readers agree with plain lists, as those grow long and empty again" (seed:
       held[n] = lists.add(held[n], CallId(reader))
     } else if rng.chance(0.1) {
       held[n] = lists.rotate(held[n])
+    } else if rng.chance(0.2) {
+      reader = CallId(model[n][rng.below(model[n].size)])
+      lists.put_first(held[n], reader)
+      expect lists.oldest(held[n]) == reader
     } else {
       reader = model[n].remove(rng.below(model[n].size))
       held[n] = lists.remove(held[n], CallId(reader))
@@ -50,4 +54,23 @@ test "a steady turnover of readers needs no more memory" {
   }
 
   expect lists.crowds.size == 1 and lists.crowds[0].readers.size <= 110
+}
+
+test "the oldest reader keeps its place even if others have joined since it was added again" {
+  var lists = ReaderLists(), readers = no_readers
+  for n in 0..each(3, 31, 100) { readers = lists.add(readers, CallId(u32(n))) }
+  readers = lists.add(lists.add(readers, CallId(0)), CallId(200))
+  readers = lists.remove(readers, CallId(0))
+  expect lists.oldest(readers) == CallId(0)
+  expect lists.oldest(lists.remove(readers, CallId(0))) == CallId(1)
+}
+
+test "readers that are added again and put first, from the last to leave, are back in order" {
+  (count, left) = each((5, 3), (100, 1), (100, 80), (100, 100))
+  var lists = ReaderLists(), readers = no_readers
+  for n in 0..count { readers = lists.add(readers, CallId(u32(n))) }
+  for n in 0..left { readers = lists.remove(readers, CallId(u32(n))) }
+  for n in 0..left { readers = lists.add(readers, CallId(u32(n))) }
+  for n in reverse 0..left { lists.put_first(readers, CallId(u32(n))) }
+  expect lists.list(readers) == List.filled_by(count, n => u32(n))
 }

@@ -1,18 +1,23 @@
 // Takes back a trial, or an amendment that has been refused.
 //
-// An attempt notes each record that it replaces and each rank that it raises. Once those are put
+// An attempt notes each record, rank and owner that it replaces. Once those are put
 // back, the calls are the ones from before, in the same order, and only their outcomes can be
 // wrong. Those aren't noted, since every amendment would pay for that. They're worked out again
 // instead.
 
 part of engine
 
-// What an attempt has replaced, from the earliest. It's empty unless a branch has moved.
-type Journal { records: List<(CallId, Record)> = [], ranks: List<(CallId, Rank)> = [] }
+// What an attempt has replaced, from the earliest. Each entry is a call, and what it had before.
+type Journal {
+  records: List<(CallId, Record)> = [],
+  ranks: List<(CallId, Rank)> = [],
+  owners: List<(CallId, CallId)> = [],
+}
 
 inline fn Journal.clear(edit self) {
   @records.clear()
   @ranks.clear()
+  @owners.clear()
 }
 
 // Puts back these figures and all that followed from them, starting with any marks that are left.
@@ -24,7 +29,13 @@ fn Engine.undo(edit self, take earlier: Map<Size, Int>) {
   }
 
   @drop_unread()
+  for (call, owner) in reverse @journal.owners {
+    @reader_lists.put_first(@states[Int(call)].readers, owner)
+    @states[Int(owner)].set(gates_outdated)
+  }
 
+  // A total that a refusal left unsettled waits its turn, or it would search all that's beneath it.
+  while @due.pop() is some(total) { @frontier.push(Marked.of(@state(total).rank, total)) }
   @exchange(edit earlier)
   @catch_up()
   @changes.clear()
