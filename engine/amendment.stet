@@ -66,13 +66,16 @@ fn Engine.exchange(edit self, edit values: Map<Size, Int>) {
 
 // Keeps what has been propagated, and returns the totals that changed, in order.
 inline fn Engine.commit(edit self) -> List<Change> {
-  @spacing.end_amendment(@work.added, @work.reordered)
-
   for (_, record) in @journal.records { @records.release(record) }
 
   // Calls are only dropped now, since one that has lost a caller may gain another further on.
   if not @unread.is_empty() { @drop_unread() }
-  if @work.added > 0 { @footprints.grow(@calls.size) }
+  if not @journal.ranks.is_empty() { @reorder() }
+  if @work.added > 0 {
+    @spacing.earn(@work.added)
+    @footprints.grow(@calls.size)
+  }
+
   @end_operation(is_kept: true)
   @take_changes()
 }

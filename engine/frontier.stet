@@ -3,7 +3,8 @@
 // A call that read something that has changed is stale, and a call that read a marked one is
 // suspect. The frontier holds the marked calls whose readers haven't been marked yet. A clean call
 // is never ranked below the calls that it read, so one that's ranked below the whole frontier can't
-// depend on anything in it, and is up to date.
+// depend on anything in it, and is up to date. The one exception, in raise_rank, doesn't spoil
+// that.
 //
 // A marked call often turns out not to have changed, and then marking its readers would be wasted.
 // So it's held in the frontier while the machine searches for its first use. It gets some steps of
@@ -121,15 +122,43 @@ inline fn add_mark(
   state.clear(tallied)
 }
 
-// Raises a call's rank to at least this. A reader that's no longer above it is marked, and so gets
-// a new rank when its record is checked.
+// Raises a call's rank to at least this. An attempt only does that to a call that it has settled,
+// which can't change again. So its readers can stay where they are until the attempt is kept.
 inline fn Engine.raise_rank(edit self, call: CallId, least: Rank) {
   if least <= @state(call).rank { return }
 
-  rank = least.saturating_add(@spacing.room_for(call, @state(call).has(stale), @work.reordered))
-  @journal.ranks.push((call, replace(edit @state(call).rank, rank)))
+  if @is_reordering {
+    @state(call).rank =
+      least.saturating_add(@spacing.room_for(call, is_outgrown: false, visits: @work.reordered))
+    @mark_passed_readers(call)
+  } else {
+    @journal.ranks.push((call, replace(edit @state(call).rank, least)))
+  }
+}
 
-  readers = @state(call).readers
+// Puts each call back above those that it read, once an attempt that raised ranks is being kept.
+fn Engine.reorder(edit self) {
+  (attempt, detours) = (@work, @new_detours)
+  for (call, _) in @journal.ranks {
+    edit state = @states[Int(call)]
+    state.rank = state.rank.saturating_add(@spacing.room_for(call, is_outgrown: true, visits: 0))
+  }
+
+  for at in 0..@journal.ranks.size { @mark_passed_readers(@journal.ranks[at].0) }
+  @is_reordering = true
+  @catch_up()
+  @is_reordering = false
+  @spacing.share_out(@work.reordered)
+
+  // Those checks were only for the order, and may be of calls that the attempt has counted already.
+  checks = @work.checked + @work.searched - attempt.checked - attempt.searched
+  (@work, @new_detours) = (Work { ..attempt, reordered: @work.reordered + checks }, detours)
+}
+
+// Marks each reader that's no longer above this call, so that it gets a new rank when its record is
+// checked.
+fn Engine.mark_passed_readers(edit self, call: CallId) {
+  CallState { rank, readers, .. } = @state(call)
   @reader_lists.each(readers, reader => {
     edit state = @states[Int(reader)]
     state.set(gates_outdated)

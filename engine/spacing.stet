@@ -23,7 +23,7 @@ pub type Spacing {
   // The most room that each of these gets when it's next raised. If it's dropped first, that goes
   // to the next call with its id, which does no harm.
   owed: Map<CallId, Int> = Map(),
-  // This amendment's reruns that had to be raised.
+  // The calls that this amendment had to raise as it settled them.
   outgrown: List<CallId> = [],
   // Whether this amendment has given a call room that it was owed.
   has_paid: Bool = false,
@@ -31,9 +31,11 @@ pub type Spacing {
 
 pub fn Spacing.new() -> Spacing { Spacing {} }
 
+pub fn Spacing.earn(edit self, added: Int) { @earned += added * room_per_new_call }
+
 // `visits` is how many the amendment has made so far to keep calls in order.
-pub fn Spacing.room_for(edit self, call: CallId, is_rerun: Bool, visits: Int) -> Rank {
-  if is_rerun { @outgrown.push(call) }
+pub fn Spacing.room_for(edit self, call: CallId, is_outgrown: Bool, visits: Int) -> Rank {
+  if is_outgrown { @outgrown.push(call) }
   if @owed.swap_remove(call) is some(owed) {
     room = min(min(owed, @earned), top_rank)
     @earned -= room
@@ -48,10 +50,7 @@ pub fn Spacing.room_for(edit self, call: CallId, is_rerun: Bool, visits: Int) ->
 
 // Shares out room among the calls that caused an amendment's visits. Visits that came of making
 // room don't count, or each amendment would set off the next.
-pub inline fn Spacing.end_amendment(edit self, added: Int, visits: Int) {
-  @earned += added * room_per_new_call
-  if @outgrown.is_empty() { return }
-
+pub fn Spacing.share_out(edit self, visits: Int) {
   share = visits / (visits_per_rank * @outgrown.size)
   if share > 0 and not @has_paid {
     for call in @outgrown { @owed[call] = share }

@@ -39,7 +39,6 @@ fn Engine.undo(edit self, take earlier: Map<Size, Int>) {
   @exchange(edit earlier)
   @catch_up()
   @changes.clear()
-  @spacing.end_amendment(@work.added, @work.reordered)
   @end_operation(is_kept: false)
 }
 

@@ -72,3 +72,18 @@ test "any trial costs at most about twice its filing, however often it's repeate
     }
   }
 }
+
+test "a trial that deepens a call doesn't move the callers above it" {
+  var machine = Machine(compile("""
+    figure years
+    formula carried(n) = if n == 0 then 0 else carried(n - 1)
+    formula rate() = 19 + carried(years)
+    formula tax(c) = rate() * c
+    formula balance(i) = if i == 0 then rate() else balance(i - 1) + 1
+    formula total() = {each("sum(c in 0..5000, tax(c))", "balance(5000)")}
+    """))
+  _ = machine.watch("total", [])
+  for _ in 0..3 {
+    expect machine.try_filing([entry("years", [], 500)]).is_empty() and effort(machine) < 1010
+  }
+}

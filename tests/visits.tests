@@ -126,13 +126,15 @@ test "moving branches costs as many visits as it used to" {
       sum.marked += work.marked
       sum.checked += work.checked
       sum.searched += work.searched
+      sum.reordered += work.reordered
     }
   }
 
   expect sum.rerun == 213_138
   expect is_near(sum.marked, 251_737)
-    and is_near(sum.checked, 3112)
+    and is_near(sum.checked, 2634)
     and is_near(sum.searched, 172_615)
+    and is_near(sum.reordered, 234_438)
 }
 
 fn is_near(count: Int, expected: Int) -> Bool { (count - expected).abs() * 100 <= expected }
