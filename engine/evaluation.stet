@@ -255,6 +255,7 @@ fn Engine.finish_rerun(edit self, call: CallId, first_read: Size, outcome: Outco
   @new_reads.truncate(first_read)
   @work.rerun += 1
   before = @outcome(call)
+  prove was.has_outcome(before) and @state(call).total_number() == was.total_number()
   if outcome == before { return }
 
   @state(call).set_outcome(outcome)
