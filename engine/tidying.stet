@@ -36,14 +36,14 @@ inline fn Engine.count_detours(self, has_moved: Bool) -> Int {
 // Goes through the records as a first calculation would, giving each call its rank, gate and
 // readers afresh. No call is run.
 fn Engine.tidy(edit self) {
-  var reached = List<CallId>(), callers = List<(CallId, u32)>()
+  var callers = List<(CallId, u32)>()
   @last_rank = 0
   for number in 0..@totals.size {
     var call = @totals[number], at: u32 = 0
     if @state(call).has(confirmed) { continue }
 
     step = @first_rank_step()
-    @start_afresh(call, edit reached)
+    @start_afresh(call)
     loop {
       source = @records.get(@state(call).record, at) else {
         @last_rank = @last_rank.saturating_add(step)
@@ -55,7 +55,7 @@ fn Engine.tidy(edit self) {
       at += 1
       callee = source.call() else continue
       is_first_use = not @state(callee).has(confirmed)
-      if is_first_use { @start_afresh(callee, edit reached) }
+      if is_first_use { @start_afresh(callee) }
       @state(callee).readers = @reader_lists.add(@state(callee).readers, call)
       if is_first_use {
         callers.push((call, at))
@@ -64,16 +64,17 @@ fn Engine.tidy(edit self) {
     }
   }
 
-  for call in reached { @state(call).clear(confirmed) }
-  @work.reordered += reached.size
+  @forget_confirmations()
+  @work.reordered += @calls.size
   (@is_untidy, @detours) = (false, 0)
 }
 
-inline fn Engine.start_afresh(edit self, call: CallId, edit reached: List<CallId>) {
+// Confirms a call that tidying has just reached, and takes away its readers.
+inline fn Engine.start_afresh(edit self, call: CallId) {
   edit state = @states[Int(call)]
   @reader_lists.release(replace(edit state.readers, no_readers))
   state.set_gate(@last_rank)
   state.set(confirmed)
   state.clear(gates_outdated)
-  reached.push(call)
+  @confirmations.push(call)
 }
