@@ -90,7 +90,11 @@ fn Engine.first_obstacle(edit self, first: Size, top: CallId, lowest: Rank) -> C
   for at in reverse first..@path.size {
     call = @path[at]
     is_outdated = @state(owner).has(gates_outdated)
-    if is_outdated { @set_gates(owner) }
+    if is_outdated {
+      @set_gates(owner)
+      @journal.gate_setters.push(owner)
+    }
+
     is_out_of_order = @state(call).gate >= lowest
     if is_out_of_order { @new_detours += at + 1 - first }
     if is_out_of_order
@@ -169,10 +173,7 @@ fn Engine.set_gates(edit self, owner: CallId) {
 }
 
 fn Engine.rotate_readers(edit self, call: CallId) {
-  if @reader_lists.oldest(@state(call).readers) is some(owner) {
-    @journal.owners.push((call, owner))
-  }
-
+  @note_owner(call)
   @state(call).readers = @reader_lists.rotate(@state(call).readers)
   if @reader_lists.oldest(@state(call).readers) is some(owner) { @state(owner).set(gates_outdated) }
 }

@@ -206,7 +206,7 @@ fn Engine.replace_record(edit self, call: CallId, first_read: Size) {
 
     if @new_reads.get(first_read + at) != source {
       if source.call() is some(callee) and @reader_lists.oldest(@readers(source)) == call {
-        @journal.owners.push((callee, call))
+        @note_owner(callee)
       }
 
       @unlink(source, call)

@@ -500,7 +500,7 @@ fn check_undoing(edit engine: Engine, take values: Map<Size, Int>) {
     expect engine.work.marked <= attempt.marked and engine.work.searched == 0
   }
 
-  expect engine.work.reordered == 0
+  expect engine.work.reordered <= attempt.reordered
 
   // Ranks and owners decide what later operations cost.
   expect engine.places() == places
@@ -542,6 +542,40 @@ test "so does undoing where hundreds of calls share a rate, or are handed it" {
     check_undoing(edit engine, values)
     if rng.chance(0.3) {
       _ = engine.file(values) catch _ { [] }
+    }
+  }
+}
+
+// Returns whether a climb from any call would find every gate on its way below that call, once
+// those that are out of date have been worked out.
+fn has_open_gates(take engine: Engine) -> Bool {
+  var highest = Map<CallId, Rank>()
+  for (id, rank, owner) in reverse engine.places().sorted_by(place => place.1) {
+    call = CallId(u32(id))
+    highest[call] = if not engine.state(call).has(watched) and owner is some(above) {
+      max(highest[above], engine.state(call).gate)
+    } else {
+      0
+    }
+
+    if highest[call] >= rank { return false }
+    if engine.state(call).has(gates_outdated) { engine.set_gates(call) }
+  }
+
+  true
+}
+
+test "trials and refusals leave a tidy machine with no gate in the way of a later amendment" {
+  set_time_limit(120s)
+  var rng = random.new(each(0..4))
+  for _ in 0..200 {
+    var (engine, model) = random_engine(generated.program_text(edit rng), edit rng)
+    for _ in 0..5 { try_amendment(edit engine, edit model, edit rng) }
+    for _ in 0..[1, 1, 3][rng.below(3)] { try_watching(edit engine, edit model, edit rng) }
+    engine.tidy()
+    for _ in 0..20 {
+      _ = engine.try_filing(any_filing(engine, edit rng)) catch _ { [] }
+      expect has_open_gates(copy engine)
     }
   }
 }

@@ -1,9 +1,8 @@
 // Takes back a trial, or an amendment that has been refused.
 //
-// An attempt notes each record, rank and owner that it replaces. Once those are put
-// back, the calls are the ones from before, in the same order, and only their outcomes can be
-// wrong. Those aren't noted, since every amendment would pay for that. They're worked out again
-// instead.
+// An attempt notes each record, rank and owner that it replaces. Once those are put back, the calls
+// are the ones from before, in the same order, and only their outcomes can be wrong. Those aren't
+// noted, since every amendment would pay for that. They're worked out again instead.
 
 part of engine
 
@@ -11,13 +10,21 @@ part of engine
 type Journal {
   records: List<(CallId, Record)> = [],
   ranks: List<(CallId, Rank)> = [],
-  owners: List<(CallId, CallId)> = [],
+  owners: List<(CallId, CallId, Rank)> = [],  // The last is the call's gate under that owner.
+  gate_setters: List<CallId> = [],            // These owners' gates were worked out from its ranks.
 }
 
 inline fn Journal.clear(edit self) {
   @records.clear()
   @ranks.clear()
   @owners.clear()
+  @gate_setters.clear()
+}
+
+// Notes a call's owner, which is about to lose it.
+inline fn Engine.note_owner(edit self, call: CallId) {
+  CallState { readers, gate, .. } = @state(call)
+  if @reader_lists.oldest(readers) is some(owner) { @journal.owners.push((call, owner, gate)) }
 }
 
 // Puts back these figures and all that followed from them, starting with any marks that are left.
@@ -29,10 +36,15 @@ fn Engine.undo(edit self, take earlier: Map<Size, Int>) {
   }
 
   @drop_unread()
-  for (call, owner) in reverse @journal.owners {
+  for (call, owner, gate) in reverse @journal.owners {
     @reader_lists.put_first(@states[Int(call)].readers, owner)
+    @states[Int(call)].set_gate(gate)
     @states[Int(owner)].set(gates_outdated)
   }
+
+  // A call's gate is passed down to those that it owns, so the highest come first.
+  @journal.gate_setters.sort_by(owner => top_rank - @states[Int(owner)].rank)
+  for at in 0..@journal.gate_setters.size { @set_gates(@journal.gate_setters[at]) }
 
   // A total that a refusal left unsettled waits its turn, or it would search all that's beneath it.
   while @due.pop() is some(total) { @frontier.push(Marked.of(@state(total).rank, total)) }
