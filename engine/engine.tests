@@ -797,3 +797,21 @@ test "amendments aren't left slower by a chain that has turned until the ranks r
   expect searched < 3 * engine.call_count()
   expect engine.states.all(state => state.rank < top_rank)
 }
+
+// Among calls that share the top rank, one that's being searched for can be overtaken by another.
+test "a search keeps to its steps when the ranks have run out" {
+  var rng = random.new(each(430..440))  // That happens with 436.
+  program = compiler.compile(varied.program_text(edit rng))
+  var model = Model { totals: [], fresh: Calculation {} }
+  var engine = Engine {
+    ..Engine(program, generous_limit, generous_limit),
+    steps_per_reader: 1,
+    steps_per_mark: 0,
+    spare_steps: 0,
+    patience: 60_000,
+    last_rank: top_rank,
+  }
+
+  for _ in 0..3 { try_watching(edit engine, edit model, edit rng) }
+  for _ in 0..30 { try_amendment(edit engine, edit model, edit rng) }
+}
