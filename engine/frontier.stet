@@ -47,8 +47,9 @@ inline fn Engine.steps_left(self, lowest: CallId) -> Int {
   @own_steps_left(lowest) + (if spare < @spare_steps / 4 { 0 } else { spare })
 }
 
+// A call with the top rank gets none, since it could be overtaken and then be given them again.
 inline fn Engine.own_steps_left(self, lowest: CallId) -> Int {
-  if @state(lowest).readers.only() is not none { return 0 }
+  if @state(lowest).readers.only() is not none or @state(lowest).rank == top_rank { return 0 }
   spent = if @searched_for == lowest { @search_steps } else { 0 }
   max((@reader_lists.count(@state(lowest).readers) - 1) * @steps_per_reader - spent, 0)
 }
