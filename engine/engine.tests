@@ -546,6 +546,27 @@ test "so does undoing where hundreds of calls share a rate, or are handed it" {
   }
 }
 
+// Only these programs have long lists of readers whose owners keep changing.
+test "filings and trials of such a group match a fresh calculation, whenever it's tidied" {
+  set_time_limit(120s)
+  var rng = random.new(each(0..4))
+  program = compiler.compile(lasting.any_group(edit rng))
+  var engine = Engine {
+    ..Engine(program, generous_limit, generous_limit),
+    patience: u16(rng.below(2)),
+  }
+
+  var model = calculate(program, Map(), [("total", [])]) else panic("it has no cycle yet")
+  _ = engine.watch(u32(program.formula_number("total") else panic("it's declared")), [])
+  for _ in 0..6 {
+    var values = Map<Size, Int>()
+    for _ in 0..rng.between(1, 3) { values[rng.below(7)] = rng.below(4) }
+    check_trial(edit engine, model, values)
+    check_filing(edit engine, edit model, values)
+    expect_same_records(engine, model)
+  }
+}
+
 // Returns whether a climb from any call would find every gate on its way below that call, once
 // those that are out of date have been worked out.
 fn has_open_gates(take engine: Engine) -> Bool {
