@@ -17,6 +17,7 @@ A filing is a list of entries that take effect as one. Each sets a figure, or is
 9. A trial returns the changes that its filing would, and is refused just when that would be.
 10. A trial leaves every figure, every total, where each fault began and the number of calls held as they were. Later operations give the same answers, and add, rerun and drop the same numbers of calls, as if there had been no trial. The exception is a later refusal, which may name another call on a cycle, give another of its reasons, or do more or less work. The same operations are still refused, and they still change nothing.
 11. A filing with adjustments reports the same changes, and reruns the same calls, as one that sets the values that they come to.
+12. A trial or a refusal doesn't leave later operations lastingly slower. Undoing it goes back over just the calls that the attempt visited, so it costs about as much.
 
 ## Other rules
 - A program can be given as bytecode, or as text in a small formula language that compiles to it.
@@ -32,8 +33,9 @@ A filing is a list of entries that take effect as one. Each sets a figure, or is
 - Where an operation has a cycle and passes a limit, or passes both limits, any one of those refusals may be given.
 - A rerun needn't run the call's whole bytecode. Running only the steps that depend on what the call read, or only the term of a sum that changed, counts as its one rerun. Seeing whether a stale call still gets as far as one of its reads counts as checking its record.
 - "The part affected" is, at most, the calls that depend on the figure, directly or through other calls, and the calls that a branch adds or drops. README.md says when less than that is visited. A search for a call's first use may also visit other calls, but only 8 for each read of an affected call, one for each marked call, and 256 more. That keeps rule 5, since none of those grows with the calculation.
-- An amendment that changes no result may still visit all that depends on its figure, and so may one that changes only a few. Two kinds can do that each time. In one, a figure is read beneath a long chain of calls, and also has another reader. One chain is enough. In the other, a call keeps switching to calls that already exist and ran after it, as when two calls swap which reads which. Calls aren't kept in the exact order that would rule those out, since every amendment would pay for it.
-- Moving a branch can leave calls out of order, so that later operations make detours. When those have added up to about one check for each call, the operation that's ending tidies the machine, which then costs what a new one would. That runs no call, and `work()` counts it as `reordered`. An operation that moves a branch itself may make 64 detours, and one more for each call that it adds, reruns or drops, before any count.
+- An amendment that changes no result may still visit all that depends on its figure, and so may one that changes only a few. Two kinds can do that each time. In one, a figure is read beneath a long chain of calls, and also has another reader. One chain is enough. In the other, a call keeps switching to calls that already exist and ran after it, as when two calls swap which reads which. That's only paid when the switch is kept, and never by a trial or a refusal. Calls aren't kept in the exact order that would rule those out, since every amendment would pay for it.
+- Moving a branch can leave calls out of order, so that later operations make detours. When those have added up to about one check for each call, the operation that's ending tidies the machine, and later ones cost what they would on a new machine. Tidying runs no call, and `work()` counts it as `reordered`. A trial or a refusal can be the one that pays, but only if a kept operation has moved a branch since the machine was last in order.
+- Small detours may last. An operation that moves a branch itself may make 64, and one more for each call that it adds, reruns or drops, before any count toward tidying. Nor does a climb of a few hundred callers count.
 - A sum adds its terms in groups. It's an overflow if a group's subtotal doesn't fit in 64 bits, even if the whole sum would.
 - A sum's own calls are named like `tax.sum@57(0, 8)`, which `fault_origin` and a refusal may show. That's the formula, the byte offset of the sum's index in the source, and the part of the range, followed by any locals that the term uses.
 - A sum of 2^63 terms or more is an overflow, whatever its terms are.

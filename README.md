@@ -117,7 +117,9 @@ It marks and checks only calls that depend on the figure, and runs only those th
 
 A long chain of calls can be visited in full, although none of its results changes. One chain is enough, if the figure beneath it also has another reader. Put `base() = min(x, 5)` beneath a chain of a million calls, and then watch a second total, `own() = x`. Each amendment of `x` between 10 and 11 reruns just 2 calls, but checks the whole chain, which has been timed at 46 to 100 ms. Keeping every call in exact order would avoid that, but every amendment would pay for it.
 
-A call that starts to use new or later calls may have to move later in that order, even if its result stays the same. That visits its callers, and theirs if it passes them, which `work()` counts as `reordered`. A calculation that keeps growing is given room, so it only pays for that now and then. A call that keeps switching to calls that already exist, and ran after it, can pay every time.
+A call that starts to use new or later calls may have to move later in that order, even if its result stays the same. If the amendment is kept, that visits its callers, and theirs if it passes them, which `work()` counts as `reordered`. A calculation that keeps growing is given room, so it only pays for that now and then. A call that keeps switching to calls that already exist, and ran after it, can pay every time.
+
+Moving a branch can also leave calls out of that order, so that later amendments make detours. The machine adds those up, and when they've cost about as much as checking every call, it tidies itself. That one operation visits every call, which takes about 20 ms for a million and also counts as `reordered`. After it, amendments cost what they would on a new machine. For example, after granting a relief to half of a million companies, the next four corrections take about 0.1 s in all, and the rest take under a microsecond each. The benchmark's amendments never need it.
 
 A call that still reads the same things is rerun from a trace, which leaves out all that only depends on its arguments. A sum usually just redoes the term that changed. Any other call is rerun as a whole, so use `sum` and not one formula with thousands of terms.
 
@@ -131,11 +133,13 @@ The benchmark is the tax of 2,000 companies over ten years, in 1,046,991 calls: 
 | A new exchange rate, which reruns about 35,000 | 2 ms |
 | The average amendment in its stream | 3 µs |
 
-Its peak memory is about 75 MB. A machine sets aside 12 bytes for each declared figure. The memory of dropped calls is reused, but not given back.
+Its peak memory is about 75 MB. A machine sets aside 12 bytes for each declared figure. An operation also takes about 30 bytes for each call whose branch it moves, so that it can be undone. That memory, and that of dropped calls, is reused but not given back.
 
 ## What a filing or a trial costs
 
-A filing costs a step for each entry, and then about what it would to amend one figure that all of their readers had read. Each call is rerun at most once, however many entries reach it. A trial does the same and then undoes it, so it takes about twice as long. The long chain above also applies here: if one entry is beneath it and another changes something else, it may be visited in full.
+A filing costs a step for each entry, and then about what it would to amend one figure that all of their readers had read. Each call is rerun at most once, however many entries reach it. The long chain above also applies here: if one entry is beneath it and another changes something else, it may be visited in full.
+
+A trial does the same and then undoes it, so it takes about twice as long. Undoing a trial or a refusal goes back over just the calls that the attempt visited, and puts them back in the order that they had. So a trial costs the same however often it's repeated, and doesn't slow what follows.
 
 These are for the benchmark's group, and are timed by `stet build bench/filings.stet -o tmp/filings && tmp/filings`. They leave out making the list of entries. Each is the middle of three runs on a shared machine, which differed by up to two times.
 
@@ -178,6 +182,7 @@ The last three take it that the machine passes in the call's own trace, argument
 - A filing gives each figure exactly what its entries come to, in the order given, and sets no other. No adjustment is wrapped, or lost unless a later entry sets its figure.
 - A transfer of two opposite adjustments within a table leaves the sum of its two figures as it was.
 - A filing with adjustments reports the same changes, and has the same `work()`, as it would if each of its entries set that figure's final value. If either is refused, so is the other. Giving those settings in another order, or each just once, is only tested, for the changes and the calls added, rerun and dropped.
+- Changing a limit sets it to what's asked for, and changes no figure, total or call, nor the other limit.
 - A trial returns the same changes, or the same refusal, as filing those entries instead would.
 - A trial, a `watch` and any refused operation leave every figure as it was. A trial or a refusal doesn't add or remove a total.
 - A filing or a trial fails with `Unknown` just when some entry's figure isn't found, and names the first such entry. Otherwise, it fails with `OutOfRange` just when some figure would end outside 64 bits, and names the first entry for such a figure.
@@ -187,7 +192,7 @@ Those leave four things that are only tested:
 - The reported outcomes are the right ones, and no change is missed or repeated.
 - A trial or a refusal puts back the totals' outcomes, their faults and the calls, and doesn't affect later answers.
 - Every declared figure is found by its name and indexes.
-- An operation is only refused as a `Runaway` when it really is one.
+- An operation is refused as a `Runaway` just when it really is one, by the limits that are in force.
 
 **Proved about single steps of the machine** (engine/):
 - Storing a rerun's result passes nothing on to its callers if it's the same as before. If the interpreter reruns a total and gets a different result, that's reported.
@@ -195,9 +200,11 @@ Those leave four things that are only tested:
 - After a call's trace has been run in full, the call is only flagged for redoing one of the values that it adds up if they're all small. The rest of the upkeep of such flags, and the running tally of a sum that's waiting its turn, are only tested.
 - The queue of marked calls always hands out the earliest in that order, and loses none.
 
-**Only tested:** everything else. Above all, that's which calls are marked, rerun and dropped, the undoing of a refusal or a trial, and what an operation costs.
+**Only tested:** everything else. Above all, that's which calls are marked, rerun and dropped, the undoing of a refusal or a trial, tidying, and what an operation costs.
 - Thousands of random programs are amended, and compared after each step with a plain evaluator that starts afresh (engine/engine.tests). Hundreds have sums whose ends move, tables of up to three dimensions and very large arguments. The totals, the reported changes and every call's record have to match, and just those calls may run that are new or read something different. Each call's trace and flags are checked too. An operation has to be refused just when a cycle or a limit calls for it, and then change nothing. The limit on reads is tried at just what each operation needs and at one less, and test/runaway.stet reaches its default.
 - Filings on random programs are held to all of that too. After each random trial, every record has to be as it was, and its reruns are counted. Two machines are also given the same operations, one with trials in between and with its entries shuffled, repeated and often turned into adjustments (tests/twins.tests). They have to accept the same operations, and give those the same answers and the same numbers of calls added, rerun and dropped. A refusal's words and work may differ, as rule 10 in NOTES.md allows.
+- Random attempts are undone, and have to leave each call its place in the order. Unless the order has run out of numbers, that may visit no more calls than the attempt did. Tidying has to give just the order of a new machine (engine/engine.tests). After random histories, a long run of corrections has to visit about as many calls as on a new machine (tests/lasting.tests), and a repeated trial is held to what its filing visits (tests/undoing.tests). Such cases are timed at full size by test/proposals.stet, and by slow/turning.stet, which takes two minutes and is run by hand.
+- Random amendments that were accepted under low limits are taken back under higher ones (tests/limits.tests).
 - Random lists of huge adjustments and settings are tried and filed, and compared with sums that are worked out another way (tests/adjustments.tests). A million adjustments of one figure are filed there too.
 - The four filings that are timed above are tried, filed and compared with a new machine, both as settings and as adjustments (test/filings.stet). One of a million entries turns a chain around (test/shapes.stet).
 - Half a million of the benchmark's amendments are checked against its rules written directly in Stet (test/ten_years.stet). So are 12,000 that often fault or are refused, in a calculation of 35,000 calls (test/mishaps.stet).

@@ -105,6 +105,7 @@ type Certainty =
   | attached  // The records still lead to it from some total.
   | needed    // A fresh calculation makes it.
 
+// Settles the frontier from the lowest rank up, until it's empty.
 inline fn Engine.settle_marked(edit self, first: Next, at_first: Certainty) fails Runaway {
   @rank_step = 1
   (@searched_for, @spare_steps_spent) = (none, 0)
@@ -128,7 +129,7 @@ inline fn Engine.settle_marked(edit self, first: Next, at_first: Certainty) fail
 
     match @replay_lowest(replace(edit next, no_next), certainty) {
       :done => break
-      // Settling it can only detach calls beneath it, and none of those is marked.
+      // Settling it can only detach calls beneath it, so the frontier stays attached.
       :settle_only(call) => @settle(call)
       :settle(call) => {
         may_be_detached = true

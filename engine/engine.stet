@@ -73,6 +73,7 @@ pub type Engine {
   reads_left: Int = 0,   // How many more reads the new calls may make.
   rank_step: Rank = 1,   // How far a call is ranked above those that it read.
   new_detours: Int = 0,  // Steps that calls in their right order would mostly have spared it.
+  // Whether an attempt has been kept, and only ranks are left to put right.
   is_reordering: Bool = false,
   journal: Journal = Journal {},
   frames: List<Frame> = [],

@@ -3,8 +3,8 @@
 // A call that read something that has changed is stale, and a call that read a marked one is
 // suspect. The frontier holds the marked calls whose readers haven't been marked yet. A clean call
 // is never ranked below the calls that it read, so one that's ranked below the whole frontier can't
-// depend on anything in it, and is up to date. The one exception, in raise_rank, doesn't spoil
-// that.
+// depend on anything in it, and is up to date. It may be below a call that has been settled, but
+// that one can't change again.
 //
 // A marked call often turns out not to have changed, and then marking its readers would be wasted.
 // So it's held in the frontier while the machine searches for its first use. It gets some steps of

@@ -162,7 +162,7 @@ test "after any history, a long run of corrections costs about what it does on a
   for n in 0..switch_count { _ = fresh.amend("on", [n], machine.figure("on", [n])) }
   _ = fresh.watch("total", [])
 
-  // Putting the machine in order may cost a few visits to each call, but only once.
+  // Tidying may cost a few visits to each call, but only once.
   is_trial = rng.chance(0.3)
   expect effort_of_a_run(edit machine, is_trial)
     <= effort_of_a_run(edit fresh, is_trial) * 5 / 4 + 5 * machine.call_count()
