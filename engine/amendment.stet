@@ -66,6 +66,15 @@ fn Engine.exchange(edit self, edit values: Map<Size, Int>) {
 
 // Keeps what has been propagated, and returns the totals that changed, in order.
 inline fn Engine.commit(edit self) -> List<Change> {
+  changes = @take_changes()
+  @keep()
+  changes
+}
+
+// Lets go of what an undo would have needed, and puts the calls that have moved in order.
+fn Engine.keep(edit self) {
+  claim if old @changes.is_empty() { @changes.is_empty() }
+
   for (_, record) in @journal.records { @records.release(record) }
 
   // Calls are only dropped now, since one that has lost a caller may gain another further on.
@@ -77,7 +86,6 @@ inline fn Engine.commit(edit self) -> List<Change> {
   }
 
   @end_operation(is_kept: true)
-  @take_changes()
 }
 
 inline fn Engine.take_changes(edit self) -> List<Change> {
@@ -94,9 +102,12 @@ fn Engine.propagate(edit self, first: Next) fails Runaway {
 }
 
 // Settles the marked calls, when the records are already those of a fresh calculation. So every
-// call is needed, and none is added.
+// call is needed, none is added, and there's nothing to report.
 fn Engine.catch_up(edit self) {
+  claim @changes.is_empty()
+
   @settle_marked(no_next, :needed) catch runaway { panic("a record was wrong: {runaway}") }
+  @changes.clear()
 }
 
 // What's known of each call in the frontier.

@@ -50,7 +50,6 @@ fn Engine.undo(edit self, take earlier: Map<Size, Int>) {
   while @due.pop() is some(total) { @frontier.push(Marked.of(@state(total).rank, total)) }
   @exchange(edit earlier)
   @catch_up()
-  @changes.clear()
   @end_operation(is_kept: false)
 }
 
