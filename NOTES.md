@@ -17,7 +17,7 @@ A filing is a list of entries that take effect as one. Each sets a figure, or is
 9. A trial returns the changes that its filing would, and is refused just when that would be.
 10. A trial leaves every figure, every total, where each fault began and the number of calls held as they were. Later operations give the same answers, and add, rerun and drop the same numbers of calls, as if there had been no trial. The exception is a later refusal, which may name another call on a cycle, give another of its reasons, or do more or less work. The same operations are still refused, and they still change nothing.
 11. A filing with adjustments reports the same changes, and reruns the same calls, as one that sets the values that they come to.
-12. A trial or a refusal doesn't leave later operations lastingly slower. Undoing it goes back over just the calls that the attempt visited, so it costs about as much.
+12. A trial or a refusal doesn't leave later operations lastingly slower, except that the paths it took count toward the limit on traced paths. Undoing it goes back over just the calls that the attempt visited, so it costs about as much.
 
 ## Other rules
 - A program can be given as bytecode, or as text in a small formula language that compiles to it.
