@@ -118,3 +118,11 @@ test "too many figures are blamed on the first declaration that passes the limit
     expect too_many_at(lines) == expected
   }
 }
+
+fn in_parentheses(pairs: Size) -> Text { "formula f() = {"(".repeat(pairs)}1{")".repeat(pairs)}" }
+
+test "a value can be inside 199 pairs of parentheses, but not 200" {
+  expect compile(in_parentheses(199)) succeeds
+  expect compile(in_parentheses(200)) fails scan.ParseError { message, line: 1, column: 215, .. }
+    and message.contains("nested too deeply")
+}

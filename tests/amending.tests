@@ -1,4 +1,4 @@
-import recalc { Change, Machine, Runaway, Unknown, Work, compile }
+import recalc { Change, Entry, Machine, Runaway, Unknown, Work, compile }
 
 // Returns a machine whose only total is total().
 fn watching(source: Str) -> Machine {
@@ -157,4 +157,33 @@ test "an unknown figure is refused" {
   expect machine.amend("sales", [2], 1) fails Unknown.figure("sales", [2])
   expect machine.amend("sales", [], 1) fails Unknown.figure("sales", [])
   expect machine.figure("total", []) fails Unknown.figure("total", [])
+}
+
+// Takes a total from one fault to another, and then to a value of 15.
+fn after_two_faults() -> Machine {
+  var machine = Machine(compile("figure pick figure staff[2] formula share() = 60 / staff[pick]"))
+  total = machine.watch("share", [])
+  expect machine.amend("pick", [], 2)
+    == [Change { total, before: :fault(:division_by_zero), after: :fault(:no_such_figure) }]
+  expect machine.amend("staff", [0], 4).is_empty() and machine.work().rerun == 0
+  expect machine.amend("pick", [], 0)
+    == [Change { total, before: :fault(:no_such_figure), after: :value(15) }]
+  machine
+}
+
+test "a change from one fault to another is reported" {
+  expect after_two_faults().work().rerun == 1
+}
+
+test "refusing an unknown figure leaves the latest operation's work" {
+  var machine = after_two_faults()
+  work = machine.work()
+  expect machine.amend("staff", [2], 1) fails Unknown.figure("staff", [2])
+  expect machine.work() == work and machine.outcome(0) == :value(15)
+
+  entries = [Entry { figure: "staff", indexes: [0], value: 5 }, Entry { figure: "wages", value: 1 }]
+  expect machine.file(entries) fails Unknown.figure("wages", [])
+  expect machine.work() == work and machine.outcome(0) == :value(15)
+  expect machine.try_filing(entries) fails Unknown.figure("wages", [])
+  expect machine.work() == work and machine.outcome(0) == :value(15)
 }

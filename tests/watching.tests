@@ -60,3 +60,15 @@ test "max_new_calls allows exactly that many" {
   expect machine.watch("fib", [10]) fails recalc.Runaway.too_many_calls(10)
   expect machine.watch("fib", [9]) succeeds
 }
+
+test "watching a call that's already held adds none, so no limit refuses it" {
+  var machine = Machine(compile(fibonacci))
+  _ = machine.watch("fib", [10])
+  machine.set_max_new_calls(0)
+  expect machine.watch("fib", [7]) == 1 and machine.outcome(1) == :value(13)
+  expect machine.watch("fib", [11]) fails recalc.Runaway.too_many_calls(0)
+
+  machine.set_max_new_calls(1)
+  expect machine.watch("fib", [11]) == 2 and machine.outcome(2) == :value(89)
+  expect machine.call_count() == 12
+}
