@@ -2,8 +2,8 @@
 
 import random { Rng }
 import ../language/compiler
-import ../tests/plain
-import ../tests/varied
+import ../test_support/plain
+import ../test_support/varied
 import ./arithmetic { Outcome }
 
 // `reads` has each read's instruction, operands and position.

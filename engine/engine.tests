@@ -2,10 +2,10 @@
 
 import random { Rng }
 import ../language/compiler
-import ../tests/generated
+import ../test_support/generated
 import ../tests/lasting
-import ../tests/plain { Calculation, Key, figure_at }
-import ../tests/varied
+import ../test_support/plain { Calculation, Key, figure_at }
+import ../test_support/varied
 
 // What the engine should hold: a fresh calculation of these totals.
 data Model { totals: List<Key>, fresh: Calculation }

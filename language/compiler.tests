@@ -1,6 +1,6 @@
 import random
 import ../bytecode/arithmetic { Outcome }
-import ../tests/plain { Calculation }
+import ../test_support/plain { Calculation }
 
 const declarations = """
   figure rate

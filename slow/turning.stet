@@ -1,9 +1,9 @@
 // Turns a chain of 200,000 calls around thousands of times, and then times corrections that never
 // touch it. This takes too long for the gate: `stet build slow/turning.stet -o tmp/turning`.
 
-import recalc { Change, Entry, Machine }
-
-data Wrong { what: Text }
+import recalc { Entry, Machine }
+import ../test_support/checking { Wrong }
+import ../test_support/helpers { change }
 
 const formulas = """
   figure flip
@@ -33,7 +33,7 @@ fn correct_after_turning(is_trial: Bool) {
   Console.print("{if is_trial { "trials" } else { "amendments" }}: {Clock.monotonic() - start}")
   start = Clock.monotonic()
   for c in 0..10_000 {
-    expected = Change { total: 0, before: :value(190 * c), after: :value(190 * (c + 1)) }
+    expected = change(0, 190 * c, 190 * (c + 1))
     if machine.amend("profit", [c], 1000) != [expected] { fail Wrong { what: "company {c}" } }
     if Clock.monotonic() - start > 500ms { fail Wrong { what: "only {c} took half a second" } }
   }

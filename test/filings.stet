@@ -2,18 +2,10 @@
 // each filing, the totals are compared with those of a new machine.
 
 import random
-import recalc { Change, Entry, Machine, Outcome }
+import recalc { Entry, Machine }
 import ../bench/group { Filing }
-
-data Wrong { what: Text }
-
-fn check(is_right: Bool, what: Str) {
-  if not is_right { fail Wrong { what } }
-}
-
-fn outcomes(machine: Machine) -> List<Outcome> {
-  List.filled_by(machine.total_count(), total => machine.outcome(total))
-}
+import ../test_support/checking { check }
+import ../test_support/helpers { changes_between, outcomes }
 
 fn figures(machine: Machine, entries: [Entry]) -> List<Int> {
   entries.map(entry => machine.figure(entry.figure, entry.indexes))
@@ -53,9 +45,7 @@ fn main() {
     var fresh = copy loaded
     group.watch_totals(edit fresh)
     after = outcomes(fresh)
-    expected = List
-      .filled_by(after.size, total => Change { total, before: before[total], after: after[total] })
-      .filter(change => change.before != change.after)
+    expected = changes_between(before, after)
     check(outcomes(machine) == after and changes == expected, "filing {kind.title}")
   }
 }

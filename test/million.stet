@@ -3,13 +3,13 @@
 
 import random
 import recalc { Machine }
+import ../test_support/checking { Wrong }
 
 const formulas: Str = embed "../demo/group.formulas"
 const company_count = 2000
 const invoices_each = 12 * 25
 
 data Books { invoices: List<Int>, is_exempt: List<Bool>, vat_rate: Int = 0, threshold: Int = 0 }
-data Wrong { what: Text }
 
 fn Books.bills(self) -> List<Int> {
   tax_rate = if @invoices.sum() > @threshold { 2500 } else { 1900 }

@@ -4,6 +4,8 @@
 
 import random { Rng }
 import recalc { Change, Fault, Machine, Outcome, Runaway }
+import ../test_support/checking { Wrong }
+import ../test_support/helpers { changes_between }
 
 const company_count = 2000
 const max_new_calls = 1000
@@ -29,7 +31,6 @@ data Company {
   parent: Int = 0,
 }
 
-data Wrong { what: Text }
 type Endless = cycle | recursion
 
 fn Company.own(self) -> Int fails Fault | Endless {
@@ -74,7 +75,7 @@ fn fresh_totals(companies: [Company]) -> List<Outcome> fails Endless {
 
 // Changes one of a company's figures, and returns that figure's name, indexes and value. Without
 // is_risky, the new value causes no fault or refusal.
-fn change(
+fn alter_a_figure(
   edit company: Company,
   number: Int,
   is_risky: Bool,
@@ -110,12 +111,6 @@ fn change(
   }
 }
 
-fn changes_between(before: [Outcome], after: [Outcome]) -> List<Change> {
-  List
-    .filled_by(before.size, total => Change { total, before: before[total], after: after[total] })
-    .filter(each => each.before != each.after)
-}
-
 fn main() {
   var machine = Machine(recalc.compile(formulas), max_new_calls), rng = random.new(1)
   var companies = List.filled(company_count, Company {}), refusals = 0, faults = 0
@@ -132,7 +127,7 @@ fn main() {
     number = step / 400 * 60 + rng.below(4)
     var amended = copy companies
     is_risky = step % 400 < 200 and rng.chance(0.15)
-    (name, indexes, value) = change(edit amended[number], number, is_risky, edit rng)
+    (name, indexes, value) = alter_a_figure(edit amended[number], number, is_risky, edit rng)
     (figure, calls) = (machine.figure(name, indexes), machine.call_count())
 
     expected: List<Outcome>? = fresh_totals(amended) catch _ { none }

@@ -1,21 +1,13 @@
 // Times trials, and the corrections that follow them, in calculations of about a million calls.
 // Each is compared with a first calculation, since the machine that runs this may be slow or busy.
 
-import recalc { Change, Entry, Machine, Runaway }
-
-data Wrong { what: Text }
-
-fn check(is_right: Bool, what: Str) {
-  if not is_right { fail Wrong { what } }
-}
+import recalc { Entry, Machine, Runaway }
+import ../test_support/checking { check }
+import ../test_support/helpers { change }
 
 fn check_time(what: Str, time: Duration, most: Duration) {
   Console.print("{what}: {time}")
   check(time <= most, "{what} took {time}, and not {most} or less")
-}
-
-fn change(before: Int, after: Int) -> List<Change> {
-  [Change { total: 0, before: :value(before), after: :value(after) }]
 }
 
 // Returns how long the first calculation takes.
@@ -50,13 +42,19 @@ fn correct_after(history: History) {
   start = Clock.monotonic()
   for n in 0..10_000 {
     changes = machine.amend("profit", [500_000 + n], 1000)
-    check(changes == change(190 * n, 190 * (n + 1)) and machine.work().rerun == 40, "a correction")
+    check(
+      changes == [change(0, 190 * n, 190 * (n + 1))] and machine.work().rerun == 40,
+      "a correction",
+    )
   }
 
   check_time("corrections, {history}", Clock.monotonic() - start, first * 3)
   check(machine.amend("profit", [0], 990_000_000).is_empty(), "reaching the threshold")
-  check(machine.amend("profit", [0], 990_000_001) == change(1_900_000, 2_500_000), "passing it")
-  check(machine.try_filing(withdrawal) == change(2_500_000, 250_000_000), "the last trial")
+  check(
+    machine.amend("profit", [0], 990_000_001) == [change(0, 1_900_000, 2_500_000)],
+    "passing it",
+  )
+  check(machine.try_filing(withdrawal) == [change(0, 2_500_000, 250_000_000)], "the last trial")
 }
 
 fn elect_beneath_a_chain(base: Str, is_circular: Bool = false) {

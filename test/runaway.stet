@@ -2,8 +2,7 @@
 // limit on reads. That takes about 1 GB.
 
 import recalc { Machine }
-
-data Wrong { what: Text }
+import ../test_support/checking { Wrong }
 
 fn main() {
   terms = List.filled_by(300, at => "x[{at}]").join(" + ")

@@ -2,8 +2,7 @@
 // 500,000. Work that grows with the calculation would show here even if work() didn't count it.
 
 import recalc { Entry, Machine }
-
-data Wrong { what: Text }
+import ../test_support/checking { Wrong }
 
 // A sum's tree is nearly twice as deep in the larger one, and the rest is for noise. Work on every
 // call would make it about 100 times as slow.

@@ -2,24 +2,9 @@
 // whose calls are replaced all the time, one that a filing turns around, and one that never ends.
 
 import random
-import recalc { Change, Entry, Machine }
-
-data Wrong { what: Text }
-
-fn effort(machine: Machine) -> Int {
-  work = machine.work()
-  work.added
-    + work.rerun
-    + work.checked
-    + work.marked
-    + work.searched
-    + work.dropped
-    + work.reordered
-}
-
-fn check(is_right: Bool, what: Str) {
-  if not is_right { fail Wrong { what } }
-}
+import recalc { Machine }
+import ../test_support/checking { Wrong, check }
+import ../test_support/helpers { change, effort, parent }
 
 fn deep() {
   var machine = Machine(recalc.compile("""
@@ -78,18 +63,10 @@ fn turned_around() {
 
   // The last entry breaks the ring.
   reversed = ring + [parent(count - 1, -1)]
-  expected: List<Change> = [
-    Change { total: 0, before: :value(0), after: :value(count - 1) },
-    Change { total: 1, before: :value(count - 1), after: :value(0) },
-  ]
-
+  expected = [change(0, 0, count - 1), change(1, count - 1, 0)]
   check(machine.try_filing(reversed) == expected, "the trial of the reversed chain")
   check(machine.file(reversed) == expected, "the reversed chain")
   check(machine.work().rerun == count and effort(machine) < 5 * count, "it took {machine.work()}")
-}
-
-fn parent(company: Int, value: Int) -> Entry {
-  Entry { figure: "parent", indexes: [company], value }
 }
 
 fn endless() {

@@ -1,10 +1,10 @@
 // Runs the benchmark's load, and compares every total with the same rules written directly in Stet.
 
 import random
-import recalc { Machine, Outcome }
+import recalc { Machine }
 import ../bench/group { company_count, entries_per_year, year_count }
-
-data Wrong { what: Text }
+import ../test_support/checking { Wrong }
+import ../test_support/helpers { outcomes }
 
 fn share_of(amount: Int, numerator: Int, denominator: Int, rounding: Round) -> Int {
   amount.mul_div(numerator, denominator, rounding) else panic("these amounts are small")
@@ -49,7 +49,7 @@ fn main() {
   group.watch_totals(edit machine)
 
   // These are only updated from the changes that are reported.
-  var reported = List<Outcome>.filled_by(machine.total_count(), total => machine.outcome(total))
+  var reported = outcomes(machine)
   for _ in 0..5 {
     for _ in 0..100_000 {
       for change in group.amend_something(edit machine, edit rng) {

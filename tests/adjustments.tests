@@ -1,7 +1,7 @@
 import random { Rng }
 import recalc { Entry, Machine, OutOfRange, Runaway, Work, compile }
-import ./amending { change }
-import ./filing { depths, entry, has_totals, profit, tax_formulas, taxes }
+import ../test_support/helpers { change, entry, has_totals, profit }
+import ../test_support/small_machines { depths, tax_formulas, taxes }
 
 const largest = Int.max_value()
 const smallest = Int.min_value()

@@ -1,14 +1,11 @@
-import recalc { Change, Entry, Machine, Runaway, Unknown, Work, compile }
+import recalc { Change, Machine, Runaway, Unknown, Work, compile }
+import ../test_support/helpers { change, entry }
 
 // Returns a machine whose only total is total().
 fn watching(source: Str) -> Machine {
   var machine = Machine(compile(source), max_new_calls: 100)
   _ = machine.watch("total", [])
   machine
-}
-
-pub fn change(total: Size, before: Int, after: Int) -> Change {
-  Change { total, before: :value(before), after: :value(after) }
 }
 
 test "only the totals that changed are returned, in order" {
@@ -181,7 +178,7 @@ test "refusing an unknown figure leaves the latest operation's work" {
   expect machine.amend("staff", [2], 1) fails Unknown.figure("staff", [2])
   expect machine.work() == work and machine.outcome(0) == :value(15)
 
-  entries = [Entry { figure: "staff", indexes: [0], value: 5 }, Entry { figure: "wages", value: 1 }]
+  entries = [entry("staff", [0], 5), entry("wages", [], 1)]
   expect machine.file(entries) fails Unknown.figure("wages", [])
   expect machine.work() == work and machine.outcome(0) == :value(15)
   expect machine.try_filing(entries) fails Unknown.figure("wages", [])

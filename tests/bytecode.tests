@@ -2,7 +2,7 @@
 
 import random { Rng }
 import recalc { Formula, Machine, Op, Operator, Program, Table }
-import ./plain { Calculation }
+import ../test_support/plain { Calculation }
 
 fn random_number(edit rng: Rng) -> Int {
   extremes = [Int.min_value(), -1, 1 << 32, Int.max_value()]

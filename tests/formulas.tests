@@ -5,7 +5,7 @@
 import random { Rng }
 import recalc { Change, Fault, Machine, Operator, Outcome, compile }
 import scan
-import ./plain
+import ../test_support/plain
 
 // A local is named by its position among those in scope.
 type Tree =

@@ -3,7 +3,7 @@
 
 import random { Rng }
 import recalc { Machine, compile }
-import ./locality { effort }
+import ../test_support/helpers { effort }
 
 // What each amendment adds, and the formula for the rate that goes with that.
 table Growth       | rate: Str {

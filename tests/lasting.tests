@@ -3,9 +3,7 @@
 
 import random { Rng }
 import recalc { Entry, Machine, Runaway, compile }
-import ./amending { change }
-import ./filing { entry }
-import ./locality { effort }
+import ../test_support/helpers { change, effort, entry }
 
 // Corrects each of these companies' profits from 0 to 1000, and returns the calls that visits.
 fn effort_of_correcting(edit machine: Machine, from: Int, to: Int) -> Int {

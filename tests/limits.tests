@@ -3,9 +3,8 @@
 
 import random
 import recalc { Change, Machine, Outcome, Runaway, compile }
-import ./amending { change }
-import ./filing { entry }
-import ./generated
+import ../test_support/generated
+import ../test_support/helpers { change, entry, outcomes }
 
 const monthly_formulas = """
   figure shares
@@ -23,8 +22,6 @@ fn watching_months(max_new_calls: Size, max_new_reads: Size) -> Machine {
   expect outcomes(machine) == months(600)
   machine
 }
-
-fn outcomes(machine: Machine) -> List<Outcome> { List.filled_by(12, at => machine.outcome(at)) }
 
 // Every month is 0 but month(3).
 fn months(third: Int) -> List<Outcome> {

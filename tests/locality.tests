@@ -1,18 +1,7 @@
 // An amendment's work is counted in calls, so these tests don't depend on the machine's speed.
 
 import recalc { Machine, compile }
-
-// Counts every call that the latest amendment did anything with.
-pub fn effort(machine: Machine) -> Int {
-  work = machine.work()
-  work.added
-    + work.rerun
-    + work.checked
-    + work.marked
-    + work.searched
-    + work.dropped
-    + work.reordered
-}
+import ../test_support/helpers { effort }
 
 const long_sum = """
   figure count

@@ -1,6 +1,7 @@
 // The limit on reads. test/runaway.stet reaches its default.
 
 import recalc { Change, Machine, Runaway, compile }
+import ../test_support/helpers { change }
 
 // Watching top() takes 11 reads: 2 of its own, and 3 each for f(3), f(2) and f(1).
 fn countdown(max_new_reads: Size) -> Machine {
@@ -14,10 +15,6 @@ fn countdown(max_new_reads: Size) -> Machine {
   _ = machine.amend("a", [], 5)
   _ = machine.amend("n", [], 3)
   machine
-}
-
-fn change(before: Int, after: Int) -> Change {
-  Change { total: 0, before: :value(before), after: :value(after) }
 }
 
 test "max_new_reads allows exactly that many" {
@@ -34,8 +31,8 @@ test "each amendment counts from 0, and only the reads of the calls that it adds
   expect machine.figure("n", []) == 3 and machine.outcome(0) == :value(30)
   expect machine.call_count() == 5
 
-  expect machine.amend("n", [], 6) == [change(30, 60)]
-  expect machine.amend("a", [], 1) == [change(60, 12)]
+  expect machine.amend("n", [], 6) == [change(0, 30, 60)]
+  expect machine.amend("a", [], 1) == [change(0, 60, 12)]
 }
 
 test "a sum's own calls count" {

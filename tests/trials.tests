@@ -1,6 +1,6 @@
 import recalc { Change, Entry, Machine, Runaway, Work, compile }
-import ./amending { change }
-import ./filing { depths, entry, has_totals, parent, profit, shares, taxes }
+import ../test_support/helpers { change, entry, has_totals, parent, profit }
+import ../test_support/small_machines { depths, shares, taxes }
 
 test "a trial reports what its filing would, and the next amendment is none the wiser" {
   var machine = taxes([1000, 2000, 3000])

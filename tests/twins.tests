@@ -4,9 +4,9 @@
 
 import random { Rng }
 import recalc { Change, Entry, Machine, Outcome, Program, Runaway, compile }
-import ./generated
-import ./plain
-import ./varied
+import ../test_support/generated
+import ../test_support/plain
+import ../test_support/varied
 
 // All that a caller can read from a machine, apart from its work.
 data View { figures: List<Int>, totals: List<(Outcome, Text?)>, call_count: Size }

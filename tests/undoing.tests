@@ -3,9 +3,8 @@
 
 import random
 import recalc { Machine, Runaway, compile }
-import ./filing { entry }
 import ./lasting { any_group, any_switching, chain_formulas }
-import ./locality { effort }
+import ../test_support/helpers { effort, entry }
 
 fn beneath_a_chain(base: Str) -> Machine {
   var machine = Machine(compile("""

@@ -3,9 +3,9 @@
 
 import random { Rng }
 import recalc { Machine, Program, Work, compile }
-import ./generated
-import ./plain { Calculation, Key }
-import ./varied
+import ../test_support/generated
+import ../test_support/plain { Calculation, Key }
+import ../test_support/varied
 
 // Returns a random program, and one to three totals.
 fn any_program(edit rng: Rng) -> (Program, List<Key>) {

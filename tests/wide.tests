@@ -3,7 +3,7 @@
 
 import random
 import recalc { Machine, compile }
-import ./locality { effort }
+import ../test_support/helpers { effort }
 
 fn written_out(count: Size, name: Str) -> Text {
   List.filled_by(count, at => "{name}({at})").join(" + ")
