@@ -3,8 +3,10 @@
 import random { Rng }
 import ../language/compiler
 import ../test_support/generated
-import ../tests/lasting
+import ../test_support/groups { any_group }
 import ../test_support/plain { Calculation, Key, figure_at }
+import ../test_support/programs { any_program, generated_program, varied_program }
+import ../test_support/scenarios { chain_formulas }
 import ../test_support/varied
 
 // What the engine should hold: a fresh calculation of these totals.
@@ -326,9 +328,7 @@ fn try_watching(edit engine: Engine, edit model: Model, edit rng: Rng) {
   model = after
 }
 
-fn random_engine(source: Str, edit rng: Rng) -> (Engine, Model) {
-  program = compiler.compile(source) catch error { panic("{error}") }
-
+fn random_engine(take program: Program, edit rng: Rng) -> (Engine, Model) {
   // These programs are small, so steps and ranks have to run out early. Half are never tidied, so
   // that their calls get far out of order.
   steps_per_reader = [0, 1, 1, 8][rng.below(4)]
@@ -356,7 +356,7 @@ fn try_a_step(edit engine: Engine, edit model: Model, edit rng: Rng) {
 }
 
 fn try_a_program(edit rng: Rng) {
-  var (engine, model) = random_engine(generated.program_text(edit rng), edit rng)
+  var (engine, model) = random_engine(generated_program(edit rng), edit rng)
 
   // With one total, most calls can be dropped. With many, the order among totals gets tested.
   for _ in 0..[1, 1, 3, 12][rng.below(4)] { try_watching(edit engine, edit model, edit rng) }
@@ -364,7 +364,7 @@ fn try_a_program(edit rng: Rng) {
 }
 
 fn try_a_varied_program(edit rng: Rng) {
-  var (engine, model) = random_engine(varied.program_text(edit rng), edit rng)
+  var (engine, model) = random_engine(varied_program(edit rng), edit rng)
 
   // Half of them learn footprints, which is otherwise only done from 20,000 calls up.
   if rng.chance(0.5) { engine.footprints.grow(20_000) }
@@ -402,9 +402,7 @@ test "and those of many more such programs" {
 
 // Mixes filings and trials with the other operations, on either kind of program.
 fn try_filings(edit rng: Rng) {
-  is_varied = rng.chance(0.1)
-  source = if is_varied { varied.program_text(edit rng) } else { generated.program_text(edit rng) }
-  var (engine, model) = random_engine(source, edit rng)
+  var (engine, model) = random_engine(any_program(edit rng, chance_of_varied: 0.1), edit rng)
   if rng.chance(0.5) { engine.footprints.grow(20_000) }
   check_trial(edit engine, model, any_filing(engine, edit rng))
   check_filing(edit engine, edit model, any_filing(engine, edit rng))
@@ -451,13 +449,7 @@ fn Engine.order(self) -> Map<Key, (Rank, Rank, List<Key>)> {
 
 test "tidying gives the calls just the order that a new machine would" (seed: u64) {
   var rng = random.new(seed)
-  source = if rng.chance(0.2) {
-    varied.program_text(edit rng)
-  } else {
-    generated.program_text(edit rng)
-  }
-
-  var (engine, model) = random_engine(source, edit rng)
+  var (engine, model) = random_engine(any_program(edit rng, chance_of_varied: 0.2), edit rng)
   for _ in 0..3 { try_watching(edit engine, edit model, edit rng) }
   for _ in 0..20 { try_a_step(edit engine, edit model, edit rng) }
   engine.tidy()
@@ -507,13 +499,7 @@ fn check_undoing(edit engine: Engine, take values: Map<Size, Int>) {
 }
 
 fn undo_in_a_program(edit rng: Rng) {
-  source = if rng.chance(0.1) {
-    varied.program_text(edit rng)
-  } else {
-    generated.program_text(edit rng)
-  }
-
-  var (engine, model) = random_engine(source, edit rng)
+  var (engine, model) = random_engine(any_program(edit rng, chance_of_varied: 0.1), edit rng)
   for _ in 0..[1, 1, 3, 12][rng.below(4)] { try_watching(edit engine, edit model, edit rng) }
   for _ in 0..20 {
     engine.max_new_calls = if rng.chance(0.2) { rng.below(8) } else { generous_limit }
@@ -532,7 +518,7 @@ test "undoing visits no more than the attempt did, and leaves each call its rank
 test "so does undoing where hundreds of calls share a rate, or are handed it" {
   set_time_limit(120s)
   var rng = random.new(each(0..40))
-  var engine = Engine(compiler.compile(lasting.any_group(edit rng)), generous_limit, generous_limit)
+  var engine = Engine(compiler.compile(any_group(edit rng)), generous_limit, generous_limit)
   _ = engine.watch(u32(engine.program.formula_number("total") else panic("it's declared")), [])
   for _ in 0..20 {
     // The switches come first, and then the profits.
@@ -550,7 +536,7 @@ test "so does undoing where hundreds of calls share a rate, or are handed it" {
 test "filings and trials of such a group match a fresh calculation, whenever it's tidied" {
   set_time_limit(120s)
   var rng = random.new(each(0..4))
-  program = compiler.compile(lasting.any_group(edit rng))
+  program = compiler.compile(any_group(edit rng))
   var engine = Engine {
     ..Engine(program, generous_limit, generous_limit),
     patience: u16(rng.below(2)),
@@ -590,7 +576,7 @@ test "trials and refusals leave a tidy machine with no gate in the way of a late
   set_time_limit(120s)
   var rng = random.new(each(0..4))
   for _ in 0..200 {
-    var (engine, model) = random_engine(generated.program_text(edit rng), edit rng)
+    var (engine, model) = random_engine(generated_program(edit rng), edit rng)
     for _ in 0..5 { try_amendment(edit engine, edit model, edit rng) }
     for _ in 0..[1, 1, 3][rng.below(3)] { try_watching(edit engine, edit model, edit rng) }
     engine.tidy()
@@ -705,7 +691,7 @@ test "so do amendments to calls that can't be given a trace" {
 
 test "an amendment that's stopped partway by the limit changes nothing" (seed: u64) {
   var rng = random.new(seed)
-  var (engine, model) = random_engine(generated.program_text(edit rng), edit rng)
+  var (engine, model) = random_engine(generated_program(edit rng), edit rng)
   for _ in 0..2 { try_watching(edit engine, edit model, edit rng) }
   for _ in 0..20 {
     var limited = copy engine
@@ -748,13 +734,7 @@ test "an operation's new calls may make just max_new_reads, and one more changes
   seed: u64,
 ) {
   var rng = random.new(seed)
-  source = if rng.chance(0.5) {
-    varied.program_text(edit rng)
-  } else {
-    generated.program_text(edit rng)
-  }
-
-  var (engine, model) = random_engine(source, edit rng)
+  var (engine, model) = random_engine(any_program(edit rng, chance_of_varied: 0.5), edit rng)
   for formula in 0..2 {
     arguments = List.filled(engine.program.formulas[formula].arity, rng.below(3))
     total: Key = ("f{formula}", arguments)
@@ -797,7 +777,7 @@ test "an operation's new calls may make just max_new_reads, and one more changes
 
 // A machine takes minutes to use up all of its ranks, so this one starts with few left.
 test "amendments aren't left slower by a chain that has turned until the ranks ran out" {
-  program = compiler.compile(lasting.chain_formulas(300, 300))
+  program = compiler.compile(chain_formulas(300, 300))
   var engine = Engine { ..Engine(program, 10_000, generous_limit), last_rank: top_rank - 10_000 }
   _ = engine.watch(u32(program.formula_number("total") else panic("it's declared")), [])
   is_trial = each(true, false)
@@ -822,7 +802,7 @@ test "amendments aren't left slower by a chain that has turned until the ranks r
 // Among calls that share the top rank, one that's being searched for can be overtaken by another.
 test "a search keeps to its steps when the ranks have run out" {
   var rng = random.new(each(430..440))  // That happens with 436.
-  program = compiler.compile(varied.program_text(edit rng))
+  program = varied_program(edit rng)
   var model = Model { totals: [], fresh: Calculation {} }
   var engine = Engine {
     ..Engine(program, generous_limit, generous_limit),

@@ -4,18 +4,9 @@
 import recalc { Entry, Machine }
 import ../test_support/checking { Wrong }
 import ../test_support/helpers { change }
+import ../test_support/scenarios { chain_formulas }
 
-const formulas = """
-  figure flip
-  figure profit[200000]
-  formula link(i) =
-    if flip then (if i > 0 then link(i - 1) else 0)
-    else (if i < 199999 then link(i + 1) else 0)
-  formula group() = link(0) + link(199999) + sum(c in 0..200000, profit[c])
-  formula rate() = if group() > 1_000_000_000 then 25 else 19
-  formula tax(c) = scale(profit[c], rate(), 100, down)
-  formula total() = sum(c in 0..200000, tax(c))
-  """
+const formulas = chain_formulas(200_000, 200_000)
 
 fn correct_after_turning(is_trial: Bool) {
   var machine = Machine(recalc.compile(formulas)), start = Clock.monotonic()

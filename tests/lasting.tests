@@ -1,9 +1,11 @@
 // Whatever a machine has been through, a long run of amendments should cost about what it would on
 // a new machine with the same figures. These count the calls visited, in small calculations.
 
-import random { Rng }
-import recalc { Entry, Machine, Runaway, compile }
+import random
+import recalc { Machine, Runaway, compile }
+import ../test_support/groups { any_group, any_switching, group_size, switch_count }
 import ../test_support/helpers { change, effort, entry }
+import ../test_support/scenarios { History, chain_formulas, relief_formulas }
 
 // Corrects each of these companies' profits from 0 to 1000, and returns the calls that visits.
 fn effort_of_correcting(edit machine: Machine, from: Int, to: Int) -> Int {
@@ -17,34 +19,17 @@ fn effort_of_correcting(edit machine: Machine, from: Int, to: Int) -> Int {
   spent
 }
 
-const relief_formulas = """
-  figure relief
-  figure profit[4000]
-  formula group() = sum(c in 0..4000, profit[c])
-  formula rate() = if group() > 1_000_000_000 then 25 else 19
-  formula tax(c) = if relief and c < 2000 then 0 else scale(profit[c], rate(), 100, down)
-  formula total() = sum(c in 0..4000, tax(c))
-  """
-
-// What happens to the relief once the total is watched. It always ends up in force.
-type History = untouched | withdrawal_tried | granted | withdrawn_and_granted
-
 fn with_relief(history: History) -> Machine {
-  var machine = Machine(compile(relief_formulas))
-  if history is not :granted { _ = machine.amend("relief", [], 1) }
+  var machine = Machine(compile(relief_formulas(4000)))
+  _ = machine.amend("relief", [], history.relief_at_first)
   expect machine.outcome(machine.watch("total", [])) == :value(0)
-  if history is :withdrawal_tried {
-    expect machine.try_filing([entry("relief", [], 0)]).is_empty()
-  }
-
-  if history is :withdrawn_and_granted { expect machine.amend("relief", [], 0).is_empty() }
-  expect machine.amend("relief", [], 1).is_empty()
+  history.play(edit machine)
   machine
 }
 
 test "a change of a relief doesn't slow the corrections that follow" {
   var fresh = with_relief(:untouched)
-  var machine = with_relief(each(History.withdrawal_tried, :granted, :withdrawn_and_granted))
+  var machine = with_relief(each(History.all))
   expect effort_of_correcting(edit machine, 2000, 3000)
     <= effort_of_correcting(edit fresh, 2000, 3000) * 3 / 2
   expect machine.work() == fresh.work()
@@ -53,21 +38,6 @@ test "a change of a relief doesn't slow the corrections that follow" {
   expect machine.amend("profit", [0], 999_000_000).is_empty()
   expect machine.amend("profit", [0], 999_000_001) == [change(0, 190_000, 250_000)]
   expect machine.try_filing([entry("relief", [], 0)]) == [change(0, 250_000, 250_000_000)]
-}
-
-// `flip` turns a chain of links around, beneath the rate.
-pub fn chain_formulas(link_count: Int, company_count: Int) -> Text {
-  """
-    figure flip
-    figure profit[{company_count}]
-    formula link(i) =
-      if flip then (if i > 0 then link(i - 1) else 0)
-      else (if i < {link_count - 1} then link(i + 1) else 0)
-    formula group() = link(0) + link({link_count - 1}) + sum(c in 0..{company_count}, profit[c])
-    formula rate() = if group() > 1_000_000_000 then 25 else 19
-    formula tax(c) = scale(profit[c], rate(), 100, down)
-    formula total() = sum(c in 0..{company_count}, tax(c))
-    """
 }
 
 fn with_chain(link_count: Int, company_count: Int) -> Machine {
@@ -87,41 +57,6 @@ test "turning a chain around many times doesn't slow amendments that never touch
   expect effort_of_correcting(edit machine, 0, 300)
     <= effort_of_correcting(edit fresh, 0, 300) * 3 / 2
   expect machine.work() == fresh.work()
-}
-
-const group_size = 400
-const switch_count = 5
-
-// Returns a group's tax, where each `on[n]` decides which calls are made, or in what order.
-pub fn any_group(edit rng: Rng) -> Text {
-  handed_down = ["rate()", "rate_for((c - 1) / 2)", "rate_for(c - 1)"][rng.below(3)]
-  exempt = ["c < on[0] * 130", "c % 4 < on[0]", "c >= on[0] * 100 + 50"][rng.below(3)]
-  var profits: List<Text> = ["link(0)", "link(99)", "sum(c in 0..{group_size}, profit[c])"]
-  var parts: List<Text> = [
-    "sum(c in on[1] * 60..{group_size}, tax(c))",
-    "(if on[2] % 2 then rate() else 0)",
-    "(if on[2] > 1 then sum(c in 0..{group_size}, levy(c)) else 0)",
-    "(if on[3] == 3 and on[4] == 3 then total() else 0)",
-    "sum(c in 0..on[3] * 100, levy({group_size} - c))",
-  ]
-
-  rng.shuffle(edit profits)
-  rng.shuffle(edit parts)
-  """
-    figure on[{switch_count}]
-    figure profit[{group_size}]
-    formula link(i) =
-      if on[4] % 2 then (if i > 0 then link(i - 1) else 0) else (if i < 99 then link(i + 1) else 0)
-    formula rate() = if {profits.join(" + ")} > 1_000_000_000 then 25 else 19
-    formula rate_for(c) = if c == 0 then rate() else {handed_down}
-    formula levy(c) = if on[3] == 2 then rate() else c
-    formula tax(c) = if {exempt} then 0 else scale(profit[c], rate_for(c), 100, down)
-    formula total() = {parts.join(" + ")}
-    """
-}
-
-pub fn any_switching(edit rng: Rng) -> List<Entry> {
-  List.filled_by(rng.between(1, 2), _ => entry("on", [rng.below(switch_count)], rng.below(4)))
 }
 
 // Returns the calls visited by a run of corrections, which are either kept or only tried.

@@ -4,8 +4,8 @@
 
 import random { Rng }
 import recalc { Change, Entry, Machine, Outcome, Program, Runaway, compile }
-import ../test_support/generated
 import ../test_support/plain
+import ../test_support/programs { any_program, arity_in }
 import ../test_support/varied
 
 // All that a caller can read from a machine, apart from its work.
@@ -51,9 +51,7 @@ fn as_adjustments(entries: [Entry], machine: Machine, edit rng: Rng) -> List<Ent
 }
 
 fn compare_twins(edit rng: Rng) {
-  is_varied = rng.chance(0.1)
-  source = if is_varied { varied.program_text(edit rng) } else { generated.program_text(edit rng) }
-  program = compile(source)
+  program = any_program(edit rng, chance_of_varied: 0.1)
   var untried = Machine(program, [6, 100_000][rng.below(2)], [20, 100_000][rng.below(2)])
   var tried = copy untried
   for _ in 0..30 {
@@ -62,7 +60,7 @@ fn compare_twins(edit rng: Rng) {
 
     is_accepted = if rng.chance(0.2) {
       formula = "f{rng.below(varied.formula_count)}"
-      arguments = List.filled(if is_varied { 2 } else { 1 }, rng.below(3))
+      arguments = List.filled(arity_in(program), rng.below(3))
       total: Size? = untried.watch(formula, arguments) catch Runaway(_) { none }
       found: Size? = tried.watch(formula, arguments) catch Runaway(_) { none }
       expect found == total

@@ -3,38 +3,25 @@
 
 import random
 import recalc { Machine, Runaway, compile }
-import ./lasting { any_group, any_switching, chain_formulas }
+import ../test_support/groups { any_group, any_switching }
 import ../test_support/helpers { effort, entry }
+import ../test_support/scenarios { chain_formulas, election_formulas }
 
-fn beneath_a_chain(base: Str) -> Machine {
-  var machine = Machine(compile("""
-    figure elects
-    figure extra[9]
-    formula actual() = 5
-    formula flat() = 5
-    formula fee(k) = 5
-    formula base() = {base}
-    formula balance(i) = if i == 0 then base() else balance(i - 1) + 1
-    """))
+fn beneath_a_chain(election: Str) -> Machine {
+  var machine = Machine(compile(election_formulas(election)))
   expect machine.outcome(machine.watch("balance", [5000])) == :value(5005)
   machine
 }
 
 test "trying an election that changes no result doesn't visit the chain above it" {
-  var machine = beneath_a_chain(
-    each(
-      "if elects then flat() else actual()",
-      "fee(elects)",
-      "5 + sum(i in 0..elects + 1, extra[i])",
-    )
-  )
+  var machine = beneath_a_chain(each(scenarios.harmless_elections))
   for _ in 0..100 {
     expect machine.try_filing([entry("elects", [], 1)]).is_empty() and effort(machine) < 10
   }
 }
 
 test "nor does refusing one that's circular" {
-  var machine = beneath_a_chain("if elects then base() else 5")
+  var machine = beneath_a_chain(scenarios.circular_election)
   entries = [entry("elects", [], 1)]
   for _ in 0..100 {
     expect machine.try_filing(entries) fails Runaway.circular(_)

@@ -3,17 +3,14 @@
 
 import random { Rng }
 import recalc { Machine, Program, Work, compile }
-import ../test_support/generated
 import ../test_support/plain { Calculation, Key }
-import ../test_support/varied
+import ../test_support/programs { any_program, arity_in }
 
 // Returns a random program, and one to three totals.
-fn any_program(edit rng: Rng) -> (Program, List<Key>) {
-  is_varied = rng.chance(0.2)
-  source = if is_varied { varied.program_text(edit rng) } else { generated.program_text(edit rng) }
-  arguments: List<Int> = if is_varied { [1, 1] } else { [1] }
-  totals = List<Key>.filled_by(rng.between(1, 3), n => ("f{n}", arguments))
-  (compile(source) catch error { panic("{error}") }, totals)
+fn any_calculation(edit rng: Rng) -> (Program, List<Key>) {
+  program = any_program(edit rng, chance_of_varied: 0.2)
+  arguments = List.filled(arity_in(program), 1)
+  (program, List<Key>.filled_by(rng.between(1, 3), n => ("f{n}", arguments)))
 }
 
 // Returns none if the calculation never ends.
@@ -56,7 +53,7 @@ fn with_chains(calls: [Key], fresh: Calculation, totals: [Key]) -> Set<Key> {
 // Amends a machine that has just made its first calculation. Returns how many calls depend on the
 // figure and weren't visited, or 0 if a branch moved.
 fn try_first_amendment(edit rng: Rng) -> Int {
-  (program, totals) = any_program(edit rng)
+  (program, totals) = any_calculation(edit rng)
   var machine = Machine(program), figures = Map<Key, Int>()
   for position in 0..program.figure_count {
     (key, value) = (plain.figure_at(program, position).1, rng.below(3) * 2)
@@ -112,7 +109,7 @@ test "moving branches costs as many visits as it used to" {
   set_time_limit(120s)
   var rng = random.new(1), sum = Work {}
   for _ in 0..1000 {
-    (program, totals) = any_program(edit rng)
+    (program, totals) = any_calculation(edit rng)
     var machine = Machine(program)
     for total in totals {
       _ = machine.watch(total.0, total.1) catch _ { 0 }
