@@ -1,7 +1,9 @@
-// Small machines that are ready for filings, trials and adjustments.
+// Small calculations that several files of tests use, and machines that already watch them.
 
 import recalc { Machine, Work, compile }
 import ./helpers { entry, has_totals, parent, profit }
+
+pub const fibonacci = "formula fib(n) = if n < 2 then n else fib(n - 1) + fib(n - 2)"
 
 pub const tax_formulas = """
   figure profit[3]

@@ -1,6 +1,5 @@
 import recalc { Formula, Machine, Program, compile }
-
-const fibonacci = "formula fib(n) = if n < 2 then n else fib(n - 1) + fib(n - 2)"
+import ../test_support/small_machines { fibonacci }
 
 test "a call that's made many times is run once" {
   var machine = Machine(compile(fibonacci))
@@ -39,36 +38,4 @@ test "an unknown formula is refused" {
   var machine = Machine(compile("figure rate {fibonacci}"))
   expect machine.watch("rate", []) fails recalc.Unknown.formula("rate", [])
   expect machine.watch("fib", [1, 2]) fails recalc.Unknown.formula("fib", [1, 2])
-}
-
-test "a calculation that never ends is refused, and leaves nothing behind" {
-  source = """
-    {fibonacci}
-    formula ring(n) = fib(n + 5) + ring((n + 1) % 3)
-    formula climb(n) = fib(8) + climb(n + 1)
-    """
-  var machine = Machine(compile(source), max_new_calls: 100)
-  _ = machine.watch("fib", [3])
-  expect machine.watch("ring", [0]) fails recalc.Runaway.circular("ring(0)")
-  expect machine.watch("climb", [0]) fails recalc.Runaway.too_many_calls(100)
-  expect machine.total_count() == 1 and machine.call_count() == 4
-  expect machine.outcome(machine.watch("fib", [10])) == :value(55)
-}
-
-test "max_new_calls allows exactly that many" {
-  var machine = Machine(compile(fibonacci), max_new_calls: 10)
-  expect machine.watch("fib", [10]) fails recalc.Runaway.too_many_calls(10)
-  expect machine.watch("fib", [9]) succeeds
-}
-
-test "watching a call that's already held adds none, so no limit refuses it" {
-  var machine = Machine(compile(fibonacci))
-  _ = machine.watch("fib", [10])
-  machine.set_max_new_calls(0)
-  expect machine.watch("fib", [7]) == 1 and machine.outcome(1) == :value(13)
-  expect machine.watch("fib", [11]) fails recalc.Runaway.too_many_calls(0)
-
-  machine.set_max_new_calls(1)
-  expect machine.watch("fib", [11]) == 2 and machine.outcome(2) == :value(89)
-  expect machine.call_count() == 12
 }
