@@ -4,51 +4,11 @@ import random { Rng }
 import ../language/compiler
 import ../test_support/generated
 import ../test_support/groups { any_group }
-import ../test_support/plain { Calculation, Key, figure_at }
+import ../test_support/model { Model, calculate }
+import ../test_support/plain { Key, figure_at }
 import ../test_support/programs { any_program, generated_program, varied_program }
 import ../test_support/scenarios { chain_formulas }
 import ../test_support/varied
-
-// What the engine should hold: a fresh calculation of these totals.
-data Model { totals: List<Key>, fresh: Calculation }
-
-// Returns none if the calculation never ends.
-fn calculate(program: Program, take figures: Map<Key, Int>, take totals: List<Key>) -> Model? {
-  var fresh = Calculation { figures }
-  for total in totals {
-    _ = fresh.call(program, total) catch _ { return none }
-  }
-
-  Model { totals, fresh }
-}
-
-fn Model.outcome(self, total: Size) -> Outcome {
-  @fresh.records.get(@totals[total])?.outcome else panic("each total was calculated")
-}
-
-fn Model.changes_since(self, before: Model) -> List<Change> {
-  List
-    .filled_by(@totals.size, total => {
-      Change { total, before: before.outcome(total), after: @outcome(total) }
-    })
-    .filter(change => change.before != change.after)
-}
-
-fn Model.count_new(self, before: Model) -> Int {
-  @fresh.records.count((key, _) => not before.fresh.records.has(key))
-}
-
-fn Model.count_reruns(self, before: Model) -> Int {
-  @fresh.records.count((key, record) => {
-    before.fresh.records.get(key) is some(earlier) and earlier.reads != record.reads
-  })
-}
-
-fn Model.count_new_reads(self, before: Model) -> Int {
-  @fresh.records
-    .map((key, record) => if before.fresh.records.has(key) { 0 } else { record.reads.size })
-    .sum()
-}
 
 fn Engine.key_of(self, source: Source) -> Key {
   call = source.call() else return figure_at(@program, Int(u32(source)) / 2).1
@@ -259,13 +219,6 @@ fn any_filing(engine: Engine, edit rng: Rng) -> Map<Size, Int> {
   values
 }
 
-// Returns a fresh calculation with these figures set, or none if it never ends.
-fn Model.after_filing(self, program: Program, values: Map<Size, Int>) -> Model? {
-  var figures = copy @fresh.figures
-  for figure, value in values { figures[figure_at(program, figure).1] = value }
-  calculate(program, figures, @totals)
-}
-
 fn changed_by(engine: Engine, values: Map<Size, Int>) -> List<Key> {
   values.filter_map((figure, value) => {
     if engine.figures[figure] == value { none } else { figure_at(engine.program, figure).1 }
@@ -273,7 +226,7 @@ fn changed_by(engine: Engine, values: Map<Size, Int>) -> List<Key> {
 }
 
 fn check_filing(edit engine: Engine, edit model: Model, values: Map<Size, Int>) {
-  (fresh, limits) = (model.after_filing(engine.program, values), engine.limits())
+  (fresh, limits) = (model.after_setting(engine.program, values), engine.limits())
   after = unless_refused(fresh, model, limits, () => _ = engine.file(values)) else return
 
   changed = changed_by(engine, values)
@@ -285,7 +238,7 @@ fn check_filing(edit engine: Engine, edit model: Model, values: Map<Size, Int>) 
 
 // A trial has to be refused just when its filing would be, and leave every record as it was.
 fn check_trial(edit engine: Engine, model: Model, values: Map<Size, Int>) {
-  (fresh, limits) = (model.after_filing(engine.program, values), engine.limits())
+  (fresh, limits) = (model.after_setting(engine.program, values), engine.limits())
   if unless_refused(fresh, model, limits, () => _ = engine.try_filing(values)) is some(after) {
     changed = changed_by(engine, values)
     expect engine.try_filing(values) == after.changes_since(model)
@@ -342,7 +295,7 @@ fn random_engine(take program: Program, edit rng: Rng) -> (Engine, Model) {
     last_rank: if rng.chance(0.15) { top_rank - u32(rng.below(30)) } else { 0 },
   }
 
-  (engine, Model { totals: [], fresh: Calculation {} })
+  (engine, Model {})
 }
 
 fn try_a_step(edit engine: Engine, edit model: Model, edit rng: Rng) {
@@ -761,7 +714,7 @@ test "an operation's new calls may make just max_new_reads, and one more changes
 
   for _ in 0..10 {
     values = any_filing(engine, edit rng)
-    after = model.after_filing(engine.program, values) else continue
+    after = model.after_setting(engine.program, values) else continue
     for limit in [after.count_new_reads(model) - 1, after.count_new_reads(model)] {
       engine.max_new_reads = max(limit, 0)
       check_trial(edit engine, model, values)
@@ -803,7 +756,7 @@ test "amendments aren't left slower by a chain that has turned until the ranks r
 test "a search keeps to its steps when the ranks have run out" {
   var rng = random.new(each(430..440))  // That happens with 436.
   program = varied_program(edit rng)
-  var model = Model { totals: [], fresh: Calculation {} }
+  var model = Model {}
   var engine = Engine {
     ..Engine(program, generous_limit, generous_limit),
     steps_per_reader: 1,

@@ -3,6 +3,7 @@
 
 import random { Rng }
 import recalc { Machine, Program, Work, compile }
+import ../test_support/model { calculate }
 import ../test_support/plain { Calculation, Key }
 import ../test_support/programs { any_program, arity_in }
 
@@ -11,16 +12,6 @@ fn any_calculation(edit rng: Rng) -> (Program, List<Key>) {
   program = any_program(edit rng, chance_of_varied: 0.2)
   arguments = List.filled(arity_in(program), 1)
   (program, List<Key>.filled_by(rng.between(1, 3), n => ("f{n}", arguments)))
-}
-
-// Returns none if the calculation never ends.
-fn calculate(program: Program, take figures: Map<Key, Int>, totals: [Key]) -> Calculation? {
-  var fresh = Calculation { figures }
-  for total in totals {
-    _ = fresh.call(program, total) catch _ { return none }
-  }
-
-  fresh
 }
 
 // Returns the calls that have to be rerun, or none if any of them faults or changes what it reads.
@@ -62,9 +53,9 @@ fn try_first_amendment(edit rng: Rng) -> Int {
   }
 
   (key, value) = (plain.figure_at(program, rng.below(program.figure_count)).1, rng.below(3) * 2)
-  before = calculate(program, figures, totals) else return 0
+  before = (calculate(program, figures, totals) else return 0).fresh
   figures[key] = value
-  after = calculate(program, figures, totals) else return 0
+  after = (calculate(program, figures, totals) else return 0).fresh
   reruns = reruns_in_place(before, after) else return 0
 
   _ = {
