@@ -1,14 +1,18 @@
 // Runs random amendments on random programs, and compares each with a fresh calculation.
 
 import random { Rng }
-import ../language/compiler
+import ../language/compiler { compile }
+import ../test_support/drivers {
+  amend_or_watch, amend_something, any_filing, any_limit, any_rig, any_value, watch_one_or_many,
+  watch_something,
+}
 import ../test_support/generated
-import ../test_support/groups { any_group }
-import ../test_support/model { Model, calculate }
+import ../test_support/groups { any_group, any_group_filing }
+import ../test_support/model { Model }
 import ../test_support/plain { Key, figure_at }
-import ../test_support/programs { any_program, generated_program, varied_program }
+import ../test_support/programs { any_program, arity_in, generated_program, varied_program }
+import ../test_support/rig { Rig, generous_engine, generous_limit, watch_by_name }
 import ../test_support/scenarios { chain_formulas }
-import ../test_support/varied
 
 fn Engine.key_of(self, source: Source) -> Key {
   call = source.call() else return figure_at(@program, Int(u32(source)) / 2).1
@@ -17,7 +21,7 @@ fn Engine.key_of(self, source: Source) -> Key {
 
 // The engine holds just the calls that a fresh calculation makes, with the same outcomes and reads.
 // So nothing that's only in a branch that isn't taken has a record that could trigger work.
-fn expect_same_records(engine: Engine, model: Model) {
+pub fn expect_same_records(engine: Engine, model: Model) {
   expect engine.call_count() == model.fresh.records.size
 
   var readers = Map<Source, List<u32>>()
@@ -110,7 +114,7 @@ fn expect_sound_shortcuts(engine: Engine) {
 
 // The only calls that run are those that a fresh calculation makes, and that are new or read
 // something different from what they read before.
-fn expect_least_work(work: Work, before: Model, after: Model) {
+pub fn expect_least_work(work: Work, before: Model, after: Model) {
   expect work.added == after.count_new(before)
   expect work.dropped == before.count_new(after)
   expect work.rerun == after.count_reruns(before)
@@ -118,7 +122,7 @@ fn expect_least_work(work: Work, before: Model, after: Model) {
 
 // Only calls that depended on the figures are marked or checked, and their reads pay for any
 // search. tests/visits.tests shows that far fewer of them usually are.
-fn expect_local_work(engine: Engine, before: Model, after: Model, figures: [Key]) {
+pub fn expect_local_work(engine: Engine, before: Model, after: Model, figures: [Key]) {
   (work, affected) = (engine.work, before.fresh.dependents(figures))
   expect work.marked <= affected.size and work.rerun + work.checked <= affected.size
 
@@ -142,116 +146,10 @@ fn expect_local_work(engine: Engine, before: Model, after: Model, figures: [Key]
   expect work.searched <= engine.steps_per_reader * min(later_readers, reads) + spare
 }
 
-test "a machine may search 8 steps for each later reader and one for each mark, with 256 to spare" {
-  engine = Engine(Program([], []), 0, 0)
-  expect engine.steps_per_reader == 8 and engine.steps_per_mark == 1 and engine.spare_steps == 256
-}
-
-// A few are large enough that some sums of them overflow.
-fn any_value(edit rng: Rng) -> Int {
-  if rng.chance(0.9) { return rng.below(4) }
-  [(1 << 58) - 1, 1 << 58, 1 << 62, Int.max_value(), Int.min_value()][rng.below(5)]
-}
-
-// No calculation here needs this many calls or reads.
-const generous_limit = 1_000_000
-
-fn Engine.limits(self) -> (Size, Size) { (@max_new_calls, @max_new_reads) }
-
-// Expects an operation to be refused for the right reason, if it has to be. Returns the model that
-// it should lead to, or none if it was refused.
-fn unless_refused(
-  take after: Model?,
-  before: Model,
-  limits: (Size, Size),
-  attempt: fn() fails Runaway,
-) -> Model? {
-  (max_calls, max_reads) = limits
-
-  // If there's a cycle, a low limit may be met before it.
-  (is_over_calls, is_over_reads) = if after is some(ended) {
-    (ended.count_new(before) > max_calls, ended.count_new_reads(before) > max_reads)
-  } else {
-    (max_calls != generous_limit, max_reads != generous_limit)
-  }
-
-  if after is not none and not is_over_calls and not is_over_reads { return after }
-
-  attempt() catch refusal {
-    match refusal {
-      :circular(_) => expect after is none
-      :too_many_calls(limit) => expect is_over_calls and limit == max_calls
-      :too_many_reads(limit) => expect is_over_reads and limit == max_reads
-    }
-
-    return none
-  }
-
-  panic("it should have been refused")
-}
-
-fn try_amendment(edit engine: Engine, edit model: Model, edit rng: Rng) {
-  (figure, value) = (rng.below(engine.figures.size), any_value(edit rng))
-  check_amendment(edit engine, edit model, figure, value)
-}
-
-fn check_amendment(edit engine: Engine, edit model: Model, figure: Size, value: Int) {
-  (table_number, key) = figure_at(engine.program, figure)
-  var figures = copy model.fresh.figures
-  figures[key] = value
-  (fresh, limits) = (calculate(engine.program, figures, model.totals), engine.limits())
-  after = unless_refused(fresh, model, limits, () => _ = engine.amend(table_number, figure, value))
-    else return
-
-  expect engine.amend(table_number, figure, value) == after.changes_since(model)
-  expect_least_work(engine.work, model, after)
-  expect_local_work(engine, model, after, [key])
-  model = after
-}
-
-// Most are short, and a few set nearly every figure.
-fn any_filing(engine: Engine, edit rng: Rng) -> Map<Size, Int> {
-  var values = Map<Size, Int>()
-  for _ in 0..[0, 1, 2, 2, 2, 3, 3, 5, 30][rng.below(9)] {
-    values[rng.below(engine.figures.size)] = any_value(edit rng)
-  }
-
-  values
-}
-
-fn changed_by(engine: Engine, values: Map<Size, Int>) -> List<Key> {
-  values.filter_map((figure, value) => {
-    if engine.figures[figure] == value { none } else { figure_at(engine.program, figure).1 }
-  })
-}
-
-fn check_filing(edit engine: Engine, edit model: Model, values: Map<Size, Int>) {
-  (fresh, limits) = (model.after_setting(engine.program, values), engine.limits())
-  after = unless_refused(fresh, model, limits, () => _ = engine.file(values)) else return
-
-  changed = changed_by(engine, values)
-  expect engine.file(values) == after.changes_since(model)
-  expect_least_work(engine.work, model, after)
-  expect_local_work(engine, model, after, changed)
-  model = after
-}
-
-// A trial has to be refused just when its filing would be, and leave every record as it was.
-fn check_trial(edit engine: Engine, model: Model, values: Map<Size, Int>) {
-  (fresh, limits) = (model.after_setting(engine.program, values), engine.limits())
-  if unless_refused(fresh, model, limits, () => _ = engine.try_filing(values)) is some(after) {
-    changed = changed_by(engine, values)
-    expect engine.try_filing(values) == after.changes_since(model)
-    expect_trial_work(engine, model, after, changed)
-  }
-
-  expect_same_records(engine, model)
-}
-
 // A trial drops just the calls that it added. It reruns what the filing would, and each of those
 // again to undo it. An affected call that the filing would drop may be rerun once, by the undo.
-fn expect_trial_work(engine: Engine, before: Model, after: Model, figures: [Key]) {
-  (work, affected) = (engine.work, before.fresh.dependents(figures))
+pub fn expect_trial_work(work: Work, before: Model, after: Model, figures: [Key]) {
+  affected = before.fresh.dependents(figures)
   expect work.added == after.count_new(before) and work.dropped == work.added
 
   reruns = after.count_reruns(before)
@@ -261,115 +159,90 @@ fn expect_trial_work(engine: Engine, before: Model, after: Model, figures: [Key]
   expect work.rerun + work.checked <= 2 * affected.size
 }
 
-fn try_watching(edit engine: Engine, edit model: Model, edit rng: Rng) {
-  formula_count = engine.program.formulas.count(each => not each.name.contains("sum"))
-  formula = u32(rng.below(1 + 2 * model.totals.size) % formula_count)
-  var arguments: List<Int> = [rng.below(3)]
-  if engine.program.formulas[formula].arity == 2 {
-    arguments.push(varied.amounts[rng.below(varied.amounts.size)])
-  }
-
-  key: Key = ("f{formula}", arguments)
-  var totals = copy model.totals
-  totals.push_unique(key)
-  (fresh, limits) = (calculate(engine.program, model.fresh.figures, totals), engine.limits())
-  after =
-    unless_refused(fresh, model, limits, () => _ = engine.watch(formula, arguments)) else return
-
-  expect engine.watch(formula, arguments) == after.totals.find(key)
-  expect_least_work(engine.work, model, after)
-  model = after
+test "a machine may search 8 steps for each later reader and one for each mark, with 256 to spare" {
+  engine = Engine(Program([], []), 0, 0)
+  expect engine.steps_per_reader == 8 and engine.steps_per_mark == 1 and engine.spare_steps == 256
 }
 
-fn random_engine(take program: Program, edit rng: Rng) -> (Engine, Model) {
-  // These programs are small, so steps and ranks have to run out early. Half are never tidied, so
-  // that their calls get far out of order.
+// No test makes enough detours for an engine with this patience to tidy itself.
+const endless_patience: u16 = 60_000
+
+// Random programs are small, so steps and ranks have to run out early. Half are never tidied, so
+// that their calls get far out of order.
+pub fn with_any_settings(take engine: Engine, edit rng: Rng) -> Engine {
   steps_per_reader = [0, 1, 1, 8][rng.below(4)]
   (spare_steps, steps_per_mark) = [(0, 0), (0, 1), (3, 1), (256, 1), (256, 1)][rng.below(5)]
-  engine = Engine {
-    ..Engine(program, generous_limit, generous_limit),
+  Engine {
+    ..engine,
     steps_per_reader,
     steps_per_mark: u8(steps_per_mark),
     spare_steps,
-    patience: u16([0, 1, 60_000, 60_000][rng.below(4)]),
+    patience: [0, 1, endless_patience, endless_patience][rng.below(4)],
     last_rank: if rng.chance(0.15) { top_rank - u32(rng.below(30)) } else { 0 },
   }
-
-  (engine, Model {})
 }
 
-fn try_a_step(edit engine: Engine, edit model: Model, edit rng: Rng) {
-  if rng.chance(0.05) {
-    try_watching(edit engine, edit model, edit rng)
-  } else {
-    try_amendment(edit engine, edit model, edit rng)
-  }
+// An engine otherwise only learns them from 20,000 calls up.
+pub fn learn_footprints(edit engine: Engine) { engine.footprints.grow(20_000) }
 
-  expect_same_records(engine, model)
+fn amend_a_generated_program(edit rng: Rng) {
+  var rig = any_rig(generated_program(edit rng), edit rng)
+  watch_one_or_many(edit rig, edit rng)
+  for _ in 0..30 { amend_or_watch(edit rig, edit rng) }
 }
 
-fn try_a_program(edit rng: Rng) {
-  var (engine, model) = random_engine(generated_program(edit rng), edit rng)
-
-  // With one total, most calls can be dropped. With many, the order among totals gets tested.
-  for _ in 0..[1, 1, 3, 12][rng.below(4)] { try_watching(edit engine, edit model, edit rng) }
-  for _ in 0..30 { try_a_step(edit engine, edit model, edit rng) }
-}
-
-fn try_a_varied_program(edit rng: Rng) {
-  var (engine, model) = random_engine(varied_program(edit rng), edit rng)
+fn amend_a_varied_program(edit rng: Rng) {
+  var rig = any_rig(varied_program(edit rng), edit rng)
 
   // Half of them learn footprints, which is otherwise only done from 20,000 calls up.
-  if rng.chance(0.5) { engine.footprints.grow(20_000) }
-  for _ in 0..[0, 8][rng.below(2)] { try_amendment(edit engine, edit model, edit rng) }
-  for _ in 0..[1, 1, 3, 8][rng.below(4)] { try_watching(edit engine, edit model, edit rng) }
+  if rng.chance(0.5) { learn_footprints(edit rig.engine) }
+  for _ in 0..[0, 8][rng.below(2)] { amend_something(edit rig, edit rng) }
+  watch_one_or_many(edit rig, edit rng, many: 8)
   for _ in 0..40 {
-    engine.max_new_calls = if rng.chance(0.15) { rng.below(20) } else { generous_limit }
-    engine.max_new_reads = if rng.chance(0.15) { rng.below(60) } else { generous_limit }
-    try_a_step(edit engine, edit model, edit rng)
+    rig.engine.max_new_calls = any_limit(edit rng, low: 20)
+    rig.engine.max_new_reads = any_limit(edit rng, low: 60)
+    amend_or_watch(edit rig, edit rng)
   }
 }
 
 test "every amendment matches a fresh calculation, and runs no more than it must" (seed: u64) {
   var rng = random.new(seed)
-  try_a_program(edit rng)
+  amend_a_generated_program(edit rng)
 }
 
 // Some orders of events only come up once in thousands of programs.
 test "so do the amendments of many more programs" {
   set_time_limit(120s)
   var rng = random.new(each(0..4))
-  for _ in 0..1500 { try_a_program(edit rng) }
+  for _ in 0..1500 { amend_a_generated_program(edit rng) }
 }
 
 test "so do those of programs with sums, tables, large arguments and refusals" (seed: u64) {
   var rng = random.new(seed)
-  try_a_varied_program(edit rng)
+  amend_a_varied_program(edit rng)
 }
 
 test "and those of many more such programs" {
   set_time_limit(120s)
   var rng = random.new(each(0..4))
-  for _ in 0..100 { try_a_varied_program(edit rng) }
+  for _ in 0..100 { amend_a_varied_program(edit rng) }
 }
 
 // Mixes filings and trials with the other operations, on either kind of program.
-fn try_filings(edit rng: Rng) {
-  var (engine, model) = random_engine(any_program(edit rng, chance_of_varied: 0.1), edit rng)
-  if rng.chance(0.5) { engine.footprints.grow(20_000) }
-  check_trial(edit engine, model, any_filing(engine, edit rng))
-  check_filing(edit engine, edit model, any_filing(engine, edit rng))
-  for _ in 0..[1, 1, 3, 12][rng.below(4)] { try_watching(edit engine, edit model, edit rng) }
+fn mix_every_operation(edit rng: Rng) {
+  var rig = any_rig(any_program(edit rng, chance_of_varied: 0.1), edit rng)
+  if rng.chance(0.5) { learn_footprints(edit rig.engine) }
+  rig.try_filing(any_filing(rig.engine, edit rng))
+  rig.file(any_filing(rig.engine, edit rng))
+  watch_one_or_many(edit rig, edit rng)
   for _ in 0..30 {
-    engine.max_new_calls = if rng.chance(0.15) { rng.below(8) } else { generous_limit }
-    engine.max_new_reads = if rng.chance(0.15) { rng.below(30) } else { generous_limit }
-    while rng.chance(0.5) {
-      check_trial(edit engine, model, any_filing(engine, edit rng))
-    }
+    rig.engine.max_new_calls = any_limit(edit rng, low: 8)
+    rig.engine.max_new_reads = any_limit(edit rng, low: 30)
+    while rng.chance(0.5) { rig.try_filing(any_filing(rig.engine, edit rng)) }
 
-    check_filing(edit engine, edit model, any_filing(engine, edit rng))
-    expect_same_records(engine, model)
-    if rng.chance(0.3) { try_a_step(edit engine, edit model, edit rng) }
+    rig.file(any_filing(rig.engine, edit rng))
+    rig.expect_same_records()
+    if rng.chance(0.3) { amend_or_watch(edit rig, edit rng) }
   }
 }
 
@@ -377,13 +250,13 @@ test "every filing and trial matches a fresh calculation, and runs no more than 
   seed: u64,
 ) {
   var rng = random.new(seed)
-  try_filings(edit rng)
+  mix_every_operation(edit rng)
 }
 
 test "so do the filings and trials of many more programs" {
   set_time_limit(120s)
   var rng = random.new(each(0..4))
-  for _ in 0..400 { try_filings(edit rng) }
+  for _ in 0..400 { mix_every_operation(edit rng) }
 }
 
 // Returns each call's rank, its gate and its readers from the oldest.
@@ -402,13 +275,14 @@ fn Engine.order(self) -> Map<Key, (Rank, Rank, List<Key>)> {
 
 test "tidying gives the calls just the order that a new machine would" (seed: u64) {
   var rng = random.new(seed)
-  var (engine, model) = random_engine(any_program(edit rng, chance_of_varied: 0.2), edit rng)
-  for _ in 0..3 { try_watching(edit engine, edit model, edit rng) }
-  for _ in 0..20 { try_a_step(edit engine, edit model, edit rng) }
-  engine.tidy()
-  expect_same_records(engine, model)
+  var rig = any_rig(any_program(edit rng, chance_of_varied: 0.2), edit rng)
+  for _ in 0..3 { watch_something(edit rig, edit rng) }
+  for _ in 0..20 { amend_or_watch(edit rig, edit rng) }
+  rig.engine.tidy()
+  rig.expect_same_records()
 
-  var fresh = Engine(engine.program, generous_limit, generous_limit)
+  engine = rig.engine
+  var fresh = generous_engine(engine.program)
   for figure, value in engine.figures { _ = fresh.amend(0, figure, value) }
   for total in engine.totals {
     _ = fresh.watch(engine.calls.formula(total), engine.calls.arguments(total))
@@ -430,7 +304,7 @@ fn Engine.places(self) -> List<(Int, Rank, CallId?)> {
 
 // Makes an attempt by hand, so that its work can be told from its undoing's, even if it's refused.
 fn check_undoing(edit engine: Engine, take values: Map<Size, Int>) {
-  (places, patience) = (engine.places(), replace(edit engine.patience, 60_000))
+  (places, patience) = (engine.places(), replace(edit engine.patience, endless_patience))
   engine.work = Work {}
   engine.exchange(edit values)
   engine.propagate(no_next) catch _ {}
@@ -452,13 +326,13 @@ fn check_undoing(edit engine: Engine, take values: Map<Size, Int>) {
 }
 
 fn undo_in_a_program(edit rng: Rng) {
-  var (engine, model) = random_engine(any_program(edit rng, chance_of_varied: 0.1), edit rng)
-  for _ in 0..[1, 1, 3, 12][rng.below(4)] { try_watching(edit engine, edit model, edit rng) }
+  var rig = any_rig(any_program(edit rng, chance_of_varied: 0.1), edit rng)
+  watch_one_or_many(edit rig, edit rng)
   for _ in 0..20 {
-    engine.max_new_calls = if rng.chance(0.2) { rng.below(8) } else { generous_limit }
-    check_undoing(edit engine, any_filing(engine, edit rng))
-    expect_same_records(engine, model)
-    if rng.chance(0.5) { try_amendment(edit engine, edit model, edit rng) }
+    rig.engine.max_new_calls = any_limit(edit rng, low: 8, chance_of_low: 0.2)
+    check_undoing(edit rig.engine, any_filing(rig.engine, edit rng))
+    rig.expect_same_records()
+    if rng.chance(0.5) { amend_something(edit rig, edit rng) }
   }
 }
 
@@ -471,13 +345,11 @@ test "undoing visits no more than the attempt did, and leaves each call its rank
 test "so does undoing where hundreds of calls share a rate, or are handed it" {
   set_time_limit(120s)
   var rng = random.new(each(0..40))
-  var engine = Engine(compiler.compile(any_group(edit rng)), generous_limit, generous_limit)
-  _ = engine.watch(u32(engine.program.formula_number("total") else panic("it's declared")), [])
+  var engine = generous_engine(compile(any_group(edit rng)))
+  _ = watch_by_name(edit engine, "total", [])
   for _ in 0..20 {
-    // The switches come first, and then the profits.
-    var values = Map<Size, Int>()
-    for _ in 0..rng.between(1, 3) { values[rng.below(7)] = rng.below(4) }
-    engine.max_new_calls = if rng.chance(0.3) { rng.below(300) } else { generous_limit }
+    values = any_group_filing(edit rng)
+    engine.max_new_calls = any_limit(edit rng, low: 300, chance_of_low: 0.3)
     check_undoing(edit engine, values)
     if rng.chance(0.3) {
       _ = engine.file(values) catch _ { [] }
@@ -489,20 +361,13 @@ test "so does undoing where hundreds of calls share a rate, or are handed it" {
 test "filings and trials of such a group match a fresh calculation, whenever it's tidied" {
   set_time_limit(120s)
   var rng = random.new(each(0..4))
-  program = compiler.compile(any_group(edit rng))
-  var engine = Engine {
-    ..Engine(program, generous_limit, generous_limit),
-    patience: u16(rng.below(2)),
-  }
-
-  var model = calculate(program, Map(), [("total", [])]) else panic("it has no cycle yet")
-  _ = engine.watch(u32(program.formula_number("total") else panic("it's declared")), [])
+  var rig = Rig.watching_total(any_group(edit rng))
+  rig.engine.patience = u16(rng.below(2))
   for _ in 0..6 {
-    var values = Map<Size, Int>()
-    for _ in 0..rng.between(1, 3) { values[rng.below(7)] = rng.below(4) }
-    check_trial(edit engine, model, values)
-    check_filing(edit engine, edit model, values)
-    expect_same_records(engine, model)
+    values = any_group_filing(edit rng)
+    rig.try_filing(values)
+    rig.file(values)
+    rig.expect_same_records()
   }
 }
 
@@ -529,13 +394,13 @@ test "trials and refusals leave a tidy machine with no gate in the way of a late
   set_time_limit(120s)
   var rng = random.new(each(0..4))
   for _ in 0..200 {
-    var (engine, model) = random_engine(generated_program(edit rng), edit rng)
-    for _ in 0..5 { try_amendment(edit engine, edit model, edit rng) }
-    for _ in 0..[1, 1, 3][rng.below(3)] { try_watching(edit engine, edit model, edit rng) }
-    engine.tidy()
+    var rig = any_rig(generated_program(edit rng), edit rng)
+    for _ in 0..5 { amend_something(edit rig, edit rng) }
+    for _ in 0..[1, 1, 3][rng.below(3)] { watch_something(edit rig, edit rng) }
+    rig.engine.tidy()
     for _ in 0..20 {
-      _ = engine.try_filing(any_filing(engine, edit rng)) catch _ { [] }
-      expect has_open_gates(copy engine)
+      _ = rig.engine.try_filing(any_filing(rig.engine, edit rng)) catch _ { [] }
+      expect has_open_gates(copy rig.engine)
     }
   }
 }
@@ -546,17 +411,15 @@ const wide_program = """
   formula item(i) = if (x[i % 5] + i) % 7 == 0 then 0 else x[(i + 1) % 5] * i + x[0]
   formula share(i) = scale(item(i), 2, 3, half_up)
   formula part(i) = item(i) + share(i) + item((i + 1) % 150)
-  formula f0(a) = sum(i in 0..150, share(i)) + sum(i in 0..x[4] % 4 * 50, part(i) * 2)
+  formula total() = sum(i in 0..150, share(i)) + sum(i in 0..x[4] % 4 * 50, part(i) * 2)
   """
 
 test "so do amendments that make hundreds of calls stale at once" {
   var rng = random.new(each(0..2))
-  var engine = Engine(compiler.compile(wide_program), 10_000, generous_limit)
-  var model = calculate(engine.program, Map(), [("f0", [0])]) else panic("it has no cycle")
-  _ = engine.watch(3, [0])
+  var rig = Rig.watching_total(wide_program)
   for _ in 0..25 {
-    try_amendment(edit engine, edit model, edit rng)
-    expect_same_records(engine, model)
+    amend_something(edit rig, edit rng)
+    rig.expect_same_records()
   }
 }
 
@@ -566,14 +429,12 @@ test "so do amendments that change which calls a long formula is the first to us
     figure x[3]
     formula relief(c) = x[2] % 2 + c
     formula tax(c) = if (x[c % 2] + c) % 3 == 0 then 0 else relief(c + x[0] % 2) / 9
-    formula f0() = {terms.join(" + ")}
+    formula total() = {terms.join(" + ")}
     """
-  var rng = random.new(each(0..3)), engine = Engine(compiler.compile(source), 1000, generous_limit)
-  var model = calculate(engine.program, Map(), [("f0", [])]) else panic("it has no cycle")
-  _ = engine.watch(2, [])
+  var rng = random.new(each(0..3)), rig = Rig.watching_total(source)
   for _ in 0..40 {
-    try_amendment(edit engine, edit model, edit rng)
-    expect_same_records(engine, model)
+    amend_something(edit rig, edit rng)
+    rig.expect_same_records()
   }
 }
 
@@ -585,36 +446,32 @@ const growing_program = """
   formula rate() = balance(x[0]) % 2
   formula forward(n) = (if n <= 0 then rate() else forward(n - 1)) + (if n == x[1] then tax(-n) else 0)
   formula tax(c) = if c < 0 then balance(x[2]) / 50 else rate()
-  formula f0(a) = forward(40 + x[2] % 50) + sum(c in 0..70, tax(c))
+  formula total() = forward(40 + x[2] % 50) + sum(c in 0..70, tax(c))
   """
 
 test "so do amendments that keep making the calculation deeper" {
   var rng = random.new(each(0..3))
-  var engine = Engine(compiler.compile(growing_program), 10_000, generous_limit)
-  var model = calculate(engine.program, Map(), [("f0", [0])]) else panic("it has no cycle")
-  _ = engine.watch(5, [0])
+  var rig = Rig.watching_total(growing_program)
   for _ in 0..40 {
     figure = rng.below(4)
-    check_amendment(edit engine, edit model, figure, engine.figures[figure] + rng.between(-5, 25))
-    expect_same_records(engine, model)
+    rig.amend(figure, rig.engine.figures[figure] + rng.between(-5, 25))
+    rig.expect_same_records()
   }
 }
 
 test "so do filings and trials that make hundreds of calls stale at once, or the calculation deeper" {
-  (source, formula) = each((wide_program, 3), (growing_program, 5))
+  source = each(wide_program, growing_program)
   var rng = random.new(each(0..2))
-  var engine = Engine(compiler.compile(source), 10_000, generous_limit)
-  var model = calculate(engine.program, Map(), [("f0", [0])]) else panic("it has no cycle")
-  _ = engine.watch(u32(formula), [0])
+  var rig = Rig.watching_total(source)
   for _ in 0..20 {
     var values = Map<Size, Int>()
-    for figure, value in engine.figures {
+    for figure, value in rig.engine.figures {
       if rng.chance(0.6) { values[figure] = value + rng.between(-5, 25) }
     }
 
-    if rng.chance(0.5) { check_trial(edit engine, model, values) }
-    check_filing(edit engine, edit model, values)
-    expect_same_records(engine, model)
+    if rng.chance(0.5) { rig.try_filing(values) }
+    rig.file(values)
+    rig.expect_same_records()
   }
 }
 
@@ -631,108 +488,97 @@ fn untraceable_formulas() -> List<Text> {
 test "so do amendments to calls that can't be given a trace" {
   kind = each(0..3)
   (body, count) = (untraceable_formulas()[kind], [5, 5, 600][kind])
-  source = "figure x[5] formula f0() = sum(a in 0..{count}, g(a)) formula g(a) = {body}"
-  var rng = random.new(1), engine = Engine(compiler.compile(source), generous_limit, generous_limit)
-  var model = calculate(engine.program, Map(), [("f0", [])]) else panic("it has no cycle")
-  _ = engine.watch(0, [])
-  expect engine.states.count(state => not state.has(dropped) and state.trace == no_trace) > 3
+  source = "figure x[5] formula total() = sum(a in 0..{count}, g(a)) formula g(a) = {body}"
+  var rng = random.new(1), rig = Rig.watching_total(source)
+  expect rig.engine.states.count(state => not state.has(dropped) and state.trace == no_trace) > 3
   for _ in 0..10 {
-    try_amendment(edit engine, edit model, edit rng)
-    expect_same_records(engine, model)
+    amend_something(edit rig, edit rng)
+    rig.expect_same_records()
   }
 }
 
 test "an amendment that's stopped partway by the limit changes nothing" (seed: u64) {
   var rng = random.new(seed)
-  var (engine, model) = random_engine(generated_program(edit rng), edit rng)
-  for _ in 0..2 { try_watching(edit engine, edit model, edit rng) }
+  var rig = any_rig(generated_program(edit rng), edit rng)
+  for _ in 0..2 { watch_something(edit rig, edit rng) }
   for _ in 0..20 {
-    var limited = copy engine
+    var limited = copy rig.engine
     limited.max_new_calls = rng.below(3)
     _ = limited.amend(0, rng.below(generated.figure_count), rng.below(4)) catch _ {
-      engine = Engine { ..limited, max_new_calls: generous_limit }
-      expect_same_records(engine, model)
+      rig.engine = limited
+      rig.engine.max_new_calls = generous_limit
+      rig.expect_same_records()
       []
     }
 
-    try_amendment(edit engine, edit model, edit rng)
+    amend_something(edit rig, edit rng)
   }
 }
 
-// `attempt` is tried on the engine with some limit that's too low, then with one read too few, and
-// then with just enough.
+// `attempt` is made with some limit that's too low, then with one read too few, and then with just
+// enough, which has to lead to `after`.
 fn expect_exact_read_limit(
-  edit engine: Engine,
-  before: Model,
-  after: Model,
+  edit rig: Rig,
+  take after: Model,
   edit rng: Rng,
   attempt: fn(edit Engine) fails Runaway,
 ) {
-  reads = after.count_new_reads(before)
+  reads = after.count_new_reads(rig.model)
   if reads > 0 {
     for limit in [rng.below(reads), reads - 1] {
-      engine.max_new_reads = limit
-      expect attempt(edit engine) fails Runaway.too_many_reads(limit)
-      expect_same_records(engine, before)
+      rig.engine.max_new_reads = limit
+      expect attempt(edit rig.engine) fails Runaway.too_many_reads(limit)
+      rig.expect_same_records()
     }
   }
 
-  engine.max_new_reads = reads
-  expect attempt(edit engine) succeeds
-  expect_least_work(engine.work, before, after)
-  expect_same_records(engine, after)
+  rig.engine.max_new_reads = reads
+  expect attempt(edit rig.engine) succeeds
+  expect_least_work(rig.engine.work, rig.model, after)
+  rig.model = after
+  rig.expect_same_records()
 }
 
 test "an operation's new calls may make just max_new_reads, and one more changes nothing" (
   seed: u64,
 ) {
   var rng = random.new(seed)
-  var (engine, model) = random_engine(any_program(edit rng, chance_of_varied: 0.5), edit rng)
-  for formula in 0..2 {
-    arguments = List.filled(engine.program.formulas[formula].arity, rng.below(3))
-    total: Key = ("f{formula}", arguments)
-    after = calculate(engine.program, Map(), model.totals + [total]) else continue
-    expect_exact_read_limit(edit engine, model, after, edit rng, (edit limited) => {
-      _ = limited.watch(u32(formula), arguments)
+  program = any_program(edit rng, chance_of_varied: 0.5)
+  var rig = any_rig(program, edit rng)
+  for formula in ["f0", "f1"] {
+    arguments = List.filled(arity_in(program), rng.below(3))
+    after = rig.model.after_watching(program, (formula, arguments)) else continue
+    expect_exact_read_limit(edit rig, after, edit rng, (edit engine) => {
+      _ = watch_by_name(edit engine, formula, arguments)
     })
-
-    model = after
   }
 
   for _ in 0..20 {
-    (figure, value) = (rng.below(engine.figures.size), any_value(edit rng))
-    (table_number, key) = figure_at(engine.program, figure)
-    var figures = copy model.fresh.figures
-    figures[key] = value
-    after = calculate(engine.program, figures, model.totals) else continue
-    expect_exact_read_limit(edit engine, model, after, edit rng, (edit limited) => {
-      _ = limited.amend(table_number, figure, value)
+    (figure, value): (Size, Int) = (rng.below(program.figure_count), any_value(edit rng))
+    after = rig.model.after_setting(program, Map.of_pairs([(figure, value)])) else continue
+    expect_exact_read_limit(edit rig, after, edit rng, (edit engine) => {
+      _ = engine.amend(figure_at(program, figure).0, figure, value)
     })
-
-    model = after
   }
 
   for _ in 0..10 {
-    values = any_filing(engine, edit rng)
-    after = model.after_setting(engine.program, values) else continue
-    for limit in [after.count_new_reads(model) - 1, after.count_new_reads(model)] {
-      engine.max_new_reads = max(limit, 0)
-      check_trial(edit engine, model, values)
+    values = any_filing(rig.engine, edit rng)
+    after = rig.model.after_setting(program, values) else continue
+    reads = after.count_new_reads(rig.model)
+    for limit in [reads - 1, reads] {
+      rig.engine.max_new_reads = max(limit, 0)
+      rig.try_filing(values)
     }
 
-    expect_exact_read_limit(edit engine, model, after, edit rng, (edit limited) => {
-      _ = limited.file(values)
-    })
-
-    model = after
+    expect_exact_read_limit(edit rig, after, edit rng, (edit engine) => _ = engine.file(values))
   }
 }
 
 // A machine takes minutes to use up all of its ranks, so this one starts with few left.
 test "amendments aren't left slower by a chain that has turned until the ranks ran out" {
-  program = compiler.compile(chain_formulas(300, 300))
-  var engine = Engine { ..Engine(program, 10_000, generous_limit), last_rank: top_rank - 10_000 }
-  _ = engine.watch(u32(program.formula_number("total") else panic("it's declared")), [])
+  program = compile(chain_formulas(300, 300))
+  var engine = Engine { ..generous_engine(program), last_rank: top_rank - 10_000 }
+  _ = watch_by_name(edit engine, "total", [])
   is_trial = each(true, false)
   for n in 0..100 {
     _ = if is_trial {
@@ -755,17 +601,16 @@ test "amendments aren't left slower by a chain that has turned until the ranks r
 // Among calls that share the top rank, one that's being searched for can be overtaken by another.
 test "a search keeps to its steps when the ranks have run out" {
   var rng = random.new(each(430..440))  // That happens with 436.
-  program = varied_program(edit rng)
-  var model = Model {}
-  var engine = Engine {
-    ..Engine(program, generous_limit, generous_limit),
+  engine = Engine {
+    ..generous_engine(varied_program(edit rng)),
     steps_per_reader: 1,
     steps_per_mark: 0,
     spare_steps: 0,
-    patience: 60_000,
+    patience: endless_patience,
     last_rank: top_rank,
   }
 
-  for _ in 0..3 { try_watching(edit engine, edit model, edit rng) }
-  for _ in 0..30 { try_amendment(edit engine, edit model, edit rng) }
+  var rig = Rig { engine }
+  for _ in 0..3 { watch_something(edit rig, edit rng) }
+  for _ in 0..30 { amend_something(edit rig, edit rng) }
 }

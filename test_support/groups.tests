@@ -38,3 +38,10 @@ pub fn any_group(edit rng: Rng) -> Text {
 pub fn any_switching(edit rng: Rng) -> List<Entry> {
   List.filled_by(rng.between(1, 2), _ => entry("on", [rng.below(switch_count)], rng.below(4)))
 }
+
+// Returns values for the switches or the first two profits, by the positions that an engine takes.
+pub fn any_group_filing(edit rng: Rng) -> Map<Size, Int> {
+  var values = Map<Size, Int>()
+  for _ in 0..rng.between(1, 3) { values[rng.below(switch_count + 2)] = rng.below(4) }
+  values
+}
