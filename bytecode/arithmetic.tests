@@ -57,7 +57,7 @@ test "scale rounds small amounts as the plain version does" {
   }
 }
 
-test "and those at the edges" {
+test "scale rounds amounts at the edges as the plain version does" {
   rounding = each(Round.all)
   edges = [Int.min_value(), -Int.max_value(), -(1 << 62), -1, 0, 1, 2, 3, 1 << 62, Int.max_value()]
   for a in edges {
@@ -69,6 +69,6 @@ test "and those at the edges" {
   }
 }
 
-test "and any others" (a: Int, b: i16, c: Int, rounding: Round) {
+test "scale rounds any amount as the plain version does" (a: Int, b: i16, c: Int, rounding: Round) {
   expect scale(a, b, c, rounding) == plain_scale(a, b, c, rounding)
 }

@@ -131,7 +131,7 @@ test "a path gets no trace if it's too long, or one of too many" {
   expect traced.count(each => each) == most_paths_in_formula - 1
 }
 
-test "nor if there are too many in the whole program" {
+test "a path gets no trace if there are too many in the whole program" {
   body = "(if y then 1 else 2) + ".repeat(9) + "0"
   source = List.filled_by(41, n => "formula f{n}() = {body}").join("\n")
   (checked, count) = (compiler.compile("figure y {source}"), most_paths_in_formula)

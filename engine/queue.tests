@@ -17,7 +17,7 @@ test "calls come out from the lowest rank up" (steps: List<(u8, u8)?>) {
   }
 }
 
-test "and so they do from a queue that's long enough to be sorted" (seed: u32) {
+test "calls come out in order from a queue that's long enough to be sorted" (seed: u32) {
   var rng = random.new(seed), queue = Queue(), model = List<u32>()
   is_ordered = rng.chance(0.3)
   for step in 0..1500 {

@@ -51,7 +51,7 @@ test "a branch that's no longer taken isn't evaluated, and its inputs go quiet" 
   expect machine.amend("payroll", [], 1000).is_empty() and machine.work() == Work {}
 }
 
-test "nor is a sum of totals that only such a branch uses" {
+test "a sum of totals isn't evaluated if only a branch that's no longer taken uses it" {
   var machine = Machine(compile("""
     figure exempt
     formula relief() = exempt * 5
@@ -136,7 +136,7 @@ test "undoing doesn't evaluate a branch that only the refused amendment took" {
 
 // The abandoned call is ranked above the total here, so it's the last one that the undo comes to.
 // Being the only marked call left doesn't make it needed, since no record leads to it.
-test "nor does it when that branch is the last thing left to undo" {
+test "undoing doesn't evaluate a refused branch that's the last thing left to undo" {
   var machine = Machine(compile("""
     figure x
     formula endless() = endless()

@@ -76,7 +76,9 @@ fn add_value(edit rng: Rng, edit code: List<Op>, depth: Int, size: Int) {
   }
 }
 
-test "so does longer bytecode that copies and drops values freely" (seed: u64) {
+test "bytecode that copies and drops values freely gives the plain evaluator's answers" (
+  seed: u64,
+) {
   var rng = random.new(seed)
   for _ in 0..30 {
     var code = List<Op>(), figures = Map<plain.Key, Int>()

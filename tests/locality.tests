@@ -52,7 +52,7 @@ test "a call that gives the same result costs nothing, however much depends on i
   expect machine.amend("loss", [], 2).is_empty() and effort(machine) == 2
 }
 
-test "nor does it cost much if it needs another call each time" {
+test "a call that gives the same result costs little, even if it needs another call each time" {
   var machine = Machine(compile("""
     figure entries
     figure years

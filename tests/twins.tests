@@ -95,7 +95,7 @@ test "trials, and the order of a filing's entries, make no difference to what fo
   compare_twins(edit rng)
 }
 
-test "nor do they in many more programs" {
+test "trials, and the order of entries, make no difference in over a thousand programs" {
   set_time_limit(120s)
   var rng = random.new(each(0..4))
   for _ in 0..300 { compare_twins(edit rng) }

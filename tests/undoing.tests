@@ -20,7 +20,7 @@ test "trying an election that changes no result doesn't visit the chain above it
   }
 }
 
-test "nor does refusing one that's circular" {
+test "refusing a circular election doesn't visit the chain above it" {
   var machine = beneath_a_chain(scenarios.circular_election)
   entries = [entry("elects", [], 1)]
   for _ in 0..100 {

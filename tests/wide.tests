@@ -20,7 +20,9 @@ test "a long formula can become the first to use each of its terms" {
   expect machine.amend("exempt", [], 1).is_empty() and effort(machine) < 20 * 1000
 }
 
-test "however its terms change, the visits are in proportion to the calls" (seed: u64) {
+test "however a long formula's terms change, the visits are in proportion to the calls" (
+  seed: u64,
+) {
   var rng = random.new(seed)
   choices = [
     "0",
