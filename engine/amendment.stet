@@ -75,7 +75,7 @@ inline fn Engine.commit(edit self) -> List<Change> {
 fn Engine.keep(edit self) {
   claim if old @changes.is_empty() { @changes.is_empty() }
 
-  for (_, record) in @journal.records { @records.release(record) }
+  for was in @journal.records { @records.release(was.record) }
 
   // Calls are only dropped now, since one that has lost a caller may gain another further on.
   if not @unread.is_empty() { @drop_unread() }

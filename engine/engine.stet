@@ -8,6 +8,7 @@ import ../bytecode/program { Program }
 import ../bytecode/trace { Fact, Traces, are_small, is_small, no_trace }
 import ./calls { CallId, CallTable }
 import ./footprints { Footprints }
+import ./journal { Journal, OldOwner, OldRank, OldRecord }
 import ./pool { Block }
 import ./queue { Marked, Queue, nothing_marked }
 import ./readers { ReaderLists, Readers, no_readers }
@@ -216,7 +217,7 @@ fn Engine.replace_record(edit self, call: CallId, first_read: Size) {
     at += 1
   }
 
-  @journal.records.push((call, previous))
+  @journal.records.push(OldRecord { call, record: previous })
   @state(call).record = @records.add(@new_reads[first_read..])
 }
 

@@ -129,27 +129,26 @@ inline fn Engine.raise_rank(edit self, call: CallId, least: Rank) {
   if least <= @state(call).rank { return }
 
   if @is_reordering {
-    @state(call).rank =
-      least.saturating_add(@spacing.room_for(call, is_outgrown: false, visits: @work.reordered))
+    @state(call).rank = least.saturating_add(@spacing.room_for(call, visits: @work.reordered))
     @mark_passed_readers(call)
   } else {
-    @journal.ranks.push((call, replace(edit @state(call).rank, least)))
+    @journal.ranks.push(OldRank { call, rank: replace(edit @state(call).rank, least) })
   }
 }
 
 // Puts each call back above those that it read, once an attempt that raised ranks is being kept.
 fn Engine.reorder(edit self) {
   (attempt, detours) = (@work, @new_detours)
-  for (call, _) in @journal.ranks {
-    edit state = @states[Int(call)]
-    state.rank = state.rank.saturating_add(@spacing.room_for(call, is_outgrown: true, visits: 0))
+  for raised in @journal.ranks {
+    edit state = @states[Int(raised.call)]
+    state.rank = state.rank.saturating_add(@spacing.room_for(raised.call, visits: 0))
   }
 
-  for at in 0..@journal.ranks.size { @mark_passed_readers(@journal.ranks[at].0) }
+  for at in 0..@journal.ranks.size { @mark_passed_readers(@journal.ranks[at].call) }
   @is_reordering = true
   @catch_up()
   @is_reordering = false
-  @spacing.share_out(@work.reordered)
+  @spacing.share_out(@journal.ranks, @work.reordered)
 
   // Those checks were only for the order, and may be of calls that the attempt has counted already.
   checks = @work.checked + @work.searched - attempt.checked - attempt.searched

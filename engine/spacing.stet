@@ -6,6 +6,7 @@
 // answers.
 
 import ./calls { CallId }
+import ./journal { OldRank }
 import ./states { Rank, top_rank }
 
 // With fewer, the room that one call gets would be enough to push up all the same calls again.
@@ -23,8 +24,6 @@ pub type Spacing {
   // The most room that each of these gets when it's next raised. If it's dropped first, that goes
   // to the next call with its id, which does no harm.
   owed: Map<CallId, Int> = Map(),
-  // The calls that this amendment had to raise as it settled them.
-  outgrown: List<CallId> = [],
   // Whether this amendment has given a call room that it was owed.
   has_paid: Bool = false,
 }
@@ -34,8 +33,7 @@ pub fn Spacing.new() -> Spacing { Spacing {} }
 pub fn Spacing.earn(edit self, added: Int) { @earned += added * room_per_new_call }
 
 // `visits` is how many the amendment has made so far to keep calls in order.
-pub fn Spacing.room_for(edit self, call: CallId, is_outgrown: Bool, visits: Int) -> Rank {
-  if is_outgrown { @outgrown.push(call) }
+pub fn Spacing.room_for(edit self, call: CallId, visits: Int) -> Rank {
   if @owed.swap_remove(call) is some(owed) {
     room = min(min(owed, @earned), top_rank)
     @earned -= room
@@ -48,14 +46,13 @@ pub fn Spacing.room_for(edit self, call: CallId, is_outgrown: Bool, visits: Int)
   if @has_paid { 0 } else { u32((visits / visits_worth_gaps).bit_width()) }
 }
 
-// Shares out room among the calls that caused an amendment's visits. Visits that came of making
-// room don't count, or each amendment would set off the next.
-pub fn Spacing.share_out(edit self, visits: Int) {
-  share = visits / (visits_per_rank * @outgrown.size)
+// Shares out room among the calls that an amendment raised, which caused its visits. Visits that
+// came of making room don't count, or each amendment would set off the next.
+pub fn Spacing.share_out(edit self, raised: [OldRank], visits: Int) {
+  share = visits / (visits_per_rank * raised.size)
   if share > 0 and not @has_paid {
-    for call in @outgrown { @owed[call] = share }
+    for each in raised { @owed[each.call] = share }
   }
 
-  @outgrown.clear()
   @has_paid = false
 }

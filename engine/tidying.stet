@@ -15,7 +15,7 @@ const reads_per_check = 4
 
 // Ends an operation that has been kept or undone.
 inline fn Engine.end_operation(edit self, is_kept: Bool) {
-  has_moved = not @journal.records.is_empty()
+  has_moved = @journal.has_moved_a_branch()
   if @is_untidy { @detours += @count_detours(has_moved) }
   if has_moved and is_kept { @is_untidy = true }
   @new_detours = 0

@@ -6,40 +6,25 @@
 
 part of engine
 
-// What an attempt has replaced, from the earliest. Each entry is a call, and what it had before.
-type Journal {
-  records: List<(CallId, Record)> = [],
-  ranks: List<(CallId, Rank)> = [],
-  owners: List<(CallId, CallId, Rank)> = [],  // The last is the call's gate under that owner.
-  gate_setters: List<CallId> = [],            // These owners' gates were worked out from its ranks.
-}
-
-inline fn Journal.clear(edit self) {
-  @records.clear()
-  @ranks.clear()
-  @owners.clear()
-  @gate_setters.clear()
-}
-
 // Notes a call's owner, which is about to lose it.
 inline fn Engine.note_owner(edit self, call: CallId) {
   CallState { readers, gate, .. } = @state(call)
-  if @reader_lists.oldest(readers) is some(owner) { @journal.owners.push((call, owner, gate)) }
+  if @reader_lists.oldest(readers) is some(owner) {
+    @journal.owners.push(OldOwner { call, owner, gate })
+  }
 }
 
 // Puts back these figures and all that followed from them, starting with any marks that are left.
 fn Engine.undo(edit self, take earlier: Map<Size, Int>) {
   @unwind()
-  for (call, rank) in reverse @journal.ranks { @states[Int(call)].rank = rank }
-  for at in 0..@journal.records.size {
-    @restore_record(@journal.records[at].0, @journal.records[at].1)
-  }
+  for was in reverse @journal.ranks { @states[Int(was.call)].rank = was.rank }
+  for at in 0..@journal.records.size { @restore_record(@journal.records[at]) }
 
   @drop_unread()
-  for (call, owner, gate) in reverse @journal.owners {
-    @reader_lists.put_first(@states[Int(call)].readers, owner)
-    @states[Int(call)].set_gate(gate)
-    @states[Int(owner)].set(gates_outdated)
+  for was in reverse @journal.owners {
+    @reader_lists.put_first(@states[Int(was.call)].readers, was.owner)
+    @states[Int(was.call)].set_gate(was.gate)
+    @states[Int(was.owner)].set(gates_outdated)
   }
 
   // A call's gate is passed down to those that it owns, so the highest come first.
@@ -54,7 +39,8 @@ fn Engine.undo(edit self, take earlier: Map<Size, Int>) {
 }
 
 // Gives a call its earlier record, and marks it to be rerun from its bytecode.
-fn Engine.restore_record(edit self, call: CallId, earlier: Record) {
+fn Engine.restore_record(edit self, was: OldRecord) {
+  OldRecord { call, record: earlier } = was
   attempted = replace(edit @state(call).record, earlier)
   var at = 0
   while @records.get(earlier, at) is some(source) {
