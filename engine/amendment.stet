@@ -119,7 +119,6 @@ type Certainty =
 // Settles the frontier from the lowest rank up, until it's empty.
 inline fn Engine.settle_marked(edit self, first: Next, at_first: Certainty) fails Runaway {
   @rank_step = 1
-  (@searched_for, @spare_steps_spent) = (none, 0)
 
   var may_be_detached = false, next = first
   loop {
@@ -150,8 +149,7 @@ inline fn Engine.settle_marked(edit self, first: Next, at_first: Certainty) fail
     }
   }
 
-  @forget_confirmations()
-  @forget_path()
+  @work.add_pass(@end_pass())
 }
 
 inline fn Engine.report_change(edit self, call: CallId, before: Outcome) {

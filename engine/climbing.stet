@@ -19,7 +19,7 @@ fn Engine.climb(edit self, lowest: Marked) -> CallId? {
     first = @path.size
     steps = @steps_left(lowest.call())
     (top, is_clear) =
-      follow_owners(edit @states, @reader_lists, lowest, steps, edit @path, edit @work)
+      follow_owners(edit @states, @reader_lists, lowest, steps, edit @path, edit @pass)
     if @state(top).has(watched | needed) {
       return if is_clear { lowest.call() } else { @first_obstacle(first, top, lowest.rank()) }
     }
@@ -45,7 +45,7 @@ inline fn follow_owners(
   lowest: Marked,
   most_steps: Int,
   edit path: List<CallId>,
-  edit work: Work,
+  edit pass: Pass,
 ) -> (CallId, Bool) {
   var call = lowest.call(), highest_gate: Rank = 0, doubts: Flags = 0
   first = path.size
@@ -57,7 +57,7 @@ inline fn follow_owners(
       if state.has(watched | needed) or state.readers == no_readers or path.size == end { break }
 
       // The whole path is counted below, but this call was counted when it was marked.
-      work.marked -= Int(not state.is_clean())
+      pass.marked -= Int(not state.is_clean())
     }
 
     if path.size == end { break }
@@ -68,7 +68,7 @@ inline fn follow_owners(
     call = owner
   }
 
-  work.marked += path.size - first
+  pass.marked += path.size - first
   (call, highest_gate < lowest.rank() and doubts == 0)
 }
 
@@ -118,7 +118,7 @@ fn Engine.retreat(edit self, from: Size, to: Size) {
   lowest = @path[from]
   for call in @path[from..to] {
     @states[Int(call)].clear(needed)
-    @work.marked -= Int(@states[Int(call)].is_clean())
+    @pass.marked -= Int(@states[Int(call)].is_clean())
   }
 
   @path.remove_range(from, to)

@@ -84,9 +84,7 @@ pub type Engine {
   // Calls that may have no readers left.
   unread: List<CallId> = [],
   frontier: Queue = Queue(),
-  searched_for: CallId? = none,
-  search_steps: Int = 0,  // That call has spent this many of its own.
-  spare_steps_spent: Int = 0,
+  pass: Pass = Pass {},
   path: List<CallId> = [],  // The calls that are flagged as needed.
   path_kept: Size = 0,      // How long it was when it was last trimmed.
   confirmations: List<CallId> = [],
@@ -135,7 +133,6 @@ pub fn Engine.watch(edit self, formula: u32, arguments: [Int]) -> Size fails Run
       @admit(call, CallState {})
       @settle(call, @last_rank)
     } catch runaway {
-      @unwind()
       @drop_unread()
       fail runaway
     }

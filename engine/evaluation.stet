@@ -15,7 +15,7 @@ type Frame {
 
 type Phase = checking | first_run | rerun
 
-// Brings a call up to date, along with every call that it needs.
+// Brings a call up to date, along with every call that it needs. A failure ends the pass.
 fn Engine.settle(edit self, call: CallId, rank_if_new: Rank = 0) fails Runaway {
   // The frame that's in progress is kept here, and only those beneath it are in the list.
   var frame = @enter(call, 0, rank_if_new)
@@ -27,6 +27,7 @@ fn Engine.settle(edit self, call: CallId, rank_if_new: Rank = 0) fails Runaway {
       @run(edit frame)
     }) catch runaway {
       @frames.push(frame)
+      @unwind()
       fail runaway
     }
 
@@ -272,10 +273,9 @@ fn Engine.leave(edit self, call: CallId, rank: Rank) {
   @state(call).clear(suspect | stale | active | tallied)
 }
 
-// Abandons the calls in progress. Each keeps the record and the marks that it had.
+// Abandons the pass, and the calls in progress. Each keeps the record and the marks that it had.
 fn Engine.unwind(edit self) {
-  @forget_confirmations()
-  @forget_path()
+  @work.add_pass(@end_pass())
   while @frames.pop() is some(frame) {
     for at in frame.first_read..@new_reads.size {
       if not @is_in_old_record(frame, at) { @unlink(@new_reads[at], frame.call) }

@@ -13,6 +13,28 @@
 
 part of engine
 
+// A pass runs from the first mark until the frontier is empty. An attempt, its undoing and a
+// reordering each make their own, and this is what the present one has spent.
+type Pass {
+  marked: Int = 0,
+  searched: Int = 0,
+  searched_for: CallId? = none,
+  own_steps_spent: Int = 0,  // By that call.
+  spare_steps_spent: Int = 0,
+}
+
+// Forgets what was only known for this pass, and returns what it spent.
+inline fn Engine.end_pass(edit self) -> Pass {
+  @forget_confirmations()
+  @forget_path()
+  replace(edit @pass, Pass {})
+}
+
+inline fn Work.add_pass(edit self, pass: Pass) {
+  @marked += pass.marked
+  @searched += pass.searched
+}
+
 // An entry stays in the queue after its call is settled, and is passed over when it's the lowest.
 inline fn Engine.lowest_marked(edit self) -> Marked? {
   while not @frontier.is_empty() {
@@ -43,23 +65,23 @@ inline fn Engine.is_up_to_date(edit self, call: CallId) -> Bool {
 // Returns how far a climb from the lowest call in the frontier may go. A few steps would only be
 // wasted, so they're saved up.
 inline fn Engine.steps_left(self, lowest: CallId) -> Int {
-  spare = @spare_steps + @steps_per_mark * @work.marked - @spare_steps_spent
+  spare = @spare_steps + @steps_per_mark * @pass.marked - @pass.spare_steps_spent
   @own_steps_left(lowest) + (if spare < @spare_steps / 4 { 0 } else { spare })
 }
 
 // A call with the top rank gets none, since it could be overtaken and then be given them again.
 inline fn Engine.own_steps_left(self, lowest: CallId) -> Int {
   if @state(lowest).readers.only() is not none or @state(lowest).rank == top_rank { return 0 }
-  spent = if @searched_for == lowest { @search_steps } else { 0 }
+  spent = if @pass.searched_for == lowest { @pass.own_steps_spent } else { 0 }
   max((@reader_lists.count(@state(lowest).readers) - 1) * @steps_per_reader - spent, 0)
 }
 
 fn Engine.spend_steps(edit self, lowest: CallId, steps: Int) {
   own = min(steps, @own_steps_left(lowest))
-  if @searched_for != lowest { (@searched_for, @search_steps) = (lowest, 0) }
-  @search_steps += own
-  @spare_steps_spent += steps - own
-  @work.searched += steps
+  if @pass.searched_for != lowest { (@pass.searched_for, @pass.own_steps_spent) = (lowest, 0) }
+  @pass.own_steps_spent += own
+  @pass.spare_steps_spent += steps - own
+  @pass.searched += steps
 }
 
 // Notes that a call has been settled, so that no search goes through it again.
@@ -103,7 +125,7 @@ fn Engine.mark_readers(edit self, readers: Readers, mark: Flags) {
   @reader_lists.each(readers, reader => {
     invariant differ_only_in(mark | tallied, old @states, @states)
 
-    add_mark(edit @states[Int(reader)], reader, mark, edit @frontier, edit @work)
+    add_mark(edit @states[Int(reader)], reader, mark, edit @frontier, edit @pass)
   })
 }
 
@@ -112,11 +134,11 @@ inline fn add_mark(
   call: CallId,
   mark: Flags,
   edit frontier: Queue,
-  edit work: Work,
+  edit pass: Pass,
 ) {
   if state.is_clean() {
     frontier.push(Marked.of(state.rank, call))
-    work.marked += Int(not state.has(needed))
+    pass.marked += Int(not state.has(needed))
   }
 
   state.set(mark)
@@ -164,7 +186,7 @@ fn Engine.mark_passed_readers(edit self, call: CallId) {
     state.set(gates_outdated)
     @work.reordered += 1
     if state.rank <= rank {
-      add_mark(edit state, reader, suspect, edit @frontier, edit @work)
+      add_mark(edit state, reader, suspect, edit @frontier, edit @pass)
     }
   })
 }

@@ -156,8 +156,16 @@ inline fn Engine.pass_on(
   if not @footprints.is_learning() {
     // A total is needed even if its only reader isn't, so a reader has to be known to be.
     required = if is_sure { small_sum } else { small_sum | needed }
-    (changed, above) =
-      shift_sums(edit @states, changed, above, shift, required, @frontier.lowest.rank(), edit @work)
+    (changed, above) = shift_sums(
+      edit @states,
+      changed,
+      above,
+      shift,
+      required,
+      @frontier.lowest.rank(),
+      edit @work,
+      edit @pass,
+    )
   }
 
   if above.is_crowd() { @prefetch_readers(above) }
@@ -175,7 +183,7 @@ inline fn Engine.pass_on(
         state.set(tallied)
       }
 
-      @work.marked += Int(not state.has(needed))
+      @pass.marked += Int(not state.has(needed))
       if marked.is_below(next.marked) {
         if next.marked != nothing_marked { @frontier.push(next.marked) }
         (next.marked, next.changed) = (marked, changed)
@@ -200,6 +208,7 @@ inline fn shift_sums(
   required: Flags,
   below: Rank,
   edit work: Work,
+  edit pass: Pass,
 ) -> (Source, Readers) {
   proved require required == small_sum or required == small_sum | needed
 
@@ -229,7 +238,7 @@ inline fn shift_sums(
   }
 
   work.rerun += count
-  work.marked += count - already_marked
+  pass.marked += count - already_marked
   (changed, above)
 }
 

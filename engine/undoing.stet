@@ -16,7 +16,6 @@ inline fn Engine.note_owner(edit self, call: CallId) {
 
 // Puts back these figures and all that followed from them, starting with any marks that are left.
 fn Engine.undo(edit self, take earlier: Map<Size, Int>) {
-  @unwind()
   for was in reverse @journal.ranks { @states[Int(was.call)].rank = was.rank }
   for at in 0..@journal.records.size { @restore_record(@journal.records[at]) }
 
@@ -62,5 +61,5 @@ fn Engine.restore_record(edit self, was: OldRecord) {
   state.trace = no_trace
   state.clear(small_sum | small_addends)
   state.set(gates_outdated)
-  add_mark(edit state, call, stale, edit @frontier, edit @work)
+  add_mark(edit state, call, stale, edit @frontier, edit @pass)
 }
