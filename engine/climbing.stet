@@ -1,9 +1,8 @@
 // Finds out whether the lowest marked call is still needed, without marking what depends on it.
 //
-// A call's owner is its oldest reader. If the owner is needed, and nothing that it read before the
-// call has changed, then a fresh calculation makes that call too. So it's enough to follow owners
-// up to a total. Each call has a gate, which is at least the rank of every call that its owner read
-// before it. If the gate is below the whole frontier, those earlier calls are up to date.
+// If a call's owner is needed, and nothing that it read before the call has changed, then a fresh
+// calculation makes that call too. So it's enough to follow owners up to a total, and see that each
+// gate on the way is below the whole frontier. ordering.stet explains owners and gates.
 
 part of engine
 

@@ -1,6 +1,6 @@
 // Holds a calculation: its figures, every call that its totals need, and what each of those read.
 
-part amendment, climbing, evaluation, filing, frontier, prefetch, replay, tidying, undoing
+part amendment, climbing, evaluation, filing, frontier, ordering, prefetch, replay, tidying, undoing
 
 import ../bytecode/arithmetic { Outcome }
 import ../bytecode/interpreter { Activation, Stop }
@@ -74,11 +74,10 @@ pub type Engine {
   reads_left: Int = 0,   // How many more reads the new calls may make.
   rank_step: Rank = 1,   // How far a call is ranked above those that it read.
   new_detours: Int = 0,  // Steps that calls in their right order would mostly have spared it.
-  // Whether an attempt has been kept, and only ranks are left to put right.
-  is_reordering: Bool = false,
   journal: Journal = Journal {},
   frames: List<Frame> = [],
   stack: List<Int> = [],
+  rerankings: List<Reranking> = [],
   // What the running calls have read so far. A call's record is only replaced when it finishes.
   new_reads: List<Source> = [],
   // Calls that may have no readers left.
@@ -146,10 +145,6 @@ pub fn Engine.watch(edit self, formula: u32, arguments: [Int]) -> Size fails Run
   @totals.push(call)
   @totals.size - 1
 }
-
-// Returns the gap between the ranks of the next total's calls. Gaps leave room for the calls that
-// amendments add. They start at 63, and narrow as ranks go.
-fn Engine.first_rank_step(self) -> Rank { max((top_rank - @last_rank) >> 26, 1) }
 
 pub inline fn Engine.outcome(self, call: CallId) -> Outcome { @state(call).outcome() }
 

@@ -49,7 +49,7 @@ pub fn expect_same_records(engine: Engine, model: Model) {
   // Anything left in these would be a cost or a surprise for every later amendment.
   expect engine.frames.is_empty() and engine.new_reads.is_empty() and engine.unread.is_empty()
   expect engine.frontier.is_empty() and engine.due.is_empty() and engine.changes.is_empty()
-  expect engine.path.is_empty() and engine.confirmations.is_empty()
+  expect engine.path.is_empty() and engine.confirmations.is_empty() and engine.rerankings.is_empty()
   expect engine.journal == Journal {} and engine.pass == Pass {}
   for figure, value in engine.figures {
     expect value == (model.fresh.figures.get(figure_at(engine.program, figure).1) else 0)

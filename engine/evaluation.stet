@@ -64,24 +64,39 @@ inline fn Engine.begin(edit self, edit frame: Frame, phase: Phase) {
   }
 }
 
-// Goes through a frame's record, until it finds a call that isn't up to date, and returns a frame
-// for that. Returns none if the record is all still right.
-//
-// The order matters. A read was only made because of the values before it, so once one of those has
-// changed, the rest of the record may be a branch that's no longer taken.
+// Checks a frame's record, until it finds a call that isn't up to date, and returns a frame for
+// that. Returns none if the record is all still right.
 inline fn Engine.check(edit self, edit frame: Frame) -> Frame? fails Runaway {
-  while @records.get(@state(frame.call).record, frame.checked) is some(source) {
-    if source.call() is some(callee) {
-      if not @is_up_to_date(callee) { return @enter(callee, frame.activation.base, frame.rank) }
-      frame.rank = max(frame.rank, @state(callee).rank)
-    }
-
-    frame.checked += 1
+  if @next_doubtful_read(frame.call, edit frame.checked, edit frame.rank) is some(callee) {
+    return @enter(callee, frame.activation.base, frame.rank)
   }
 
   @new_detours += 1
   if @state(frame.call).has(suspect) { @work.checked += 1 }
   @leave(frame.call, frame.rank)
+  none
+}
+
+// Returns the next call in a record that isn't up to date. It moves `checked` past the reads before
+// that, and raises `rank` to theirs.
+//
+// The order matters. A read was only made because of the values before it, so once one of those has
+// changed, the rest of the record may be a branch that's no longer taken.
+inline fn Engine.next_doubtful_read(
+  edit self,
+  call: CallId,
+  edit checked: Size,
+  edit rank: Rank,
+) -> CallId? {
+  while @records.get(@state(call).record, checked) is some(source) {
+    if source.call() is some(callee) {
+      if not @is_up_to_date(callee) { return callee }
+      rank = max(rank, @state(callee).rank)
+    }
+
+    checked += 1
+  }
+
   none
 }
 

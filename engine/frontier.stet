@@ -144,49 +144,3 @@ inline fn add_mark(
   state.set(mark)
   state.clear(tallied)
 }
-
-// Raises a call's rank to at least this. An attempt only does that to a call that it has settled,
-// which can't change again. So its readers can stay where they are until the attempt is kept.
-inline fn Engine.raise_rank(edit self, call: CallId, least: Rank) {
-  if least <= @state(call).rank { return }
-
-  if @is_reordering {
-    @state(call).rank = least.saturating_add(@spacing.room_for(call, visits: @work.reordered))
-    @mark_passed_readers(call)
-  } else {
-    @journal.ranks.push(OldRank { call, rank: replace(edit @state(call).rank, least) })
-  }
-}
-
-// Puts each call back above those that it read, once an attempt that raised ranks is being kept.
-fn Engine.reorder(edit self) {
-  (attempt, detours) = (@work, @new_detours)
-  for raised in @journal.ranks {
-    edit state = @states[Int(raised.call)]
-    state.rank = state.rank.saturating_add(@spacing.room_for(raised.call, visits: 0))
-  }
-
-  for at in 0..@journal.ranks.size { @mark_passed_readers(@journal.ranks[at].call) }
-  @is_reordering = true
-  @catch_up()
-  @is_reordering = false
-  @spacing.share_out(@journal.ranks, @work.reordered)
-
-  // Those checks were only for the order, and may be of calls that the attempt has counted already.
-  checks = @work.checked + @work.searched - attempt.checked - attempt.searched
-  (@work, @new_detours) = (Work { ..attempt, reordered: @work.reordered + checks }, detours)
-}
-
-// Marks each reader that's no longer above this call, so that it gets a new rank when its record is
-// checked.
-fn Engine.mark_passed_readers(edit self, call: CallId) {
-  CallState { rank, readers, .. } = @state(call)
-  @reader_lists.each(readers, reader => {
-    edit state = @states[Int(reader)]
-    state.set(gates_outdated)
-    @work.reordered += 1
-    if state.rank <= rank {
-      add_mark(edit state, reader, suspect, edit @frontier, edit @pass)
-    }
-  })
-}

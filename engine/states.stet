@@ -38,7 +38,7 @@ pub const top_rank: Rank = 0xffff_ffff
 pub data CallState {
   amount: Int = 0,
   rank: Rank = 0,
-  // climbing.stet explains gates. A total needs none, and keeps its number here.
+  // ordering.stet explains gates. A total needs none, and keeps its number here.
   gate: Rank = 0,
   readers: Readers = no_readers,
   record: Record = empty_record,
