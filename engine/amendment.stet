@@ -24,7 +24,7 @@ pub fn Engine.amend(edit self, table_number: Size, figure: Size, value: Int) -> 
 
   claim if old @changes.is_empty() { @changes.is_empty() }
 
-  @work = Work {}
+  @begin_operation()
   if @totals.is_empty() {
     @figures[figure] = value
     return []
@@ -43,6 +43,9 @@ pub fn Engine.amend(edit self, table_number: Size, figure: Size, value: Int) -> 
 
   @commit()
 }
+
+// Starts the counts from 0, including the two that the limits are on.
+inline fn Engine.begin_operation(edit self) { (@work, @added_reads) = (Work {}, 0) }
 
 // Gives each of these figures its value and marks its readers, and leaves the old value in the map.
 fn Engine.exchange(edit self, edit values: Map<Size, Int>) {
@@ -95,11 +98,7 @@ inline fn Engine.take_changes(edit self) -> List<Change> {
 
 // Brings the totals up to date, once the readers of every changed figure have been marked. `first`
 // is one of those that hasn't been queued, or else no_next.
-fn Engine.propagate(edit self, first: Next) fails Runaway {
-  @allowance = @max_new_calls
-  @reads_left = @max_new_reads
-  @settle_marked(first, :attached)
-}
+fn Engine.propagate(edit self, first: Next) fails Runaway { @settle_marked(first, :attached) }
 
 // Settles the marked calls, when the records are already those of a fresh calculation. So every
 // call is needed, none is added, and there's nothing to report.

@@ -70,8 +70,7 @@ pub type Engine {
   detours: Int = 0,         // What that has cost since, in checks.
 
   // The rest only means something during an operation.
-  allowance: Int = 0,    // The most that work.added may reach.
-  reads_left: Int = 0,   // How many more reads the new calls may make.
+  added_reads: Int = 0,  // How many reads the new calls have made.
   rank_step: Rank = 1,   // How far a call is ranked above those that it read.
   new_detours: Int = 0,  // Steps that calls in their right order would mostly have spared it.
   journal: Journal = Journal {},
@@ -122,9 +121,7 @@ pub fn Engine.watch(edit self, formula: u32, arguments: [Int]) -> Size fails Run
   claim @figures == old @figures
   claim if fails { @totals == old @totals } else { (old @totals).is_prefix_of(@totals) }
 
-  @work = Work {}
-  @allowance = @max_new_calls
-  @reads_left = @max_new_reads
+  @begin_operation()
   @rank_step = @first_rank_step()
   (call, is_new) = @calls.find_or_add(formula, arguments)
   if is_new {

@@ -120,8 +120,8 @@ inline fn Engine.run(edit self, edit frame: Frame) -> Frame? fails Runaway {
     stop = @run_code(edit frame)
     if frame.phase is :first_run {
       // A call is counted before it's made, since it may never finish.
-      @reads_left -= @new_reads.size - earlier_reads + Int(stop is :calls(_, _))
-      if @reads_left < 0 { fail :too_many_reads(@max_new_reads) }
+      @added_reads += @new_reads.size - earlier_reads + Int(stop is :calls(_, _))
+      if @added_reads > @max_new_reads { fail :too_many_reads(@max_new_reads) }
     }
 
     (formula, base) = match stop {
@@ -202,7 +202,7 @@ inline fn Engine.admit(edit self, call: CallId, state: CallState) fails Runaway 
     @states.grow_to(@calls.id_count(), CallState { flags: dropped })
   }
 
-  if @work.added >= @allowance {
+  if @work.added >= @max_new_calls {
     @state(call) = CallState {}
     @unread.push(call)
     fail :too_many_calls(@max_new_calls)

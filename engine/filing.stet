@@ -42,7 +42,7 @@ pub fn Engine.try_filing(edit self, take values: Map<Size, Int>) -> List<Change>
 // Sets these figures and brings the totals up to date, and returns the figures' old values. The
 // caller then has to commit or undo it. If it fails, it has been undone already.
 fn Engine.attempt(edit self, take values: Map<Size, Int>) -> Map<Size, Int> fails Runaway {
-  @work = Work {}
+  @begin_operation()
   @footprints.stop_learning()
   @exchange(edit values)
   @propagate(no_next) catch runaway {

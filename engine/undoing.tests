@@ -20,7 +20,7 @@ fn Engine.places(self) -> List<(Int, Rank, CallId?)> {
 // Makes an attempt by hand, so that its work can be told from its undoing's, even if it's refused.
 fn check_undoing(edit engine: Engine, take values: Map<Size, Int>) {
   (places, patience) = (engine.places(), replace(edit engine.patience, endless_patience))
-  engine.work = Work {}
+  engine.begin_operation()
   engine.exchange(edit values)
   engine.propagate(no_next) catch _ {}
   attempt = replace(edit engine.work, Work {})
