@@ -111,7 +111,7 @@ fn Engine.catch_up(edit self) {
 
 // What's known of each call in the frontier.
 type Certainty =
-  | doubtful
+  | doubtful  // It may be in a branch that has been left.
   | attached  // The records still lead to it from some total.
   | needed    // A fresh calculation makes it.
 
@@ -119,30 +119,23 @@ type Certainty =
 inline fn Engine.settle_marked(edit self, first: Next, at_first: Certainty) fails Runaway {
   @rank_step = 1
 
-  var may_be_detached = false, next = first
+  var certainty = at_first, next = first
   loop {
-    if @unread.is_empty() { may_be_detached = false }
+    // A call can only be detached if it, or one above it, has lost all of its readers.
+    if certainty is :doubtful and @unread.is_empty() { certainty = :attached }
 
     // A total stays in the list until it's settled, in case this is abandoned.
     if @due.last() is some(total) {
-      may_be_detached = true
+      if certainty is :attached { certainty = :doubtful }
       if @state(total).is_clean() { _ = @due.pop() } else { @settle(total) }
       continue
     }
 
-    certainty = if may_be_detached and at_first is :attached {
-      Certainty.doubtful
-    } else {
-      at_first
-    }
-
     match @replay_lowest(replace(edit next, no_next), certainty) {
       :done => break
-      // Settling it can only detach calls beneath it, so the frontier stays attached.
-      :settle_only(call) => @settle(call)
-      :settle(call) => {
-        may_be_detached = true
+      :settle(call, afterward) => {
         @settle(call)
+        certainty = afterward
       }
       :spread => @spread_lowest()
     }

@@ -5,10 +5,9 @@ part of engine
 
 // What to do about the lowest call in the frontier, when it can't be replayed.
 type Fallback =
-  | done                 // The frontier is empty.
-  | settle_only(CallId)  // It's needed, and settling it leaves the others attached.
-  | settle(CallId)       // Settle this call, which is that one or one above it.
-  | spread               // It isn't known to be needed, so mark its readers.
+  | done                       // The frontier is empty.
+  | settle(CallId, Certainty)  // Settle it or one above it. This is then known of the rest.
+  | spread                     // It isn't known to be needed, so mark its readers.
 
 // A stale call that isn't in the frontier's queue. If just one of its reads has changed, `changed`
 // is that one, and `shift` is by how much.
@@ -44,13 +43,15 @@ fn Engine.replay_lowest(edit self, first: Next, certainty: Certainty) -> Fallbac
       start = @climb(next.marked)
       if start != call {
         @frontier.push(next.marked)
-        return if start is some(above) { :settle(above) } else { :spread }
+        return if start is some(above) { :settle(above, :doubtful) } else { :spread }
       }
     }
 
     amount = @replay(call, next) else {
       @frontier.push(next.marked)
-      return if is_sure { :settle_only(call) } else { :settle(call) }
+
+      // Settling it can only detach calls beneath it, so if it's sure, the rest are as they were.
+      return :settle(call, if is_sure { certainty } else { :doubtful })
     }
 
     if @footprints.is_learning() { @note_call(call) }
