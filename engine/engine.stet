@@ -190,24 +190,20 @@ fn Engine.unlink(edit self, source: Source, reader: CallId) {
 fn Engine.replace_record(edit self, call: CallId, first_read: Size) {
   claim differ_only_in(gates_outdated, old @states, @states)
 
-  previous = @state(call).record
-  var at = 0
-  while @records.get(previous, at) is some(source) {
+  (previous, latest) = (@state(call).record, @records.add(@new_reads[first_read..]))
+  var at: Size = 0
+  while @records.next_difference(previous, latest, edit at) is some(lost) {
     invariant differ_only_in(gates_outdated, old @states, @states)
 
-    if @new_reads.get(first_read + at) != source {
-      if source.call() is some(callee) and @reader_lists.oldest(@readers(source)) == call {
-        @note_owner(callee)
-      }
-
-      @unlink(source, call)
+    if lost.call() is some(callee) and @reader_lists.oldest(@readers(lost)) == call {
+      @note_owner(callee)
     }
 
-    at += 1
+    @unlink(lost, call)
   }
 
   @journal.records.push(OldRecord { call, record: previous })
-  @state(call).record = @records.add(@new_reads[first_read..])
+  @state(call).record = latest
 }
 
 // Forgets each call that nothing reads any more, and then those that only they read.

@@ -73,6 +73,23 @@ pub inline fn Records.matches(self, record: Record, sources: [Source]) -> Bool {
     and every at in 0..sources.size { @get(record, at) == sources[at] }
 }
 
+// Returns the next read of `record` that `other` doesn't have in the same position. It looks from
+// `at` on, and moves that past the read.
+pub inline fn Records.next_difference(
+  self,
+  record: Record,
+  other: Record,
+  edit at: Size,
+) -> Source? {
+  while @get(record, at) is some(source) {
+    is_same = @get(other, at) == source
+    at += 1
+    if not is_same { return source }
+  }
+
+  none
+}
+
 // Frees a record, which mustn't be used again.
 pub inline fn Records.release(edit self, record: Record) {
   block = record.block() else return

@@ -25,3 +25,20 @@ test "records agree with plain lists" (steps: List<(Few, List<Pick>)>) {
     }
   }
 }
+
+test "the differences are the reads that another record lacks in the same position" (
+  picks: List<Pick>,
+  other_picks: List<Pick>,
+) {
+  (sources, others) = (picks.map(source_of), other_picks.map(source_of))
+  var records = Records(), at: Size = 0
+  record = records.add(sources)
+  other = records.add(others)
+  for position, source in sources {
+    if others.get(position) != source {
+      expect records.next_difference(record, other, edit at) == source
+    }
+  }
+
+  expect records.next_difference(record, other, edit at) is none
+}

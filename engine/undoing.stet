@@ -41,20 +41,13 @@ fn Engine.undo(edit self, take earlier: Map<Size, Int>) {
 fn Engine.restore_record(edit self, was: OldRecord) {
   OldRecord { call, record: earlier } = was
   attempted = replace(edit @state(call).record, earlier)
-  var at = 0
-  while @records.get(earlier, at) is some(source) {
-    if @records.get(attempted, at) != source {
-      @readers(source) = @reader_lists.add(@readers(source), call)
-    }
-
-    at += 1
+  var at: Size = 0
+  while @records.next_difference(earlier, attempted, edit at) is some(regained) {
+    @readers(regained) = @reader_lists.add(@readers(regained), call)
   }
 
   at = 0
-  while @records.get(attempted, at) is some(source) {
-    if @records.get(earlier, at) != source { @unlink(source, call) }
-    at += 1
-  }
+  while @records.next_difference(attempted, earlier, edit at) is some(lost) { @unlink(lost, call) }
 
   @records.release(attempted)
   edit state = @states[Int(call)]
