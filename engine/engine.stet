@@ -1,6 +1,8 @@
 // Holds a calculation: its figures, every call that its totals need, and what each of those read.
+// To follow what happens to those, start with operations.stet.
 
-part amendment, climbing, evaluation, filing, frontier, ordering, prefetch, replay, tidying, undoing
+part climbing, evaluation, frontier, operations, ordering
+part prefetch, propagation, replay, tidying, undoing
 
 import ../bytecode/arithmetic { Outcome }
 import ../bytecode/interpreter { Activation, Stop }
@@ -114,33 +116,6 @@ pub fn Engine.new(take program: Program, max_new_calls: Size, max_new_reads: Siz
 // The same engine in all but its limits.
 pub spec fn Engine.with_limits(self, max_new_calls: Size, max_new_reads: Size) -> Engine {
   Engine { ..self, max_new_calls, max_new_reads }
-}
-
-// Makes a call a total, if it isn't one already, and returns that total's number.
-pub fn Engine.watch(edit self, formula: u32, arguments: [Int]) -> Size fails Runaway {
-  claim @figures == old @figures
-  claim if fails { @totals == old @totals } else { (old @totals).is_prefix_of(@totals) }
-
-  @begin_operation()
-  @rank_step = @first_rank_step()
-  (call, is_new) = @calls.find_or_add(formula, arguments)
-  if is_new {
-    _ = {
-      @admit(call, CallState {})
-      @settle(call, @last_rank)
-    } catch runaway {
-      @drop_unread()
-      fail runaway
-    }
-
-    @last_rank = @state(call).rank
-    @footprints.grow(@calls.size)
-  }
-
-  if @state(call).total_number() is some(number) { return number }
-  @state(call).make_total(@totals.size)
-  @totals.push(call)
-  @totals.size - 1
 }
 
 pub inline fn Engine.outcome(self, call: CallId) -> Outcome { @state(call).outcome() }

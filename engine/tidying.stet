@@ -9,28 +9,27 @@ part of engine
 // A branch that moves makes some detours even on a new machine.
 const usual_detours = 64
 
+// Even a new machine marks each call that it reruns, and climbs from it through a few that it
+// doesn't. The programs of tests/visits.tests average two marks or steps for each rerun, and this
+// leaves a margin, so that ordinary amendments don't add up to a tidying.
+const usual_climbs_per_call = 3
+
 // Both of these are several times as quick as checking a call.
 const climbs_per_check = 8
 const reads_per_check = 4
 
-// Ends an operation that has been kept or undone.
-inline fn Engine.end_operation(edit self, is_kept: Bool) {
-  has_moved = @journal.has_moved_a_branch()
-  if @is_untidy { @detours += @count_detours(has_moved) }
-  if has_moved and is_kept { @is_untidy = true }
-  @new_detours = 0
-  @journal.clear()
-
-  cost = @calls.size + @records.pooled_reads / reads_per_check
-  if @detours > cost * @patience { @tidy() }
-}
-
 // Estimates how many more checks this operation has cost than it would have on a new machine.
 inline fn Engine.count_detours(self, has_moved: Bool) -> Int {
   usual = @work.added + @work.rerun + @work.dropped
-  long_climbs = max(@work.marked + @work.searched - 3 * usual - @spare_steps, 0)
+  usual_climbs = usual_climbs_per_call * usual + @spare_steps
+  long_climbs = max(@work.marked + @work.searched - usual_climbs, 0)
   allowed = if has_moved { usual + usual_detours } else { 0 }
   max(@new_detours + long_climbs / climbs_per_check - allowed, 0)
+}
+
+inline fn Engine.is_tidying_due(self) -> Bool {
+  cost = @calls.size + @records.pooled_reads / reads_per_check
+  @detours > cost * @patience
 }
 
 // Goes through the records as a first calculation would, giving each call its rank, gate and
