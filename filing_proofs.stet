@@ -15,7 +15,9 @@ spec fn exists(entry: Entry, program: Program) -> Bool {
     and program.locate(number, entry.indexes) is not none
 }
 
-spec fn is_first_missing(unknown: Unknown, entries: [Entry], program: Program) -> Bool {
+// Whether this names the first entry whose figure doesn't exist, or is none if they all do.
+spec fn is_first_missing(refusal: Unknown?, entries: [Entry], program: Program) -> Bool {
+  unknown = refusal else return every entry in entries { exists(entry, program) }
   unknown is :figure(name, indexes) and any at in 0..entries.size {
     entries[at].figure == name
       and entries[at].indexes == indexes
@@ -44,25 +46,15 @@ spec fn is_first_out_of_range(refusal: OutOfRange, entries: [Entry], engine: Eng
   }
 }
 
-spec fn are_final(values: Map<Size, Int>, entries: [Entry], engine: Engine) -> Bool {
+// Whether `value_at` gives what the entries bring each figure to. For one that stays put, it may
+// give none.
+spec fn are_final(value_at: fn(Size) -> Int?, entries: [Entry], engine: Engine) -> Bool {
   program = engine.program
   every number: Size, at: List<Int> {
     if number < program.tables.size
         and program.locate(number, at) returns some(position)
         and engine.figures.get(position) is some(start) {
-      (values.get(position) else start) == filed(entries, program.tables[number].name, at, start)
-    }
-  }
-}
-
-// The same as are_final, for sums that may not fit in an Int.
-spec fn are_exact(sums: Map<Size, i128>, entries: [Entry], engine: Engine) -> Bool {
-  program = engine.program
-  every number: Size, at: List<Int> {
-    if number < program.tables.size
-        and program.locate(number, at) returns some(position)
-        and engine.figures.get(position) is some(start) {
-      (sums.get(position) else start) == filed(entries, program.tables[number].name, at, start)
+      (value_at(position) else start) == filed(entries, program.tables[number].name, at, start)
     }
   }
 }

@@ -3,7 +3,7 @@
 
 pub module
 
-part filing_proofs
+part entries, filing_proofs
 
 import scan
 import ./bytecode/arithmetic
@@ -108,17 +108,7 @@ pub fn Machine.amend(edit self, figure: Str, indexes: [Int], value: Int) -> List
     }
   }
 
-  (number, position) = @locate(figure, indexes)
-  prove every other: Size, at: List<Int> {
-    if other < @engine.program.tables.size
-        and @engine.program.locate(other, at) returns some(found) {
-      (found == position) == (other == number and at == indexes)
-    }
-  } by {
-    bytecode.positions_differ(@engine.program, number, indexes, other, at)
-  }
-
-  @last_table = number
+  (number, position) = @look_up(figure, indexes)
   @engine.amend(number, position, value)
 }
 
@@ -135,11 +125,7 @@ pub fn Machine.file(edit self, entries: [Entry]) -> List<Change>
 
   // An entry for a figure that doesn't exist comes before any other refusal, and the first is
   // named.
-  claim if fails Unknown(unknown) {
-    is_first_missing(unknown, entries, @engine.program)
-  } else {
-    every entry in entries { exists(entry, @engine.program) }
-  }
+  claim is_first_missing(if fails Unknown(named) { named } else { none }, entries, @engine.program)
 
   // Next comes a figure that would end out of range. One that's only out on the way is accepted.
   claim if fails OutOfRange(refusal) {
@@ -161,11 +147,7 @@ pub fn Machine.try_filing(edit self, entries: [Entry]) -> List<Change>
     }
   }
 
-  claim if fails Unknown(unknown) {
-    is_first_missing(unknown, entries, @engine.program)
-  } else {
-    every entry in entries { exists(entry, @engine.program) }
-  }
+  claim is_first_missing(if fails Unknown(named) { named } else { none }, entries, @engine.program)
 
   @engine.try_filing(@final_values(entries))
 }
@@ -201,101 +183,3 @@ pub fn Machine.call_count(self) -> Size { @engine.call_count() }
 
 // Returns what the latest watch, amendment, filing or trial did, including any undoing.
 pub fn Machine.work(self) -> Work { @engine.work }
-
-// Returns the value that each figure's entries come to, by its position.
-fn Machine.final_values(edit self, entries: [Entry]) -> Map<Size, Int> fails Unknown | OutOfRange {
-  claim identical(@engine, old @engine)
-  claim if succeeds { are_final(result, entries, @engine) }
-  claim if succeeds { result.keys() == named_positions(entries, @engine.program) }
-  claim if fails OutOfRange(refusal) { is_first_out_of_range(refusal, entries, @engine) }
-  claim if fails Unknown(unknown) {
-    is_first_missing(unknown, entries, @engine.program)
-  } else {
-    every entry in entries { exists(entry, @engine.program) }
-  }
-
-  var values = Map<Size, Int>()
-  for done, entry in entries {
-    invariant are_final(values, entries[..done], @engine)
-    invariant values.keys() == named_positions(entries[..done], @engine.program)
-    invariant every earlier in entries[..done] { exists(earlier, @engine.program) }
-
-    // Adding up takes wider numbers and a second pass, which other filings shouldn't pay for.
-    if entry.is_adjustment { return @adjusted_values(entries) }
-
-    position = @position_of(entry)
-    values[position] = entry.value
-  }
-
-  values
-}
-
-// Does the same for entries of either kind. Only what a figure finally comes to has to fit.
-fn Machine.adjusted_values(edit self, entries: [Entry]) -> Map<Size, Int>
-    fails Unknown | OutOfRange {
-  claim identical(@engine, old @engine)
-  claim if succeeds { are_final(result, entries, @engine) }
-  claim if succeeds { result.keys() == named_positions(entries, @engine.program) }
-  claim if fails OutOfRange(refusal) { is_first_out_of_range(refusal, entries, @engine) }
-  claim if fails Unknown(unknown) {
-    is_first_missing(unknown, entries, @engine.program)
-  } else {
-    every entry in entries { exists(entry, @engine.program) }
-  }
-
-  var exact = Map<Size, i128>(), positions = List<Size>()
-  for done, entry in entries {
-    invariant are_exact(exact, entries[..done], @engine)
-    invariant positions.size == done and every at in 0..done {
-      position_in(@engine.program, entries[at]) == positions[at] and exact.has(positions[at])
-    }
-
-    invariant every position, _ in exact { positions.has(position) }
-
-    position = @position_of(entry)
-    positions.push(position)
-    edit amount = exact.get_or_insert(position, @engine.figures[position])
-    amount = if entry.is_adjustment { amount + entry.value } else { entry.value }
-  }
-
-  var values = Map<Size, Int>()
-  for done, entry in entries {
-    invariant every position, value in values { exact.get(position) is some(sum) and sum == value }
-    invariant every at in 0..done { values.has(positions[at]) }
-    invariant values.keys() == named_positions(entries[..done], @engine.program)
-
-    position = positions[done]
-    values[position] = Int.of(exact[position])
-      else fail OutOfRange { figure: entry.figure, indexes: entry.indexes }
-  }
-
-  values
-}
-
-inline fn Machine.position_of(edit self, entry: Entry) -> Size fails Unknown {
-  claim if succeeds { position_in(@engine.program, entry) == result }
-
-  (number, position) = @locate(entry.figure, entry.indexes)
-  prove every other: Size, at: List<Int> {
-    if other < @engine.program.tables.size
-        and @engine.program.locate(other, at) returns some(found) {
-      (found == position) == (other == number and at == entry.indexes)
-    }
-  } by {
-    bytecode.positions_differ(@engine.program, number, entry.indexes, other, at)
-  }
-
-  @last_table = number
-  position
-}
-
-// Returns the number of the figure's table, and the figure's position.
-inline fn Machine.locate(self, figure: Str, indexes: [Int]) -> (Size, Size) fails Unknown {
-  is_last = @engine.program.tables.get(@last_table) is some(last) and last.name == figure
-  found = if is_last { @last_table } else { @engine.program.table_number(figure) }
-  if found is some(number) and @engine.program.locate(number, indexes) is some(position) {
-    return (number, position)
-  }
-
-  fail Unknown.figure(figure, indexes)
-}
