@@ -1,5 +1,5 @@
 // An amendment may visit every call that depends on its figure, but it should seldom have to. These
-// hold random programs to the shortcuts that README.md describes.
+// hold random programs to the shortcuts that NOTES.md describes.
 
 import random { Rng }
 import recalc { Machine, Program, Work, compile }
