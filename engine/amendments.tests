@@ -15,8 +15,6 @@ fn amend_a_generated_program(edit rng: Rng) {
 
 fn amend_a_varied_program(edit rng: Rng) {
   var rig = any_rig(varied_program(edit rng), edit rng)
-
-  // Half of them learn footprints, which is otherwise only done from 20,000 calls up.
   if rng.chance(0.5) { learn_footprints(edit rig.engine) }
   for _ in 0..[0, 8][rng.below(2)] { amend_something(edit rig, edit rng) }
   watch_one_or_many(edit rig, edit rng, many: 8)
