@@ -22,8 +22,9 @@ pub fn watch_by_name(edit engine: Engine, formula: Str, arguments: [Int]) -> Siz
   engine.watch(u32(number), arguments)
 }
 
-// Returns a rig whose only total is total().
-pub fn Rig.watching_total(source: Str) -> Rig {
+// Returns a rig whose only total is total(). `source` is a Text so that --thorough won't damage it,
+// since the model can't stop a calculation that's huge or endless.
+pub fn Rig.watching_total(source: Text) -> Rig {
   var rig = Rig { engine: generous_engine(compile(source)) }
   rig.watch("total", [])
   expect rig.engine.totals.size == 1
